@@ -1,0 +1,95 @@
+// Spreadsheet formulas, and how they're written.
+
+pub type Value = number(F64) | truth(Bool) | text(Text)
+
+pub table Operator | symbol: Str | precedence: Int {
+  equal            | "="         | 1
+  not_equal        | "<>"        | 1
+  less             | "<"         | 1
+  at_most          | "<="        | 1
+  greater          | ">"         | 1
+  at_least         | ">="        | 1
+  add              | "+"         | 2
+  subtract         | "-"         | 2
+  multiply         | "*"         | 3
+  divide           | "/"         | 3
+}
+
+// Powers use POWER and not ^, because a spreadsheet reads -2^2 as 4 and 2^3^2 as 64.
+pub table Function | spelling: Str {
+  branch           | "IF"
+  all_of           | "AND"
+  any_of           | "OR"
+  opposite         | "NOT"
+  exact            | "EXACT"
+  int              | "INT"
+  trunc            | "TRUNC"
+  mod              | "MOD"
+  round            | "ROUND"
+  abs              | "ABS"
+  min              | "MIN"
+  max              | "MAX"
+  power            | "POWER"
+  sqrt             | "SQRT"
+  exp              | "EXP"
+  ln               | "LN"
+  log10            | "LOG10"
+}
+
+pub type Formula =
+  | constant(Value)
+  | cell(Size)  // The cell's position in the sheet, from 0.
+  | negate(Formula)
+  | infix(Operator, Formula, Formula)
+  | call(Function, List<Formula>)
+
+pub fn number(value: F64) -> Formula { :constant(:number(value)) }
+
+pub fn truth(value: Bool) -> Formula { :constant(:truth(value)) }
+
+// The headings are in row 1.
+pub fn row_of(position: Size) -> Int { position + 2 }
+
+// The labels are in column A.
+pub fn address(position: Size) -> Text { "B{row_of(position)}" }
+
+pub fn Value.written(self) -> Text {
+  match self {
+    :number(value) => if value == 0.0 { "0" } else { "{value}".upper_ascii() }
+    :truth(value) => if value { "TRUE" } else { "FALSE" }
+    :text(value) => "\"" + value.replace("\"", "\"\"") + "\""
+  }
+}
+
+// Returns the formula as it's typed into a cell.
+pub fn Formula.written(self) -> Text { "={@unparenthesized()}" }
+
+fn Formula.unparenthesized(self) -> Text {
+  match self {
+    :constant(value) => value.written()
+    :cell(position) => address(position)
+    :negate(operand) => "-{operand.as_operand(atom_precedence)}"
+    :infix(operator, left, right) => {
+      // Even a+(b+c) keeps its parentheses, since regrouping can change how a sum is rounded.
+      right_text = right.as_operand(operator.precedence + 1)
+      "{left.as_operand(operator.precedence)}{operator.symbol}{right_text}"
+    }
+    :call(function, arguments) => {
+      "{function.spelling}({arguments.map(argument => argument.unparenthesized()).join(",")})"
+    }
+  }
+}
+
+const sign_precedence = 4
+const atom_precedence = 5
+
+fn Formula.as_operand(self, least_precedence: Int) -> Text {
+  precedence = match self {
+    :infix(operator, _, _) => operator.precedence
+    :negate(_) => sign_precedence
+    :constant(:number(value)) if value < 0.0 => sign_precedence
+    :constant(_) | :cell(_) | :call(_, _) => atom_precedence
+  }
+
+  if precedence < least_precedence { "({@unparenthesized()})" } else { @unparenthesized() }
+}
