@@ -93,3 +93,30 @@ fn Formula.as_operand(self, least_precedence: Int) -> Text {
 
   if precedence < least_precedence { "({@unparenthesized()})" } else { @unparenthesized() }
 }
+
+// Whether the formula mentions the cell, even in a branch that isn't taken.
+pub spec fn mentions(formula: Formula, position: Int) -> Bool {
+  match formula {
+    :constant(_) => false
+    :cell(mentioned) => mentioned == position
+    :negate(operand) => mentions(operand, position)
+    :infix(_, left, right) => mentions(left, position) or mentions(right, position)
+    :call(_, arguments) => any argument in arguments { mentions(argument, position) }
+  }
+}
+
+pub fn Formula.reads_only_above(self, limit: Int) -> Bool {
+  claim if result {
+    every position: Size {
+      if mentions(self, position) { position < limit }
+    }
+  }
+
+  match self {
+    :constant(_) => true
+    :cell(position) => position < limit
+    :negate(operand) => operand.reads_only_above(limit)
+    :infix(_, left, right) => left.reads_only_above(limit) and right.reads_only_above(limit)
+    :call(_, arguments) => arguments.all(argument => argument.reads_only_above(limit))
+  }
+}
