@@ -1,0 +1,143 @@
+// Works out a sheet as a spreadsheet would. It knows nothing about Python.
+import ./formula { Formula, Function, Operator, Value }
+import ./sheet { Sheet }
+
+pub table CellError | code: Str {
+  division_by_zero  | "#DIV/0!"
+  bad_number        | "#NUM!"
+  wrong_kind        | "#VALUE!"
+}
+
+pub type Outcome = value(Value) | error(CellError)
+
+// Returns what every cell shows, by position.
+pub fn calculate(sheet: Sheet, inputs: [Value]) -> List<Outcome> {
+  require inputs.size == sheet.inputs.size
+
+  var outcomes: List<Outcome> = inputs.map(input => Outcome.value(input))
+  for cell in sheet.cells { outcomes.push(outcome_of(cell.formula, outcomes)) }
+  outcomes
+}
+
+fn outcome_of(formula: Formula, above: [Outcome]) -> Outcome {
+  :value(evaluate(formula, above) catch error { return :error(error) })
+}
+
+fn evaluate(formula: Formula, above: [Outcome]) -> Value fails CellError {
+  match formula {
+    :constant(value) => value
+    :cell(position) => match above[position] {
+      :value(value) => value
+      :error(error) => fail error
+    }
+    :negate(operand) => :number(-as_number(evaluate(operand, above)))
+    :infix(operator, left, right) => {
+      operate(operator, evaluate(left, above), evaluate(right, above))
+    }
+
+    // Only IF leaves an argument alone. AND and OR work out all of theirs, and pass on any error.
+    :call(:branch, [test, if_true, if_false]) => {
+      if as_truth(evaluate(test, above)) {
+        evaluate(if_true, above)
+      } else {
+        evaluate(if_false, above)
+      }
+    }
+    :call(function, arguments) => {
+      apply(function, arguments.map(argument => evaluate(argument, above)))
+    }
+  }
+}
+
+// Spreadsheets convert text and TRUE to numbers in ways that differ, so this never does. A
+// translation that relied on a conversion would fail its check.
+fn as_number(value: Value) -> F64 {
+  :number(number) = value else fail CellError.wrong_kind
+  number
+}
+
+fn as_truth(value: Value) -> Bool {
+  :truth(truth) = value else fail CellError.wrong_kind
+  truth
+}
+
+fn finite(number: F64) -> Value {
+  if not number.is_finite() { fail CellError.bad_number }
+  :number(number)
+}
+
+fn nonzero(divisor: F64) -> F64 {
+  if divisor == 0.0 { fail CellError.division_by_zero }
+  divisor
+}
+
+fn operate(operator: Operator, left: Value, right: Value) -> Value {
+  a = as_number(left)
+  b = as_number(right)
+  match operator {
+    :add => finite(a + b)
+    :subtract => finite(a - b)
+    :multiply => finite(a * b)
+    :divide => finite(a / nonzero(b))
+    :equal => :truth(visible(a) == visible(b))
+    :not_equal => :truth(visible(a) != visible(b))
+    :less => :truth(visible(a) < visible(b))
+    :at_most => :truth(visible(a) <= visible(b))
+    :greater => :truth(visible(a) > visible(b))
+    :at_least => :truth(visible(a) >= visible(b))
+  }
+}
+
+fn apply(function: Function, arguments: [Value]) -> Value {
+  match (function, arguments) {
+    (:all_of, [_, ..]) => :truth(not arguments.map(argument => as_truth(argument)).has(false))
+    (:any_of, [_, ..]) => :truth(arguments.map(argument => as_truth(argument)).has(true))
+    (:opposite, [argument]) => :truth(not as_truth(argument))
+    (:exact, [:text(a), :text(b)]) => :truth(a == b)
+    else => finite(apply_to_numbers(function, arguments.map(argument => as_number(argument))))
+  }
+}
+
+fn apply_to_numbers(function: Function, numbers: [F64]) -> F64 {
+  match (function, numbers) {
+    (:int, [x]) => visible(x).floor()
+    (:trunc, [x]) => visible(x).trunc()
+    (:mod, [x, divisor]) => x.floor_mod(nonzero(divisor))
+
+    // No number has digits beyond 400 places, on either side of the point.
+    (:round, [x, places]) => round_half_away(visible(x), places.to_int_clamped(-400, 400))
+    (:abs, [x]) => x.abs()
+    (:min, [first, ..]) => numbers.min_by(x => x) else first
+    (:max, [first, ..]) => numbers.max_by(x => x) else first
+    (:power, [base, exponent]) => {
+      if base == 0.0 and exponent == 0.0 { fail CellError.bad_number }
+      if exponent < 0.0 { nonzero(base).pow(exponent) } else { base.pow(exponent) }
+    }
+    (:sqrt, [x]) => x.sqrt()
+    (:exp, [x]) => x.exp()
+    (:ln, [x]) => x.ln()
+    (:log10, [x]) => x.log10()
+    else => fail CellError.wrong_kind
+  }
+}
+
+const visible_digits = 15
+
+// Spreadsheets compare and round a number by its first 15 digits, so that 0.1+0.2 equals 0.3.
+// Python doesn't, and the check has to notice when that changes an answer.
+fn visible(number: F64) -> F64 {
+  if number == number.trunc() { return number }
+  (digits, exponent) = number.decimal_digits() else panic("a cell's number is finite")
+  round_half_away(number, visible_digits - "{digits.abs()}".size - exponent)
+}
+
+// This rounds the decimal digits, so 2.675 becomes 2.68 although its binary value is a little less.
+fn round_half_away(number: F64, places: Int) -> F64 {
+  (digits, exponent) = number.decimal_digits() else panic("a cell's number is finite")
+  dropped = -places - exponent
+  if dropped <= 0 { return number }
+  if dropped > "{digits.abs()}".size { return 0.0 }
+
+  unit = 10.pow(dropped)
+  F64.from_decimal(digits.sign() * ((digits.abs() + unit / 2) / unit), -places)
+}

@@ -1,0 +1,57 @@
+import ./formula { number, truth }
+import ./sheet { Cell }
+
+fn call(function: Function, numbers: [F64]) -> Outcome {
+  outcome_of(:call(function, numbers.map(x => number(x))), [])
+}
+
+fn gives(x: F64) -> Outcome { :value(:number(x)) }
+
+test "each cell is worked out from those above it, and errors spread" {
+  var sheet = Sheet(["kg", "days"])
+  _ = sheet.add(Cell { label: "a day", line: 2, formula: :infix(:divide, :cell(0), :cell(1)) })
+  _ = sheet.add(Cell { label: "negated", line: 3, formula: :negate(:cell(2)) })
+  expect calculate(sheet, [:number(9.0), :number(2.0)])[3] == gives(-4.5)
+  expect calculate(sheet, [:number(9.0), :number(0.0)])[3] == :error(:division_by_zero)
+}
+
+test "IF skips the other branch, but AND and OR don't stop early" {
+  broken = Formula.infix(:less, :infix(:divide, number(1.0), number(0.0)), number(1.0))
+  expect outcome_of(:call(:branch, [truth(false), broken, number(2.0)]), []) == gives(2.0)
+  expect outcome_of(:call(:all_of, [truth(false), broken]), []) == :error(:division_by_zero)
+  expect outcome_of(:call(:any_of, [truth(true), broken]), []) == :error(:division_by_zero)
+}
+
+// These are the examples in Excel's own help.
+test "functions give their documented answers" {
+  expect call(:int, [8.9]) == gives(8.0) and call(:int, [-8.9]) == gives(-9.0)
+  expect call(:trunc, [8.9]) == gives(8.0) and call(:trunc, [-8.9]) == gives(-8.0)
+  expect call(:mod, [3.0, 2.0]) == gives(1.0) and call(:mod, [-3.0, 2.0]) == gives(1.0)
+  expect call(:mod, [3.0, -2.0]) == gives(-1.0) and call(:mod, [-3.0, -2.0]) == gives(-1.0)
+  expect call(:round, [2.15, 1.0]) == gives(2.2) and call(:round, [2.149, 1.0]) == gives(2.1)
+  expect call(:round, [-1.475, 2.0]) == gives(-1.48) and call(:round, [21.5, -1.0]) == gives(20.0)
+  expect call(:round, [626.3, -3.0]) == gives(1000.0) and call(:round, [1.98, -1.0]) == gives(0.0)
+  expect call(:round, [-50.55, -2.0]) == gives(-100.0)
+}
+
+test "a number with no answer is an error" {
+  expect call(:mod, [1.0, 0.0]) == :error(:division_by_zero)
+  expect call(:power, [0.0, -1.0]) == :error(:division_by_zero)
+  expect call(:power, [0.0, 0.0]) == :error(:bad_number)
+  expect call(:power, [-8.0, 0.5]) == :error(:bad_number)
+  expect call(:sqrt, [-1.0]) == :error(:bad_number)
+  expect call(:ln, [0.0]) == :error(:bad_number)
+  expect call(:exp, [1000.0]) == :error(:bad_number)
+  expect outcome_of(:infix(:add, truth(true), number(1.0)), []) == :error(:wrong_kind)
+}
+
+test "only 15 digits count in comparing and rounding" {
+  expect outcome_of(:infix(:equal, number(0.1 + 0.2), number(0.3)), []) == :value(:truth(true))
+  expect outcome_of(:infix(:less, number(1.0), number(1.00000000000001)), [])
+    == :value(:truth(true))
+  expect call(:int, [0.29 * 100.0]) == gives(29.0)
+}
+
+test "no number makes rounding panic" (x: F64, places: i16) {
+  if x.is_finite() { _ = call(:round, [x, F64(places)]) }
+}
