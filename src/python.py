@@ -1,0 +1,196 @@
+"""The Python side of python.stet: turns a script's syntax tree into the few forms that it declares."""
+import ast
+import math
+import sys
+import warnings
+
+from stet import (
+    Action, Arithmetic, Binding, Expression, Form, Literal, Parameter, Refusal, Script, Statement, WhichFunction,
+)
+
+# A warning about the script's style would be mixed into the report on standard error.
+warnings.simplefilter("ignore")
+
+ARITHMETIC = {
+    ast.Add: Arithmetic.add,
+    ast.Sub: Arithmetic.subtract,
+    ast.Mult: Arithmetic.multiply,
+    ast.Div: Arithmetic.divide,
+    ast.FloorDiv: Arithmetic.floor_divide,
+    ast.Mod: Arithmetic.remainder,
+    ast.Pow: Arithmetic.power,
+}
+
+
+def read(source, function):
+    module = parse(source)
+    functions = {node.name: node for node in module.body if isinstance(node, ast.FunctionDef)}
+    if function is None and len(functions) == 1:
+        [function] = functions
+    if function not in functions:
+        raise WhichFunction(list(functions))
+
+    chosen = functions[function]
+    parameters = parameters_of(chosen)
+    local_names = {parameter.name for parameter in parameters} | assigned_names(chosen.body)
+    reader = Reader()
+    constants = reader.top_level(module)
+    body = reader.block(chosen.body)
+    return Script(function, chosen.end_lineno, parameters, sorted(local_names), constants, body)
+
+
+def parse(source):
+    if b"\0" in source:
+        raise Refusal(source.partition(b"\0")[0].count(b"\n") + 1, "this isn't valid Python: it has a zero byte")
+    try:
+        # Some mistakes, such as two parameters with one name, only show up in compiling.
+        compile(source, "script", "exec", dont_inherit=True)
+        return ast.parse(source)
+    except SyntaxError as error:
+        # An unknown encoding has no line of its own, and is declared at the top.
+        raise Refusal(error.lineno or 1, f"this isn't valid Python: {error.msg}") from None
+
+
+def excerpt(node):
+    text = ast.unparse(node).partition("\n")[0].rstrip(":")
+    return f"`{text}`" if len(text) <= 60 else f"`{text[:57]}...`"
+
+
+def untranslatable(node):
+    return Refusal(node.lineno, f"{excerpt(node)} has no spreadsheet form")
+
+
+def assigned_names(statements):
+    nodes = (node for statement in statements for node in ast.walk(statement))
+    return {node.id for node in nodes if isinstance(node, ast.Name) and isinstance(node.ctx, ast.Store)}
+
+
+def parameters_of(function):
+    arguments = function.args
+    if rest := arguments.vararg or arguments.kwarg:
+        raise Refusal(rest.lineno, f"`{rest.arg}` stands for any number of inputs, so it can't have one cell")
+
+    positional = arguments.posonlyargs + arguments.args
+    defaults = [None] * (len(positional) - len(arguments.defaults)) + arguments.defaults + arguments.kw_defaults
+    return [
+        Parameter(argument.arg, argument.lineno, literal_of(default))
+        for argument, default in zip(positional + arguments.kwonlyargs, defaults)
+    ]
+
+
+def literal_of(node):
+    """Returns the plain value that the node spells, or None if it's anything else."""
+    match node:
+        case ast.Constant(bool(value)):
+            return Literal.truth(value)
+        case ast.Constant(str(value)):
+            return Literal.text(printable(value, node))
+        case ast.Constant(int(value) | float(value)):
+            return number_literal(value, node)
+        case ast.UnaryOp(ast.USub(), ast.Constant(int(value) | float(value))):
+            return number_literal(-value, node)
+    return None
+
+
+def printable(text, node):
+    if not text.isprintable():
+        raise Refusal(node.lineno, "a cell's text can't have a line break, a tab or another unprintable character")
+    return text
+
+
+def number_literal(value, node):
+    if isinstance(value, int) and abs(value) < 10**15:
+        return Literal.whole(value)
+    if isinstance(value, float) and math.isfinite(value):
+        return Literal.real(value)
+    raise Refusal(node.lineno, "this number has more digits than the 15 that a spreadsheet keeps")
+
+
+def is_main_guard(node):
+    match node:
+        case ast.If(ast.Compare(ast.Name("__name__"), [ast.Eq()], [ast.Constant("__main__")]), _, []):
+            return True
+    return False
+
+
+class Reader:
+    def top_level(self, module):
+        """Returns the constants. Anything that could change them behind the sheet's back is refused."""
+        constants = []
+        for node in module.body:
+            match node:
+                case ast.FunctionDef(decorator_list=[decorator, *_]):
+                    raise Refusal(decorator.lineno, "a decorator has no spreadsheet form")
+                case ast.FunctionDef():
+                    pass
+                case ast.Import() | ast.ImportFrom():
+                    self.add_import(node)
+                case ast.Assign() | ast.AnnAssign() | ast.AugAssign() | ast.Expr(ast.Constant()):
+                    constants += self.statement(node)
+                case _ if not is_main_guard(node):
+                    reason = "is outside the function, so put it under `if __name__ == \"__main__\":`"
+                    raise Refusal(node.lineno, f"{excerpt(node)} {reason}")
+        return constants
+
+    def add_import(self, node):
+        for alias in node.names:
+            module = alias.name if isinstance(node, ast.Import) else "." * node.level + (node.module or "")
+            if module.partition(".")[0] not in sys.stdlib_module_names:
+                raise Refusal(node.lineno, f"`{module}` isn't part of Python, so the script can't be checked")
+
+    def block(self, nodes):
+        return [statement for node in nodes for statement in self.statement(node)]
+
+    def statement(self, node):
+        return [Statement(node.lineno, action) for action in self.actions(node)]
+
+    def actions(self, node):
+        match node:
+            case ast.Pass() | ast.Expr(ast.Constant()) | ast.AnnAssign(ast.Name(), _, None):
+                return []
+            case ast.Assign(targets, value):
+                return [Action.assign([binding for target in targets for binding in self.bindings(target, value)])]
+            case ast.AnnAssign(ast.Name() as target, _, value):
+                return [Action.assign(self.bindings(target, value))]
+            case ast.AugAssign(ast.Name() as target, operator, value):
+                combined = ast.copy_location(ast.BinOp(target, operator, value), node)
+                return [Action.assign(self.bindings(target, combined))]
+            case ast.Return(value) if value is not None:
+                return [Action.finish(self.results(value))]
+        raise untranslatable(node)
+
+    def bindings(self, target, value):
+        match target, value:
+            case ast.Name(name), _:
+                return [Binding(name, self.expression(value))]
+            case ast.Tuple(targets), ast.Tuple(values) if len(targets) == len(values):
+                return [binding for pair in zip(targets, values) for binding in self.bindings(*pair)]
+        raise Refusal(target.lineno, f"assigning to {excerpt(target)} has no spreadsheet form")
+
+    def results(self, node):
+        match node:
+            case ast.Tuple([_, *_] as values):
+                return [Binding(f"result {n}", self.expression(value)) for n, value in enumerate(values, 1)]
+            case ast.Dict([_, *_] as keys, values):
+                if not all(isinstance(key, ast.Constant) and isinstance(key.value, str) for key in keys):
+                    raise Refusal(node.lineno, "each key of the result has to be plain text")
+                names = [f"result: {printable(key.value, key)}" for key in keys]
+                if len(set(names)) < len(names):
+                    raise Refusal(node.lineno, "the result has the same key twice")
+                return [Binding(name, self.expression(value)) for name, value in zip(names, values)]
+        return [Binding("result", self.expression(node))]
+
+    def expression(self, node):
+        return Expression(node.lineno, self.form(node))
+
+    def form(self, node):
+        if (literal := literal_of(node)) is not None:
+            return Form.literal(literal)
+        match node:
+            case ast.Name(name):
+                return Form.variable(name)
+            case ast.UnaryOp(ast.USub(), operand):
+                return Form.negative(self.expression(operand))
+            case ast.BinOp(left, operator, right) if type(operator) in ARITHMETIC:
+                return Form.arithmetic(ARITHMETIC[type(operator)], self.expression(left), self.expression(right))
+        raise untranslatable(node)

@@ -1,0 +1,46 @@
+// Asks Python to read a script. python.py answers the port, from a sandbox.
+
+// Python keeps whole numbers apart from the others, though a spreadsheet doesn't.
+pub type Literal = whole(Int) | real(F64) | truth(Bool) | text(Text)
+
+pub type Arithmetic = add | subtract | multiply | divide | floor_divide | remainder | power
+
+pub data Expression { line: Int, form: Form }
+
+pub type Form =
+  | literal(Literal)
+  | variable(Text)
+  | negative(Expression)
+  | arithmetic(Arithmetic, Expression, Expression)
+
+// A value, and the variable or the result that it's for.
+pub data Binding { name: Text, value: Expression }
+
+pub data Statement { line: Int, action: Action }
+
+pub type Action =
+  | assign(List<Binding>)  // All at once, as in `a, b = b, a`.
+  | finish(List<Binding>)  // A return. Several results come from a tuple or a dict.
+
+// `default` is none unless the script gives it as a plain value.
+pub data Parameter { name: Text, line: Int, default: Literal? }
+
+pub data Script {
+  function: Text,
+  last_line: Int,
+  parameters: List<Parameter>,
+  locals: List<Text>,          // the names that hide a constant, anywhere in the function
+  constants: List<Statement>,  // the assignments outside the function
+  body: List<Statement>,
+}
+
+// Why something can't be translated.
+pub data Refusal { line: Int, reason: Text }
+
+// The function that was asked for isn't there, or none was named and there isn't just one.
+pub data WhichFunction { found: List<Text> }
+
+pub port Python {
+  // This runs none of the script.
+  read(source: [u8], function: Str?) readonly -> Script fails Refusal | WhichFunction
+}

@@ -1,0 +1,77 @@
+fn refusal(source: Str) -> Text {
+  _ = Python.read(source, none) catch Refusal(refused) { return "{refused.line}: {refused.reason}" }
+  "accepted"
+}
+
+test "a script's function, parameters and constants are read" {
+  source = """
+    "Feeding."
+    import math
+    RATE = 0.03
+
+    def feed(fish, /, grams=-5, *, season="dry", rate=RATE):
+        kg = -fish % 2
+        return kg
+
+    if __name__ == "__main__":
+        print(feed(1))
+    """
+  script = Python.read(source, none)
+  expect script.function == "feed" and script.last_line == 7
+  expect script.parameters.map(parameter => parameter.name) == ["fish", "grams", "season", "rate"]
+  expect script.parameters.map(parameter => parameter.default)
+    == [none, Literal.whole(-5), Literal.text("dry"), none]
+  expect script.locals == ["fish", "grams", "kg", "rate", "season"]
+  expect script.constants.map(statement => statement.line) == [3]
+
+  fish = Expression { line: 6, form: :negative(Expression { line: 6, form: :variable("fish") }) }
+  two = Expression { line: 6, form: :literal(:whole(2)) }
+  value = Expression { line: 6, form: :arithmetic(:remainder, fish, two) }
+  expect script.body[0] == Statement { line: 6, action: :assign([Binding { name: "kg", value }]) }
+}
+
+test "one of several functions has to be named" {
+  source = "def a(): return 1\ndef b(): return 2"
+  expect Python.read(source, "b").function == "b"
+  expect Python.read(source, each(none, "c")) fails WhichFunction { found: ["a", "b"] }
+  expect Python.read("", none) fails WhichFunction { found: [] }
+}
+
+test "a statement with no spreadsheet form is refused with its line" {
+  statement = each(
+    "while x: x -= 1",
+    "print(x)",
+    "global y",
+    "del x",
+    "import os",
+    "assert x",
+    "raise ValueError",
+    "def g(): pass",
+    "return",
+    "return None",
+    "return \{x: 1}",
+    "return \{'a': 1, 'a': 2}",
+    "x.a = 1",
+    "a, b = x",
+    "x <<= 1",
+    "x = lambda: 1",
+    "x = (y := 1)",
+    "x = 1j",
+    "x = 1e999",
+    "x = 1_000_000_000_000_000",
+    "x = 'a\\tb'",
+    "x = = 1",
+    "break",
+    "x = 1\0",
+  )
+  expect refusal("def f(x):\n  x = 1\n  {statement}\n  return x\n").starts_with("3: ")
+}
+
+test "a refusal says what's wrong, on the line where it is" {
+  expect refusal("def f(x):\n  return (1 +\n    x.y)") == "3: `x.y` has no spreadsheet form"
+  expect refusal("def f(x,\n  *more): return x").starts_with("2: `more` stands for any number")
+  expect refusal("def f(x, x): return x").starts_with("1: this isn't valid Python: duplicate")
+  expect refusal("\n@cache\ndef f(x): return x") == "2: a decorator has no spreadsheet form"
+  expect refusal("def f(x): return x\nprint(f(1))").starts_with("2: `print(f(1))` is outside")
+  expect refusal("import numpy\ndef f(x): return x").starts_with("1: `numpy` isn't part of Python")
+}
