@@ -1,0 +1,30 @@
+import ./formula { address }
+import ./python { Python, Refusal }
+import ./terms { Kind }
+import ./translate { Translation, translate }
+
+// A parameter is a number, unless it's named `season` or `is_cold`.
+pub fn translated(source: Str) -> Translation {
+  script = Python.read(source, none)
+  translate(script, script.parameters.map(parameter => match parameter.name {
+    "season" => Kind.text
+    "is_cold" => Kind.truth
+    else => Kind.number
+  }))
+}
+
+// Returns a line such as "B4 feed =B2*B3" for each formula.
+pub fn cells(source: Str) -> Text {
+  sheet = translated(source).sheet
+  var lines = List<Text>()
+  for index, cell in sheet.cells {
+    lines.push("{address(sheet.inputs.size + index)} {cell.label} {cell.formula.written()}")
+  }
+
+  lines.join("\n")
+}
+
+pub fn refusal(source: Str) -> Text {
+  _ = translated(source) catch Refusal(refused) { return "{refused.line}: {refused.reason}" }
+  "accepted"
+}
