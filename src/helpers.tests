@@ -1,5 +1,6 @@
+import ./compare { Verdict, compare }
 import ./formula { address }
-import ./python { Python, Refusal }
+import ./python { Literal, Python, Refusal }
 import ./terms { Kind }
 import ./translate { Translation, translate }
 
@@ -27,4 +28,9 @@ pub fn cells(source: Str) -> Text {
 pub fn refusal(source: Str) -> Text {
   _ = translated(source) catch Refusal(refused) { return "{refused.line}: {refused.reason}" }
   "accepted"
+}
+
+// Compares the function `f` with its own sheet.
+pub fn verdict(source: Str, inputs: [Literal]) -> Verdict {
+  compare(source, "f", translated(source), inputs)
 }

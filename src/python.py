@@ -1,11 +1,13 @@
-"""The Python side of python.stet: turns a script's syntax tree into the few forms that it declares."""
+"""The Python side of python.stet: reads a script into the few forms declared there, and runs the original."""
 import ast
+import functools
 import math
 import sys
 import warnings
 
 from stet import (
-    Action, Arithmetic, Binding, Expression, Form, Literal, Parameter, Refusal, Script, Statement, WhichFunction,
+    Action, Answer, Arithmetic, Binding, Expression, Form, Literal, Parameter, Refusal, Script, Statement,
+    WhichFunction,
 )
 
 # A warning about the script's style would be mixed into the report on standard error.
@@ -39,12 +41,58 @@ def read(source, function):
     return Script(function, chosen.end_lineno, parameters, sorted(local_names), constants, body)
 
 
+def run(source, function, arguments):
+    values = [value_of(argument) for argument in arguments]
+    try:
+        namespace = {"__name__": "script"}
+        exec(compiled(source), namespace)
+        original = namespace[function]
+        code = original.__code__
+        by_keyword = dict(zip(code.co_varnames[code.co_argcount:], values[code.co_argcount:]))
+        returned = original(*values[:code.co_argcount], **by_keyword)
+    except (Exception, SystemExit) as error:
+        return Answer.raised(f"{type(error).__name__}: {error}")
+    return answer_of(returned)
+
+
+def value_of(literal):
+    match literal:
+        case Literal.whole(value) | Literal.real(value) | Literal.truth(value) | Literal.text(value):
+            return value
+
+
+def answer_of(returned):
+    if isinstance(returned, dict):
+        returned = tuple(returned.values())
+    results = []
+    for value in returned if isinstance(returned, tuple) else [returned]:
+        match value:
+            case bool():
+                results.append(Literal.truth(value))
+            case int() if value.bit_length() < 64:
+                results.append(Literal.whole(value))
+            case int():
+                return Answer.unusable("a whole number that's too long for a cell")
+            case float() if math.isfinite(value):
+                results.append(Literal.real(value))
+            case str():
+                results.append(Literal.text(value))
+            case _:
+                return Answer.unusable(repr(value))
+    return Answer.returned(results)
+
+
+@functools.lru_cache(maxsize=1)
+def compiled(source):
+    return compile(source, "script", "exec", dont_inherit=True)
+
+
 def parse(source):
     if b"\0" in source:
         raise Refusal(source.partition(b"\0")[0].count(b"\n") + 1, "this isn't valid Python: it has a zero byte")
     try:
         # Some mistakes, such as two parameters with one name, only show up in compiling.
-        compile(source, "script", "exec", dont_inherit=True)
+        compiled(source)
         return ast.parse(source)
     except SyntaxError as error:
         # An unknown encoding has no line of its own, and is declared at the top.

@@ -1,4 +1,4 @@
-// Asks Python to read a script. python.py answers the port, from a sandbox.
+// Asks Python to read a script, and to run it. python.py answers the port, from a sandbox.
 
 // Python keeps whole numbers apart from the others, though a spreadsheet doesn't.
 pub type Literal = whole(Int) | real(F64) | truth(Bool) | text(Text)
@@ -40,7 +40,16 @@ pub data Refusal { line: Int, reason: Text }
 // The function that was asked for isn't there, or none was named and there isn't just one.
 pub data WhichFunction { found: List<Text> }
 
+pub type Answer =
+  | returned(List<Literal>)
+  | raised(Text)
+  | unusable(Text)  // It returned something that no cell can hold, such as infinity.
+
 pub port Python {
   // This runs none of the script.
   read(source: [u8], function: Str?) readonly -> Script fails Refusal | WhichFunction
+
+  // Calls the original function, with an argument for each parameter. Its loops are fixed, so the
+  // time limit is for whole numbers that grow without bound, as in 9 ** 9 ** 9.
+  run(source: [u8], function: Str, arguments: [Literal]) readonly within 60s -> Answer
 }

@@ -25,6 +25,10 @@ pub fn Sheet.new(inputs: [Text]) -> Sheet {
 
 pub fn Sheet.size(self) -> Size { @inputs.size + @cells.size }
 
+pub fn Sheet.label(self, position: Size) -> Str {
+  if position < @inputs.size { @inputs[position] } else { @cells[position - @inputs.size].label }
+}
+
 // Adds a cell at the bottom, and returns its position.
 pub fn Sheet.add(edit self, take cell: Cell) -> Size {
   require cell.formula.reads_only_above(@size())

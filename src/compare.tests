@@ -1,0 +1,37 @@
+import ./helpers { translated, verdict }
+
+test "a sheet agrees with its function" {
+  source = "def f(a, *, b, season):\n  return a / b, season"
+  expect verdict(source, [:whole(1), :real(0.5), :text("dry")])
+    == :agrees("result 1 = 2, result 2 = \"dry\"")
+}
+
+test "a sheet that was made from another function differs" {
+  wrong = translated("def f(a): return a, a + 1")
+  expect compare("def f(a): return a, a - 1", "f", wrong, [:whole(5)])
+    == :differs("the sheet has result 1 = 5, result 2 = 6, but the script returns 5, 4")
+
+  other = each("a", "a, a + 1, a", "a, 1 / 0", "a, 1e308 * 10", "a, 'x'", "a, 9 ** 99", "None")
+  expect compare("def f(a): return {other}", "f", wrong, [:whole(5)]) is :differs(_)
+}
+
+test "an error in any cell has to be one in the script too" {
+  source = "def f(a):\n  unused = 1 // a\n  return 2"
+  expect verdict(source, [:whole(0)]) is :both_fail(both)
+    and both.starts_with("B3, unused, shows #DIV/0!, and the script stops with ZeroDivisionError")
+  expect compare("def f(a): return 2", "f", translated(source), [:whole(0)]) is :differs(_)
+}
+
+test "whole numbers have to match exactly, and others to nine digits" {
+  expect verdict("def f(a): return a * a", [:whole(999_999_999)]) is :differs(_)
+  expect not is_match(:whole(2), :number(2.0000000000001))
+  expect is_match(:real(2.0), :number(2.0000000000001))
+  expect not is_match(:real(2.0), :number(2.00000001))
+  expect not is_match(:real(0.0), :number(1e-20))
+  expect not is_match(:text("Dry"), :text("dry"))
+}
+
+test "no answer from Python is never taken for agreement" {
+  Python.run.answer_next(each(:timed_out, :malformed, :canceled))
+  expect verdict("def f(a): return a", [:whole(1)]) fails NoAnswer {}
+}
