@@ -1,0 +1,99 @@
+// Reads sample ponds from CSV, with a column for each input and a row for each pond.
+import csv
+import ./python { Literal, Parameter }
+import ./terms { kind_of }
+
+// `inputs` has a value for each parameter, in their order.
+pub data Pond { name: Text, inputs: List<Literal> }
+
+pub data BadPonds { line: Int, reason: Text }
+
+const name_column = "pond"
+
+// An input is of the same kind in every pond, since its formulas depend on that.
+pub fn read_ponds(text: Str, parameters: [Parameter]) -> List<Pond> {
+  claim if succeeds { result.size > 0 }
+
+  ponds = read_rows(text, parameters) catch csv.ParseError(error) {
+    fail BadPonds { line: error.line, reason: "{error.kind.message()}" }
+  }
+
+  if ponds.is_empty() {
+    fail BadPonds { line: 1, reason: "there are no ponds under the headings" }
+  }
+
+  ponds
+}
+
+fn read_rows(text: Str, parameters: [Parameter]) -> List<Pond> {
+  var reader = csv.named_reader(text, ',')
+  reader.rename_columns(name => name.trim())
+  check_headings(reader.names, parameters, reader.line)
+
+  var ponds = List<Pond>()
+  while reader.next() {
+    line = reader.line
+    inputs = parameters.map(parameter => input(parameter, field(reader, parameter.name), line))
+    if ponds.first() is some(first) { check_kinds(inputs, first, parameters, line) }
+    ponds.push(Pond { name: field(reader, name_column) else "pond {ponds.size + 1}", inputs })
+  }
+
+  ponds
+}
+
+// Returns none if the field is blank, or there's no such column.
+fn field(reader: csv.Reader, column: Str) -> Str? {
+  text = (try reader.get(column)).trim()
+  if text.is_empty() { none } else { text }
+}
+
+// If a misspelled heading were ignored, its input would quietly get its default.
+fn check_headings(headings: [Text], parameters: [Parameter], line: Int) {
+  for heading in headings {
+    if heading != name_column and not parameters.any(parameter => parameter.name == heading) {
+      fail BadPonds { line, reason: "the function has no input named `{heading}`" }
+    }
+  }
+}
+
+fn check_kinds(inputs: [Literal], first: Pond, parameters: [Parameter], line: Int) {
+  for index, parameter in parameters {
+    (here, there) = (kind_of(inputs[index]), kind_of(first.inputs[index]))
+    if here != there {
+      reason = "`{parameter.name}` is {here.noun} here, but {there.noun} in {first.name}"
+      fail BadPonds { line, reason }
+    }
+  }
+}
+
+fn input(parameter: Parameter, given: Str?, line: Int) -> Literal {
+  name = parameter.name
+  text = given else {
+    return parameter.default else fail BadPonds { line, reason: "there's no value for `{name}`" }
+  }
+
+  if text.chars.any(c => c.is_unsafe_to_print() or c == '\t' or c == '\n') {
+    fail BadPonds { line, reason: "`{name}` has a character that a cell can't hold" }
+  }
+
+  if is_too_long(text) {
+    fail BadPonds { line, reason: "`{name}` has more digits than the 15 that a spreadsheet keeps" }
+  }
+
+  literal_of(text)
+}
+
+fn is_too_long(text: Str) -> Bool {
+  digits = text.trim_prefix("-").trim_prefix("+")
+  digits.size > 15 and digits.bytes.all(byte => byte.is_digit())
+}
+
+fn literal_of(text: Str) -> Literal {
+  if text.to_int() is some(whole) { return :whole(whole) }
+  if text.to_float() is some(real) { return :real(real) }
+  match text.lower_ascii() {
+    "true" => :truth(true)
+    "false" => :truth(false)
+    else => :text(text)
+  }
+}
