@@ -121,14 +121,15 @@ fn apply_to_numbers(function: Function, numbers: [F64]) -> F64 {
   }
 }
 
-const visible_digits = 15
-
 // Spreadsheets compare and round a number by its first 15 digits, so that 0.1+0.2 equals 0.3.
 // Python doesn't, and the check has to notice when that changes an answer.
-fn visible(number: F64) -> F64 {
+fn visible(number: F64) -> F64 { shortened(number, 15) }
+
+// Rounds a fraction to this many significant digits, and leaves a whole number alone.
+pub fn shortened(number: F64, significant_digits: Int) -> F64 {
   if number == number.trunc() { return number }
   (digits, exponent) = number.decimal_digits() else panic("a cell's number is finite")
-  round_half_away(number, visible_digits - "{digits.abs()}".size - exponent)
+  round_half_away(number, significant_digits - "{digits.abs()}".size - exponent)
 }
 
 // This rounds the decimal digits, so 2.675 becomes 2.68 although its binary value is a little less.

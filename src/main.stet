@@ -1,1 +1,109 @@
-fn main() {}
+// feedsheet SCRIPT PONDS [--function NAME]
+//
+// Prints a Python function as a worksheet, and reports on standard error whether the two agree.
+import cli
+import io
+import system
+import ./compare { Verdict, compare }
+import ./layout
+import ./ponds { BadPonds, Pond, read_ponds }
+import ./python { Python, Refusal, Script, WhichFunction }
+import ./terms { kind_of, value_of }
+import ./translate { translate }
+
+// Turns a Python function into spreadsheet formulas, and checks them on sample ponds.
+data Options {
+  script: cli.File,  // the Python script
+  ponds: cli.File,   // a CSV file, with a column for each input and a row for each pond
+  function: Text?,   // the function to translate, if the script has several
+}
+
+Options is cli.Cli {
+  script as "SCRIPT", ponds as "PONDS", function as "--function NAME"
+}
+
+const exit_unconfirmed: u8 = 1
+const exit_refused: u8 = 2
+const exit_output_lost: u8 = 3
+
+type Failure { exit_code: u8, message: Text }
+
+fn refused(message: Str) -> Failure { Failure { exit_code: exit_refused, message } }
+
+fn at_line(file: cli.File, line: Int, reason: Str) -> Failure {
+  refused("{file}: line {line}: {reason}")
+}
+
+fn read_script(source: [u8], options: Options) -> Script {
+  Python.read(source, options.function) catch e {
+    fail match e {
+      Refusal(refusal) => at_line(options.script, refusal.line, refusal.reason)
+      WhichFunction(which) if which.found.is_empty() => refused("{options.script} has no function")
+      WhichFunction(which) => refused("give --function one of these: {which.found.join(", ")}")
+    }
+  }
+}
+
+fn run(options: Options) {
+  source = io.read(options.script.path()) catch e { fail refused(e.unquoted()) }
+  samples = io.read_text(options.ponds.path()) catch e { fail refused(e.unquoted()) }
+
+  script = read_script(source, options)
+  ponds = read_ponds(samples, script.parameters) catch bad {
+    fail at_line(options.ponds, bad.line, bad.reason)
+  }
+
+  translation = translate(script, ponds[0].inputs.map(input => kind_of(input))) catch refusal {
+    fail at_line(options.script, refusal.line, refusal.reason)
+  }
+
+  verdicts = ponds.map(pond => compare(source, script.function, translation, pond.inputs) catch _ {
+    fail refused("{pond.name}: the script gave no answer within a minute")
+  })
+
+  table = layout.text_table(translation.sheet, ponds[0].inputs.map(input => value_of(input)))
+  io.with_stdout(add => add(table)) catch e {
+    fail Failure { exit_code: exit_output_lost, message: "the output is incomplete: {e}" }
+  }
+
+  report(ponds, verdicts)
+  conclude(verdicts)
+}
+
+fn report(ponds: [Pond], verdicts: [Verdict]) {
+  for index, verdict in verdicts {
+    finding = match verdict {
+      :agrees(results) => "agrees: {results}"
+      :both_fail(errors) => "fails in both: {errors}"
+      :differs(difference) => "DIFFERS: {difference}"
+    }
+
+    Log.line(system.unquoted_line("{ponds[index].name} {finding}"))
+  }
+}
+
+fn conclude(verdicts: [Verdict]) {
+  claim succeeds
+    == (not verdicts.any(verdict => verdict is :differs(_))
+      and verdicts.any(verdict => verdict is :agrees(_)))
+
+  differing = verdicts.count(verdict => verdict is :differs(_))
+  if differing > 0 {
+    ponds = verdicts.size.with_noun("pond", "ponds")
+    message = "the sheet differs from the script for {differing} of {ponds}"
+    fail Failure { exit_code: exit_unconfirmed, message }
+  }
+
+  if not verdicts.any(verdict => verdict is :agrees(_)) {
+    fail Failure { exit_code: exit_unconfirmed, message: "no pond gave a result to compare" }
+  }
+}
+
+fn main() -> u8 {
+  options = cli.read<Options>("feedsheet") catch e { return cli.report(e) }
+  run(options) catch failure {
+    return io.report(failure.exit_code, "feedsheet: {system.unquoted_line(failure.message)}")
+  }
+
+  0
+}

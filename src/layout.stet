@@ -1,0 +1,31 @@
+// Lays a sheet out as text.
+import unicode
+import ./calculate { Outcome, calculate, shortened }
+import ./formula { Value, address }
+import ./sheet { Sheet }
+
+// A table to read, filled in for one pond. The formulas come last, since some are long.
+pub fn text_table(sheet: Sheet, inputs: [Value]) -> Text {
+  var rows: List<List<Text>> = [["Cell", "Line", "Label", "Input", "Value", "Formula"]]
+  for position, name in sheet.inputs {
+    rows.push([address(position), "", name, inputs[position].written()])
+  }
+
+  outcomes = calculate(sheet, inputs)
+  for index, cell in sheet.cells {
+    position = sheet.inputs.size + index
+    value = shown(outcomes[position])
+    rows.push([address(position), "{cell.line}", cell.label, "", value, cell.formula.written()])
+  }
+
+  unicode.format_table(rows, [:left, :right, :left, :right, :right])
+}
+
+fn shown(outcome: Outcome) -> Text {
+  match outcome {
+    :value(:number(number)) => Value.number(shortened(number, 10)).written()
+    :value(:truth(truth)) => Value.truth(truth).written()
+    :value(:text(text)) => text
+    :error(error) => error.code
+  }
+}

@@ -1,0 +1,77 @@
+import server/scenarios { CommandResult, run_command }
+
+const daily = "def daily(kg, days=7):\n  share = kg / days\n  return share\n"
+
+fn expect_run(script: Str, ponds: Str, check: fn(CommandResult), options: Str = "") {
+  scenarios.run(main, autostart: false, files: [("feed.py", script), ("ponds.csv", ponds)], () => {
+    check(run_command("feed.py ponds.csv {options}"))
+  })
+}
+
+fn refusal(message: Str) -> CommandResult {
+  CommandResult { exit_code: 2, stderr: "feedsheet: {message}\n" }
+}
+
+test "the table is filled in for the first pond, and every pond is checked" with scenarios {
+  expect_run(daily, "pond,kg,days\nNorth,10,4\nSouth,14,\n", ran => {
+    expect ran.exit_code == 0
+    expect ran.stdout == """
+      Cell  Line  Label   Input  Value  Formula
+      B2          kg         10
+      B3          days        4
+      B4       2  share            2.5  =B2/B3
+      B5       3  result           2.5  =B4
+
+      """
+    expect ran.stderr == "North agrees: result = 2.5\nSouth agrees: result = 2\n"
+  })
+}
+
+test "one pond that differs makes the run fail" with scenarios {
+  expect_run("def f(a): return a // 0.1", "a\n0.25\n1\n", ran => {
+    expect ran.exit_code == 1 and ran.stdout.contains("=INT(B2/0.1)")
+    expect ran.stderr == """
+      pond 1 agrees: result = 2
+      pond 2 DIFFERS: the sheet has result = 10, but the script returns 9
+      feedsheet: the sheet differs from the script for 1 of 2 ponds
+
+      """
+  })
+}
+
+test "ponds that only fail confirm nothing" with scenarios {
+  expect_run(daily, "kg,days\n1,0\n", ran => {
+    expect ran.exit_code == 1 and ran.stdout.contains("#DIV/0!")
+    expect ran.stderr.ends_with("feedsheet: no pond gave a result to compare\n")
+  })
+}
+
+table Mistake | script: Str                    | ponds: Str | message: Str {
+  statement   | "def f(a):\n  while a: pass"   | "a\n1"     | "feed.py: line 2: `while a` has no spreadsheet form"
+  variable    | "def f(a):\n\n  return b"      | "a\n1"     | "feed.py: line 3: `b` may have no value here"
+  heading     | "def f(a): return a"           | "b\n1"     | "ponds.csv: line 1: the function has no input named `b`"
+  no_function | "a = 1"                        | "a\n1"     | "feed.py has no function"
+  several     | "def f(): pass\ndef g(): pass" | "a\n1"     | "give --function one of these: f, g"
+}
+
+test "a refusal names the file and the line, and prints no sheet" with scenarios {
+  mistake = each(Mistake.all)
+  expect_run(mistake.script, mistake.ponds, ran => { expect ran == refusal(mistake.message) })
+}
+
+test "--function chooses among several" with scenarios {
+  expect_run(
+    "def f(a): return 1\ndef g(a): return 2",
+    "a\n0",
+    options: "--function g",
+    check: ran => {
+      expect ran.exit_code == 0 and ran.stderr == "pond 1 agrees: result = 2\n"
+    },
+  )
+}
+
+test "a missing file is reported" with scenarios {
+  scenarios.run(main, autostart: false, () => {
+    expect run_command("feed.py ponds.csv") == refusal("feed.py: no such file or folder")
+  })
+}
