@@ -47,6 +47,10 @@ pub fn number(value: F64) -> Formula { :constant(:number(value)) }
 
 pub fn truth(value: Bool) -> Formula { :constant(:truth(value)) }
 
+pub fn branch(test: Formula, if_true: Formula, if_false: Formula) -> Formula {
+  :call(:branch, [test, if_true, if_false])
+}
+
 // The headings are in row 1.
 pub fn row_of(position: Size) -> Int { position + 2 }
 

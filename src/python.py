@@ -6,8 +6,8 @@ import sys
 import warnings
 
 from stet import (
-    Action, Answer, Arithmetic, Binding, Expression, Form, Literal, Parameter, Refusal, Script, Statement,
-    WhichFunction,
+    Action, Answer, Arithmetic, Binding, Comparison, Expression, Form, Literal, Logic, Parameter, Refusal, Script,
+    Statement, WhichFunction,
 )
 
 # A warning about the script's style would be mixed into the report on standard error.
@@ -21,6 +21,15 @@ ARITHMETIC = {
     ast.FloorDiv: Arithmetic.floor_divide,
     ast.Mod: Arithmetic.remainder,
     ast.Pow: Arithmetic.power,
+}
+
+COMPARISONS = {
+    ast.Eq: Comparison.equal,
+    ast.NotEq: Comparison.not_equal,
+    ast.Lt: Comparison.less,
+    ast.LtE: Comparison.at_most,
+    ast.Gt: Comparison.greater,
+    ast.GtE: Comparison.at_least,
 }
 
 
@@ -231,6 +240,9 @@ class Reader:
     def expression(self, node):
         return Expression(node.lineno, self.form(node))
 
+    def expressions(self, nodes):
+        return [self.expression(node) for node in nodes]
+
     def form(self, node):
         if (literal := literal_of(node)) is not None:
             return Form.literal(literal)
@@ -241,4 +253,18 @@ class Reader:
                 return Form.negative(self.expression(operand))
             case ast.BinOp(left, operator, right) if type(operator) in ARITHMETIC:
                 return Form.arithmetic(ARITHMETIC[type(operator)], self.expression(left), self.expression(right))
+            case ast.Compare(first, operators, others) if all(type(each) in COMPARISONS for each in operators):
+                links = zip((COMPARISONS[type(each)] for each in operators), self.expressions(others))
+                return Form.comparison(self.expression(first), list(links))
+            case ast.Compare(item, [ast.In() | ast.NotIn() as operator], [ast.Tuple() | ast.List() | ast.Set() as group]):
+                among = Form.among(self.expression(item), self.expressions(group.elts))
+                return among if isinstance(operator, ast.In) else Form.opposite(Expression(node.lineno, among))
+            case ast.UnaryOp(ast.Not(), operand):
+                return Form.opposite(self.expression(operand))
+            case ast.BoolOp(operator, [first, *others]):
+                logic = Logic.both if isinstance(operator, ast.And) else Logic.either
+                rest = others[0] if len(others) == 1 else ast.copy_location(ast.BoolOp(operator, others), others[0])
+                return Form.logic(logic, self.expression(first), self.expression(rest))
+            case ast.IfExp(test, if_true, if_false):
+                return Form.choice(*self.expressions([test, if_true, if_false]))
         raise untranslatable(node)

@@ -5,6 +5,10 @@ pub type Literal = whole(Int) | real(F64) | truth(Bool) | text(Text)
 
 pub type Arithmetic = add | subtract | multiply | divide | floor_divide | remainder | power
 
+pub type Comparison = equal | not_equal | less | at_most | greater | at_least
+
+pub type Logic = both | either
+
 pub data Expression { line: Int, form: Form }
 
 pub type Form =
@@ -12,6 +16,11 @@ pub type Form =
   | variable(Text)
   | negative(Expression)
   | arithmetic(Arithmetic, Expression, Expression)
+  | comparison(Expression, List<(Comparison, Expression)>)  // It may be a chain, as in a < b < c.
+  | among(Expression, List<Expression>)                     // a in (b, c)
+  | opposite(Expression)
+  | logic(Logic, Expression, Expression)
+  | choice(test: Expression, if_true: Expression, if_false: Expression)
 
 // A value, and the variable or the result that it's for.
 pub data Binding { name: Text, value: Expression }

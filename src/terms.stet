@@ -1,6 +1,6 @@
 // Turns one Python expression into one formula.
-import ./formula { Formula, Value, number }
-import ./python { Arithmetic, Expression, Literal, Refusal }
+import ./formula { Formula, Function, Operator, Value, branch, number, truth }
+import ./python { Arithmetic, Comparison, Expression, Literal, Logic, Refusal }
 
 // Python converts between these in ways that a spreadsheet doesn't, so each formula's kind is
 // tracked, and every conversion is written out.
@@ -8,6 +8,12 @@ pub table Kind | noun: Str {
   number       | "a number"
   truth        | "true or false"
   text         | "text"
+  mixed        | "a different kind of value in each branch"
+}
+
+// The kind of a value that may come from either of two branches.
+pub fn Kind.merged(self, other: Kind) -> Kind {
+  if self == other { self } else { :mixed }
 }
 
 pub data Term { formula: Formula, kind: Kind }
@@ -45,12 +51,28 @@ pub fn term(expression: Expression, scope: Scope) -> Term fails Refusal {
     }
     :negative(operand) => Term { formula: :negate(numeric(operand, scope)), kind: :number }
     :arithmetic(operator, left, right) => {
-      Term {
-        formula: combine(operator, numeric(left, scope), numeric(right, scope)),
-        kind: :number,
-      }
+      formula = combine(operator, numeric(left, scope), numeric(right, scope))
+      Term { formula, kind: :number }
+    }
+    :comparison(first, links) => Term { formula: chain(first, links, scope), kind: :truth }
+    :among(item, group) => Term { formula: among(item, group, scope), kind: :truth }
+    :opposite(operand) => {
+      Term { formula: :call(:opposite, [condition(operand, scope)]), kind: :truth }
+    }
+    :logic(logic, left, right) => either_operand(logic, term(left, scope), term(right, scope), line)
+    :choice(test, if_true, if_false) => {
+      select(condition(test, scope), term(if_true, scope), term(if_false, scope))
     }
   }
+}
+
+// Returns a formula for whether Python counts the expression as true.
+pub fn condition(expression: Expression, scope: Scope) -> Formula fails Refusal {
+  if expression.form is :logic(logic, left, right) {
+    return connect(logic, condition(left, scope), condition(right, scope))
+  }
+
+  term(expression, scope).as_truth(expression.line)
 }
 
 fn numeric(expression: Expression, scope: Scope) -> Formula fails Refusal {
@@ -60,9 +82,22 @@ fn numeric(expression: Expression, scope: Scope) -> Formula fails Refusal {
 fn Term.as_number(self, line: Int) -> Formula {
   match @kind {
     :number => @formula
-    :truth => :call(:branch, [@formula, number(1.0), number(0.0)])
-    :text => fail Refusal { line, reason: "a number is needed here, but this is {@kind.noun}" }
+    :truth => branch(@formula, number(1.0), number(0.0))
+    :text | :mixed => fail wrong_kind(:number, @kind, line)
   }
+}
+
+// Python counts even the text "no" as true, which is never what a pond's file means.
+fn Term.as_truth(self, line: Int) -> Formula {
+  match @kind {
+    :number => :infix(:not_equal, @formula, number(0.0))
+    :truth => @formula
+    :text | :mixed => fail wrong_kind(:truth, @kind, line)
+  }
+}
+
+fn wrong_kind(needed: Kind, found: Kind, line: Int) -> Refusal {
+  Refusal { line, reason: "{needed.noun} is needed here, but this is {found.noun}" }
 }
 
 fn combine(operator: Arithmetic, left: Formula, right: Formula) -> Formula {
@@ -88,9 +123,94 @@ fn power(base: Formula, exponent: Formula) -> Formula {
     :infix(:equal, base, number(0.0)),
     :infix(:equal, exponent, number(0.0)),
   ])
-  :call(:branch, [both_zero, number(1.0), plain])
+  branch(both_zero, number(1.0), plain)
 }
 
 fn is_nonzero_constant(formula: Formula) -> Bool {
   formula is :constant(:number(value)) and value != 0.0
+}
+
+fn select(test: Formula, if_true: Term, if_false: Term) -> Term {
+  formula = branch(test, if_true.formula, if_false.formula)
+  Term { formula, kind: if_true.kind.merged(if_false.kind) }
+}
+
+// Python's `and` and `or` give one of their operands, so `rate or 0.02` is a number.
+fn either_operand(logic: Logic, left: Term, right: Term, line: Int) -> Term {
+  if left.kind == :truth and right.kind == :truth {
+    return Term { formula: connect(logic, left.formula, right.formula), kind: :truth }
+  }
+
+  match logic {
+    :both => select(left.as_truth(line), right, left)
+    :either => select(left.as_truth(line), left, right)
+  }
+}
+
+// AND and OR don't stop early as Python does, so `b != 0 and a / b > 1` needs an IF.
+fn connect(logic: Logic, left: Formula, right: Formula) -> Formula {
+  match logic {
+    :both if can_fail(right) => branch(left, right, truth(false))
+    :either if can_fail(right) => branch(left, truth(true), right)
+    :both => :call(:all_of, arguments_for(:all_of, left) + arguments_for(:all_of, right))
+    :either => :call(:any_of, arguments_for(:any_of, left) + arguments_for(:any_of, right))
+  }
+}
+
+// This makes AND(a,b,c) and not AND(a,AND(b,c)).
+fn arguments_for(function: Function, formula: Formula) -> List<Formula> {
+  if formula is :call(called, arguments) and called == function { arguments } else { [formula] }
+}
+
+// Any arithmetic can fail, if only by overflowing.
+fn can_fail(formula: Formula) -> Bool {
+  match formula {
+    :constant(_) | :cell(_) => false
+    :negate(operand) => can_fail(operand)
+    :infix(:add | :subtract | :multiply | :divide, _, _) => true
+    :infix(_, left, right) => can_fail(left) or can_fail(right)
+    :call(:branch | :all_of | :any_of | :opposite | :exact, arguments) => {
+      arguments.any(argument => can_fail(argument))
+    }
+    :call(_, _) => true
+  }
+}
+
+fn chain(first: Expression, links: [(Comparison, Expression)], scope: Scope) -> Formula
+    fails Refusal {
+  (comparison, second) = links[0]
+  formula = compare(comparison, term(first, scope), term(second, scope), first.line)
+  if links.size == 1 { formula } else { connect(:both, formula, chain(second, links[1..], scope)) }
+}
+
+fn among(item: Expression, group: [Expression], scope: Scope) -> Formula fails Refusal {
+  if group.is_empty() {
+    fail Refusal { line: item.line, reason: "nothing is in an empty group" }
+  }
+
+  sought = term(item, scope)
+  :call(:any_of, group.map(each => compare(:equal, sought, term(each, scope), each.line)))
+}
+
+fn compare(comparison: Comparison, left: Term, right: Term, line: Int) -> Formula {
+  if left.kind != :text or right.kind != :text {
+    return :infix(operator_for(comparison), left.as_number(line), right.as_number(line))
+  }
+
+  // A spreadsheet's = ignores case, and its < goes by the user's language.
+  same = Formula.call(:exact, [left.formula, right.formula])
+  match comparison {
+    :equal => same
+    :not_equal => :call(:opposite, [same])
+    else => fail Refusal { line, reason: "a spreadsheet doesn't order text as Python does" }
+  }
+}
+
+table operator_for(comparison: Comparison) -> Operator {
+  :equal     => :equal
+  :not_equal => :not_equal
+  :less      => :less
+  :at_most   => :at_most
+  :greater   => :greater
+  :at_least  => :at_least
 }

@@ -21,3 +21,35 @@ test "true and false count as 1 and 0, but text isn't a number" {
   expect written("a * is_cold") == "=B2*IF(B5,1,0)"
   expect refusal(returning("season * 2")) == "2: a number is needed here, but this is text"
 }
+
+test "comparisons" {
+  expect written("a <= b + 1") == "=B2<=B3+1"
+  expect written("0 < a <= b != 9") == "=AND(0<B2,B2<=B3,B3<>9)"
+  expect written("(a > b) == is_cold") == "=IF(B2>B3,1,0)=IF(B5,1,0)"
+  expect written("a not in (1, b)") == "=NOT(OR(B2=1,B2=B3))"
+}
+
+test "text is compared exactly, and only with text" {
+  expect written("season == 'dry'") == "=EXACT(B4,\"dry\")"
+  expect written("season != 'dry'") == "=NOT(EXACT(B4,\"dry\"))"
+  expect refusal(returning(each("season < 'dry'", "season == 1", "not season", "a in ()")))
+    .starts_with("2: ")
+}
+
+test "`and`, `or` and chains stop early if the rest could fail" {
+  expect written("a > 0 and is_cold and b < 2") == "=AND(B2>0,B5,B3<2)"
+  expect written("b != 0 and a / b > 1") == "=IF(B3<>0,B2/B3>1,FALSE)"
+  expect written("not (b == 0 or a % b)") == "=NOT(IF(B3=0,TRUE,MOD(B2,B3)<>0))"
+  expect written("0 < b < a / b") == "=IF(0<B3,B3<B2/B3,FALSE)"
+}
+
+test "`and` and `or` give one of their operands" {
+  expect written("a or 0.02") == "=IF(B2<>0,B2,0.02)"
+  expect written("a and b") == "=IF(B2<>0,B3,B2)"
+}
+
+test "a choice between two kinds can be returned, but not calculated with" {
+  expect written("'none' if is_cold else a") == "=IF(B5,\"none\",B2)"
+  expect refusal(returning("('none' if is_cold else a) + 1"))
+    == "2: a number is needed here, but this is a different kind of value in each branch"
+}
