@@ -6,8 +6,8 @@ import sys
 import warnings
 
 from stet import (
-    Action, Answer, Arithmetic, Binding, Comparison, Expression, Form, Literal, Logic, Parameter, Refusal, Script,
-    Statement, WhichFunction,
+    Action, Answer, Arithmetic, Binding, Branch, Comparison, Expression, Form, Literal, Logic, Parameter, Refusal,
+    Script, Statement, WhichFunction,
 )
 
 # A warning about the script's style would be mixed into the report on standard error.
@@ -108,9 +108,13 @@ def parse(source):
         raise Refusal(error.lineno or 1, f"this isn't valid Python: {error.msg}") from None
 
 
-def excerpt(node):
+def shortened(node):
     text = ast.unparse(node).partition("\n")[0].rstrip(":")
-    return f"`{text}`" if len(text) <= 60 else f"`{text[:57]}...`"
+    return text if len(text) <= 60 else f"{text[:57]}..."
+
+
+def excerpt(node):
+    return f"`{shortened(node)}`"
 
 
 def untranslatable(node):
@@ -212,6 +216,9 @@ class Reader:
             case ast.AugAssign(ast.Name() as target, operator, value):
                 combined = ast.copy_location(ast.BinOp(target, operator, value), node)
                 return [Action.assign(self.bindings(target, combined))]
+            case ast.If(test, if_true, if_false):
+                branch = Branch(self.expression(test), shortened(test), self.block(if_true), self.block(if_false))
+                return [Action.branch(branch)]
             case ast.Return(value) if value is not None:
                 return [Action.finish(self.results(value))]
         raise untranslatable(node)

@@ -29,7 +29,16 @@ pub data Statement { line: Int, action: Action }
 
 pub type Action =
   | assign(List<Binding>)  // All at once, as in `a, b = b, a`.
+  | branch(Branch)
   | finish(List<Binding>)  // A return. Several results come from a tuple or a dict.
+
+// `wording` is the test as Python writes it, for a label. An elif is a Branch inside `if_false`.
+pub data Branch {
+  test: Expression,
+  wording: Text,
+  if_true: List<Statement>,
+  if_false: List<Statement>,
+}
 
 // `default` is none unless the script gives it as a plain value.
 pub data Parameter { name: Text, line: Int, default: Literal? }

@@ -1,4 +1,4 @@
-import ./helpers { cells, refusal, translated }
+import ./helpers { cells, refusal, translated, verdict }
 
 test "each assignment gets a cell, and a changed input keeps its own" {
   source = """
@@ -31,4 +31,73 @@ test "a constant is hidden by a parameter or a local with its name" {
 
 test "a function has to return something" {
   expect refusal("def f(a):\n  b = a") == "2: the function can end here with no result"
+}
+
+test "a skipped assignment keeps the old value, and can't show an error" {
+  source = """
+    def f(kg, days):
+        if days > 0:
+            kg = kg / days
+        return kg
+    """
+  expect cells(source) == "B4 if days > 0 =B3>0\nB5 kg =IF(B4,B2/B3,B2)\nB6 result =B5"
+  expect verdict(source, [:whole(6), :whole(0)]) == :agrees("result = 6")
+}
+
+test "only the first test that passes counts" {
+  source = """
+    def f(temp):
+        if temp < 15:
+            rate = 0.01
+        elif temp < 25:
+            rate = 0.02
+        else:
+            rate = 0.03
+        return rate
+    """
+  expect cells(source) == """
+    B3 if temp < 15 =B2<15
+    B4 rate =IF(B3,0.01,"")
+    B5 if temp < 25 =IF(B3,FALSE,B2<25)
+    B6 rate =IF(B5,0.02,B4)
+    B7 rate =IF(OR(B3,B5),B6,0.03)
+    B8 result =B7
+    """
+  expect verdict(source, [:whole(each(14, 15, 24, 25))]) is :agrees(_)
+}
+
+test "nothing counts after an early return" {
+  source = """
+    def f(a, b):
+        if a > 0:
+            if b == 0:
+                return "stop"
+            a = a // b
+        return a / b
+    """
+  expect cells(source) == """
+    B4 if a > 0 =B2>0
+    B5 if b == 0 =IF(B4,B3=0,FALSE)
+    B6 result =IF(B5,"stop","")
+    B7 a =IF(AND(B4,NOT(B5)),INT(B2/B3),B2)
+    B8 still going =OR(AND(B4,NOT(B5)),NOT(B4))
+    B9 result =IF(B8,B7/B3,B6)
+    """
+  expect verdict(source, [:whole(each(-7..=7)), :whole(each(-2, 0, 3))]) is not :differs(_)
+}
+
+test "a long run of early returns keeps its formulas short" {
+  var source = "def f(a):\n"
+  for n in 0..20 { source.add("  if a == {n}: return {n * n}\n") }
+  source.add("  return -1")
+  expect translated(source).sheet.cells.all(cell => cell.formula.written().size < 50)
+  expect verdict(source, [:whole(each(0..=20))]) is :agrees(_)
+}
+
+test "what holds in only one branch is refused" {
+  expect refusal("def f(a):\n  if a: b = 1\n  return b") == "3: `b` may have no value here"
+  expect refusal("def f(a):\n  if a: b = 1\n  else: a = b\n  return a").starts_with("3: `b`")
+  expect refusal("def f(a):\n  if a: a = 'x'\n  return a + 1").starts_with("3: a number is needed")
+  expect refusal("def f(a):\n  if a: return 1") == "2: the function can end here with no result"
+  expect refusal("def f(a):\n  if a: return 1\n  return 1, 2").starts_with("3: every return")
 }
