@@ -44,7 +44,8 @@ pub fn common_scope(a: Scope, b: Scope) -> Scope {
   for name, in_a in a {
     in_b = b.get(name) else continue
     position = max(in_a.position, in_b.position)
-    common[name] = Variable { position, kind: in_a.kind.merged(in_b.kind) }
+    fixed = if in_a.fixed == in_b.fixed { in_a.fixed } else { none }
+    common[name] = Variable { position, kind: in_a.kind.merged(in_b.kind), fixed }
   }
 
   common

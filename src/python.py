@@ -6,8 +6,8 @@ import sys
 import warnings
 
 from stet import (
-    Action, Answer, Arithmetic, Binding, Branch, Comparison, Expression, Form, Literal, Logic, Parameter, Refusal,
-    Script, Statement, WhichFunction,
+    Action, Answer, Arithmetic, Binding, Branch, Comparison, Expression, Form, Literal, Logic, Loop, Parameter,
+    Refusal, Script, Sequence, Statement, WhichFunction,
 )
 
 # A warning about the script's style would be mixed into the report on standard error.
@@ -32,6 +32,8 @@ COMPARISONS = {
     ast.GtE: Comparison.at_least,
 }
 
+ASSIGNMENTS = (ast.Assign, ast.AnnAssign, ast.AugAssign)
+
 
 def read(source, function):
     module = parse(source)
@@ -44,8 +46,9 @@ def read(source, function):
     chosen = functions[function]
     parameters = parameters_of(chosen)
     local_names = {parameter.name for parameter in parameters} | assigned_names(chosen.body)
-    reader = Reader()
+    reader = Reader(set(functions) | assigned_names(node for node in module.body if isinstance(node, ASSIGNMENTS)))
     constants = reader.top_level(module)
+    reader.own_names |= local_names
     body = reader.block(chosen.body)
     return Script(function, chosen.end_lineno, parameters, sorted(local_names), constants, body)
 
@@ -175,6 +178,16 @@ def is_main_guard(node):
 
 
 class Reader:
+    def __init__(self, own_names):
+        self.own_names = own_names  # These hide Python's, so that `range` may not be the real one.
+
+    def library_name(self, node):
+        """Returns the name of the part of Python that the node refers to, or None."""
+        match node:
+            case ast.Name(name) if name not in self.own_names:
+                return name
+        return None
+
     def top_level(self, module):
         """Returns the constants. Anything that could change them behind the sheet's back is refused."""
         constants = []
@@ -186,7 +199,9 @@ class Reader:
                     pass
                 case ast.Import() | ast.ImportFrom():
                     self.add_import(node)
-                case ast.Assign() | ast.AnnAssign() | ast.AugAssign() | ast.Expr(ast.Constant()):
+                case ast.Expr(ast.Constant()):
+                    pass
+                case _ if isinstance(node, ASSIGNMENTS):
                     constants += self.statement(node)
                 case _ if not is_main_guard(node):
                     reason = "is outside the function, so put it under `if __name__ == \"__main__\":`"
@@ -219,9 +234,32 @@ class Reader:
             case ast.If(test, if_true, if_false):
                 branch = Branch(self.expression(test), shortened(test), self.block(if_true), self.block(if_false))
                 return [Action.branch(branch)]
+            case ast.For(ast.Name(variable), over, body, []):
+                return [Action.repeat(Loop(variable, self.sequence(over), self.block(body)))]
+            case ast.For(ast.Name()):
+                raise Refusal(node.lineno, "a loop with an `else` has no spreadsheet form")
+            case ast.Break():
+                return [Action.leave_loop]
+            case ast.Continue():
+                return [Action.next_pass]
             case ast.Return(value) if value is not None:
                 return [Action.finish(self.results(value))]
         raise untranslatable(node)
+
+    def sequence(self, node):
+        zero, one = (Expression(node.lineno, Form.literal(Literal.whole(n))) for n in (0, 1))
+        match node:
+            case ast.List(items) | ast.Tuple(items):
+                return Sequence.items(self.expressions(items))
+            case ast.Call(function, arguments, []) if self.library_name(function) == "range":
+                match self.expressions(arguments):
+                    case [stop]:
+                        return Sequence.range(zero, stop, one)
+                    case [start, stop]:
+                        return Sequence.range(start, stop, one)
+                    case [start, stop, step]:
+                        return Sequence.range(start, stop, step)
+        raise Refusal(node.lineno, f"a loop has to be over a fixed range or list, and not {excerpt(node)}")
 
     def bindings(self, target, value):
         match target, value:

@@ -30,6 +30,9 @@ pub data Statement { line: Int, action: Action }
 pub type Action =
   | assign(List<Binding>)  // All at once, as in `a, b = b, a`.
   | branch(Branch)
+  | repeat(Loop)
+  | leave_loop             // break
+  | next_pass              // continue
   | finish(List<Binding>)  // A return. Several results come from a tuple or a dict.
 
 // `wording` is the test as Python writes it, for a label. An elif is a Branch inside `if_false`.
@@ -39,6 +42,12 @@ pub data Branch {
   if_true: List<Statement>,
   if_false: List<Statement>,
 }
+
+pub data Loop { variable: Text, over: Sequence, body: List<Statement> }
+
+pub type Sequence =
+  | range(start: Expression, stop: Expression, step: Expression)
+  | items(List<Expression>)
 
 // `default` is none unless the script gives it as a plain value.
 pub data Parameter { name: Text, line: Int, default: Literal? }

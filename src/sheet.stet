@@ -1,6 +1,9 @@
 // A worksheet: one column of cells, with the inputs at the top and the formulas below them.
 import ./formula { Formula, mentions }
 
+// A spreadsheet has 1,048,576 rows, and the headings take one.
+pub const max_cells = 1_048_575
+
 // `line` is the line of the script that the cell came from.
 pub data Cell { label: Text, line: Int, formula: Formula }
 

@@ -1,4 +1,5 @@
 // Turns one Python expression into one formula.
+import ./fixed { Fixed }
 import ./formula { Formula, Function, Operator, Value, branch, number, truth }
 import ./python { Arithmetic, Comparison, Expression, Literal, Logic, Refusal }
 
@@ -18,7 +19,8 @@ pub fn Kind.merged(self, other: Kind) -> Kind {
 
 pub data Term { formula: Formula, kind: Kind }
 
-pub data Variable { position: Size, kind: Kind }
+// `fixed` is the variable's value, if that's the same whole number for every pond.
+pub data Variable { position: Size, kind: Kind, fixed: Fixed? = none }
 
 // The variables that are sure to have a value.
 pub type Scope = Map<Text, Variable>

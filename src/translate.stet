@@ -1,8 +1,9 @@
 // Turns a function into a sheet, with a cell for each assignment and each test.
+import ./fixed { Fixed, fixed_value }
 import ./flow { Flow, Guard, common_scope, passing }
-import ./formula { Formula, truth }
-import ./python { Binding, Branch, Refusal, Script, Statement }
-import ./sheet { Cell, Sheet }
+import ./formula { Formula, number, truth }
+import ./python { Binding, Branch, Expression, Loop, Refusal, Script, Statement }
+import ./sheet { Cell, Sheet, max_cells }
 import ./terms { Kind, Scope, Term, Variable, condition, term }
 
 // `results` has the positions of the cells that hold what the function returns.
@@ -34,10 +35,36 @@ type Builder {
   sheet: Sheet,
   latest: Map<Text, Size> = Map(),   // each variable's last cell, in whichever branch
   results: Map<Text, Size> = Map(),  // the same for each result
+  passes: List<Text> = [],           // where each enclosing loop has got to, as in "week 3"
 }
 
 // The ways out of some statements. `onward` is none if nothing gets to their end.
-type Exits { onward: Flow? = none, returns: Bool = false }
+type Exits {
+  onward: Flow? = none,
+  breaks: List<Flow> = [],
+  continues: List<Flow> = [],
+  returns: Bool = false,
+}
+
+// Adds the other's jumps to these, and returns its onward flow.
+fn Exits.absorb(edit self, take other: Exits) -> Flow? {
+  Exits { onward, breaks, continues, returns } = take other
+  @breaks.append(breaks)
+  @continues.append(continues)
+  @returns = @returns or returns
+  onward
+}
+
+fn Exits.has_jumps(self) -> Bool {
+  @returns or not @breaks.is_empty() or not @continues.is_empty()
+}
+
+// A value that's about to be assigned.
+type Assigned { term: Term, fixed: Fixed? }
+
+fn assigned(expression: Expression, scope: Scope) -> Assigned {
+  Assigned { term: term(expression, scope), fixed: fixed_value(expression, scope) }
+}
 
 // A longer guard gets a cell of its own, so that formulas stay short.
 const max_failed_tests = 3
@@ -50,8 +77,7 @@ fn Builder.block(edit self, statements: [Statement], take start: Flow) -> Exits 
       flow.guard = @guard_cell(flow.guard.formula(), statement.line)
     }
 
-    next = @statement(statement, flow)
-    exits = Exits { onward: next.onward, returns: exits.returns or next.returns }
+    exits.onward = exits.absorb(@statement(statement, flow))
   }
 
   exits
@@ -62,11 +88,14 @@ fn Builder.statement(edit self, statement: Statement, take flow: Flow) -> Exits 
   match statement.action {
     :assign(bindings) => {
       // Every value is read before any variable changes.
-      values = bindings.map(binding => term(binding.value, flow.scope))
+      values = bindings.map(binding => assigned(binding.value, flow.scope))
       for index, binding in bindings { @assign(binding.name, values[index], line, edit flow) }
       Exits { onward: flow }
     }
     :branch(branch) => @branch(branch, line, flow)
+    :repeat(repeat) => @unroll(repeat, line, flow)
+    :leave_loop => Exits { breaks: [flow] }
+    :next_pass => Exits { continues: [flow] }
     :finish(results) => {
       @finish(results, line, flow)
       Exits { returns: true }
@@ -74,10 +103,10 @@ fn Builder.statement(edit self, statement: Statement, take flow: Flow) -> Exits 
   }
 }
 
-fn Builder.assign(edit self, name: Str, value: Term, line: Int, edit flow: Flow) {
-  position = @add(name, flow.guard.around(value.formula, unchanged(@latest, name)), line)
+fn Builder.assign(edit self, name: Str, value: Assigned, line: Int, edit flow: Flow) {
+  position = @add(name, flow.guard.around(value.term.formula, unchanged(@latest, name)), line)
   @latest[name] = position
-  flow.scope[name] = Variable { position, kind: value.kind }
+  flow.scope[name] = Variable { position, kind: value.term.kind, fixed: value.fixed }
 }
 
 fn Builder.finish(edit self, results: [Binding], line: Int, flow: Flow) {
@@ -103,9 +132,66 @@ fn Builder.branch(edit self, branch: Branch, line: Int, flow: Flow) -> Exits fai
   taken = @block(branch.if_true, Flow { guard: passing(test), scope: flow.scope })
   other = @block(branch.if_false, Flow { guard: flow.guard.failing(test), scope: flow.scope })
 
-  returns = taken.returns or other.returns
-  ends = [taken.onward, other.onward].filter_map(end => end)
-  Exits { onward: @join(ends, if returns { none } else { flow.guard }, line), returns }
+  var exits = Exits {}
+  ends = [exits.absorb(taken), exits.absorb(other)].filter_map(end => end)
+  exits.onward = @join(ends, if exits.has_jumps() { none } else { flow.guard }, line)
+  exits
+}
+
+// Gives each pass of a loop its own rows, starting with one for the loop's variable.
+fn Builder.unroll(edit self, repeat: Loop, line: Int, start: Flow) -> Exits fails Refusal {
+  var exits = Exits { onward: start }
+  for index, value in loop_values(repeat, line, start.scope) {
+    var flow = exits.onward.take() else break
+    @assign(repeat.variable, value, line, edit flow)
+    guard = flow.guard
+
+    @passes.push(pass_name(repeat.variable, index, value.fixed))
+    var pass = @block(repeat.body, flow)
+    var ends = replace(edit pass.continues, [])
+    known: Guard? = if pass.has_jumps() { none } else { guard }
+    if exits.absorb(pass) is some(end) { ends.push(end) }
+    exits.onward = @join(ends, known, line)
+    _ = @passes.pop()
+  }
+
+  var ends = take exits.breaks
+  if exits.onward is some(end) { ends.push(end) }
+  returns = exits.returns
+  Exits { onward: @join(ends, if returns { none } else { start.guard }, line), returns }
+}
+
+fn loop_values(repeat: Loop, line: Int, scope: Scope) -> List<Assigned> {
+  match repeat.over {
+    :items(items) => items.map(item => assigned(item, scope))
+    :range(start, stop, step) => {
+      values = range_values(bound(start, scope), bound(stop, scope), bound(step, scope), line)
+      values.map(value => {
+        Assigned { term: Term { formula: number(F64(value)), kind: :number }, fixed: value }
+      })
+    }
+  }
+}
+
+fn bound(expression: Expression, scope: Scope) -> Fixed {
+  fixed_value(expression, scope) else {
+    reason = "a range needs whole numbers that are the same for every pond, to become rows"
+    fail Refusal { line: expression.line, reason }
+  }
+}
+
+fn range_values(start: Fixed, stop: Fixed, step: Fixed, line: Int) -> List<Fixed> {
+  if step == 0 {
+    fail Refusal { line, reason: "a range can't have a step of 0" }
+  }
+
+  count = max(((stop - start) * step.sign()).ceil_div(step.abs()), 0)
+  if count > max_cells { fail too_many_rows(line) }
+  List.filled_by(count, index => start + index * step)
+}
+
+fn pass_name(variable: Str, index: Int, value: Fixed?) -> Text {
+  if variable != "_" and value is some(whole) { "{variable} {whole}" } else { "pass {index + 1}" }
 }
 
 // Merges flows where they meet. If nothing left by another way, `known` is the guard from before
@@ -128,6 +214,13 @@ fn Builder.guard_cell(edit self, formula: Formula, line: Int) -> Guard {
   passing(@add("still going", formula, line))
 }
 
-fn Builder.add(edit self, label: Str, take formula: Formula, line: Int) -> Size {
+fn Builder.add(edit self, name: Str, take formula: Formula, line: Int) -> Size {
+  if @sheet.size() >= max_cells { fail too_many_rows(line) }
+
+  label = if @passes.is_empty() { "{name}" } else { "{name} ({@passes.join(", ")})" }
   @sheet.add(Cell { label, line, formula })
+}
+
+fn too_many_rows(line: Int) -> Refusal {
+  Refusal { line, reason: "this needs more rows than a spreadsheet has" }
 }

@@ -101,3 +101,85 @@ test "what holds in only one branch is refused" {
   expect refusal("def f(a):\n  if a: return 1") == "2: the function can end here with no result"
   expect refusal("def f(a):\n  if a: return 1\n  return 1, 2").starts_with("3: every return")
 }
+
+test "a loop becomes rows for each week" {
+  source = """
+    WEEKS = 2
+    def f(kg):
+        for week in range(1, WEEKS + 1):
+            kg += kg * week
+        return kg
+    """
+  expect cells(source) == """
+    B3 WEEKS =2
+    B4 week =1
+    B5 kg (week 1) =B2+B2*B4
+    B6 week =2
+    B7 kg (week 2) =B5+B5*B6
+    B8 result =B7
+    """
+}
+
+test "a range has the values that it has in Python" {
+  bounds = "{each(-4, 0, 5)}, {each(-7, 0, 6)}, {each(-3, -1, 2)}"
+  source = "def f(a):\n  for n in range({bounds}): a = a * 3 + n\n  return a"
+  expect verdict(source, [:whole(1)]) is :agrees(_)
+}
+
+test "a range's bounds divide as Python does" {
+  bound = "{each(-7, 7)} {each("//", "%")} {each(-2, 2)}"
+  source = "def f(a):\n  for n in range(-9, {bound}): a = n\n  return a"
+  expect verdict(source, [:whole(1)]) is :agrees(_)
+}
+
+test "a list is read before its loop starts, and loops can nest" {
+  source = """
+    def f(a):
+        for x in [a, 2]:
+            a = 0
+            for _ in range(1):
+                a += x
+        return a
+    """
+  expect cells(source) == """
+    B3 x =B2
+    B4 a (pass 1) =0
+    B5 _ (pass 1) =0
+    B6 a (pass 1, pass 1) =B4+B3
+    B7 x =2
+    B8 a (x 2) =0
+    B9 _ (x 2) =0
+    B10 a (x 2, pass 1) =B8+B7
+    B11 result =B10
+    """
+}
+
+test "break, continue and return each skip what they should" {
+  source = """
+    def f(kg, target):
+        for week in range(6):
+            if week % 3 == 1:
+                continue
+            kg += week
+            if kg == target:
+                return -1, kg
+            if kg > target:
+                break
+            kg += 1
+        return week, kg
+    """
+  expect verdict(source, [:whole(3), :whole(each(0..25))]) is :agrees(_)
+}
+
+test "a loop that isn't fixed is refused" {
+  over = each("range(a)", "range(n)", "range(4 / 2)", "range(1, 2, 0)", "range(10 ** 12)", "a")
+  source = "def f(a):\n  n = 2\n  if a: n = 3\n  for week in {over}: a += 1\n  return a"
+  expect refusal(source).starts_with("4: ")
+}
+
+test "a loop isn't unrolled if it only looks fixed, or has an else" {
+  expect refusal("def f(range):\n  for n in range(2): pass\n  return 1")
+    .starts_with("2: a loop has")
+  expect refusal("def f(a):\n  for n in [1]: pass\n  else: a = 1\n  return a").starts_with("2: ")
+  expect refusal("def f(a):\n  for n in []: pass\n  return n") == "3: `n` may have no value here"
+}
