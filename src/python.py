@@ -32,6 +32,8 @@ COMPARISONS = {
     ast.GtE: Comparison.at_least,
 }
 
+CONSTANTS = {"math.pi": math.pi, "math.e": math.e, "math.tau": math.tau}
+
 ASSIGNMENTS = (ast.Assign, ast.AnnAssign, ast.AugAssign)
 
 
@@ -170,6 +172,18 @@ def number_literal(value, node):
     raise Refusal(node.lineno, "this number has more digits than the 15 that a spreadsheet keeps")
 
 
+def imported_names(node, alias):
+    """Returns the full name for each name that the import brings in."""
+    if isinstance(node, ast.Import):
+        top = alias.name.partition(".")[0]
+        return {alias.asname: alias.name} if alias.asname else {top: top}
+    if alias.name != "*":
+        return {alias.asname or alias.name: f"{node.module}.{alias.name}"}
+    if node.module != "math":
+        raise Refusal(node.lineno, "only math can be imported with *")
+    return {name: f"math.{name}" for name in dir(math) if not name.startswith("_")}
+
+
 def is_main_guard(node):
     match node:
         case ast.If(ast.Compare(ast.Name("__name__"), [ast.Eq()], [ast.Constant("__main__")]), _, []):
@@ -180,12 +194,15 @@ def is_main_guard(node):
 class Reader:
     def __init__(self, own_names):
         self.own_names = own_names  # These hide Python's, so that `range` may not be the real one.
+        self.imports = {}
 
     def library_name(self, node):
-        """Returns the name of the part of Python that the node refers to, or None."""
+        """Returns the full name of the part of Python that the node refers to, such as math.pi, or None."""
         match node:
             case ast.Name(name) if name not in self.own_names:
-                return name
+                return self.imports.get(name, name)
+            case ast.Attribute(ast.Name(name) as module, attribute) if name in self.imports:
+                return (prefix := self.library_name(module)) and f"{prefix}.{attribute}"
         return None
 
     def top_level(self, module):
@@ -213,6 +230,10 @@ class Reader:
             module = alias.name if isinstance(node, ast.Import) else "." * node.level + (node.module or "")
             if module.partition(".")[0] not in sys.stdlib_module_names:
                 raise Refusal(node.lineno, f"`{module}` isn't part of Python, so the script can't be checked")
+            for name, full_name in imported_names(node, alias).items():
+                if name in self.own_names:
+                    raise Refusal(node.lineno, f"`{name}` is both imported and defined by the script")
+                self.imports[name] = full_name
 
     def block(self, nodes):
         return [statement for node in nodes for statement in self.statement(node)]
@@ -291,9 +312,13 @@ class Reader:
     def form(self, node):
         if (literal := literal_of(node)) is not None:
             return Form.literal(literal)
+        if constant := CONSTANTS.get(self.library_name(node)):
+            return Form.literal(Literal.real(constant))
         match node:
             case ast.Name(name):
                 return Form.variable(name)
+            case ast.Call(function, arguments, []) if name := self.library_name(function):
+                return Form.call(name, self.expressions(arguments))
             case ast.UnaryOp(ast.USub(), operand):
                 return Form.negative(self.expression(operand))
             case ast.BinOp(left, operator, right) if type(operator) in ARITHMETIC:

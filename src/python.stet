@@ -16,8 +16,9 @@ pub type Form =
   | variable(Text)
   | negative(Expression)
   | arithmetic(Arithmetic, Expression, Expression)
+  | call(Text, List<Expression>)  // One of Python's own functions, such as "math.floor".
   | comparison(Expression, List<(Comparison, Expression)>)  // It may be a chain, as in a < b < c.
-  | among(Expression, List<Expression>)                     // a in (b, c)
+  | among(Expression, List<Expression>)  // a in (b, c)
   | opposite(Expression)
   | logic(Logic, Expression, Expression)
   | choice(test: Expression, if_true: Expression, if_false: Expression)

@@ -1,5 +1,6 @@
 // Turns one Python expression into one formula.
-import ./fixed { Fixed }
+import ./calls
+import ./fixed { Fixed, fixed_value }
 import ./formula { Formula, Function, Operator, Value, branch, number, truth }
 import ./python { Arithmetic, Comparison, Expression, Literal, Logic, Refusal }
 
@@ -56,6 +57,7 @@ pub fn term(expression: Expression, scope: Scope) -> Term fails Refusal {
       formula = combine(operator, numeric(left, scope), numeric(right, scope))
       Term { formula, kind: :number }
     }
+    :call(name, arguments) => Term { formula: call(name, arguments, line, scope), kind: :number }
     :comparison(first, links) => Term { formula: chain(first, links, scope), kind: :truth }
     :among(item, group) => Term { formula: among(item, group, scope), kind: :truth }
     :opposite(operand) => {
@@ -112,24 +114,27 @@ fn combine(operator: Arithmetic, left: Formula, right: Formula) -> Formula {
     // INT rounds down, as Python does. QUOTIENT and TRUNC would round toward zero.
     :floor_divide => :call(:int, [:infix(:divide, left, right)])
     :remainder => :call(:mod, [left, right])
-    :power => power(left, right)
+    :power => calls.power(left, right)
   }
 }
 
-// 0 ** 0 is 1 in Python, but an error in Excel.
-fn power(base: Formula, exponent: Formula) -> Formula {
-  plain = Formula.call(:power, [base, exponent])
-  if is_nonzero_constant(base) or is_nonzero_constant(exponent) { return plain }
-
-  both_zero = Formula.call(:all_of, [
-    :infix(:equal, base, number(0.0)),
-    :infix(:equal, exponent, number(0.0)),
-  ])
-  branch(both_zero, number(1.0), plain)
+fn call(name: Str, arguments: [Expression], line: Int, scope: Scope) -> Formula fails Refusal {
+  match (name, arguments) {
+    ("round", [x]) => calls.round_half_even(numeric(x, scope), 0)
+    ("round", [x, places]) => calls.round_half_even(numeric(x, scope), fixed_places(places, scope))
+    else => calls.call(name, arguments.map(argument => numeric(argument, scope))) else {
+      given = arguments.size.with_noun("argument", "arguments")
+      fail Refusal { line, reason: "`{name}` with {given} has no spreadsheet form" }
+    }
+  }
 }
 
-fn is_nonzero_constant(formula: Formula) -> Bool {
-  formula is :constant(:number(value)) and value != 0.0
+fn fixed_places(places: Expression, scope: Scope) -> calls.Places {
+  if fixed_value(places, scope) is some(whole) and calls.Places.of(whole) is some(fixed) {
+    return fixed
+  }
+
+  fail Refusal { line: places.line, reason: "round needs a fixed number of places, from -15 to 15" }
 }
 
 fn select(test: Formula, if_true: Term, if_false: Term) -> Term {

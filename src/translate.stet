@@ -88,7 +88,7 @@ fn Builder.statement(edit self, statement: Statement, take flow: Flow) -> Exits 
   match statement.action {
     :assign(bindings) => {
       // Every value is read before any variable changes.
-      values = bindings.map(binding => assigned(binding.value, flow.scope))
+      values = bindings.map(binding => @prepare(binding, line, flow))
       for index, binding in bindings { @assign(binding.name, values[index], line, edit flow) }
       Exits { onward: flow }
     }
@@ -103,6 +103,20 @@ fn Builder.statement(edit self, statement: Statement, take flow: Flow) -> Exits 
   }
 }
 
+// The formula for round has its operand three times, so a long operand gets a cell of its own.
+fn Builder.prepare(edit self, binding: Binding, line: Int, flow: Flow) -> Assigned {
+  :call("round", [operand, ..]) = binding.value.form else return assigned(binding.value, flow.scope)
+  if operand.form is :variable(_) | :literal(_) { return assigned(binding.value, flow.scope) }
+
+  name = "{binding.name} before rounding"
+  var inner = copy flow
+  @assign(name, assigned(operand, flow.scope), line, edit inner)
+
+  var rounded = copy binding.value
+  if edit rounded.form is :call(_, arguments) { arguments[0].form = :variable(name) }
+  assigned(rounded, inner.scope)
+}
+
 fn Builder.assign(edit self, name: Str, value: Assigned, line: Int, edit flow: Flow) {
   position = @add(name, flow.guard.around(value.term.formula, unchanged(@latest, name)), line)
   @latest[name] = position
@@ -115,7 +129,7 @@ fn Builder.finish(edit self, results: [Binding], line: Int, flow: Flow) {
   }
 
   for binding in results {
-    value = term(binding.value, flow.scope).formula
+    value = @prepare(binding, line, flow).term.formula
     position = @add(binding.name, flow.guard.around(value, unchanged(@results, binding.name)), line)
     @results[binding.name] = position
   }
