@@ -50,7 +50,7 @@ def read(source, function):
     local_names = {parameter.name for parameter in parameters} | assigned_names(chosen.body)
     reader = Reader(set(functions) | assigned_names(node for node in module.body if isinstance(node, ASSIGNMENTS)))
     constants = reader.top_level(module)
-    reader.own_names |= local_names
+    reader.enter_function(local_names)
     body = reader.block(chosen.body)
     return Script(function, chosen.end_lineno, parameters, sorted(local_names), constants, body)
 
@@ -195,6 +195,11 @@ class Reader:
     def __init__(self, own_names):
         self.own_names = own_names  # These hide Python's, so that `range` may not be the real one.
         self.imports = {}
+        self.lists = {}  # the size of each list of constants
+
+    def enter_function(self, local_names):
+        self.own_names |= local_names
+        self.lists = {name: size for name, size in self.lists.items() if name not in local_names}
 
     def library_name(self, node):
         """Returns the full name of the part of Python that the node refers to, such as math.pi, or None."""
@@ -219,11 +224,21 @@ class Reader:
                 case ast.Expr(ast.Constant()):
                     pass
                 case _ if isinstance(node, ASSIGNMENTS):
-                    constants += self.statement(node)
+                    constants += self.constant(node)
                 case _ if not is_main_guard(node):
                     reason = "is outside the function, so put it under `if __name__ == \"__main__\":`"
                     raise Refusal(node.lineno, f"{excerpt(node)} {reason}")
         return constants
+
+    def constant(self, node):
+        if changed := assigned_names([node]) & set(self.lists):
+            raise Refusal(node.lineno, f"the list `{min(changed)}` can be set only once")
+        match node:
+            case ast.Assign([ast.Name(name)], ast.List(items) | ast.Tuple(items)):
+                bindings = [Binding(f"{name}[{n}]", item) for n, item in enumerate(self.expressions(items))]
+                self.lists[name] = len(items)
+                return [Statement(node.lineno, Action.assign(bindings))]
+        return self.statement(node)
 
     def add_import(self, node):
         for alias in node.names:
@@ -272,6 +287,9 @@ class Reader:
         match node:
             case ast.List(items) | ast.Tuple(items):
                 return Sequence.items(self.expressions(items))
+            case ast.Name(name) if name in self.lists:
+                items = (Form.variable(f"{name}[{n}]") for n in range(self.lists[name]))
+                return Sequence.items([Expression(node.lineno, item) for item in items])
             case ast.Call(function, arguments, []) if self.library_name(function) == "range":
                 match self.expressions(arguments):
                     case [stop]:
@@ -315,8 +333,14 @@ class Reader:
         if constant := CONSTANTS.get(self.library_name(node)):
             return Form.literal(Literal.real(constant))
         match node:
+            case ast.Name(name) if name in self.lists:
+                raise Refusal(node.lineno, f"the whole list `{name}` doesn't fit in one cell")
             case ast.Name(name):
                 return Form.variable(name)
+            case ast.Subscript(ast.Name(name), index) if name in self.lists:
+                return Form.item(name, self.lists[name], self.expression(index))
+            case ast.Call(function, [ast.Name(name)], []) if name in self.lists and self.library_name(function) == "len":
+                return Form.literal(Literal.whole(self.lists[name]))
             case ast.Call(function, arguments, []) if name := self.library_name(function):
                 return Form.call(name, self.expressions(arguments))
             case ast.UnaryOp(ast.USub(), operand):

@@ -14,6 +14,7 @@ pub data Expression { line: Int, form: Form }
 pub type Form =
   | literal(Literal)
   | variable(Text)
+  | item(list: Text, size: Size, index: Expression)  // Its items are variables, such as "TEMPS[0]".
   | negative(Expression)
   | arithmetic(Arithmetic, Expression, Expression)
   | call(Text, List<Expression>)  // One of Python's own functions, such as "math.floor".

@@ -47,11 +47,8 @@ pub fn term(expression: Expression, scope: Scope) -> Term fails Refusal {
   line = expression.line
   match expression.form {
     :literal(literal) => Term { formula: :constant(value_of(literal)), kind: kind_of(literal) }
-    :variable(name) => {
-      variable = scope.get(name)
-        else fail Refusal { line, reason: "`{name}` may have no value here" }
-      Term { formula: :cell(variable.position), kind: variable.kind }
-    }
+    :variable(name) => reference(name, line, scope)
+    :item(list, size, index) => reference(item_name(list, size, index, scope), line, scope)
     :negative(operand) => Term { formula: :negate(numeric(operand, scope)), kind: :number }
     :arithmetic(operator, left, right) => {
       formula = combine(operator, numeric(left, scope), numeric(right, scope))
@@ -68,6 +65,20 @@ pub fn term(expression: Expression, scope: Scope) -> Term fails Refusal {
       select(condition(test, scope), term(if_true, scope), term(if_false, scope))
     }
   }
+}
+
+fn reference(name: Str, line: Int, scope: Scope) -> Term {
+  variable = scope.get(name) else fail Refusal { line, reason: "`{name}` may have no value here" }
+  Term { formula: :cell(variable.position), kind: variable.kind }
+}
+
+fn item_name(list: Str, size: Size, index: Expression, scope: Scope) -> Text {
+  line = index.line
+  at = fixed_value(index, scope)
+    else fail Refusal { line, reason: "an index has to be the same whole number for every pond" }
+  if not -size <= at < size { fail Refusal { line, reason: "`{list}` has no item {at}" } }
+
+  "{list}[{at.floor_mod(size)}]"
 }
 
 // Returns a formula for whether Python counts the expression as true.

@@ -160,7 +160,7 @@ fn Builder.unroll(edit self, repeat: Loop, line: Int, start: Flow) -> Exits fail
     @assign(repeat.variable, value, line, edit flow)
     guard = flow.guard
 
-    @passes.push(pass_name(repeat.variable, index, value.fixed))
+    @passes.push(pass_name(repeat, index, value.fixed))
     var pass = @block(repeat.body, flow)
     var ends = replace(edit pass.continues, [])
     known: Guard? = if pass.has_jumps() { none } else { guard }
@@ -204,8 +204,12 @@ fn range_values(start: Fixed, stop: Fixed, step: Fixed, line: Int) -> List<Fixed
   List.filled_by(count, index => start + index * step)
 }
 
-fn pass_name(variable: Str, index: Int, value: Fixed?) -> Text {
-  if variable != "_" and value is some(whole) { "{variable} {whole}" } else { "pass {index + 1}" }
+fn pass_name(repeat: Loop, index: Int, value: Fixed?) -> Text {
+  if repeat.over is :range(_, _, _) and repeat.variable != "_" and value is some(whole) {
+    return "{repeat.variable} {whole}"
+  }
+
+  "pass {index + 1}"
 }
 
 // Merges flows where they meet. If nothing left by another way, `known` is the guard from before

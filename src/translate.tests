@@ -147,9 +147,9 @@ test "a list is read before its loop starts, and loops can nest" {
     B5 _ (pass 1) =0
     B6 a (pass 1, pass 1) =B4+B3
     B7 x =2
-    B8 a (x 2) =0
-    B9 _ (x 2) =0
-    B10 a (x 2, pass 1) =B8+B7
+    B8 a (pass 2) =0
+    B9 _ (pass 2) =0
+    B10 a (pass 2, pass 1) =B8+B7
     B11 result =B10
     """
 }
@@ -182,4 +182,44 @@ test "a loop isn't unrolled if it only looks fixed, or has an else" {
     .starts_with("2: a loop has")
   expect refusal("def f(a):\n  for n in [1]: pass\n  else: a = 1\n  return a").starts_with("2: ")
   expect refusal("def f(a):\n  for n in []: pass\n  return n") == "3: `n` may have no value here"
+}
+
+test "a list of constants has a cell for each item" {
+  source = """
+    TEMPS = [18, 24.5]
+    def f(a):
+        for temp in TEMPS:
+            a += temp
+        for week in range(len(TEMPS)):
+            a -= TEMPS[week - 1]
+        return a
+    """
+  expect cells(source) == """
+    B3 TEMPS[0] =18
+    B4 TEMPS[1] =24.5
+    B5 temp =B3
+    B6 a (pass 1) =B2+B5
+    B7 temp =B4
+    B8 a (pass 2) =B6+B7
+    B9 week =0
+    B10 a (week 0) =B8-B4
+    B11 week =1
+    B12 a (week 1) =B10-B3
+    B13 result =B12
+    """
+  expect verdict(source, [:whole(1)]) is :agrees(_)
+}
+
+test "any other use of a list is refused" {
+  rest = each(
+    "def f(a): return L[a]",
+    "def f(a): return L[2]",
+    "def f(a): return L[-3]",
+    "def f(a): return L[:1]",
+    "def f(a): return L",
+    "def f(L): return L[0]",
+    "def f(a): L[0] = a",
+    "L = 1\ndef f(a): return a",
+  )
+  expect refusal("L = (1, 2)\n{rest}").starts_with("2: ")
 }
