@@ -11,8 +11,6 @@ pub data Flow { guard: Guard, scope: Scope }
 // A test's cell has the guard around it, so passing it implies all the rest.
 pub fn passing(test: Size) -> Guard { Guard { passed: test } }
 
-pub fn Guard.failing(self, test: Size) -> Guard { Guard { ..self, failed: @failed + [test] } }
-
 // Returns a formula that gives `reached` if the guard holds, and otherwise `skipped`.
 pub fn Guard.around(self, reached: Formula, skipped: Formula) -> Formula {
   if @passed is not none { return branch(@formula(), reached, skipped) }

@@ -47,7 +47,7 @@ pub fn number(value: F64) -> Formula { :constant(:number(value)) }
 
 pub fn truth(value: Bool) -> Formula { :constant(:truth(value)) }
 
-pub fn branch(test: Formula, if_true: Formula, if_false: Formula) -> Formula {
+pub fn branch(take test: Formula, take if_true: Formula, take if_false: Formula) -> Formula {
   :call(:branch, [test, if_true, if_false])
 }
 
@@ -96,6 +96,32 @@ fn Formula.as_operand(self, least_precedence: Int) -> Text {
   }
 
   if precedence < least_precedence { "({@unparenthesized()})" } else { @unparenthesized() }
+}
+
+// Says which of Excel's limits the formula breaks, if any.
+pub fn Formula.excess(self) -> Text? {
+  if @written().char_count() > 8192 { return "more than 8,192 characters" }
+  @excess_inside(0)
+}
+
+fn Formula.excess_inside(self, enclosing_calls: Int) -> Text? {
+  match self {
+    :constant(:text(text)) if text.char_count() > 255 => "a text of more than 255 characters"
+    :constant(_) | :cell(_) => none
+    :negate(operand) => operand.excess_inside(enclosing_calls)
+    :infix(_, left, right) => {
+      left.excess_inside(enclosing_calls) else right.excess_inside(enclosing_calls)
+    }
+    :call(_, _) if enclosing_calls >= 64 => "more than 64 nested functions"
+    :call(_, arguments) if arguments.size > 255 => "a function with more than 255 arguments"
+    :call(_, arguments) => {
+      for argument in arguments {
+        if argument.excess_inside(enclosing_calls + 1) is some(excess) { return excess }
+      }
+
+      none
+    }
+  }
 }
 
 // Whether the formula mentions the cell, even in a branch that isn't taken.

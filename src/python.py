@@ -1,12 +1,15 @@
 """The Python side of python.stet: reads a script into the few forms declared there, and runs the original."""
 import ast
+import contextlib
 import functools
+import io
 import math
 import sys
+import tokenize
 import warnings
 
 from stet import (
-    Action, Answer, Arithmetic, Binding, Branch, Comparison, Expression, Form, Literal, Logic, Loop, Parameter,
+    Action, Answer, Arithmetic, Arm, Binding, Branch, Comparison, Expression, Form, Literal, Logic, Loop, Parameter,
     Refusal, Script, Sequence, Statement, WhichFunction,
 )
 
@@ -33,6 +36,10 @@ COMPARISONS = {
 }
 
 CONSTANTS = {"math.pi": math.pi, "math.e": math.e, "math.tau": math.tau}
+
+# Stet takes a value that nests at most 128 deep. A statement or a comparison uses two levels.
+MAX_DEPTH = 120
+TOO_DEEP = "this is nested too deeply, so split it into steps"
 
 ASSIGNMENTS = (ast.Assign, ast.AnnAssign, ast.AugAssign)
 
@@ -111,10 +118,28 @@ def parse(source):
     except SyntaxError as error:
         # An unknown encoding has no line of its own, and is declared at the top.
         raise Refusal(error.lineno or 1, f"this isn't valid Python: {error.msg}") from None
+    except (RecursionError, MemoryError):
+        reason = "the script is nested too deeply for Python, and this is its longest statement"
+        raise Refusal(longest_statement(source), reason) from None
+
+
+def longest_statement(source):
+    """Returns the line on which the statement with the most tokens starts."""
+    statements = [[]]
+    with contextlib.suppress(tokenize.TokenError, SyntaxError):
+        for token in tokenize.tokenize(io.BytesIO(source).readline):
+            if token.type == tokenize.NEWLINE:
+                statements.append([])
+            elif token.type in (tokenize.NAME, tokenize.OP):
+                statements[-1].append(token.start[0])
+    return min(max(statements, key=len), default=1)
 
 
 def shortened(node):
-    text = ast.unparse(node).partition("\n")[0].rstrip(":")
+    try:
+        text = ast.unparse(node).partition("\n")[0].rstrip(":")
+    except RecursionError:
+        raise Refusal(node.lineno, TOO_DEEP) from None
     return text if len(text) <= 60 else f"{text[:57]}..."
 
 
@@ -196,6 +221,15 @@ class Reader:
         self.own_names = own_names  # These hide Python's, so that `range` may not be the real one.
         self.imports = {}
         self.lists = {}  # the size of each list of constants
+        self.depth = 0
+
+    @contextlib.contextmanager
+    def nested(self, node, levels):
+        self.depth += levels
+        if self.depth > MAX_DEPTH:
+            raise Refusal(node.lineno, TOO_DEEP)
+        yield
+        self.depth -= levels
 
     def enter_function(self, local_names):
         self.own_names |= local_names
@@ -254,7 +288,8 @@ class Reader:
         return [statement for node in nodes for statement in self.statement(node)]
 
     def statement(self, node):
-        return [Statement(node.lineno, action) for action in self.actions(node)]
+        with self.nested(node, 2):
+            return [Statement(node.lineno, action) for action in self.actions(node)]
 
     def actions(self, node):
         match node:
@@ -267,9 +302,8 @@ class Reader:
             case ast.AugAssign(ast.Name() as target, operator, value):
                 combined = ast.copy_location(ast.BinOp(target, operator, value), node)
                 return [Action.assign(self.bindings(target, combined))]
-            case ast.If(test, if_true, if_false):
-                branch = Branch(self.expression(test), shortened(test), self.block(if_true), self.block(if_false))
-                return [Action.branch(branch)]
+            case ast.If():
+                return [Action.branch(self.branch(node))]
             case ast.For(ast.Name(variable), over, body, []):
                 return [Action.repeat(Loop(variable, self.sequence(over), self.block(body)))]
             case ast.For(ast.Name()):
@@ -281,6 +315,14 @@ class Reader:
             case ast.Return(value) if value is not None:
                 return [Action.finish(self.results(value))]
         raise untranslatable(node)
+
+    def branch(self, node):
+        """To ast, each elif is an if inside an else. That would nest too deeply with an arm for each week."""
+        arms, rest = [], [node]
+        while len(rest) == 1 and isinstance(arm := rest[0], ast.If):
+            arms.append(Arm(arm.lineno, self.expression(arm.test), shortened(arm.test), self.block(arm.body)))
+            rest = arm.orelse
+        return Branch(arms, self.block(rest))
 
     def sequence(self, node):
         zero, one = (Expression(node.lineno, Form.literal(Literal.whole(n))) for n in (0, 1))
@@ -322,7 +364,8 @@ class Reader:
         return [Binding("result", self.expression(node))]
 
     def expression(self, node):
-        return Expression(node.lineno, self.form(node))
+        with self.nested(node, 2 if isinstance(node, ast.Compare) else 1):
+            return Expression(node.lineno, self.form(node))
 
     def expressions(self, nodes):
         return [self.expression(node) for node in nodes]

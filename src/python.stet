@@ -37,13 +37,11 @@ pub type Action =
   | next_pass              // continue
   | finish(List<Binding>)  // A return. Several results come from a tuple or a dict.
 
-// `wording` is the test as Python writes it, for a label. An elif is a Branch inside `if_false`.
-pub data Branch {
-  test: Expression,
-  wording: Text,
-  if_true: List<Statement>,
-  if_false: List<Statement>,
-}
+// An if, with an arm for it and one for each elif.
+pub data Branch { arms: List<Arm>, otherwise: List<Statement> }
+
+// `wording` is the test as Python writes it, for a label.
+pub data Arm { line: Int, test: Expression, wording: Text, body: List<Statement> }
 
 pub data Loop { variable: Text, over: Sequence, body: List<Statement> }
 

@@ -43,7 +43,21 @@ pub fn kind_of(literal: Literal) -> Kind {
   }
 }
 
+pub fn check_fits(formula: Formula, line: Int) {
+  if formula.excess() is some(excess) {
+    fail Refusal { line, reason: "the formula would have {excess}, so split this into steps" }
+  }
+}
+
+// Some formulas repeat an operand, and so can double in size at each level. Checking every level
+// stops that early.
 pub fn term(expression: Expression, scope: Scope) -> Term fails Refusal {
+  translated = unchecked_term(expression, scope)
+  check_fits(translated.formula, expression.line)
+  translated
+}
+
+fn unchecked_term(expression: Expression, scope: Scope) -> Term fails Refusal {
   line = expression.line
   match expression.form {
     :literal(literal) => Term { formula: :constant(value_of(literal)), kind: kind_of(literal) }
@@ -166,7 +180,7 @@ fn either_operand(logic: Logic, left: Term, right: Term, line: Int) -> Term {
 }
 
 // AND and OR don't stop early as Python does, so `b != 0 and a / b > 1` needs an IF.
-fn connect(logic: Logic, left: Formula, right: Formula) -> Formula {
+fn connect(logic: Logic, take left: Formula, take right: Formula) -> Formula {
   match logic {
     :both if can_fail(right) => branch(left, right, truth(false))
     :either if can_fail(right) => branch(left, truth(true), right)
@@ -176,8 +190,11 @@ fn connect(logic: Logic, left: Formula, right: Formula) -> Formula {
 }
 
 // This makes AND(a,b,c) and not AND(a,AND(b,c)).
-fn arguments_for(function: Function, formula: Formula) -> List<Formula> {
-  if formula is :call(called, arguments) and called == function { arguments } else { [formula] }
+fn arguments_for(function: Function, take formula: Formula) -> List<Formula> {
+  match take formula {
+    :call(called, arguments) if called == function => arguments
+    other => [other]
+  }
 }
 
 // Any arithmetic can fail, if only by overflowing.
@@ -196,9 +213,19 @@ fn can_fail(formula: Formula) -> Bool {
 
 fn chain(first: Expression, links: [(Comparison, Expression)], scope: Scope) -> Formula
     fails Refusal {
-  (comparison, second) = links[0]
-  formula = compare(comparison, term(first, scope), term(second, scope), first.line)
-  if links.size == 1 { formula } else { connect(:both, formula, chain(second, links[1..], scope)) }
+  operands = [term(first, scope)] + links.map(((_, operand)) => term(operand, scope))
+  var tests = List<Formula>()
+  for index, (comparison, _) in links {
+    tests.push(compare(comparison, operands[index], operands[index + 1], first.line))
+  }
+
+  var formula = tests.pop() else panic("a comparison has an operator")
+  for test in reverse tests {
+    formula = connect(:both, test, formula)
+    check_fits(formula, first.line)
+  }
+
+  formula
 }
 
 fn among(item: Expression, group: [Expression], scope: Scope) -> Formula fails Refusal {

@@ -53,3 +53,42 @@ test "a choice between two kinds can be returned, but not calculated with" {
   expect refusal(returning("('none' if is_cold else a) + 1"))
     == "2: a number is needed here, but this is a different kind of value in each branch"
 }
+
+fn nested(before: Str, after: Str, depth: Int) -> Text {
+  before.repeat(depth) + "a" + after.repeat(depth)
+}
+
+test "a formula is refused just beyond each of a spreadsheet's limits" {
+  expect refusal(returning(nested("abs(", ")", 64))) == "accepted"
+  expect refusal(returning(nested("abs(", ")", 65))).contains("more than 64 nested functions")
+  expect refusal(returning("min(a{",a".repeat(254)})")) == "accepted"
+  expect refusal(returning("min(a{",a".repeat(255)})")).contains("more than 255 arguments")
+  expect refusal(returning("'{"x".repeat(255)}'")) == "accepted"
+  expect refusal(returning("'{"x".repeat(256)}'")).contains("more than 255 characters")
+  expect refusal(returning(nested("round(", ")", 60)))
+    == "2: the formula would have more than 8,192 characters, so split this into steps"
+}
+
+test "a branch's IF counts toward the limit" {
+  source = "def f(a):\n  if a:\n    a = {nested("abs(", ")", 64)}\n  return a"
+  expect refusal(source).starts_with("3: the formula would have more than 64")
+}
+
+table Nesting | before: Str    | after: Str {
+  sum         | ""             | "+a"
+  sign        | "-"            | ""
+  call        | "min(1,"       | ")"
+  chain       | "a<"           | ""
+  comparison  | "(0<"          | ")"
+  group       | "(0 in ["      | "])"
+  logic       | "a and "       | ""
+  choice      | "1 if a else " | ""
+  attribute   | ""             | ".b"
+}
+
+test "an expression of any depth is translated, or refused with its line" {
+  nesting = each(Nesting.all)
+  depth = each(60, 90, 115, 116, 117, 118, 130, 900, 20_000)
+  outcome = refusal(returning(nested(nesting.before, nesting.after, depth)))
+  expect outcome == "accepted" or outcome.starts_with("2: ")
+}

@@ -4,7 +4,7 @@ import ./flow { Flow, Guard, common_scope, passing }
 import ./formula { Formula, number, truth }
 import ./python { Binding, Branch, Expression, Loop, Refusal, Script, Statement }
 import ./sheet { Cell, Sheet, max_cells }
-import ./terms { Kind, Scope, Term, Variable, condition, term }
+import ./terms { Kind, Scope, Term, Variable, check_fits, condition, term }
 
 // `results` has the positions of the cells that hold what the function returns.
 pub data Translation { sheet: Sheet, results: List<Size> }
@@ -66,17 +66,11 @@ fn assigned(expression: Expression, scope: Scope) -> Assigned {
   Assigned { term: term(expression, scope), fixed: fixed_value(expression, scope) }
 }
 
-// A longer guard gets a cell of its own, so that formulas stay short.
-const max_failed_tests = 3
-
 fn Builder.block(edit self, statements: [Statement], take start: Flow) -> Exits fails Refusal {
   var exits = Exits { onward: start }
   for statement in statements {
     var flow = exits.onward.take() else break
-    if flow.guard.failed.size > max_failed_tests {
-      flow.guard = @guard_cell(flow.guard.formula(), statement.line)
-    }
-
+    @shorten(edit flow.guard, statement.line)
     exits.onward = exits.absorb(@statement(statement, flow))
   }
 
@@ -141,13 +135,17 @@ fn unchanged(latest: Map<Text, Size>, name: Str) -> Formula {
 }
 
 fn Builder.branch(edit self, branch: Branch, line: Int, flow: Flow) -> Exits fails Refusal {
-  formula = flow.guard.around(condition(branch.test, flow.scope), truth(false))
-  test = @add("if {branch.wording}", formula, line)
-  taken = @block(branch.if_true, Flow { guard: passing(test), scope: flow.scope })
-  other = @block(branch.if_false, Flow { guard: flow.guard.failing(test), scope: flow.scope })
+  var exits = Exits {}, ends = List<Flow>(), untaken = copy flow
+  for arm in branch.arms {
+    @shorten(edit untaken.guard, arm.line)
+    formula = untaken.guard.around(condition(arm.test, flow.scope), truth(false))
+    test = @add("if {arm.wording}", formula, arm.line)
+    taken = Flow { guard: passing(test), scope: flow.scope }
+    if exits.absorb(@block(arm.body, taken)) is some(end) { ends.push(end) }
+    untaken.guard.failed.push(test)
+  }
 
-  var exits = Exits {}
-  ends = [exits.absorb(taken), exits.absorb(other)].filter_map(end => end)
+  if exits.absorb(@block(branch.otherwise, untaken)) is some(end) { ends.push(end) }
   exits.onward = @join(ends, if exits.has_jumps() { none } else { flow.guard }, line)
   exits
 }
@@ -228,12 +226,18 @@ fn Builder.join(edit self, flows: [Flow], known: Guard?, line: Int) -> Flow? {
   joined
 }
 
+// A long guard gets a cell of its own, so that formulas stay short.
+fn Builder.shorten(edit self, edit guard: Guard, line: Int) {
+  if guard.failed.size > 3 { guard = @guard_cell(guard.formula(), line) }
+}
+
 fn Builder.guard_cell(edit self, formula: Formula, line: Int) -> Guard {
   passing(@add("still going", formula, line))
 }
 
 fn Builder.add(edit self, name: Str, take formula: Formula, line: Int) -> Size {
   if @sheet.size() >= max_cells { fail too_many_rows(line) }
+  check_fits(formula, line)
 
   label = if @passes.is_empty() { "{name}" } else { "{name} ({@passes.join(", ")})" }
   @sheet.add(Cell { label, line, formula })

@@ -94,6 +94,17 @@ test "a long run of early returns keeps its formulas short" {
   expect verdict(source, [:whole(each(0..=20))]) is :agrees(_)
 }
 
+test "a branch can have an arm for every day of the year" {
+  var source = "def f(a):\n  if a < 0: b = 0\n"
+  for day in 0..365 { source.add("  elif a <= {day}: b = {day * day}\n") }
+  source.add("  else: b = -1\n  return b")
+  expect translated(source).sheet.cells
+      .map(cell => cell.formula.written())
+      .max_by(text => text.size)
+    == "=IF(AND(B227,NOT(OR(B228,B230,B232))),B2<=102,FALSE)"
+  expect verdict(source, [:whole(each(-1, 2, 3, 4, 5, 364, 365))]) is :agrees(_)
+}
+
 test "what holds in only one branch is refused" {
   expect refusal("def f(a):\n  if a: b = 1\n  return b") == "3: `b` may have no value here"
   expect refusal("def f(a):\n  if a: b = 1\n  else: a = b\n  return a").starts_with("3: `b`")
@@ -222,4 +233,12 @@ test "any other use of a list is refused" {
     "L = 1\ndef f(a): return a",
   )
   expect refusal("L = (1, 2)\n{rest}").starts_with("2: ")
+}
+
+test "branches that nest too deeply are refused" {
+  depth = each(58, 59, 98)
+  var source = "def f(a):\n"
+  for level in 1..=depth { source.add("{" ".repeat(level)}if a:\n") }
+  source.add("{" ".repeat(depth + 1)}a = 1\n return a")
+  expect refusal(source).ends_with(if depth == 58 { "accepted" } else { "split it into steps" })
 }
