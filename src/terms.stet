@@ -1,8 +1,9 @@
 // Turns one Python expression into one formula.
+import ./arithmetic { combine }
 import ./calls
 import ./fixed { Fixed, fixed_value }
 import ./formula { Formula, Function, Operator, Value, branch, number, truth }
-import ./python { Arithmetic, Comparison, Expression, Literal, Logic, Refusal }
+import ./python { Comparison, Expression, Literal, Logic, Refusal }
 
 // Python converts between these in ways that a spreadsheet doesn't, so each formula's kind is
 // tracked, and every conversion is written out.
@@ -127,20 +128,6 @@ fn Term.as_truth(self, line: Int) -> Formula {
 
 fn wrong_kind(needed: Kind, found: Kind, line: Int) -> Refusal {
   Refusal { line, reason: "{needed.noun} is needed here, but this is {found.noun}" }
-}
-
-fn combine(operator: Arithmetic, left: Formula, right: Formula) -> Formula {
-  match operator {
-    :add => :infix(:add, left, right)
-    :subtract => :infix(:subtract, left, right)
-    :multiply => :infix(:multiply, left, right)
-    :divide => :infix(:divide, left, right)
-
-    // INT rounds down, as Python does. QUOTIENT and TRUNC would round toward zero.
-    :floor_divide => :call(:int, [:infix(:divide, left, right)])
-    :remainder => :call(:mod, [left, right])
-    :power => calls.power(left, right)
-  }
 }
 
 fn call(name: Str, arguments: [Expression], line: Int, scope: Scope) -> Formula fails Refusal {

@@ -1,0 +1,60 @@
+// Formulas for Python's arithmetic operators.
+import ./calls { power }
+import ./formula { Formula }
+import ./python { Arithmetic }
+
+pub fn combine(operator: Arithmetic, left: Formula, right: Formula) -> Formula {
+  match operator {
+    :add => :infix(:add, left, right)
+    :subtract => :infix(:subtract, left, right)
+    :multiply => :infix(:multiply, left, right)
+    :divide => :infix(:divide, left, right)
+
+    // INT rounds down, as Python does. QUOTIENT and TRUNC would round toward zero.
+    :floor_divide => :call(:int, [:infix(:divide, left, right)])
+    :remainder => :call(:mod, [left, right])
+    :power => power(left, right)
+  }
+}
+
+// What spreadsheets document INT and MOD to give for whole numbers, in exact arithmetic.
+// It's none for an error, and for any formula that isn't covered here.
+spec fn documented(formula: Formula, cells: [Int]) -> Int? {
+  match formula {
+    :cell(position) => cells.get(position)
+    :negate(operand) => -(try documented(operand, cells))
+    :infix(:add, a, b) => (try documented(a, cells)) + (try documented(b, cells))
+    :infix(:subtract, a, b) => (try documented(a, cells)) - (try documented(b, cells))
+    :infix(:multiply, a, b) => (try documented(a, cells)) * (try documented(b, cells))
+    :call(:int, [:infix(:divide, a, b)]) => {
+      rounded_down(try documented(a, cells), try documented(b, cells))
+    }
+    :call(:mod, [a, b]) => {
+      (n, d) = (try documented(a, cells), try documented(b, cells))
+      n - d * (try rounded_down(n, d))
+    }
+    else => none
+  }
+}
+
+spec fn rounded_down(n: Int, d: Int) -> Int? {
+  if d == 0 { return none }
+  if n % d != 0 and (n < 0) != (d < 0) { n / d - 1 } else { n / d }
+}
+
+// This is how Python's reference defines // and %. The quotient and the remainder make up the
+// dividend, and the remainder is smaller than the divisor and has its sign.
+spec fn is_python_division(dividend: Int, divisor: Int, quotient: Int, remainder: Int) -> Bool {
+  quotient * divisor + remainder == dividend
+    and (0 <= remainder < divisor or divisor < remainder <= 0)
+}
+
+pub proof fn division_keeps_its_meaning(left: Formula, right: Formula, cells: [Int]) {
+  claim if documented(left, cells) is some(dividend)
+      and documented(right, cells) is some(divisor)
+      and divisor != 0 {
+    documented(combine(:floor_divide, left, right), cells) is some(quotient)
+      and documented(combine(:remainder, left, right), cells) is some(remainder)
+      and is_python_division(dividend, divisor, quotient, remainder)
+  }
+}
