@@ -13,6 +13,11 @@ pub data Translation { sheet: Sheet, results: List<Size> }
 pub fn translate(script: Script, kinds: [Kind]) -> Translation {
   require kinds.size == script.parameters.size
 
+  // The sheet's inputs are the function's parameters, and a Sheet has no input twice.
+  claim if succeeds {
+    result.sheet.inputs == script.parameters.map(parameter => parameter.name)
+  }
+
   var builder = Builder { sheet: Sheet(script.parameters.map(parameter => parameter.name)) }
   var flow = builder.block(script.constants, Flow { guard: Guard {}, scope: Scope() }).onward
     else panic("the constants are only assignments")
@@ -67,6 +72,8 @@ fn assigned(expression: Expression, scope: Scope) -> Assigned {
 }
 
 fn Builder.block(edit self, statements: [Statement], take start: Flow) -> Exits fails Refusal {
+  claim @sheet.inputs == old @sheet.inputs
+
   var exits = Exits { onward: start }
   for statement in statements {
     var flow = exits.onward.take() else break
@@ -78,6 +85,8 @@ fn Builder.block(edit self, statements: [Statement], take start: Flow) -> Exits 
 }
 
 fn Builder.statement(edit self, statement: Statement, take flow: Flow) -> Exits fails Refusal {
+  claim @sheet.inputs == old @sheet.inputs
+
   line = statement.line
   match statement.action {
     :assign(bindings) => {
@@ -135,6 +144,8 @@ fn unchanged(latest: Map<Text, Size>, name: Str) -> Formula {
 }
 
 fn Builder.branch(edit self, branch: Branch, line: Int, flow: Flow) -> Exits fails Refusal {
+  claim @sheet.inputs == old @sheet.inputs
+
   var exits = Exits {}, ends = List<Flow>(), untaken = copy flow
   for arm in branch.arms {
     @shorten(edit untaken.guard, arm.line)
@@ -152,6 +163,8 @@ fn Builder.branch(edit self, branch: Branch, line: Int, flow: Flow) -> Exits fai
 
 // Gives each pass of a loop its own rows, starting with one for the loop's variable.
 fn Builder.unroll(edit self, repeat: Loop, line: Int, start: Flow) -> Exits fails Refusal {
+  claim @sheet.inputs == old @sheet.inputs
+
   var exits = Exits { onward: start }
   for index, value in loop_values(repeat, line, start.scope) {
     var flow = exits.onward.take() else break
@@ -240,6 +253,8 @@ fn Builder.add(edit self, name: Str, take formula: Formula, line: Int) -> Size {
   check_fits(formula, line)
 
   label = if @passes.is_empty() { "{name}" } else { "{name} ({@passes.join(", ")})" }
+
+  // allow(slow-guard): it reads the formula once, and is what rules out a cycle.
   @sheet.add(Cell { label, line, formula })
 }
 
