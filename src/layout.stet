@@ -21,6 +21,22 @@ pub fn text_table(sheet: Sheet, inputs: [Value]) -> Text {
   unicode.format_table(rows, [:left, :right, :left, :right, :right])
 }
 
+// Tab-separated rows to paste at A1. No label or text has a tab or a line break.
+pub fn tab_separated(sheet: Sheet, inputs: [Value]) -> Text {
+  var text = "Label\tValue\tSource\n"
+  for position, name in sheet.inputs { text.add("{name}\t{typed(inputs[position])}\tinput\n") }
+  for cell in sheet.cells {
+    text.add("{cell.label}\t{cell.formula.written()}\tline {cell.line}\n")
+  }
+
+  text
+}
+
+// Bare text could be taken for a date, or run as a formula.
+fn typed(input: Value) -> Text {
+  if input is :text(_) { "={input.written()}" } else { input.written() }
+}
+
 fn shown(outcome: Outcome) -> Text {
   match outcome {
     :value(:number(number)) => Value.number(shortened(number, 10)).written()

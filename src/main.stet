@@ -1,4 +1,4 @@
-// feedsheet SCRIPT PONDS [--function NAME]
+// feedsheet SCRIPT PONDS [--function NAME] [--tabs]
 //
 // Prints a Python function as a worksheet, and reports on standard error whether the two agree.
 import cli
@@ -16,6 +16,7 @@ data Options {
   script: cli.File,  // the Python script
   ponds: cli.File,   // a CSV file, with a column for each input and a row for each pond
   function: Text?,   // the function to translate, if the script has several
+  tabs: Bool,        // print tab-separated rows, to paste into a spreadsheet at A1
 }
 
 Options is cli.Cli {
@@ -61,7 +62,13 @@ fn run(options: Options) {
     fail refused("{pond.name}: the script gave no answer within a minute")
   })
 
-  table = layout.text_table(translation.sheet, ponds[0].inputs.map(input => value_of(input)))
+  (sheet, inputs) = (translation.sheet, ponds[0].inputs.map(input => value_of(input)))
+  table = if options.tabs {
+    layout.tab_separated(sheet, inputs)
+  } else {
+    layout.text_table(sheet, inputs)
+  }
+
   io.with_stdout(add => add(table)) catch e {
     fail Failure { exit_code: exit_output_lost, message: "the output is incomplete: {e}" }
   }

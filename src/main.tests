@@ -27,6 +27,19 @@ test "the table is filled in for the first pond, and every pond is checked" with
   })
 }
 
+test "--tabs prints rows to paste, and a pond's text can't become a formula" with scenarios {
+  script = "def f(kg, note):\n  return kg * 2"
+  expect_run(script, "kg,note\n1.5,\"=\"\"x\"\"&A1\"", options: "--tabs", check: ran => {
+    expect ran.exit_code == 0
+    expect ran.stdout.lines() == [
+      "Label\tValue\tSource",
+      "kg\t1.5\tinput",
+      "note\t=\"=\"\"x\"\"&A1\"\tinput",
+      "result\t=B2*2\tline 2",
+    ]
+  })
+}
+
 test "one pond that differs makes the run fail" with scenarios {
   expect_run("def f(a): return a // 0.1", "a\n0.25\n1\n", ran => {
     expect ran.exit_code == 1 and ran.stdout.contains("=INT(B2/0.1)")
