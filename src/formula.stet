@@ -75,7 +75,11 @@ fn Formula.unparenthesized(self) -> Text {
     :negate(operand) => "-{operand.as_operand(atom_precedence)}"
     :infix(operator, left, right) => {
       // Even a+(b+c) keeps its parentheses, since regrouping can change how a sum is rounded.
-      right_text = right.as_operand(operator.precedence + 1)
+      var right_text = right.as_operand(operator.precedence + 1)
+      if operator is :add | :subtract and right_text.starts_with("-") {
+        right_text = "({right_text})"
+      }
+
       "{left.as_operand(operator.precedence)}{operator.symbol}{right_text}"
     }
     :call(function, arguments) => {
