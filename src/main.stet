@@ -59,7 +59,7 @@ fn run(options: Options) {
   }
 
   verdicts = ponds.map(pond => compare(source, script.function, translation, pond.inputs) catch _ {
-    fail refused("{pond.name}: the script gave no answer within a minute")
+    fail refused("{pond.name}: Python crashed, or took over a minute to run the script")
   })
 
   (sheet, inputs) = (translation.sheet, ponds[0].inputs.map(input => value_of(input)))

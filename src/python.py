@@ -39,7 +39,6 @@ CONSTANTS = {"math.pi": math.pi, "math.e": math.e, "math.tau": math.tau}
 
 # Stet takes a value that nests at most 128 deep. A statement or a comparison uses two levels.
 MAX_DEPTH = 120
-TOO_DEEP = "this is nested too deeply, so split it into steps"
 
 ASSIGNMENTS = (ast.Assign, ast.AnnAssign, ast.AugAssign)
 
@@ -118,6 +117,10 @@ def parse(source):
     except SyntaxError as error:
         # An unknown encoding has no line of its own, and is declared at the top.
         raise Refusal(error.lineno or 1, f"this isn't valid Python: {error.msg}") from None
+    except UnicodeDecodeError:
+        lines = enumerate(source.splitlines(), 1)
+        line = next((number for number, text in lines if text.decode(errors="ignore").encode() != text), 1)
+        raise Refusal(line, "this isn't valid Python: it isn't UTF-8") from None
     except (RecursionError, MemoryError):
         reason = "the script is nested too deeply for Python, and this is its longest statement"
         raise Refusal(longest_statement(source), reason) from None
@@ -138,8 +141,8 @@ def longest_statement(source):
 def shortened(node):
     try:
         text = ast.unparse(node).partition("\n")[0].rstrip(":")
-    except RecursionError:
-        raise Refusal(node.lineno, TOO_DEEP) from None
+    except (RecursionError, ValueError):  # It's too deep, or has a number that's too long to print.
+        return "..."
     return text if len(text) <= 60 else f"{text[:57]}..."
 
 
@@ -227,7 +230,7 @@ class Reader:
     def nested(self, node, levels):
         self.depth += levels
         if self.depth > MAX_DEPTH:
-            raise Refusal(node.lineno, TOO_DEEP)
+            raise Refusal(node.lineno, "this is nested too deeply, so split it into steps")
         yield
         self.depth -= levels
 

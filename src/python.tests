@@ -75,3 +75,27 @@ test "a refusal says what's wrong, on the line where it is" {
   expect refusal("def f(x): return x\nprint(f(1))").starts_with("2: `print(f(1))` is outside")
   expect refusal("import numpy\ndef f(x): return x").starts_with("1: `numpy` isn't part of Python")
 }
+
+test "a statement that can't even be quoted is refused with its line" {
+  statement = each("print(0x{"f".repeat(5000)})", "print(f'\\ud800\{x}')", "x = '\\ud800'")
+  expect refusal("def f(x):\n  {statement}").starts_with("2: ")
+}
+
+test "a damaged script is read or refused" (position: u16, byte: u8) {
+  var source =
+    copy "N = [1]\ndef f(a, b='x'):\n  for n in N:\n    if a < n: a //= 2\n  return a\n".bytes
+  source[Int(position) % source.size] = byte
+  _ = Python.read(source, none) catch e {
+    if e is Refusal(refused) { expect 1 <= refused.line <= 6 }
+    return
+  }
+}
+
+test "a byte that isn't UTF-8 is refused with its line" {
+  before = "N = [1]\ndef f(a, b='x'):\n  for n in N:\n"
+  source = concat([before, [0xe5], "   if a < n: a //= 2\n  return a\n"])
+  expect Python.read(source, none) fails Refusal {
+    line: 4,
+    reason: "this isn't valid Python: it isn't UTF-8",
+  }
+}
