@@ -14,3 +14,24 @@
 3. Whole-number division and remainders mean what they meant in the script, for negative values too.
 4. Anything that can't be translated is refused with its line number, and never left out.
 5. The sheet gives the function's answers, and I'm told of every sample pond for which it doesn't.
+
+## Other rules
+- Outside the function, a script may have only constants, other functions, imports of Python's own
+  modules and an `if __name__ == "__main__":` block. That block isn't run.
+- A call to one of the script's other functions is refused, and so is `print`.
+- Calls and variables aren't checked in code that can never run, such as the body of a loop over
+  `range(0)`. It gets no cells.
+- A variable can be read only where every branch has given it a value, whatever the tests are.
+- Every path has to return, and every return has to give the same results in the same order.
+- An input's kind comes from the ponds, not from its annotation, and is the same in every pond.
+- A default counts only if it's a plain value. For one such as `rate=RATE`, the ponds need a column.
+- A column that names no input is refused, so that a misspelled one can't be ignored.
+- Text can be compared with `==`, `!=` and `in (…)`, but not ordered, joined or used as a test.
+- A range's bounds, a list's index and `round`'s places have to be the same for every pond.
+- A whole number in the script or the ponds has at most 15 digits.
+- A sheet is refused beyond Excel's limits: 1,048,576 rows, and in one formula 8,192 characters, 64
+  nested functions, 255 arguments or a text of 255 characters.
+- A statement can nest about 120 operators deep, or about 60 blocks.
+- A pond "fails in both" if the function raises an error and some cell shows one. That isn't a
+  difference, but it doesn't count as agreement either.
+- The function gets a minute for each pond. After that the run ends with exit code 2.

@@ -1,4 +1,92 @@
 # feedsheet
 
-Translates a Python function into labeled spreadsheet formulas, and checks the sheet against the
-function.
+Translates a Python function into labeled spreadsheet formulas, works out the sheet, and compares it
+with the original function on sample ponds.
+
+    stet build
+    tmp/main examples/catfish.py examples/ponds.csv
+
+```text
+Cell  Line  Label                   Input        Value  Formula
+B2          fish                     5000
+B3          grams_each                120
+B4          water_c                    27
+B5          stock_kg                  100
+B6       4  BAG_KG                                  25  =25
+B7       5  FEED_PER_KG_GAINED                     1.8  =1.8
+B8       9  biomass                                600  =B2*B3/1000
+B9      10  if water_c < 15                      FALSE  =B4<15
+B10     11  rate                                        =IF(B9,0.005,"")
+B11     12  if water_c < 24                      FALSE  =IF(B9,FALSE,B4<24)
+B12     13  rate                                        =IF(B11,0.02,B10)
+B13     15  rate                                  0.03  =IF(OR(B9,B11),B12,0.03)
+B14     17  total                                    0  =0
+B15     18  week                                     1  =1
+B16     19  feed (week 1)                          126  =B8*B13*7
+B17     20  biomass (week 1)                       670  =B8+B16/B7
+B18     21  total (week 1)                         126  =B14+B16
+B19     18  week                                     2  =2
+B20     19  feed (week 2)                        140.7  =B17*B13*7
+B21     20  biomass (week 2)               748.1666667  =B17+B20/B7
+B22     21  total (week 2)                       266.7  =B18+B20
+B23     23  spare                                 -167  =B5-(-INT(-B22))
+B24     24  result: bags to order                    7  =MAX(0,-INT(B23/B6))
+B25     24  result: kg in open bag                   8  =MOD(B23,B6)
+North agrees: result: bags to order = 7, result: kg in open bag = 8
+South agrees: result: bags to order = 5, result: kg in open bag = 19
+Nursery agrees: result: bags to order = 0, result: kg in open bag = 4
+```
+
+The table goes to standard output, filled in for the first pond, and the line for each pond goes to
+standard error. A cell in a branch that isn't taken repeats its variable's previous value, or is
+blank, so the last row with a label holds that variable's final value.
+
+- The CSV file has a column for each input, and may have a `pond` column of names. A value is a
+  number, TRUE, FALSE or text. A blank or a missing column gets the input's default.
+- `--tabs` prints rows to paste into a spreadsheet at A1. Change only the input cells: a constant
+  that counted a loop's weeks or chose a list's item can't add rows or move references.
+- `--function NAME` chooses the function, if the script has several.
+
+| Exit code | Meaning |
+|-|-|
+| 0 | The sheet and the function agree |
+| 1 | The sheet was printed, but a pond differs, or every pond fails in both |
+| 2 | No sheet was printed: the script can't be translated, or a file or an option is wrong |
+| 3 | The output couldn't be written |
+
+Building needs Python 3.11 or later and a C compiler. The script is run in a sandbox, with no access
+to your files or the network.
+
+## What can be translated
+- Assignments, `+ - * / // % **`, comparisons, `in (…)`, `and`, `or`, `not` and `x if test else y`.
+- `if`, `elif`, `else`, and `return` of a value, a tuple or a dict.
+- `for` over a fixed `range` or a list, with `break` and `continue`.
+- `abs`, `min`, `max`, `round`, `int`, `float`, `pow`, and math's `floor`, `ceil`, `trunc`, `fabs`,
+  `sqrt`, `exp`, `log`, `log10`, `pow`, `pi`, `e` and `tau`.
+- Constants and lists of constants, outside the function.
+
+Anything else is refused with its line number.
+
+A spreadsheet works to 15 decimal digits, so it can differ from Python where a fraction lands on a
+boundary: `round(2.675, 2)` is 2.67 in Python and 2.68 in a sheet, and `1 // 0.1` is 9 and 10. It also
+can't hold a longer whole number. A sample pond that meets such a case is reported as differing.
+
+## How sure it is
+**Proved**
+- No cell depends on itself, through any chain of references. This rests on a test, made at run time
+  as each cell is added, that its formula reads only cells above it.
+- The sheet's inputs are exactly the function's parameters, with one cell each. That no name comes
+  twice is checked at run time, and Python's reading of the parameters is only tested.
+- The formulas for `//` and `%` give Python's quotient and remainder for whole numbers of either
+  sign, given exact arithmetic and the documented meaning of INT and MOD. With a spreadsheet's own
+  rounding this is only tested, for numbers of up to 14 digits.
+- The check passes only if no pond was found to differ and at least one agreed. Judging each pond is
+  only tested.
+
+**Checked on every run:** the sheet gives the function's results for each sample pond, exactly for
+whole numbers and text, and to nine digits for other numbers.
+
+**Only tested:** the rest of the translation, the refusals and their lines, and how formulas are
+written. Random scripts are translated, and a separate evaluator reads the printed formulas back and
+compares them with Python. Both evaluators follow the spreadsheets' documentation, and no sheet has
+been tried in a real spreadsheet.

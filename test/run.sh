@@ -1,0 +1,26 @@
+#!/bin/sh
+# Runs the built program, $PROGRAM, on README's example and on the largest sheet.
+set -eu
+project=$(dirname "$0")/..
+
+# README shows what the example prints, on both streams.
+"$PROGRAM" "$project/examples/catfish.py" "$project/examples/ponds.csv" > sheet 2> report
+sed -n '/^```text$/,/^```$/p' "$project/README.md" | grep -v '^```' > expected
+cat sheet report | diff expected -
+
+# Prints a script whose sheet fills every row of a spreadsheet, with the given extra line.
+full_script() {
+  printf 'def f(a):\n a += 1\n %s\n for w in range(524286):\n  a = (a + w) %% -97\n return a\n' "$1"
+}
+
+printf 'a\n-5\n' > ponds.csv
+full_script pass > full.py
+"$PROGRAM" full.py ponds.csv > sheet
+test "$(wc -l < sheet)" -eq 1048576
+
+full_script 'a += 1' > over.py
+code=0
+"$PROGRAM" over.py ponds.csv > sheet 2> report || code=$?
+test "$code" -eq 2
+test ! -s sheet
+grep -q 'over.py: line 6: this needs more rows' report
