@@ -7,7 +7,6 @@ parser of its own and exact fractions, and tries ponds that the program wasn't s
 Usage: random_scripts.py [COUNT]
 """
 import math
-import operator
 import os
 import random
 import re
@@ -16,98 +15,9 @@ import sys
 from fractions import Fraction
 from pathlib import Path
 
+from spreadsheet import Sheet
+
 INPUTS = ["a", "b", "c"]
-TOKEN = re.compile(r'"[^"]*"|[A-Z]+\d*|[\d.]+|<>|<=|>=|.')
-LEVELS = [
-    {"=": operator.eq, "<>": operator.ne, "<": operator.lt, "<=": operator.le, ">": operator.gt, ">=": operator.ge},
-    {"+": operator.add, "-": operator.sub},
-    {"*": operator.mul, "/": operator.truediv},
-]
-
-
-def round_half_away(x, places):
-    scale = Fraction(10) ** places
-    return math.floor(abs(x) * scale + Fraction(1, 2)) / scale * (1 if x > 0 else -1)
-
-
-FUNCTIONS = {
-    "INT": math.floor, "TRUNC": math.trunc, "ABS": abs, "MIN": min, "MAX": max, "POWER": pow,
-    "MOD": lambda n, d: n - d * math.floor(n / d), "ROUND": round_half_away,
-}
-LOGIC = {"AND": all, "OR": any, "NOT": lambda values: not values[0]}
-
-
-def checked(kind, value):
-    assert type(value) is kind, f"{value!r} would need a conversion"
-    return value
-
-
-def parse(tokens, level=0):
-    """Returns a function from the cells above to the formula's value."""
-    if level == len(LEVELS):
-        return parse_operand(tokens)
-    left = parse(tokens, level + 1)
-    while tokens and tokens[0] in LEVELS[level]:
-        left = infix(LEVELS[level][tokens.pop(0)], left, parse(tokens, level + 1))
-    return left
-
-
-def infix(operate, left, right):
-    return lambda cells: operate(checked(Fraction, left(cells)), checked(Fraction, right(cells)))
-
-
-def parse_operand(tokens):
-    token = tokens.pop(0)
-    if token == "-":
-        operand = parse_operand(tokens)
-        return lambda cells: -checked(Fraction, operand(cells))
-    if token == "(":
-        [inner] = parse_arguments(tokens)
-        return inner
-    if re.fullmatch(r"B\d+", token):
-        return lambda cells: cells[token]
-    if token in ("TRUE", "FALSE"):
-        return lambda cells: token == "TRUE"
-    if token.startswith('"'):
-        return lambda cells: token[1:-1]
-    if token[0].isdigit():
-        return lambda cells: Fraction(token)
-
-    assert tokens.pop(0) == "("
-    parts = parse_arguments(tokens)
-    if token == "IF":
-        return lambda cells: parts[1 if checked(bool, parts[0](cells)) else 2](cells)
-    if token in LOGIC:
-        return lambda cells: LOGIC[token]([checked(bool, part(cells)) for part in parts])
-    return lambda cells: Fraction(FUNCTIONS[token](*(checked(Fraction, part(cells)) for part in parts)))
-
-
-def parse_arguments(tokens):
-    parts = [parse(tokens)]
-    while tokens.pop(0) == ",":
-        parts.append(parse(tokens))
-    return parts
-
-
-def read_sheet(printed):
-    """Returns the function that the printed rows calculate."""
-    rows = [line.split("\t") for line in printed.splitlines()[1:]]
-    assert [label for label, _, source in rows if source == "input"] == INPUTS
-    formulas = []
-    for row, (label, formula, _) in list(enumerate(rows, 2))[len(INPUTS):]:
-        assert all(2 <= int(other) < row for other in re.findall(r"B(\d+)", formula)), f"B{row} reads ahead"
-        tokens = TOKEN.findall(formula.removeprefix("="))
-        formulas.append((f"B{row}", label, parse(tokens)))
-        assert not tokens
-
-    def calculate(*inputs):
-        cells, labeled = {f"B{row}": Fraction(value) for row, value in enumerate(inputs, 2)}, {}
-        for address, label, formula in formulas:
-            cells[address] = labeled[label.partition(" (")[0]] = formula(cells)
-        return tuple(labeled[f"result {n}"] for n in (1, 2, 3))
-
-    return calculate
-
 
 # Every value stays a small multiple of a quarter, so that Python's own answer is exact.
 NUMBERS = [
@@ -161,6 +71,29 @@ def outcome(function, inputs):
         return "division by zero"
 
 
+def run(*options):
+    return subprocess.run([os.environ["PROGRAM"], "feed.py", "ponds.csv", *options], capture_output=True, text=True)
+
+
+def is_shown(value, text):
+    if isinstance(value, Fraction):
+        return math.isclose(value, float(text), rel_tol=1e-9)
+    return text == (str(value).upper() if isinstance(value, bool) else value)
+
+
+def check_table(table, sheet):
+    """The table for reading has the same rows as the sheet for pasting, and shows their values."""
+    headings, *lines = table.splitlines()
+    value_at, formula_at = headings.index("Input") + len("Input"), headings.index("Formula")
+    cells = sheet.calculate()
+    for line, (address, (label, text, source)) in zip(lines, sheet.rows.items(), strict=True):
+        if source == "input":
+            assert line.split(maxsplit=2) == [address, label, text.removeprefix("=")], line
+        else:
+            assert line[:value_at].rstrip().split(maxsplit=2) == [address, source.removeprefix("line "), label], line
+            assert is_shown(cells[address], line[value_at:formula_at].strip()) and line[formula_at:] == text, line
+
+
 def check(seed):
     """Returns how many ponds gave a result."""
     rng = random.Random(seed)
@@ -172,14 +105,23 @@ def check(seed):
 
     Path("feed.py").write_text(script)
     Path("ponds.csv").write_text("\n".join(",".join(map(str, row)) for row in [INPUTS, *ponds[:10]]))
-    ran = subprocess.run([os.environ["PROGRAM"], "feed.py", "ponds.csv", "--tabs"], capture_output=True, text=True)
+    ran = run("--tabs")
     context = f"seed {seed}\n{script}\n{ran.stdout}{ran.stderr}"
     has_result = any(isinstance(each, tuple) for each in expected[:10])
     assert ran.returncode == (0 if has_result else 1) and "DIFFERS" not in ran.stderr, context
 
-    sheet = read_sheet(ran.stdout)
+    sheet = Sheet(ran.stdout)
+    assert list(sheet.inputs.values()) == INPUTS
+
+    def results(*pond):
+        values = sheet.final_values(pond)
+        return tuple(values[f"result {n}"] for n in (1, 2, 3))
+
     for pond, wanted in zip(ponds, expected):
-        assert outcome(sheet, pond) == wanted, f"{pond} should give {wanted}, in {context}"
+        assert outcome(results, pond) == wanted, f"{pond} should give {wanted}, in {context}"
+    if isinstance(expected[0], tuple):
+        assert sheet.calculate() == sheet.calculate(ponds[0]), f"the inputs aren't the first pond's, in {context}"
+        check_table(run().stdout, sheet)
     return sum(isinstance(each, tuple) for each in expected)
 
 

@@ -1,0 +1,112 @@
+"""Reads a printed sheet and works it out in exact fractions, going only by the spreadsheets' documentation."""
+import math
+import operator
+import re
+from fractions import Fraction
+
+TOKEN = re.compile(r'(?:"[^"]*")+|[A-Z]+\d*|[\d.]+(?:E[-+]\d+)?|<>|<=|>=|.')
+LEVELS = [
+    {"=": operator.eq, "<>": operator.ne, "<": operator.lt, "<=": operator.le, ">": operator.gt, ">=": operator.ge},
+    {"+": operator.add, "-": operator.sub},
+    {"*": operator.mul, "/": operator.truediv},
+]
+
+
+def round_half_away(x, places):
+    scale = Fraction(10) ** places
+    return math.floor(abs(x) * scale + Fraction(1, 2)) / scale * (1 if x > 0 else -1)
+
+
+FUNCTIONS = {
+    "INT": math.floor, "TRUNC": math.trunc, "ABS": abs, "MIN": min, "MAX": max, "POWER": pow,
+    "MOD": lambda n, d: n - d * math.floor(n / d), "ROUND": round_half_away,
+}
+LOGIC = {"AND": all, "OR": any, "NOT": lambda values: not values[0]}
+
+
+def checked(kind, value):
+    assert type(value) is kind, f"{value!r} would need a conversion"
+    return value
+
+
+def parse(tokens, level=0):
+    """Returns a function from the cells above to the formula's value."""
+    if level == len(LEVELS):
+        return parse_operand(tokens)
+    left = parse(tokens, level + 1)
+    while tokens and tokens[0] in LEVELS[level]:
+        left = infix(LEVELS[level][tokens.pop(0)], left, parse(tokens, level + 1))
+    return left
+
+
+def infix(operate, left, right):
+    return lambda cells: operate(checked(Fraction, left(cells)), checked(Fraction, right(cells)))
+
+
+def parse_operand(tokens):
+    token = tokens.pop(0)
+    if token == "-":
+        operand = parse_operand(tokens)
+        return lambda cells: -checked(Fraction, operand(cells))
+    if token == "(":
+        [inner] = parse_arguments(tokens)
+        return inner
+    if re.fullmatch(r"B\d+", token):
+        return lambda cells: cells[token]
+    if token in ("TRUE", "FALSE"):
+        return lambda cells: token == "TRUE"
+    if token.startswith('"'):
+        return lambda cells: token[1:-1].replace('""', '"')
+    if token[0].isdigit():
+        return lambda cells: Fraction(token)
+
+    assert tokens.pop(0) == "("
+    parts = parse_arguments(tokens)
+    if token == "IF":
+        return lambda cells: parts[1 if checked(bool, parts[0](cells)) else 2](cells)
+    if token in LOGIC:
+        return lambda cells: LOGIC[token]([checked(bool, part(cells)) for part in parts])
+    return lambda cells: Fraction(FUNCTIONS[token](*(checked(Fraction, part(cells)) for part in parts)))
+
+
+def parse_arguments(tokens):
+    parts = [parse(tokens)]
+    while tokens.pop(0) == ",":
+        parts.append(parse(tokens))
+    return parts
+
+
+def parse_cell(text):
+    tokens = TOKEN.findall(text.removeprefix("="))
+    formula = parse(tokens)
+    assert not tokens
+    return formula
+
+
+class Sheet:
+    """What a spreadsheet holds once the rows from --tabs are pasted at A1."""
+
+    def __init__(self, printed):
+        rows = {f"B{row}": line.split("\t") for row, line in enumerate(printed.splitlines(), 1)}
+        assert rows.pop("B1") == ["Label", "Value", "Source"]
+        self.rows = rows
+        self.inputs = {address: label for address, (label, _, source) in rows.items() if source == "input"}
+        self.formulas = {}
+        for address, (_, text, _) in rows.items():
+            references = [token for token in TOKEN.findall(text) if re.fullmatch(r"B\d+", token)]
+            assert all(other in self.formulas for other in references), f"{address} reads ahead"
+            self.formulas[address] = parse_cell(text)
+
+    def calculate(self, pond=()):
+        """Returns each cell's value, after typing the pond over the printed inputs."""
+        typed = (value if isinstance(value, (str, bool)) else Fraction(value) for value in pond)
+        cells = dict(zip(self.inputs, typed))
+        for address, formula in self.formulas.items():
+            if address not in cells:
+                cells[address] = formula(cells)
+        return cells
+
+    def final_values(self, pond):
+        """Returns the value in the last row with each label."""
+        cells = self.calculate(pond)
+        return {label.partition(" (")[0]: cells[address] for address, (label, _, _) in self.rows.items()}
