@@ -17,11 +17,19 @@ def round_half_away(x, places):
     return math.floor(abs(x) * scale + Fraction(1, 2)) / scale * (1 if x > 0 else -1)
 
 
+def power(base, exponent):
+    if base == exponent == 0:
+        raise ValueError("Excel has no answer for 0^0")
+    return base ** exponent
+
+
 FUNCTIONS = {
-    "INT": math.floor, "TRUNC": math.trunc, "ABS": abs, "MIN": min, "MAX": max, "POWER": pow,
+    "INT": math.floor, "TRUNC": math.trunc, "ABS": abs, "MIN": min, "MAX": max, "POWER": power,
     "MOD": lambda n, d: n - d * math.floor(n / d), "ROUND": round_half_away,
+    "SQRT": math.sqrt, "EXP": math.exp, "LN": math.log, "LOG10": math.log10,
 }
 LOGIC = {"AND": all, "OR": any, "NOT": lambda values: not values[0]}
+NAMES = {"IF", "EXACT", *LOGIC, *FUNCTIONS}
 
 
 def checked(kind, value):
@@ -64,6 +72,8 @@ def parse_operand(tokens):
     parts = parse_arguments(tokens)
     if token == "IF":
         return lambda cells: parts[1 if checked(bool, parts[0](cells)) else 2](cells)
+    if token == "EXACT":
+        return lambda cells: operator.eq(*(checked(str, part(cells)) for part in parts))
     if token in LOGIC:
         return lambda cells: LOGIC[token]([checked(bool, part(cells)) for part in parts])
     return lambda cells: Fraction(FUNCTIONS[token](*(checked(Fraction, part(cells)) for part in parts)))
