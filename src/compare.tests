@@ -35,3 +35,44 @@ test "no answer from Python is never taken for agreement" {
   Python.run.answer_next(each(:timed_out, :malformed, :canceled))
   expect verdict("def f(a): return a", [:whole(1)]) fails NoAnswer {}
 }
+
+// Each result, and the only values that agree with it.
+const agreeing: List<(Literal, List<Value>)> = [
+  (:truth(true), [:truth(true), :number(1.0)]),
+  (:truth(false), [:truth(false), :number(0.0)]),
+  (:whole(0), [:number(0.0)]),
+  (:whole(1), [:number(1.0)]),
+  (:whole(-1), [:number(-1.0)]),
+  (:whole(999_999_999_999_998), [:number(999_999_999_999_998.0)]),
+  (:whole(999_999_999_999_999), [:number(999_999_999_999_999.0)]),
+  (:real(0.0), [:number(0.0)]),
+  (:real(1.0), [:number(1.0), :number(1.000_000_000_9), :number(0.999_999_999_1)]),
+  (:real(-1.0), [:number(-1.0), :number(-1.000_000_000_9)]),
+  (:real(1.000_000_002), [:number(1.000_000_001_1)]),
+  (:real(1e-20), [:number(1e-20)]),
+  (:text(""), [:text("")]),
+  (:text("1"), [:text("1")]),
+  (:text("1 "), [:text("1 ")]),
+  (:text("TRUE"), [:text("TRUE")]),
+]
+
+test "a result agrees with its own value, and with no other result's" {
+  for (expected, own) in agreeing {
+    for shown in agreeing.flat_map(((_, values)) => values) {
+      expect is_match(expected, shown) == own.has(shown)
+    }
+  }
+}
+
+test "a sheet's FALSE differs from the script's True, in any result" {
+  sheet = translated("def f(a): return a < 0, a < 0, a < 0")
+  expect compare("def f(a): return False, False, False", "f", sheet, [:whole(1)]) is :agrees(_)
+
+  other = each("True, False, False", "False, True, False", "False, False, True")
+  expect compare("def f(a): return {other}", "f", sheet, [:whole(1)]) is :differs(_)
+}
+
+test "a pond fails in both only if the script stops" {
+  expect verdict("def f(a): return a * 1e308", [:whole(10)])
+    == :differs("B3, result, shows #NUM!, and the script returns inf")
+}
