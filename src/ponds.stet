@@ -14,6 +14,9 @@ const name_column = "pond"
 pub fn read_ponds(text: Str, parameters: [Parameter]) -> List<Pond> {
   claim if succeeds { result.size > 0 }
 
+  // Every row under the headings becomes a pond.
+  claim if succeeds { result.size == rows_under_headings(text) }
+
   ponds = read_rows(text, parameters) catch csv.ParseError(error) {
     fail BadPonds { line: error.line, reason: "{error.kind.message()}" }
   }
@@ -25,13 +28,23 @@ pub fn read_ponds(text: Str, parameters: [Parameter]) -> List<Pond> {
   ponds
 }
 
+// A blank line isn't a row.
+spec fn rows_under_headings(text: Str) -> Int {
+  max(csv.table_of(csv.without_bom(text, true), ',').size - 1, 0)
+}
+
 fn read_rows(text: Str, parameters: [Parameter]) -> List<Pond> {
+  claim if succeeds { result.size == rows_under_headings(text) }
+
   var reader = csv.named_reader(text, ',')
   reader.rename_columns(name => name.trim())
   check_headings(reader.names, parameters, reader.line)
 
   var ponds = List<Pond>()
   while reader.next() {
+    invariant reader.separator_byte() == ',' and not reader.is_exact()
+    invariant ponds.size + csv.table_of(reader.remaining(), ',').size == rows_under_headings(text)
+
     line = reader.line
     inputs = parameters.map(parameter => input(parameter, field(reader, parameter.name), line))
     if ponds.first() is some(first) { check_kinds(inputs, first, parameters, line) }
