@@ -8,8 +8,9 @@ import ./compare { Verdict, compare }
 import ./layout
 import ./ponds { BadPonds, Pond, read_ponds }
 import ./python { Python, Refusal, Script, WhichFunction }
+import ./sheet { Sheet }
 import ./terms { kind_of, value_of }
-import ./translate { translate }
+import ./translate { Translation, translate }
 
 // Turns a Python function into spreadsheet formulas, and checks them on sample ponds.
 data Options {
@@ -27,7 +28,7 @@ const exit_unconfirmed: u8 = 1
 const exit_refused: u8 = 2
 const exit_output_lost: u8 = 3
 
-type Failure { exit_code: u8, message: Text }
+type Failure { exit_code: u8, message: Text } where exit_code != 0
 
 fn refused(message: Str) -> Failure { Failure { exit_code: exit_refused, message } }
 
@@ -45,7 +46,79 @@ fn read_script(source: [u8], options: Options) -> Script {
   }
 }
 
+spec fn was_judged(pond: Pond, translation: Translation, verdict: Verdict) -> Bool {
+  any compare(_, _, tried, inputs) returned found {
+    identical(tried, translation) and identical(inputs, pond.inputs) and found == verdict
+  }
+}
+
+// Whether each verdict is the one that `compare` gave for that pond's inputs and this sheet.
+spec fn were_all_judged(ponds: [Pond], translation: Translation, verdicts: [Verdict]) -> Bool {
+  verdicts.size == ponds.size
+    and every index, pond in ponds { was_judged(pond, translation, verdicts[index]) }
+}
+
+spec fn was_checked(sheet: Sheet) -> Bool {
+  any compare_all(_, _, translation, _) returned _ { identical(translation.sheet, sheet) }
+}
+
+fn compare_all(
+  source: [u8],
+  function: Str,
+  translation: Translation,
+  ponds: [Pond],
+) -> List<Verdict> {
+  claim if succeeds { were_all_judged(ponds, translation, result) }
+
+  var verdicts = List<Verdict>()
+  for index, pond in ponds {
+    invariant were_all_judged(ponds[..index], translation, verdicts)
+
+    verdicts.push(compare(source, function, translation, pond.inputs) catch _ {
+      fail refused("{pond.name}: Python crashed, or took over a minute to run the script")
+    })
+  }
+
+  verdicts
+}
+
 fn run(options: Options) {
+  // It succeeds only if every pond in the file was judged, none differs and one agrees.
+  claim if succeeds {
+    any read_ponds(_, _) returned ponds {
+      any compare_all(_, _, translation, _) returned verdicts {
+        were_all_judged(ponds, translation, verdicts)
+          and not verdicts.any(verdict => verdict is :differs(_))
+          and verdicts.any(verdict => verdict is :agrees(_))
+      }
+    }
+  }
+
+  // Once a sheet is out, every pond is reported with its own verdict.
+  claim after io.with_stdout(_) returned _ { report called }
+  claim before report(ponds, verdicts) {
+    any read_ponds(_, _) returned all { identical(all, ponds) }
+      and any compare_all(_, _, _, judged) returned found {
+        identical(judged, ponds) and found == verdicts
+      }
+  }
+
+  // The sheet that's laid out is the one that was checked.
+  claim before layout.text_table(sheet, _) { was_checked(sheet) }
+  claim before layout.tab_separated(sheet, _) { was_checked(sheet) }
+
+  // Nothing is printed for a script that's refused.
+  claim before io.with_stdout(_) { translate returned _ and compare_all returned _ }
+
+  // The check uses the whole of both files.
+  claim before read_ponds(text, _) {
+    any io.read_text(path, _) returned whole { path == options.ponds.path() and whole == text }
+  }
+
+  claim before compare(source, _, _, _) {
+    any io.read(path, _) returned whole { path == options.script.path() and whole == source }
+  }
+
   source = io.read(options.script.path()) catch e { fail refused(e.unquoted()) }
   samples = io.read_text(options.ponds.path()) catch e { fail refused(e.unquoted()) }
 
@@ -58,9 +131,7 @@ fn run(options: Options) {
     fail at_line(options.script, refusal.line, refusal.reason)
   }
 
-  verdicts = ponds.map(pond => compare(source, script.function, translation, pond.inputs) catch _ {
-    fail refused("{pond.name}: Python crashed, or took over a minute to run the script")
-  })
+  verdicts = compare_all(source, script.function, translation, ponds)
 
   (sheet, inputs) = (translation.sheet, ponds[0].inputs.map(input => value_of(input)))
   table = if options.tabs {
@@ -78,6 +149,8 @@ fn run(options: Options) {
 }
 
 fn report(ponds: [Pond], verdicts: [Verdict]) {
+  claim Log.line.calls.size == verdicts.size
+
   for index, verdict in verdicts {
     finding = match verdict {
       :agrees(results) => "agrees: {results}"
@@ -107,6 +180,8 @@ fn conclude(verdicts: [Verdict]) {
 }
 
 fn main() -> u8 {
+  claim if result == 0 { run returned _ or cli.read failed _ }
+
   options = cli.read<Options>("feedsheet") catch e { return cli.report(e) }
   run(options) catch failure {
     return io.report(failure.exit_code, "feedsheet: {system.unquoted_line(failure.message)}")

@@ -52,6 +52,44 @@ test "one pond that differs makes the run fail" with scenarios {
   })
 }
 
+table Sample | row: Str | finding: Str {
+  agreeing   | "0.25,1" | "agrees"
+  failing    | "0.25,0" | "fails in both"
+  differing  | "1,1"    | "DIFFERS"
+}
+
+fn expect_findings(samples: [Sample]) {
+  ponds = "a,b\n" + samples.map(sample => "{sample.row}\n").join("")
+  expect_run("def f(a, b): return a // 0.1 / b", ponds, ran => {
+    is_confirmed = samples.has(:agreeing) and not samples.has(:differing)
+    expect ran.exit_code == if is_confirmed { 0 } else { 1 }
+
+    lines = ran.stderr.lines()
+    expect lines.size == samples.size + if is_confirmed { 0 } else { 1 }
+    for index, sample in samples {
+      expect lines[index].starts_with("pond {index + 1} {sample.finding}: ")
+    }
+  })
+}
+
+test "each pond gets its own finding, in every order of three" with scenarios {
+  expect_findings([each(Sample.all), each(Sample.all), each(Sample.all)])
+}
+
+test "one pond among hundreds decides the exit code, wherever it is" with scenarios {
+  (usual, odd) = each((Sample.agreeing, Sample.differing), (Sample.failing, Sample.agreeing))
+  var samples = List.filled(300, usual)
+  samples[each(0, 10, 150, 299)] = odd
+  expect_findings(samples)
+}
+
+test "if Python gives no answer for a pond, no sheet is printed" with scenarios {
+  Python.run.answer_next(each(:timed_out, :malformed))
+  expect_run(daily, "pond,kg\nNorth,10\nSouth,14\n", ran => {
+    expect ran == refusal("North: Python crashed, or took over a minute to run the script")
+  })
+}
+
 test "ponds that only fail confirm nothing" with scenarios {
   expect_run(daily, "kg,days\n1,0\n", ran => {
     expect ran.exit_code == 1 and ran.stdout.contains("#DIV/0!")

@@ -1,5 +1,5 @@
 #!/bin/sh
-# Runs the built program, $PROGRAM, on README's example and on the largest sheet.
+# Runs the built program, $PROGRAM, on README's example, the largest sheet and a long file of ponds.
 set -eu
 project=$(dirname "$0")/..
 
@@ -24,3 +24,19 @@ code=0
 test "$code" -eq 2
 test ! -s sheet
 grep -q 'over.py: line 6: this needs more rows' report
+
+# Only the last of 100,001 ponds differs.
+printf 'def f(a): return a * a\n' > square.py
+{ echo a; seq 100000; echo 999999999; } > many.csv
+code=0
+"$PROGRAM" square.py many.csv > sheet 2> report || code=$?
+test "$code" -eq 1
+test "$(grep -c ' agrees: ' report)" -eq 100000
+grep -q '^pond 100001 DIFFERS: ' report
+
+# A sheet that couldn't be written isn't a success.
+if [ -c /dev/full ]; then
+  code=0
+  "$PROGRAM" square.py ponds.csv > /dev/full 2> report || code=$?
+  test "$code" -eq 3
+fi
