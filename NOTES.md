@@ -30,7 +30,7 @@
 - A range's bounds, a list's index and `round`'s places have to be the same for every pond.
 - A whole number in the script or the ponds has at most 15 digits.
 - A sheet is refused beyond Excel's limits: 1,048,576 rows, and in one formula 8,192 characters, 64
-  nested functions, 255 arguments or a text of 255 characters.
+  nested functions, 255 arguments or a text of 255 characters. A pond's text has that limit too.
 - A statement can nest about 120 operators deep, or about 60 blocks.
 - A pond "fails in both" if the function raises an error and some cell shows one. That isn't a
   difference, but it doesn't count as agreement either.

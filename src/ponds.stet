@@ -1,7 +1,8 @@
 // Reads sample ponds from CSV, with a column for each input and a row for each pond.
 import csv
+import ./formula { Formula }
 import ./python { Literal, Parameter }
-import ./terms { kind_of }
+import ./terms { kind_of, value_of }
 
 // `inputs` has a value for each parameter, in their order.
 pub data Pond { name: Text, inputs: List<Literal> }
@@ -47,6 +48,7 @@ fn read_rows(text: Str, parameters: [Parameter]) -> List<Pond> {
 
     line = reader.line
     inputs = parameters.map(parameter => input(parameter, field(reader, parameter.name), line))
+    check_limits(inputs, parameters, line)
     if ponds.first() is some(first) { check_kinds(inputs, first, parameters, line) }
     ponds.push(Pond { name: field(reader, name_column) else "pond {ponds.size + 1}", inputs })
   }
@@ -65,6 +67,15 @@ fn check_headings(headings: [Text], parameters: [Parameter], line: Int) {
   for heading in headings {
     if heading != name_column and not parameters.any(parameter => parameter.name == heading) {
       fail BadPonds { line, reason: "the function has no input named `{heading}`" }
+    }
+  }
+}
+
+// An input's text is pasted as a formula, so it has a formula's limits.
+fn check_limits(inputs: [Literal], parameters: [Parameter], line: Int) {
+  for index, parameter in parameters {
+    if Formula.constant(value_of(inputs[index])).excess() is some(excess) {
+      fail BadPonds { line, reason: "`{parameter.name}` is {excess}" }
     }
   }
 }

@@ -36,3 +36,12 @@ test "a mistake is reported with its line" {
 }
 
 test "no text makes the reader panic" (text: Text) { _ = problem("fish,extra\n{text}") }
+
+// --tabs writes a text as a formula, and a formula's text has at most 255 characters.
+test "a text that's too long for its cell is refused, even if it's a default" {
+  expect problem("fish\n{"é".repeat(255)}") == "accepted"
+  expect problem("fish\n{"x".repeat(256)}") == "2: `fish` is a text of more than 255 characters"
+
+  note = Parameter { name: "note", line: 1, default: Literal.text("x".repeat(256)) }
+  expect read_ponds("pond\nNorth", [note]) fails BadPonds { line: 2, .. }
+}
