@@ -212,6 +212,21 @@ def imported_names(node, alias):
     return {name: f"math.{name}" for name in dir(math) if not name.startswith("_")}
 
 
+def refuse_hidden_assignments(node):
+    """Python runs defaults and annotations, which get no cells, so a := there could change a constant."""
+    match node:
+        case ast.FunctionDef():
+            untranslated = [node.args, node.returns]
+        case ast.AnnAssign():
+            untranslated = [node.annotation]
+        case _:
+            return
+    for part in filter(None, untranslated):
+        for inner in ast.walk(part):
+            if isinstance(inner, ast.NamedExpr):
+                raise untranslatable(inner)
+
+
 def is_main_guard(node):
     match node:
         case ast.If(ast.Compare(ast.Name("__name__"), [ast.Eq()], [ast.Constant("__main__")]), _, []):
@@ -251,6 +266,7 @@ class Reader:
         """Returns the constants. Anything that could change them behind the sheet's back is refused."""
         constants = []
         for node in module.body:
+            refuse_hidden_assignments(node)
             match node:
                 case ast.FunctionDef(decorator_list=[decorator, *_]):
                     raise Refusal(decorator.lineno, "a decorator has no spreadsheet form")

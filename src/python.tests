@@ -99,3 +99,20 @@ test "a byte that isn't UTF-8 is refused with its line" {
     reason: "this isn't valid Python: it isn't UTF-8",
   }
 }
+
+test "a constant can't be changed from a default or an annotation" {
+  rest = each(
+    "def f(a, b=(RATE := 5)): return RATE",
+    "def f(a, *, b=[1, (RATE := 5)]): return RATE",
+    "def f(a: (RATE := 5)): return RATE",
+    "def f(a) -> (RATE := 5): return RATE",
+    "N: (RATE := 5) = 1\ndef f(a): return RATE",
+  )
+  expect refusal("RATE = 1\n{rest}") == "2: `(RATE := 5)` has no spreadsheet form"
+}
+
+test "a constant can't be changed from another function's heading" {
+  source = "RATE = 1\ndef g(b=(RATE := 5)): pass\ndef f(a): return RATE"
+  expect Python.read(source, "f") fails Refusal { line: 2, .. }
+  expect Python.read("def g(): (n := 5)\ndef f(a: int) -> int: return a", "f").function == "f"
+}
