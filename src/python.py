@@ -108,8 +108,9 @@ def compiled(source):
 
 
 def parse(source):
-    if b"\0" in source:
-        raise Refusal(source.partition(b"\0")[0].count(b"\n") + 1, "this isn't valid Python: it has a zero byte")
+    for line, text in enumerate(source.splitlines(), 1):
+        if b"\0" in text:
+            raise Refusal(line, "this isn't valid Python: it has a zero byte")
     try:
         # Some mistakes, such as two parameters with one name, only show up in compiling.
         compiled(source)

@@ -116,3 +116,8 @@ test "a constant can't be changed from another function's heading" {
   expect Python.read(source, "f") fails Refusal { line: 2, .. }
   expect Python.read("def g(): (n := 5)\ndef f(a: int) -> int: return a", "f").function == "f"
 }
+
+test "lines are counted as Python counts them, whatever ends them" {
+  lines = ["def f(x):", "  x = 1", each("\0", "  x = \0", "  del x"), "  return x"]
+  expect refusal(lines.join(each("\n", "\r\n", "\r"))).starts_with("3: ")
+}
