@@ -19,8 +19,9 @@ pub fn combine(operator: Arithmetic, left: Formula, right: Formula) -> Formula {
 
 // What spreadsheets document INT and MOD to give for whole numbers, in exact arithmetic.
 // It's none for an error, and for any formula that isn't covered here.
-spec fn documented(formula: Formula, cells: [Int]) -> Int? {
+pub spec fn documented(formula: Formula, cells: [Int]) -> Int? {
   match formula {
+    :constant(:number(value)) if value.to_int() is some(whole) and F64(whole) == value => whole
     :cell(position) => cells.get(position)
     :negate(operand) => -(try documented(operand, cells))
     :infix(:add, a, b) => (try documented(a, cells)) + (try documented(b, cells))
@@ -44,7 +45,7 @@ spec fn rounded_down(n: Int, d: Int) -> Int? {
 
 // This is how Python's reference defines // and %. The quotient and the remainder make up the
 // dividend, and the remainder is smaller than the divisor and has its sign.
-spec fn is_python_division(dividend: Int, divisor: Int, quotient: Int, remainder: Int) -> Bool {
+pub spec fn is_python_division(dividend: Int, divisor: Int, quotient: Int, remainder: Int) -> Bool {
   quotient * divisor + remainder == dividend
     and (0 <= remainder < divisor or divisor < remainder <= 0)
 }

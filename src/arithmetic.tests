@@ -28,3 +28,8 @@ test "a quotient that's barely short of a whole number isn't rounded up" {
   b = each(1, -1) * each(3, 9, 99_999_999_999_999, 11_111_111_111_111)
   expect verdict(division, [:whole(a), :whole(b)]) is :agrees(_)
 }
+
+test "with a dividend of 15 digits the quotient can be one too high, and that's reported" {
+  expect verdict("def f(a): return a // 3", [:whole(999_999_999_999_998)])
+    == :differs("the sheet has result = 333333333333333, but the script returns 333333333333332")
+}

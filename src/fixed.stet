@@ -1,12 +1,22 @@
 // Works out whole numbers that are the same for every pond, such as how often a loop runs.
 import ./python { Arithmetic, Expression }
 import ./terms { Scope }
+import ./whole_numbers { python_value }
 
 // A cell holds 15 digits exactly.
 pub type Fixed = Int where -999_999_999_999_999 <= it <= 999_999_999_999_999
 
 // Returns none if the value may depend on an input, or isn't a whole number that a cell can hold.
 pub fn fixed_value(expression: Expression, scope: Scope) -> Fixed? {
+  // It's Python's value, given that each fixed variable's is.
+  claim every cells: List<Int> {
+    if holds_fixed_values(cells, scope)
+        and result is some(fixed)
+        and python_value(expression, scope, cells) is some(value) {
+      fixed == value
+    }
+  }
+
   match expression.form {
     :literal(:whole(value)) => Fixed.of(value)
     :variable(name) => (try scope.get(name)).fixed
@@ -15,6 +25,12 @@ pub fn fixed_value(expression: Expression, scope: Scope) -> Fixed? {
       Fixed.of(try fold(operator, try fixed_value(left, scope), try fixed_value(right, scope)))
     }
     else => none
+  }
+}
+
+spec fn holds_fixed_values(cells: [Int], scope: Scope) -> Bool {
+  every _, variable in scope {
+    if variable.fixed is some(fixed) { cells.get(variable.position) == fixed }
   }
 }
 

@@ -4,6 +4,7 @@ import ./calls
 import ./fixed { Fixed, fixed_value }
 import ./formula { Formula, Function, Operator, Value, branch, number, truth }
 import ./python { Comparison, Expression, Literal, Logic, Refusal }
+import ./whole_numbers { keeps_meaning }
 
 // Python converts between these in ways that a spreadsheet doesn't, so each formula's kind is
 // tracked, and every conversion is written out.
@@ -53,12 +54,16 @@ pub fn check_fits(formula: Formula, line: Int) {
 // Some formulas repeat an operand, and so can double in size at each level. Checking every level
 // stops that early.
 pub fn term(expression: Expression, scope: Scope) -> Term fails Refusal {
+  claim if succeeds { keeps_meaning(result, expression, scope) }
+
   translated = unchecked_term(expression, scope)
   check_fits(translated.formula, expression.line)
   translated
 }
 
 fn unchecked_term(expression: Expression, scope: Scope) -> Term fails Refusal {
+  claim if succeeds { keeps_meaning(result, expression, scope) }
+
   line = expression.line
   match expression.form {
     :literal(literal) => Term { formula: :constant(value_of(literal)), kind: kind_of(literal) }
@@ -106,6 +111,10 @@ pub fn condition(expression: Expression, scope: Scope) -> Formula fails Refusal 
 }
 
 fn numeric(expression: Expression, scope: Scope) -> Formula fails Refusal {
+  claim if succeeds {
+    keeps_meaning(Term { formula: result, kind: :number }, expression, scope)
+  }
+
   term(expression, scope).as_number(expression.line)
 }
 
@@ -200,7 +209,10 @@ fn can_fail(formula: Formula) -> Bool {
 
 fn chain(first: Expression, links: [(Comparison, Expression)], scope: Scope) -> Formula
     fails Refusal {
-  operands = [term(first, scope)] + links.map(((_, operand)) => term(operand, scope))
+  // With `map` here, the prover reports a bug of its own in proving the claim on `term`.
+  var operands: List<Term> = [term(first, scope)]
+  for (_, operand) in links { operands.push(term(operand, scope)) }
+
   var tests = List<Formula>()
   for index, (comparison, _) in links {
     tests.push(compare(comparison, operands[index], operands[index + 1], first.line))
