@@ -37,6 +37,7 @@ pub fn Sheet.add(edit self, take cell: Cell) -> Size {
   require cell.formula.reads_only_above(@size())
 
   claim @inputs == old @inputs
+  claim identical(@cells, old @cells + [old cell]) and result == @inputs.size + (old @cells).size
 
   position = @size()
   @cells.push(cell)

@@ -206,6 +206,15 @@ fn bound(expression: Expression, scope: Scope) -> Fixed {
 }
 
 fn range_values(start: Fixed, stop: Fixed, step: Fixed, line: Int) -> List<Fixed> {
+  // As in Python, it has each step from the start that's short of the stop, and no other.
+  claim if succeeds {
+    every index, value in result {
+      value == start + index * step and is_short_of(value, stop, step)
+    } and not is_short_of(start + result.size * step, stop, step)
+  }
+
+  claim fails == (step == 0 or is_short_of(start + max_cells * step, stop, step))
+
   if step == 0 {
     fail Refusal { line, reason: "a range can't have a step of 0" }
   }
@@ -213,6 +222,10 @@ fn range_values(start: Fixed, stop: Fixed, step: Fixed, line: Int) -> List<Fixed
   count = max(((stop - start) * step.sign()).ceil_div(step.abs()), 0)
   if count > max_cells { fail too_many_rows(line) }
   List.filled_by(count, index => start + index * step)
+}
+
+spec fn is_short_of(value: Int, stop: Int, step: Int) -> Bool {
+  if step > 0 { value < stop } else { value > stop }
 }
 
 fn pass_name(repeat: Loop, index: Int, value: Fixed?) -> Text {
