@@ -45,3 +45,12 @@ test "a text that's too long for its cell is refused, even if it's a default" {
   note = Parameter { name: "note", line: 1, default: Literal.text("x".repeat(256)) }
   expect read_ponds("pond\nNorth", [note]) fails BadPonds { line: 2, .. }
 }
+
+test "a mistake is found in any column, and after blank lines" {
+  expect problem("\n\nfish,extar\n1,2").starts_with("3: ")
+  expect problem("fish,extra\n1,2\n\n3,4\n5,TRUE")
+    == "5: `extra` is true or false here, but a number in pond 1"
+  expect problem("fish,extra\n1,dry\n2,") == "3: `extra` is a number here, but text in pond 1"
+  expect problem("fish,extra\n1,{each("", "+")}1000000000000000")
+    .starts_with("2: `extra` has more digits")
+}

@@ -121,3 +121,25 @@ test "lines are counted as Python counts them, whatever ends them" {
   lines = ["def f(x):", "  x = 1", each("\0", "  x = \0", "  del x"), "  return x"]
   expect refusal(lines.join(each("\n", "\r\n", "\r"))).starts_with("3: ")
 }
+
+test "only the real test for the main program is passed over" {
+  guard = each(
+    "if __name__ == '__main__': pass\nelse: N = 2",
+    "if __name__ != '__main__': N = 2",
+    "if __name__ == 'script': N = 2",
+    "if N == '__main__': N = 2",
+  )
+  expect refusal("N = 1\n{guard}\ndef f(a): return N").starts_with("2: ")
+}
+
+test "only constants, functions and Python's own imports may be outside the function" {
+  outside = each(
+    "from .math import pi",
+    "from . import math",
+    "class Pond: pass",
+    "async def g(): pass",
+    "for N in [2]: pass",
+    "del N",
+  )
+  expect refusal("N = 1\n{outside}\ndef f(a): return N").starts_with("2: ")
+}

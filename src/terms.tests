@@ -52,6 +52,8 @@ test "a choice between two kinds can be returned, but not calculated with" {
   expect written("'none' if is_cold else a") == "=IF(B5,\"none\",B2)"
   expect refusal(returning("('none' if is_cold else a) + 1"))
     == "2: a number is needed here, but this is a different kind of value in each branch"
+  expect refusal(returning("not ('none' if is_cold else a)"))
+    .starts_with("2: true or false is needed here")
 }
 
 fn nested(before: Str, after: Str, depth: Int) -> Text {
@@ -67,6 +69,17 @@ test "a formula is refused just beyond each of a spreadsheet's limits" {
   expect refusal(returning("'{"x".repeat(256)}'")).contains("more than 255 characters")
   expect refusal(returning(nested("round(", ")", 60)))
     == "2: the formula would have more than 8,192 characters, so split this into steps"
+}
+
+test "a formula can have 8,192 characters, and no more" {
+  texts = "'{"é".repeat(200)}', ".repeat(38)
+  expect written("season in ({texts}'{"x".repeat(81)}')").char_count() == 8192
+  expect refusal(returning("season in ({texts}'{"x".repeat(82)}')")).contains("8,192")
+}
+
+test "functions count as nested even with an operator between them" {
+  (before, after) = each(("abs(abs(-", "))"), ("abs(abs(1 + ", "))"), ("abs(abs(", " + 1))"))
+  expect refusal(returning(nested(before, after, 33))).contains("more than 64 nested functions")
 }
 
 test "a branch's IF counts toward the limit" {

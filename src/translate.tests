@@ -242,3 +242,110 @@ test "branches that nest too deeply are refused" {
   source.add("{" ".repeat(depth + 1)}a = 1\n return a")
   expect refusal(source).ends_with(if depth == 58 { "accepted" } else { "split it into steps" })
 }
+
+const untranslatable_expressions: List<Text> = [
+  "~a",
+  "a << 1",
+  "a >> 1",
+  "a & 1",
+  "a | 1",
+  "a ^ 1",
+  "a @ a",
+  "a is a",
+  "a is not a",
+  "a in a",
+  "0 < a in (1,)",
+  "a.real",
+  "a[0]",
+  "(b := 1)",
+  "lambda: 1",
+  "[n for n in L]",
+  "\{1}",
+  "f'\{a}'",
+  "b'x'",
+  "None",
+  "...",
+  "-1_000_000_000_000_000",
+  "sum(L)",
+  "max(L)",
+  "len(a)",
+  "str(a)",
+  "round(a, ndigits=1)",
+  "unknown",
+]
+
+// Each is the third line of a script, with a ? for an expression.
+const places_for_expressions: List<Text> = [
+  "unused = ?",
+  "a += ?",
+  "a: int = ?",
+  "a, b = 1, ?",
+  "a = 1 + ?",
+  "a = -?",
+  "a = min(1, ?)",
+  "a = round(?)",
+  "a = round(a, ?)",
+  "a = L[?]",
+  "a = 0 < a < ?",
+  "a = a in (1, ?)",
+  "a = a or ?",
+  "a = not ?",
+  "a = 1 if a else ?",
+  "if ?: pass",
+  "for n in [1, ?]: break",
+  "for n in range(1, 2, ?): pass",
+  "return 1, ?",
+  "return \{'kg': ?}",
+]
+
+test "an expression with no formula is refused on its own line, wherever it is" {
+  for place in places_for_expressions {
+    source = "L = [1, 2]\ndef f(a):\n  {place}\n  return a"
+    expect refusal(source.replace("?", "(\n1)")) == "accepted"
+    for expression in untranslatable_expressions {
+      expect refusal(source.replace("?", "(\n{expression})")).starts_with("4: ")
+    }
+  }
+}
+
+const untranslatable_statements: List<Text> = [
+  "a / 0",
+  "abs(a)",
+  "yield a",
+  "with a: pass",
+  "class Pond: pass",
+  "a, b = 1, 2, 3",
+  "a, b, c = 1, 2",
+  "a, *b = 1, 2",
+  "L[0] += 1",
+  "for a, b in [(1, 2)]: pass",
+  "for n in range(4, step=2): pass",
+  "for n in range(): pass",
+  "for n in 'ab': pass",
+  "for n in \{1, 2}: pass",
+  "return ()",
+]
+
+// Each ends where a statement can go.
+const places_for_statements: List<Text> = [
+  "if a:\n    ",
+  "if a: pass\n  elif a < 0:\n    ",
+  "if a: pass\n  else:\n    ",
+  "for n in L:\n    ",
+  "for n in []:\n    ",
+  "return a\n  ",
+]
+
+test "a statement with no cells is refused on its own line, even if it could never run" {
+  for place in places_for_statements {
+    before = "L = [1, 2]\ndef f(a):\n  {place}"
+    expect refusal("{before}a = 1\n  return a") == "accepted"
+    for statement in untranslatable_statements {
+      expect refusal("{before}{statement}\n  return a").starts_with("{before.lines().size}: ")
+    }
+  }
+}
+
+test "a result's name can't break its row, and so move the cells below it" {
+  expect refusal("def f(a):\n  return \{'a{each("\\t", "\\n", "\\r")}b': a}").starts_with("2: ")
+}
