@@ -55,3 +55,28 @@ test "only 15 digits count in comparing and rounding" {
 test "no number makes rounding panic" (x: F64, places: i16) {
   if x.is_finite() { _ = call(:round, [x, F64(places)]) }
 }
+
+// If one of these went by Python's digits, a pond would agree that a real sheet gets wrong.
+test "every comparison and every way of rounding goes by those 15 digits" {
+  (a, b) = each((0.1 + 0.2, 0.3), (0.3, 0.1 + 0.2))
+  for operator in [Operator.equal, :not_equal, :less, :at_most, :greater, :at_least] {
+    expect outcome_of(:infix(operator, number(a), number(b)), [])
+      == :value(:truth(operator is :equal | :at_most | :at_least))
+  }
+
+  expect call(:trunc, [-0.29 * 100.0]) == gives(-29.0)
+  expect call(:round, [0.285 * 100.0, 0.0]) == gives(29.0)
+}
+
+test "no value is converted to another kind" {
+  blank = Formula.constant(:text(""))
+  formula: Formula = each(
+    :call(:branch, [number(0.0), truth(true), truth(false)]),
+    :call(:any_of, [truth(true), blank]),
+    :call(:exact, [number(1.0), number(1.0)]),
+    :call(:min, [number(1.0), truth(false)]),
+    :infix(:equal, blank, number(0.0)),
+    :negate(blank),
+  )
+  expect outcome_of(formula, []) == :error(:wrong_kind)
+}

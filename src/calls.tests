@@ -19,6 +19,20 @@ test "an exact half is rounded to the even neighbor" {
   for a in -200..=200 { expect verdict(source, [:whole(a)]) is :agrees(_) }
 }
 
+test "so is a half of ten, a hundred or any higher power" {
+  for places in 1..=13 {
+    for halves in -9..=9 {
+      a = halves * 10.pow(places) / 2
+      expect verdict(returning("round(a, -{places})"), [:whole(a)]) is :agrees(_)
+    }
+  }
+}
+
+test "zero to the power of zero is 1, whichever of them is a constant" {
+  expect verdict(returning(each("a ** a", "a ** 0", "0 ** a", "0 ** 0")), [:whole(0)])
+    == :agrees("result = 1")
+}
+
 test "a decimal half that Python sees as a little less is reported" {
   expect verdict(returning("round(a, 2)"), [:real(2.675)])
     == :differs("the sheet has result = 2.68, but the script returns 2.67")
@@ -36,6 +50,7 @@ test "a function is known by what it is, and not by its name" {
     == "B3 result =-INT(-B2)"
   expect cells("import math as m\ndef f(a): return m.floor(a)") == "B3 result =INT(B2)"
   expect cells("from math import *\ndef f(e): return floor(e)") == "B3 result =INT(B2)"
+  expect cells("from math import *\ndef f(a): return sqrt(a)") == "B3 result =SQRT(B2)"
 
   source = each(
     "abs = 1\ndef f(a): return abs(a)",

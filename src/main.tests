@@ -97,6 +97,15 @@ test "ponds that only fail confirm nothing" with scenarios {
   })
 }
 
+test "the table shows the error that each cell has" with scenarios {
+  expect_run("def f(a): return a ** 0.5, a / 0", "a\n-1\n", ran => {
+    expect ran.stdout.lines()[2..] == [
+      "B3       1  result 1           #NUM!  =POWER(B2,0.5)",
+      "B4       1  result 2         #DIV/0!  =B2/0",
+    ]
+  })
+}
+
 table Mistake | script: Str                    | ponds: Str | message: Str {
   statement   | "def f(a):\n  while a: pass"   | "a\n1"     | "feed.py: line 2: `while a` has no spreadsheet form"
   variable    | "def f(a):\n\n  return b"      | "a\n1"     | "feed.py: line 3: `b` may have no value here"

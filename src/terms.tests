@@ -1,4 +1,4 @@
-import ./helpers { refusal, translated }
+import ./helpers { refusal, translated, verdict }
 
 // a is B2, b is B3, season is B4 and is_cold is B5.
 fn returning(expression: Str) -> Text { "def f(a, b, season, is_cold):\n  return {expression}" }
@@ -27,6 +27,7 @@ test "comparisons" {
   expect written("0 < a <= b != 9") == "=AND(0<B2,B2<=B3,B3<>9)"
   expect written("(a > b) == is_cold") == "=IF(B2>B3,1,0)=IF(B5,1,0)"
   expect written("a not in (1, b)") == "=NOT(OR(B2=1,B2=B3))"
+  expect written("a in \{1, b}") == "=OR(B2=1,B2=B3)"
 }
 
 test "text is compared exactly, and only with text" {
@@ -41,6 +42,30 @@ test "`and`, `or` and chains stop early if the rest could fail" {
   expect written("b != 0 and a / b > 1") == "=IF(B3<>0,B2/B3>1,FALSE)"
   expect written("not (b == 0 or a % b)") == "=NOT(IF(B3=0,TRUE,MOD(B2,B3)<>0))"
   expect written("0 < b < a / b") == "=IF(0<B3,B3<B2/B3,FALSE)"
+}
+
+test "an error in an operand that Python skips doesn't reach the cell" {
+  failing = each(
+    "b + b",
+    "-b - b",
+    "b * b",
+    "1 / a",
+    "-(1 / a)",
+    "1 // a",
+    "1 % a",
+    "a ** -1",
+    "math.sqrt(-b)",
+    "math.exp(b)",
+    "math.log(a)",
+    "math.log10(a)",
+    "abs(1 / a)",
+    "(not 1 / a)",
+    "(1 if a else 1 / a)",
+  )
+  for form in ["a != 0 and ? > 0", "a == 0 or 0 < ?", "0 < a < ?", "not (a and ?)", "a and ?"] {
+    source = "import math\ndef f(a, b): return {form.replace("?", failing)}"
+    expect verdict(source, [:whole(0), :real(1e308)]) is :agrees(_)
+  }
 }
 
 test "`and` and `or` give one of their operands" {

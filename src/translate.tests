@@ -29,6 +29,10 @@ test "a constant is hidden by a parameter or a local with its name" {
   expect refusal("n = a\ndef f(a): return n") == "1: `a` may have no value here"
 }
 
+test "a skipped assignment doesn't show the constant that its variable hides" {
+  expect cells("n = 1\ndef f(a):\n  if a: n = 2\n  return a").contains("B5 n =IF(B4,2,\"\")")
+}
+
 test "a function has to return something" {
   expect refusal("def f(a):\n  b = a") == "2: the function can end here with no result"
 }
@@ -163,6 +167,11 @@ test "a list is read before its loop starts, and loops can nest" {
     B10 a (pass 2, pass 1) =B8+B7
     B11 result =B10
     """
+}
+
+test "an error in an item that the loop never gets to is only Python's, and that's reported" {
+  source = "def f(a):\n  for x in [1, 1 / a]:\n    if x: break\n  return x"
+  expect verdict(source, [:whole(0)]) is :differs(_)
 }
 
 test "break, continue and return each skip what they should" {
