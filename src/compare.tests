@@ -76,3 +76,14 @@ test "a pond fails in both only if the script stops" {
   expect verdict("def f(a): return a * 1e308", [:whole(10)])
     == :differs("B3, result, shows #NUM!, and the script returns inf")
 }
+
+test "a whole number on either side of 64 bits is judged, and doesn't end the run" {
+  result = each("2 ** 63 - 1", "2 ** 63 + 1", "-2 ** 63 - 1", "2 ** 64 - 1")
+  expect verdict("def f(a): return {result}", [:whole(0)]) is :differs(_)
+}
+
+test "a float gets its nine digits even if it has no fraction" {
+  // Python has 9999999999.0.
+  expect verdict("def f(a): return a // 0.1", [:whole(1_000_000_000)])
+    == :agrees("result = 10000000000")
+}
