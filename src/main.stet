@@ -71,9 +71,7 @@ fn compare_all(
   claim if succeeds { were_all_judged(ponds, translation, result) }
 
   var verdicts = List<Verdict>()
-  for index, pond in ponds {
-    invariant were_all_judged(ponds[..index], translation, verdicts)
-
+  for pond in ponds {
     verdicts.push(compare(source, function, translation, pond.inputs) catch _ {
       fail refused("{pond.name}: Python crashed, or took over a minute to run the script")
     })

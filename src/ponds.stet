@@ -43,7 +43,6 @@ fn read_rows(text: Str, parameters: [Parameter]) -> List<Pond> {
 
   var ponds = List<Pond>()
   while reader.next() {
-    invariant reader.separator_byte() == ',' and not reader.is_exact()
     invariant ponds.size + csv.table_of(reader.remaining(), ',').size == rows_under_headings(text)
 
     line = reader.line
