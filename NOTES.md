@@ -7,6 +7,9 @@
   required, so that no sheet is printed unchecked.
 - **What if the sheet and the function differ?** The sheet is still printed, since it helps to find
   the cause, but the ponds that differ are named and the exit code is 1.
+- **Does rule 3 have to hold at 15 digits?** Today it doesn't: `999999999999998 // 3` is one too high,
+  since INT sees a quotient that's rounded to 15 digits. A sample pond that meets this differs. An
+  exact formula would make every `//` harder to read, for numbers that no pond has.
 
 ## Rules that must always hold
 1. No cell ever depends on itself, directly or through other cells.
@@ -36,4 +39,6 @@
 - A statement can nest about 120 operators deep, or about 60 blocks.
 - A pond "fails in both" if the function raises an error and some cell shows one. That isn't a
   difference, but it doesn't count as agreement either.
+- In `for x in [1, 1 / a]`, an item that the loop never gets to shows no error, though Python stops
+  there. Such a pond differs.
 - The function gets a minute for each pond. After that the run ends with exit code 2.

@@ -69,7 +69,8 @@ Anything else is refused with its line number.
 
 A spreadsheet works to 15 decimal digits, so it can differ from Python where a fraction lands on a
 boundary: `round(2.675, 2)` is 2.67 in Python and 2.68 in a sheet, and `1 // 0.1` is 9 and 10. It also
-can't hold a longer whole number. A sample pond that meets such a case is reported as differing.
+can't hold a longer whole number, and `//` can be one too high for a dividend of 15 digits. A sample
+pond is reported as differing if such a case changes a result, within nine digits for a float.
 
 ## How sure it is
 **Proved**
@@ -77,16 +78,34 @@ can't hold a longer whole number. A sample pond that meets such a case is report
   as each cell is added, that its formula reads only cells above it.
 - The sheet's inputs are exactly the function's parameters, with one cell each. That no name comes
   twice is checked at run time, and Python's reading of the parameters is only tested.
-- The formulas for `//` and `%` give Python's quotient and remainder for whole numbers of either
-  sign, given exact arithmetic and the documented meaning of INT and MOD. With a spreadsheet's own
-  rounding this is only tested, for numbers of up to 14 digits.
-- The check passes only if no pond was found to differ and at least one agreed. Judging each pond is
-  only tested.
+- An expression of whole numbers, number variables and `+ - * // %` gets a formula with Python's value,
+  for either sign. That's given exact arithmetic and the documented meaning of INT and MOD. With a
+  spreadsheet's own rounding it's only tested, for numbers of up to 14 digits. So is dividing by
+  zero, and so is finding the cell that holds each variable.
+- Such an expression also has Python's value as a range's bound, an index or `round`'s places, given
+  the right value for each variable in it. A range has just the values that it has in Python.
+- A pond agrees exactly when the script returned, no cell shows an error, and every result is the
+  same. An int, a text, True and False have to match exactly, though a cell's 1 or 0 will do for True
+  or False. A float has to match to nine digits, even if it has no fraction. A pond fails in both
+  exactly when each has an error, and any other pond differs. Working out the cells, and running the
+  script, are only tested.
+- Given a valid command line, the exit code is 0 only if every row of the ponds' file was judged,
+  none differs and at least one agrees. Reading a row's values, and what the report says, are only
+  tested.
+- The sheet that's laid out is the one that was checked, and it isn't printed until every pond has
+  been judged. Turning it into text is only tested.
 
-**Checked on every run:** the sheet gives the function's results for each sample pond, exactly for
-whole numbers and text, and to nine digits for other numbers.
+**Checked on every run:** the sheet gives the function's results for each sample pond. That check is
+made on the formulas before they're written as text.
 
-**Only tested:** the rest of the translation, the refusals and their lines, and how formulas are
-written. Random scripts are translated, and a separate evaluator reads the printed formulas back and
-compares them with Python. Both evaluators follow the spreadsheets' documentation, and no sheet has
-been tried in a real spreadsheet.
+**Only tested**
+- How formulas are written. Every function, every pair of operators and generated formulas are read
+  back by a parser that has its own table of names, and have to come back unchanged.
+- The rest of the translation, and both layouts. Random scripts with numbers, text, truths, constants,
+  lists, branches and loops go through the built program. A separate evaluator works out what's
+  printed and compares it with Python, on ponds that the program wasn't shown too. Between them, those
+  scripts have to use every spreadsheet function.
+- The refusals and their lines, and that a script which can be translated is accepted.
+
+The parsers and evaluators all follow the spreadsheets' documentation. No sheet has been tried in a
+real spreadsheet.
