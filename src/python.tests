@@ -143,3 +143,13 @@ test "only constants, functions and Python's own imports may be outside the func
   )
   expect refusal("N = 1\n{outside}\ndef f(a): return N").starts_with("2: ")
 }
+
+test "a script is refused if it changes a constant where the sheet can't see" {
+  change = each(
+    "def f(a, b=load()): return RATE",
+    "def RATE(): pass\ndef f(a): return RATE",
+    "__name__ = '__main__'\ndef f(a): return RATE\nif __name__ == '__main__': RATE = 5",
+  )
+  source = "def load(): global RATE; RATE = 5\nRATE = 1\n{change}"
+  expect Python.read(source, "f") fails Refusal { line: 3, .. }
+}
