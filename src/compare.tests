@@ -1,4 +1,6 @@
 import ./helpers { translated, verdict }
+import ./python { Refusal }
+import ./translate { translate }
 
 test "a sheet agrees with its function" {
   source = "def f(a, *, b, season):\n  return a / b, season"
@@ -86,4 +88,68 @@ test "a float gets its nine digits even if it has no fraction" {
   // Python has 9999999999.0.
   expect verdict("def f(a): return a // 0.1", [:whole(1_000_000_000)])
     == :agrees("result = 10000000000")
+}
+
+// Code that Python runs as it loads a script, with a ? for an expression.
+const places_that_run: List<Text> = [
+  "def g(b=?): pass",
+  "def g(*, b=[1, ?]): pass",
+  "def g(b: ?): pass",
+  "def g(*b: ?): pass",
+  "def g() -> ?: pass",
+  "N: ? = 1",
+  "N: ?",
+  "N = ?",
+  "N = [?]",
+  "?",
+]
+
+const changing_expressions: List<Text> = [
+  "(RATE := 5)",
+  "load()",
+  "float(load())",
+  "max(1, 2, key=load)",
+  "list(map(load, [1]))",
+  "(lambda: load())()",
+  "TEMPS.reverse()",
+  "random.shuffle(TEMPS)",
+  "[0 for TEMPS[0] in [5]]",
+  "exec('RATE = 5')",
+  "globals().update(RATE=5)",
+]
+
+const changing_statements: List<Text> = [
+  "RATE += 1",
+  "RATE, N = 5, 6",
+  "TEMPS += [5]",
+  "TEMPS[0] = 5",
+  "def RATE(): pass",
+  "def TEMPS(): pass",
+  "f = 5",
+  "def abs(b): return load()\ndef g(b=abs(1)): pass",
+  "from math import pi as RATE",
+  "@load\ndef g(): pass",
+  "if __name__ == '__main__': RATE = 5",
+  "__name__ = '__main__'\nif __name__ == '__main__': RATE = 5",
+]
+
+test "whatever a script does as it loads, it's refused or the sheet has its constants" {
+  start = """
+    import random
+    RATE = 1
+    TEMPS = [1, 2, 3, 4, 5, 6, 7, 8]
+    def load(*_): global RATE; RATE = 5; return 1
+    def f(): return RATE, TEMPS[0], TEMPS[-1], len(TEMPS)
+    """
+  changes =
+    places_that_run.flat_map(place => changing_expressions.map(each => place.replace("?", each)))
+  source = "{start}\n{each(changes + changing_statements)}"
+  translation = translate(Python.read(source, "f"), []) catch Refusal(_) { return }
+  expect compare(source, "f", translation, []) is :agrees(_)
+}
+
+test "a default can still be worked out by arithmetic" {
+  default = each("RATE", "RATE * 2", "float('inf')", "round(RATE, 1)", "max(T)", "math.sqrt(2)")
+  source = "import math\nRATE = 1\nT = [1, 2]\ndef f(a={default}): return a + RATE"
+  expect verdict(source, [:whole(1)]) is :agrees(_)
 }
