@@ -28,8 +28,10 @@
 - Every path has to return, and every return has to give the same results in the same order.
 - An input's kind comes from the ponds, not from its annotation, and is the same in every pond.
 - A default counts only if it's a plain value. For one such as `rate=RATE`, the ponds need a column.
-- Other defaults, and annotations, get no cells. A `:=` in one is refused where it could change a
-  constant. A call in one is run by Python and isn't looked into.
+- Other defaults, and annotations, get no cells, so one that could change a constant is refused, in
+  any of the script's functions. That's a `:=`, a comprehension, or any call but a plain one of
+  math's functions, `abs`, `float`, `int`, `len`, `max`, `min`, `pow`, `round` or `sum`.
+- A constant can't have the name of a function or an import, or be `__name__`.
 - A column that names no input is refused, so that a misspelled one can't be ignored.
 - Text can be compared with `==`, `!=` and `in (…)`, but not ordered, joined or used as a test.
 - A range's bounds, a list's index and `round`'s places have to be the same for every pond.

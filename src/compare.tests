@@ -114,6 +114,7 @@ const changing_expressions: List<Text> = [
   "TEMPS.reverse()",
   "random.shuffle(TEMPS)",
   "[0 for TEMPS[0] in [5]]",
+  "sum(abs() for abs in [load])",
   "exec('RATE = 5')",
   "globals().update(RATE=5)",
 ]

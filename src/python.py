@@ -35,12 +35,17 @@ COMPARISONS = {
     ast.GtE: Comparison.at_least,
 }
 
+MATH_NAMES = {name: f"math.{name}" for name in dir(math) if not name.startswith("_")}
+
 CONSTANTS = {"math.pi": math.pi, "math.e": math.e, "math.tau": math.tau}
 
 # Stet takes a value that nests at most 128 deep. A statement or a comparison uses two levels.
 MAX_DEPTH = 120
 
 ASSIGNMENTS = (ast.Assign, ast.AnnAssign, ast.AugAssign)
+
+# Without a key=, none of these can change a constant or call one of the script's functions.
+HARMLESS_CALLS = {"abs", "float", "int", "len", "max", "min", "pow", "round", "sum", *MATH_NAMES.values()}
 
 
 def read(source, function):
@@ -210,22 +215,38 @@ def imported_names(node, alias):
         return {alias.asname or alias.name: f"{node.module}.{alias.name}"}
     if node.module != "math":
         raise Refusal(node.lineno, "only math can be imported with *")
-    return {name: f"math.{name}" for name in dir(math) if not name.startswith("_")}
+    return MATH_NAMES
 
 
-def refuse_hidden_assignments(node):
-    """Python runs defaults and annotations, which get no cells, so a := there could change a constant."""
+def untranslated_parts(node):
+    """Returns every node in the statement's defaults and annotations. Python runs them, but they get no cells."""
     match node:
         case ast.FunctionDef():
-            untranslated = [node.args, node.returns]
+            parts = [node.args, node.returns]
         case ast.AnnAssign():
-            untranslated = [node.annotation]
+            parts = [node.annotation]
         case _:
-            return
-    for part in filter(None, untranslated):
-        for inner in ast.walk(part):
-            if isinstance(inner, ast.NamedExpr):
-                raise untranslatable(inner)
+            parts = []
+    return [inner for part in parts if part for inner in ast.walk(part)]
+
+
+def refuse_reused_names(module):
+    """A function would replace a constant with its name, and a new __name__ could make the main block run."""
+    functions, constants = set(), set()
+    for node in module.body:
+        if isinstance(node, ast.FunctionDef):
+            functions.add(node.name)
+            both = {node.name} & constants
+        elif isinstance(node, ASSIGNMENTS):
+            names = assigned_names([node])
+            if "__name__" in names:
+                raise Refusal(node.lineno, "`__name__` is Python's own, so it can't be a constant")
+            constants |= names
+            both = names & functions
+        else:
+            continue
+        if both:
+            raise Refusal(node.lineno, f"`{min(both)}` is both a constant and a function")
 
 
 def is_main_guard(node):
@@ -265,9 +286,10 @@ class Reader:
 
     def top_level(self, module):
         """Returns the constants. Anything that could change them behind the sheet's back is refused."""
+        refuse_reused_names(module)
         constants = []
         for node in module.body:
-            refuse_hidden_assignments(node)
+            self.refuse_hidden_changes(node)
             match node:
                 case ast.FunctionDef(decorator_list=[decorator, *_]):
                     raise Refusal(decorator.lineno, "a decorator has no spreadsheet form")
@@ -283,6 +305,14 @@ class Reader:
                     reason = "is outside the function, so put it under `if __name__ == \"__main__\":`"
                     raise Refusal(node.lineno, f"{excerpt(node)} {reason}")
         return constants
+
+    def refuse_hidden_changes(self, node):
+        for part in untranslated_parts(node):
+            match part:
+                case ast.Call(function, _, keywords) if keywords or self.library_name(function) not in HARMLESS_CALLS:
+                    raise Refusal(part.lineno, f"{excerpt(part)} gets no cell, and could change a constant")
+                case ast.NamedExpr() | ast.ListComp() | ast.SetComp() | ast.DictComp() | ast.GeneratorExp():
+                    raise untranslatable(part)
 
     def constant(self, node):
         if changed := assigned_names([node]) & set(self.lists):
