@@ -169,9 +169,9 @@ test "a list is read before its loop starts, and loops can nest" {
     """
 }
 
-test "an error in an item that the loop never gets to is only Python's, and that's reported" {
+test "an error in an item shows, even if the loop never gets to it" {
   source = "def f(a):\n  for x in [1, 1 / a]:\n    if x: break\n  return x"
-  expect verdict(source, [:whole(0)]) is :differs(_)
+  expect verdict(source, [:whole(0)]) is :both_fail(_)
 }
 
 test "break, continue and return each skip what they should" {
