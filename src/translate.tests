@@ -358,3 +358,22 @@ test "a statement with no cells is refused on its own line, even if it could nev
 test "a result's name can't break its row, and so move the cells below it" {
   expect refusal("def f(a):\n  return \{'a{each("\\t", "\\n", "\\r")}b': a}").starts_with("2: ")
 }
+
+test "the sheet shows an error exactly when Python stops, wherever the error is" {
+  place = each(
+    places_for_expressions + [
+      "for n in [1, ?]: return n",
+      "for n in [?, 1]: pass",
+      "for n in [1, 2, ?]:\n    if n: break",
+      "if a:\n    for n in [1, ?]: break",
+      "for m in L:\n    for n in [1, ?]: break",
+    ]
+  )
+  failing = each("1 / a", "1 % a", "round(1 / a)", "1 / a > 0", "(a or 1 / a)", "(a and 1 / a)")
+  source = "L = [1, 2]\ndef f(a):\n  {place.replace("?", failing)}\n  return a"
+  if refusal(source) == "accepted" {
+    expect verdict(source, [:whole(each(0, 1))]) is not :differs(_)
+  } else {
+    expect ["round(a, ?)", "L[?]", "range("].any(fixed => place.contains(fixed))
+  }
+}

@@ -70,7 +70,8 @@ def block(rng, depth, in_loop, returning):
             if rng.random() < 0.5:
                 lines += ["else:", *body(in_loop)]
         elif depth > 0 and kind < 0.55:
-            over = rng.choice(["range(3)", "range(4, -2, -2)", "range(0)", f"[{y}, {x}, 2]", "TEMPS", "range(WEEKS)"])
+            items = f"[{y}, {x}, {rng.choice(['2', f'9 % {y}', expression(rng, 'n') + ' % 19'])}]"
+            over = rng.choice(["range(3)", "range(4, -2, -2)", "range(0)", items, "TEMPS", "range(WEEKS)"])
             heading = rng.choice([f"{x} in {over}", f"week in {over}"] * 3 + ["season in (USUAL, 'wet')"])
             lines += [f"for {heading}:", *body(True)]
         elif kind < 0.65:
