@@ -41,6 +41,6 @@
 - A statement can nest about 120 operators deep, or about 60 blocks.
 - A pond "fails in both" if the function raises an error and some cell shows one. That isn't a
   difference, but it doesn't count as agreement either.
-- In `for x in [1, 1 / a]`, an item that the loop never gets to shows no error, though Python stops
-  there. Such a pond differs.
+- In `for x in [1, 1 / a]`, an item that could fail gets a row above the loop, such as "item 2 for x".
+  Its error shows there even if the loop ends early, since Python would stop.
 - The function gets a minute for each pond. After that the run ends with exit code 2.

@@ -194,7 +194,7 @@ fn arguments_for(function: Function, take formula: Formula) -> List<Formula> {
 }
 
 // Any arithmetic can fail, if only by overflowing.
-fn can_fail(formula: Formula) -> Bool {
+pub fn can_fail(formula: Formula) -> Bool {
   match formula {
     :constant(_) | :cell(_) => false
     :negate(operand) => can_fail(operand)

@@ -4,7 +4,7 @@ import ./flow { Flow, Guard, common_scope, passing }
 import ./formula { Formula, number, truth }
 import ./python { Binding, Branch, Expression, Loop, Refusal, Script, Statement }
 import ./sheet { Cell, Sheet, max_cells }
-import ./terms { Kind, Scope, Term, Variable, check_fits, condition, term }
+import ./terms { Kind, Scope, Term, Variable, can_fail, check_fits, condition, term }
 
 // `results` has the positions of the cells that hold what the function returns.
 pub data Translation { sheet: Sheet, results: List<Size> }
@@ -140,8 +140,10 @@ fn Builder.finish(edit self, results: [Binding], line: Int, flow: Flow) {
 
 // What a skipped assignment's cell shows: the previous value, or else a blank.
 fn unchanged(latest: Map<Text, Size>, name: Str) -> Formula {
-  if latest.get(name) is some(position) { :cell(position) } else { :constant(:text("")) }
+  if latest.get(name) is some(position) { :cell(position) } else { blank() }
 }
+
+fn blank() -> Formula { :constant(:text("")) }
 
 fn Builder.branch(edit self, branch: Branch, line: Int, flow: Flow) -> Exits fails Refusal {
   claim @sheet.inputs == old @sheet.inputs
@@ -165,8 +167,9 @@ fn Builder.branch(edit self, branch: Branch, line: Int, flow: Flow) -> Exits fai
 fn Builder.unroll(edit self, repeat: Loop, line: Int, start: Flow) -> Exits fails Refusal {
   claim @sheet.inputs == old @sheet.inputs
 
+  values = @loop_values(repeat, line, start)
   var exits = Exits { onward: start }
-  for index, value in loop_values(repeat, line, start.scope) {
+  for index, value in values {
     var flow = exits.onward.take() else break
     @assign(repeat.variable, value, line, edit flow)
     guard = flow.guard
@@ -186,9 +189,17 @@ fn Builder.unroll(edit self, repeat: Loop, line: Int, start: Flow) -> Exits fail
   Exits { onward: @join(ends, if returns { none } else { start.guard }, line), returns }
 }
 
-fn loop_values(repeat: Loop, line: Int, scope: Scope) -> List<Assigned> {
+fn Builder.loop_values(edit self, repeat: Loop, line: Int, flow: Flow) -> List<Assigned> {
+  scope = flow.scope
   match repeat.over {
-    :items(items) => items.map(item => assigned(item, scope))
+    :items(items) => {
+      var values = List<Assigned>()
+      for index, item in items {
+        values.push(@list_item("item {index + 1} for {repeat.variable}", item, line, flow))
+      }
+
+      values
+    }
     :range(start, stop, step) => {
       values = range_values(bound(start, scope), bound(stop, scope), bound(step, scope), line)
       values.map(value => {
@@ -196,6 +207,17 @@ fn loop_values(repeat: Loop, line: Int, scope: Scope) -> List<Assigned> {
       })
     }
   }
+}
+
+// Python works out a whole list before its loop starts. So an item that could fail gets a cell
+// above the loop, where its error shows even if the loop ends early.
+fn Builder.list_item(edit self, name: Str, item: Expression, line: Int, flow: Flow) -> Assigned {
+  var value = assigned(item, flow.scope)
+  if value.fixed is none and can_fail(value.term.formula) {
+    value.term.formula = :cell(@add(name, flow.guard.around(value.term.formula, blank()), line))
+  }
+
+  value
 }
 
 fn bound(expression: Expression, scope: Scope) -> Fixed {

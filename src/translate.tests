@@ -171,6 +171,7 @@ test "a list is read before its loop starts, and loops can nest" {
 
 test "an error in an item shows, even if the loop never gets to it" {
   source = "def f(a):\n  for x in [1, 1 / a]:\n    if x: break\n  return x"
+  expect cells(source).starts_with("B3 item 2 for x =1/B2\nB4 x =1\n")
   expect verdict(source, [:whole(0)]) is :both_fail(_)
 }
 

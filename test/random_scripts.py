@@ -163,7 +163,8 @@ def check_lines(script, sheet):
         word = re.match(r"\w+", label)[0]
         if source != "input" and word != "still":
             line = lines[int(source.removeprefix("line ")) - 1]
-            assert re.search(rf"{'return' if word == 'result' else word}\b", line), f"{label} isn't on {source}"
+            spelled = {"result": "return", "item": "for"}.get(word, word)
+            assert re.search(rf"{spelled}\b", line), f"{label} isn't on {source}"
 
 
 def check(script, labels, ponds):
