@@ -154,3 +154,8 @@ test "a default can still be worked out by arithmetic" {
   source = "import math\nRATE = 1\nT = [1, 2]\ndef f(a={default}): return a + RATE"
   expect verdict(source, [:whole(1)]) is :agrees(_)
 }
+
+test "a result of 16 digits differs, since a spreadsheet loses the last one" {
+  expect verdict("def f(a): return a * 10 + 7", [:whole(123_456_789_012_345)])
+    == :differs("the sheet has result = 1234567890123460, but the script returns 1234567890123457")
+}
