@@ -159,3 +159,14 @@ test "a result of 16 digits differs, since a spreadsheet loses the last one" {
   expect verdict("def f(a): return a * 10 + 7", [:whole(123_456_789_012_345)])
     == :differs("the sheet has result = 1234567890123460, but the script returns 1234567890123457")
 }
+
+test "a whole number agrees only if 15 digits can hold it, even on the way to a result" {
+  a = each(1, -1) * each(12_345_678_901_234, 99_999_999_999_999, 123_456_789_012_345)
+  (scale, last) = (each(10, 100), each(0, 1))
+  long = "a * {scale} + {last}"
+  result = each(long, "{long} - a * {scale}", "({long}) % 10", "{long} > a * {scale}")
+
+  fits = (a * scale + last).abs() < 10.pow(15) or last == 0
+  found = verdict("def f(a): return {result}", [:whole(a)])
+  expect if fits { found is :agrees(_) } else { found is :differs(_) }
+}
