@@ -53,7 +53,7 @@ fn evaluate(formula: Formula, above: [Outcome]) -> Value fails CellError {
 // translation that relied on a conversion would fail its check.
 fn as_number(value: Value) -> F64 {
   :number(number) = value else fail CellError.wrong_kind
-  number
+  held(number)
 }
 
 fn as_truth(value: Value) -> Bool {
@@ -61,9 +61,14 @@ fn as_truth(value: Value) -> Bool {
   truth
 }
 
-fn finite(number: F64) -> Value {
-  if not number.is_finite() { fail CellError.bad_number }
-  :number(number)
+fn finite(number: F64) -> Value { :number(held(number)) }
+
+// A cell can't hold an infinity, or a 16th digit before the point.
+fn held(number: F64) -> F64 {
+  is_long = number.is_finite() and number.abs() >= 1e15
+  kept = if is_long { to_digits(number, 15) } else { number }
+  if not kept.is_finite() { fail CellError.bad_number }
+  kept
 }
 
 fn nonzero(divisor: F64) -> F64 {
@@ -127,7 +132,10 @@ fn visible(number: F64) -> F64 { shortened(number, 15) }
 
 // Rounds a fraction to this many significant digits, and leaves a whole number alone.
 pub fn shortened(number: F64, significant_digits: Int) -> F64 {
-  if number == number.trunc() { return number }
+  if number == number.trunc() { number } else { to_digits(number, significant_digits) }
+}
+
+fn to_digits(number: F64, significant_digits: Int) -> F64 {
   (digits, exponent) = number.decimal_digits() else panic("a cell's number is finite")
   round_half_away(number, significant_digits - "{digits.abs()}".size - exponent)
 }

@@ -56,6 +56,10 @@ test "no number makes rounding panic" (x: F64, places: i16) {
   if x.is_finite() { _ = call(:round, [x, F64(places)]) }
 }
 
+test "nor does the largest number, which is too large once it's rounded to 15 digits" {
+  expect call(:round, [F64.max_value(), 0.0]) == :error(:bad_number)
+}
+
 // If one of these went by Python's digits, a pond would agree that a real sheet gets wrong.
 test "every comparison and every way of rounding goes by those 15 digits" {
   (a, b) = each((0.1 + 0.2, 0.3), (0.3, 0.1 + 0.2))
