@@ -135,3 +135,12 @@ test "a missing file is reported" with scenarios {
     expect run_command("feed.py ponds.csv") == refusal("feed.py: no such file or folder")
   })
 }
+
+// Python reads the micro sign as a Greek mu, and an e with a separate accent as one letter.
+test "a name that's spelled as it is in the script is found" with scenarios {
+  name = each("\u{b5}_max", "densite\u{301}")
+  script = "def {name}({name}): return {name}"
+  expect_run(script, "{name}\n3", options: each("", "--function {name}"), check: ran => {
+    expect ran.exit_code == 0 and ran.stderr == "pond 1 agrees: result = 3\n"
+  })
+}
