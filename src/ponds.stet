@@ -1,5 +1,6 @@
 // Reads sample ponds from CSV, with a column for each input and a row for each pond.
 import csv
+import unicode
 import ./formula { Formula }
 import ./python { Literal, Parameter }
 import ./terms { kind_of, value_of }
@@ -38,7 +39,7 @@ fn read_rows(text: Str, parameters: [Parameter]) -> List<Pond> {
   claim if succeeds { result.size == rows_under_headings(text) }
 
   var reader = csv.named_reader(text, ',')
-  reader.rename_columns(name => name.trim())
+  reader.rename_columns(name => unicode.nfkc(name.trim()))  // Python does this to its names.
   check_headings(reader.names, parameters, reader.line)
 
   var ponds = List<Pond>()

@@ -6,6 +6,7 @@ import io
 import math
 import sys
 import tokenize
+import unicodedata
 import warnings
 
 from stet import (
@@ -51,7 +52,9 @@ HARMLESS_CALLS = {"abs", "float", "int", "len", "max", "min", "pow", "round", "s
 def read(source, function):
     module = parse(source)
     functions = {node.name: node for node in module.body if isinstance(node, ast.FunctionDef)}
-    if function is None and len(functions) == 1:
+    if function is not None:
+        function = unicodedata.normalize("NFKC", function)  # Python has done this to the script's names.
+    elif len(functions) == 1:
         [function] = functions
     if function not in functions:
         raise WhichFunction(list(functions))
