@@ -378,3 +378,7 @@ test "the sheet shows an error exactly when Python stops, wherever the error is"
     expect ["round(a, ?)", "L[?]", "range("].any(fixed => place.contains(fixed))
   }
 }
+
+test "a list of constants can have an annotation" {
+  expect refusal("TEMPS: list[float] = [18, 24.5]\ndef f(a): return a + TEMPS[1]") == "accepted"
+}
