@@ -382,3 +382,25 @@ test "the sheet shows an error exactly when Python stops, wherever the error is"
 test "a list of constants can have an annotation" {
   expect refusal("TEMPS: list[float] = [18, 24.5]\ndef f(a): return a + TEMPS[1]") == "accepted"
 }
+
+test "an annotation changes nothing in the sheet, wherever it is" {
+  parts = """
+    RATE? = 0.5
+    TEMPS? = [18, RATE]
+    DAYS? = (7, 14)
+    def f(a?, b? = 1):
+        for day in DAYS:
+            a? = a + day * RATE
+        return a + TEMPS[0]
+    """.split('?')
+    .list()
+  annotation = each(": float", ": list[int]", ": 'kg'")
+  at = each(1..parts.size)
+  expect cells(parts[..at].join("") + annotation + parts[at..].join("")) == cells(parts.join(""))
+}
+
+test "nor does one that has no value" {
+  (list, function) = ("L = [1, 2]\n", "def f(a): return L[0]")
+  source = each("L: list\n{list}{function}", "{list}L: list\n{function}")
+  expect cells(source) == cells(list + function)
+}
