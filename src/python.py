@@ -318,6 +318,10 @@ class Reader:
                     raise untranslatable(part)
 
     def constant(self, node):
+        if isinstance(node, ast.AnnAssign) and isinstance(node.target, ast.Name):
+            if node.value is None:
+                return []
+            node = ast.copy_location(ast.Assign([node.target], node.value), node)
         if changed := assigned_names([node]) & set(self.lists):
             raise Refusal(node.lineno, f"the list `{min(changed)}` can be set only once")
         match node:
