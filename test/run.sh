@@ -25,6 +25,18 @@ test "$code" -eq 2
 test ! -s sheet
 grep -q 'over.py: line 6: this needs more rows' report
 
+# A year of hourly temperatures takes a fraction of a second.
+cat > hourly.py <<END
+TEMPS = [$(seq -s, 8760)]
+def f(a):
+ for temp in TEMPS:
+  if temp < 15: continue
+  a += temp
+  if a > 100000: break
+ return a
+END
+timeout 10 "$PROGRAM" hourly.py ponds.csv > sheet
+
 # Only the last of 100,001 ponds differs.
 printf 'def f(a): return a * a\n' > square.py
 { echo a; seq 100000; echo 999999999; } > many.csv
