@@ -1,0 +1,19 @@
+#!/bin/sh
+# The time for a statement mustn't grow with the number of constants. Each of these scripts takes
+# under a second, and would take minutes if every pass of its loop went through all the constants.
+set -eu
+count=50000
+printf 'a\n-5\n' > ponds.csv
+echo "TEMPS = [$(seq -s, $count)]" > list
+seq $count | sed 's/.*/TEMP_& = &/' > numbers
+
+for constants in list numbers; do
+  for statement in 'a += n' 'a = round(a / 2)' 'if n > 5: a += 1' 'if n % 2: continue' \
+    'for m in [1, n / 2]: a += m' 'if n > 40000: return n' 'if n > 40000: break'; do
+    { cat $constants; printf 'def f(a):\n for n in range(%s):\n  %s\n return a\n' $count "$statement"; } > feed.py
+    timeout 15 "$PROGRAM" feed.py ponds.csv > sheet 2> report || {
+      echo "exit code $? for \`$statement\` after the $constants" >&2
+      exit 1
+    }
+  done
+done
