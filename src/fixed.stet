@@ -29,8 +29,10 @@ pub fn fixed_value(expression: Expression, scope: Scope) -> Fixed? {
 }
 
 spec fn holds_fixed_values(cells: [Int], scope: Scope) -> Bool {
-  every _, variable in scope {
-    if variable.fixed is some(fixed) { cells.get(variable.position) == fixed }
+  every name: Text {
+    if scope.get(name) is some(variable) and variable.fixed is some(fixed) {
+      cells.get(variable.position) == fixed
+    }
   }
 }
 

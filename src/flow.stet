@@ -38,12 +38,12 @@ fn Guard.any_holds(self) -> Formula {
 // Keeps the variables that have a value on both sides. A skipped assignment's cell repeats the
 // variable's previous cell, so the later of the two is right whichever side was taken.
 pub fn common_scope(a: Scope, b: Scope) -> Scope {
-  var common = Scope()
-  for name, in_a in a {
-    in_b = b.get(name) else continue
+  var common = Scope { constants: a.constants }
+  for name, in_a in a.variables {
+    in_b = b.variables.get(name) else continue
     position = max(in_a.position, in_b.position)
     fixed = if in_a.fixed == in_b.fixed { in_a.fixed } else { none }
-    common[name] = Variable { position, kind: in_a.kind.merged(in_b.kind), fixed }
+    common.variables[name] = Variable { position, kind: in_a.kind.merged(in_b.kind), fixed }
   }
 
   common

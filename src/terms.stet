@@ -25,8 +25,14 @@ pub data Term { formula: Formula, kind: Kind }
 // `fixed` is the variable's value, if that's the same whole number for every pond.
 pub data Variable { position: Size, kind: Kind, fixed: Fixed? = none }
 
-// The variables that are sure to have a value.
-pub type Scope = Map<Text, Variable>
+// The names that are sure to have a value. Every branch and every pass of a loop copies its scope,
+// so the constants, which the function can't change, are shared.
+pub data Scope {
+  variables: Map<Text, Variable> = Map(),
+  constants: Frozen<Map<Text, Variable>> = Frozen.of(Map()),
+}
+
+pub fn Scope.get(self, name: Str) -> Variable? { @variables.get(name) else @constants.get(name) }
 
 pub fn value_of(literal: Literal) -> Value {
   match literal {

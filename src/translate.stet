@@ -19,13 +19,16 @@ pub fn translate(script: Script, kinds: [Kind]) -> Translation {
   }
 
   var builder = Builder { sheet: Sheet(script.parameters.map(parameter => parameter.name)) }
-  var flow = builder.block(script.constants, Flow { guard: Guard {}, scope: Scope() }).onward
+  outside = builder.block(script.constants, Flow { guard: Guard {}, scope: Scope {} }).onward
     else panic("the constants are only assignments")
 
-  flow.scope.retain((name, _) => not script.locals.has(name))
+  var constants = outside.scope.variables
+  constants.retain((name, _) => not script.locals.has(name))
   builder.latest.retain((name, _) => not script.locals.has(name))
+
+  var flow = Flow { guard: Guard {}, scope: Scope { constants: Frozen.of(constants) } }
   for position, parameter in script.parameters {
-    flow.scope[parameter.name] = Variable { position, kind: kinds[position] }
+    flow.scope.variables[parameter.name] = Variable { position, kind: kinds[position] }
     builder.latest[parameter.name] = position
   }
 
@@ -123,7 +126,7 @@ fn Builder.prepare(edit self, binding: Binding, line: Int, flow: Flow) -> Assign
 fn Builder.assign(edit self, name: Str, value: Assigned, line: Int, edit flow: Flow) {
   position = @add(name, flow.guard.around(value.term.formula, unchanged(@latest, name)), line)
   @latest[name] = position
-  flow.scope[name] = Variable { position, kind: value.term.kind, fixed: value.fixed }
+  flow.scope.variables[name] = Variable { position, kind: value.term.kind, fixed: value.fixed }
 }
 
 fn Builder.finish(edit self, results: [Binding], line: Int, flow: Flow) {

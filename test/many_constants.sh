@@ -1,6 +1,6 @@
 #!/bin/sh
 # The time for a statement mustn't grow with the number of constants. Each of these scripts takes
-# under a second, and would take minutes if every pass of its loop went through all the constants.
+# a second or two, and would take far longer if every pass of its loop went through all the constants.
 set -eu
 count=50000
 printf 'a\n-5\n' > ponds.csv
