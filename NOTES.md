@@ -10,6 +10,17 @@
 - **Does rule 3 have to hold at 15 digits?** Today it doesn't: `999999999999998 // 3` is one too high,
   since INT sees a quotient that's rounded to 15 digits. A sample pond that meets this differs. An
   exact formula would make every `//` harder to read, for numbers that no pond has.
+- **Should a pond differ if a fraction's remainder or difference is nearly 0?** Today it agrees, since
+  MOD and `-` are worked out in binary, as Python does. So `68.1 % 22.7` is a whole bag, 22.7, and
+  `0.3 - 0.1 - 0.2 < 0` is TRUE. In decimals they're 0 and FALSE, and a spreadsheet may give those.
+  The check could report every such pond, at the cost of false alarms. Trying these two in the pond
+  manager's spreadsheet would settle it.
+- **Are nine digits enough for a float?** `1000000000 // 0.1` agrees, though the sheet is one too high.
+  More digits would risk false alarms from powers and logarithms.
+- **Should more be translated?** These are refused, though they could have formulas: `+x`, `x in TEMPS`,
+  and `TEMPS[week + 1]` under an `if` that keeps it in range. A default such as `rate=RATE` isn't used.
+- **Should an import that only the main block needs be skipped?** Today every import is run, and the
+  sandbox has no `tkinter`, so every pond differs for a script that imports it at the top.
 
 ## Rules that must always hold
 1. No cell ever depends on itself, directly or through other cells.

@@ -42,7 +42,8 @@ standard error. A cell in a branch that isn't taken repeats its variable's previ
 blank, so the last row with a label holds that variable's final value.
 
 - The CSV file has a column for each input, and may have a `pond` column of names. A value is a
-  number, TRUE, FALSE or text. A blank or a missing column gets the input's default.
+  number, TRUE, FALSE or text. A blank or a missing column gets the input's default, if that's a plain
+  value such as `0`, and not a name such as `RATE`.
 - `--tabs` prints rows to paste into a spreadsheet at A1. Change only the input cells: a constant
   that counted a loop's weeks or chose a list's item can't add rows or move references.
 - `--function NAME` chooses the function, if the script has several.
@@ -72,28 +73,35 @@ boundary: `round(2.675, 2)` is 2.67 in Python and 2.68 in a sheet, and `1 // 0.1
 can't hold a longer whole number, and `//` can be one too high for a dividend of 15 digits. A sample
 pond is reported as differing if such a case changes a result, within nine digits for a float.
 
+The check can miss one kind: a remainder or a difference of fractions that should be exactly 0. It
+takes `68.1 % 22.7` to be 22.7, as Python does, but your spreadsheet may show 0.
+
 ## How sure it is
+The proofs start from the script as it was read, and end before the sheet is
+turned into text. Those two steps are only tested.
+
 **Proved**
-- No cell depends on itself, through any chain of references. This rests on a test, made at run time
-  as each cell is added, that its formula reads only cells above it.
+- No cell depends on itself, through any chain of references. This rests on a check, made on every
+  run, that each formula reads only cells above it.
 - The sheet's inputs are exactly the function's parameters, with one cell each. That no name comes
-  twice is checked at run time, and Python's reading of the parameters is only tested.
+  twice is checked on every run.
 - An expression of whole numbers, number variables and `+ - * // %` gets a formula with Python's value,
   for either sign. That's given exact arithmetic and the documented meaning of INT and MOD. With a
   spreadsheet's own rounding it's only tested, for numbers of up to 14 digits. So is dividing by
   zero, and so is finding the cell that holds each variable.
 - Such an expression also has Python's value as a range's bound, an index or `round`'s places, given
-  the right value for each variable in it. A range has just the values that it has in Python.
+  the right value for each variable in it. A range has just the values that it has in Python. Making
+  rows from those values, and picking a list's item, are only tested.
 - A pond agrees exactly when the script returned, no cell shows an error, and every result is the
   same. An int, a text, True and False have to match exactly, though a cell's 1 or 0 will do for True
   or False. A float has to match to nine digits, even if it has no fraction. A pond fails in both
-  exactly when each has an error, and any other pond differs. Working out the cells, and running the
-  script, are only tested.
+  exactly when each has an error, and any other pond differs. Working out the cells, finding the ones
+  that hold the results, and running the script are only tested.
 - Given a valid command line, the exit code is 0 only if every row of the ponds' file was judged,
   none differs and at least one agrees. Reading a row's values, and what the report says, are only
   tested.
 - The sheet that's laid out is the one that was checked, and it isn't printed until every pond has
-  been judged. Turning it into text is only tested.
+  been judged.
 
 **Checked on every run:** the sheet gives the function's results for each sample pond. That check is
 made on the formulas before they're written as text.
@@ -106,6 +114,7 @@ made on the formulas before they're written as text.
   printed and compares it with Python, on ponds that the program wasn't shown too. Between them, those
   scripts have to use every spreadsheet function.
 - The refusals and their lines, and that a script which can be translated is accepted.
+- That the sheet has the constants that the function sees, and an error wherever Python stops.
 
-The parsers and evaluators all follow the spreadsheets' documentation. No sheet has been tried in a
-real spreadsheet.
+The parsers and evaluators were written from the spreadsheets' documentation. No sheet has been tried
+in a real spreadsheet.
