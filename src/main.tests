@@ -144,3 +144,35 @@ test "a name that's spelled as it is in the script is found" with scenarios {
     expect ran.exit_code == 0 and ran.stderr == "pond 1 agrees: result = 3\n"
   })
 }
+
+const loose = "def loose(stock, bag):\n  return stock % bag\n"
+
+test "a remainder that a spreadsheet may take as 0 differs" with scenarios {
+  expect_run(loose, "stock,bag\n68.1,22.7\n", options: "--tabs", check: ran => {
+    expect ran.exit_code == 1 and ran.stdout.ends_with("result\t=MOD(B2,B3)\tline 2\n")
+    expect ran.stderr.lines()[0]
+      == "pond 1 DIFFERS: spreadsheets vary here: B4, result, may be 22.699999999999996 or 0"
+  })
+}
+
+test "it agrees if it's nearly 0 anyway, or comes from whole numbers" with scenarios {
+  ponds = "stock,bag\n113.5,22.7\n70,22.7\n999999999999998,3\n"
+  expect_run(loose, ponds, ran => { expect ran.exit_code == 0 })
+}
+
+const feeding = "def f(stock, morning, evening):\n  left = stock - morning - evening\n"
+const all_fed = "stock,morning,evening\n0.3,0.1,0.2\n"
+
+test "a difference that a spreadsheet may take as 0 differs if it matters" with scenarios {
+  expect_run("{feeding}  return left < 0", all_fed, ran => {
+    expect ran.exit_code == 1 and ran.stdout.ends_with("TRUE  =B5<0\n")
+    expect ran.stderr.lines()[0]
+      == "pond 1 DIFFERS: spreadsheets vary here: B5, left, may be -2.7755575615628914E-17 or 0"
+  })
+}
+
+test "and agrees if it doesn't" with scenarios {
+  expect_run("{feeding}  return left", all_fed, ran => {
+    expect ran.exit_code == 0 and ran.stderr == "pond 1 agrees: result = -2.7755575615628914E-17\n"
+  })
+}
