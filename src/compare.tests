@@ -170,3 +170,28 @@ test "a whole number agrees only if 15 digits can hold it, even on the way to a 
   found = verdict("def f(a): return {result}", [:whole(a)])
   expect if fits { found is :agrees(_) } else { found is :differs(_) }
 }
+
+type Hundredths = Int where 1 <= it <= 9999
+type Bags = Int where 1 <= it <= 200
+
+// In decimals, each is 0 exactly when the stock is n full bags.
+const leftovers: List<Text> = [
+  "stock % bag",
+  "-stock % bag",
+  "stock % -bag",
+  "stock - n * bag",
+  "n * bag - stock",
+  "-stock + n * bag",
+]
+
+test "a pond agrees just if decimals give the script's answer" (bag: Hundredths, n: Bags) {
+  for leftover in leftovers {
+    source = "def f(stock, bag, n): return {leftover} == 0"
+    for extra in [0, bag / 2] {
+      (stock_kg, bag_kg) = (F64.from_decimal(n * bag + extra, -2), F64.from_decimal(bag, -2))
+      inputs: List<Literal> = [:real(stock_kg), :real(bag_kg), :whole(n)]
+      is_as_in_decimals = Python.run(source, "f", inputs) == :ok(:returned([:truth(extra == 0)]))
+      expect (verdict(source, inputs) is :agrees(_)) == is_as_in_decimals
+    }
+  }
+}
