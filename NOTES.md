@@ -10,11 +10,6 @@
 - **Does rule 3 have to hold at 15 digits?** Today it doesn't: `999999999999998 // 3` is one too high,
   since INT sees a quotient that's rounded to 15 digits. A sample pond that meets this differs. An
   exact formula would make every `//` harder to read, for numbers that no pond has.
-- **Should a pond differ if a fraction's remainder or difference is nearly 0?** Today it agrees, since
-  MOD and `-` are worked out in binary, as Python does. So `68.1 % 22.7` is a whole bag, 22.7, and
-  `0.3 - 0.1 - 0.2 < 0` is TRUE. In decimals they're 0 and FALSE, and a spreadsheet may give those.
-  The check could report every such pond, at the cost of false alarms. Trying these two in the pond
-  manager's spreadsheet would settle it.
 - **Are nine digits enough for a float?** `1000000000 // 0.1` agrees, though the sheet is one too high.
   More digits would risk false alarms from powers and logarithms.
 - **Should more be translated?** These are refused, though they could have formulas: `+x`, `x in TEMPS`,
@@ -28,6 +23,7 @@
 3. Whole-number division and remainders mean what they meant in the script, for negative values too.
 4. Anything that can't be translated is refused with its line number, and never left out.
 5. The sheet gives the function's answers, and I'm told of every sample pond for which it doesn't.
+6. A pond is said to agree only if it agrees in both workings.
 
 ## Other rules
 - Outside the function, a script may have only constants, other functions, imports of Python's own
@@ -52,6 +48,8 @@
 - A statement can nest about 120 operators deep, or about 60 blocks.
 - A pond "fails in both" if the function raises an error and some cell shows one. That isn't a
   difference, but it doesn't count as agreement either.
+- To the second working, a whole number is any with no fraction, such as 25.0. Its rule covers every
+  sum and MOD in a formula, including those that stand for something else, such as `round`.
 - In `for x in [1, 1 / a]`, an item that could fail gets a row above the loop, such as "item 2 for x".
   Its error shows there even if the loop ends early, since Python would stop.
 - The function gets a minute for each pond. After that the run ends with exit code 2.

@@ -73,8 +73,23 @@ boundary: `round(2.675, 2)` is 2.67 in Python and 2.68 in a sheet, and `1 // 0.1
 can't hold a longer whole number, and `//` can be one too high for a dividend of 15 digits. A sample
 pond is reported as differing if such a case changes a result, within nine digits for a float.
 
-The check can miss one kind: a remainder or a difference of fractions that should be exactly 0. It
-takes `68.1 % 22.7` to be 22.7, as Python does, but your spreadsheet may show 0.
+## Where spreadsheets vary
+In Python, `68.1 % 22.7` is all but 22.7, and `0.3 - 0.1 - 0.2` is a little below 0. A spreadsheet may
+give 0 for both. So each pond that would agree is worked out a second time, with these taken as
+exactly 0:
+- a sum or a difference whose two sides cancel when each is rounded to 15 significant digits
+- a remainder whose quotient is whole when rounded to 15 significant digits
+
+Neither applies when both operands are whole numbers. The pond agrees only if this second working also
+has no error and matches the script. There a float also matches if it's within 0.000000001 of the
+script's, so `113.5 % 22.7` agrees. Otherwise the pond differs, and its line gives the first cell where
+the two workings part, with its value in each. The table shows the first working.
+
+    pond 1 DIFFERS: spreadsheets vary here: B4, result, may be 22.699999999999996 or 0
+
+This is one simple rule, and not a copy of any spreadsheet. Yours may take only some of these as 0, or
+others too. So it may get a pond right that differs here, or give another answer for one that agrees.
+Only the sample ponds are checked.
 
 ## How sure it is
 The proofs start from the script as it was read, and end before the sheet is
@@ -92,11 +107,13 @@ turned into text. Those two steps are only tested.
 - Such an expression also has Python's value as a range's bound, an index or `round`'s places, given
   the right value for each variable in it. A range has just the values that it has in Python. Making
   rows from those values, and picking a list's item, are only tested.
-- A pond agrees exactly when the script returned, no cell shows an error, and every result is the
-  same. An int, a text, True and False have to match exactly, though a cell's 1 or 0 will do for True
-  or False. A float has to match to nine digits, even if it has no fraction. A pond fails in both
-  exactly when each has an error, and any other pond differs. Working out the cells, finding the ones
-  that hold the results, and running the script are only tested.
+- A pond agrees exactly when the script returned and, in both workings, no cell shows an error and
+  every result is the same. An int, a text, True and False have to match exactly, though a cell's 1 or
+  0 will do for True or False. A float has to match to nine digits, even if it has no fraction, or in
+  the second working be within 0.000000001. A pond "fails in both" exactly when the script and the
+  first working each have an error, and any other pond differs. Working out the cells, including what
+  the second working takes as 0, is only tested. So are finding the cells that hold the results, and
+  running the script.
 - Given a valid command line, the exit code is 0 only if every row of the ponds' file was judged,
   none differs and at least one agrees. Reading a row's values, and what the report says, are only
   tested.

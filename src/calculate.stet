@@ -10,41 +10,45 @@ pub table CellError | code: Str {
 
 pub type Outcome = value(Value) | error(CellError)
 
+// Spreadsheets vary where fractions leave a sum or a remainder that's nearly 0. The first working
+// keeps what binary arithmetic gives, and the second takes it as exactly 0.
+pub type Working = first | second
+
 // Returns what every cell shows, by position.
-pub fn calculate(sheet: Sheet, inputs: [Value]) -> List<Outcome> {
+pub fn calculate(sheet: Sheet, inputs: [Value], working: Working) -> List<Outcome> {
   require inputs.size == sheet.inputs.size
 
   var outcomes: List<Outcome> = inputs.map(input => Outcome.value(input))
-  for cell in sheet.cells { outcomes.push(outcome_of(cell.formula, outcomes)) }
+  for cell in sheet.cells { outcomes.push(outcome_of(cell.formula, outcomes, working)) }
   outcomes
 }
 
-fn outcome_of(formula: Formula, above: [Outcome]) -> Outcome {
-  :value(evaluate(formula, above) catch error { return :error(error) })
+fn outcome_of(formula: Formula, above: [Outcome], working: Working) -> Outcome {
+  :value(evaluate(formula, above, working) catch error { return :error(error) })
 }
 
-fn evaluate(formula: Formula, above: [Outcome]) -> Value fails CellError {
+fn evaluate(formula: Formula, above: [Outcome], working: Working) -> Value fails CellError {
   match formula {
     :constant(value) => value
     :cell(position) => match above[position] {
       :value(value) => value
       :error(error) => fail error
     }
-    :negate(operand) => :number(-as_number(evaluate(operand, above)))
+    :negate(operand) => :number(-as_number(evaluate(operand, above, working)))
     :infix(operator, left, right) => {
-      operate(operator, evaluate(left, above), evaluate(right, above))
+      operate(operator, evaluate(left, above, working), evaluate(right, above, working), working)
     }
 
     // Only IF leaves an argument alone. AND and OR work out all of theirs, and pass on any error.
     :call(:branch, [test, if_true, if_false]) => {
-      if as_truth(evaluate(test, above)) {
-        evaluate(if_true, above)
+      if as_truth(evaluate(test, above, working)) {
+        evaluate(if_true, above, working)
       } else {
-        evaluate(if_false, above)
+        evaluate(if_false, above, working)
       }
     }
     :call(function, arguments) => {
-      apply(function, arguments.map(argument => evaluate(argument, above)))
+      apply(function, arguments.map(argument => evaluate(argument, above, working)), working)
     }
   }
 }
@@ -76,12 +80,12 @@ fn nonzero(divisor: F64) -> F64 {
   divisor
 }
 
-fn operate(operator: Operator, left: Value, right: Value) -> Value {
+fn operate(operator: Operator, left: Value, right: Value, working: Working) -> Value {
   a = as_number(left)
   b = as_number(right)
   match operator {
-    :add => finite(a + b)
-    :subtract => finite(a - b)
+    :add => finite(sum(a, b, working))
+    :subtract => finite(sum(a, -b, working))
     :multiply => finite(a * b)
     :divide => finite(a / nonzero(b))
     :equal => :truth(visible(a) == visible(b))
@@ -93,21 +97,48 @@ fn operate(operator: Operator, left: Value, right: Value) -> Value {
   }
 }
 
-fn apply(function: Function, arguments: [Value]) -> Value {
+fn sum(a: F64, b: F64, working: Working) -> F64 {
+  if may_become_zero(a, b, working) and cancel(a, b) { 0.0 } else { a + b }
+}
+
+// Rounding is slow, so it's skipped for sides that are too far apart to share 15 digits.
+fn cancel(a: F64, b: F64) -> Bool {
+  (a + b).abs() <= 1e-13 * a.abs() and visible(a) == -visible(b)
+}
+
+fn remainder(x: F64, divisor: F64, working: Working) -> F64 {
+  // A quotient that's too small to hold comes out as 0, but it isn't whole.
+  quotient = x / divisor
+  if may_become_zero(x, divisor, working) and quotient != 0.0 and is_whole(visible(quotient)) {
+    return 0.0
+  }
+
+  x.floor_mod(divisor)
+}
+
+fn may_become_zero(a: F64, b: F64, working: Working) -> Bool {
+  working == :second and not (is_whole(a) and is_whole(b))
+}
+
+fn is_whole(number: F64) -> Bool { number == number.trunc() }
+
+fn apply(function: Function, arguments: [Value], working: Working) -> Value {
   match (function, arguments) {
     (:all_of, [_, ..]) => :truth(not arguments.map(argument => as_truth(argument)).has(false))
     (:any_of, [_, ..]) => :truth(arguments.map(argument => as_truth(argument)).has(true))
     (:opposite, [argument]) => :truth(not as_truth(argument))
     (:exact, [:text(a), :text(b)]) => :truth(a == b)
-    else => finite(apply_to_numbers(function, arguments.map(argument => as_number(argument))))
+    else => {
+      finite(apply_to_numbers(function, arguments.map(argument => as_number(argument)), working))
+    }
   }
 }
 
-fn apply_to_numbers(function: Function, numbers: [F64]) -> F64 {
+fn apply_to_numbers(function: Function, numbers: [F64], working: Working) -> F64 {
   match (function, numbers) {
     (:int, [x]) => visible(x).floor()
     (:trunc, [x]) => visible(x).trunc()
-    (:mod, [x, divisor]) => x.floor_mod(nonzero(divisor))
+    (:mod, [x, divisor]) => remainder(x, nonzero(divisor), working)
 
     // No number has digits beyond 400 places, on either side of the point.
     (:round, [x, places]) => round_half_away(visible(x), places.to_int_clamped(-400, 400))
@@ -132,7 +163,7 @@ fn visible(number: F64) -> F64 { shortened(number, 15) }
 
 // Rounds a fraction to this many significant digits, and leaves a whole number alone.
 pub fn shortened(number: F64, significant_digits: Int) -> F64 {
-  if number == number.trunc() { number } else { to_digits(number, significant_digits) }
+  if is_whole(number) { number } else { to_digits(number, significant_digits) }
 }
 
 fn to_digits(number: F64, significant_digits: Int) -> F64 {

@@ -2,7 +2,7 @@ import ./formula { number, truth }
 import ./sheet { Cell }
 
 fn call(function: Function, numbers: [F64]) -> Outcome {
-  outcome_of(:call(function, numbers.map(x => number(x))), [])
+  outcome_of(:call(function, numbers.map(x => number(x))), [], :first)
 }
 
 fn gives(x: F64) -> Outcome { :value(:number(x)) }
@@ -11,15 +11,15 @@ test "each cell is worked out from those above it, and errors spread" {
   var sheet = Sheet(["kg", "days"])
   _ = sheet.add(Cell { label: "a day", line: 2, formula: :infix(:divide, :cell(0), :cell(1)) })
   _ = sheet.add(Cell { label: "negated", line: 3, formula: :negate(:cell(2)) })
-  expect calculate(sheet, [:number(9.0), :number(2.0)])[3] == gives(-4.5)
-  expect calculate(sheet, [:number(9.0), :number(0.0)])[3] == :error(:division_by_zero)
+  expect calculate(sheet, [:number(9.0), :number(2.0)], :first)[3] == gives(-4.5)
+  expect calculate(sheet, [:number(9.0), :number(0.0)], :first)[3] == :error(:division_by_zero)
 }
 
 test "IF skips the other branch, but AND and OR don't stop early" {
   broken = Formula.infix(:less, :infix(:divide, number(1.0), number(0.0)), number(1.0))
-  expect outcome_of(:call(:branch, [truth(false), broken, number(2.0)]), []) == gives(2.0)
-  expect outcome_of(:call(:all_of, [truth(false), broken]), []) == :error(:division_by_zero)
-  expect outcome_of(:call(:any_of, [truth(true), broken]), []) == :error(:division_by_zero)
+  expect outcome_of(:call(:branch, [truth(false), broken, number(2.0)]), [], :first) == gives(2.0)
+  expect outcome_of(:call(:all_of, [truth(false), broken]), [], :first) == :error(:division_by_zero)
+  expect outcome_of(:call(:any_of, [truth(true), broken]), [], :first) == :error(:division_by_zero)
 }
 
 // These are the examples in Excel's own help.
@@ -42,12 +42,13 @@ test "a number with no answer is an error" {
   expect call(:sqrt, [-1.0]) == :error(:bad_number)
   expect call(:ln, [0.0]) == :error(:bad_number)
   expect call(:exp, [1000.0]) == :error(:bad_number)
-  expect outcome_of(:infix(:add, truth(true), number(1.0)), []) == :error(:wrong_kind)
+  expect outcome_of(:infix(:add, truth(true), number(1.0)), [], :first) == :error(:wrong_kind)
 }
 
 test "only 15 digits count in comparing and rounding" {
-  expect outcome_of(:infix(:equal, number(0.1 + 0.2), number(0.3)), []) == :value(:truth(true))
-  expect outcome_of(:infix(:less, number(1.0), number(1.00000000000001)), [])
+  expect outcome_of(:infix(:equal, number(0.1 + 0.2), number(0.3)), [], :first)
+    == :value(:truth(true))
+  expect outcome_of(:infix(:less, number(1.0), number(1.00000000000001)), [], :first)
     == :value(:truth(true))
   expect call(:int, [0.29 * 100.0]) == gives(29.0)
 }
@@ -64,7 +65,7 @@ test "nor does the largest number, which is too large once it's rounded to 15 di
 test "every comparison and every way of rounding goes by those 15 digits" {
   (a, b) = each((0.1 + 0.2, 0.3), (0.3, 0.1 + 0.2))
   for operator in [Operator.equal, :not_equal, :less, :at_most, :greater, :at_least] {
-    expect outcome_of(:infix(operator, number(a), number(b)), [])
+    expect outcome_of(:infix(operator, number(a), number(b)), [], :first)
       == :value(:truth(operator is :equal | :at_most | :at_least))
   }
 
@@ -82,5 +83,45 @@ test "no value is converted to another kind" {
     :infix(:equal, blank, number(0.0)),
     :negate(blank),
   )
-  expect outcome_of(formula, []) == :error(:wrong_kind)
+  expect outcome_of(formula, [], :first) == :error(:wrong_kind)
+}
+
+// Returns what the formula gives in the first working and in the second.
+fn in_both(formula: Formula) -> (Outcome, Outcome) {
+  (outcome_of(formula, [], :first), outcome_of(formula, [], :second))
+}
+
+test "the second working takes a sum as 0 if its sides cancel at 15 digits" {
+  (a, b, cancels) = each(
+    (0.1 + 0.2, 0.3, true),
+    (1.000_000_000_000_004, 1.0, true),
+    (1.000_000_000_000_006, 1.0, false),
+    (1.000_000_000_000_006, 1.000_000_000_000_004, false),
+    (1.000_000_000_000_014_9, 1.000_000_000_000_005_1, true),
+    (999_999_999_999_998.9, 999_999_999_999_999.0, true),
+    (999_999_999_999_998.0, 999_999_999_999_999.0, false),
+    (1e-20, 0.0, false),
+    (0.3, -0.3, false),
+  )
+  expected = (gives(a - b), gives(if cancels { 0.0 } else { a - b }))
+  expect in_both(:infix(:subtract, number(a), number(b))) == expected
+  expect in_both(:infix(:add, number(-b), number(a))) == expected
+}
+
+test "and a remainder if its quotient is whole at 15 digits" {
+  (x, divisor, first, second) = each(
+    (1.0, 0.1, 0.099_999_999_999_999_95, 0.0),
+    (-1.0, -0.1, -0.099_999_999_999_999_95, 0.0),
+    (100_000_000_000_000.25, 1.0, 0.25, 0.0),
+    (10_000_000_000_000.25, 1.0, 0.25, 0.25),
+    (999_999_999_999_998.0, 3.0, 2.0, 2.0),
+    (1e-300, 1e300, 1e-300, 1e-300),
+    (1e308, 0.25, 0.0, 0.0),
+  )
+  expect in_both(:call(:mod, [number(x), number(divisor)])) == (gives(first), gives(second))
+}
+
+test "no number makes either working panic" (a: F64, b: F64) {
+  _ = in_both(:infix(:add, number(a), number(b)))
+  _ = in_both(:call(:mod, [number(a), number(b)]))
 }

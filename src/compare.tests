@@ -26,11 +26,11 @@ test "an error in any cell has to be one in the script too" {
 
 test "whole numbers have to match exactly, and others to nine digits" {
   expect verdict("def f(a): return a * a", [:whole(999_999_999)]) is :differs(_)
-  expect not is_match(:whole(2), :number(2.0000000000001))
-  expect is_match(:real(2.0), :number(2.0000000000001))
-  expect not is_match(:real(2.0), :number(2.00000001))
-  expect not is_match(:real(0.0), :number(1e-20))
-  expect not is_match(:text("Dry"), :text("dry"))
+  expect not is_match(:whole(2), :number(2.0000000000001), :first)
+  expect is_match(:real(2.0), :number(2.0000000000001), :first)
+  expect not is_match(:real(2.0), :number(2.00000001), :first)
+  expect not is_match(:real(0.0), :number(1e-20), :first)
+  expect not is_match(:text("Dry"), :text("dry"), :first)
 }
 
 test "no answer from Python is never taken for agreement" {
@@ -61,7 +61,7 @@ const agreeing: List<(Literal, List<Value>)> = [
 test "a result agrees with its own value, and with no other result's" {
   for (expected, own) in agreeing {
     for shown in agreeing.flat_map(((_, values)) => values) {
-      expect is_match(expected, shown) == own.has(shown)
+      expect is_match(expected, shown, :first) == own.has(shown)
     }
   }
 }
@@ -194,4 +194,29 @@ test "a pond agrees just if decimals give the script's answer" (bag: Hundredths,
       expect (verdict(source, inputs) is :agrees(_)) == is_as_in_decimals
     }
   }
+}
+
+test "in the second working alone, a float may be out by a billionth" {
+  expect is_match(:real(each(1e-9, -1e-9)), :number(0.0), :second)
+  expect not is_match(:real(1e-9), :number(0.0), :first)
+  expect not is_match(:real(1.1e-9), :number(0.0), :second)
+  expect not is_match(:whole(0), :number(1e-20), :second)
+  expect is_match(:real(1e12), :number(1e12 + 1.0), :second)
+}
+
+test "a pond that varies is reported at the first cell where the workings part" {
+  rest = each(
+    "return left * 1e20",
+    "return 'short' if left else 'fed'",
+    "return 1 if left else 0",
+    "unused = 1 / left\n  return 1",
+    "loose = 1 % 0.1\n  return loose",
+  )
+  expect verdict("def f(a):\n  fed = a + 0.2\n  left = fed - 0.3\n  {rest}", [:real(0.1)])
+    == :differs("spreadsheets vary here: B4, left, may be 5.551115123125783E-17 or 0")
+}
+
+test "that cell may have an error in the second working" {
+  expect verdict("def f(a): return 1 / (a + 0.2 - 0.3) > 0", [:real(0.1)])
+    == :differs("spreadsheets vary here: B3, result, may be TRUE or #DIV/0!")
 }

@@ -11,7 +11,7 @@ pub fn text_table(sheet: Sheet, inputs: [Value]) -> Text {
     rows.push([address(position), "", name, inputs[position].written()])
   }
 
-  outcomes = calculate(sheet, inputs)
+  outcomes = calculate(sheet, inputs, :first)
   for index, cell in sheet.cells {
     position = sheet.inputs.size + index
     value = shown(outcomes[position])
