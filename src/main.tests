@@ -176,3 +176,39 @@ test "and agrees if it doesn't" with scenarios {
     expect ran.exit_code == 0 and ran.stderr == "pond 1 agrees: result = -2.7755575615628914E-17\n"
   })
 }
+
+test "whole numbers of 15 digits divide as in the script" with scenarios {
+  ponds = """
+    a,b
+    -999999999999997,3
+    999999999999998,3
+    499999999999999,2
+    -700000000000001,7
+    700000000000001,-7
+    -999999999999999,7
+    -1,999999999999999
+    -7,2
+    """
+  expect_run("def split(a, b):\n  return a // b, a % b", ponds, ran => {
+    expect ran.stderr.lines()[0] == "pond 1 agrees: result 1 = -333333333333333, result 2 = 2"
+    expect ran.exit_code == 0
+  })
+}
+
+test "whole bags and what's left over add back to the stock" with scenarios {
+  script = """
+    def recount(stock, bag):
+        bags = stock // bag
+        loose = stock % bag
+        return bags * bag + loose
+    """
+  ponds = "stock,bag\n68.1,22.7\n136.2,22.7\n113.5,22.7\n-113.5,22.7\n70,22.7\n1,0.1\n"
+  expect_run(script, ponds, ran => { expect ran.exit_code == 0 })
+}
+
+test "the table shows the script's count of bags" with scenarios {
+  (pond, bags) = each(("68.1,22.7", "2"), ("1,0.1", "9"), ("1000000000,0.1", "9999999999"))
+  expect_run("def f(stock, bag): return stock // bag", "stock,bag\n{pond}", ran => {
+    expect ran.stdout.lines()[3].words().get(3) == bags
+  })
+}
