@@ -17,8 +17,9 @@ pub fn combine(operator: Arithmetic, left: Formula, right: Formula) -> Formula {
   }
 }
 
-// What spreadsheets document INT and MOD to give for whole numbers, in exact arithmetic.
-// It's none for an error, and for any formula that isn't covered here.
+// What spreadsheets document a formula to give for whole numbers, in exact arithmetic. It's none
+// for an error, and for any formula that isn't covered here. That includes one with a fraction on
+// the way, since rounding that to 15 digits can change its whole part.
 pub spec fn documented(formula: Formula, cells: [Int]) -> Int? {
   match formula {
     :constant(:number(value)) if value.to_int() is some(whole) and F64(whole) == value => whole
@@ -27,9 +28,11 @@ pub spec fn documented(formula: Formula, cells: [Int]) -> Int? {
     :infix(:add, a, b) => (try documented(a, cells)) + (try documented(b, cells))
     :infix(:subtract, a, b) => (try documented(a, cells)) - (try documented(b, cells))
     :infix(:multiply, a, b) => (try documented(a, cells)) * (try documented(b, cells))
-    :call(:int, [:infix(:divide, a, b)]) => {
-      rounded_down(try documented(a, cells), try documented(b, cells))
+    :infix(:divide, a, b) => {
+      (n, d) = (try documented(a, cells), try documented(b, cells))
+      if d != 0 and n % d == 0 { n / d } else { none }
     }
+    :call(:round, [a, :constant(:number(places))]) if places == 0.0 => documented(a, cells)
     :call(:mod, [a, b]) => {
       (n, d) = (try documented(a, cells), try documented(b, cells))
       n - d * (try rounded_down(n, d))
