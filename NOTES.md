@@ -7,9 +7,6 @@
   required, so that no sheet is printed unchecked.
 - **What if the sheet and the function differ?** The sheet is still printed, since it helps to find
   the cause, but the ponds that differ are named and the exit code is 1.
-- **Does rule 3 have to hold at 15 digits?** Today it doesn't: `999999999999998 // 3` is one too high,
-  since INT sees a quotient that's rounded to 15 digits. A sample pond that meets this differs. An
-  exact formula would make every `//` harder to read, for numbers that no pond has.
 - **Are nine digits enough for a float?** `1000000000 // 0.1` agrees, though the sheet is one too high.
   More digits would risk false alarms from powers and logarithms.
 - **Should more be translated?** These are refused, though they could have formulas: `+x`, `x in TEMPS`,
@@ -20,10 +17,13 @@
 ## Rules that must always hold
 1. No cell ever depends on itself, directly or through other cells.
 2. Every input has exactly one cell.
-3. Whole-number division and remainders mean what they meant in the script, for negative values too.
+3. Whole-number division and remainders give the script's answers, for either sign, for all whole
+   numbers of up to 15 digits.
 4. Anything that can't be translated is refused with its line number, and never left out.
 5. The sheet gives the function's answers, and I'm told of every sample pond for which it doesn't.
 6. A pond is said to agree only if it agrees in both workings.
+7. Whole bags and what's left over add back to the stock, in both workings, apart from rounding in the
+   last digits.
 
 ## Other rules
 - Outside the function, a script may have only constants, other functions, imports of Python's own
@@ -45,7 +45,8 @@
 - A whole number in the script or the ponds has at most 15 digits.
 - A sheet is refused beyond Excel's limits: 1,048,576 rows, and in one formula 8,192 characters, 64
   nested functions, 255 arguments or a text of 255 characters. A pond's text has that limit too.
-- A statement can nest about 120 operators deep, or about 60 blocks.
+- A statement can nest about 120 operators deep, or about 60 blocks. The formula for `//` has each
+  operand twice, so it reaches Excel's length if more than about eight are nested in one statement.
 - A pond "fails in both" if the function raises an error and some cell shows one. That isn't a
   difference, but it doesn't count as agreement either.
 - To the second working, a whole number is any with no fraction, such as 25.0. Its rule covers every

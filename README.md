@@ -30,7 +30,7 @@ B20     19  feed (week 2)                        140.7  =B17*B13*7
 B21     20  biomass (week 2)               748.1666667  =B17+B20/B7
 B22     21  total (week 2)                       266.7  =B18+B20
 B23     23  spare                                 -167  =B5-(-INT(-B22))
-B24     24  result: bags to order                    7  =MAX(0,-INT(B23/B6))
+B24     24  result: bags to order                    7  =MAX(0,-ROUND((B23-MOD(B23,B6))/B6,0))
 B25     24  result: kg in open bag                   8  =MOD(B23,B6)
 North agrees: result: bags to order = 7, result: kg in open bag = 8
 South agrees: result: bags to order = 5, result: kg in open bag = 19
@@ -69,9 +69,13 @@ to your files or the network.
 Anything else is refused with its line number.
 
 A spreadsheet works to 15 decimal digits, so it can differ from Python where a fraction lands on a
-boundary: `round(2.675, 2)` is 2.67 in Python and 2.68 in a sheet, and `1 // 0.1` is 9 and 10. It also
-can't hold a longer whole number, and `//` can be one too high for a dividend of 15 digits. A sample
-pond is reported as differing if such a case changes a result, within nine digits for a float.
+boundary: `round(2.675, 2)` is 2.67 in Python and 2.68 in a sheet. It also can't hold a longer whole
+number. A sample pond is reported as differing if such a case changes a result, within nine digits for
+a float.
+
+`a // b` becomes `ROUND((a-MOD(a,b))/b,0)`, since `INT(a/b)` can be one too high. It's exact for whole
+numbers of up to 15 digits. For fractions, whole bags and what's left over add back to the stock, apart
+from rounding in the last digits.
 
 ## Where spreadsheets vary
 In Python, `68.1 % 22.7` is all but 22.7, and `0.3 - 0.1 - 0.2` is a little below 0. A spreadsheet may
@@ -101,8 +105,8 @@ turned into text. Those two steps are only tested.
 - The sheet's inputs are exactly the function's parameters, with one cell each. That no name comes
   twice is checked on every run.
 - An expression of whole numbers, number variables and `+ - * // %` gets a formula with Python's value,
-  for either sign. That's given exact arithmetic and the documented meaning of INT and MOD. With a
-  spreadsheet's own rounding it's only tested, for numbers of up to 14 digits. So is dividing by
+  for either sign. That's given exact arithmetic and the documented meaning of MOD and ROUND. With a
+  spreadsheet's own rounding it's only tested, for numbers of up to 15 digits. So is dividing by
   zero, and so is finding the cell that holds each variable.
 - Such an expression also has Python's value as a range's bound, an index or `round`'s places, given
   the right value for each variable in it. A range has just the values that it has in Python. Making
@@ -130,6 +134,7 @@ made on the formulas before they're written as text.
   lists, branches and loops go through the built program. A separate evaluator works out what's
   printed and compares it with Python, on ponds that the program wasn't shown too. Between them, those
   scripts have to use every spreadsheet function.
+- That a fraction's quotient and remainder add back to the dividend, in both workings.
 - The refusals and their lines, and that a script which can be translated is accepted.
 - That the sheet has the constants that the function sees, and an error wherever Python stops.
 

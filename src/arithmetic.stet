@@ -1,6 +1,6 @@
 // Formulas for Python's arithmetic operators.
 import ./calls { power }
-import ./formula { Formula }
+import ./formula { Formula, number }
 import ./python { Arithmetic }
 
 pub fn combine(operator: Arithmetic, left: Formula, right: Formula) -> Formula {
@@ -9,12 +9,18 @@ pub fn combine(operator: Arithmetic, left: Formula, right: Formula) -> Formula {
     :subtract => :infix(:subtract, left, right)
     :multiply => :infix(:multiply, left, right)
     :divide => :infix(:divide, left, right)
-
-    // INT rounds down, as Python does. QUOTIENT and TRUNC would round toward zero.
-    :floor_divide => :call(:int, [:infix(:divide, left, right)])
+    :floor_divide => floor_divide(left, right)
     :remainder => :call(:mod, [left, right])
     :power => power(left, right)
   }
+}
+
+// INT(a/b) can be one too high, since it sees a quotient that's rounded to 15 digits. Taking the
+// remainder off first, as Python does, leaves a whole quotient that goes with whatever MOD gives.
+// ROUND only clears an error in the last digits.
+fn floor_divide(dividend: Formula, divisor: Formula) -> Formula {
+  multiple = Formula.infix(:subtract, dividend, :call(:mod, [dividend, divisor]))
+  :call(:round, [:infix(:divide, multiple, divisor), number(0.0)])
 }
 
 // What spreadsheets document a formula to give for whole numbers, in exact arithmetic. It's none

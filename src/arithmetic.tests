@@ -33,9 +33,9 @@ test "a quotient that's barely short of a whole number isn't rounded up" {
   expect verdict(division, [:whole(a), :whole(b)]) is :agrees(_)
 }
 
-test "with a dividend of 15 digits the quotient can be one too high, and that's reported" {
+test "nor is one that has 15 digits before the point" {
   expect verdict("def f(a): return a // 3", [:whole(999_999_999_999_998)])
-    == :differs("the sheet has result = 333333333333333, but the script returns 333333333333332")
+    == :agrees("result = 333333333333332")
 }
 
 // Returns the quotient and the remainder that the sheet for `division` shows.

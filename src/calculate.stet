@@ -113,7 +113,9 @@ fn remainder(x: F64, divisor: F64, working: Working) -> F64 {
     return 0.0
   }
 
-  x.floor_mod(divisor)
+  // floor_mod would give 0 for MOD(-1E-20,25), which is 25 to the nearest number that a cell holds.
+  rest = x % divisor
+  if rest != 0.0 and (rest < 0.0) != (divisor < 0.0) { rest + divisor } else { rest }
 }
 
 fn may_become_zero(a: F64, b: F64, working: Working) -> Bool {

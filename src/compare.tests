@@ -85,9 +85,9 @@ test "a whole number on either side of 64 bits is judged, and doesn't end the ru
 }
 
 test "a float gets its nine digits even if it has no fraction" {
-  // Python has 9999999999.0.
+  // Python has 9999999999.0, and the second working 10000000000.
   expect verdict("def f(a): return a // 0.1", [:whole(1_000_000_000)])
-    == :agrees("result = 10000000000")
+    == :agrees("result = 9999999999")
 }
 
 // Code that Python runs as it loads a script, with a ? for an expression.

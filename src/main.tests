@@ -42,10 +42,10 @@ test "--tabs prints rows to paste, and a pond's text can't become a formula" wit
 
 test "one pond that differs makes the run fail" with scenarios {
   expect_run("def f(a): return a // 0.1", "a\n0.25\n1\n", ran => {
-    expect ran.exit_code == 1 and ran.stdout.contains("=INT(B2/0.1)")
+    expect ran.exit_code == 1 and ran.stdout.contains("=ROUND((B2-MOD(B2,0.1))/0.1,0)")
     expect ran.stderr == """
       pond 1 agrees: result = 2
-      pond 2 DIFFERS: the sheet has result = 10, but the script returns 9
+      pond 2 DIFFERS: spreadsheets vary here: B3, result, may be 9 or 10
       feedsheet: the sheet differs from the script for 1 of 2 ponds
 
       """

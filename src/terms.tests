@@ -10,8 +10,8 @@ fn written(expression: Str) -> Text {
 
 test "arithmetic" {
   expect written("(a + b) * 2.5 - a / -4") == "=(B2+B3)*2.5-B2/-4"
-  expect written("a // b") == "=INT(B2/B3)"
-  expect written("a // (b * 2)") == "=INT(B2/(B3*2))"
+  expect written("a // b") == "=ROUND((B2-MOD(B2,B3))/B3,0)"
+  expect written("a // (b * 2)") == "=ROUND((B2-MOD(B2,B3*2))/(B3*2),0)"
   expect written("-a % b") == "=MOD(-B2,B3)"
   expect written("-a ** 2") == "=-POWER(B2,2)"
   expect written("a ** b") == "=IF(AND(B2=0,B3=0),1,POWER(B2,B3))"

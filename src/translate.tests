@@ -83,7 +83,7 @@ test "nothing counts after an early return" {
     B4 if a > 0 =B2>0
     B5 if b == 0 =IF(B4,B3=0,FALSE)
     B6 result =IF(B5,"stop","")
-    B7 a =IF(AND(B4,NOT(B5)),INT(B2/B3),B2)
+    B7 a =IF(AND(B4,NOT(B5)),ROUND((B2-MOD(B2,B3))/B3,0),B2)
     B8 still going =OR(AND(B4,NOT(B5)),NOT(B4))
     B9 result =IF(B8,B7/B3,B6)
     """
