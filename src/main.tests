@@ -212,3 +212,33 @@ test "the table shows the script's count of bags" with scenarios {
     expect ran.stdout.lines()[3].words().get(3) == bags
   })
 }
+
+test "an import that can't be loaded is refused" with scenarios {
+  unloadable = each("import tkinter", "import winreg", "from math import nosuch")
+  script = """
+    import math
+    {unloadable}
+    def feed(kg):
+        return kg * 2
+    if __name__ == "__main__":
+        tkinter.Tk()
+    """
+  expect_run(script, "kg\n5\n", ran => {
+    expect ran.exit_code == 2 and ran.stdout == ""
+    expect ran.stderr.starts_with("feedsheet: feed.py: line 2: the check can't load `{unloadable}`")
+    expect ran.stderr.ends_with("move it under `if __name__ == \"__main__\":`\n")
+  })
+}
+
+test "it's ignored in the main block" with scenarios {
+  script = """
+    def feed(kg):
+        return kg * 2
+    if __name__ == "__main__":
+        import tkinter
+        tkinter.Tk()
+    """
+  expect_run(script, "kg\n5\n", ran => {
+    expect ran.exit_code == 0 and ran.stderr == "pond 1 agrees: result = 10\n"
+  })
+}
