@@ -1,4 +1,4 @@
-import ./helpers { translated, verdict }
+import ./helpers { refusal, translated, verdict }
 import ./python { Refusal }
 import ./translate { translate }
 
@@ -219,4 +219,46 @@ test "a pond that varies is reported at the first cell where the workings part" 
 test "that cell may have an error in the second working" {
   expect verdict("def f(a): return 1 / (a + 0.2 - 0.3) > 0", [:real(0.1)])
     == :differs("spreadsheets vary here: B3, result, may be TRUE or #DIV/0!")
+}
+
+const loadable_imports: List<Text> = [
+  "import math",
+  "import os.path, json as j",
+  "from math import *",
+  "from xml import dom",
+  "from datetime import (date,\n  time as t)",
+]
+
+const unloadable_imports: List<Text> = [
+  "import winreg",
+  "import math, msvcrt as m",
+  "import os.nosuch",
+  "import math.floor",
+  "import asyncio.windows_events",  // It's there, but fails as it loads.
+  "import venv.__main__",           // It exits as it loads.
+  "from math import (floor,\n  nosuch)",
+  "from winreg import *",
+  "import numpy",
+  "from numpy import *",
+  "from . import rates",
+]
+
+test "a right sheet agrees, or its first unloadable import is refused with advice that works" {
+  imports = loadable_imports + unloadable_imports
+  main_guard = "if __name__ == \"__main__\":"
+  var source = "def f(a): return a\n", moved = "{main_guard}\n  pass\n"
+  var unloadable_lines = List<Int>()
+  for statement in [each(imports), each(imports)] {
+    if unloadable_imports.has(statement) { unloadable_lines.push(source.count("\n") + 1) }
+    source.add("{statement}\n")
+    moved.add("  {statement}\n")
+  }
+
+  if unloadable_lines.first() is some(line) {
+    expect refusal(source).starts_with("{line}: ")
+    expect refusal(source).ends_with("move it under `{main_guard}`")
+    expect verdict("def f(a): return a\n{moved}", [:whole(1)]) is :agrees(_)
+  } else {
+    expect verdict(source, [:whole(1)]) is :agrees(_)
+  }
 }
