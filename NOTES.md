@@ -11,8 +11,6 @@
   More digits would risk false alarms from powers and logarithms.
 - **Should more be translated?** These are refused, though they could have formulas: `+x`, `x in TEMPS`,
   and `TEMPS[week + 1]` under an `if` that keeps it in range. A default such as `rate=RATE` isn't used.
-- **Should an import that only the main block needs be skipped?** Today every import is run, and the
-  sandbox has no `tkinter`, so every pond differs for a script that imports it at the top.
 
 ## Rules that must always hold
 1. No cell ever depends on itself, directly or through other cells.
@@ -27,7 +25,7 @@
 
 ## Other rules
 - Outside the function, a script may have only constants, other functions, imports of Python's own
-  modules and an `if __name__ == "__main__":` block. That block isn't run.
+  modules that the check can load, and an `if __name__ == "__main__":` block. That block isn't run.
 - A call to one of the script's other functions is refused, and so is `print`.
 - Calls and variables aren't checked in code that can never run, such as the body of a loop over
   `range(0)`. It gets no cells.

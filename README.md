@@ -66,7 +66,8 @@ to your files or the network.
   `sqrt`, `exp`, `log`, `log10`, `pow`, `pi`, `e` and `tau`.
 - Constants and lists of constants, outside the function.
 
-Anything else is refused with its line number.
+Anything else is refused with its line number. So is a top-level import that the check can't load,
+such as `import tkinter`. Move it under `if __name__ == "__main__":`, where it's ignored.
 
 A spreadsheet works to 15 decimal digits, so it can differ from Python where a fraction lands on a
 boundary: `round(2.675, 2)` is 2.67 in Python and 2.68 in a sheet. It also can't hold a longer whole

@@ -209,6 +209,20 @@ def number_literal(value, node):
     raise Refusal(node.lineno, "this number has more digits than the 15 that a spreadsheet keeps")
 
 
+def refuse_unloadable(node):
+    """Tries an import. If it were left to fail in `run`, every pond would seem to differ."""
+    advice = 'so move it under `if __name__ == "__main__":`'
+    for alias in node.names:
+        module = alias.name if isinstance(node, ast.Import) else "." * node.level + (node.module or "")
+        if module.partition(".")[0] not in sys.stdlib_module_names:
+            raise Refusal(node.lineno, f"`{module}` isn't part of Python, and the check can't load it, {advice}")
+    try:
+        exec(compile(ast.Module([node], []), "script", "exec", dont_inherit=True), {"__name__": "script"})
+    except (Exception, SystemExit) as error:
+        cause = f"{type(error).__name__}: {error}".partition(" (")[0]  # The rest may be a long path.
+        raise Refusal(node.lineno, f"the check can't load {excerpt(node)} ({cause}), {advice}") from None
+
+
 def imported_names(node, alias):
     """Returns the full name for each name that the import brings in."""
     if isinstance(node, ast.Import):
@@ -332,10 +346,8 @@ class Reader:
         return self.statement(node)
 
     def add_import(self, node):
+        refuse_unloadable(node)
         for alias in node.names:
-            module = alias.name if isinstance(node, ast.Import) else "." * node.level + (node.module or "")
-            if module.partition(".")[0] not in sys.stdlib_module_names:
-                raise Refusal(node.lineno, f"`{module}` isn't part of Python, so the script can't be checked")
             for name, full_name in imported_names(node, alias).items():
                 if name in self.own_names:
                     raise Refusal(node.lineno, f"`{name}` is both imported and defined by the script")

@@ -73,7 +73,7 @@ pub type Answer =
   | unusable(Text)  // It returned something that no cell can hold, such as infinity.
 
 pub port Python {
-  // This runs none of the script.
+  // This tries the script's top-level imports of Python's own modules, and runs nothing else of it.
   read(source: [u8], function: Str?) readonly -> Script fails Refusal | WhichFunction
 
   // Calls the original function, with an argument for each parameter. Its loops are fixed, so the
