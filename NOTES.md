@@ -1,16 +1,9 @@
 # Notes
 
 ## Open questions about the spec
-- **Which spreadsheet?** The spec names none. Formulas use the English names and the commas that
-  Excel, LibreOffice and Google Sheets share, and stay within Excel's limits.
-- **Where do sample ponds come from?** The spec doesn't say. They come from a CSV file, which is
-  required, so that no sheet is printed unchecked.
-- **What if the sheet and the function differ?** The sheet is still printed, since it helps to find
-  the cause, but the ponds that differ are named and the exit code is 1.
-- **Are nine digits enough for a float?** `1000000000 // 0.1` agrees, though the sheet is one too high.
-  More digits would risk false alarms from powers and logarithms.
-- **Should more be translated?** These are refused, though they could have formulas: `+x`, `x in TEMPS`,
-  and `TEMPS[week + 1]` under an `if` that keeps it in range. A default such as `rate=RATE` isn't used.
+- **Does the manager's MOD take a quotient of 13 digits or more?** The check goes by MOD's
+  documentation, which gives no limit, but some versions of Excel are said to show #NUM! there. Both
+  `%` and `//` use MOD. Trying `=MOD(999999999999998,3)`, which should be 2, would settle it.
 
 ## Rules that must always hold
 1. No cell ever depends on itself, directly or through other cells.
@@ -24,6 +17,14 @@
    last digits.
 
 ## Other rules
+- Formulas use the English names and the commas that Excel, LibreOffice and Google Sheets share.
+- The CSV file of ponds is required, so that no sheet is printed unchecked.
+- A sheet that differs is still printed, since it helps to find the cause. The ponds that differ are
+  named, and the exit code is 1.
+- A float has to match to nine digits. So `1000000000 // 0.1` agrees at 9999999999, though the second
+  working has one more.
+- These are refused, though they could have formulas: `+x`, `x in TEMPS`, and `TEMPS[week + 1]` under
+  an `if` that keeps it in range.
 - Outside the function, a script may have only constants, other functions, imports of Python's own
   modules that the check can load, and an `if __name__ == "__main__":` block. That block isn't run.
 - A call to one of the script's other functions is refused, and so is `print`.
