@@ -15,6 +15,8 @@
 6. A pond is said to agree only if it agrees in both workings.
 7. Whole bags and what's left over add back to the stock, in both workings, apart from rounding in the
    last digits.
+8. A lookup gives the script's item, or an error where the script stops, and never a neighboring item.
+9. A call never disturbs its caller's values or another call's, and one that's skipped shows no error.
 
 ## Other rules
 - Formulas use the English names and the commas that Excel, LibreOffice and Google Sheets share.
@@ -23,11 +25,10 @@
   named, and the exit code is 1.
 - A float has to match to nine digits. So `1000000000 // 0.1` agrees at 9999999999, though the second
   working has one more.
-- These are refused, though they could have formulas: `+x`, `x in TEMPS`, and `TEMPS[week + 1]` under
-  an `if` that keeps it in range.
+- `+x` is refused, though it could have a formula.
 - Outside the function, a script may have only constants, other functions, imports of Python's own
   modules that the check can load, and an `if __name__ == "__main__":` block. That block isn't run.
-- A call to one of the script's other functions is refused, and so is `print`.
+- `print` is refused.
 - Calls and variables aren't checked in code that can never run, such as the body of a loop over
   `range(0)`. It gets no cells.
 - A variable can be read only where every branch has given it a value, whatever the tests are.
@@ -40,7 +41,7 @@
 - A constant can't have the name of a function or an import, or be `__name__`.
 - A column that names no input is refused, so that a misspelled one can't be ignored.
 - Text can be compared with `==`, `!=` and `in (…)`, but not ordered, joined or used as a test.
-- A range's bounds, a list's index and `round`'s places have to be the same for every pond.
+- A range's bounds and `round`'s places have to be the same for every pond.
 - A whole number in the script or the ponds has at most 15 digits.
 - A sheet is refused beyond Excel's limits: 1,048,576 rows, and in one formula 8,192 characters, 64
   nested functions, 255 arguments or a text of 255 characters. A pond's text has that limit too.
@@ -53,3 +54,28 @@
 - In `for x in [1, 1 / a]`, an item that could fail gets a row above the loop, such as "item 2 for x".
   Its error shows there even if the loop ends early, since Python would stop.
 - The function gets a minute for each pond. After that the run ends with exit code 2.
+
+### Helpers
+- A function may call the script's others in any expression, with arguments by position, by name or
+  from a plain default. A helper may do all that the chosen function may, and has its own variables.
+- A helper returns a value, or a tuple that its caller unpacks or returns.
+- Each call has its own rows, above the row that uses it: one for each parameter, in order, with the
+  call's line, and then the body's. Their labels begin with the innermost helper's name.
+- A whole number that's the same for every pond stays so as an argument.
+- These are refused at the call's line: arguments that don't fit, a call outside any function, and a
+  call to a function that's already under way. A function that's never called isn't translated.
+
+### Charts
+- A chart is a constant list, tuple or dict, whose items may be charts. A dict's keys are all texts or
+  all whole numbers, and a repeated key is refused. So is changing a chart.
+- Each value has one cell, such as `FCR['sinking']` or `CHART[1][0]`. If it's changed, every lookup
+  follows, except where it fixed a loop's length or an index.
+- An index or a key may differ from pond to pond, at any level. A negative index counts from the end.
+  Text matches exactly, in case too, with no wildcards.
+- A missing key, or an index that's out of range or has a fraction, shows an error. A fixed one that's
+  missing is refused, unless a test may skip it.
+- A chart also has `in`, `not in`, `.get(key, default)` and `len`, and one of numbers has `sum`, `min`
+  and `max`.
+- A loop may go over a chart, its `.items()`, `.keys()` or `.values()`, or `enumerate` or `zip` of
+  charts, and may unpack each row.
+- A pond can look up a list of 366 items, or a dict of 100, within the limits on a formula.
