@@ -1,9 +1,7 @@
 # Notes
 
 ## Open questions about the spec
-- **Does the manager's MOD take a quotient of 13 digits or more?** The check goes by MOD's
-  documentation, which gives no limit, but some versions of Excel are said to show #NUM! there. Both
-  `%` and `//` use MOD. Trying `=MOD(999999999999998,3)`, which should be 2, would settle it.
+None.
 
 ## Rules that must always hold
 1. No cell ever depends on itself, directly or through other cells.

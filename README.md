@@ -96,6 +96,9 @@ This is one simple rule, and not a copy of any spreadsheet. Yours may take only 
 others too. So it may get a pond right that differs here, or give another answer for one that agrees.
 Only the sample ponds are checked.
 
+Both `%` and `//` use MOD, and the check goes by MOD's documentation, which gives no limit. But some
+spreadsheets may show an error for a quotient of 13 digits or more, as in `=MOD(999999999999998,3)`.
+
 ## How sure it is
 The proofs start from the script as it was read, and end before the sheet is
 turned into text. Those two steps are only tested.
