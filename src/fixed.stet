@@ -20,6 +20,7 @@ pub fn fixed_value(expression: Expression, scope: Scope) -> Fixed? {
   match expression.form {
     :literal(:whole(value)) => Fixed.of(value)
     :variable(name) => (try scope.get(name)).fixed
+    :step(index) => scope.steps[index].fixed
     :negative(operand) => -(try fixed_value(operand, scope))
     :arithmetic(operator, left, right) => {
       Fixed.of(try fold(operator, try fixed_value(left, scope), try fixed_value(right, scope)))

@@ -1,12 +1,17 @@
 // What's known at one point of the function, and how that's combined where branches meet.
 import ./formula { Formula, branch, truth }
-import ./terms { Scope, Variable }
+import ./python { Expression }
+import ./terms { Scope }
 
 // A spreadsheet works out every cell, whichever branch it's in. So each formula is guarded by the
 // tests that lead to it: the cell `passed` has to be TRUE, and those in `failed` FALSE.
 pub data Guard { passed: Size? = none, failed: List<Size> = [] }
 
-pub data Flow { guard: Guard, scope: Scope }
+// A test inside an expression, which has to pass for some part of it to be worked out. It gets a
+// cell only if that part needs rows.
+pub data InnerTest { test: Expression, position: Size? = none }
+
+pub data Flow { guard: Guard, scope: Scope, inner_tests: List<InnerTest> = [] }
 
 // A test's cell has the guard around it, so passing it implies all the rest.
 pub fn passing(test: Size) -> Guard { Guard { passed: test } }
@@ -35,15 +40,11 @@ fn Guard.any_holds(self) -> Formula {
   }
 }
 
-// Keeps the variables that have a value on both sides. A skipped assignment's cell repeats the
-// variable's previous cell, so the later of the two is right whichever side was taken.
+// Keeps the variables that have a value on both sides.
 pub fn common_scope(a: Scope, b: Scope) -> Scope {
-  var common = Scope { constants: a.constants }
+  var common = Scope { constants: a.constants, locals: a.locals }
   for name, in_a in a.variables {
-    in_b = b.variables.get(name) else continue
-    position = max(in_a.position, in_b.position)
-    fixed = if in_a.fixed == in_b.fixed { in_a.fixed } else { none }
-    common.variables[name] = Variable { position, kind: in_a.kind.merged(in_b.kind), fixed }
+    if b.variables.get(name) is some(in_b) { common.variables[name] = in_a.merged(in_b) }
   }
 
   common

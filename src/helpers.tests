@@ -1,12 +1,13 @@
 import ./compare { Verdict, compare }
 import ./formula { address }
-import ./python { Literal, Python, Refusal }
+import ./python { Literal, Python, Refusal, WhichFunction }
 import ./terms { Kind }
 import ./translate { Translation, translate }
 
-// A parameter is a number, unless it's named `season` or `is_cold`.
+// Of several functions, `f` is chosen. A parameter is a number, unless it's named `season` or
+// `is_cold`.
 pub fn translated(source: Str) -> Translation {
-  script = Python.read(source, none)
+  script = Python.read(source, "f") catch WhichFunction(_) { Python.read(source, none) }
   translate(script, script.parameters.map(parameter => match parameter.name {
     "season" => Kind.text
     "is_cold" => Kind.truth

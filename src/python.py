@@ -10,8 +10,8 @@ import unicodedata
 import warnings
 
 from stet import (
-    Action, Answer, Arithmetic, Arm, Binding, Branch, Comparison, Expression, Form, Literal, Logic, Loop, Parameter,
-    Refusal, Script, Sequence, Statement, WhichFunction,
+    Action, Answer, Arithmetic, Arm, Binding, Branch, Comparison, Expression, Form, Helper, Literal, Logic, Loop,
+    Parameter, Refusal, Script, Sequence, Statement, WhichFunction,
 )
 
 # A warning about the script's style would be mixed into the report on standard error.
@@ -40,7 +40,7 @@ MATH_NAMES = {name: f"math.{name}" for name in dir(math) if not name.startswith(
 
 CONSTANTS = {"math.pi": math.pi, "math.e": math.e, "math.tau": math.tau}
 
-# Stet takes a value that nests at most 128 deep. A statement or a comparison uses two levels.
+# Stet takes a value that nests at most 128 deep. A statement, a comparison or a helper's call uses two levels.
 MAX_DEPTH = 120
 
 ASSIGNMENTS = (ast.Assign, ast.AnnAssign, ast.AugAssign)
@@ -61,12 +61,10 @@ def read(source, function):
 
     chosen = functions[function]
     parameters = parameters_of(chosen)
-    local_names = {parameter.name for parameter in parameters} | assigned_names(chosen.body)
-    reader = Reader(set(functions) | assigned_names(node for node in module.body if isinstance(node, ASSIGNMENTS)))
+    reader = Reader(functions, assigned_names(node for node in module.body if isinstance(node, ASSIGNMENTS)))
     constants = reader.top_level(module)
-    reader.enter_function(local_names)
-    body = reader.block(chosen.body)
-    return Script(function, chosen.end_lineno, parameters, sorted(local_names), constants, body)
+    body = reader.body(chosen)
+    return Script(function, chosen.end_lineno, parameters, sorted(local_names(chosen)), constants, body, reader.helpers())
 
 
 def run(source, function, arguments):
@@ -181,6 +179,37 @@ def parameters_of(function):
     ]
 
 
+def local_names(function):
+    return {parameter.name for parameter in parameters_of(function)} | assigned_names(function.body)
+
+
+def fitted_arguments(call, function):
+    """Returns the node for each parameter, as Python pairs them: those that are given, in order, then the defaults."""
+    def misfit(reason):
+        return Refusal(call.lineno, f"`{function.name}` {reason}")
+
+    parameters = parameters_of(function)
+    names = [parameter.name for parameter in parameters]
+    if any(isinstance(node, ast.Starred) for node in call.args) or any(each.arg is None for each in call.keywords):
+        raise misfit("has to be given its arguments one by one, with no * or **")
+    if len(call.args) > len(names) - len(function.args.kwonlyargs):
+        raise misfit("is given too many arguments by position")
+
+    given = dict(zip(names, call.args))
+    for keyword in call.keywords:
+        if keyword.arg not in names[len(function.args.posonlyargs):]:
+            raise misfit(f"takes no argument by the name `{keyword.arg}`")
+        if keyword.arg in given:
+            raise misfit(f"is given `{keyword.arg}` twice")
+        given[keyword.arg] = keyword.value
+    for parameter in parameters:
+        if parameter.name not in given:
+            if parameter.default is None:
+                raise misfit(f"needs an argument for `{parameter.name}`, which has no plain value as its default")
+            given[parameter.name] = ast.copy_location(ast.Constant(value_of(parameter.default)), call)
+    return given
+
+
 def literal_of(node):
     """Returns the plain value that the node spells, or None if it's anything else."""
     match node:
@@ -274,8 +303,12 @@ def is_main_guard(node):
 
 
 class Reader:
-    def __init__(self, own_names):
-        self.own_names = own_names  # These hide Python's, so that `range` may not be the real one.
+    def __init__(self, functions, constant_names):
+        self.functions = functions
+        self.own_names = set(functions) | constant_names  # These hide Python's, so `range` may not be the real one.
+        self.local_names = set()  # These hide all the others, in the function that's being read.
+        self.is_in_function = False
+        self.unread = {}  # the functions that have been called since `helpers` last looked
         self.imports = {}
         self.lists = {}  # the size of each list of constants
         self.depth = 0
@@ -288,14 +321,31 @@ class Reader:
         yield
         self.depth -= levels
 
-    def enter_function(self, local_names):
-        self.own_names |= local_names
-        self.lists = {name: size for name, size in self.lists.items() if name not in local_names}
+    def body(self, function):
+        self.local_names, self.is_in_function = local_names(function), True
+        return self.block(function.body)
+
+    def helpers(self):
+        """Reads each function that has been called, and those that they call."""
+        helpers = {}
+        while self.unread:
+            name, function = self.unread.popitem()
+            if name not in helpers:
+                parameters = [parameter.name for parameter in parameters_of(function)]
+                body = self.body(function)
+                helpers[name] = Helper(name, function.end_lineno, parameters, sorted(self.local_names), body)
+        return list(helpers.values())
+
+    def is_list(self, name):
+        return name in self.lists and name not in self.local_names
+
+    def is_helper(self, name):
+        return name in self.functions and name not in self.local_names
 
     def library_name(self, node):
         """Returns the full name of the part of Python that the node refers to, such as math.pi, or None."""
         match node:
-            case ast.Name(name) if name not in self.own_names:
+            case ast.Name(name) if name not in self.own_names and name not in self.local_names:
                 return self.imports.get(name, name)
             case ast.Attribute(ast.Name(name) as module, attribute) if name in self.imports:
                 return (prefix := self.library_name(module)) and f"{prefix}.{attribute}"
@@ -398,7 +448,7 @@ class Reader:
         match node:
             case ast.List(items) | ast.Tuple(items):
                 return Sequence.items(self.expressions(items))
-            case ast.Name(name) if name in self.lists:
+            case ast.Name(name) if self.is_list(name):
                 items = (Form.variable(f"{name}[{n}]") for n in range(self.lists[name]))
                 return Sequence.items([Expression(node.lineno, item) for item in items])
             case ast.Call(function, arguments, []) if self.library_name(function) == "range":
@@ -439,20 +489,30 @@ class Reader:
     def expressions(self, nodes):
         return [self.expression(node) for node in nodes]
 
+    def helper_call(self, node, function):
+        if not self.is_in_function:
+            raise Refusal(node.lineno, f"`{function.name}` can be called only from a function")
+        self.unread[function.name] = function
+        with self.nested(node, 1):
+            arguments = fitted_arguments(node, function).items()
+            return Form.helper_call(function.name, [Binding(name, self.expression(value)) for name, value in arguments])
+
     def form(self, node):
         if (literal := literal_of(node)) is not None:
             return Form.literal(literal)
         if constant := CONSTANTS.get(self.library_name(node)):
             return Form.literal(Literal.real(constant))
         match node:
-            case ast.Name(name) if name in self.lists:
+            case ast.Name(name) if self.is_list(name):
                 raise Refusal(node.lineno, f"the whole list `{name}` doesn't fit in one cell")
             case ast.Name(name):
                 return Form.variable(name)
-            case ast.Subscript(ast.Name(name), index) if name in self.lists:
+            case ast.Subscript(ast.Name(name), index) if self.is_list(name):
                 return Form.item(name, self.lists[name], self.expression(index))
-            case ast.Call(function, [ast.Name(name)], []) if name in self.lists and self.library_name(function) == "len":
+            case ast.Call(function, [ast.Name(name)], []) if self.is_list(name) and self.library_name(function) == "len":
                 return Form.literal(Literal.whole(self.lists[name]))
+            case ast.Call(ast.Name(name)) if self.is_helper(name):
+                return self.helper_call(node, self.functions[name])
             case ast.Call(function, arguments, []) if name := self.library_name(function):
                 return Form.call(name, self.expressions(arguments))
             case ast.UnaryOp(ast.USub(), operand):

@@ -23,8 +23,10 @@ pub type Form =
   | opposite(Expression)
   | logic(Logic, Expression, Expression)
   | choice(test: Expression, if_true: Expression, if_false: Expression)
+  | helper_call(Text, List<Binding>)  // It has an argument for each parameter, in any order.
+  | step(Size)                        // Python never gives this. See steps.stet.
 
-// A value, and the variable or the result that it's for.
+// A value, and the variable, the parameter or the result that it's for.
 pub data Binding { name: Text, value: Expression }
 
 pub data Statement { line: Int, action: Action }
@@ -52,6 +54,15 @@ pub type Sequence =
 // `default` is none unless the script gives it as a plain value.
 pub data Parameter { name: Text, line: Int, default: Literal? }
 
+// One of the script's functions that another calls.
+pub data Helper {
+  name: Text,
+  last_line: Int,
+  parameters: List<Text>,
+  locals: List<Text>,
+  body: List<Statement>,
+}
+
 pub data Script {
   function: Text,
   last_line: Int,
@@ -59,6 +70,7 @@ pub data Script {
   locals: List<Text>,          // the names that hide a constant, anywhere in the function
   constants: List<Statement>,  // the assignments outside the function
   body: List<Statement>,
+  helpers: List<Helper>,
 }
 
 // Why something can't be translated.

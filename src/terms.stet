@@ -25,14 +25,41 @@ pub data Term { formula: Formula, kind: Kind }
 // `fixed` is the variable's value, if that's the same whole number for every pond.
 pub data Variable { position: Size, kind: Kind, fixed: Fixed? = none }
 
+// A value that's about to be assigned or used.
+pub data Assigned { term: Term, fixed: Fixed? = none }
+
+pub fn assigned(expression: Expression, scope: Scope) -> Assigned {
+  Assigned { term: term(expression, scope), fixed: fixed_value(expression, scope) }
+}
+
+pub fn Assigned.kept_at(self, position: Size) -> Variable {
+  Variable { position, kind: @term.kind, fixed: @fixed }
+}
+
+pub fn Variable.value(self) -> Assigned {
+  Assigned { term: Term { formula: :cell(@position), kind: @kind }, fixed: @fixed }
+}
+
+// A skipped assignment's cell repeats the variable's previous cell, so the later of the two is
+// right whichever side was taken.
+pub fn Variable.merged(self, other: Variable) -> Variable {
+  fixed = if @fixed == other.fixed { @fixed } else { none }
+  Variable { position: max(@position, other.position), kind: @kind.merged(other.kind), fixed }
+}
+
 // The names that are sure to have a value. Every branch and every pass of a loop copies its scope,
 // so the constants, which the function can't change, are shared.
 pub data Scope {
   variables: Map<Text, Variable> = Map(),
   constants: Frozen<Map<Text, Variable>> = Frozen.of(Map()),
+  locals: Frozen<Set<Text>> = Frozen.of(Set()),  // These hide the constants.
+  steps: List<Assigned> = [],                    // the steps of the statement that's under way
+  skippable_from: Size? = none,                  // the first of its cells that may be skipped
 }
 
-pub fn Scope.get(self, name: Str) -> Variable? { @variables.get(name) else @constants.get(name) }
+pub fn Scope.get(self, name: Str) -> Variable? {
+  @variables.get(name) else if @locals.has(name) { none } else { @constants.get(name) }
+}
 
 pub fn value_of(literal: Literal) -> Value {
   match literal {
@@ -86,10 +113,14 @@ fn unchecked_term(expression: Expression, scope: Scope) -> Term fails Refusal {
     :opposite(operand) => {
       Term { formula: :call(:opposite, [condition(operand, scope)]), kind: :truth }
     }
-    :logic(logic, left, right) => either_operand(logic, term(left, scope), term(right, scope), line)
+    :logic(logic, left, right) => {
+      either_operand(logic, term(left, scope), term(right, scope), line, scope)
+    }
     :choice(test, if_true, if_false) => {
       select(condition(test, scope), term(if_true, scope), term(if_false, scope))
     }
+    :step(index) => scope.steps[index].term
+    :helper_call(_, _) => panic("this has been replaced by a step")
   }
 }
 
@@ -110,7 +141,7 @@ fn item_name(list: Str, size: Size, index: Expression, scope: Scope) -> Text {
 // Returns a formula for whether Python counts the expression as true.
 pub fn condition(expression: Expression, scope: Scope) -> Formula fails Refusal {
   if expression.form is :logic(logic, left, right) {
-    return connect(logic, condition(left, scope), condition(right, scope))
+    return connect(logic, condition(left, scope), condition(right, scope), scope)
   }
 
   term(expression, scope).as_truth(expression.line)
@@ -170,9 +201,9 @@ fn select(test: Formula, if_true: Term, if_false: Term) -> Term {
 }
 
 // Python's `and` and `or` give one of their operands, so `rate or 0.02` is a number.
-fn either_operand(logic: Logic, left: Term, right: Term, line: Int) -> Term {
+fn either_operand(logic: Logic, left: Term, right: Term, line: Int, scope: Scope) -> Term {
   if left.kind == :truth and right.kind == :truth {
-    return Term { formula: connect(logic, left.formula, right.formula), kind: :truth }
+    return Term { formula: connect(logic, left.formula, right.formula, scope), kind: :truth }
   }
 
   match logic {
@@ -181,11 +212,14 @@ fn either_operand(logic: Logic, left: Term, right: Term, line: Int) -> Term {
   }
 }
 
-// AND and OR don't stop early as Python does, so `b != 0 and a / b > 1` needs an IF.
-fn connect(logic: Logic, take left: Formula, take right: Formula) -> Formula {
+// AND and OR don't stop early as Python does, so `b != 0 and a / b > 1` needs an IF. So does an
+// operand that reads a step which may have been skipped, and left blank.
+fn connect(logic: Logic, take left: Formula, take right: Formula, scope: Scope) -> Formula {
+  needs_if =
+    can_fail(right) or (scope.skippable_from is some(first) and not right.reads_only_above(first))
   match logic {
-    :both if can_fail(right) => branch(left, right, truth(false))
-    :either if can_fail(right) => branch(left, truth(true), right)
+    :both if needs_if => branch(left, right, truth(false))
+    :either if needs_if => branch(left, truth(true), right)
     :both => :call(:all_of, arguments_for(:all_of, left) + arguments_for(:all_of, right))
     :either => :call(:any_of, arguments_for(:any_of, left) + arguments_for(:any_of, right))
   }
@@ -226,7 +260,7 @@ fn chain(first: Expression, links: [(Comparison, Expression)], scope: Scope) -> 
 
   var formula = tests.pop() else panic("a comparison has an operator")
   for test in reverse tests {
-    formula = connect(:both, test, formula)
+    formula = connect(:both, test, formula, scope)
     check_fits(formula, first.line)
   }
 

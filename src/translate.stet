@@ -1,10 +1,14 @@
 // Turns a function into a sheet, with a cell for each assignment and each test.
+part steps, helper_calls
+
 import ./fixed { Fixed, fixed_value }
-import ./flow { Flow, Guard, common_scope, passing }
+import ./flow { Flow, Guard, InnerTest, common_scope, passing }
 import ./formula { Formula, number, truth }
-import ./python { Binding, Branch, Expression, Loop, Refusal, Script, Statement }
+import ./python {
+  Binding, Branch, Comparison, Expression, Form, Helper, Loop, Refusal, Script, Statement,
+}
 import ./sheet { Cell, Sheet, max_cells }
-import ./terms { Kind, Scope, Term, Variable, can_fail, check_fits, condition, term }
+import ./terms { Assigned, Kind, Scope, Term, Variable, assigned, can_fail, check_fits, condition }
 
 // `results` has the positions of the cells that hold what the function returns.
 pub data Translation { sheet: Sheet, results: List<Size> }
@@ -18,32 +22,43 @@ pub fn translate(script: Script, kinds: [Kind]) -> Translation {
     result.sheet.inputs == script.parameters.map(parameter => parameter.name)
   }
 
-  var builder = Builder { sheet: Sheet(script.parameters.map(parameter => parameter.name)) }
+  var builder = Builder {
+    sheet: Sheet(script.parameters.map(parameter => parameter.name)),
+    helpers: Map.of(script.helpers, helper => (helper.name, Frozen.of(helper))),
+    under_way: Set.of([script.function]),
+  }
+
   outside = builder.block(script.constants, Flow { guard: Guard {}, scope: Scope {} }).onward
     else panic("the constants are only assignments")
 
-  var constants = outside.scope.variables
-  constants.retain((name, _) => not script.locals.has(name))
-  builder.latest.retain((name, _) => not script.locals.has(name))
+  locals = Frozen.of(Set.of(script.locals))
+  builder.frame.latest.retain((name, _) => not locals.has(name))
 
-  var flow = Flow { guard: Guard {}, scope: Scope { constants: Frozen.of(constants) } }
+  scope = Scope { constants: Frozen.of(outside.scope.variables), locals }
+  var flow = Flow { guard: Guard {}, scope }
   for position, parameter in script.parameters {
     flow.scope.variables[parameter.name] = Variable { position, kind: kinds[position] }
-    builder.latest[parameter.name] = position
+    builder.frame.latest[parameter.name] = position
   }
 
-  if builder.block(script.body, flow).onward is not none {
-    fail Refusal { line: script.last_line, reason: "the function can end here with no result" }
-  }
-
-  Translation { sheet: builder.sheet, results: builder.results.values() }
+  builder.body(script.body, script.last_line, flow)
+  results = builder.frame.results.map((_, variable) => variable.position)
+  Translation { sheet: builder.sheet, results }
 }
 
 type Builder {
   sheet: Sheet,
-  latest: Map<Text, Size> = Map(),   // each variable's last cell, in whichever branch
-  results: Map<Text, Size> = Map(),  // the same for each result
-  passes: List<Text> = [],           // where each enclosing loop has got to, as in "week 3"
+  helpers: Map<Text, Frozen<Helper>>,
+  under_way: Set<Text>,     // the functions that have been called, and haven't returned
+  frame: Frame = Frame {},  // for the innermost of those
+  passes: List<Text> = [],  // where each enclosing loop has got to, as in "week 3"
+}
+
+// What belongs to one call of a function.
+type Frame {
+  prefix: Text = "",                     // what its labels begin with
+  latest: Map<Text, Size> = Map(),       // each variable's last cell, in whichever branch
+  results: Map<Text, Variable> = Map(),  // the same for each result
 }
 
 // The ways out of some statements. `onward` is none if nothing gets to their end.
@@ -67,11 +82,12 @@ fn Exits.has_jumps(self) -> Bool {
   @returns or not @breaks.is_empty() or not @continues.is_empty()
 }
 
-// A value that's about to be assigned.
-type Assigned { term: Term, fixed: Fixed? }
+fn Builder.body(edit self, statements: [Statement], last_line: Int, take flow: Flow) fails Refusal {
+  claim @sheet.inputs == old @sheet.inputs
 
-fn assigned(expression: Expression, scope: Scope) -> Assigned {
-  Assigned { term: term(expression, scope), fixed: fixed_value(expression, scope) }
+  if @block(statements, flow).onward is not none {
+    fail Refusal { line: last_line, reason: "the function can end here with no result" }
+  }
 }
 
 fn Builder.block(edit self, statements: [Statement], take start: Flow) -> Exits fails Refusal {
@@ -91,10 +107,12 @@ fn Builder.statement(edit self, statement: Statement, take flow: Flow) -> Exits 
   claim @sheet.inputs == old @sheet.inputs
 
   line = statement.line
+  flow.scope.steps.clear()
+  flow.scope.skippable_from = none
   match statement.action {
     :assign(bindings) => {
       // Every value is read before any variable changes.
-      values = bindings.map(binding => @prepare(binding, line, flow))
+      values = @bindings_in_steps(bindings, edit flow).map(binding => @prepare(binding, line, flow))
       for index, binding in bindings { @assign(binding.name, values[index], line, edit flow) }
       Exits { onward: flow }
     }
@@ -103,7 +121,7 @@ fn Builder.statement(edit self, statement: Statement, take flow: Flow) -> Exits 
     :leave_loop => Exits { breaks: [flow] }
     :next_pass => Exits { continues: [flow] }
     :finish(results) => {
-      @finish(results, line, flow)
+      @finish(@bindings_in_steps(results, edit flow), line, flow)
       Exits { returns: true }
     }
   }
@@ -124,26 +142,30 @@ fn Builder.prepare(edit self, binding: Binding, line: Int, flow: Flow) -> Assign
 }
 
 fn Builder.assign(edit self, name: Str, value: Assigned, line: Int, edit flow: Flow) {
-  position = @add(name, flow.guard.around(value.term.formula, unchanged(@latest, name)), line)
-  @latest[name] = position
-  flow.scope.variables[name] = Variable { position, kind: value.term.kind, fixed: value.fixed }
+  skipped = unchanged(@frame.latest.get(name))
+  position = @add(name, flow.guard.around(value.term.formula, skipped), line)
+  @frame.latest[name] = position
+  flow.scope.variables[name] = value.kept_at(position)
 }
 
 fn Builder.finish(edit self, results: [Binding], line: Int, flow: Flow) {
-  if not @results.is_empty() and @results.keys() != results.map(binding => binding.name) {
+  names = results.map(binding => binding.name)
+  if not @frame.results.is_empty() and @frame.results.keys() != names {
     fail Refusal { line, reason: "every return has to give the same results, in the same order" }
   }
 
   for binding in results {
-    value = @prepare(binding, line, flow).term.formula
-    position = @add(binding.name, flow.guard.around(value, unchanged(@results, binding.name)), line)
-    @results[binding.name] = position
+    value = @prepare(binding, line, flow)
+    earlier: Variable? = copy @frame.results.get(binding.name)
+    formula = flow.guard.around(value.term.formula, unchanged(earlier?.position))
+    latest = value.kept_at(@add(binding.name, formula, line))
+    @frame.results[binding.name] = earlier.map(each => each.merged(latest)) else latest
   }
 }
 
 // What a skipped assignment's cell shows: the previous value, or else a blank.
-fn unchanged(latest: Map<Text, Size>, name: Str) -> Formula {
-  if latest.get(name) is some(position) { :cell(position) } else { blank() }
+fn unchanged(previous: Size?) -> Formula {
+  if previous is some(position) { :cell(position) } else { blank() }
 }
 
 fn blank() -> Formula { :constant(:text("")) }
@@ -154,7 +176,8 @@ fn Builder.branch(edit self, branch: Branch, line: Int, flow: Flow) -> Exits fai
   var exits = Exits {}, ends = List<Flow>(), untaken = copy flow
   for arm in branch.arms {
     @shorten(edit untaken.guard, arm.line)
-    formula = untaken.guard.around(condition(arm.test, flow.scope), truth(false))
+    expression = @in_steps(arm.test, edit untaken)
+    formula = untaken.guard.around(condition(expression, untaken.scope), truth(false))
     test = @add("if {arm.wording}", formula, arm.line)
     taken = Flow { guard: passing(test), scope: flow.scope }
     if exits.absorb(@block(arm.body, taken)) is some(end) { ends.push(end) }
@@ -167,10 +190,10 @@ fn Builder.branch(edit self, branch: Branch, line: Int, flow: Flow) -> Exits fai
 }
 
 // Gives each pass of a loop its own rows, starting with one for the loop's variable.
-fn Builder.unroll(edit self, repeat: Loop, line: Int, start: Flow) -> Exits fails Refusal {
+fn Builder.unroll(edit self, repeat: Loop, line: Int, take start: Flow) -> Exits fails Refusal {
   claim @sheet.inputs == old @sheet.inputs
 
-  values = @loop_values(repeat, line, start)
+  values = @loop_values(repeat, line, edit start)
   var exits = Exits { onward: start }
   for index, value in values {
     var flow = exits.onward.take() else break
@@ -192,19 +215,26 @@ fn Builder.unroll(edit self, repeat: Loop, line: Int, start: Flow) -> Exits fail
   Exits { onward: @join(ends, if returns { none } else { start.guard }, line), returns }
 }
 
-fn Builder.loop_values(edit self, repeat: Loop, line: Int, flow: Flow) -> List<Assigned> {
-  scope = flow.scope
+fn Builder.loop_values(edit self, repeat: Loop, line: Int, edit flow: Flow) -> List<Assigned>
+    fails Refusal {
+  claim @sheet.inputs == old @sheet.inputs
+
   match repeat.over {
     :items(items) => {
       var values = List<Assigned>()
-      for index, item in items {
+      for index, item in @all_in_steps(items, edit flow) {
         values.push(@list_item("item {index + 1} for {repeat.variable}", item, line, flow))
       }
 
       values
     }
     :range(start, stop, step) => {
-      values = range_values(bound(start, scope), bound(stop, scope), bound(step, scope), line)
+      values = range_values(
+        @bound(start, edit flow),
+        @bound(stop, edit flow),
+        @bound(step, edit flow),
+        line,
+      )
       values.map(value => {
         Assigned { term: Term { formula: number(F64(value)), kind: :number }, fixed: value }
       })
@@ -223,8 +253,11 @@ fn Builder.list_item(edit self, name: Str, item: Expression, line: Int, flow: Fl
   value
 }
 
-fn bound(expression: Expression, scope: Scope) -> Fixed {
-  fixed_value(expression, scope) else {
+fn Builder.bound(edit self, expression: Expression, edit flow: Flow) -> Fixed fails Refusal {
+  claim @sheet.inputs == old @sheet.inputs
+
+  plain = @in_steps(expression, edit flow)
+  fixed_value(plain, flow.scope) else {
     reason = "a range needs whole numbers that are the same for every pond, to become rows"
     fail Refusal { line: expression.line, reason }
   }
@@ -290,7 +323,8 @@ fn Builder.add(edit self, name: Str, take formula: Formula, line: Int) -> Size {
   if @sheet.size() >= max_cells { fail too_many_rows(line) }
   check_fits(formula, line)
 
-  label = if @passes.is_empty() { "{name}" } else { "{name} ({@passes.join(", ")})" }
+  var label = "{@frame.prefix}{name}"
+  if not @passes.is_empty() { label.add(" ({@passes.join(", ")})") }
 
   // allow(slow-guard): it reads the formula once, and is what rules out a cycle.
   @sheet.add(Cell { label, line, formula })

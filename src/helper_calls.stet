@@ -1,0 +1,39 @@
+// Gives each call to one of the script's functions its own rows.
+part of translate
+
+// Returns what stands for the call's value.
+fn Builder.call_helper(
+  edit self,
+  name: Str,
+  arguments: [Binding],
+  line: Int,
+  edit flow: Flow,
+) -> Form fails Refusal {
+  claim @sheet.inputs == old @sheet.inputs
+
+  if @under_way.has(name) {
+    fail Refusal { line, reason: "`{name}` is already under way, so its rows would never end" }
+  }
+
+  helper = copy (@helpers.get(name) else panic("every function that's called was read"))
+  given = @bindings_in_steps(arguments, edit flow)
+  values = Map.of(given, argument => (argument.name, assigned(argument.value, flow.scope)))
+
+  // The helper sees none of its caller's variables, and can't change them.
+  scope = Scope { constants: flow.scope.constants, locals: Frozen.of(Set.of(helper.locals)) }
+  var inner = Flow { guard: @step_guard(edit flow), scope }
+  caller = replace(edit @frame, Frame { prefix: "{name}: " })
+  @under_way.add(name)
+  for parameter in helper.parameters {
+    value = values.get(parameter) else panic("every parameter has an argument")
+    @assign(parameter, value, line, edit inner)
+  }
+
+  @body(helper.body, helper.last_line, inner)
+  _ = @under_way.swap_remove(name)
+  results = replace(edit @frame, caller).results
+
+  returned = results.get("result")
+    else fail Refusal { line, reason: "`{name}` has to return one value" }
+  step(returned.value(), edit flow)
+}
