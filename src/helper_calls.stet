@@ -1,6 +1,9 @@
 // Gives each call to one of the script's functions its own rows.
 part of translate
 
+// Python stops with a RecursionError before it has this many calls under way.
+const max_calls = 1000
+
 // Returns what stands for the call's value.
 fn Builder.call_helper(
   edit self,
@@ -13,6 +16,10 @@ fn Builder.call_helper(
 
   if @under_way.has(name) {
     fail Refusal { line, reason: "`{name}` is already under way, so its rows would never end" }
+  }
+
+  if @under_way.size >= max_calls {
+    fail Refusal { line, reason: "this is more calls, one inside another, than Python allows" }
   }
 
   helper = copy (@helpers.get(name) else panic("every function that's called was read"))

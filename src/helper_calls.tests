@@ -184,3 +184,11 @@ test "calls of any depth are translated, or refused with their line" {
   outcome = refusal("def g(a): return a\ndef f(a): return {"g(".repeat(depth)}a{")".repeat(depth)}")
   expect outcome == "accepted" or outcome.starts_with("2: ")
 }
+
+test "a chain of helpers is refused where it's longer than Python allows" {
+  length = each(900, 1200)
+  var source = "def f(a): return g1(a)\n"
+  for n in 1..length { source.add("def g{n}(a): return g{n + 1}(a)\n") }
+  source.add("def g{length}(a): return a")
+  expect refusal(source).starts_with(if length == 900 { "accepted" } else { "1000: " })
+}
