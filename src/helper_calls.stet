@@ -4,7 +4,7 @@ part of translate
 // Python stops with a RecursionError before it has this many calls under way.
 const max_calls = 1000
 
-// Returns what stands for the call's value.
+// Returns what stands for the call's value, or for each part of its tuple.
 fn Builder.call_helper(
   edit self,
   name: Str,
@@ -40,7 +40,13 @@ fn Builder.call_helper(
   _ = @under_way.swap_remove(name)
   results = replace(edit @frame, caller).results
 
-  returned = results.get("result")
-    else fail Refusal { line, reason: "`{name}` has to return one value" }
-  step(returned.value(), edit flow)
+  if results.get("result") is some(single) { return step(single.value(), edit flow) }
+  if not results.has("result 1") {
+    fail Refusal {
+      line,
+      reason: "`{name}` returns a dict, and a helper can only return a value or a tuple",
+    }
+  }
+
+  :tuple(results.map((_, part) => Expression { line, form: step(part.value(), edit flow) }))
 }

@@ -192,3 +192,71 @@ test "a chain of helpers is refused where it's longer than Python allows" {
   source.add("def g{length}(a): return a")
   expect refusal(source).starts_with(if length == 900 { "accepted" } else { "1000: " })
 }
+
+test "a helper's tuple is unpacked, or returned" {
+  source = """
+    def grow(kg): return kg * 2, kg + 1
+    def again(kg): return grow(kg)
+    def f(kg):
+        feed, kg = again(kg)
+        return grow(feed - kg)
+    """
+  expect cells(source) == """
+    B3 again: kg =B2
+    B4 grow: kg =B3
+    B5 grow: result 1 =B4*2
+    B6 grow: result 2 =B4+1
+    B7 again: result 1 =B5
+    B8 again: result 2 =B6
+    B9 feed =B7
+    B10 kg =B8
+    B11 grow: kg =B9-B10
+    B12 grow: result 1 =B11*2
+    B13 grow: result 2 =B11+1
+    B14 result 1 =B12
+    B15 result 2 =B13
+    """
+  expect verdict(source, [:whole(3)]) == :agrees("result 1 = 4, result 2 = 3")
+}
+
+const split = "def split(a, b):\n  if a < 0: return 0, a\n  return a // b, a % b\n"
+
+test "every value is read before any variable changes, however a tuple is unpacked" {
+  body = each(
+    "a, b = split(a, b)",
+    "[b, a] = split(a, b)",
+    "(a, b), a = split(a, b), a + b",
+    "a, b = b, a = split(a, b)",
+    "a, b = split(a, b) if b else (b, a)",
+    "if a > 0: return split(a, b) if b else split(b, a)",
+    "if b: return split(a, b)",
+  )
+  source = "{split}def f(a, b):\n  {body}\n  return a, b"
+  expect verdict(source, [:whole(each(-7, 7)), :whole(each(0, 2))]) is not :differs(_)
+}
+
+test "a call that's assigned to several names is made once" {
+  expect cells("def g(): return 1\ndef f():\n  x = y = g()\n  return x")
+    == "B2 g: result =1\nB3 x =B2\nB4 y =B2\nB5 result =B3"
+}
+
+test "any other use of a tuple is refused, and so is a helper's dict" {
+  statement = each(
+    "a, b = a",
+    "a, b, c = split(a, b)",
+    "a, = split(a, b)",
+    "a, *b = split(a, b)",
+    "a = split(a, b)",
+    "a = split(a, b) + 1",
+    "a = split(split(a, b), b)",
+    "a, b = split(a, b) if a else 1",
+    "a, b = split(a, b) if a else (1, 2, 3)",
+    "a, b = a and split(a, b)",
+    "if split(a, b): pass",
+    "return split(a, b), 1",
+    "split(a, b)",
+    "return named(a)",
+  )
+  source = "{split}def named(a): return \{'a': a}\ndef f(a, b):\n  {statement}\n  return a"
+  expect refusal(source).starts_with("6: ")
+}

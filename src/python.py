@@ -11,7 +11,7 @@ import warnings
 
 from stet import (
     Action, Answer, Arithmetic, Arm, Binding, Branch, Comparison, Expression, Form, Helper, Literal, Logic, Loop,
-    Parameter, Refusal, Script, Sequence, Statement, WhichFunction,
+    Parameter, Refusal, Script, Sequence, Statement, Target, WhichFunction,
 )
 
 # A warning about the script's style would be mixed into the report on standard error.
@@ -295,6 +295,19 @@ def refuse_reused_names(module):
             raise Refusal(node.lineno, f"`{min(both)}` is both a constant and a function")
 
 
+def pairs(target, value):
+    """Returns each target with its value, going into any tuples that are written out on both sides."""
+    if not (isinstance(target, ast.Tuple) and isinstance(value, ast.Tuple)):
+        return [(target, value)]
+    if len(target.elts) != len(value.elts):
+        raise unassignable(target)
+    return [pair for parts in zip(target.elts, value.elts) for pair in pairs(*parts)]
+
+
+def unassignable(target):
+    return Refusal(target.lineno, f"assigning to {excerpt(target)} has no spreadsheet form")
+
+
 def is_main_guard(node):
     match node:
         case ast.If(ast.Compare(ast.Name("__name__"), [ast.Eq()], [ast.Constant("__main__")]), _, []):
@@ -415,12 +428,12 @@ class Reader:
             case ast.Pass() | ast.Expr(ast.Constant()) | ast.AnnAssign(ast.Name(), _, None):
                 return []
             case ast.Assign(targets, value):
-                return [Action.assign([binding for target in targets for binding in self.bindings(target, value)])]
+                return [self.assignment(targets, value)]
             case ast.AnnAssign(ast.Name() as target, _, value):
-                return [Action.assign(self.bindings(target, value))]
+                return [self.assignment([target], value)]
             case ast.AugAssign(ast.Name() as target, operator, value):
                 combined = ast.copy_location(ast.BinOp(target, operator, value), node)
-                return [Action.assign(self.bindings(target, combined))]
+                return [self.assignment([target], combined)]
             case ast.If():
                 return [Action.branch(self.branch(node))]
             case ast.For(ast.Name(variable), over, body, []):
@@ -461,13 +474,36 @@ class Reader:
                         return Sequence.range(start, stop, step)
         raise Refusal(node.lineno, f"a loop has to be over a fixed range or list, and not {excerpt(node)}")
 
-    def bindings(self, target, value):
-        match target, value:
-            case ast.Name(name), _:
-                return [Binding(name, self.expression(value))]
-            case ast.Tuple(targets), ast.Tuple(values) if len(targets) == len(values):
-                return [binding for pair in zip(targets, values) for binding in self.bindings(*pair)]
-        raise Refusal(target.lineno, f"assigning to {excerpt(target)} has no spreadsheet form")
+    def assignment(self, targets, value):
+        paired = [pair for target in targets for pair in pairs(target, value)]
+        # Bindings have the value once for each target, so `x = y = g(a)` would make two calls.
+        if all(isinstance(name, ast.Name) for name, _ in paired) and (len(targets) == 1 or not self.calls_helper(value)):
+            return Action.assign([Binding(name.id, self.expression(part)) for name, part in paired])
+        return Action.unpack([self.target(target) for target in targets], self.packed(value))
+
+    def calls_helper(self, node):
+        return any(isinstance(part, ast.Name) and self.is_helper(part.id) for part in ast.walk(node))
+
+    def target(self, node):
+        with self.nested(node, 1):
+            match node:
+                case ast.Name(name):
+                    return Target.one(name)
+                case ast.Tuple([_, *_] as parts) | ast.List([_, *_] as parts):
+                    return Target.several([self.target(part) for part in parts])
+        raise unassignable(node)
+
+    def packed(self, node):
+        """Reads what's unpacked or returned, which may be a tuple."""
+        match node:
+            case ast.Tuple([_, *_] as parts):
+                with self.nested(node, 1):
+                    return Expression(node.lineno, Form.tuple([self.packed(part) for part in parts]))
+            case ast.IfExp(test, if_true, if_false):
+                with self.nested(node, 1):
+                    choice = Form.choice(self.expression(test), self.packed(if_true), self.packed(if_false))
+                    return Expression(node.lineno, choice)
+        return self.expression(node)
 
     def results(self, node):
         match node:
@@ -480,7 +516,7 @@ class Reader:
                 if len(set(names)) < len(names):
                     raise Refusal(node.lineno, "the result has the same key twice")
                 return [Binding(name, self.expression(value)) for name, value in zip(names, values)]
-        return [Binding("result", self.expression(node))]
+        return [Binding("result", self.packed(node))]
 
     def expression(self, node):
         with self.nested(node, 2 if isinstance(node, ast.Compare) else 1):

@@ -24,15 +24,20 @@ pub type Form =
   | logic(Logic, Expression, Expression)
   | choice(test: Expression, if_true: Expression, if_false: Expression)
   | helper_call(Text, List<Binding>)  // It has an argument for each parameter, in any order.
+  | tuple(List<Expression>)           // It's only unpacked or returned.
   | step(Size)                        // Python never gives this. See steps.stet.
 
 // A value, and the variable, the parameter or the result that it's for.
 pub data Binding { name: Text, value: Expression }
 
+// What's assigned to, as in `feed, kg`.
+pub type Target = one(Text) | several(List<Target>)
+
 pub data Statement { line: Int, action: Action }
 
 pub type Action =
   | assign(List<Binding>)  // All at once, as in `a, b = b, a`.
+  | unpack(List<Target>, Expression)
   | branch(Branch)
   | repeat(Loop)
   | leave_loop             // break

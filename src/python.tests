@@ -52,7 +52,6 @@ test "a statement with no spreadsheet form is refused with its line" {
     "return \{x: 1}",
     "return \{'a': 1, 'a': 2}",
     "x.a = 1",
-    "a, b = x",
     "x <<= 1",
     "x = lambda: 1",
     "x = (y := 1)",

@@ -16,6 +16,7 @@ fn Builder.in_steps(edit self, expression: Expression, edit flow: Flow) -> Expre
       :arithmetic(operator, @in_steps(left, edit flow), @in_steps(right, edit flow))
     }
     :call(name, arguments) => :call(name, @all_in_steps(arguments, edit flow))
+    :tuple(parts) => :tuple(@all_in_steps(parts, edit flow))
     :among(item, group) => :among(@in_steps(item, edit flow), @all_in_steps(group, edit flow))
     :comparison(first, links) => @chain_in_steps(first, links, edit flow)
     :logic(logic, left, right) => {

@@ -120,6 +120,7 @@ fn unchecked_term(expression: Expression, scope: Scope) -> Term fails Refusal {
       select(condition(test, scope), term(if_true, scope), term(if_false, scope))
     }
     :step(index) => scope.steps[index].term
+    :tuple(_) => fail Refusal { line, reason: "a tuple has to be unpacked or returned" }
     :helper_call(_, _) => panic("this has been replaced by a step")
   }
 }

@@ -1,11 +1,11 @@
 // Turns a function into a sheet, with a cell for each assignment and each test.
-part steps, helper_calls
+part steps, helper_calls, unpacking
 
 import ./fixed { Fixed, fixed_value }
 import ./flow { Flow, Guard, InnerTest, common_scope, passing }
 import ./formula { Formula, number, truth }
 import ./python {
-  Binding, Branch, Comparison, Expression, Form, Helper, Loop, Refusal, Script, Statement,
+  Binding, Branch, Comparison, Expression, Form, Helper, Loop, Refusal, Script, Statement, Target,
 }
 import ./sheet { Cell, Sheet, max_cells }
 import ./terms { Assigned, Kind, Scope, Term, Variable, assigned, can_fail, check_fits, condition }
@@ -116,12 +116,18 @@ fn Builder.statement(edit self, statement: Statement, take flow: Flow) -> Exits 
       for index, binding in bindings { @assign(binding.name, values[index], line, edit flow) }
       Exits { onward: flow }
     }
+    :unpack(targets, value) => {
+      plain = @in_steps(value, edit flow)
+      packed = bundle(plain, flow.scope)
+      for target in targets { @unpack(target, packed, line, edit flow) }
+      Exits { onward: flow }
+    }
     :branch(branch) => @branch(branch, line, flow)
     :repeat(repeat) => @unroll(repeat, line, flow)
     :leave_loop => Exits { breaks: [flow] }
     :next_pass => Exits { continues: [flow] }
     :finish(results) => {
-      @finish(@bindings_in_steps(results, edit flow), line, flow)
+      @finish(spread(@bindings_in_steps(results, edit flow)), line, flow)
       Exits { returns: true }
     }
   }
