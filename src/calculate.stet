@@ -6,6 +6,8 @@ pub table CellError | code: Str {
   division_by_zero  | "#DIV/0!"
   bad_number        | "#NUM!"
   wrong_kind        | "#VALUE!"
+  bad_reference     | "#REF!"
+  not_available     | "#N/A"
 }
 
 pub type Outcome = value(Value) | error(CellError)
@@ -30,10 +32,8 @@ fn outcome_of(formula: Formula, above: [Outcome], working: Working) -> Outcome {
 fn evaluate(formula: Formula, above: [Outcome], working: Working) -> Value fails CellError {
   match formula {
     :constant(value) => value
-    :cell(position) => match above[position] {
-      :value(value) => value
-      :error(error) => fail error
-    }
+    :cell(position) => above[position].or_fail()
+    :range(_, _) => fail CellError.wrong_kind
     :negate(operand) => :number(-as_number(evaluate(operand, above, working)))
     :infix(operator, left, right) => {
       operate(operator, evaluate(left, above, working), evaluate(right, above, working), working)
@@ -47,9 +47,30 @@ fn evaluate(formula: Formula, above: [Outcome], working: Working) -> Value fails
         evaluate(if_false, above, working)
       }
     }
+    :call(:not_available, []) => fail CellError.not_available
+
+    // INDEX reads only the cell that it picks, and drops any fraction from the place.
+    :call(:index, [:range(first, last), place]) => {
+      cells = between(first, last, above)
+      picked = as_number(evaluate(place, above, working)).to_int(1, cells.size)
+        else fail CellError.bad_reference
+      cells[picked - 1].or_fail()
+    }
+    :call(function, [:range(first, last)]) if function is :sum | :min | :max => {
+      apply(function, between(first, last, above).map(outcome => outcome.or_fail()), working)
+    }
     :call(function, arguments) => {
       apply(function, arguments.map(argument => evaluate(argument, above, working)), working)
     }
+  }
+}
+
+fn between(a: Size, b: Size, above: [Outcome]) -> [Outcome] { above[min(a, b)..max(a, b) + 1] }
+
+fn Outcome.or_fail(self) -> Value {
+  match self {
+    :value(value) => value
+    :error(error) => fail error
   }
 }
 
@@ -147,6 +168,11 @@ fn apply_to_numbers(function: Function, numbers: [F64], working: Working) -> F64
     (:abs, [x]) => x.abs()
     (:min, [first, ..]) => numbers.min_by(x => x) else first
     (:max, [first, ..]) => numbers.max_by(x => x) else first
+    (:sum, [_, ..]) => {
+      var total = 0.0
+      for x in numbers { total = held(sum(total, x, working)) }
+      total
+    }
     (:power, [base, exponent]) => {
       if base == 0.0 and exponent == 0.0 { fail CellError.bad_number }
       if exponent < 0.0 { nonzero(base).pow(exponent) } else { base.pow(exponent) }

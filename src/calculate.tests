@@ -125,3 +125,26 @@ test "no number makes either working panic" (a: F64, b: F64) {
   _ = in_both(:infix(:add, number(a), number(b)))
   _ = in_both(:call(:mod, [number(a), number(b)]))
 }
+
+test "INDEX counts from 1, and reads only the cell that it picks" {
+  above: List<Outcome> = [gives(9.0), gives(10.0), :error(:bad_number), gives(30.0), gives(9.0)]
+  (place, wanted) = each(
+    (1.0, gives(10.0)),
+    (1.9, gives(10.0)),
+    (2.0, Outcome.error(:bad_number)),
+    (3.0, gives(30.0)),
+    (4.0, Outcome.error(:bad_reference)),
+    (0.0, Outcome.error(:bad_reference)),
+    (-1.0, Outcome.error(:bad_reference)),
+  )
+  expect outcome_of(:call(:index, [:range(1, 3), number(place)]), above, :first) == wanted
+  expect outcome_of(:call(:not_available, []), [], :first) == :error(:not_available)
+}
+
+test "SUM, MIN and MAX take every cell of a range, and no other" {
+  above = [-9.0, 0.3, -0.1, -0.2, 9.0].map(x => gives(x))
+  expect outcome_of(:call(:min, [:range(1, 3)]), above, :first) == gives(-0.2)
+  expect outcome_of(:call(:max, [:range(1, 3)]), above, :first) == gives(0.3)
+  expect outcome_of(:call(:sum, [:range(1, 3)]), above, :first) == gives(0.3 - 0.1 - 0.2)
+  expect outcome_of(:call(:sum, [:range(1, 3)]), above, :second) == gives(0.0)
+}

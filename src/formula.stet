@@ -34,11 +34,15 @@ pub table Function | spelling: Str {
   exp              | "EXP"
   ln               | "LN"
   log10            | "LOG10"
+  sum              | "SUM"
+  index            | "INDEX"
+  not_available    | "NA"
 }
 
 pub type Formula =
   | constant(Value)
-  | cell(Size)  // The cell's position in the sheet, from 0.
+  | cell(Size)                      // The cell's position in the sheet, from 0.
+  | range(first: Size, last: Size)  // Both are included.
   | negate(Formula)
   | infix(Operator, Formula, Formula)
   | call(Function, List<Formula>)
@@ -72,6 +76,7 @@ fn Formula.unparenthesized(self) -> Text {
   match self {
     :constant(value) => value.written()
     :cell(position) => address(position)
+    :range(first, last) => "{address(first)}:{address(last)}"
     :negate(operand) => "-{operand.as_operand(atom_precedence)}"
     :infix(operator, left, right) => {
       // Even a+(b+c) keeps its parentheses, since regrouping can change how a sum is rounded.
@@ -96,7 +101,7 @@ fn Formula.as_operand(self, least_precedence: Int) -> Text {
     :infix(operator, _, _) => operator.precedence
     :negate(_) => sign_precedence
     :constant(:number(value)) if value < 0.0 => sign_precedence
-    :constant(_) | :cell(_) | :call(_, _) => atom_precedence
+    :constant(_) | :cell(_) | :range(_, _) | :call(_, _) => atom_precedence
   }
 
   if precedence < least_precedence { "({@unparenthesized()})" } else { @unparenthesized() }
@@ -111,7 +116,7 @@ pub fn Formula.excess(self) -> Text? {
 fn Formula.excess_inside(self, enclosing_calls: Int) -> Text? {
   match self {
     :constant(:text(text)) if text.char_count() > 255 => "a text of more than 255 characters"
-    :constant(_) | :cell(_) => none
+    :constant(_) | :cell(_) | :range(_, _) => none
     :negate(operand) => operand.excess_inside(enclosing_calls)
     :infix(_, left, right) => {
       left.excess_inside(enclosing_calls) else right.excess_inside(enclosing_calls)
@@ -133,6 +138,7 @@ pub spec fn mentions(formula: Formula, position: Int) -> Bool {
   match formula {
     :constant(_) => false
     :cell(mentioned) => mentioned == position
+    :range(first, last) => first <= position <= last or last <= position <= first
     :negate(operand) => mentions(operand, position)
     :infix(_, left, right) => mentions(left, position) or mentions(right, position)
     :call(_, arguments) => any argument in arguments { mentions(argument, position) }
@@ -149,6 +155,7 @@ pub fn Formula.reads_only_above(self, limit: Int) -> Bool {
   match self {
     :constant(_) => true
     :cell(position) => position < limit
+    :range(first, last) => first < limit and last < limit
     :negate(operand) => operand.reads_only_above(limit)
     :infix(_, left, right) => left.reads_only_above(limit) and right.reads_only_above(limit)
     :call(_, arguments) => arguments.all(argument => argument.reads_only_above(limit))

@@ -26,7 +26,7 @@ test "parentheses appear where they matter, and between two signs" {
 fn with_signs_apart(formula: Formula) -> Formula {
   match formula {
     :constant(:number(value)) if value < 0.0 => :negate(number(-value))
-    :constant(_) | :cell(_) => formula
+    :constant(_) | :cell(_) | :range(_, _) => formula
     :negate(operand) => :negate(with_signs_apart(operand))
     :infix(operator, a, b) => :infix(operator, with_signs_apart(a), with_signs_apart(b))
     :call(function, arguments) => :call(function, arguments.map(each => with_signs_apart(each)))
@@ -62,7 +62,7 @@ test "every operator keeps its operands, whatever they are" {
 fn is_finite(formula: Formula) -> Bool {
   match formula {
     :constant(:number(value)) => value.is_finite()
-    :constant(_) | :cell(_) => true
+    :constant(_) | :cell(_) | :range(_, _) => true
     :negate(operand) => is_finite(operand)
     :infix(_, left, right) => is_finite(left) and is_finite(right)
     :call(_, arguments) => arguments.all(argument => is_finite(argument))

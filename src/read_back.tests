@@ -9,17 +9,20 @@ table documented_function(name: Str) -> Function? {
   "EXACT" => :exact
   "EXP"   => :exp
   "IF"    => :branch
+  "INDEX" => :index
   "INT"   => :int
   "LN"    => :ln
   "LOG10" => :log10
   "MAX"   => :max
   "MIN"   => :min
   "MOD"   => :mod
+  "NA"    => :not_available
   "NOT"   => :opposite
   "OR"    => :any_of
   "POWER" => :power
   "ROUND" => :round
   "SQRT"  => :sqrt
+  "SUM"   => :sum
   "TRUNC" => :trunc
   else    => none
 }
@@ -100,7 +103,11 @@ fn read_number(edit scanner: Scanner) -> F64 {
 fn read_named(edit scanner: Scanner) -> Formula fails scan.ParseError {
   name = scanner.eat_while(name_chars)
   if name is "TRUE" | "FALSE" { return truth(name == "TRUE") }
-  if name.strip_prefix("B") is some(rest) and rest.to_int() is some(row) { return :cell(row - 2) }
+  if position_of(name) is some(first) {
+    if not scanner.eat(":") { return :cell(first) }
+    last = position_of(scanner.eat_while(name_chars)) else fail scanner.error("expected a cell")
+    return :range(first, last)
+  }
 
   function = documented_function(name) else fail scanner.error("no function is named {name}")
   scanner.expect_token("(")
@@ -112,3 +119,5 @@ fn read_named(edit scanner: Scanner) -> Formula fails scan.ParseError {
 
   :call(function, arguments)
 }
+
+fn position_of(address: Str) -> Size? { (try (try address.strip_prefix("B")).to_int()) - 2 }

@@ -8,6 +8,8 @@ test "cells go below the inputs, in order" {
 test "a reference is found wherever it is in a formula" {
   formula: Formula = each(
     :cell(3),
+    :range(1, 3),
+    :range(3, 1),
     :negate(:cell(3)),
     :infix(:add, :cell(3), :cell(0)),
     :infix(:add, :cell(0), :cell(3)),

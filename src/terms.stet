@@ -237,7 +237,7 @@ fn arguments_for(function: Function, take formula: Formula) -> List<Formula> {
 // Any arithmetic can fail, if only by overflowing.
 pub fn can_fail(formula: Formula) -> Bool {
   match formula {
-    :constant(_) | :cell(_) => false
+    :constant(_) | :cell(_) | :range(_, _) => false
     :negate(operand) => can_fail(operand)
     :infix(:add | :subtract | :multiply | :divide, _, _) => true
     :infix(_, left, right) => can_fail(left) or can_fail(right)
