@@ -13,6 +13,8 @@ pub data InnerTest { test: Expression, position: Size? = none }
 
 pub data Flow { guard: Guard, scope: Scope, inner_tests: List<InnerTest> = [] }
 
+pub fn Flow.may_be_skipped(self) -> Bool { @guard != Guard {} or not @inner_tests.is_empty() }
+
 // A test's cell has the guard around it, so passing it implies all the rest.
 pub fn passing(test: Size) -> Guard { Guard { passed: test } }
 

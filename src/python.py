@@ -10,8 +10,8 @@ import unicodedata
 import warnings
 
 from stet import (
-    Action, Answer, Arithmetic, Arm, Binding, Branch, Comparison, Expression, Form, Helper, Literal, Logic, Loop,
-    Parameter, Refusal, Script, Sequence, Statement, Target, WhichFunction,
+    Action, Answer, Arithmetic, Arm, Binding, Branch, Comparison, Contents, Expression, Form, Helper, Item, Key,
+    Literal, Logic, Loop, Parameter, Refusal, Script, Sequence, Statement, Target, WhichFunction,
 )
 
 # A warning about the script's style would be mixed into the report on standard error.
@@ -42,6 +42,8 @@ CONSTANTS = {"math.pi": math.pi, "math.e": math.e, "math.tau": math.tau}
 
 # Stet takes a value that nests at most 128 deep. A statement, a comparison or a helper's call uses two levels.
 MAX_DEPTH = 120
+
+CHARTS = (ast.List, ast.Tuple, ast.Dict)
 
 ASSIGNMENTS = (ast.Assign, ast.AnnAssign, ast.AugAssign)
 
@@ -224,6 +226,20 @@ def literal_of(node):
     return None
 
 
+def entries_of(chart):
+    """Returns the node for each of a dict's keys."""
+    entries = {}
+    for node, value in zip(chart.keys, chart.values):
+        literal = literal_of(node)
+        key = None if literal is None else value_of(literal)
+        if type(key) not in (int, str) or type(key) is not type(next(iter(entries), key)):
+            raise Refusal((node or value).lineno, "a chart's keys have to be all plain texts or all plain whole numbers")
+        if key in entries:
+            raise Refusal(node.lineno, f"the chart has the key {key!r} twice")
+        entries[key] = value
+    return entries
+
+
 def printable(text, node):
     if not text.isprintable():
         raise Refusal(node.lineno, "a cell's text can't have a line break, a tab or another unprintable character")
@@ -323,7 +339,7 @@ class Reader:
         self.is_in_function = False
         self.unread = {}  # the functions that have been called since `helpers` last looked
         self.imports = {}
-        self.lists = {}  # the size of each list of constants
+        self.charts = set()
         self.depth = 0
 
     @contextlib.contextmanager
@@ -349,8 +365,8 @@ class Reader:
                 helpers[name] = Helper(name, function.end_lineno, parameters, sorted(self.local_names), body)
         return list(helpers.values())
 
-    def is_list(self, name):
-        return name in self.lists and name not in self.local_names
+    def is_chart(self, name):
+        return name in self.charts and name not in self.local_names
 
     def is_helper(self, name):
         return name in self.functions and name not in self.local_names
@@ -399,14 +415,27 @@ class Reader:
             if node.value is None:
                 return []
             node = ast.copy_location(ast.Assign([node.target], node.value), node)
-        if changed := assigned_names([node]) & set(self.lists):
-            raise Refusal(node.lineno, f"the list `{min(changed)}` can be set only once")
+        if changed := assigned_names([node]) & self.charts:
+            raise Refusal(node.lineno, f"the chart `{min(changed)}` can be set only once")
         match node:
-            case ast.Assign([ast.Name(name)], ast.List(items) | ast.Tuple(items)):
-                bindings = [Binding(f"{name}[{n}]", item) for n, item in enumerate(self.expressions(items))]
-                self.lists[name] = len(items)
-                return [Statement(node.lineno, Action.assign(bindings))]
+            case ast.Assign([ast.Name(name)], value) if isinstance(value, CHARTS):
+                contents = self.contents(name, value)
+                self.charts.add(name)
+                return [Statement(node.lineno, Action.define(name, contents))]
         return self.statement(node)
+
+    def contents(self, label, node):
+        if not isinstance(node, ast.Dict):
+            return Contents(None, [self.item(f"{label}[{n}]", item) for n, item in enumerate(node.elts)])
+        entries = entries_of(node)
+        keys = [Key.text(key) if isinstance(key, str) else Key.whole(key) for key in entries]
+        return Contents(keys, [self.item(f"{label}[{key!r}]", item) for key, item in entries.items()])
+
+    def item(self, label, node):
+        if not isinstance(node, CHARTS):
+            return Item.leaf(Binding(label, self.expression(node)))
+        with self.nested(node, 2):
+            return Item.chart(self.contents(label, node))
 
     def add_import(self, node):
         refuse_unloadable(node)
@@ -461,9 +490,8 @@ class Reader:
         match node:
             case ast.List(items) | ast.Tuple(items):
                 return Sequence.items(self.expressions(items))
-            case ast.Name(name) if self.is_list(name):
-                items = (Form.variable(f"{name}[{n}]") for n in range(self.lists[name]))
-                return Sequence.items([Expression(node.lineno, item) for item in items])
+            case ast.Name() | ast.Subscript():
+                return Sequence.chart(self.expression(node))
             case ast.Call(function, arguments, []) if self.library_name(function) == "range":
                 match self.expressions(arguments):
                     case [stop]:
@@ -472,7 +500,7 @@ class Reader:
                         return Sequence.range(start, stop, one)
                     case [start, stop, step]:
                         return Sequence.range(start, stop, step)
-        raise Refusal(node.lineno, f"a loop has to be over a fixed range or list, and not {excerpt(node)}")
+        raise Refusal(node.lineno, f"a loop has to be over a fixed range, a list or a chart, and not {excerpt(node)}")
 
     def assignment(self, targets, value):
         paired = [pair for target in targets for pair in pairs(target, value)]
@@ -539,14 +567,14 @@ class Reader:
         if constant := CONSTANTS.get(self.library_name(node)):
             return Form.literal(Literal.real(constant))
         match node:
-            case ast.Name(name) if self.is_list(name):
-                raise Refusal(node.lineno, f"the whole list `{name}` doesn't fit in one cell")
+            case ast.Name(name) if self.is_chart(name):
+                return Form.chart(name)
             case ast.Name(name):
                 return Form.variable(name)
-            case ast.Subscript(ast.Name(name), index) if self.is_list(name):
-                return Form.item(name, self.lists[name], self.expression(index))
-            case ast.Call(function, [ast.Name(name)], []) if self.is_list(name) and self.library_name(function) == "len":
-                return Form.literal(Literal.whole(self.lists[name]))
+            case ast.Subscript(chart, key):
+                return Form.lookup(shortened(node), self.expression(chart), self.expression(key))
+            case ast.Call(function, [chart], []) if self.library_name(function) == "len":
+                return Form.length(self.expression(chart))
             case ast.Call(ast.Name(name)) if self.is_helper(name):
                 return self.helper_call(node, self.functions[name])
             case ast.Call(function, arguments, []) if name := self.library_name(function):

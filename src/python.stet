@@ -14,7 +14,6 @@ pub data Expression { line: Int, form: Form }
 pub type Form =
   | literal(Literal)
   | variable(Text)
-  | item(list: Text, size: Size, index: Expression)  // Its items are variables, such as "TEMPS[0]".
   | negative(Expression)
   | arithmetic(Arithmetic, Expression, Expression)
   | call(Text, List<Expression>)  // One of Python's own functions, such as "math.floor".
@@ -23,12 +22,23 @@ pub type Form =
   | opposite(Expression)
   | logic(Logic, Expression, Expression)
   | choice(test: Expression, if_true: Expression, if_false: Expression)
+  | chart(Text)
+  | lookup(wording: Text, chart: Expression, key: Expression)
+  | length(Expression)
   | helper_call(Text, List<Binding>)  // It has an argument for each parameter, in any order.
   | tuple(List<Expression>)           // It's only unpacked or returned.
   | step(Size)                        // Python never gives this. See steps.stet.
 
 // A value, and the variable, the parameter or the result that it's for.
 pub data Binding { name: Text, value: Expression }
+
+pub type Key = whole(Int) | text(Text)
+
+// What a chart holds. Only a dict has keys.
+pub data Contents { keys: List<Key>?, items: List<Item> }
+
+// A leaf is a value, named as in "CHART[1][0]".
+pub type Item = leaf(Binding) | chart(Contents)
 
 // What's assigned to, as in `feed, kg`.
 pub type Target = one(Text) | several(List<Target>)
@@ -38,6 +48,7 @@ pub data Statement { line: Int, action: Action }
 pub type Action =
   | assign(List<Binding>)  // All at once, as in `a, b = b, a`.
   | unpack(List<Target>, Expression)
+  | define(Text, Contents)
   | branch(Branch)
   | repeat(Loop)
   | leave_loop             // break
@@ -55,6 +66,7 @@ pub data Loop { variable: Text, over: Sequence, body: List<Statement> }
 pub type Sequence =
   | range(start: Expression, stop: Expression, step: Expression)
   | items(List<Expression>)
+  | chart(Expression)
 
 // `default` is none unless the script gives it as a plain value.
 pub data Parameter { name: Text, line: Int, default: Literal? }

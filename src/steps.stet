@@ -9,7 +9,6 @@ fn Builder.in_steps(edit self, expression: Expression, edit flow: Flow) -> Expre
   line = expression.line
   form: Form = match expression.form {
     :literal(_) | :variable(_) | :step(_) => expression.form
-    :item(list, size, index) => :item(list, size, @in_steps(index, edit flow))
     :negative(operand) => :negative(@in_steps(operand, edit flow))
     :opposite(operand) => :opposite(@in_steps(operand, edit flow))
     :arithmetic(operator, left, right) => {
@@ -29,10 +28,29 @@ fn Builder.in_steps(edit self, expression: Expression, edit flow: Flow) -> Expre
       first = @in_steps_if(plain, if_true, edit flow)
       :choice(plain, first, @in_steps_if(opposite(plain), if_false, edit flow))
     }
+    :chart(name) => {
+      step(chart_value(@named_charts.get(name) else panic("a chart is defined first")), edit flow)
+    }
+    :lookup(wording, chart, key) => {
+      outer = @value_in_steps(chart, edit flow)
+      step(@look_up(wording, outer, @in_steps(key, edit flow), edit flow), edit flow)
+    }
+    :length(chart) => {
+      value = @value_in_steps(chart, edit flow)
+      :literal(:whole(@chart_in(value, line).items.size))
+    }
     :helper_call(name, arguments) => @call_helper(name, arguments, line, edit flow)
   }
 
   Expression { line, form }
+}
+
+fn Builder.value_in_steps(edit self, expression: Expression, edit flow: Flow) -> Assigned
+    fails Refusal {
+  claim @sheet.inputs == old @sheet.inputs
+
+  plain = @in_steps(expression, edit flow)
+  assigned(plain, flow.scope)
 }
 
 fn Builder.all_in_steps(edit self, expressions: [Expression], edit flow: Flow) -> List<Expression>
@@ -116,6 +134,23 @@ fn Builder.step_guard(edit self, edit flow: Flow) -> Guard {
   }
 
   guard
+}
+
+// Gives the value a row, unless it's only a cell or a constant. After that it's cheap to repeat,
+// and any error in it shows whether it's used or not.
+fn Builder.settled(
+  edit self,
+  name: Str,
+  take value: Assigned,
+  line: Int,
+  edit flow: Flow,
+) -> Assigned {
+  if value.term.formula is not :constant(_) | :cell(_) {
+    guard = @step_guard(edit flow)
+    value.term.formula = :cell(@add(name, guard.around(value.term.formula, blank()), line))
+  }
+
+  value
 }
 
 fn step(take value: Assigned, edit flow: Flow) -> Form {

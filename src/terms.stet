@@ -1,6 +1,7 @@
 // Turns one Python expression into one formula.
 import ./arithmetic { combine }
 import ./calls
+import ./facts { Facts, facts_of }
 import ./fixed { Fixed, fixed_value }
 import ./formula { Formula, Function, Operator, Value, branch, number, truth }
 import ./python { Comparison, Expression, Literal, Logic, Refusal }
@@ -12,39 +13,60 @@ pub table Kind | noun: Str {
   number       | "a number"
   truth        | "true or false"
   text         | "text"
+  chart        | "a chart"
+  missing      | "missing"
   mixed        | "a different kind of value in each branch"
 }
 
-// The kind of a value that may come from either of two branches.
+// The kind of a value that may come from either of two branches. Python stops at a missing
+// item, so that goes with any kind.
 pub fn Kind.merged(self, other: Kind) -> Kind {
-  if self == other { self } else { :mixed }
+  if self == :missing { return other }
+  if self == other or other == :missing { self } else { :mixed }
 }
 
 pub data Term { formula: Formula, kind: Kind }
 
 // `fixed` is the variable's value, if that's the same whole number for every pond.
-pub data Variable { position: Size, kind: Kind, fixed: Fixed? = none }
+pub data Variable { position: Size, kind: Kind, fixed: Fixed? = none, facts: Facts = Facts {} }
 
 // A value that's about to be assigned or used.
-pub data Assigned { term: Term, fixed: Fixed? = none }
+pub data Assigned { term: Term, fixed: Fixed? = none, facts: Facts = Facts {} }
 
 pub fn assigned(expression: Expression, scope: Scope) -> Assigned {
-  Assigned { term: term(expression, scope), fixed: fixed_value(expression, scope) }
+  Assigned {
+    term: term(expression, scope),
+    fixed: fixed_value(expression, scope),
+    facts: facts_of(expression, scope),
+  }
+}
+
+// A whole number that the script gives.
+pub fn whole_value(value: Fixed) -> Assigned {
+  Assigned {
+    term: Term { formula: number(F64(value)), kind: :number },
+    fixed: value,
+    facts: Facts { source: :script },
+  }
 }
 
 pub fn Assigned.kept_at(self, position: Size) -> Variable {
-  Variable { position, kind: @term.kind, fixed: @fixed }
+  Variable { position, kind: @term.kind, fixed: @fixed, facts: @facts }
 }
 
 pub fn Variable.value(self) -> Assigned {
-  Assigned { term: Term { formula: :cell(@position), kind: @kind }, fixed: @fixed }
+  Assigned { term: Term { formula: :cell(@position), kind: @kind }, fixed: @fixed, facts: @facts }
 }
 
 // A skipped assignment's cell repeats the variable's previous cell, so the later of the two is
 // right whichever side was taken.
 pub fn Variable.merged(self, other: Variable) -> Variable {
-  fixed = if @fixed == other.fixed { @fixed } else { none }
-  Variable { position: max(@position, other.position), kind: @kind.merged(other.kind), fixed }
+  Variable {
+    position: max(@position, other.position),
+    kind: @kind.merged(other.kind),
+    fixed: if @fixed == other.fixed { @fixed } else { none },
+    facts: @facts.merged(other.facts),
+  }
 }
 
 // The names that are sure to have a value. Every branch and every pass of a loop copies its scope,
@@ -101,7 +123,6 @@ fn unchecked_term(expression: Expression, scope: Scope) -> Term fails Refusal {
   match expression.form {
     :literal(literal) => Term { formula: :constant(value_of(literal)), kind: kind_of(literal) }
     :variable(name) => reference(name, line, scope)
-    :item(list, size, index) => reference(item_name(list, size, index, scope), line, scope)
     :negative(operand) => Term { formula: :negate(numeric(operand, scope)), kind: :number }
     :arithmetic(operator, left, right) => {
       formula = combine(operator, numeric(left, scope), numeric(right, scope))
@@ -121,22 +142,14 @@ fn unchecked_term(expression: Expression, scope: Scope) -> Term fails Refusal {
     }
     :step(index) => scope.steps[index].term
     :tuple(_) => fail Refusal { line, reason: "a tuple has to be unpacked or returned" }
-    :helper_call(_, _) => panic("this has been replaced by a step")
+    :chart(_) | :lookup(_, _, _) | :length(_) | :helper_call(_, _) =>
+      panic("this has been replaced by a step")
   }
 }
 
 fn reference(name: Str, line: Int, scope: Scope) -> Term {
   variable = scope.get(name) else fail Refusal { line, reason: "`{name}` may have no value here" }
   Term { formula: :cell(variable.position), kind: variable.kind }
-}
-
-fn item_name(list: Str, size: Size, index: Expression, scope: Scope) -> Text {
-  line = index.line
-  at = fixed_value(index, scope)
-    else fail Refusal { line, reason: "an index has to be the same whole number for every pond" }
-  if not -size <= at < size { fail Refusal { line, reason: "`{list}` has no item {at}" } }
-
-  "{list}[{at.floor_mod(size)}]"
 }
 
 // Returns a formula for whether Python counts the expression as true.
@@ -158,9 +171,9 @@ fn numeric(expression: Expression, scope: Scope) -> Formula fails Refusal {
 
 fn Term.as_number(self, line: Int) -> Formula {
   match @kind {
-    :number => @formula
+    :number | :missing => @formula
     :truth => branch(@formula, number(1.0), number(0.0))
-    :text | :mixed => fail wrong_kind(:number, @kind, line)
+    :text | :chart | :mixed => fail wrong_kind(:number, @kind, line)
   }
 }
 
@@ -168,12 +181,12 @@ fn Term.as_number(self, line: Int) -> Formula {
 fn Term.as_truth(self, line: Int) -> Formula {
   match @kind {
     :number => :infix(:not_equal, @formula, number(0.0))
-    :truth => @formula
-    :text | :mixed => fail wrong_kind(:truth, @kind, line)
+    :truth | :missing => @formula
+    :text | :chart | :mixed => fail wrong_kind(:truth, @kind, line)
   }
 }
 
-fn wrong_kind(needed: Kind, found: Kind, line: Int) -> Refusal {
+pub fn wrong_kind(needed: Kind, found: Kind, line: Int) -> Refusal {
   Refusal { line, reason: "{needed.noun} is needed here, but this is {found.noun}" }
 }
 
@@ -278,7 +291,7 @@ fn among(item: Expression, group: [Expression], scope: Scope) -> Formula fails R
 }
 
 fn compare(comparison: Comparison, left: Term, right: Term, line: Int) -> Formula {
-  if left.kind != :text or right.kind != :text {
+  if left.kind.merged(right.kind) != :text {
     return :infix(operator_for(comparison), left.as_number(line), right.as_number(line))
   }
 

@@ -1,14 +1,20 @@
 // Turns a function into a sheet, with a cell for each assignment and each test.
-part steps, helper_calls, unpacking
+part steps, helper_calls, unpacking, lookups
 
+import ./charts { Chart, chart_value, missing_value }
+import ./facts { facts_of }
 import ./fixed { Fixed, fixed_value }
 import ./flow { Flow, Guard, InnerTest, common_scope, passing }
-import ./formula { Formula, number, truth }
+import ./formula { Formula, truth }
 import ./python {
-  Binding, Branch, Comparison, Expression, Form, Helper, Loop, Refusal, Script, Statement, Target,
+  Binding, Branch, Comparison, Contents, Expression, Form, Helper, Key, Loop, Refusal, Script,
+  Statement, Target,
 }
 import ./sheet { Cell, Sheet, max_cells }
-import ./terms { Assigned, Kind, Scope, Term, Variable, assigned, can_fail, check_fits, condition }
+import ./terms {
+  Assigned, Kind, Scope, Variable, assigned, can_fail, check_fits, condition, whole_value,
+  wrong_kind,
+}
 
 // `results` has the positions of the cells that hold what the function returns.
 pub data Translation { sheet: Sheet, results: List<Size> }
@@ -49,9 +55,11 @@ pub fn translate(script: Script, kinds: [Kind]) -> Translation {
 type Builder {
   sheet: Sheet,
   helpers: Map<Text, Frozen<Helper>>,
-  under_way: Set<Text>,     // the functions that have been called, and haven't returned
-  frame: Frame = Frame {},  // for the innermost of those
-  passes: List<Text> = [],  // where each enclosing loop has got to, as in "week 3"
+  under_way: Set<Text>,              // the functions that have been called, and haven't returned
+  frame: Frame = Frame {},           // for the innermost of those
+  passes: List<Text> = [],           // where each enclosing loop has got to, as in "week 3"
+  charts: List<Frozen<Chart>> = [],  // by their numbers
+  named_charts: Map<Text, Size> = Map(),
 }
 
 // What belongs to one call of a function.
@@ -122,6 +130,11 @@ fn Builder.statement(edit self, statement: Statement, take flow: Flow) -> Exits 
       for target in targets { @unpack(target, packed, line, edit flow) }
       Exits { onward: flow }
     }
+    :define(name, contents) => {
+      id = @register(@define(contents, line, edit flow))
+      @named_charts[name] = id
+      Exits { onward: flow }
+    }
     :branch(branch) => @branch(branch, line, flow)
     :repeat(repeat) => @unroll(repeat, line, flow)
     :leave_loop => Exits { breaks: [flow] }
@@ -162,6 +175,10 @@ fn Builder.finish(edit self, results: [Binding], line: Int, flow: Flow) {
 
   for binding in results {
     value = @prepare(binding, line, flow)
+    if @under_way.size == 1 and not value.facts.charts.is_empty() {
+      fail Refusal { line, reason: "a whole chart doesn't fit in one cell" }
+    }
+
     earlier: Variable? = copy @frame.results.get(binding.name)
     formula = flow.guard.around(value.term.formula, unchanged(earlier?.position))
     latest = value.kept_at(@add(binding.name, formula, line))
@@ -241,9 +258,13 @@ fn Builder.loop_values(edit self, repeat: Loop, line: Int, edit flow: Flow) -> L
         @bound(step, edit flow),
         line,
       )
-      values.map(value => {
-        Assigned { term: Term { formula: number(F64(value)), kind: :number }, fixed: value }
-      })
+      values.map(value => whole_value(value))
+    }
+    :chart(over) => {
+      value = @value_in_steps(over, edit flow)
+      chart = @chart_in(value, line)
+      if chart.keys is not none { fail Refusal { line, reason: "a loop can't be over a dict" } }
+      chart.items
     }
   }
 }
@@ -252,7 +273,8 @@ fn Builder.loop_values(edit self, repeat: Loop, line: Int, edit flow: Flow) -> L
 // above the loop, where its error shows even if the loop ends early.
 fn Builder.list_item(edit self, name: Str, item: Expression, line: Int, flow: Flow) -> Assigned {
   var value = assigned(item, flow.scope)
-  if value.fixed is none and can_fail(value.term.formula) {
+  may_change = value.fixed is none or value.facts.source == :lookup
+  if may_change and can_fail(value.term.formula) {
     value.term.formula = :cell(@add(name, flow.guard.around(value.term.formula, blank()), line))
   }
 
