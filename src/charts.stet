@@ -1,23 +1,68 @@
 // The script's lists, tuples and dicts. A chart has no cell of its own, so a formula that stands
 // for one gives its number.
 import ./facts { Facts }
-import ./formula { number }
+import ./fixed { Fixed }
+import ./formula { Formula, number }
 import ./python { Key }
-import ./terms { Assigned, Term }
+import ./terms { Assigned, Kind, Term, whole_value }
 
 pub type Chart {
   pub readonly keys: Map<Key, Size>?,  // the position of each of a dict's keys
   pub readonly items: List<Assigned>,
+  pub readonly shape: Shape,  // what any one of its items may be
+  run: Run?,
+}
+
+// Items that are in one cell after another, or are charts with one number after another.
+type Run = cells(first: Size) | charts(first: Size)
+
+// What a value may be, if it's any one of several. With none to choose from, it's missing.
+pub data Shape { kind: Kind = :missing, charts: Set<Size> = Set() }
+
+pub fn shape_of(values: [Assigned]) -> Shape {
+  var shape = Shape {}
+  for value in values { shape.include(value.term.kind, value.facts.charts) }
+  shape
+}
+
+pub fn Shape.include(edit self, kind: Kind, charts: Set<Size>) {
+  @kind = @kind.merged(kind)
+  @charts.add_all(charts)
+}
+
+pub fn Shape.given_by(self, formula: Formula) -> Assigned {
+  Assigned { term: Term { formula, kind: @kind }, facts: Facts { charts: @charts } }
 }
 
 pub fn Chart.new(keys: List<Key>?, take items: List<Assigned>) -> Chart {
-  Chart { keys: keys.map(all => positions_of(all)), items }
+  (shape, run) = (shape_of(items), run_of(items))
+  Chart { keys: keys.map(all => positions_of(all)), items, shape, run }
 }
 
 fn positions_of(keys: [Key]) -> Map<Key, Size> {
   var positions = Map<Key, Size>()
   for position, key in keys { positions[key] = position }
   positions
+}
+
+fn run_of(items: [Assigned]) -> Run? {
+  first = try items.first()
+  run: Run = match (first.term.formula, first.facts.same) {
+    (:cell(position), _) => :cells(position)
+    (_, some(:chart(id))) => :charts(id)
+    else => return none
+  }
+
+  for index, item in items {
+    wanted: Formula = match run {
+      :cells(position) => :cell(position + index)
+      :charts(id) => number(F64(id + index))
+    }
+
+    if item.term.formula != wanted { return none }
+  }
+
+  run
 }
 
 pub fn chart_value(id: Size) -> Assigned {
@@ -38,6 +83,30 @@ pub fn Chart.find(self, key: Key) -> Assigned? {
   @items[try position_in_list(index, @items.size)]
 }
 
+// Whether any key or index has the same place in both.
+pub fn Chart.has_same_keys(self, other: Chart) -> Bool {
+  @items.size == other.items.size and @keys == other.keys
+}
+
 fn position_in_list(index: Int, size: Size) -> Size? {
   if -size <= index < size { index.floor_mod(size) } else { none }
+}
+
+// Returns a short formula for the item at a place, counting from 1, if the items are in a run.
+pub fn Chart.item_at(self, place: Formula) -> Formula? {
+  match try @run {
+    :cells(first) => :call(:index, [:range(first, first + @items.size - 1), place])
+    :charts(first) => if first == 1 { place } else { :infix(:add, place, number(F64(first - 1))) }
+  }
+}
+
+// A dict's keys, as values. A list has none.
+pub fn Chart.key_values(self) -> List<Assigned>? {
+  (try @keys).map((key, _) => match key {
+    :whole(whole) => whole_value(Fixed.of(whole) else panic("a key has at most 15 digits"))
+    :text(text) => Assigned {
+      term: Term { formula: :constant(:text(text)), kind: :text },
+      facts: Facts { source: :script, same: :text(text) },
+    }
+  })
 }

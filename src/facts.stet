@@ -1,4 +1,5 @@
 // What's known about a value before any pond is, besides its kind and any fixed whole number.
+import ./floats { Floatness }
 import ./python { Expression }
 import ./terms { Scope }
 
@@ -13,7 +14,12 @@ pub type Source =
 pub type Same = text(Text) | chart(Size)
 
 // `charts` has every chart that the value may be, even after the manager's changes.
-pub data Facts { source: Source = :pond, same: Same? = none, charts: Set<Size> = Set() }
+pub data Facts {
+  source: Source = :pond,
+  same: Same? = none,
+  charts: Set<Size> = Set(),
+  float: Floatness = Floatness {},
+}
 
 pub fn Source.with_also(self, other: Source) -> Source {
   if Int(self) < Int(other) { other } else { self }
@@ -25,21 +31,30 @@ pub fn Facts.merged(self, other: Facts) -> Facts {
     source: @source.with_also(other.source),
     same: if @same == other.same { @same } else { none },
     charts: @charts.union(other.charts),
+    float: @float.merged(other.float),
   }
 }
 
 pub fn facts_of(expression: Expression, scope: Scope) -> Facts {
   match expression.form {
     :literal(:text(text)) => Facts { source: :script, same: :text(text) }
+    :literal(:real(_)) => Facts { source: :script, float: Floatness { always: true } }
     :literal(_) => Facts { source: :script }
     :variable(name) => scope.get(name)?.facts else Facts {}
     :step(index) => scope.steps[index].facts
-    :negative(operand) => Facts { source: facts_of(operand, scope).source }
-    :arithmetic(_, left, right) => {
-      Facts { source: facts_of(left, scope).source.with_also(facts_of(right, scope).source) }
+    :negative(operand) => Facts { ..facts_of(operand, scope), same: none }
+    :arithmetic(operator, left, right) => {
+      (a, b) = (facts_of(left, scope), facts_of(right, scope))
+      Facts {
+        source: a.source.with_also(b.source),
+        float: floats.of_arithmetic(operator, a.float, b.float),
+      }
+    }
+    :call(name, arguments) => {
+      Facts { float: floats.of_call(name, arguments.map(each => facts_of(each, scope).float)) }
     }
     :logic(_, a, b) | :choice(_, a, b) => {
-      Facts { charts: facts_of(a, scope).charts.union(facts_of(b, scope).charts) }
+      Facts { ..facts_of(a, scope).merged(facts_of(b, scope)), source: :pond, same: none }
     }
     else => Facts {}
   }

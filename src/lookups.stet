@@ -11,14 +11,17 @@ fn Builder.define(edit self, contents: Contents, line: Int, edit flow: Flow) -> 
   var values = @bindings_in_steps(leaves, edit flow).map(leaf => @prepare(leaf, line, flow))
   values.reverse()
 
-  var items = List<Assigned>()
-  for item in contents.items {
-    items.push(match item {
-      :leaf(leaf) => @leaf(leaf.name, values.pop() else panic("each leaf has a value"), line)
-      :chart(inner) => chart_value(@register(@define(inner, line, edit flow)))
-    })
+  var items = List<Assigned>(), inner_charts = List<(Size, Chart)>()
+  for index, item in contents.items {
+    match item {
+      :leaf(leaf) =>
+        items.push(@leaf(leaf.name, values.pop() else panic("each leaf has a value"), line))
+      :chart(inner) => inner_charts.push((index, @define(inner, line, edit flow)))
+    }
   }
 
+  // The inner charts are numbered together too, so that a place gives one's number.
+  for (index, chart) in take inner_charts { items.insert(index, chart_value(@register(chart))) }
   Chart(contents.keys, items)
 }
 
@@ -36,39 +39,138 @@ fn Builder.register(edit self, take chart: Chart) -> Size {
   id
 }
 
-fn Builder.chart_in(self, value: Assigned, line: Int) -> Frozen<Chart> {
-  if value.term.kind != :chart { fail wrong_kind(:chart, value.term.kind, line) }
-  :chart(id) = value.facts.same
-    else fail Refusal { line, reason: "a chart has to be the same for every pond" }
-  @charts[id]
+// Returns each chart that the value may be. If it's missing, there may be none.
+fn Builder.charts_for(self, value: Assigned, line: Int) -> List<Frozen<Chart>> {
+  if value.term.kind is not :chart | :missing { fail wrong_kind(:chart, value.term.kind, line) }
+  value.facts.charts.map(id => @charts[id])
 }
 
-fn Builder.look_up(
-  edit self,
-  wording: Str,
-  chart: Assigned,
-  key: Expression,
-  edit flow: Flow,
-) -> Assigned {
-  line = key.line
-  if chart.term.kind == :missing { return chart }
+// Returns none unless it's the same chart for every pond.
+fn Builder.known_chart(self, value: Assigned) -> Frozen<Chart>? {
+  if value.facts.same is some(:chart(id)) { @charts[id] } else { none }
+}
 
-  known = known_key(key, flow.scope)
-    else fail Refusal { line, reason: "an index has to be the same for every pond" }
-  var found = @chart_in(chart, line).find(known) else {
-    if not flow.may_be_skipped() {
-      fail Refusal { line, reason: "`{wording}` isn't in the chart" }
-    }
+data Lookup { wording: Text, line: Int, chart: Assigned, key: Expression }
 
-    missing_value()
+fn Builder.look_up(edit self, lookup: Lookup, edit flow: Flow) -> Assigned {
+  candidates = @charts_for(lookup.chart, lookup.line)
+  if candidates.is_empty() { return lookup.chart }
+
+  (key, facts) = (known_key(lookup.key, flow.scope), facts_of(lookup.key, flow.scope))
+  chart = @known_chart(lookup.chart)
+  expected = if chart is some(one) { [one] } else { candidates }
+  is_missing = expected.all(each => is_fixed_and_missing(key, facts, each.value))
+  if is_missing and not flow.may_be_skipped() {
+    fail Refusal { line: lookup.line, reason: "`{lookup.wording}` isn't in the chart" }
   }
 
-  found.facts.source = :lookup
-  @settled("value of {wording}", found, line, edit flow)
+  // A chart's value can fix an index. But as a dict's key, it's followed if the manager changes it.
+  is_followed = facts.source != :script and candidates.any(each => each.keys is not none)
+  var found = if key is some(fixed) and not is_followed {
+    @item_by_key(lookup, candidates, fixed, edit flow)
+  } else {
+    @item_by_place(lookup, candidates, edit flow)
+  }
+
+  known: Assigned? = if is_missing {
+    missing_value()
+  } else if key is some(fixed) and chart is some(one) {
+    one.find(fixed)
+  } else {
+    none
+  }
+
+  if known is some(item) {
+    found.term.kind = item.term.kind
+    found.fixed = item.fixed
+    found.facts = Facts { ..item.facts, source: :lookup, charts: found.facts.charts }
+  }
+
+  @settled("value of {lookup.wording}", found, lookup.line, edit flow)
+}
+
+fn Builder.item_by_key(
+  edit self,
+  lookup: Lookup,
+  candidates: [Frozen<Chart>],
+  key: Key,
+  edit flow: Flow,
+) -> Assigned {
+  items = candidates.map(chart => chart.find(key) else missing_value())
+  values = items.map(item => item.term.formula)
+  name = "value of {lookup.wording}"
+  shape_of(items).given_by(@by_chart(name, lookup.chart, values, lookup.line, edit flow))
+}
+
+fn Builder.item_by_place(
+  edit self,
+  lookup: Lookup,
+  candidates: [Frozen<Chart>],
+  edit flow: Flow,
+) -> Assigned {
+  (name, line) = ("value of {lookup.wording}", lookup.line)
+  place = @place_of_key(lookup, candidates, edit flow)
+  absent = missing_value()
+
+  var shape = shape_of([absent]), values = List<Formula>()
+  for chart in candidates {
+    shape.include(chart.shape.kind, chart.shape.charts)
+    item = chart.item_at(place) else {
+      cases = List.filled_by(chart.items.size, index => {
+        Case { test: equals(place, index + 1), value: chart.items[index].term.formula }
+      })
+
+      any_item = @first_match("item for {lookup.wording}", cases, blank(), line, edit flow)
+      @step_row("item for {lookup.wording}", any_item, line, edit flow)
+    }
+
+    values.push(branch(equals(place, 0), absent.term.formula, item))
+  }
+
+  shape.given_by(@by_chart(name, lookup.chart, values, line, edit flow))
+}
+
+fn Builder.place_of_key(
+  edit self,
+  lookup: Lookup,
+  candidates: [Frozen<Chart>],
+  edit flow: Flow,
+) -> Formula {
+  (name, line) = ("place of {lookup.wording}", lookup.line)
+  key = @sought("key for {lookup.wording}", term(lookup.key, flow.scope), line, edit flow)
+  is_int = int_test(key, lookup.key, flow.scope)
+
+  var places = List<Formula>()
+  for index, chart in candidates {
+    if index > 0 and chart.has_same_keys(candidates[index - 1].value) {
+      places.push(places[index - 1])
+    } else if chart.key_values() is some(keys) {
+      place = @first_match(name, places_among(key, keys, line), number(0.0), line, edit flow)
+      places.push(@step_row(name, place, line, edit flow))
+    } else {
+      places.push(place_in_list(key.formula, is_int, chart.items.size))
+    }
+  }
+
+  @step_row(name, @by_chart(name, lookup.chart, places, line, edit flow), line, edit flow)
+}
+
+// Returns a cell or a constant for what's looked for, as text or as a number.
+fn Builder.sought(edit self, name: Str, value: Term, line: Int, edit flow: Flow) -> Term {
+  if value.kind is :text | :missing {
+    return Term { formula: @step_row(name, value.formula, line, edit flow), kind: value.kind }
+  }
+
+  Term { formula: @step_row(name, value.as_number(line), line, edit flow), kind: :number }
 }
 
 // Returns none unless it's the same for every pond.
 fn known_key(key: Expression, scope: Scope) -> Key? {
   if fixed_value(key, scope) is some(whole) { return :whole(whole) }
   if facts_of(key, scope).same is some(:text(text)) { :text(text) } else { none }
+}
+
+fn is_fixed_and_missing(key: Key?, facts: Facts, chart: Chart) -> Bool {
+  if key is some(fixed) { return chart.find(fixed) is none }
+  chart.keys is none and facts.float.always and facts.source != :pond
 }

@@ -1,3 +1,5 @@
+import ./compare { compare }
+import ./python { Literal }
 import ./helpers { cells, refusal, translated, verdict }
 
 test "each of a chart's values has one cell, which a fixed lookup reads" {
@@ -59,7 +61,17 @@ test "a loop's item that has a lookup gets a row above the loop" {
 const two_charts = "L = [1, 2]\nD = \{'a': L, 'b': 'x'}\n"
 
 test "a fixed item that's missing is refused, unless a test may skip it" {
-  lookup = each("L[2]", "L[-3]", "L['a']", "D['A']", "D[0]", "D['a'][2]", "D['c'][0]")
+  lookup = each(
+    "L[2]",
+    "L[-3]",
+    "L['a']",
+    "D['A']",
+    "D[0]",
+    "D['a'][2]",
+    "D['c'][0]",
+    "L[0.5]",
+    "L[2 / 2]",
+  )
   expect refusal("{two_charts}def f(a):\n  return {lookup}").starts_with("4: `")
 
   body = each(
@@ -93,6 +105,7 @@ test "a chart can't be changed, or used as a value" {
     "return 1, L if a else 1",
     "return a or L",
     "a = D['b'][0]",
+    "a = D[-'b']",
     "a = [1, 2][0]",
   )
   expect refusal("{two_charts}def f(a):\n  {statement}\n  return a").starts_with("4: ")
@@ -106,4 +119,137 @@ test "a chart of any depth is translated, or refused with its line" {
   chart = "[{before.repeat(depth)}N{after.repeat(depth)}]"
   outcome = refusal("N = 1\nL = {chart}\ndef f(a): return a")
   expect outcome == "accepted" or outcome.starts_with("2: ")
+}
+
+test "an index may differ from pond to pond" {
+  expect cells("RATES = [1, 2, 3]\ndef f(month): return 2 * RATES[month - 1]").lines()[3..] == [
+    "B6 key for RATES[month - 1] =B2-1",
+    "B7 place of RATES[month - 1] =IF(AND(MOD(B6,1)=0,MOD(B2,1)=0,B6>=-3,B6<3),MOD(B6,3)+1,0)",
+    "B8 value of RATES[month - 1] =IF(B7=0,NA(),INDEX(B3:B5,B7))",
+    "B9 result =2*B8",
+  ]
+}
+
+test "so may a key" {
+  expect cells("D = \{'a': 1, 'b': 2}\ndef f(season): return D[season]").lines()[2..] == [
+    "B5 place of D[season] =IF(EXACT(B2,\"a\"),1,IF(EXACT(B2,\"b\"),2,0))",
+    "B6 value of D[season] =IF(B5=0,NA(),INDEX(B3:B4,B5))",
+    "B7 result =B6",
+  ]
+}
+
+const near_misses: List<Literal> = [
+  :real(0.5),
+  :real(-0.5),
+  :real(1.000_000_000_000_000_2),
+  :real(0.999_999_999_999_999_9),
+  :real(-1e-20),
+  :real(1e300),
+  :whole(999_999_999_999_999),
+]
+
+test "a lookup gives the script's item or an error, and never a neighbor" {
+  chart = each(
+    "[[10, 11, 12], [20, 21], [], [40, 41, 42]]",
+    "[(10, 11), (20, 21), (30, 31)]",
+    "\{-1: [10, 11], 2: [20], 0: [30, 31, 32]}",
+    "[\{1: 10, 0: 11}, \{0: 20, 1: 21}, \{0: 30, 1: 31}, \{-1: 40}, \{}]",
+    "[ROW, \{'0': 20}, \{1: 30}, ROW, [round(50.25), 51]]",
+  )
+  lookup = each("C[a][b]", "C[a][1] + C[0][b]", "(C[0] if a else ROW)[b]", "C[ROW[b]][a]")
+  source = "ROW = [1, -1]\nC = {chart}\ndef f(a, b): return {lookup}"
+  translation = translated(source)
+  keys = List.filled_by(12, n => Literal.whole(n - 6)) + near_misses
+  for a in keys {
+    for b in keys {
+      expect compare(source, "f", translation, [a, b]) is not :differs(_)
+    }
+  }
+}
+
+test "text matches exactly, in case too, with no wildcards" {
+  source = "D = \{'float': 1, 'Float': 2, 's*': 3, '': 4, '1': 5}\ndef f(season): return D[season]"
+  expect verdict(source, [:text(each("float", "Float", "s*", "", "1"))]) is :agrees(_)
+  expect verdict(source, [:text(each("FLOAT", "f*", "fl?at", "sink", "float "))]) is :both_fail(_)
+}
+
+test "a key of another kind is missing, though True is 1" {
+  source = "L = [5, 6]\nN = \{1: 5}\nT = \{'1': 5}\ndef f(a, season, is_cold): return "
+  pond: List<Literal> = [:whole(1), :text("1"), :truth(true)]
+  expect verdict(source + each("L[season]", "N[season]", "T[a]", "T[is_cold]"), pond)
+    is :both_fail(_)
+  expect verdict(source + each("L[is_cold]", "N[is_cold]", "L[a > 1]", "N[a / 1]"), pond)
+    is :agrees(_)
+  expect refusal(source + each("L[L]", "N[a if a else season]")).starts_with("4: ")
+}
+
+test "a chart's items may be of several kinds, if that can't matter" {
+  source = "C = [('dry', 2, [3, 4]), ('wet', 5, [6])]\ndef f(a): return "
+  expect verdict(source + "C[a][0] == 'dry', C[a][1] * C[a][2][a - 1]", [:whole(each(0, 1))])
+    is :agrees(_)
+  expect refusal(source + each("C[0][a]", "C[0][a] + 1", "C[0][a][0]")).starts_with("2: ")
+}
+
+test "a lookup that's skipped shows no error" {
+  body = each(
+    "if a < 2: a = ?",
+    "a = a < 2 and ? > 1",
+    "a = a >= 2 or ? > 1",
+    "a = ? if a < 2 else 0",
+    "a = a < 2 < ?",
+  )
+  source = "C = [[3], [4, 5]]\ndef f(a):\n  {body.replace("?", "C[a][a]")}\n  return a"
+  expect verdict(source, [:whole(each(0..4))]) is :agrees(_)
+}
+
+fn listed(count: Size, item: fn(Int) -> Text) -> Text {
+  List.filled_by(count, n => item(n)).join(", ")
+}
+
+test "a pond can look up a list of 366 items, at any level" {
+  (item, inner) = each(("N", ""), ("(0, N)", "[1]"), ("(0, N)", "[b]"), ("\{N: N}", "[a % 366]"))
+  source = "C = [{listed(366, n => item.replace("N", "{n}"))}]\ndef f(a, b): return C[a]{inner}"
+  translation = translated(source)
+  for a in [0, 1, 39, 40, 41, 325, 326, 365, -1, -366] {
+    expect compare(source, "f", translation, [:whole(a), :whole(1)])
+      == :agrees("result = {a.floor_mod(366)}")
+  }
+
+  expect compare(source, "f", translation, [:whole(366), :whole(1)]) is :both_fail(_)
+}
+
+test "or a dict of 100, however long its keys" {
+  stem = each("k", "\"".repeat(253))
+  source = "D = \{{listed(100, n => "'{stem}{n}': {n}")}}\ndef f(season): return season != '' and D[season]"
+  translation = translated(source)
+  for n in 0..100 {
+    expect compare(source, "f", translation, [:text("{stem}{n}")]) == :agrees("result = {n}")
+  }
+
+  expect compare(source, "f", translation, [:text(stem)]) is :both_fail(_)
+}
+
+test "a float is no index, even where it comes out whole" {
+  index = each(
+    "a / 1",
+    "a * 1.0",
+    "a // 5",
+    "a - a",
+    "abs(a) // 5",
+    "round(a, 0)",
+    "float(0 * a)",
+    "min(a // 5, 2.0)",
+    "pow(a, 0)",
+    "n",
+    "min(a // 5, 1)",
+    "max(1, a // 5)",
+    "a // 5 or 1",
+    "g(a)",
+    "a // 5 if a else 0.0",
+    "int(a / 5)",
+    "round(a) // 5",
+  )
+  source = "L = [5, 6, 7]\ndef g(a): return a // 5\ndef f(a):\n  n = -a // 5\n  return L[{index}]"
+  a: Literal = each(:whole(0), :whole(2), :whole(7), :real(1.5), :real(7.5))
+  expect verdict(source, [a]) is not :differs(_)
 }

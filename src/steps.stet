@@ -32,12 +32,15 @@ fn Builder.in_steps(edit self, expression: Expression, edit flow: Flow) -> Expre
       step(chart_value(@named_charts.get(name) else panic("a chart is defined first")), edit flow)
     }
     :lookup(wording, chart, key) => {
-      outer = @value_in_steps(chart, edit flow)
-      step(@look_up(wording, outer, @in_steps(key, edit flow), edit flow), edit flow)
+      outer = @settled("chart for {wording}", @value_in_steps(chart, edit flow), line, edit flow)
+      lookup = Lookup { wording, line, chart: outer, key: @in_steps(key, edit flow) }
+      step(@look_up(lookup, edit flow), edit flow)
     }
     :length(chart) => {
       value = @value_in_steps(chart, edit flow)
-      :literal(:whole(@chart_in(value, line).items.size))
+      known = @known_chart(value)
+        else fail Refusal { line, reason: "`len` needs a chart that's the same for every pond" }
+      :literal(:whole(known.items.size))
     }
     :helper_call(name, arguments) => @call_helper(name, arguments, line, edit flow)
   }
@@ -136,8 +139,21 @@ fn Builder.step_guard(edit self, edit flow: Flow) -> Guard {
   guard
 }
 
-// Gives the value a row, unless it's only a cell or a constant. After that it's cheap to repeat,
+// Gives the formula a row, unless it's only a cell or a constant. After that it's cheap to repeat,
 // and any error in it shows whether it's used or not.
+fn Builder.step_row(
+  edit self,
+  name: Str,
+  take formula: Formula,
+  line: Int,
+  edit flow: Flow,
+) -> Formula {
+  if formula is :constant(_) | :cell(_) { return formula }
+
+  guard = @step_guard(edit flow)
+  :cell(@add(name, guard.around(formula, blank()), line))
+}
+
 fn Builder.settled(
   edit self,
   name: Str,
@@ -145,11 +161,7 @@ fn Builder.settled(
   line: Int,
   edit flow: Flow,
 ) -> Assigned {
-  if value.term.formula is not :constant(_) | :cell(_) {
-    guard = @step_guard(edit flow)
-    value.term.formula = :cell(@add(name, guard.around(value.term.formula, blank()), line))
-  }
-
+  value.term.formula = @step_row(name, value.term.formula, line, edit flow)
   value
 }
 

@@ -169,7 +169,7 @@ fn numeric(expression: Expression, scope: Scope) -> Formula fails Refusal {
   term(expression, scope).as_number(expression.line)
 }
 
-fn Term.as_number(self, line: Int) -> Formula {
+pub fn Term.as_number(self, line: Int) -> Formula {
   match @kind {
     :number | :missing => @formula
     :truth => branch(@formula, number(1.0), number(0.0))
@@ -240,7 +240,7 @@ fn connect(logic: Logic, take left: Formula, take right: Formula, scope: Scope) 
 }
 
 // This makes AND(a,b,c) and not AND(a,AND(b,c)).
-fn arguments_for(function: Function, take formula: Formula) -> List<Formula> {
+pub fn arguments_for(function: Function, take formula: Formula) -> List<Formula> {
   match take formula {
     :call(called, arguments) if called == function => arguments
     other => [other]

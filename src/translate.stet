@@ -1,19 +1,21 @@
 // Turns a function into a sheet, with a cell for each assignment and each test.
-part steps, helper_calls, unpacking, lookups
+part steps, helper_calls, unpacking, lookups, choosing
 
-import ./charts { Chart, chart_value, missing_value }
-import ./facts { facts_of }
+import ./charts { Chart, chart_value, missing_value, shape_of }
+import ./facts { Facts, facts_of }
 import ./fixed { Fixed, fixed_value }
+import ./floats { Floatness }
 import ./flow { Flow, Guard, InnerTest, common_scope, passing }
-import ./formula { Formula, truth }
+import ./formula { Formula, branch, number, truth }
+import ./places { Case, equals, int_test, place_in_list, places_among }
 import ./python {
   Binding, Branch, Comparison, Contents, Expression, Form, Helper, Key, Loop, Refusal, Script,
   Statement, Target,
 }
 import ./sheet { Cell, Sheet, max_cells }
 import ./terms {
-  Assigned, Kind, Scope, Variable, assigned, can_fail, check_fits, condition, whole_value,
-  wrong_kind,
+  Assigned, Kind, Scope, Term, Variable, assigned, can_fail, check_fits, condition, term,
+  whole_value, wrong_kind,
 }
 
 // `results` has the positions of the cells that hold what the function returns.
@@ -43,7 +45,9 @@ pub fn translate(script: Script, kinds: [Kind]) -> Translation {
   scope = Scope { constants: Frozen.of(outside.scope.variables), locals }
   var flow = Flow { guard: Guard {}, scope }
   for position, parameter in script.parameters {
-    flow.scope.variables[parameter.name] = Variable { position, kind: kinds[position] }
+    kind = kinds[position]
+    float = Floatness { inputs: if kind == :number { Set.of([position]) } else { Set() } }
+    flow.scope.variables[parameter.name] = Variable { position, kind, facts: Facts { float } }
     builder.frame.latest[parameter.name] = position
   }
 
@@ -262,7 +266,8 @@ fn Builder.loop_values(edit self, repeat: Loop, line: Int, edit flow: Flow) -> L
     }
     :chart(over) => {
       value = @value_in_steps(over, edit flow)
-      chart = @chart_in(value, line)
+      chart = @known_chart(value)
+        else fail Refusal { line, reason: "a loop needs a chart that's the same for every pond" }
       if chart.keys is not none { fail Refusal { line, reason: "a loop can't be over a dict" } }
       chart.items
     }

@@ -233,7 +233,6 @@ test "a list of constants has a cell for each item" {
 
 test "any other use of a list is refused" {
   rest = each(
-    "def f(a): return L[a]",
     "def f(a): return L[2]",
     "def f(a): return L[-3]",
     "def f(a): return L[:1]",
@@ -375,7 +374,7 @@ test "the sheet shows an error exactly when Python stops, wherever the error is"
   if refusal(source) == "accepted" {
     expect verdict(source, [:whole(each(0, 1))]) is not :differs(_)
   } else {
-    expect ["round(a, ?)", "L[?]", "range("].any(fixed => place.contains(fixed))
+    expect ["round(a, ?)", "range("].any(fixed => place.contains(fixed))
   }
 }
 
