@@ -3,7 +3,7 @@
 import ./facts { Facts }
 import ./fixed { Fixed }
 import ./formula { Formula, number }
-import ./python { Key }
+import ./python { Key, Part, Refusal }
 import ./terms { Assigned, Kind, Term, whole_value }
 
 pub type Chart {
@@ -95,18 +95,40 @@ fn position_in_list(index: Int, size: Size) -> Size? {
 // Returns a short formula for the item at a place, counting from 1, if the items are in a run.
 pub fn Chart.item_at(self, place: Formula) -> Formula? {
   match try @run {
-    :cells(first) => :call(:index, [:range(first, first + @items.size - 1), place])
+    :cells(_) => :call(:index, [try @range(), place])
     :charts(first) => if first == 1 { place } else { :infix(:add, place, number(F64(first - 1))) }
   }
 }
 
-// A dict's keys, as values. A list has none.
-pub fn Chart.key_values(self) -> List<Assigned>? {
-  (try @keys).map((key, _) => match key {
+// Returns none unless the items are in one cell after another.
+pub fn Chart.range(self) -> Formula? {
+  if @run is some(:cells(first)) { :range(first, first + @items.size - 1) } else { none }
+}
+
+// Python goes through a dict's keys, unless it's asked for the values.
+pub fn Chart.gives_keys(self, part: Part) -> Bool { @keys is not none and part != :values }
+
+pub fn Chart.check_has(self, part: Part, line: Int) {
+  if @keys is none and part != :plain {
+    fail Refusal { line, reason: "only a dict has keys and values" }
+  }
+}
+
+pub fn Chart.members(self, part: Part, line: Int) -> List<Assigned> {
+  @check_has(part, line)
+  if @keys is some(keys) and @gives_keys(part) {
+    keys.map((key, _) => key_value(key))
+  } else {
+    @items
+  }
+}
+
+fn key_value(key: Key) -> Assigned {
+  match key {
     :whole(whole) => whole_value(Fixed.of(whole) else panic("a key has at most 15 digits"))
     :text(text) => Assigned {
       term: Term { formula: :constant(:text(text)), kind: :text },
       facts: Facts { source: :script, same: :text(text) },
     }
-  })
+  }
 }

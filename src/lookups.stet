@@ -50,16 +50,29 @@ fn Builder.known_chart(self, value: Assigned) -> Frozen<Chart>? {
   if value.facts.same is some(:chart(id)) { @charts[id] } else { none }
 }
 
-data Lookup { wording: Text, line: Int, chart: Assigned, key: Expression }
+data Lookup {
+  wording: Text,
+  line: Int,
+  chart: Assigned,
+  key: Expression,
+  default: Assigned? = none,
+}
+
+// What it gives for a key that isn't there.
+fn Lookup.absent(self) -> Assigned { @default else missing_value() }
 
 fn Builder.look_up(edit self, lookup: Lookup, edit flow: Flow) -> Assigned {
   candidates = @charts_for(lookup.chart, lookup.line)
   if candidates.is_empty() { return lookup.chart }
+  if lookup.default is not none and candidates.any(chart => chart.keys is none) {
+    fail Refusal { line: lookup.line, reason: "only a dict has `get`" }
+  }
 
   (key, facts) = (known_key(lookup.key, flow.scope), facts_of(lookup.key, flow.scope))
   chart = @known_chart(lookup.chart)
   expected = if chart is some(one) { [one] } else { candidates }
-  is_missing = expected.all(each => is_fixed_and_missing(key, facts, each.value))
+  is_missing =
+    lookup.default is none and expected.all(each => is_fixed_and_missing(key, facts, each.value))
   if is_missing and not flow.may_be_skipped() {
     fail Refusal { line: lookup.line, reason: "`{lookup.wording}` isn't in the chart" }
   }
@@ -75,7 +88,7 @@ fn Builder.look_up(edit self, lookup: Lookup, edit flow: Flow) -> Assigned {
   known: Assigned? = if is_missing {
     missing_value()
   } else if key is some(fixed) and chart is some(one) {
-    one.find(fixed)
+    one.find(fixed) else lookup.absent()
   } else {
     none
   }
@@ -96,7 +109,7 @@ fn Builder.item_by_key(
   key: Key,
   edit flow: Flow,
 ) -> Assigned {
-  items = candidates.map(chart => chart.find(key) else missing_value())
+  items = candidates.map(chart => chart.find(key) else lookup.absent())
   values = items.map(item => item.term.formula)
   name = "value of {lookup.wording}"
   shape_of(items).given_by(@by_chart(name, lookup.chart, values, lookup.line, edit flow))
@@ -109,8 +122,10 @@ fn Builder.item_by_place(
   edit flow: Flow,
 ) -> Assigned {
   (name, line) = ("value of {lookup.wording}", lookup.line)
-  place = @place_of_key(lookup, candidates, edit flow)
-  absent = missing_value()
+  key = @sought("key for {lookup.wording}", term(lookup.key, flow.scope), line, edit flow)
+  search = Search.subscript(int_test(key, lookup.key, flow.scope))
+  place = @place_of(lookup.wording, key, search, lookup.chart, line, edit flow)
+  absent = lookup.absent()
 
   var shape = shape_of([absent]), values = List<Formula>()
   for chart in candidates {
@@ -130,29 +145,38 @@ fn Builder.item_by_place(
   shape.given_by(@by_chart(name, lookup.chart, values, line, edit flow))
 }
 
-fn Builder.place_of_key(
+// A subscript goes by a list's indexes, and `in` by its items.
+type Search = subscript(is_int: Formula) | among(Part)
+
+// Returns a cell or a constant for the place of what's sought, in whichever chart it is.
+fn Builder.place_of(
   edit self,
-  lookup: Lookup,
-  candidates: [Frozen<Chart>],
+  wording: Str,
+  sought: Term,
+  search: Search,
+  outer: Assigned,
+  line: Int,
   edit flow: Flow,
 ) -> Formula {
-  (name, line) = ("place of {lookup.wording}", lookup.line)
-  key = @sought("key for {lookup.wording}", term(lookup.key, flow.scope), line, edit flow)
-  is_int = int_test(key, lookup.key, flow.scope)
-
+  name = "place of {wording}"
+  candidates = @charts_for(outer, line)
   var places = List<Formula>()
   for index, chart in candidates {
-    if index > 0 and chart.has_same_keys(candidates[index - 1].value) {
+    part: Part = if search is :among(given) { given } else { :plain }
+    ignores_items = search is :subscript(_) or chart.gives_keys(part)
+    if ignores_items and index > 0 and chart.has_same_keys(candidates[index - 1].value) {
       places.push(places[index - 1])
-    } else if chart.key_values() is some(keys) {
-      place = @first_match(name, places_among(key, keys, line), number(0.0), line, edit flow)
-      places.push(@step_row(name, place, line, edit flow))
+    } else if search is :subscript(is_int) and chart.keys is none {
+      places.push(place_in_list(sought.formula, is_int, chart.items.size))
     } else {
-      places.push(place_in_list(key.formula, is_int, chart.items.size))
+      cases = places_among(sought, chart.members(part, line), line)
+      places.push(
+        @step_row(name, @first_match(name, cases, number(0.0), line, edit flow), line, edit flow)
+      )
     }
   }
 
-  @step_row(name, @by_chart(name, lookup.chart, places, line, edit flow), line, edit flow)
+  @step_row(name, @by_chart(name, outer, places, line, edit flow), line, edit flow)
 }
 
 // Returns a cell or a constant for what's looked for, as text or as a number.

@@ -76,7 +76,9 @@ fn is_same(sought: Term, member: Term, line: Int) -> Formula? {
     return :call(:exact, [sought.formula, member.formula])
   }
 
-  if sought.kind == :text or member.kind == :text { return none }
+  if member.kind is :text | :chart or (sought.kind == :text and member.kind != :mixed) {
+    return none
+  }
 
   // A spreadsheet's = would take 6.000000000000001 for 6.
   equals(:infix(:subtract, sought.as_number(line), member.as_number(line)), 0)

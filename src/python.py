@@ -11,7 +11,7 @@ import warnings
 
 from stet import (
     Action, Answer, Arithmetic, Arm, Binding, Branch, Comparison, Contents, Expression, Form, Helper, Item, Key,
-    Literal, Logic, Loop, Parameter, Refusal, Script, Sequence, Statement, Target, WhichFunction,
+    Literal, Logic, Loop, Parameter, Part, Refusal, Script, Sequence, Statement, Summary, Target, WhichFunction,
 )
 
 # A warning about the script's style would be mixed into the report on standard error.
@@ -35,6 +35,8 @@ COMPARISONS = {
     ast.Gt: Comparison.greater,
     ast.GtE: Comparison.at_least,
 }
+
+SUMMARIES = {"len": Summary.length, "sum": Summary.total, "min": Summary.least, "max": Summary.greatest}
 
 MATH_NAMES = {name: f"math.{name}" for name in dir(math) if not name.startswith("_")}
 
@@ -561,6 +563,20 @@ class Reader:
             arguments = fitted_arguments(node, function).items()
             return Form.helper_call(function.name, [Binding(name, self.expression(value)) for name, value in arguments])
 
+    def among(self, item, group):
+        if isinstance(group, (ast.Tuple, ast.List, ast.Set)):
+            return Form.among(self.expression(item), self.expressions(group.elts))
+        return Form.contains(f"{shortened(item)} in {shortened(group)}", self.expression(item), *self.members(group))
+
+    def members(self, node):
+        """Returns a chart, and the part of it that Python goes through."""
+        match node:
+            case ast.Call(ast.Attribute(chart, "keys" | "values" as part), [], []):
+                return self.expression(chart), Part.keys if part == "keys" else Part.values
+            case ast.Name(name) if self.is_chart(name):
+                return Expression(node.lineno, Form.chart(name)), Part.plain  # This isn't a level of its own.
+        return self.expression(node), Part.plain
+
     def form(self, node):
         if (literal := literal_of(node)) is not None:
             return Form.literal(literal)
@@ -572,13 +588,15 @@ class Reader:
             case ast.Name(name):
                 return Form.variable(name)
             case ast.Subscript(chart, key):
-                return Form.lookup(shortened(node), self.expression(chart), self.expression(key))
-            case ast.Call(function, [chart], []) if self.library_name(function) == "len":
-                return Form.length(self.expression(chart))
+                return Form.lookup(shortened(node), self.expression(chart), self.expression(key), None)
+            case ast.Call(function, [chart], []) if (name := self.library_name(function)) in SUMMARIES:
+                return Form.summary(shortened(node), SUMMARIES[name], *self.members(chart))
             case ast.Call(ast.Name(name)) if self.is_helper(name):
                 return self.helper_call(node, self.functions[name])
             case ast.Call(function, arguments, []) if name := self.library_name(function):
                 return Form.call(name, self.expressions(arguments))
+            case ast.Call(ast.Attribute(chart, "get"), [key, default], []):
+                return Form.lookup(shortened(node), *self.expressions([chart, key, default]))
             case ast.UnaryOp(ast.USub(), operand):
                 return Form.negative(self.expression(operand))
             case ast.BinOp(left, operator, right) if type(operator) in ARITHMETIC:
@@ -586,8 +604,8 @@ class Reader:
             case ast.Compare(first, operators, others) if all(type(each) in COMPARISONS for each in operators):
                 links = zip((COMPARISONS[type(each)] for each in operators), self.expressions(others))
                 return Form.comparison(self.expression(first), list(links))
-            case ast.Compare(item, [ast.In() | ast.NotIn() as operator], [ast.Tuple() | ast.List() | ast.Set() as group]):
-                among = Form.among(self.expression(item), self.expressions(group.elts))
+            case ast.Compare(item, [ast.In() | ast.NotIn() as operator], [group]):
+                among = self.among(item, group)
                 return among if isinstance(operator, ast.In) else Form.opposite(Expression(node.lineno, among))
             case ast.UnaryOp(ast.Not(), operand):
                 return Form.opposite(self.expression(operand))

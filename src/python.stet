@@ -23,14 +23,20 @@ pub type Form =
   | logic(Logic, Expression, Expression)
   | choice(test: Expression, if_true: Expression, if_false: Expression)
   | chart(Text)
-  | lookup(wording: Text, chart: Expression, key: Expression)
-  | length(Expression)
+  | lookup(wording: Text, chart: Expression, key: Expression, default: Expression?)  // or a .get
+  | contains(wording: Text, item: Expression, chart: Expression, part: Part)
+  | summary(wording: Text, summary: Summary, chart: Expression, part: Part)
   | helper_call(Text, List<Binding>)  // It has an argument for each parameter, in any order.
   | tuple(List<Expression>)           // It's only unpacked or returned.
   | step(Size)                        // Python never gives this. See steps.stet.
 
 // A value, and the variable, the parameter or the result that it's for.
 pub data Binding { name: Text, value: Expression }
+
+// What Python goes through, for `CHART`, `CHART.keys()` or `CHART.values()`.
+pub type Part = plain | keys | values
+
+pub type Summary = length | total | least | greatest
 
 pub type Key = whole(Int) | text(Text)
 

@@ -31,16 +31,30 @@ fn Builder.in_steps(edit self, expression: Expression, edit flow: Flow) -> Expre
     :chart(name) => {
       step(chart_value(@named_charts.get(name) else panic("a chart is defined first")), edit flow)
     }
-    :lookup(wording, chart, key) => {
-      outer = @settled("chart for {wording}", @value_in_steps(chart, edit flow), line, edit flow)
-      lookup = Lookup { wording, line, chart: outer, key: @in_steps(key, edit flow) }
+    :lookup(wording, chart, key, default) => {
+      outer = @settled_in_steps("chart for {wording}", chart, edit flow)
+      var lookup = Lookup { wording, line, chart: outer, key: @in_steps(key, edit flow) }
+
+      // Python works out a default even if it isn't needed.
+      if default is some(given) {
+        lookup.default = @settled_in_steps("default for {wording}", given, edit flow)
+      }
+
       step(@look_up(lookup, edit flow), edit flow)
     }
-    :length(chart) => {
-      value = @value_in_steps(chart, edit flow)
-      known = @known_chart(value)
-        else fail Refusal { line, reason: "`len` needs a chart that's the same for every pond" }
-      :literal(:whole(known.items.size))
+    :contains(wording, item, over, part) => {
+      plain = @in_steps(item, edit flow)
+      chart = @settled_in_steps("chart for {wording}", over, edit flow)
+      step(@contains(wording, plain, chart, part, edit flow), edit flow)
+    }
+    :summary(wording, summary, over, part) => {
+      chart = @settled_in_steps("chart for {wording}", over, edit flow)
+      value = @summarize(wording, summary, chart, part, over.line, edit flow)
+      if value.term.formula is :constant(_) and value.fixed is some(whole) {
+        :literal(:whole(whole))
+      } else {
+        step(value, edit flow)
+      }
     }
     :helper_call(name, arguments) => @call_helper(name, arguments, line, edit flow)
   }
@@ -48,12 +62,16 @@ fn Builder.in_steps(edit self, expression: Expression, edit flow: Flow) -> Expre
   Expression { line, form }
 }
 
-fn Builder.value_in_steps(edit self, expression: Expression, edit flow: Flow) -> Assigned
-    fails Refusal {
+fn Builder.settled_in_steps(
+  edit self,
+  name: Str,
+  expression: Expression,
+  edit flow: Flow,
+) -> Assigned fails Refusal {
   claim @sheet.inputs == old @sheet.inputs
 
   plain = @in_steps(expression, edit flow)
-  assigned(plain, flow.scope)
+  @settled(name, assigned(plain, flow.scope), expression.line, edit flow)
 }
 
 fn Builder.all_in_steps(edit self, expressions: [Expression], edit flow: Flow) -> List<Expression>

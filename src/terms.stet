@@ -142,8 +142,11 @@ fn unchecked_term(expression: Expression, scope: Scope) -> Term fails Refusal {
     }
     :step(index) => scope.steps[index].term
     :tuple(_) => fail Refusal { line, reason: "a tuple has to be unpacked or returned" }
-    :chart(_) | :lookup(_, _, _) | :length(_) | :helper_call(_, _) =>
-      panic("this has been replaced by a step")
+    :chart(_)
+      | :lookup(_, _, _, _)
+      | :contains(_, _, _, _)
+      | :summary(_, _, _, _)
+      | :helper_call(_, _) => panic("this has been replaced by a step")
   }
 }
 

@@ -122,6 +122,10 @@ table Nesting | before: Str    | after: Str {
   logic       | "a and "       | ""
   choice      | "1 if a else " | ""
   attribute   | ""             | ".b"
+  lookup      | "a["           | "]"
+  get         | "a.get(1, "    | ")"
+  contains    | "(1 in "       | ".keys())"
+  summary     | "len("         | ")"
 }
 
 test "an expression of any depth is translated, or refused with its line" {

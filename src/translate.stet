@@ -1,16 +1,16 @@
 // Turns a function into a sheet, with a cell for each assignment and each test.
-part steps, helper_calls, unpacking, lookups, choosing
+part steps, helper_calls, unpacking, lookups, choosing, members
 
 import ./charts { Chart, chart_value, missing_value, shape_of }
 import ./facts { Facts, facts_of }
 import ./fixed { Fixed, fixed_value }
 import ./floats { Floatness }
 import ./flow { Flow, Guard, InnerTest, common_scope, passing }
-import ./formula { Formula, branch, number, truth }
+import ./formula { Formula, Function, branch, number, truth }
 import ./places { Case, equals, int_test, place_in_list, places_among }
 import ./python {
-  Binding, Branch, Comparison, Contents, Expression, Form, Helper, Key, Loop, Refusal, Script,
-  Statement, Target,
+  Binding, Branch, Comparison, Contents, Expression, Form, Helper, Key, Loop, Part, Refusal, Script,
+  Statement, Summary, Target,
 }
 import ./sheet { Cell, Sheet, max_cells }
 import ./terms {
@@ -265,7 +265,7 @@ fn Builder.loop_values(edit self, repeat: Loop, line: Int, edit flow: Flow) -> L
       values.map(value => whole_value(value))
     }
     :chart(over) => {
-      value = @value_in_steps(over, edit flow)
+      value = @settled_in_steps("chart for {repeat.variable}", over, edit flow)
       chart = @known_chart(value)
         else fail Refusal { line, reason: "a loop needs a chart that's the same for every pond" }
       if chart.keys is not none { fail Refusal { line, reason: "a loop can't be over a dict" } }

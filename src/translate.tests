@@ -275,8 +275,8 @@ const untranslatable_expressions: List<Text> = [
   "None",
   "...",
   "-1_000_000_000_000_000",
-  "sum(L)",
-  "max(L)",
+  "sum(L, 1)",
+  "max(L, 1)",
   "len(a)",
   "str(a)",
   "round(a, ndigits=1)",
