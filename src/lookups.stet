@@ -93,11 +93,7 @@ fn Builder.look_up(edit self, lookup: Lookup, edit flow: Flow) -> Assigned {
     none
   }
 
-  if known is some(item) {
-    found.term.kind = item.term.kind
-    found.fixed = item.fixed
-    found.facts = Facts { ..item.facts, source: :lookup, charts: found.facts.charts }
-  }
+  if known is some(item) { found.take_to_be(item, :lookup) }
 
   @settled("value of {lookup.wording}", found, lookup.line, edit flow)
 }
@@ -159,7 +155,7 @@ fn Builder.place_of(
   edit flow: Flow,
 ) -> Formula {
   name = "place of {wording}"
-  candidates = @charts_for(outer, line)
+  (ids, candidates) = (outer.facts.charts.keys(), @charts_for(outer, line))
   var places = List<Formula>()
   for index, chart in candidates {
     part: Part = if search is :among(given) { given } else { :plain }
@@ -169,7 +165,13 @@ fn Builder.place_of(
     } else if search is :subscript(is_int) and chart.keys is none {
       places.push(place_in_list(sought.formula, is_int, chart.items.size))
     } else {
-      cases = places_among(sought, chart.members(part, line), line)
+      var cases = places_among(sought, chart.members(part, line), line)
+      if not ignores_items and candidates.size > 1 {
+        // Another chart's items may be blank, if it's a tuple from a pass that was skipped.
+        is_this = equals(outer.term.formula, ids[index])
+        for edit case in cases { case.test = branch(is_this, case.test, truth(false)) }
+      }
+
       places.push(
         @step_row(name, @first_match(name, cases, number(0.0), line, edit flow), line, edit flow)
       )

@@ -1,22 +1,34 @@
 // Unrolls loops into rows.
 part of translate
 
-// Gives each pass of a loop its own rows, starting with one for the loop's variable.
+// One pass of a loop. If a chart's length differs from pond to pond, so may the number of passes,
+// and this one is made only if all its `tests` hold.
+data Pass { value: Bundle, tests: List<Formula> = [] }
+
+// Gives each pass of a loop its own rows, starting with one for each of the loop's variables.
 fn Builder.unroll(edit self, repeat: Loop, line: Int, take start: Flow) -> Exits fails Refusal {
   claim @sheet.inputs == old @sheet.inputs
 
-  values = @loop_values(repeat, line, edit start)
+  passes = @passes_over(repeat.over, written(repeat.target), line, edit start)
   var exits = Exits { onward: start }
-  for index, value in values {
+  for index, pass in passes {
     var flow = exits.onward.take() else break
-    @assign(repeat.variable, value, line, edit flow)
+    for test in pass.tests {
+      position = @add("still going", flow.guard.around(test, truth(false)), line)
+      var ended = copy flow
+      ended.guard.failed.push(position)
+      exits.breaks.push(ended)
+      flow.guard = passing(position)
+    }
+
+    @unpack(repeat.target, pass.value, line, edit flow)
     guard = flow.guard
 
-    @passes.push(pass_name(repeat, index, value.fixed))
-    var pass = @block(repeat.body, flow)
-    var ends = replace(edit pass.continues, [])
-    known: Guard? = if pass.has_jumps() { none } else { guard }
-    if exits.absorb(pass) is some(end) { ends.push(end) }
+    @passes.push(pass_name(repeat, index, pass.value))
+    var body = @block(repeat.body, flow)
+    var ends = replace(edit body.continues, [])
+    known: Guard? = if body.has_jumps() { none } else { guard }
+    if exits.absorb(body) is some(end) { ends.push(end) }
     exits.onward = @join(ends, known, line)
     _ = @passes.pop()
   }
@@ -27,18 +39,26 @@ fn Builder.unroll(edit self, repeat: Loop, line: Int, take start: Flow) -> Exits
   Exits { onward: @join(ends, if returns { none } else { start.guard }, line), returns }
 }
 
-fn Builder.loop_values(edit self, repeat: Loop, line: Int, edit flow: Flow) -> List<Assigned>
-    fails Refusal {
+// `name` is for the labels of any rows that go above the loop.
+fn Builder.passes_over(
+  edit self,
+  sequence: Sequence,
+  name: Str,
+  line: Int,
+  edit flow: Flow,
+) -> List<Pass> fails Refusal {
   claim @sheet.inputs == old @sheet.inputs
 
-  match repeat.over {
+  match sequence {
     :items(items) => {
-      var values = List<Assigned>()
+      var passes = List<Pass>()
       for index, item in @all_in_steps(items, edit flow) {
-        values.push(@list_item("item {index + 1} for {repeat.variable}", item, line, flow))
+        passes.push(Pass {
+          value: :one(@list_item("item {index + 1} for {name}", item, line, flow)),
+        })
       }
 
-      values
+      passes
     }
     :range(start, stop, step) => {
       values = range_values(
@@ -47,16 +67,60 @@ fn Builder.loop_values(edit self, repeat: Loop, line: Int, edit flow: Flow) -> L
         @bound(step, edit flow),
         line,
       )
-      values.map(value => whole_value(value))
+      values.map(value => Pass { value: :one(whole_value(value)) })
     }
-    :chart(over) => {
-      value = @settled_in_steps("chart for {repeat.variable}", over, edit flow)
-      chart = @known_chart(value)
-        else fail Refusal { line, reason: "a loop needs a chart that's the same for every pond" }
-      if chart.keys is not none { fail Refusal { line, reason: "a loop can't be over a dict" } }
-      chart.items
+    :chart(over, part) => {
+      chart = @settled_in_steps("chart for {name}", over, edit flow)
+      @members_of(chart, part, name, over.line, edit flow)
+    }
+    :entries(over) => {
+      chart = @settled_in_steps("chart for {name}", over, edit flow)
+      keys = @members_of(chart, :keys, name, over.line, edit flow)
+      zipped([keys, @members_of(chart, :values, name, over.line, edit flow)])
+    }
+    :numbered(over, start) => {
+      passes = @passes_over(over, name, line, edit flow)
+      first = @count_start(@in_steps(start, edit flow), name, edit flow)
+      zipped([
+        List.filled_by(passes.size, index => Pass { value: :one(counted(first, index)) }),
+        passes,
+      ])
+    }
+    :zipped(parts) => {
+      var columns = List<List<Pass>>()
+      for part in parts { columns.push(@passes_over(part, name, line, edit flow)) }
+      zipped(columns)
     }
   }
+}
+
+// As in Python, it stops with the shortest.
+fn zipped(columns: [List<Pass>]) -> List<Pass> {
+  size = columns.map(column => column.size).min() else 0
+  List.filled_by(size, index => Pass {
+    value: :several(columns.map(column => column[index].value)),
+    tests: columns.flat_map(column => column[index].tests),
+  })
+}
+
+// Python stops unless `enumerate` starts from an int.
+fn Builder.count_start(edit self, start: Expression, name: Str, edit flow: Flow) -> Assigned {
+  (label, line) = ("start for {name}", start.line)
+  value = assigned(start, flow.scope)
+  first = @sought(label, value.term, line, edit flow)
+  if value.fixed is not none { return Assigned { ..value, term: first } }
+
+  is_int = int_test(first, start, flow.scope)
+  formula = branch(is_int, first.formula, missing_value().term.formula)
+  Assigned { term: Term { formula: @step_row(label, formula, line, edit flow), kind: :number } }
+}
+
+fn counted(first: Assigned, index: Size) -> Assigned {
+  fixed = if first.fixed is some(start) { Fixed.of(start + index) } else { none }
+  if first.term.formula is :constant(_) and fixed is some(whole) { return whole_value(whole) }
+
+  formula = Formula.infix(:add, first.term.formula, number(F64(index)))
+  Assigned { term: Term { formula, kind: :number }, fixed, facts: first.facts }
 }
 
 // Python works out a whole list before its loop starts. So an item that could fail gets a cell
@@ -104,9 +168,13 @@ spec fn is_short_of(value: Int, stop: Int, step: Int) -> Bool {
   if step > 0 { value < stop } else { value > stop }
 }
 
-fn pass_name(repeat: Loop, index: Int, value: Fixed?) -> Text {
-  if repeat.over is :range(_, _, _) and repeat.variable != "_" and value is some(whole) {
-    return "{repeat.variable} {whole}"
+fn pass_name(repeat: Loop, index: Int, packed: Bundle) -> Text {
+  if repeat.over is :range(_, _, _)
+      and repeat.target is :one(variable)
+      and variable != "_"
+      and packed is :one(value)
+      and value.fixed is some(whole) {
+    return "{variable} {whole}"
   }
 
   "pass {index + 1}"

@@ -1,4 +1,4 @@
-// Asks about all of a chart's members at once: `in`, `len`, `sum`, `min` and `max`.
+// Asks about all of a chart's members at once: `in`, `len`, `sum`, `min`, `max` and loops.
 part of translate
 
 fn Builder.contains(
@@ -93,4 +93,41 @@ fn fixed_summary(members: [Assigned], summary: Summary) -> Fixed? {
   }
 
   so_far
+}
+
+// Returns the chart's members in order, each as a pass of a loop over them.
+fn Builder.members_of(
+  edit self,
+  chart: Assigned,
+  part: Part,
+  name: Str,
+  line: Int,
+  edit flow: Flow,
+) -> List<Pass> {
+  lists = @charts_for(chart, line).map(each => each.members(part, line))
+  known = @known_chart(chart).map(one => one.members(part, line))
+  sizes: List<Size> = if known is some(all) { [all.size] } else { lists.map(all => all.size) }
+  label = "length for {name}"
+  lengths = sizes.map(size => number(F64(size)))
+  length = @step_row(label, @by_chart(label, chart, lengths, line, edit flow), line, edit flow)
+
+  (shortest, longest) = (sizes.min() else 0, sizes.max() else 0)
+  past_the_end = Assigned { term: Term { formula: blank(), kind: :missing } }
+  var passes = List<Pass>()
+  for index in 0..longest {
+    members = lists.map(all => if index < all.size { all[index] } else { past_the_end })
+    formulas = members.map(member => member.term.formula)
+    formula = @by_chart("item {index + 1} for {name}", chart, formulas, line, edit flow)
+    var value = shape_of(members).given_by(formula)
+    if known is some(all) { value.take_to_be(all[index], chart.facts.source) }
+
+    var pass = Pass { value: :one(value) }
+    if index >= shortest {
+      pass.tests.push(:infix(:greater, length, number(F64(index))))
+    }
+
+    passes.push(pass)
+  }
+
+  passes
 }

@@ -467,9 +467,9 @@ class Reader:
                 return [self.assignment([target], combined)]
             case ast.If():
                 return [Action.branch(self.branch(node))]
-            case ast.For(ast.Name(variable), over, body, []):
-                return [Action.repeat(Loop(variable, self.sequence(over), self.block(body)))]
-            case ast.For(ast.Name()):
+            case ast.For(target, over, body, []):
+                return [Action.repeat(Loop(self.target(target), self.sequence(over), self.block(body)))]
+            case ast.For():
                 raise Refusal(node.lineno, "a loop with an `else` has no spreadsheet form")
             case ast.Break():
                 return [Action.leave_loop]
@@ -492,8 +492,23 @@ class Reader:
         match node:
             case ast.List(items) | ast.Tuple(items):
                 return Sequence.items(self.expressions(items))
-            case ast.Name() | ast.Subscript():
-                return Sequence.chart(self.expression(node))
+            case ast.Name() | ast.Subscript() | ast.IfExp() | ast.Call(ast.Attribute(_, "keys" | "values" | "get")):
+                return Sequence.chart(*self.members(node))
+            case ast.Call(ast.Name(name)) if self.is_helper(name):
+                return Sequence.chart(*self.members(node))
+            case ast.Call(ast.Attribute(chart, "items"), [], []):
+                return Sequence.entries(self.expression(chart))
+            case ast.Call(function, [_, *_] as parts, []) if self.library_name(function) == "zip":
+                with self.nested(node, 1):
+                    return Sequence.zipped([self.sequence(part) for part in parts])
+            case ast.Call(function, arguments, keywords) if self.library_name(function) == "enumerate":
+                match arguments, keywords:
+                    case [over], []:
+                        with self.nested(node, 1):
+                            return Sequence.numbered(self.sequence(over), zero)
+                    case ([over, start], []) | ([over], [ast.keyword("start", start)]):
+                        with self.nested(node, 1):
+                            return Sequence.numbered(self.sequence(over), self.expression(start))
             case ast.Call(function, arguments, []) if self.library_name(function) == "range":
                 match self.expressions(arguments):
                     case [stop]:

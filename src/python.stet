@@ -67,12 +67,15 @@ pub data Branch { arms: List<Arm>, otherwise: List<Statement> }
 // `wording` is the test as Python writes it, for a label.
 pub data Arm { line: Int, test: Expression, wording: Text, body: List<Statement> }
 
-pub data Loop { variable: Text, over: Sequence, body: List<Statement> }
+pub data Loop { target: Target, over: Sequence, body: List<Statement> }
 
 pub type Sequence =
   | range(start: Expression, stop: Expression, step: Expression)
   | items(List<Expression>)
-  | chart(Expression)
+  | chart(Expression, Part)
+  | entries(Expression)                          // a dict's .items()
+  | numbered(over: Sequence, start: Expression)  // enumerate
+  | zipped(List<Sequence>)
 
 // `default` is none unless the script gives it as a plain value.
 pub data Parameter { name: Text, line: Int, default: Literal? }

@@ -1,7 +1,7 @@
 // Turns one Python expression into one formula.
 import ./arithmetic { combine }
 import ./calls
-import ./facts { Facts, facts_of }
+import ./facts { Facts, Source, facts_of }
 import ./fixed { Fixed, fixed_value }
 import ./formula { Formula, Function, Operator, Value, branch, number, truth }
 import ./python { Comparison, Expression, Literal, Logic, Refusal }
@@ -47,6 +47,18 @@ pub fn whole_value(value: Fixed) -> Assigned {
     term: Term { formula: number(F64(value)), kind: :number },
     fixed: value,
     facts: Facts { source: :script },
+  }
+}
+
+// The formula may give any of several items, but for every pond it gives this one, unless the
+// manager changes a chart.
+pub fn Assigned.take_to_be(edit self, item: Assigned, source: Source) {
+  @term.kind = item.term.kind
+  @fixed = item.fixed
+  @facts = Facts {
+    ..item.facts,
+    source: item.facts.source.with_also(source),
+    charts: @facts.charts,
   }
 }
 

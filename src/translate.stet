@@ -10,7 +10,7 @@ import ./formula { Formula, Function, branch, number, truth }
 import ./places { Case, equals, int_test, place_in_list, places_among }
 import ./python {
   Binding, Branch, Comparison, Contents, Expression, Form, Helper, Key, Loop, Part, Refusal, Script,
-  Statement, Summary, Target,
+  Sequence, Statement, Summary, Target,
 }
 import ./sheet { Cell, Sheet, max_cells }
 import ./terms {

@@ -1,4 +1,4 @@
-// Takes tuples apart, where they're assigned or returned.
+// Takes tuples and charts apart, where they're assigned or returned.
 part of translate
 
 // A value or a tuple, that's about to be assigned.
@@ -40,11 +40,63 @@ fn Builder.unpack(edit self, target: Target, packed: Bundle, line: Int, edit flo
     fails Refusal {
   claim @sheet.inputs == old @sheet.inputs
 
-  match (target, packed) {
-    (:one(name), :one(value)) => @assign(name, value, line, edit flow)
-    (:several(targets), :several(parts)) if targets.size == parts.size => {
-      for index, part in parts { @unpack(targets[index], part, line, edit flow) }
+  match target {
+    :one(name) => @assign(name, @as_one(name, packed, line, edit flow), line, edit flow)
+    :several(targets) => {
+      for index, part in @parts_of(packed, targets.size, written(target), line, edit flow) {
+        @unpack(targets[index], part, line, edit flow)
+      }
     }
-    else => fail Refusal { line, reason: "this doesn't give one value for each name" }
+  }
+}
+
+// A tuple that gets one name, as in `for pair in zip(A, B)`, becomes a chart.
+fn Builder.as_one(edit self, name: Str, packed: Bundle, line: Int, edit flow: Flow) -> Assigned
+    fails Refusal {
+  claim @sheet.inputs == old @sheet.inputs
+
+  match packed {
+    :one(value) => value
+    :several(parts) => {
+      var items = List<Assigned>()
+      for index, part in parts {
+        label = "item {index + 1} for {name}"
+        items.push(@settled(label, @as_one(label, part, line, edit flow), line, edit flow))
+      }
+
+      chart_value(@register(Chart(none, items)))
+    }
+  }
+}
+
+fn Builder.parts_of(
+  edit self,
+  packed: Bundle,
+  count: Size,
+  name: Str,
+  line: Int,
+  edit flow: Flow,
+) -> List<Bundle> {
+  misfit = Refusal { line, reason: "this doesn't always give one value for each of `{name}`" }
+  parts = match packed {
+    :several(all) => all
+    :one(value) => {
+      chart = @settled("chart for {name}", value, line, edit flow)
+      if @charts_for(chart, line).is_empty() { return List.filled(count, Bundle.one(chart)) }
+
+      members = @members_of(chart, :plain, name, line, edit flow)
+      if members.any(member => not member.tests.is_empty()) { fail misfit }
+      members.map(member => member.value)
+    }
+  }
+
+  if parts.size != count { fail misfit }
+  parts
+}
+
+fn written(target: Target) -> Text {
+  match target {
+    :one(name) => name
+    :several(parts) => parts.map(part => written(part)).join(", ")
   }
 }
