@@ -242,3 +242,208 @@ test "it's ignored in the main block" with scenarios {
     expect ran.exit_code == 0 and ran.stderr == "pond 1 agrees: result = 10\n"
   })
 }
+
+test "a helper's rows are above the row that uses them" with scenarios {
+  script = """
+    def biomass(fish, grams):
+        kg = fish * grams / 1000
+        return kg
+    def feed(fish, grams):
+        kg = biomass(grams=grams, fish=fish)
+        return kg * 0.03
+    """
+  ponds = "fish,grams\n5000,120\n"
+  expect_run(script, ponds, options: "--tabs --function feed", check: ran => {
+    expect ran.exit_code == 0
+    expect ran.stderr.contains("result = 18")
+    expect ran.stdout.lines() == [
+      "Label\tValue\tSource",
+      "fish\t5000\tinput",
+      "grams\t120\tinput",
+      "biomass: fish\t=B2\tline 5",
+      "biomass: grams\t=B3\tline 5",
+      "biomass: kg\t=B4*B5/1000\tline 2",
+      "biomass: result\t=B6\tline 3",
+      "kg\t=B7\tline 5",
+      "result\t=B8*0.03\tline 6",
+    ]
+  })
+}
+
+test "a season's plan reads its charts through helpers" with scenarios {
+  script = """
+    "Eight weeks of feed for one pond."
+    import math
+    BAG_KG = 25
+    TEMPS = [14, 18, 21, 24, 27, 29, 30, 28]
+    CHART = [(15, 0.005), (20, 0.015), (26, 0.025)]
+    FCR = \{"floating": 1.8, "sinking": 2.1}
+    def feed_rate(water_c, top=0.03):
+        for limit, rate in CHART:
+            if water_c < limit:
+                return rate
+        return top
+    def grow(kg, rate, feed_type, days=7):
+        feed = kg * rate * days
+        return feed, kg + feed / FCR[feed_type]
+    def bags(kg):
+        return math.ceil(kg / BAG_KG)
+    def plan(fish, grams, feed_type, warmer=0):
+        kg = fish * grams / 1000
+        total = 0
+        for water_c in TEMPS:
+            feed, kg = grow(kg, feed_type=feed_type, rate=feed_rate(water_c + warmer))
+            total += feed
+        return \{"bags": bags(total), "kg of fish": kg}
+    """
+  ponds = """
+    pond,fish,grams,feed_type,warmer
+    North,5000,120,floating,
+    South,8000,45.5,sinking,-3
+    East,20000,4,floating,2
+    """
+  expect_run(script, ponds, options: "--tabs --function plan", check: ran => {
+    expect ran.exit_code == 0
+    expect ran.stderr.contains("North agrees: result: bags = 45")
+  })
+}
+
+test "a skipped call shows no error, and a helper has its own variables" with scenarios {
+  script = """
+    DAYS = 7
+    def share(kg, pens):
+        kg = kg // pens
+        return kg
+    def over(kg, weeks):
+        DAYS = 0
+        for week in range(weeks):
+            DAYS += kg
+        return weekly(DAYS)
+    def weekly(kg):
+        return kg * DAYS
+    def plan(kg, pens):
+        each = share(kg, pens) - share(-kg, pens) if pens != 0 else 0
+        heavy = pens != 0 and share(kg, pens) > 10
+        light = 0 < pens < share(kg, pens)
+        if pens == 0:
+            return kg, each, heavy, light, over(kg, 2)
+        return kg, each, heavy, light, over(share(kg, pens), 3)
+    """
+  ponds = "pond,kg,pens\nEmpty,50,0\nNorth,50,4\nShort,-7,2\n"
+  expect_run(script, ponds, options: "--tabs --function plan", check: ran => {
+    expect ran.exit_code == 0
+    expect ran.stderr.contains(
+      "North agrees: result 1 = 50, result 2 = 25, result 3 = TRUE, result 4 = TRUE, result 5 = 252"
+    )
+  })
+}
+
+test "a call to a function that's under way is refused" with scenarios {
+  script = """
+    def grow(kg):
+        return eat(kg) + kg
+    def eat(kg):
+        if kg > 100:
+            return 3
+        return grow(kg * 2)
+    def plan(kg):
+        return grow(kg)
+    """
+  ponds = "kg\n500\n"
+  expect_run(script, ponds, options: "--tabs --function plan", check: ran => {
+    expect ran.exit_code == 2 and ran.stdout == ""
+    expect ran.stderr.contains("line 6")
+  })
+}
+
+test "a pond looks up a day of the year, and a row and a column" with scenarios {
+  days = List.filled_by(366, day => "{100 + day}").join(", ")
+  script = """
+    DAILY = [{days}]
+    CHART = [[1, 2, 3], [4, 5], [6, 7, 8]]
+    def feed(day, size, band):
+        return DAILY[day] * CHART[size][band]
+    """
+  ponds = """
+    pond,day,size,band
+    First,0,0,0
+    Last,365,2,2
+    Back,-366,1,-1
+    Late,366,0,0
+    Early,-367,0,0
+    Half,1.5,0,0
+    Wide,0,1,2
+    Low,0,1,-3
+    """
+  expect_run(script, ponds, options: "--tabs", check: ran => {
+    expect ran.exit_code == 0
+    expect ran.stderr.contains("Back agrees: result = 500")
+    expect ran.stderr.count(" fails in both: ") == 5
+  })
+}
+
+test "a key matches exactly, or is missing" with scenarios {
+  script = """
+    PRICE = \{"float": 14, "Float": 16, "sink": 11}
+    EXTRA = \{6: 2, 7: 3}
+    def cost(kind, month, bags):
+        if bags == 0 and kind not in PRICE:
+            return -1
+        return bags * (PRICE[kind] + EXTRA.get(month, 0))
+    """
+  ponds = """
+    pond,kind,month,bags
+    A,float,6,10
+    B,Float,8,10
+    C,sink,7,10
+    D,SINK,7,10
+    E,s*,7,10
+    F,fl?at,7,0
+    G,sink,6.5,1
+    """
+  expect_run(script, ponds, options: "--tabs", check: ran => {
+    expect ran.exit_code == 0
+    expect ran.stderr.contains("B agrees: result = 160")
+    expect ran.stderr.count(" fails in both: ") == 2
+  })
+}
+
+test "loops, sums and `in` go through charts" with scenarios {
+  script = """
+    TEMPS = [18, 24, 21]
+    DAYS = (7, 7, 3, 9)
+    MIX = \{"soy": 3, "corn": 2}
+    def plan(kg, water_c):
+        total = 0
+        for week, temp in enumerate(TEMPS):
+            if week + 1 < len(TEMPS):
+                total += TEMPS[week + 1] - temp
+        for temp, days in zip(TEMPS, DAYS):
+            total += temp * days
+        for name, parts in MIX.items():
+            if name != "corn":
+                total += kg * parts // sum(DAYS)
+        return total + max(TEMPS) - min(DAYS), water_c in TEMPS
+    """
+  ponds = "pond,kg,water_c\nNorth,100,24\nShort,-100,25\n"
+  expect_run(script, ponds, options: "--tabs", check: ran => {
+    expect ran.exit_code == 0
+    expect ran.stderr.contains("Short agrees: result 1 = 369, result 2 = FALSE")
+  })
+}
+
+test "changing a chart is refused" with scenarios {
+  script = """
+    FCR = \{"floating": 1.8, "sinking": 2.1}
+    def worsen(kind):
+        FCR[kind] = 3
+        return 0
+    def feed(gain, kind):
+        return worsen(kind) + gain * FCR[kind]
+    """
+  ponds = "gain,kind\n10,floating\n"
+  expect_run(script, ponds, options: "--tabs --function feed", check: ran => {
+    expect ran.exit_code == 2 and ran.stdout == ""
+    expect ran.stderr.contains("line 3")
+  })
+}
