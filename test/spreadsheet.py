@@ -30,6 +30,8 @@ FUNCTIONS = {
 }
 LOGIC = {"AND": all, "OR": any, "NOT": lambda values: not values[0]}
 NAMES = {"IF", "EXACT", *LOGIC, *FUNCTIONS}
+OF_RANGES = {"SUM": sum, "MIN": min, "MAX": max}
+LOOKUP_NAMES = {"INDEX", "NA", *OF_RANGES}
 
 
 def checked(kind, value):
@@ -69,7 +71,14 @@ def parse_operand(tokens):
         return lambda cells: Fraction(token)
 
     assert tokens.pop(0) == "("
+    if token == "NA":
+        assert tokens.pop(0) == ")"
+        return not_available
+    if tokens[1] == ":":
+        return parse_range_call(token, tokens)
     parts = parse_arguments(tokens)
+    if token == "SUM":
+        return lambda cells: sum(checked(Fraction, part(cells)) for part in parts)
     if token == "IF":
         return lambda cells: parts[1 if checked(bool, parts[0](cells)) else 2](cells)
     if token == "EXACT":
@@ -77,6 +86,26 @@ def parse_operand(tokens):
     if token in LOGIC:
         return lambda cells: LOGIC[token]([checked(bool, part(cells)) for part in parts])
     return lambda cells: Fraction(FUNCTIONS[token](*(checked(Fraction, part(cells)) for part in parts)))
+
+
+def not_available(cells):
+    raise LookupError("#N/A")
+
+
+def parse_range_call(name, tokens):
+    first, _, last, after = (tokens.pop(0) for _ in range(4))
+    addresses = [f"B{row}" for row in range(int(first[1:]), int(last[1:]) + 1)]
+    if after == ")":
+        return lambda cells: OF_RANGES[name](checked(Fraction, cells[address]) for address in addresses)
+
+    assert name == "INDEX"
+    [place] = parse_arguments(tokens)
+
+    def index(cells):
+        at = checked(Fraction, place(cells))
+        assert at.denominator == 1 and 1 <= at <= len(addresses), f"INDEX at {at} could give a neighbor"
+        return cells[addresses[int(at) - 1]]
+    return index
 
 
 def parse_arguments(tokens):
