@@ -5,12 +5,20 @@ import ./fixed { Fixed }
 import ./formula { Formula, number }
 import ./python { Key, Part, Refusal }
 import ./terms { Assigned, Kind, Term, whole_value }
+import ./whole_numbers { python_position }
 
 pub type Chart {
   pub readonly keys: Map<Key, Size>?,  // the position of each of a dict's keys
   pub readonly items: List<Assigned>,
   pub readonly shape: Shape,  // what any one of its items may be
   run: Run?,
+}
+  claim if @run is some(:cells(first)) { @items.size > 0 and are_in_cells_from(first, @items) }
+
+spec fn are_in_cells_from(first: Int, items: [Assigned]) -> Bool {
+  every index, item in items {
+    item.term.formula is :cell(position) and position == first + index
+  }
 }
 
 // Items that are in one cell after another, or are charts with one number after another.
@@ -46,8 +54,10 @@ fn positions_of(keys: [Key]) -> Map<Key, Size> {
 }
 
 fn run_of(items: [Assigned]) -> Run? {
-  first = try items.first()
-  run: Run = match (first.term.formula, first.facts.same) {
+  claim if result is some(:cells(first)) { items.size > 0 and are_in_cells_from(first, items) }
+
+  head = try items.first()
+  run: Run = match (head.term.formula, head.facts.same) {
     (:cell(position), _) => :cells(position)
     (_, some(:chart(id))) => :charts(id)
     else => return none
@@ -89,6 +99,8 @@ pub fn Chart.has_same_keys(self, other: Chart) -> Bool {
 }
 
 fn position_in_list(index: Int, size: Size) -> Size? {
+  claim result == python_position(index, size)
+
   if -size <= index < size { index.floor_mod(size) } else { none }
 }
 
@@ -102,6 +114,13 @@ pub fn Chart.item_at(self, place: Formula) -> Formula? {
 
 // Returns none unless the items are in one cell after another.
 pub fn Chart.range(self) -> Formula? {
+  // It has each item's cell, in order, and no other cell.
+  claim if result is some(cells) {
+    cells is :range(first, last)
+      and last - first + 1 == @items.size
+      and are_in_cells_from(first, @items)
+  }
+
   if @run is some(:cells(first)) { :range(first, first + @items.size - 1) } else { none }
 }
 

@@ -14,6 +14,11 @@ fn Builder.call_helper(
 ) -> Form fails Refusal {
   claim @sheet.inputs == old @sheet.inputs
 
+  // Each of the caller's variables and results keeps its cell.
+  claim if succeeds {
+    identical(@frame, old @frame) and identical(flow.scope.variables, old flow.scope.variables)
+  }
+
   if @under_way.has(name) {
     fail Refusal { line, reason: "`{name}` is already under way, so its rows would never end" }
   }

@@ -1,15 +1,26 @@
 // Formulas that find where something is in a chart. A place counts from 1, as INDEX does, and is 0
 // for what isn't there. None of them uses MATCH or VLOOKUP, which ignore case and have wildcards.
+import ./arithmetic { documented }
 import ./facts { facts_of }
 import ./formula { Formula, branch, number, truth }
 import ./python { Comparison, Expression, Refusal }
+import ./sheet { max_cells }
 import ./terms { Assigned, Scope, Term, arguments_for, condition }
+import ./whole_numbers { python_position }
 
 // One way for a choice to go.
 pub data Case { test: Formula, value: Formula }
 
 // INDEX would drop a fraction, and give a neighboring item or a whole column. So that's ruled out.
 pub fn place_in_list(index: Formula, is_int: Formula, size: Size) -> Formula {
+  // For an int, it's the place of Python's item, and 0 exactly where Python has no item.
+  claim every cells: List<Int> {
+    if size <= max_cells and documented(index, cells) is some(whole) and holds(is_int, cells) {
+      documented_choice(result, cells)
+        == if python_position(whole, size) is some(at) { at + 1 } else { 0 }
+    }
+  }
+
   if size == 0 or is_int == truth(false) { return number(0.0) }
 
   is_inside: List<Formula> = [
@@ -18,6 +29,32 @@ pub fn place_in_list(index: Formula, is_int: Formula, size: Size) -> Formula {
   ]
   place = Formula.infix(:add, :call(:mod, [index, number(F64(size))]), number(1.0))
   branch(:call(:all_of, arguments_for(:all_of, is_int) + is_inside), place, number(0.0))
+}
+
+// What spreadsheets document IF to give, for the tests that `holds` covers.
+spec fn documented_choice(formula: Formula, cells: [Int]) -> Int? {
+  match formula {
+    :call(:branch, [test, a, b]) => documented(if holds(test, cells) { a } else { b }, cells)
+    else => documented(formula, cells)
+  }
+}
+
+// It's false for any test that isn't covered here.
+spec fn holds(test: Formula, cells: [Int]) -> Bool {
+  match test {
+    :call(:all_of, parts) => every part in parts { holds(part, cells) }
+    :infix(operator, left, right) => {
+      documented(left, cells) is some(a)
+        and documented(right, cells) is some(b)
+        and match operator {
+          :equal => a == b
+          :less => a < b
+          :at_least => a >= b
+          else => false
+        }
+    }
+    else => false
+  }
 }
 
 // Returns a formula for whether Python has an int for the expression, whose value is in the term.

@@ -5,6 +5,9 @@ part of translate
 fn Builder.in_steps(edit self, expression: Expression, edit flow: Flow) -> Expression
     fails Refusal {
   claim @sheet.inputs == old @sheet.inputs
+  claim if succeeds {
+    identical(@frame, old @frame) and identical(flow.scope.variables, old flow.scope.variables)
+  }
 
   line = expression.line
   form: Form = match expression.form {
@@ -69,6 +72,9 @@ fn Builder.settled_in_steps(
   edit flow: Flow,
 ) -> Assigned fails Refusal {
   claim @sheet.inputs == old @sheet.inputs
+  claim if succeeds {
+    identical(@frame, old @frame) and identical(flow.scope.variables, old flow.scope.variables)
+  }
 
   plain = @in_steps(expression, edit flow)
   @settled(name, assigned(plain, flow.scope), expression.line, edit flow)
@@ -77,6 +83,9 @@ fn Builder.settled_in_steps(
 fn Builder.all_in_steps(edit self, expressions: [Expression], edit flow: Flow) -> List<Expression>
     fails Refusal {
   claim @sheet.inputs == old @sheet.inputs
+  claim if succeeds {
+    identical(@frame, old @frame) and identical(flow.scope.variables, old flow.scope.variables)
+  }
 
   var all = List<Expression>()
   for expression in expressions { all.push(@in_steps(expression, edit flow)) }
@@ -86,6 +95,9 @@ fn Builder.all_in_steps(edit self, expressions: [Expression], edit flow: Flow) -
 fn Builder.bindings_in_steps(edit self, bindings: [Binding], edit flow: Flow) -> List<Binding>
     fails Refusal {
   claim @sheet.inputs == old @sheet.inputs
+  claim if succeeds {
+    identical(@frame, old @frame) and identical(flow.scope.variables, old flow.scope.variables)
+  }
 
   var all = List<Binding>()
   for binding in bindings {
@@ -103,6 +115,9 @@ fn Builder.in_steps_if(
   edit flow: Flow,
 ) -> Expression fails Refusal {
   claim @sheet.inputs == old @sheet.inputs
+  claim if succeeds {
+    identical(@frame, old @frame) and identical(flow.scope.variables, old flow.scope.variables)
+  }
 
   flow.inner_tests.push(InnerTest { test })
   plain = @in_steps(operand, edit flow)
@@ -118,6 +133,9 @@ fn Builder.chain_in_steps(
   edit flow: Flow,
 ) -> Form fails Refusal {
   claim @sheet.inputs == old @sheet.inputs
+  claim if succeeds {
+    identical(@frame, old @frame) and identical(flow.scope.variables, old flow.scope.variables)
+  }
 
   depth = flow.inner_tests.size
   start = @in_steps(first, edit flow)

@@ -49,3 +49,9 @@ pub spec fn keeps_meaning(term: Term, expression: Expression, scope: Scope) -> B
     }
   }
 }
+
+// Which of a list's items an index picks, from 0. Python adds the size to a negative index, once.
+pub spec fn python_position(index: Int, size: Int) -> Int? {
+  position = if index < 0 { index + size } else { index }
+  if 0 <= position < size { position } else { none }
+}
