@@ -54,7 +54,18 @@ pub type Places = Int where -15 <= it <= 15
 // the exact halves at one place are the odd multiples of 0.25, at two places of 0.125, and so on.
 pub fn round_half_even(x: Formula, places: Places) -> Formula {
   period = if places >= 0 { 0.5.powi(places) } else { 10.0.powi(-places) }
-  is_half = Formula.infix(:equal, :call(:mod, [x, number(period)]), number(period / 2.0))
-  halved = Formula.call(:round, [:infix(:divide, x, number(2.0)), number(F64(places))])
-  branch(is_half, :infix(:multiply, number(2.0), halved), :call(:round, [x, number(F64(places))]))
+  rounded(x, number(F64(places)), number(period), number(period / 2.0))
+}
+
+// This is the same, for places that the manager may change.
+pub fn round_half_even_following(x: Formula, places: Formula) -> Formula {
+  base = branch(:infix(:at_least, places, number(0.0)), number(2.0), number(10.0))
+  period = Formula.call(:power, [base, :negate(places)])
+  rounded(x, places, period, :infix(:divide, period, number(2.0)))
+}
+
+fn rounded(x: Formula, places: Formula, period: Formula, half_period: Formula) -> Formula {
+  is_half = Formula.infix(:equal, :call(:mod, [x, period]), half_period)
+  halved = Formula.call(:round, [:infix(:divide, x, number(2.0)), places])
+  branch(is_half, :infix(:multiply, number(2.0), halved), :call(:round, [x, places]))
 }

@@ -80,3 +80,10 @@ test "any other call is refused" {
   )
   expect refusal(returning(call)).starts_with("3: ")
 }
+
+test "places that are looked up follow the chart's cell" {
+  places = each(-2..=3)
+  source = "P = \{'kg': {places}}\ndef f(a): return round(a / 16, P['kg']), round(a * 5, P['kg'])"
+  expect cells(source).contains("ROUND(B4,B3)")
+  for a in -50..=50 { expect verdict(source, [:whole(a)]) is :agrees(_) }
+}

@@ -208,7 +208,14 @@ pub fn wrong_kind(needed: Kind, found: Kind, line: Int) -> Refusal {
 fn call(name: Str, arguments: [Expression], line: Int, scope: Scope) -> Formula fails Refusal {
   match (name, arguments) {
     ("round", [x]) => calls.round_half_even(numeric(x, scope), 0)
-    ("round", [x, places]) => calls.round_half_even(numeric(x, scope), fixed_places(places, scope))
+    ("round", [x, places]) => {
+      (operand, fixed) = (numeric(x, scope), fixed_places(places, scope))
+      if facts_of(places, scope).source == :lookup {
+        calls.round_half_even_following(operand, numeric(places, scope))
+      } else {
+        calls.round_half_even(operand, fixed)
+      }
+    }
     else => calls.call(name, arguments.map(argument => numeric(argument, scope))) else {
       given = arguments.size.with_noun("argument", "arguments")
       fail Refusal { line, reason: "`{name}` with {given} has no spreadsheet form" }
