@@ -62,7 +62,8 @@ None.
 - A whole number that's the same for every pond stays so as an argument.
 - These are refused at the call's line: arguments that don't fit, a call outside any function, and a
   call to a function that's already under way. A function that's never called isn't translated.
-- A call is refused if 1,000 are already under way, since Python would stop.
+- A call is refused if 1,000 are already under way, since Python would stop. So is one that's
+  inside more than 10,000 blocks and operators, counting its callers'.
 
 ### Charts
 - A chart is a constant list, tuple or dict, whose items may be charts. A dict's keys are all texts or

@@ -4,6 +4,9 @@ part of translate
 // Python stops with a RecursionError before it has this many calls under way.
 const max_calls = 1000
 
+// Each function nests at most 120 deep, but that adds up through calls, and the stack has an end.
+const max_depth = 10_000
+
 // Returns what stands for the call's value, or for each part of its tuple.
 fn Builder.call_helper(
   edit self,
@@ -25,6 +28,10 @@ fn Builder.call_helper(
 
   if @under_way.size >= max_calls {
     fail Refusal { line, reason: "this is more calls, one inside another, than Python allows" }
+  }
+
+  if @depth > max_depth {
+    fail Refusal { line, reason: "this is nested too deeply, so split it into steps" }
   }
 
   helper = copy (@helpers.get(name) else panic("every function that's called was read"))

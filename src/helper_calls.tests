@@ -260,3 +260,12 @@ test "any other use of a tuple is refused, and so is a helper's dict" {
   source = "{split}def named(a): return \{'a': a}\ndef f(a, b):\n  {statement}\n  return a"
   expect refusal(source).starts_with("6: ")
 }
+
+test "so is one that nests too deeply in all" {
+  var source = "def f(a): return g1(a)\ndef g200(a): return a\n"
+  for n in 1..200 {
+    source.add("def g{n}(a): return {"-".repeat(100)}g{n + 1}(a)\n")
+  }
+
+  expect refusal(source).ends_with("nested too deeply, so split it into steps")
+}

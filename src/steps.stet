@@ -10,6 +10,7 @@ fn Builder.in_steps(edit self, expression: Expression, edit flow: Flow) -> Expre
   }
 
   line = expression.line
+  @depth += 1
   form: Form = match expression.form {
     :literal(_) | :variable(_) | :step(_) => expression.form
     :negative(operand) => :negative(@in_steps(operand, edit flow))
@@ -62,6 +63,7 @@ fn Builder.in_steps(edit self, expression: Expression, edit flow: Flow) -> Expre
     :helper_call(name, arguments) => @call_helper(name, arguments, line, edit flow)
   }
 
+  @depth -= 1
   Expression { line, form }
 }
 

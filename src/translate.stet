@@ -63,6 +63,7 @@ type Builder {
   frame: Frame = Frame {},           // for the innermost of those
   passes: List<Text> = [],           // where each enclosing loop has got to, as in "week 3"
   charts: List<Frozen<Chart>> = [],  // by their numbers
+  depth: Int = 0,                    // how many blocks and expressions are under way
   named_charts: Map<Text, Size> = Map(),
 }
 
@@ -105,6 +106,7 @@ fn Builder.body(edit self, statements: [Statement], last_line: Int, take flow: F
 fn Builder.block(edit self, statements: [Statement], take start: Flow) -> Exits fails Refusal {
   claim @sheet.inputs == old @sheet.inputs
 
+  @depth += 1
   var exits = Exits { onward: start }
   for statement in statements {
     var flow = exits.onward.take() else break
@@ -112,6 +114,7 @@ fn Builder.block(edit self, statements: [Statement], take start: Flow) -> Exits 
     exits.onward = exits.absorb(@statement(statement, flow))
   }
 
+  @depth -= 1
   exits
 }
 
