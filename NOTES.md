@@ -1,7 +1,11 @@
 # Notes
 
 ## Open questions about the spec
-None.
+- **Is it enough to report an index that's a whole float?** Python stops at `RATES[2.0]`, but a cell
+  can't tell 2.0 from 2. The sheet shows an error where the script's own arithmetic makes it plain
+  (README.md has the cases). For the rest, such as a pond's `2.0`, it gives `RATES[2]`, which falls
+  short of rule 8, and a sample pond is reported as differing. The only other way is to refuse every
+  index that isn't inside `int(…)`, which would include the ticket's `RATES[month - 1]`.
 
 ## Rules that must always hold
 1. No cell ever depends on itself, directly or through other cells.
@@ -56,7 +60,8 @@ None.
 ### Helpers
 - A function may call the script's others in any expression, with arguments by position, by name or
   from a plain default. A helper may do all that the chosen function may, and has its own variables.
-- A helper returns a value, or a tuple that its caller unpacks or returns.
+- A helper returns a value, or a tuple that its caller unpacks or returns. So `t = grow(kg)` is refused
+  for a tuple, and so is a call to a helper that returns a dict. A call can't be a statement by itself.
 - Each call has its own rows, above the row that uses it: one for each parameter, in order, with the
   call's line, and then the body's. Their labels begin with the innermost helper's name.
 - A whole number that's the same for every pond stays so as an argument.
@@ -68,14 +73,17 @@ None.
 ### Charts
 - A chart is a constant list, tuple or dict, whose items may be charts. A dict's keys are all texts or
   all whole numbers, and a repeated key is refused. So is changing a chart.
+- A key is spelled out, and isn't a name. A chart can't be written inside a function, or be a result.
 - Each value has one cell, such as `FCR['sinking']` or `CHART[1][0]`. If it's changed, every lookup
   follows, except where it fixed a loop's length or an index.
 - An index or a key may differ from pond to pond, at any level. A negative index counts from the end.
   Text matches exactly, in case too, with no wildcards.
 - A missing key, or an index that's out of range or has a fraction, shows an error. A fixed one that's
-  missing is refused, unless a test may skip it.
+  missing is refused, unless a test may skip it. A key of the wrong kind counts as missing.
+- A lookup that may give several kinds of value can be returned, but not calculated with.
 - A chart also has `in`, `not in`, `.get(key, default)` and `len`, and one of numbers has `sum`, `min`
-  and `max`.
+  and `max`. TRUE and FALSE don't count as numbers there, and `.get` needs its default.
 - A loop may go over a chart, its `.items()`, `.keys()` or `.values()`, or `enumerate` or `zip` of
-  charts, and may unpack each row.
+  charts, and may unpack each row. The chart may differ from pond to pond, in length too. Unpacking is
+  refused if any row that it may meet has the wrong length.
 - A pond can look up a list of 366 items, or a dict of 100, within the limits on a formula.

@@ -44,8 +44,9 @@ blank, so the last row with a label holds that variable's final value.
 - The CSV file has a column for each input, and may have a `pond` column of names. A value is a
   number, TRUE, FALSE or text. A blank or a missing column gets the input's default, if that's a plain
   value such as `0`, and not a name such as `RATE`.
-- `--tabs` prints rows to paste into a spreadsheet at A1. Change only the input cells: a constant
-  that counted a loop's weeks or chose a list's item can't add rows or move references.
+- `--tabs` prints rows to paste into a spreadsheet at A1. Change only the input cells and a
+  chart's values: a constant that counted a loop's weeks or chose a chart's item can't add rows or move
+  references.
 - `--function NAME` chooses the function, if the script has several.
 
 | Exit code | Meaning |
@@ -61,10 +62,11 @@ to your files or the network.
 ## What can be translated
 - Assignments, `+ - * / // % **`, comparisons, `in (…)`, `and`, `or`, `not` and `x if test else y`.
 - `if`, `elif`, `else`, and `return` of a value, a tuple or a dict.
-- `for` over a fixed `range` or a list, with `break` and `continue`.
+- `for` over a fixed `range`, a list or a chart, with `break` and `continue`.
 - `abs`, `min`, `max`, `round`, `int`, `float`, `pow`, and math's `floor`, `ceil`, `trunc`, `fabs`,
   `sqrt`, `exp`, `log`, `log10`, `pow`, `pi`, `e` and `tau`.
-- Constants and lists of constants, outside the function.
+- Constants and charts, outside the function.
+- Calls to the script's other functions.
 
 Anything else is refused with its line number. So is a top-level import that the check can't load,
 such as `import tkinter`. Move it under `if __name__ == "__main__":`, where it's ignored.
@@ -77,6 +79,69 @@ a float.
 `a // b` becomes `ROUND((a-MOD(a,b))/b,0)`, since `INT(a/b)` can be one too high. It's exact for whole
 numbers of up to 15 digits. For fractions, whole bags and what's left over add back to the stock, apart
 from rounding in the last digits.
+
+## Charts and helpers
+```python
+RATES = [0.01, 0.02, 0.03]
+FCR = {"floating": 1.8, "sinking": 2.1}
+
+def gain(feed, feed_type="floating"):
+    return feed / FCR[feed_type]
+
+def plan(kg, month, feed_type):
+    feed = kg * RATES[month - 1] * 30
+    return feed, kg + gain(feed, feed_type)
+```
+
+    tmp/main examples/charts.py examples/charts.csv --function plan
+
+```text
+Cell  Line  Label                               Input     Value  Formula
+B2          kg                                    600
+B3          month                                   3
+B4          feed_type                      "floating"
+B5       1  RATES[0]                                       0.01  =0.01
+B6       1  RATES[1]                                       0.02  =0.02
+B7       1  RATES[2]                                       0.03  =0.03
+B8       2  FCR['floating']                                 1.8  =1.8
+B9       2  FCR['sinking']                                  2.1  =2.1
+B10      8  key for RATES[month - 1]                          2  =B3-1
+B11      8  place of RATES[month - 1]                         3  =IF(AND(MOD(B10,1)=0,MOD(B3,1)=0,B10>=-3,B10<3),MOD(B10,3)+1,0)
+B12      8  value of RATES[month - 1]                      0.03  =IF(B11=0,NA(),INDEX(B5:B7,B11))
+B13      8  feed                                            540  =B2*B12*30
+B14      9  gain: feed                                      540  =B13
+B15      9  gain: feed_type                            floating  =B4
+B16      5  gain: place of FCR[feed_type]                     1  =IF(EXACT(B15,"floating"),1,IF(EXACT(B15,"sinking"),2,0))
+B17      5  gain: value of FCR[feed_type]                   1.8  =IF(B16=0,NA(),INDEX(B8:B9,B16))
+B18      5  gain: result                                    300  =B14/B17
+B19      9  result 1                                        540  =B13
+B20      9  result 2                                        900  =B2+B18
+North agrees: result 1 = 540, result 2 = 900
+South agrees: result 1 = 105, result 2 = 400
+Nursery fails in both: B17, gain: value of FCR[feed_type], shows #N/A, and the script stops with KeyError: 'crumble'
+```
+
+**A helper** is any of the script's functions that the chosen one calls, directly or not. Each call gets
+its own rows, whose labels begin with the helper's name. Arguments go by position or name, or take a
+plain default. A helper returns a value, or a tuple that its caller unpacks or returns. It can't call a
+function that's already under way. A call that the script would skip shows no error.
+
+**A chart** is a constant list, tuple or dict, and may have charts as its items. A dict's keys are all
+texts or all whole numbers. The script can't change a chart, but you can change a value's cell, and
+every lookup follows, except where that value fixed a loop's length or an index.
+- `CHART[size][band]` may differ from pond to pond, at any level. A negative index counts from the end,
+  and text matches exactly. A "place of" row counts from 1, and is 0 for what isn't there.
+- A missing key, or an index that's out of range or has a fraction, shows #N/A. One that's the same for
+  every pond is refused instead, unless a test may skip it.
+- A chart also has `in`, `not in`, `.get(key, default)`, `len`, `sum`, `min` and `max`.
+- A loop may go over a chart, its `.items()`, `.keys()` or `.values()`, or `enumerate` or `zip` of
+  those, and may unpack each row.
+- A row that holds a whole chart, as after `row = CHART[size]`, shows a number that stands for it.
+
+Python stops at an index that's a float, even 2.0, but a spreadsheet can't tell that from 2. The sheet
+shows #N/A for the usual cases, such as `RATES[days / 7]`, and `RATES[temp // 5]` when `temp` has a
+fraction. It can miss others, such as a pond's `2.0`, or a variable that's a float in only one branch.
+It then gives item 2, and a sample pond is reported as differing.
 
 ## Where spreadsheets vary
 In Python, `68.1 % 22.7` is all but 22.7, and `0.3 - 0.1 - 0.2` is a little below 0. A spreadsheet may
@@ -114,7 +179,14 @@ turned into text. Those two steps are only tested.
   zero, and so is finding the cell that holds each variable.
 - Such an expression also has Python's value as a range's bound, an index or `round`'s places, given
   the right value for each variable in it. A range has just the values that it has in Python. Making
-  rows from those values, and picking a list's item, are only tested.
+  rows from those values is only tested.
+- A fixed index picks the list's item that Python does, or none where Python has none. For an index
+  that differs by pond, the formula for its place gives that same item's place, or 0. That's for a whole
+  number that passes the formula's test for an int, and given exact arithmetic. The range that INDEX
+  reads has each of the chart's cells, in order, and no other. The test for an int, a dict's keys,
+  choosing among a chart's rows, and putting these parts together are only tested.
+- After a call, each of its caller's variables and results still has the cell that it had. That the
+  call's own rows are right, and show no error when it's skipped, is only tested.
 - A pond agrees exactly when the script returned and, in both workings, no cell shows an error and
   every result is the same. An int, a text, True and False have to match exactly, though a cell's 1 or
   0 will do for True or False. A float has to match to nine digits, even if it has no fraction, or in
@@ -138,6 +210,8 @@ made on the formulas before they're written as text.
   lists, branches and loops go through the built program. A separate evaluator works out what's
   printed and compares it with Python, on ponds that the program wasn't shown too. Between them, those
   scripts have to use every spreadsheet function.
+- Charts and helpers, in the same way. Each of those sheets is also worked out with every chart's values
+  typed over, and compared with a script that has the new values.
 - That a fraction's quotient and remainder add back to the dividend, in both workings.
 - The refusals and their lines, and that a script which can be translated is accepted.
 - That the sheet has the constants that the function sees, and an error wherever Python stops.

@@ -1,12 +1,14 @@
 #!/bin/sh
-# Runs the built program, $PROGRAM, on README's example, the largest sheet and a long file of ponds.
+# Runs the built program, $PROGRAM, on README's examples, the largest sheet and a long file of ponds.
 set -eu
 project=$(dirname "$0")/..
 
-# README shows what the example prints, on both streams.
+# README shows what the examples print, on both streams, and the second one's script.
 "$PROGRAM" "$project/examples/catfish.py" "$project/examples/ponds.csv" > sheet 2> report
+"$PROGRAM" "$project/examples/charts.py" "$project/examples/charts.csv" --function plan > sheet2 2> report2
 sed -n '/^```text$/,/^```$/p' "$project/README.md" | grep -v '^```' > expected
-cat sheet report | diff expected -
+cat sheet report sheet2 report2 | diff expected -
+sed -n '/^```python$/,/^```$/p' "$project/README.md" | grep -v '^```' | diff "$project/examples/charts.py" -
 
 # Prints a script whose sheet fills every row of a spreadsheet, with the given extra line.
 full_script() {
@@ -36,6 +38,20 @@ def f(a):
  return a
 END
 timeout 10 "$PROGRAM" hourly.py ponds.csv > sheet
+
+# So does a year of days that each look up a list of 366 items and a dict of 100, through a helper.
+cat > daily.py <<END
+DAILY = [$(seq -s, 366)]
+PRICE = {$(seq 0 99 | sed 's/.*/&: 1&,/' | tr -d '\n')}
+def cost(day):
+ return DAILY[day] * PRICE[day % 100]
+def f(a):
+ total = 0
+ for day in range(366):
+  total += cost(day + a)
+ return total
+END
+timeout 10 "$PROGRAM" daily.py ponds.csv --function f > sheet
 
 # Only the last of 100,001 ponds differs.
 printf 'def f(a): return a * a\n' > square.py
