@@ -68,7 +68,8 @@ def read(source, function):
     reader = Reader(functions, assigned_names(node for node in module.body if isinstance(node, ASSIGNMENTS)))
     constants = reader.top_level(module)
     body = reader.body(chosen)
-    return Script(function, chosen.end_lineno, parameters, sorted(local_names(chosen)), constants, body, reader.helpers())
+    helpers = reader.helpers()
+    return Script(function, chosen.end_lineno, parameters, sorted(local_names(chosen)), constants, body, helpers)
 
 
 def run(source, function, arguments):

@@ -62,8 +62,8 @@ type Builder {
   under_way: Set<Text>,              // the functions that have been called, and haven't returned
   frame: Frame = Frame {},           // for the innermost of those
   passes: List<Text> = [],           // where each enclosing loop has got to, as in "week 3"
-  charts: List<Frozen<Chart>> = [],  // by their numbers
   depth: Int = 0,                    // how many blocks and expressions are under way
+  charts: List<Frozen<Chart>> = [],  // by their numbers
   named_charts: Map<Text, Size> = Map(),
 }
 

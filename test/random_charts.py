@@ -74,7 +74,8 @@ def block(rng, depth, in_loop, returning):
     for _ in range(rng.randint(1, 2)):
         kind, body = rng.random(), lambda in_loop: ["    " + line for line in block(rng, depth - 1, in_loop, returning)]
         if depth > 0 and kind < 0.3:
-            lines += ["if <t>:", *body(in_loop)] + rng.choice([[], ["elif <t>:", *body(in_loop)], ["else:", *body(in_loop)]])
+            lines += ["if <t>:", *body(in_loop)]
+            lines += rng.choice([[], ["elif <t>:", *body(in_loop)], ["else:", *body(in_loop)]])
         elif depth > 0 and kind < 0.5:
             lines += [f"for {rng.choice(LOOPS)}:", *body(True)]
         else:
@@ -178,7 +179,7 @@ def main(count):
         printed |= functions
 
     errors = outcomes.count(None)
-    assert len(outcomes) / 20 < errors < len(outcomes) / 2, f"there should be both results and errors, not {errors} errors"
+    assert len(outcomes) / 20 < errors < len(outcomes) / 2, f"{errors} errors is too few or too many"
     assert printed >= LOOKUP_NAMES, f"no script needed {LOOKUP_NAMES - printed}"
     print(f"{count} scripts agreed on {len(outcomes) - errors} results and {errors} errors")
 
