@@ -1,11 +1,12 @@
 # Notes
 
 ## Open questions about the spec
-- **Is it enough to report an index that's a whole float?** Python stops at `RATES[2.0]`, but a cell
-  can't tell 2.0 from 2. The sheet shows an error where the script's own arithmetic makes it plain
-  (README.md has the cases). For the rest, such as a pond's `2.0`, it gives `RATES[2]`, which falls
-  short of rule 8, and a sample pond is reported as differing. The only other way is to refuse every
-  index that isn't inside `int(…)`, which would include the ticket's `RATES[month - 1]`.
+- **Should a default such as `fcr=FCR[USUAL]` follow a change to `USUAL`?** It follows the chart's
+  value, but as everywhere else, a constant that chose a chart's item can't move a reference. The same
+  goes for a helper's `kind=USUAL` that it looks up, since that works as if it had been passed.
+- **Should `fcr=FCR.get("sinking", 2)` be allowed as a default?** A constant may be that, but it was
+  refused as a call that could change a constant, and the ticket keeps all those refusals. So it's
+  still refused, as are `.keys()` and `.values()`. Naming it as a constant first works.
 
 ## Rules that must always hold
 1. No cell ever depends on itself, directly or through other cells.
@@ -18,7 +19,11 @@
 7. Whole bags and what's left over add back to the stock, in both workings, apart from rounding in the
    last digits.
 8. A lookup gives the script's item, or an error where the script stops, and never a neighboring item.
+   The one exception is an index that's a whole float, such as 2.0, which a cell can't tell from 2. It
+   may give item 2 where the script stops, and then a sample pond is reported as differing.
 9. A call never disturbs its caller's values or another call's, and one that's skipped shows no error.
+10. A default gives the figure that the script uses, and a pond's own value always wins.
+11. A default that no pond or call needs changes nothing in the sheet.
 
 ## Other rules
 - Formulas use the English names and the commas that Excel, LibreOffice and Google Sheets share.
@@ -36,10 +41,9 @@
 - A variable can be read only where every branch has given it a value, whatever the tests are.
 - Every path has to return, and every return has to give the same results in the same order.
 - An input's kind comes from the ponds, not from its annotation, and is the same in every pond.
-- A default counts only if it's a plain value. For one such as `rate=RATE`, the ponds need a column.
-- Other defaults, and annotations, get no cells, so one that could change a constant is refused, in
-  any of the script's functions. That's a `:=`, a comprehension, or any call but a plain one of
-  math's functions, `abs`, `float`, `int`, `len`, `max`, `min`, `pow`, `round` or `sum`.
+- A default or an annotation that could change a constant is refused, needed or not, in any of the
+  script's functions. That's a `:=`, a comprehension, or any call but a plain one of math's
+  functions, `abs`, `float`, `int`, `len`, `max`, `min`, `pow`, `round` or `sum`.
 - A constant can't have the name of a function or an import, or be `__name__`.
 - A column that names no input is refused, so that a misspelled one can't be ignored.
 - Text can be compared with `==`, `!=` and `in (…)`, but not ordered, joined or used as a test.
@@ -57,9 +61,25 @@
   Its error shows there even if the loop ends early, since Python would stop.
 - The function gets a minute for each pond. After that the run ends with exit code 2.
 
+### Defaults
+- A default may be anything that a constant may be. It has the constants as they are at its `def`, and
+  no parameter or variable hides them.
+- A pond with a blank, or with no column, takes the default. Its kind has to match the other ponds'.
+  One that may be of several kinds goes with any, and the input can then only be returned.
+- If the first pond takes a default that isn't a plain value, the input's cell holds its formula, in
+  its usual place. The text table shows it under Value and Formula.
+- When a call leaves out an argument, the parameter's row holds the default's formula, as if it had
+  been passed.
+- Any other rows that a default needs are made once, and are never skipped. An input's go below the
+  constants, and a helper's go above the first call that needs them.
+- A default that can't be translated, or an input's that's a whole chart, is refused with the line on
+  which it starts, but only if a pond or a call needs it.
+- A default such as `1 / 0` stops the script for every pond. One whose sheet doesn't use it is reported
+  as differing.
+
 ### Helpers
 - A function may call the script's others in any expression, with arguments by position, by name or
-  from a plain default. A helper may do all that the chosen function may, and has its own variables.
+  from a default. A helper may do all that the chosen function may, and has its own variables.
 - A helper returns a value, or a tuple that its caller unpacks or returns. So `t = grow(kg)` is refused
   for a tuple, and so is a call to a helper that returns a dict. A call can't be a statement by itself.
 - Each call has its own rows, above the row that uses it: one for each parameter, in order, with the
