@@ -140,7 +140,7 @@ test "a fixed whole number stays so as an argument, and as a result" {
 }
 
 test "arguments that don't fit are refused at the call's line" {
-  source = "N = 1\ndef g(a, /, b, c=1, *, d=N): return a\ndef f(a):\n  return (1 +\n    g(?))"
+  source = "N = 1\ndef g(a, /, b, c=N, *, d): return a\ndef f(a):\n  return (1 +\n    g(?))"
   expect refusal(source.replace("?", each("1, 2, d=3", "1, d=3, c=2, b=1"))) == "accepted"
   misfit = each(
     "1, d=3",

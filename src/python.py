@@ -10,8 +10,9 @@ import unicodedata
 import warnings
 
 from stet import (
-    Action, Answer, Arithmetic, Arm, Binding, Branch, Comparison, Contents, Expression, Form, Helper, Item, Key,
-    Literal, Logic, Loop, Parameter, Part, Refusal, Script, Sequence, Statement, Summary, Target, WhichFunction,
+    Action, Answer, Arithmetic, Arm, Binding, Branch, Comparison, Contents, Default, DefaultValue, Expression, Form,
+    Helper, Item, Key, Literal, Logic, Loop, Parameter, Part, Refusal, Script, Sequence, Statement, Summary, Target,
+    WhichFunction,
 )
 
 # A warning about the script's style would be mixed into the report on standard error.
@@ -176,12 +177,26 @@ def parameters_of(function):
     if rest := arguments.vararg or arguments.kwarg:
         raise Refusal(rest.lineno, f"`{rest.arg}` stands for any number of inputs, so it can't have one cell")
 
+    defaults = defaults_of(function)
+    return [
+        Parameter(argument.arg, argument.lineno, plain_value(defaults.get(argument.arg)))
+        for argument in arguments.posonlyargs + arguments.args + arguments.kwonlyargs
+    ]
+
+
+def defaults_of(function):
+    """Returns the node for each parameter that has a default."""
+    arguments = function.args
     positional = arguments.posonlyargs + arguments.args
     defaults = [None] * (len(positional) - len(arguments.defaults)) + arguments.defaults + arguments.kw_defaults
-    return [
-        Parameter(argument.arg, argument.lineno, literal_of(default))
-        for argument, default in zip(positional + arguments.kwonlyargs, defaults)
-    ]
+    return {argument.arg: default for argument, default in zip(positional + arguments.kwonlyargs, defaults) if default}
+
+
+def plain_value(default):
+    try:
+        return literal_of(default)
+    except Refusal:  # That's left until the default is needed.
+        return None
 
 
 def local_names(function):
@@ -189,12 +204,11 @@ def local_names(function):
 
 
 def fitted_arguments(call, function):
-    """Returns the node for each parameter, as Python pairs them: those that are given, in order, then the defaults."""
+    """Returns the node for each parameter that's given an argument, as Python pairs them."""
     def misfit(reason):
         return Refusal(call.lineno, f"`{function.name}` {reason}")
 
-    parameters = parameters_of(function)
-    names = [parameter.name for parameter in parameters]
+    names = [parameter.name for parameter in parameters_of(function)]
     if any(isinstance(node, ast.Starred) for node in call.args) or any(each.arg is None for each in call.keywords):
         raise misfit("has to be given its arguments one by one, with no * or **")
     if len(call.args) > len(names) - len(function.args.kwonlyargs):
@@ -207,11 +221,10 @@ def fitted_arguments(call, function):
         if keyword.arg in given:
             raise misfit(f"is given `{keyword.arg}` twice")
         given[keyword.arg] = keyword.value
-    for parameter in parameters:
-        if parameter.name not in given:
-            if parameter.default is None:
-                raise misfit(f"needs an argument for `{parameter.name}`, which has no plain value as its default")
-            given[parameter.name] = ast.copy_location(ast.Constant(value_of(parameter.default)), call)
+    defaults = defaults_of(function)
+    for name in names:
+        if name not in given and name not in defaults:
+            raise misfit(f"needs an argument for `{name}`, which has no default")
     return given
 
 
@@ -284,7 +297,7 @@ def imported_names(node, alias):
 
 
 def untranslated_parts(node):
-    """Returns every node in the statement's defaults and annotations. Python runs them, but they get no cells."""
+    """Returns every node in the statement's defaults and annotations. Python runs them, even if they get no cells."""
     match node:
         case ast.FunctionDef():
             parts = [node.args, node.returns]
@@ -347,11 +360,13 @@ class Reader:
 
     @contextlib.contextmanager
     def nested(self, node, levels):
-        self.depth += levels
-        if self.depth > MAX_DEPTH:
+        if self.depth + levels > MAX_DEPTH:
             raise Refusal(node.lineno, "this is nested too deeply, so split it into steps")
-        yield
-        self.depth -= levels
+        self.depth += levels
+        try:
+            yield
+        finally:
+            self.depth -= levels
 
     def body(self, function):
         self.local_names, self.is_in_function = local_names(function), True
@@ -392,8 +407,8 @@ class Reader:
             match node:
                 case ast.FunctionDef(decorator_list=[decorator, *_]):
                     raise Refusal(decorator.lineno, "a decorator has no spreadsheet form")
-                case ast.FunctionDef():
-                    pass
+                case ast.FunctionDef(name):
+                    constants += [self.default(name, *each) for each in defaults_of(node).items()]
                 case ast.Import() | ast.ImportFrom():
                     self.add_import(node)
                 case ast.Expr(ast.Constant()):
@@ -426,6 +441,19 @@ class Reader:
                 self.charts.add(name)
                 return [Statement(node.lineno, Action.define(name, contents))]
         return self.statement(node)
+
+    def default(self, function, parameter, node):
+        """Reads it as a constant's value. A refusal is kept, since nothing may need this default."""
+        try:
+            if isinstance(node, CHARTS):
+                value = DefaultValue.chart(self.contents(parameter, node))
+            else:
+                with self.nested(node, 2):
+                    value = DefaultValue.expression(self.expression(node))
+        except Refusal as refusal:
+            value = DefaultValue.untranslatable(refusal.reason)
+        reads = [part.id for part in ast.walk(node) if isinstance(part, ast.Name)]
+        return Statement(node.lineno, Action.default(Default(function, parameter, reads, value)))
 
     def contents(self, label, node):
         if not isinstance(node, ast.Dict):

@@ -26,7 +26,7 @@ pub type Form =
   | lookup(wording: Text, chart: Expression, key: Expression, default: Expression?)  // or a .get
   | contains(wording: Text, item: Expression, chart: Expression, part: Part)
   | summary(wording: Text, summary: Summary, chart: Expression, part: Part)
-  | helper_call(Text, List<Binding>)  // It has an argument for each parameter, in any order.
+  | helper_call(Text, List<Binding>)  // It has the arguments that are given, in order.
   | tuple(List<Expression>)           // It's only unpacked or returned.
   | step(Size)                        // Python never gives this. See steps.stet.
 
@@ -55,11 +55,17 @@ pub type Action =
   | assign(List<Binding>)  // All at once, as in `a, b = b, a`.
   | unpack(List<Target>, Expression)
   | define(Text, Contents)
+  | default(Default)  // Each of a `def`'s defaults is a statement among the constants.
   | branch(Branch)
   | repeat(Loop)
   | leave_loop             // break
   | next_pass              // continue
   | finish(List<Binding>)  // A return. Several results come from a tuple or a dict.
+
+// `reads` has every name that's in the value.
+pub data Default { function: Text, parameter: Text, reads: List<Text>, value: DefaultValue }
+
+pub type DefaultValue = expression(Expression) | chart(Contents) | untranslatable(reason: Text)
 
 // An if, with an arm for it and one for each elif.
 pub data Branch { arms: List<Arm>, otherwise: List<Statement> }
@@ -94,7 +100,7 @@ pub data Script {
   last_line: Int,
   parameters: List<Parameter>,
   locals: List<Text>,          // the names that hide a constant, anywhere in the function
-  constants: List<Statement>,  // the assignments outside the function
+  constants: List<Statement>,  // the assignments outside the function, and every default
   body: List<Statement>,
   helpers: List<Helper>,
 }

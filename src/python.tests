@@ -22,7 +22,7 @@ test "a script's function, parameters and constants are read" {
   expect script.parameters.map(parameter => parameter.default)
     == [none, Literal.whole(-5), Literal.text("dry"), none]
   expect script.locals == ["fish", "grams", "kg", "rate", "season"]
-  expect script.constants.map(statement => statement.line) == [3]
+  expect script.constants.map(statement => statement.line) == [3, 5, 5, 5]
 
   fish = Expression { line: 6, form: :negative(Expression { line: 6, form: :variable("fish") }) }
   two = Expression { line: 6, form: :literal(:whole(2)) }

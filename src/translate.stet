@@ -1,5 +1,5 @@
 // Turns a function into a sheet, with a cell for each assignment and each test.
-part steps, helper_calls, unpacking, lookups, choosing, members, loops
+part steps, helper_calls, defaults, unpacking, lookups, choosing, members, loops
 
 import ./charts { Chart, chart_value, missing_value, shape_of }
 import ./facts { Facts, facts_of }
@@ -9,8 +9,8 @@ import ./flow { Flow, Guard, InnerTest, common_scope, passing }
 import ./formula { Formula, Function, branch, number, truth }
 import ./places { Case, equals, int_test, place_in_list, places_among }
 import ./python {
-  Binding, Branch, Comparison, Contents, Expression, Form, Helper, Key, Loop, Part, Refusal, Script,
-  Sequence, Statement, Summary, Target,
+  Binding, Branch, Comparison, Contents, Default, Expression, Form, Helper, Key, Loop, Part,
+  Refusal, Script, Sequence, Statement, Summary, Target,
 }
 import ./sheet { Cell, Sheet, max_cells }
 import ./terms {
@@ -65,6 +65,7 @@ type Builder {
   depth: Int = 0,                    // how many blocks and expressions are under way
   charts: List<Frozen<Chart>> = [],  // by their numbers
   named_charts: Map<Text, Size> = Map(),
+  defaults: Map<(Text, Text), KeptDefault> = Map(),  // by function and parameter
 }
 
 // What belongs to one call of a function.
@@ -140,6 +141,10 @@ fn Builder.statement(edit self, statement: Statement, take flow: Flow) -> Exits 
     :define(name, contents) => {
       id = @register(@define(contents, line, edit flow))
       @named_charts[name] = id
+      Exits { onward: flow }
+    }
+    :default(default) => {
+      @keep_default(default, line, flow.scope)
       Exits { onward: flow }
     }
     :branch(branch) => @branch(branch, line, flow)
