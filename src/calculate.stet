@@ -1,6 +1,6 @@
 // Works out a sheet as a spreadsheet would. It knows nothing about Python.
 import ./formula { Formula, Function, Operator, Value }
-import ./sheet { Sheet }
+import ./sheet { Cell, Sheet }
 
 pub table CellError | code: Str {
   division_by_zero  | "#DIV/0!"
@@ -16,13 +16,28 @@ pub type Outcome = value(Value) | error(CellError)
 // keeps what binary arithmetic gives, and the second takes it as exactly 0.
 pub type Working = first | second
 
-// Returns what every cell shows, by position.
-pub fn calculate(sheet: Sheet, inputs: [Value], working: Working) -> List<Outcome> {
+// Returns what every cell shows, by position. An input with no value has its default's formula.
+pub fn calculate(sheet: Sheet, inputs: [Value?], working: Working) -> List<Outcome> {
   require inputs.size == sheet.inputs.size
 
-  var outcomes: List<Outcome> = inputs.map(input => Outcome.value(input))
-  for cell in sheet.cells { outcomes.push(outcome_of(cell.formula, outcomes, working)) }
+  // The constants read no input, so a default's cell can wait until they're done.
+  var outcomes: List<Outcome> = inputs.map(input => {
+    if input is some(value) { Outcome.value(value) } else { Outcome.error(:not_available) }
+  })
+
+  work_out(sheet.cells[..sheet.constant_count], edit outcomes, working)
+  for position, input in inputs {
+    if input is none {
+      outcomes[position] = outcome_of(sheet.default_at(position), outcomes, working)
+    }
+  }
+
+  work_out(sheet.cells[sheet.constant_count..], edit outcomes, working)
   outcomes
+}
+
+fn work_out(cells: [Cell], edit outcomes: List<Outcome>, working: Working) {
+  for cell in cells { outcomes.push(outcome_of(cell.formula, outcomes, working)) }
 }
 
 fn outcome_of(formula: Formula, above: [Outcome], working: Working) -> Outcome {

@@ -1,5 +1,4 @@
 import ./formula { number, truth }
-import ./sheet { Cell }
 
 fn call(function: Function, numbers: [F64]) -> Outcome {
   outcome_of(:call(function, numbers.map(x => number(x))), [], :first)
@@ -13,6 +12,17 @@ test "each cell is worked out from those above it, and errors spread" {
   _ = sheet.add(Cell { label: "negated", line: 3, formula: :negate(:cell(2)) })
   expect calculate(sheet, [:number(9.0), :number(2.0)], :first)[3] == gives(-4.5)
   expect calculate(sheet, [:number(9.0), :number(0.0)], :first)[3] == :error(:division_by_zero)
+}
+
+test "an input with no value has its default, which is worked out after the constants" {
+  var sheet = Sheet(["kg", "rate"])
+  _ = sheet.add(Cell { label: "PERCENT", line: 1, formula: number(25.0) })
+  sheet.set_defaults(Map.of_pairs([(1, Formula.infix(:divide, :cell(2), number(100.0)))]))
+  _ = sheet.add(Cell { label: "feed", line: 3, formula: :infix(:multiply, :cell(0), :cell(1)) })
+  expect calculate(sheet, [:number(8.0), none], :first)
+    == [gives(8.0), gives(0.25), gives(25.0), gives(2.0)]
+  expect calculate(sheet, [:number(8.0), :number(0.0)], :first)
+    == [gives(8.0), gives(0.0), gives(25.0), gives(0.0)]
 }
 
 test "IF skips the other branch, but AND and OR don't stop early" {

@@ -24,7 +24,7 @@ pub fn compare(
   // The verdict is about what Python and the sheet each gave for these inputs.
   claim if succeeds {
     any Python.run(script, called_function, arguments) returned :ok(answer) {
-      values = inputs.map(input => value_of(input))
+      values = inputs.map(input => some(value_of(input)))
       first = calculate(translation.sheet, values, :first)
       second = calculate(translation.sheet, values, :second)
       script == source
@@ -39,7 +39,7 @@ pub fn compare(
 
   :ok(answer) = Python.run(source, function, inputs) else fail NoAnswer {}
   sheet = translation.sheet
-  values = inputs.map(input => value_of(input))
+  values = inputs.map(input => some(value_of(input)))
   first = calculate(sheet, values, :first)
   verdict = judge(answer, translation, first, :first)
   if verdict is not :agrees(_) { return verdict }

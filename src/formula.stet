@@ -145,19 +145,23 @@ pub spec fn mentions(formula: Formula, position: Int) -> Bool {
   }
 }
 
-pub fn Formula.reads_only_above(self, limit: Int) -> Bool {
-  claim if result {
-    every position: Size {
-      if mentions(self, position) { position < limit }
-    }
+pub spec fn mentions_only(formula: Formula, start: Int, limit: Int) -> Bool {
+  every position: Size {
+    if mentions(formula, position) { start <= position < limit }
   }
+}
+
+pub fn Formula.reads_only_above(self, limit: Int) -> Bool { @reads_only(0, limit) }
+
+pub fn Formula.reads_only(self, start: Int, limit: Int) -> Bool {
+  claim if result { mentions_only(self, start, limit) }
 
   match self {
     :constant(_) => true
-    :cell(position) => position < limit
-    :range(first, last) => first < limit and last < limit
-    :negate(operand) => operand.reads_only_above(limit)
-    :infix(_, left, right) => left.reads_only_above(limit) and right.reads_only_above(limit)
-    :call(_, arguments) => arguments.all(argument => argument.reads_only_above(limit))
+    :cell(position) => start <= position < limit
+    :range(first, last) => start <= first < limit and start <= last < limit
+    :negate(operand) => operand.reads_only(start, limit)
+    :infix(_, left, right) => left.reads_only(start, limit) and right.reads_only(start, limit)
+    :call(_, arguments) => arguments.all(argument => argument.reads_only(start, limit))
   }
 }

@@ -5,13 +5,18 @@ import ./formula { Value, address }
 import ./sheet { Sheet }
 
 // A table to read, filled in for one pond. The formulas come last, since some are long.
-pub fn text_table(sheet: Sheet, inputs: [Value]) -> Text {
+pub fn text_table(sheet: Sheet, inputs: [Value?]) -> Text {
+  outcomes = calculate(sheet, inputs, :first)
   var rows: List<List<Text>> = [["Cell", "Line", "Label", "Input", "Value", "Formula"]]
   for position, name in sheet.inputs {
-    rows.push([address(position), "", name, inputs[position].written()])
+    if inputs[position] is some(input) {
+      rows.push([address(position), "", name, input.written()])
+    } else {
+      formula = sheet.default_at(position).written()
+      rows.push([address(position), "", name, "", shown(outcomes[position]), formula])
+    }
   }
 
-  outcomes = calculate(sheet, inputs, :first)
   for index, cell in sheet.cells {
     position = sheet.inputs.size + index
     value = shown(outcomes[position])
@@ -22,9 +27,13 @@ pub fn text_table(sheet: Sheet, inputs: [Value]) -> Text {
 }
 
 // Tab-separated rows to paste at A1. No label or text has a tab or a line break.
-pub fn tab_separated(sheet: Sheet, inputs: [Value]) -> Text {
+pub fn tab_separated(sheet: Sheet, inputs: [Value?]) -> Text {
   var text = "Label\tValue\tSource\n"
-  for position, name in sheet.inputs { text.add("{name}\t{typed(inputs[position])}\tinput\n") }
+  for position, name in sheet.inputs {
+    entry = inputs[position].map(input => typed(input)) else sheet.default_at(position).written()
+    text.add("{name}\t{entry}\tinput\n")
+  }
+
   for cell in sheet.cells {
     text.add("{cell.label}\t{cell.formula.written()}\tline {cell.line}\n")
   }

@@ -131,7 +131,7 @@ fn run(options: Options) {
 
   verdicts = compare_all(source, script.function, translation, ponds)
 
-  (sheet, inputs) = (translation.sheet, ponds[0].inputs.map(input => value_of(input)))
+  (sheet, inputs) = (translation.sheet, ponds[0].inputs.map(input => some(value_of(input))))
   table = if options.tabs {
     layout.tab_separated(sheet, inputs)
   } else {

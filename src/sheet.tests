@@ -16,4 +16,5 @@ test "a reference is found wherever it is in a formula" {
     :call(:branch, [:cell(0), :cell(1), :cell(3)]),
   )
   expect formula.reads_only_above(4) and not formula.reads_only_above(3)
+  expect not formula.reads_only(4, 9)
 }
