@@ -3,7 +3,7 @@ import ./calculate { Outcome, Working, calculate }
 import ./formula { Value, address }
 import ./python { Answer, Literal, Python }
 import ./sheet { Sheet }
-import ./terms { value_of }
+import ./terms { value_of, values_of }
 import ./translate { Translation }
 
 // Each case holds what the two gave, in words.
@@ -19,12 +19,12 @@ pub fn compare(
   source: [u8],
   function: Str,
   translation: Translation,
-  inputs: [Literal],
+  inputs: [Literal?],
 ) -> Verdict {
   // The verdict is about what Python and the sheet each gave for these inputs.
   claim if succeeds {
     any Python.run(script, called_function, arguments) returned :ok(answer) {
-      values = inputs.map(input => some(value_of(input)))
+      values = values_of(inputs)
       first = calculate(translation.sheet, values, :first)
       second = calculate(translation.sheet, values, :second)
       script == source
@@ -39,7 +39,7 @@ pub fn compare(
 
   :ok(answer) = Python.run(source, function, inputs) else fail NoAnswer {}
   sheet = translation.sheet
-  values = inputs.map(input => some(value_of(input)))
+  values = values_of(inputs)
   first = calculate(sheet, values, :first)
   verdict = judge(answer, translation, first, :first)
   if verdict is not :agrees(_) { return verdict }

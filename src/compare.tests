@@ -1,6 +1,5 @@
 import ./helpers { refusal, translated, verdict }
 import ./python { Refusal }
-import ./translate { translate }
 
 test "a sheet agrees with its function" {
   source = "def f(a, *, b, season):\n  return a / b, season"
@@ -145,7 +144,7 @@ test "whatever a script does as it loads, it's refused or the sheet has its cons
   changes =
     places_that_run.flat_map(place => changing_expressions.map(each => place.replace("?", each)))
   source = "{start}\n{each(changes + changing_statements)}"
-  translation = translate(Python.read(source, "f"), []) catch Refusal(_) { return }
+  translation = translated(source) catch Refusal(_) { return }
   expect compare(source, "f", translation, []) is :agrees(_)
 }
 
@@ -190,7 +189,8 @@ test "a pond agrees just if decimals give the script's answer" (bag: Hundredths,
     for extra in [0, bag / 2] {
       (stock_kg, bag_kg) = (F64.from_decimal(n * bag + extra, -2), F64.from_decimal(bag, -2))
       inputs: List<Literal> = [:real(stock_kg), :real(bag_kg), :whole(n)]
-      is_as_in_decimals = Python.run(source, "f", inputs) == :ok(:returned([:truth(extra == 0)]))
+      answer = Python.run(source, "f", inputs.map(input => some(input)))
+      is_as_in_decimals = answer == :ok(:returned([:truth(extra == 0)]))
       expect (verdict(source, inputs) is :agrees(_)) == is_as_in_decimals
     }
   }

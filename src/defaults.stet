@@ -17,6 +17,24 @@ fn Builder.keep_default(edit self, default: Default, line: Int, outside: Scope) 
     :pending(Frozen.of(Pending { default, line, scope }))
 }
 
+// Gives the sheet a formula for each default that some pond takes. Returns the kind of each input's
+// default, which is :missing if none takes it.
+fn Builder.input_defaults(edit self, script: Script, ponds: [Pond]) -> List<Kind> fails Refusal {
+  claim @sheet.inputs == old @sheet.inputs
+
+  var formulas = Map<Size, Formula>(), kinds = List.filled(script.parameters.size, Kind.missing)
+  for position, parameter in script.parameters {
+    if ponds.any(pond => pond.inputs[position] is none) {
+      value = @default_for(script.function, parameter.name)
+      formulas[position] = value.term.formula
+      kinds[position] = value.term.kind
+    }
+  }
+
+  if not formulas.is_empty() { @sheet.set_defaults(formulas) }
+  kinds
+}
+
 // The formula reads only the constants, and rows that are never skipped.
 fn Builder.default_for(edit self, function: Str, parameter: Str) -> Assigned fails Refusal {
   claim @sheet.inputs == old @sheet.inputs
@@ -28,9 +46,10 @@ fn Builder.default_for(edit self, function: Str, parameter: Str) -> Assigned fai
     :pending(kept) => copy kept
   }
 
-  caller = replace(edit @frame, Frame { prefix: "{function}: " })
+  is_input = @under_way.has(function)  // A call's arguments are ready before it's under way.
+  caller = replace(edit @frame, Frame { prefix: if is_input { "" } else { "{function}: " } })
   passes = replace(edit @passes, [])
-  value = @translate_default(pending.value) catch refusal {
+  value = @translate_default(pending.value, is_input) catch refusal {
     reason = "the default for `{parameter}` can't be used: {refusal.reason}"
     fail Refusal { line: pending.line, reason }
   }
@@ -41,21 +60,28 @@ fn Builder.default_for(edit self, function: Str, parameter: Str) -> Assigned fai
   value
 }
 
-fn Builder.translate_default(edit self, pending: Pending) -> Assigned fails Refusal {
+fn Builder.translate_default(edit self, pending: Pending, is_input: Bool) -> Assigned
+    fails Refusal {
   claim @sheet.inputs == old @sheet.inputs
 
   line = pending.line
   var flow = Flow { guard: Guard {}, scope: pending.scope }
-  match pending.default.value {
+  value = match pending.default.value {
     :untranslatable(reason) => fail Refusal { line, reason }
     :chart(contents) => chart_value(@register(@define(contents, line, edit flow)))
     :expression(expression) => {
-      value = @in_steps(expression, edit flow)
+      plain = @in_steps(expression, edit flow)
 
       // As in an argument, round's operand stays in the formula, unless it's too long for that.
-      assigned(value, flow.scope) catch _ {
-        @prepare(Binding { name: pending.default.parameter, value }, line, flow)
+      assigned(plain, flow.scope) catch _ {
+        @prepare(Binding { name: pending.default.parameter, value: plain }, line, flow)
       }
     }
   }
+
+  if is_input and value.term.kind is :chart | :mixed and not value.facts.charts.is_empty() {
+    fail Refusal { line, reason: "a whole chart doesn't fit in one cell" }
+  }
+
+  value
 }

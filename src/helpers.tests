@@ -1,18 +1,20 @@
 import ./compare { Verdict, compare }
 import ./formula { address }
+import ./ponds { Pond }
 import ./python { Literal, Python, Refusal, WhichFunction }
-import ./terms { Kind }
 import ./translate { Translation, translate }
 
 // Of several functions, `f` is chosen. A parameter is a number, unless it's named `season` or
 // `is_cold`.
 pub fn translated(source: Str) -> Translation {
   script = Python.read(source, "f") catch WhichFunction(_) { Python.read(source, none) }
-  translate(script, script.parameters.map(parameter => match parameter.name {
-    "season" => Kind.text
-    "is_cold" => Kind.truth
-    else => Kind.number
+  inputs = script.parameters.map(parameter => some(match parameter.name {
+    "season" => Literal.text("dry")
+    "is_cold" => Literal.truth(true)
+    else => Literal.whole(1)
   }))
+
+  translate(script, [Pond { name: "North", line: 2, inputs }])
 }
 
 // Returns a line such as "B4 feed =B2*B3" for each formula.
@@ -33,5 +35,5 @@ pub fn refusal(source: Str) -> Text {
 
 // Compares the function `f` with its own sheet.
 pub fn verdict(source: Str, inputs: [Literal]) -> Verdict {
-  compare(source, "f", translated(source), inputs)
+  compare(source, "f", translated(source), inputs.map(input => some(input)))
 }

@@ -9,7 +9,7 @@ import ./layout
 import ./ponds { BadPonds, Pond, read_ponds }
 import ./python { Python, Refusal, Script, WhichFunction }
 import ./sheet { Sheet }
-import ./terms { kind_of, value_of }
+import ./terms { values_of }
 import ./translate { Translation, translate }
 
 // Turns a Python function into spreadsheet formulas, and checks them on sample ponds.
@@ -125,13 +125,16 @@ fn run(options: Options) {
     fail at_line(options.ponds, bad.line, bad.reason)
   }
 
-  translation = translate(script, ponds[0].inputs.map(input => kind_of(input))) catch refusal {
-    fail at_line(options.script, refusal.line, refusal.reason)
+  translation = translate(script, ponds) catch e {
+    fail match e {
+      Refusal(refusal) => at_line(options.script, refusal.line, refusal.reason)
+      BadPonds(bad) => at_line(options.ponds, bad.line, bad.reason)
+    }
   }
 
   verdicts = compare_all(source, script.function, translation, ponds)
 
-  (sheet, inputs) = (translation.sheet, ponds[0].inputs.map(input => some(value_of(input))))
+  (sheet, inputs) = (translation.sheet, values_of(ponds[0].inputs))
   table = if options.tabs {
     layout.tab_separated(sheet, inputs)
   } else {

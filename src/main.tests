@@ -447,3 +447,206 @@ test "changing a chart is refused" with scenarios {
     expect ran.stderr.contains("line 3")
   })
 }
+
+const by_rate = "RATE = 0.03\ndef feed(kg, rate=RATE):\n    return kg * rate\n"
+
+test "an input's cell holds its default's formula, if the first pond takes it" with scenarios {
+  expect_run(
+    by_rate,
+    "pond,kg,rate\nNorth,600,\nSouth,400,0.02\n",
+    options: "--tabs",
+    check: ran => {
+      expect ran.exit_code == 0
+      expect ran.stdout.lines() == [
+        "Label\tValue\tSource",
+        "kg\t600\tinput",
+        "rate\t=B4\tinput",
+        "RATE\t=0.03\tline 1",
+        "result\t=B2*B3\tline 3",
+      ]
+      expect ran.stderr == "North agrees: result = 18\nSouth agrees: result = 8\n"
+    },
+  )
+}
+
+test "a pond's own value wins, even 0, and a later pond still takes the default" with scenarios {
+  expect_run(by_rate, "pond,kg,rate\nNorth,600,0\nSouth,400,\n", options: "--tabs", check: ran => {
+    expect ran.exit_code == 0
+    expect ran.stdout.lines() == [
+      "Label\tValue\tSource",
+      "kg\t600\tinput",
+      "rate\t0\tinput",
+      "RATE\t=0.03\tline 1",
+      "result\t=B2*B3\tline 3",
+    ]
+    expect ran.stderr == "North agrees: result = 0\nSouth agrees: result = 12\n"
+  })
+}
+
+test "an input with no column takes its default, and a plain one stays a value" with scenarios {
+  script = """
+    FCR = \{"floating": 1.5, "sinking": 2}
+    def gain(kg, rate=3/100, fcr=FCR["sinking"], days=7):
+        return kg * rate * days / fcr
+    """
+  expect_run(script, "pond,kg\nNorth,600\n", options: "--tabs", check: ran => {
+    expect ran.exit_code == 0 and ran.stderr == "North agrees: result = 63\n"
+    expect ran.stdout.lines() == [
+      "Label\tValue\tSource",
+      "kg\t600\tinput",
+      "rate\t=3/100\tinput",
+      "fcr\t=B7\tinput",
+      "days\t7\tinput",
+      "FCR['floating']\t=1.5\tline 1",
+      "FCR['sinking']\t=2\tline 1",
+      "result\t=B2*B3*B5/B4\tline 3",
+    ]
+  })
+}
+
+test "a call's row holds the default that it leaves out" with scenarios {
+  script = """
+    DAYS = 7
+    def weekly(daily, days=DAYS):
+        return daily * days
+    def plan(kg):
+        return weekly(kg)
+    """
+  expect_run(script, "pond,kg\nNorth,18\n", options: "--tabs --function plan", check: ran => {
+    expect ran.exit_code == 0 and ran.stderr == "North agrees: result = 126\n"
+    expect ran.stdout.lines() == [
+      "Label\tValue\tSource",
+      "kg\t18\tinput",
+      "DAYS\t=7\tline 1",
+      "weekly: daily\t=B2\tline 5",
+      "weekly: days\t=B3\tline 5",
+      "weekly: result\t=B4*B5\tline 3",
+      "result\t=B6\tline 5",
+    ]
+  })
+}
+
+test "defaults give a pond its key, and a helper its chart and its weeks" with scenarios {
+  script = """
+    USUAL = "sinking"
+    WEEKS = 2
+    PRICE = \{"floating": 14, "sinking": 11}
+    def cost(bags, kind, prices=PRICE, weeks=WEEKS + 1):
+        total = 0
+        for week in range(weeks):
+            total += bags * prices[kind]
+        return total
+    def plan(bags, feed_type=USUAL):
+        return cost(bags, feed_type), cost(bags, feed_type, weeks=1)
+    """
+  ponds = "pond,bags,feed_type\nNorth,10,floating\nSouth,4,\n"
+  expect_run(script, ponds, options: "--tabs --function plan", check: ran => {
+    expect ran.exit_code == 0
+    expect ran.stderr.contains("South agrees: result 1 = 132, result 2 = 44")
+  })
+}
+
+test "an input's default is refused with its line if it's a whole chart" with scenarios {
+  script = """
+    "Feed for a month."
+    RATES = [0.01, 0.02, 0.03]
+    def feed(kg, month,
+             rates={each("RATES", "[1, 2]", "RATES if RATES[0] else 1")}):
+        return kg * rates[month - 1]
+    """
+  reason = "the default for `rates` can't be used: a whole chart doesn't fit in one cell"
+  expect_run(script, "kg,month\n600,2\n", ran => {
+    expect ran == refusal("feed.py: line 4: {reason}")
+  })
+}
+
+const untranslatable: List<Text> = [
+  "None",
+  "RATE + 'x'",
+  "1_000_000_000_000_000",
+  "'a\\tb'",
+  "'{"x".repeat(256)}'",
+]
+
+test "so is one that can't be translated, if any pond needs it" with scenarios {
+  script = "'A day.'\nRATE = 0.03\ndef feed(kg, rate={each(untranslatable)}):\n  return kg * rate"
+  expect_run(script, each("kg\n600\n", "kg,rate\n600,0.02\n400,\n"), ran => {
+    expect ran.exit_code == 2 and ran.stdout == ""
+    expect ran.stderr.starts_with("feedsheet: feed.py: line 3: the default for `rate` can't be ")
+  })
+}
+
+test "a default that no pond needs isn't refused, and gets no rows" with scenarios {
+  default = each(untranslatable.filter(each => each != "RATE + 'x'") + ["[1, 2]", "max((1, 2))"])
+  script = "def feed(kg, rate={default}):\n    return kg * rate\n"
+  expect_run(script, "pond,kg,rate\nNorth,600,0.02\n", options: "--tabs", check: ran => {
+    expect ran.exit_code == 0 and ran.stderr == "North agrees: result = 12\n"
+    expect ran.stdout
+      == "Label\tValue\tSource\nkg\t600\tinput\nrate\t0.02\tinput\nresult\t=B2*B3\tline 2\n"
+  })
+}
+
+test "an input's default has the constants as they were at its def" with scenarios {
+  script = """
+    kg = 2
+    L = [3, 4]
+    def f(a=kg, /, kg=kg * 10, c=sum(L), *, d=L[-1], e=kg > 1):
+        L = 0
+        return a, kg, c, d, e
+    kg = 5
+    """
+  expect_run(script, "a,kg,c,d,e\n,,,,\n,1,,1,\n1,,1,,FALSE\n", ran => {
+    expect ran.exit_code == 0
+    expect ran.stdout.lines()[1..11] == [
+      "B2          a                    2  =B7",
+      "B3          kg                  20  =B7*10",
+      "B4          c                    7  =B11",
+      "B5          d                    4  =B9",
+      "B6          e                 TRUE  =B7>1",
+      "B7       1  kg                   2  =2",
+      "B8       2  L[0]                 3  =3",
+      "B9       2  L[1]                 4  =4",
+      "B10      6  kg                   5  =5",
+      "B11      3  sum(L)               7  =SUM(B8:B9)",
+    ]
+  })
+}
+
+test "a default's kind has to match the other ponds'" with scenarios {
+  (rows, message) = each(
+    ("1,\n1,high", "3: `rate` is text here, but a number in pond 1"),
+    ("1,high\n1,", "3: `rate` is a number here, but text in pond 1"),
+    ("1,\n1,2\n1,TRUE", "4: `rate` is true or false here, but a number in pond 1"),
+  )
+  expect_run(by_rate, "kg,rate\n{rows}", ran => {
+    expect ran == refusal("ponds.csv: line {message}")
+  })
+}
+
+test "one of several kinds goes with any, and like such a constant can only be returned"
+    with scenarios {
+  start = "N = 0\ndef f(a, b=N or 'none'):\n"
+  ponds = each("a,b\n1,\n1,2\n", "a,b\n1,2\n1,\n")
+  expect_run("{start}  return b", ponds, ran => { expect ran.exit_code == 0 })
+  expect_run("{start}  return b + 1", ponds, ran => {
+    expect ran.exit_code == 2 and ran.stderr.contains("line 3: a number is needed")
+  })
+}
+
+test "a pond that takes a default is checked like any other" with scenarios {
+  (default, finding) = each(
+    ("round(N, 2)", "DIFFERS: the sheet has result = 2.68, but the script returns 2.67"),
+    ("(N - N + 68.1) % 22.7", "DIFFERS: spreadsheets vary here: B2, a, may be 22.6"),
+    ("1 / (N - N)", "fails in both: B2, a, shows #DIV/0!"),
+  )
+  expect_run("N = 2.675\ndef f(a={default}): return a", "pond\nNorth\n", ran => {
+    expect ran.exit_code == 1 and ran.stderr.starts_with("North {finding}")
+  })
+}
+
+test "an input with a default still can't bound a loop, since it can be typed over" with scenarios {
+  script = "N = 2\ndef f(a, weeks=N):\n  for week in range(weeks): a += 1\n  return a"
+  expect_run(script, "a\n1\n", ran => {
+    expect ran.exit_code == 2 and ran.stderr.contains("line 3: a range needs")
+  })
+}

@@ -3,10 +3,10 @@ import csv
 import unicode
 import ./formula { Formula }
 import ./python { Literal, Parameter }
-import ./terms { kind_of, value_of }
+import ./terms { Kind, kind_of, value_of }
 
-// `inputs` has a value for each parameter, in their order.
-pub data Pond { name: Text, inputs: List<Literal> }
+// `inputs` has a value for each parameter, in their order, or none for a default's formula.
+pub data Pond { name: Text, line: Int, inputs: List<Literal?> }
 
 pub data BadPonds { line: Int, reason: Text }
 
@@ -42,6 +42,7 @@ fn read_rows(text: Str, parameters: [Parameter]) -> List<Pond> {
   reader.rename_columns(name => unicode.nfkc(name.trim()))  // Python does this to its names.
   check_headings(reader.names, parameters, reader.line)
 
+  not_yet_known = List.filled(parameters.size, Kind.missing)
   var ponds = List<Pond>()
   while reader.next() {
     invariant ponds.size + csv.table_of(reader.remaining(), ',').size == rows_under_headings(text)
@@ -49,8 +50,9 @@ fn read_rows(text: Str, parameters: [Parameter]) -> List<Pond> {
     line = reader.line
     inputs = parameters.map(parameter => input(parameter, field(reader, parameter.name), line))
     check_limits(inputs, parameters, line)
-    if ponds.first() is some(first) { check_kinds(inputs, first, parameters, line) }
-    ponds.push(Pond { name: field(reader, name_column) else "pond {ponds.size + 1}", inputs })
+    pond = Pond { name: field(reader, name_column) else "pond {ponds.size + 1}", line, inputs }
+    if ponds.first() is some(first) { check_kinds(pond, first, parameters, not_yet_known) }
+    ponds.push(pond)
   }
 
   ponds
@@ -72,28 +74,47 @@ fn check_headings(headings: [Text], parameters: [Parameter], line: Int) {
 }
 
 // An input's text is pasted as a formula, so it has a formula's limits.
-fn check_limits(inputs: [Literal], parameters: [Parameter], line: Int) {
+fn excess_of(input: Literal) -> Text? { Formula.constant(value_of(input)).excess() }
+
+fn check_limits(inputs: [Literal?], parameters: [Parameter], line: Int) {
   for index, parameter in parameters {
-    if Formula.constant(value_of(inputs[index])).excess() is some(excess) {
+    if inputs[index] is some(input) and excess_of(input) is some(excess) {
       fail BadPonds { line, reason: "`{parameter.name}` is {excess}" }
     }
   }
 }
 
-fn check_kinds(inputs: [Literal], first: Pond, parameters: [Parameter], line: Int) {
+// Returns each input's kind. `defaults` has the kind of each default's formula, which isn't known
+// as the ponds are read, and is :missing if no pond takes one.
+pub fn input_kinds(ponds: [Pond], parameters: [Parameter], defaults: [Kind]) -> List<Kind> {
+  for pond in ponds { check_kinds(pond, ponds[0], parameters, defaults) }
+  List.filled_by(
+    parameters.size,
+    index => ponds[0].kind_at(index, defaults).merged(defaults[index]),
+  )
+}
+
+fn Pond.kind_at(self, index: Size, defaults: [Kind]) -> Kind {
+  if @inputs[index] is some(input) { kind_of(input) } else { defaults[index] }
+}
+
+// A default that may be of several kinds goes with any.
+fn check_kinds(pond: Pond, first: Pond, parameters: [Parameter], defaults: [Kind]) {
   for index, parameter in parameters {
-    (here, there) = (kind_of(inputs[index]), kind_of(first.inputs[index]))
-    if here != there {
+    (here, there) = (pond.kind_at(index, defaults), first.kind_at(index, defaults))
+    if here.merged(there) == :mixed and defaults[index] != :mixed {
       reason = "`{parameter.name}` is {here.noun} here, but {there.noun} in {first.name}"
-      fail BadPonds { line, reason }
+      fail BadPonds { line: pond.line, reason }
     }
   }
 }
 
-fn input(parameter: Parameter, given: Str?, line: Int) -> Literal {
+fn input(parameter: Parameter, given: Str?, line: Int) -> Literal? {
   name = parameter.name
-  text = given else {
-    return parameter.default else fail BadPonds { line, reason: "there's no value for `{name}`" }
+  text = given else return match parameter.if_blank {
+    :nothing => fail BadPonds { line, reason: "there's no value for `{name}`" }
+    :plain(default) if excess_of(default) is none => default
+    :plain(_) | :formula => none  // One that's too long is refused as it's translated.
   }
 
   if text.chars.any(c => c.is_unsafe_to_print() or c == '\t' or c == '\n') {

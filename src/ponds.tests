@@ -1,7 +1,7 @@
 fn parameters() -> List<Parameter> {
   [
-    Parameter { name: "fish", line: 1, default: none },
-    Parameter { name: "extra", line: 1, default: Literal.whole(7) },
+    Parameter { name: "fish", line: 1, if_blank: :nothing },
+    Parameter { name: "extra", line: 1, if_blank: :plain(:whole(7)) },
   ]
 }
 
@@ -12,8 +12,8 @@ fn problem(text: Str) -> Text {
 
 test "columns are found by name, and a blank gets the default" {
   expect read_ponds("extra, pond, fish\r\n2.5, North, -3\r\n,,4\r\n", parameters()) == [
-    Pond { name: "North", inputs: [:whole(-3), :real(2.5)] },
-    Pond { name: "pond 2", inputs: [:whole(4), :whole(7)] },
+    Pond { name: "North", line: 2, inputs: [:whole(-3), :real(2.5)] },
+    Pond { name: "pond 2", line: 3, inputs: [:whole(4), :whole(7)] },
   ]
 }
 
@@ -38,12 +38,9 @@ test "a mistake is reported with its line" {
 test "no text makes the reader panic" (text: Text) { _ = problem("fish,extra\n{text}") }
 
 // --tabs writes a text as a formula, and a formula's text has at most 255 characters.
-test "a text that's too long for its cell is refused, even if it's a default" {
+test "a text that's too long for its cell is refused" {
   expect problem("fish\n{"é".repeat(255)}") == "accepted"
   expect problem("fish\n{"x".repeat(256)}") == "2: `fish` is a text of more than 255 characters"
-
-  note = Parameter { name: "note", line: 1, default: Literal.text("x".repeat(256)) }
-  expect read_ponds("pond\nNorth", [note]) fails BadPonds { line: 2, .. }
 }
 
 test "a mistake is found in any column, and after blank lines" {

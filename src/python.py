@@ -11,8 +11,8 @@ import warnings
 
 from stet import (
     Action, Answer, Arithmetic, Arm, Binding, Branch, Comparison, Contents, Default, DefaultValue, Expression, Form,
-    Helper, Item, Key, Literal, Logic, Loop, Parameter, Part, Refusal, Script, Sequence, Statement, Summary, Target,
-    WhichFunction,
+    Helper, IfBlank, Item, Key, Literal, Logic, Loop, Parameter, Part, Refusal, Script, Sequence, Statement, Summary,
+    Target, WhichFunction,
 )
 
 # A warning about the script's style would be mixed into the report on standard error.
@@ -74,17 +74,28 @@ def read(source, function):
 
 
 def run(source, function, arguments):
-    values = [value_of(argument) for argument in arguments]
     try:
         namespace = {"__name__": "script"}
         exec(compiled(source), namespace)
         original = namespace[function]
         code = original.__code__
+        values = [
+            default_of(original, index) if argument is None else value_of(argument)
+            for index, argument in enumerate(arguments)
+        ]
         by_keyword = dict(zip(code.co_varnames[code.co_argcount:], values[code.co_argcount:]))
         returned = original(*values[:code.co_argcount], **by_keyword)
     except (Exception, SystemExit) as error:
         return Answer.raised(f"{type(error).__name__}: {error}")
     return answer_of(returned)
+
+
+def default_of(function, index):
+    """Returns Python's own value. It's passed, since a positional argument can't be left out before another."""
+    code = function.__code__
+    if index < code.co_argcount:
+        return function.__defaults__[index - code.co_argcount]
+    return function.__kwdefaults__[code.co_varnames[index]]
 
 
 def value_of(literal):
@@ -179,7 +190,7 @@ def parameters_of(function):
 
     defaults = defaults_of(function)
     return [
-        Parameter(argument.arg, argument.lineno, plain_value(defaults.get(argument.arg)))
+        Parameter(argument.arg, argument.lineno, if_blank(defaults.get(argument.arg)))
         for argument in arguments.posonlyargs + arguments.args + arguments.kwonlyargs
     ]
 
@@ -192,11 +203,13 @@ def defaults_of(function):
     return {argument.arg: default for argument, default in zip(positional + arguments.kwonlyargs, defaults) if default}
 
 
-def plain_value(default):
-    try:
-        return literal_of(default)
-    except Refusal:  # That's left until the default is needed.
-        return None
+def if_blank(default):
+    if default is None:
+        return IfBlank.nothing
+    with contextlib.suppress(Refusal):  # That's left until the default is needed.
+        if (literal := literal_of(default)) is not None:
+            return IfBlank.plain(literal)
+    return IfBlank.formula
 
 
 def local_names(function):

@@ -83,8 +83,10 @@ pub type Sequence =
   | numbered(over: Sequence, start: Expression)  // enumerate
   | zipped(List<Sequence>)
 
-// `default` is none unless the script gives it as a plain value.
-pub data Parameter { name: Text, line: Int, default: Literal? }
+pub data Parameter { name: Text, line: Int, if_blank: IfBlank }
+
+// What an input has for a pond that leaves it blank. A default that isn't plain needs a formula.
+pub type IfBlank = nothing | plain(Literal) | formula
 
 // One of the script's functions that another calls.
 pub data Helper {
@@ -120,7 +122,8 @@ pub port Python {
   // This tries the script's top-level imports of Python's own modules, and runs nothing else of it.
   read(source: [u8], function: Str?) readonly -> Script fails Refusal | WhichFunction
 
-  // Calls the original function, with an argument for each parameter. Its loops are fixed, so the
-  // time limit is for whole numbers that grow without bound, as in 9 ** 9 ** 9.
-  run(source: [u8], function: Str, arguments: [Literal]) readonly within 60s -> Answer
+  // Calls the original function, with an argument for each parameter, or none for its default. Its
+  // loops are fixed, so the time limit is for whole numbers that grow without bound, as in
+  // 9 ** 9 ** 9.
+  run(source: [u8], function: Str, arguments: [Literal?]) readonly within 60s -> Answer
 }

@@ -19,8 +19,8 @@ test "a script's function, parameters and constants are read" {
   script = Python.read(source, none)
   expect script.function == "feed" and script.last_line == 7
   expect script.parameters.map(parameter => parameter.name) == ["fish", "grams", "season", "rate"]
-  expect script.parameters.map(parameter => parameter.default)
-    == [none, Literal.whole(-5), Literal.text("dry"), none]
+  expect script.parameters.map(parameter => parameter.if_blank)
+    == [:nothing, :plain(:whole(-5)), :plain(:text("dry")), :formula]
   expect script.locals == ["fish", "grams", "kg", "rate", "season"]
   expect script.constants.map(statement => statement.line) == [3, 5, 5, 5]
 

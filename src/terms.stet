@@ -104,6 +104,11 @@ pub fn value_of(literal: Literal) -> Value {
   }
 }
 
+// An input that's left to its default has no value.
+pub fn values_of(inputs: [Literal?]) -> List<Value?> {
+  inputs.map(input => input.map(literal => value_of(literal)))
+}
+
 pub fn kind_of(literal: Literal) -> Kind {
   match literal {
     :whole(_) | :real(_) => :number

@@ -8,6 +8,7 @@ import ./floats { Floatness }
 import ./flow { Flow, Guard, InnerTest, common_scope, passing }
 import ./formula { Formula, Function, branch, number, truth }
 import ./places { Case, equals, int_test, place_in_list, places_among }
+import ./ponds { Pond, input_kinds }
 import ./python {
   Binding, Branch, Comparison, Contents, Default, Expression, Form, Helper, Key, Loop, Part,
   Refusal, Script, Sequence, Statement, Summary, Target,
@@ -21,9 +22,9 @@ import ./terms {
 // `results` has the positions of the cells that hold what the function returns.
 pub data Translation { sheet: Sheet, results: List<Size> }
 
-// `kinds` has the kind of each parameter.
-pub fn translate(script: Script, kinds: [Kind]) -> Translation {
-  require kinds.size == script.parameters.size
+// The ponds say what kind each input is, and which defaults are needed.
+pub fn translate(script: Script, ponds: [Pond]) -> Translation {
+  require ponds.size > 0
 
   // The sheet's inputs are the function's parameters, and a Sheet has no input twice.
   claim if succeeds {
@@ -39,6 +40,7 @@ pub fn translate(script: Script, kinds: [Kind]) -> Translation {
   outside = builder.block(script.constants, Flow { guard: Guard {}, scope: Scope {} }).onward
     else panic("the constants are only assignments")
 
+  kinds = input_kinds(ponds, script.parameters, builder.input_defaults(script, ponds))
   locals = Frozen.of(Set.of(script.locals))
   builder.frame.latest.retain((name, _) => not locals.has(name))
 
