@@ -122,6 +122,10 @@ def parse_cell(text):
     return formula
 
 
+def references_in(text):
+    return [token for token in TOKEN.findall(text) if re.fullmatch(r"B\d+", token)]
+
+
 class Sheet:
     """What a spreadsheet holds once the rows from --tabs are pasted at A1."""
 
@@ -131,15 +135,19 @@ class Sheet:
         self.rows = rows
         self.inputs = {address: label for address, (label, _, source) in rows.items() if source == "input"}
         self.formulas = {}
-        for address, (_, text, _) in rows.items():
-            references = [token for token in TOKEN.findall(text) if re.fullmatch(r"B\d+", token)]
-            assert all(other in self.formulas for other in references), f"{address} reads ahead"
-            self.formulas[address] = parse_cell(text)
+
+        # A default's formula reads cells below it, so those are worked out before the inputs.
+        references = {address: references_in(text) for address, (_, text, _) in rows.items()}
+        last_read = max((int(other[1:]) for address in self.inputs for other in references[address]), default=0)
+        constants = [f"B{row}" for row in range(len(self.inputs) + 2, last_read + 1)]
+        for address in dict.fromkeys([*constants, *rows]):
+            assert all(other in self.formulas for other in references[address]), f"{address} reads ahead"
+            self.formulas[address] = parse_cell(rows[address][1])
 
     def calculate(self, pond=()):
-        """Returns each cell's value, after typing the pond over the printed inputs."""
-        typed = (value if isinstance(value, (str, bool)) else Fraction(value) for value in pond)
-        cells = dict(zip(self.inputs, typed))
+        """Returns each cell's value, after typing the pond over the printed inputs. A None leaves one as it is."""
+        typed = ((address, value) for address, value in zip(self.inputs, pond) if value is not None)
+        cells = {address: value if isinstance(value, (str, bool)) else Fraction(value) for address, value in typed}
         for address, formula in self.formulas.items():
             if address not in cells:
                 cells[address] = formula(cells)
