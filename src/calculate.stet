@@ -20,6 +20,12 @@ pub type Working = first | second
 pub fn calculate(sheet: Sheet, inputs: [Value?], working: Working) -> List<Outcome> {
   require inputs.size == sheet.inputs.size
 
+  // A pond's own value always wins.
+  claim result.size == sheet.size()
+  claim every position, input in inputs {
+    if input is some(value) { identical(result[position], Outcome.value(value)) }
+  }
+
   // The constants read no input, so a default's cell can wait until they're done.
   var outcomes: List<Outcome> = inputs.map(input => {
     if input is some(value) { Outcome.value(value) } else { Outcome.error(:not_available) }
