@@ -42,11 +42,10 @@ standard error. A cell in a branch that isn't taken repeats its variable's previ
 blank, so the last row with a label holds that variable's final value.
 
 - The CSV file has a column for each input, and may have a `pond` column of names. A value is a
-  number, TRUE, FALSE or text. A blank or a missing column gets the input's default, if that's a plain
-  value such as `0`, and not a name such as `RATE`.
-- `--tabs` prints rows to paste into a spreadsheet at A1. Change only the input cells and a
-  chart's values: a constant that counted a loop's weeks or chose a chart's item can't add rows or move
-  references.
+  number, TRUE, FALSE or text. A blank or a missing column gets the input's default.
+- `--tabs` prints rows to paste into a spreadsheet at A1. Change only the input cells, a chart's
+  values and a constant that gives a default: a constant that counted a loop's weeks or chose a chart's
+  item can't add rows or move references.
 - `--function NAME` chooses the function, if the script has several.
 
 | Exit code | Meaning |
@@ -123,7 +122,7 @@ Nursery fails in both: B17, gain: value of FCR[feed_type], shows #N/A, and the s
 
 **A helper** is any of the script's functions that the chosen one calls, directly or not. Each call gets
 its own rows, whose labels begin with the helper's name. Arguments go by position or name, or take a
-plain default. A helper returns a value, or a tuple that its caller unpacks or returns. It can't call a
+default. A helper returns a value, or a tuple that its caller unpacks or returns. It can't call a
 function that's already under way. A call that the script would skip shows no error.
 
 **A chart** is a constant list, tuple or dict, and may have charts as its items. A dict's keys are all
@@ -142,6 +141,49 @@ Python stops at an index that's a float, even 2.0, but a spreadsheet can't tell 
 shows #N/A for the usual cases, such as `RATES[days / 7]`, and `RATES[temp // 5]` when `temp` has a
 fraction. It can miss others, such as a pond's `2.0`, or a variable that's a float in only one branch.
 It then gives item 2, and a sample pond is reported as differing.
+
+## Defaults
+```python
+RATE = 0.03
+FCR = {"floating": 1.5, "sinking": 2}
+
+def gain(kg, rate=RATE, fcr=FCR["sinking"], days=7):
+    return kg * rate * days / fcr
+```
+
+    tmp/main examples/defaults.py examples/defaults.csv
+
+```text
+Cell  Line  Label            Input  Value  Formula
+B2          kg                 600
+B3          rate                     0.03  =B6
+B4          fcr                         2  =B8
+B5          days                 7
+B6       1  RATE                     0.03  =0.03
+B7       2  FCR['floating']           1.5  =1.5
+B8       2  FCR['sinking']              2  =2
+B9       5  result                     63  =B2*B3*B5/B4
+North agrees: result = 63
+South agrees: result = 28
+```
+
+A default may be anything that a constant may be. As in Python, it has the constants as they are at its
+`def`, even if one is set again further down.
+- A pond with a blank, or with no column for the input, takes the default, and is checked like any
+  other. North does so here for `rate`, and both ponds do for the last two inputs.
+- If the first pond takes a default that isn't a plain value, the input's cell holds a formula for it.
+  Type over that to give the pond its own value.
+- When a call leaves out an argument, the parameter's row holds the formula, as if it had been passed.
+  So it may be a chart to look up, or a fixed whole number that bounds the helper's loop.
+- **You may change a constant that gives a default,** or a chart's value, and the default follows. The
+  exception is a constant that fixed a loop's length or `round`'s places, or that chose a chart's item.
+  So `fcr=FCR[USUAL]` follows the chart but not `USUAL`, and nor does `PRICE[kind]` in a helper that's
+  left with `kind=USUAL`. If `kind` is an input, every lookup does follow.
+- A default that can't be translated, such as `None`, or an input's that's a whole chart, is refused
+  with its line, but only if a pond or a call needs it.
+- A default that could change a constant is always refused. That's a `:=`, a comprehension, or any call
+  but a plain one of the functions listed above, `len`, `sum` or math's others. It includes `.get`,
+  `.keys()` and `.values()`, so give such a figure a constant of its own.
 
 ## Where spreadsheets vary
 In Python, `68.1 % 22.7` is all but 22.7, and `0.3 - 0.1 - 0.2` is a little below 0. A spreadsheet may
@@ -169,10 +211,14 @@ The proofs start from the script as it was read, and end before the sheet is
 turned into text. Those two steps are only tested.
 
 **Proved**
-- No cell depends on itself, through any chain of references. This rests on a check, made on every
-  run, that each formula reads only cells above it.
+- No cell depends on itself, through any chain of references. This rests on checks, made on every
+  run, that an input's default reads only the constants' rows, that those read no input, and that every
+  other formula reads only cells above it.
 - The sheet's inputs are exactly the function's parameters, with one cell each. That no name comes
   twice is checked on every run.
+- When the sheet is worked out for a pond, each input that has the pond's own value shows that value,
+  whatever its default is. Telling a value from a blank, and that a default gives the script's figure,
+  are only tested.
 - An expression of whole numbers, number variables and `+ - * // %` gets a formula with Python's value,
   for either sign. That's given exact arithmetic and the documented meaning of MOD and ROUND. With a
   spreadsheet's own rounding it's only tested, for numbers of up to 15 digits. So is dividing by
@@ -212,6 +258,7 @@ made on the formulas before they're written as text.
   scripts have to use every spreadsheet function.
 - Charts and helpers, in the same way. Each of those sheets is also worked out with every chart's values
   typed over, and compared with a script that has the new values.
+- Defaults, in the same way, with some inputs typed over and with every constant changed.
 - That a fraction's quotient and remainder add back to the dividend, in both workings.
 - The refusals and their lines, and that a script which can be translated is accepted.
 - That the sheet has the constants that the function sees, and an error wherever Python stops.

@@ -17,3 +17,11 @@ for constants in list numbers; do
     }
   done
 done
+
+# Nor may the time for a default, whether it's another function's or is taken on every pass.
+{
+  cat numbers
+  seq 5000 | sed 's/.*/def g&(b=TEMP_&, c=[TEMP_&, 1]): return b + c[1]/'
+  printf 'def f(a, b=TEMP_7):\n for n in range(%s):\n  a += g9()\n return a + b\n' $count
+} > feed.py
+timeout 15 "$PROGRAM" feed.py ponds.csv --function f > sheet 2> report

@@ -3,12 +3,14 @@
 set -eu
 project=$(dirname "$0")/..
 
-# README shows what the examples print, on both streams, and the second one's script.
+# README shows what the examples print, on both streams, and the last two scripts.
 "$PROGRAM" "$project/examples/catfish.py" "$project/examples/ponds.csv" > sheet 2> report
 "$PROGRAM" "$project/examples/charts.py" "$project/examples/charts.csv" --function plan > sheet2 2> report2
+"$PROGRAM" "$project/examples/defaults.py" "$project/examples/defaults.csv" > sheet3 2> report3
 sed -n '/^```text$/,/^```$/p' "$project/README.md" | grep -v '^```' > expected
-cat sheet report sheet2 report2 | diff expected -
-sed -n '/^```python$/,/^```$/p' "$project/README.md" | grep -v '^```' | diff "$project/examples/charts.py" -
+cat sheet report sheet2 report2 sheet3 report3 | diff expected -
+sed -n '/^```python$/,/^```$/p' "$project/README.md" | grep -v '^```' > expected
+cat "$project/examples/charts.py" "$project/examples/defaults.py" | diff expected -
 
 # Prints a script whose sheet fills every row of a spreadsheet, with the given extra line.
 full_script() {
