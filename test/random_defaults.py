@@ -20,7 +20,9 @@ INPUTS = ["N", "b", "season", "is_cold"]  # The first has a constant's name.
 WORDS = ["dry", "Dry", "wet"]
 
 # A ? is a number that the manager changes, and a ! a text. None of them fixes a loop's length or an index.
-START = ["N = ?", "M = ?", "USUAL = !", "L = [?, ?, ?]", "T = {'dry': (?, ?), 'Dry': (?, ?), 'wet': (?, ?)}", "W = (!, !)"]
+START = [
+    "N = ?", "M = ?", "USUAL = !", "L = [?, ?, ?]", "T = {'dry': (?, ?), 'Dry': (?, ?), 'wet': (?, ?)}", "W = (!, !)",
+]
 CHANGES = ["N = ?", "M = ?", "N += M", "M, N = N, M", "USUAL = !"]
 
 # Each <letter> stands for another form: a number, a truth, a word or a chart of numbers.
@@ -97,7 +99,8 @@ def compare(sheet, script, first, ponds):
         pond = [printed if value is None else value for printed, value in zip(first, typed)]
         wanted = namespace["f"](**{name: value for name, value in zip(INPUTS, pond) if value is not None})
         values = sheet.final_values(typed)
-        assert tuple(values[f"result {n}"] for n in range(1, 8)) == wanted, f"{pond} should give {wanted}, for\n{script}"
+        found = tuple(values[f"result {n}"] for n in range(1, 8))
+        assert found == wanted, f"{pond} should give {wanted}, for\n{script}"
 
 
 def check(rng):
