@@ -151,7 +151,11 @@ pub spec fn mentions_only(formula: Formula, start: Int, limit: Int) -> Bool {
   }
 }
 
-pub fn Formula.reads_only_above(self, limit: Int) -> Bool { @reads_only(0, limit) }
+pub fn Formula.reads_only_above(self, limit: Int) -> Bool {
+  claim if result { mentions_only(self, 0, limit) }
+
+  @reads_only(0, limit)
+}
 
 pub fn Formula.reads_only(self, start: Int, limit: Int) -> Bool {
   claim if result { mentions_only(self, start, limit) }
