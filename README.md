@@ -207,44 +207,48 @@ Both `%` and `//` use MOD, and the check goes by MOD's documentation, which give
 spreadsheets may show an error for a quotient of 13 digits or more, as in `=MOD(999999999999998,3)`.
 
 ## How sure it is
-The proofs start from the script as it was read, and end before the sheet is
-turned into text. Those two steps are only tested.
+The proofs cover parts of the translation, and how the ponds are judged. They don't show that a whole
+sheet is right: the sample ponds check that. Reading the script and the ponds' values, and writing the
+sheet and the report as text, are only tested. So is what happens when you change a constant or a
+chart's value in the sheet.
 
-**Proved**
-- No cell depends on itself, through any chain of references. This rests on checks, made on every
-  run, that an input's default reads only the constants' rows, that those read no input, and that every
-  other formula reads only cells above it.
-- The sheet's inputs are exactly the function's parameters, with one cell each. That no name comes
-  twice is checked on every run.
-- When the sheet is worked out for a pond, each input that has the pond's own value shows that value,
-  whatever its default is. Telling a value from a blank, and that a default gives the script's figure,
-  are only tested.
-- An expression of whole numbers, number variables and `+ - * // %` gets a formula with Python's value,
-  for either sign. That's given exact arithmetic and the documented meaning of MOD and ROUND. With a
-  spreadsheet's own rounding it's only tested, for numbers of up to 15 digits. So is dividing by
-  zero, and so is finding the cell that holds each variable.
-- Such an expression also has Python's value as a range's bound, an index or `round`'s places, given
-  the right value for each variable in it. A range has just the values that it has in Python. Making
-  rows from those values is only tested.
-- A fixed index picks the list's item that Python does, or none where Python has none. For an index
-  that differs by pond, the formula for its place gives that same item's place, or 0. That's for a whole
-  number that passes the formula's test for an int, and given exact arithmetic. The range that INDEX
-  reads has each of the chart's cells, in order, and no other. The test for an int, a dict's keys,
-  choosing among a chart's rows, and putting these parts together are only tested.
-- After a call, each of its caller's variables and results still has the cell that it had. That the
-  call's own rows are right, and show no error when it's skipped, is only tested.
-- A pond agrees exactly when the script returned and, in both workings, no cell shows an error and
-  every result is the same. An int, a text, True and False have to match exactly, though a cell's 1 or
-  0 will do for True or False. A float has to match to nine digits, even if it has no fraction, or in
-  the second working be within 0.000000001. A pond "fails in both" exactly when the script and the
-  first working each have an error, and any other pond differs. Working out the cells, including what
-  the second working takes as 0, is only tested. So are finding the cells that hold the results, and
-  running the script.
-- Given a valid command line, the exit code is 0 only if every row of the ponds' file was judged,
-  none differs and at least one agrees. Reading a row's values, and what the report says, are only
-  tested.
-- The sheet that's laid out is the one that was checked, and it isn't printed until every pond has
-  been judged.
+**Proved about the sheet**
+- No cell depends on itself, directly or through other cells. This rests on a check, made on every run,
+  of which cells each formula reads.
+- Each of the function's parameters has exactly one input cell, and there are no other inputs. That no
+  name comes twice is checked on every run.
+- When a pond is checked, its own value is the one in the input's cell, whatever the default is. That a
+  default gives the script's figure is only tested.
+- A call to a helper leaves each of its caller's variables and results with the cell that it had. That
+  the call's own rows are right, and show no error when it's skipped, is only tested.
+
+**Proved about whole numbers**
+
+These are proved a piece at a time, for a spreadsheet that calculates exactly and as documented. Putting
+the pieces together is only tested: handing each its part of the script, finding each variable's cell or
+fixed value, and making the rows. So are dividing by zero, and a spreadsheet's own rounding, for numbers
+of up to 15 digits.
+- The formula for `+ - * // %` on whole numbers gives Python's answer, for either sign.
+- Such arithmetic also gives Python's answer where it fixes a range's bound, an index or `round`'s
+  places. A range has just the values that it has in Python.
+- A whole-number index picks the list's item that Python does, or none where Python has none. The cells
+  that INDEX chooses from are just that list's, in order. Only tested are telling a whole number from a
+  float, an index that chooses between values, such as `min(month, 11)`, a dict's keys, and choosing
+  among a chart's rows.
+
+**Proved about the check**
+
+Running the script, working out the cells in both workings and finding the results' cells are only
+tested. Given those:
+- A pond agrees exactly when the script returns and, in both workings, no cell shows an error and every
+  result matches. It "fails in both" exactly when the script and the first working each have an error.
+  Any other pond differs.
+- A float has to match to nine digits, even if it has no fraction, or in the second working be within
+  0.000000001. Any other result has to match exactly, though a cell's 1 or 0 will do for True or False.
+- Given a valid command line, the exit code is 0 only if every pond was judged, none differs and at
+  least one agrees. Every row of the file is a pond, but an empty line isn't, even with just one column.
+- The sheet that's printed is the one that was checked, and it isn't printed until every pond has been
+  judged.
 
 **Checked on every run:** the sheet gives the function's results for each sample pond. That check is
 made on the formulas before they're written as text.
