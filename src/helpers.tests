@@ -1,7 +1,10 @@
+import ./calculate { calculate }
 import ./compare { Verdict, compare }
-import ./formula { address }
+import ./formula { Value, address }
 import ./ponds { Pond }
 import ./python { Literal, Python, Refusal, WhichFunction }
+import ./sheet { Cell, Sheet }
+import ./terms { value_of }
 import ./translate { Translation, translate }
 
 // Of several functions, `f` is chosen. A parameter is a number, unless it's named `season` or
@@ -36,4 +39,27 @@ pub fn refusal(source: Str) -> Text {
 // Compares the function `f` with its own sheet.
 pub fn verdict(source: Str, inputs: [Literal]) -> Verdict {
   compare(source, "f", translated(source), inputs.map(input => some(input)))
+}
+
+// Returns the source's sheet, once the manager has typed over the first cell with the label.
+pub fn retyped(source: Str, label: Str, value: Value) -> Translation {
+  printed = translated(source)
+  changed = printed.sheet.cells.find_where(cell => cell.label == label) else panic("no {label}")
+  var sheet = Sheet(printed.sheet.inputs)
+  for index, cell in printed.sheet.cells {
+    _ = sheet.add(if index == changed { Cell { ..cell, formula: :constant(value) } } else { cell })
+  }
+
+  Translation { sheet, results: printed.results }
+}
+
+// Returns what's in the last row whose label begins with the name.
+pub fn shown(translation: Translation, name: Str, inputs: [Literal]) -> Text {
+  sheet = translation.sheet
+  index = sheet.cells.find_last_where(cell => cell.label.starts_with(name)) else panic("no {name}")
+  outcomes = calculate(sheet, inputs.map(input => some(value_of(input))), :first)
+  match outcomes[sheet.inputs.size + index] {
+    :value(value) => value.written()
+    :error(error) => error.code
+  }
 }
