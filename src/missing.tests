@@ -1,0 +1,122 @@
+// Tries each way for an item to be missing, with each way to hand it on and each way to use it.
+import ./compare { compare }
+import ./helpers { retyped, shown, translated, verdict }
+
+const constants = """
+  L = [1, 0, 1]
+  N = \{0: 5, 1: 6}
+  USUAL = \{"right": "dry", "wrong": "Dry"}
+  D = \{"dry": 1, "wet": 2}
+  ROWS = [(1, 2), (0, 1)]
+  ONE = [(1, 2)]
+  RAGGED = [(1, 2), (0, 1, 1)]
+  TABLES = [\{0: 1, 1: 2}, \{0: 3, 1: 4}]
+  PLANS = \{"dry": (1, 2), "wet": (0, 1)}
+  def same(x): return x
+
+  """
+
+// The statements are skipped if `a` is negative.
+fn script(statements: [Text]) -> Text {
+  body = statements.flat_map(each => each.lines().map(line => "    {line}\n")).join("")
+  "{constants}def f(a):\n  total = 7\n  if a >= 0:\n{body}  return total"
+}
+
+fn expect_no_figure_where_it_stops(source: Str) {
+  translation = translated(source)
+  expect compare(source, "f", translation, [:whole(-1)]) == :agrees("result = 7")
+  expect compare(source, "f", translation, [:whole(5)]) is :both_fail(_)
+  for a in [0, 5] {
+    expect compare(source, "f", translation, [:whole(a)]) is :agrees(_)
+      or shown(translation, "result", [:whole(a)]) == "#N/A"
+  }
+}
+
+test "a result shows an error if it needs a number that's missing" {
+  number = each("L[9]", "D['Dry']", "D[USUAL['wrong']]", "sum(ROWS[9])", "(len(ROWS[a]) - 1)")
+  handing_on = each(
+    "n = ?",
+    "n = 2 * same(?) - 1",
+    "n = ROWS[?][1]",
+    "if a > 1: n = ?\nelse: n = 1",
+    "for n in [?]: pass",
+    "for n, _ in enumerate(ONE, ?): pass",
+    "n = 0\nfor _ in range(?): n += 1",
+  )
+  use = each(
+    "total += L[n]",
+    "total += ROWS[n][0]",
+    "total += N[n] + N.get(n, 0)",
+    "total += n in L",
+    "total = round(total / 8, n)",
+    "for week in range(n): total += 1",
+    "for week in range(1, n): total += 1",
+    "for week in range(n, 3): total += 1",
+    "for week in range(0, 3, n): total += 1",
+    "for week in range(n):\n  for day in range(week): total += 1",
+    "for week in range(n): return 1",
+    "for x, week in zip(L, range(n)): total += x",
+  )
+  expect_no_figure_where_it_stops(script([handing_on.replace("?", number), use]))
+}
+
+const chart_uses: List<Text> = [
+  "total += row[0]",
+  "total += row[a % 2]",
+  "total += len(row)",
+  "total += max(row)",
+  "total += 1 in row",
+  "total, _ = row",
+  "for x in row: total += x",
+  "for x in row: total += 1",
+  "for x in row: return 1",
+  "for x in row:\n  if a > 2: break\n  total += x",
+  "for x in row:\n  if x > 0: total += 1",
+  "for n, x in enumerate(row): total += n",
+  "for x, y in zip(row, ONE): total += y[0]",
+  "for week in range(len(row)): total += L[week]",
+  "n = 0\nfor x in row: n += 1\ntotal += same(n)",
+]
+
+test "or a chart that's missing" {
+  chart = each("ROWS[a]", "ONE[a]", "TABLES[a]", "ROWS[9]", "ROWS[L[9]]", "PLANS[USUAL['wrong']]")
+  handing_on = each(
+    "row = ?",
+    "row = same(?)",
+    "row = ? if a > 1 else ONE[0]",
+    "if a > 1: row = ?\nelse: row = ONE[0]",
+    "for row in [?]: pass",
+    "row = PLANS.get('hot', ?)",
+  )
+  expect_no_figure_where_it_stops(script([handing_on.replace("?", chart), each(chart_uses)]))
+}
+
+test "or one whose length differs from pond to pond" {
+  use = each(chart_uses.filter(each => each.contains("for x") or each.contains("for n")))
+  expect_no_figure_where_it_stops(script(["row = RAGGED[a]", use]))
+}
+
+test "or one that goes missing when the manager changes its key" {
+  source = script(["row = PLANS[USUAL['right']]", each(chart_uses)])
+  expect verdict(source, [:whole(0)]) is :agrees(_)
+  expect shown(retyped(source, "USUAL['right']", :text("Dry")), "result", [:whole(0)]) == "#N/A"
+}
+
+test "once a misspelled key is corrected, a result is the script's or is still an error" {
+  source = script([
+    "n = D[USUAL['wrong']]",
+    each(
+      "total += L[n - 1]",
+      "total += N.get(n, 0)",
+      "total = round(total / 8, n)",
+      "for week in range(n): total += 1",
+      "for week in range(n, n + 1): total += L[week - 1]",
+      "for x in RAGGED[n - 1]: total += x",
+      "for x in RAGGED[2 - n]: total += x",
+    ),
+  ])
+  key = each("dry", "wet")
+  corrected = retyped(source, "USUAL['wrong']", :text(key))
+  expect compare(source.replace("Dry", key), "f", corrected, [:whole(0)]) is :agrees(_)
+    or shown(corrected, "result", [:whole(0)]) == "#N/A"
+}
