@@ -24,6 +24,8 @@
 9. A call never disturbs its caller's values or another call's, and one that's skipped shows no error.
 10. A default gives the figure that the script uses, and a pond's own value always wins.
 11. A default that no pond or call needs changes nothing in the sheet.
+12. Where the script stops at a missing item, every result that depends on that item shows an error,
+    never a figure.
 
 ## Other rules
 - Formulas use the English names and the commas that Excel, LibreOffice and Google Sheets share.
@@ -100,6 +102,11 @@
   Text matches exactly, in case too, with no wildcards.
 - A missing key, or an index that's out of range or has a fraction, shows an error. A fixed one that's
   missing is refused, unless a test may skip it. A key of the wrong kind counts as missing.
+- A loop's rows may not read the chart or the bound that's missing. Then it gets a row such as "stopped at
+  range for week", and if that shows #N/A, so does every result. It also does if a misspelled key is
+  corrected in the sheet, and the loop would need another number of passes.
+- A result doesn't depend on a default that `.get` didn't need. If that's missing, only its own row shows
+  an error.
 - A lookup that may give several kinds of value can be returned, but not calculated with.
 - A chart also has `in`, `not in`, `.get(key, default)` and `len`, and one of numbers has `sum`, `min`
   and `max`. TRUE and FALSE don't count as numbers there, and `.get` needs its default.

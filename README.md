@@ -131,7 +131,8 @@ every lookup follows, except where that value fixed a loop's length or an index.
 - `CHART[size][band]` may differ from pond to pond, at any level. A negative index counts from the end,
   and text matches exactly. A "place of" row counts from 1, and is 0 for what isn't there.
 - A missing key, or an index that's out of range or has a fraction, shows #N/A. One that's the same for
-  every pond is refused instead, unless a test may skip it.
+  every pond is refused instead, unless a test may skip it. Every result that depends on the missing item
+  shows #N/A too. A loop that might hide the error gets a "stopped at" row, which the results read.
 - A chart also has `in`, `not in`, `.get(key, default)`, `len`, `sum`, `min` and `max`.
 - A loop may go over a chart, its `.items()`, `.keys()` or `.values()`, or `enumerate` or `zip` of
   those, and may unpack each row.

@@ -2,7 +2,7 @@
 // for one gives its number.
 import ./facts { Facts }
 import ./fixed { Fixed }
-import ./formula { Formula, number }
+import ./formula { Formula, not_available, number }
 import ./python { Key, Part, Refusal }
 import ./terms { Assigned, Kind, Term, whole_value }
 import ./whole_numbers { python_position }
@@ -25,21 +25,33 @@ spec fn are_in_cells_from(first: Int, items: [Assigned]) -> Bool {
 type Run = cells(first: Size) | charts(first: Size)
 
 // What a value may be, if it's any one of several. With none to choose from, it's missing.
-pub data Shape { kind: Kind = :missing, charts: Set<Size> = Set() }
+pub data Shape { kind: Kind = :missing, charts: Set<Size> = Set(), may_be_missing: Bool = false }
 
 pub fn shape_of(values: [Assigned]) -> Shape {
   var shape = Shape {}
-  for value in values { shape.include(value.term.kind, value.facts.charts) }
+  for value in values {
+    facts = value.facts
+    shape.include(Shape {
+      kind: value.term.kind,
+      charts: facts.charts,
+      may_be_missing: facts.may_be_missing,
+    })
+  }
+
   shape
 }
 
-pub fn Shape.include(edit self, kind: Kind, charts: Set<Size>) {
-  @kind = @kind.merged(kind)
-  @charts.add_all(charts)
+pub fn Shape.include(edit self, other: Shape) {
+  @kind = @kind.merged(other.kind)
+  @charts.add_all(other.charts)
+  @may_be_missing = @may_be_missing or other.may_be_missing
 }
 
 pub fn Shape.given_by(self, formula: Formula) -> Assigned {
-  Assigned { term: Term { formula, kind: @kind }, facts: Facts { charts: @charts } }
+  Assigned {
+    term: Term { formula, kind: @kind },
+    facts: Facts { charts: @charts, may_be_missing: @may_be_missing },
+  }
 }
 
 pub fn Chart.new(keys: List<Key>?, take items: List<Assigned>) -> Chart {
@@ -80,10 +92,11 @@ pub fn chart_value(id: Size) -> Assigned {
   Assigned { term: Term { formula: number(F64(id)), kind: :chart }, facts }
 }
 
-// What a lookup gives where Python stops. Nothing after that counts, so it's taken to be a fixed
-// number that any bound, step or divisor can be.
+// What a lookup gives where Python stops. A pond that skips it still needs a sheet, so it's assumed
+// to be a fixed number that any bound, step or divisor can be.
 pub fn missing_value() -> Assigned {
-  Assigned { term: Term { formula: :call(:not_available, []), kind: :missing }, fixed: 1 }
+  facts = Facts { source: :pond, may_be_missing: true }
+  Assigned { term: Term { formula: not_available(), kind: :missing }, fixed: 1, facts }
 }
 
 pub fn Chart.find(self, key: Key) -> Assigned? {

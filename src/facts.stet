@@ -3,7 +3,8 @@ import ./floats { Floatness }
 import ./python { Expression }
 import ./terms { Scope }
 
-// What a value comes from. Each may include those before it.
+// What a value comes from. Each may include those before it. If one that comes from the pond has a
+// fixed number or is a known chart, that's only assumed, and its cell may show an error instead.
 pub type Source =
   | script  // only what the script spells out
   | item    // a chart's value, which the manager may change
@@ -19,6 +20,7 @@ pub data Facts {
   same: Same? = none,
   charts: Set<Size> = Set(),
   float: Floatness = Floatness {},
+  may_be_missing: Bool = false,  // This matters only for a chart.
 }
 
 pub fn Source.with_also(self, other: Source) -> Source {
@@ -32,6 +34,7 @@ pub fn Facts.merged(self, other: Facts) -> Facts {
     same: if @same == other.same { @same } else { none },
     charts: @charts.union(other.charts),
     float: @float.merged(other.float),
+    may_be_missing: @may_be_missing or other.may_be_missing,
   }
 }
 

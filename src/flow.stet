@@ -24,6 +24,16 @@ pub fn Guard.around(self, reached: Formula, skipped: Formula) -> Formula {
   if @failed.is_empty() { reached } else { branch(@any_holds(), skipped, reached) }
 }
 
+// Returns what the formula gives if the guard holds. This undoes `around`.
+pub fn Guard.inside(self, formula: Formula) -> Formula {
+  if formula is :call(:branch, [_, a, b]) {
+    if formula == @around(a, b) { return a }
+    if formula == @around(b, a) { return b }
+  }
+
+  formula
+}
+
 // Returns a formula for whether the guard holds.
 pub fn Guard.formula(self) -> Formula {
   if @failed.is_empty() {

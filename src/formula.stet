@@ -55,6 +55,8 @@ pub fn branch(take test: Formula, take if_true: Formula, take if_false: Formula)
   :call(:branch, [test, if_true, if_false])
 }
 
+pub fn not_available() -> Formula { :call(:not_available, []) }
+
 // The headings are in row 1.
 pub fn row_of(position: Size) -> Int { position + 2 }
 
@@ -130,6 +132,20 @@ fn Formula.excess_inside(self, enclosing_calls: Int) -> Text? {
 
       none
     }
+  }
+}
+
+// Whether it reads one of the cells, whichever branches it takes.
+pub fn Formula.is_sure_to_read(self, cells: Set<Size>) -> Bool {
+  match self {
+    :constant(_) | :range(_, _) => false
+    :cell(position) => cells.has(position)
+    :negate(operand) => operand.is_sure_to_read(cells)
+    :infix(_, left, right) => left.is_sure_to_read(cells) or right.is_sure_to_read(cells)
+    :call(:branch, [test, a, b]) => {
+      test.is_sure_to_read(cells) or (a.is_sure_to_read(cells) and b.is_sure_to_read(cells))
+    }
+    :call(_, arguments) => arguments.any(argument => argument.is_sure_to_read(cells))
   }
 }
 

@@ -78,7 +78,9 @@ fn Builder.look_up(edit self, lookup: Lookup, edit flow: Flow) -> Assigned {
   }
 
   // A chart's value can fix an index. But as a dict's key, it's followed if the manager changes it.
-  is_followed = facts.source != :script and candidates.any(each => each.keys is not none)
+  // So is an index that's only assumed, since it may be missing.
+  is_followed = facts.source == :pond
+    or (facts.source != :script and candidates.any(each => each.keys is not none))
   var found = if key is some(fixed) and not is_followed {
     @item_by_key(lookup, candidates, fixed, edit flow)
   } else {
@@ -93,7 +95,10 @@ fn Builder.look_up(edit self, lookup: Lookup, edit flow: Flow) -> Assigned {
     none
   }
 
-  if known is some(item) { found.take_to_be(item, :lookup) }
+  if lookup.chart.facts.may_be_missing or facts.may_be_missing { found.facts.may_be_missing = true }
+  if known is some(item) {
+    found.take_to_be(item, facts.source.with_also(lookup.chart.facts.source).with_also(:lookup))
+  }
 
   @settled("value of {lookup.wording}", found, lookup.line, edit flow)
 }
@@ -108,7 +113,7 @@ fn Builder.item_by_key(
   items = candidates.map(chart => chart.find(key) else lookup.absent())
   values = items.map(item => item.term.formula)
   name = "value of {lookup.wording}"
-  shape_of(items).given_by(@by_chart(name, lookup.chart, values, lookup.line, edit flow))
+  shape_of(items).given_by(@from_chart(name, lookup.chart, values, lookup.line, edit flow))
 }
 
 fn Builder.item_by_place(
@@ -125,7 +130,7 @@ fn Builder.item_by_place(
 
   var shape = shape_of([absent]), values = List<Formula>()
   for chart in candidates {
-    shape.include(chart.shape.kind, chart.shape.charts)
+    shape.include(chart.shape)
     item = chart.item_at(place) else {
       cases = List.filled_by(chart.items.size, index => {
         Case { test: equals(place, index + 1), value: chart.items[index].term.formula }
@@ -138,7 +143,7 @@ fn Builder.item_by_place(
     values.push(branch(equals(place, 0), absent.term.formula, item))
   }
 
-  shape.given_by(@by_chart(name, lookup.chart, values, line, edit flow))
+  shape.given_by(@from_chart(name, lookup.chart, values, line, edit flow))
 }
 
 // A subscript goes by a list's indexes, and `in` by its items.
@@ -178,7 +183,13 @@ fn Builder.place_of(
     }
   }
 
-  @step_row(name, @by_chart(name, outer, places, line, edit flow), line, edit flow)
+  // A subscript goes on to read the chart's cell for its value.
+  place = match search {
+    :subscript(_) => @by_chart(name, outer, places, line, edit flow)
+    :among(_) => @from_chart(name, outer, places, line, edit flow)
+  }
+
+  @step_row(name, place, line, edit flow)
 }
 
 // Returns a cell or a constant for what's looked for, as text or as a number.

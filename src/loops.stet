@@ -9,8 +9,18 @@ data Pass { value: Bundle, tests: List<Formula> = [] }
 fn Builder.unroll(edit self, repeat: Loop, line: Int, take start: Flow) -> Exits fails Refusal {
   claim @sheet.inputs == old @sheet.inputs
 
-  passes = @passes_over(repeat.over, written(repeat.target), line, edit start)
-  var exits = Exits { onward: start }
+  (name, first, stopped) = (written(repeat.target), @sheet.size(), @stopped)
+  var charts = List<Assigned>()
+  passes = @passes_over(repeat.over, name, line, edit charts, edit start)
+
+  // Under a test, a bound may be missing for every pond, so the passes are made up. They mustn't
+  // show figures either.
+  var entering = copy start
+  if @stopped != stopped and start.may_be_skipped() and @stopped is some(row) {
+    entering.guard.failed.push(row)
+  }
+
+  var exits = Exits { onward: entering }
   for index, pass in passes {
     var flow = exits.onward.take() else break
     for test in pass.tests {
@@ -33,18 +43,24 @@ fn Builder.unroll(edit self, repeat: Loop, line: Int, take start: Flow) -> Exits
     _ = @passes.pop()
   }
 
+  for chart in charts {
+    @check_looped(chart, "chart for {name}", first, line, edit start)
+  }
+
   var ends = take exits.breaks
   if exits.onward is some(end) { ends.push(end) }
   returns = exits.returns
   Exits { onward: @join(ends, if returns { none } else { start.guard }, line), returns }
 }
 
-// `name` is for the labels of any rows that go above the loop.
+// `name` is for the labels of any rows that go above the loop. `charts` gets those that it goes
+// over.
 fn Builder.passes_over(
   edit self,
   sequence: Sequence,
   name: Str,
   line: Int,
+  edit charts: List<Assigned>,
   edit flow: Flow,
 ) -> List<Pass> fails Refusal {
   claim @sheet.inputs == old @sheet.inputs
@@ -61,25 +77,22 @@ fn Builder.passes_over(
       passes
     }
     :range(start, stop, step) => {
-      values = range_values(
-        @bound(start, edit flow),
-        @bound(stop, edit flow),
-        @bound(step, edit flow),
-        line,
-      )
-      values.map(value => Pass { value: :one(whole_value(value)) })
+      bounds = (@bound(start, edit flow), @bound(stop, edit flow), @bound(step, edit flow))
+      @range_passes(bounds.0, bounds.1, bounds.2, name, line, edit flow)
     }
     :chart(over, part) => {
       chart = @settled_in_steps("chart for {name}", over, edit flow)
+      charts.push(chart)
       @members_of(chart, part, name, over.line, edit flow)
     }
     :entries(over) => {
       chart = @settled_in_steps("chart for {name}", over, edit flow)
+      charts.push(chart)
       keys = @members_of(chart, :keys, name, over.line, edit flow)
       zipped([keys, @members_of(chart, :values, name, over.line, edit flow)])
     }
     :numbered(over, start) => {
-      passes = @passes_over(over, name, line, edit flow)
+      passes = @passes_over(over, name, line, edit charts, edit flow)
       first = @count_start(@in_steps(start, edit flow), name, edit flow)
       zipped([
         List.filled_by(passes.size, index => Pass { value: :one(counted(first, index)) }),
@@ -88,7 +101,10 @@ fn Builder.passes_over(
     }
     :zipped(parts) => {
       var columns = List<List<Pass>>()
-      for part in parts { columns.push(@passes_over(part, name, line, edit flow)) }
+      for part in parts {
+        columns.push(@passes_over(part, name, line, edit charts, edit flow))
+      }
+
       zipped(columns)
     }
   }
@@ -111,7 +127,7 @@ fn Builder.count_start(edit self, start: Expression, name: Str, edit flow: Flow)
   if value.fixed is not none { return Assigned { ..value, term: first } }
 
   is_int = int_test(first, start, flow.scope)
-  formula = branch(is_int, first.formula, missing_value().term.formula)
+  formula = branch(is_int, first.formula, not_available())
   Assigned { term: Term { formula: @step_row(label, formula, line, edit flow), kind: :number } }
 }
 
@@ -135,14 +151,59 @@ fn Builder.list_item(edit self, name: Str, item: Expression, line: Int, flow: Fl
   value
 }
 
-fn Builder.bound(edit self, expression: Expression, edit flow: Flow) -> Fixed fails Refusal {
+// A range's start, stop or step.
+data Bound { value: Fixed, formula: Formula, source: Source }
+
+fn Builder.bound(edit self, expression: Expression, edit flow: Flow) -> Bound fails Refusal {
   claim @sheet.inputs == old @sheet.inputs
 
   plain = @in_steps(expression, edit flow)
-  fixed_value(plain, flow.scope) else {
+  value = fixed_value(plain, flow.scope) else {
     reason = "a range needs whole numbers that are the same for every pond, to become rows"
     fail Refusal { line: expression.line, reason }
   }
+
+  source = facts_of(plain, flow.scope).source
+  if source != :pond { return Bound { value, formula: number(F64(value)), source } }
+  Bound { value, formula: term(plain, flow.scope).as_number(expression.line), source }
+}
+
+fn Builder.range_passes(
+  edit self,
+  start: Bound,
+  stop: Bound,
+  step: Bound,
+  name: Str,
+  line: Int,
+  edit flow: Flow,
+) -> List<Pass> {
+  values = range_values(start.value, stop.value, step.value, line)
+  if start.source.with_also(stop.source).with_also(step.source) == :pond {
+    is_as_assumed = equals(pass_count(start, stop, step), values.size)
+    @stop_unless("range for {name}", is_as_assumed, line, flow.guard)
+  }
+
+  source = start.source.with_also(step.source)
+  List.filled_by(values.size, index => {
+    var value = whole_value(values[index])
+    if source == :pond {
+      value.term.formula = stepped(start.formula, step.formula, index)
+      value.facts.source = source
+    }
+
+    Pass { value: :one(value) }
+  })
+}
+
+fn stepped(start: Formula, step: Formula, count: Size) -> Formula {
+  if count == 0 { return start }
+  times = number(F64(count))
+  :infix(:add, start, if step == number(1.0) { times } else { :infix(:multiply, times, step) })
+}
+
+fn pass_count(start: Bound, stop: Bound, step: Bound) -> Formula {
+  backward = Formula.infix(:divide, :infix(:subtract, start.formula, stop.formula), step.formula)
+  :call(:max, [number(0.0), :negate(:call(:int, [backward]))])
 }
 
 fn range_values(start: Fixed, stop: Fixed, step: Fixed, line: Int) -> List<Fixed> {

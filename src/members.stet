@@ -29,21 +29,17 @@ fn Builder.summarize(
   values = @charts_for(chart, line).map(each => summary_of(each.value, summary, part, line))
   first = values.first() else return chart
 
-  fixed: Fixed? = if @known_chart(chart) is some(one) {
-    summary_of(one.value, summary, part, line).fixed
-  } else if summary == :length and values.all(value => value.fixed == first.fixed) {
-    first.fixed
-  } else {
-    none
+  var fixed: Fixed? = none, source = Source.lookup
+  if summary == :length and values.all(value => value.fixed == first.fixed) {
+    fixed = first.fixed
+    if chart.facts.may_be_missing { source = :pond }
+  } else if @known_chart(chart) is some(one) {
+    fixed = summary_of(one.value, summary, part, line).fixed
+    source = source.with_also(chart.facts.source)
   }
 
-  formula = @by_chart(wording, chart, values.map(value => value.formula), line, edit flow)
-  value = Assigned {
-    term: Term { formula, kind: :number },
-    fixed,
-    facts: Facts { source: :lookup },
-  }
-
+  formula = @from_chart(wording, chart, values.map(value => value.formula), line, edit flow)
+  value = Assigned { term: Term { formula, kind: :number }, fixed, facts: Facts { source } }
   @settled(wording, value, line, edit flow)
 }
 
@@ -56,9 +52,7 @@ fn summary_of(chart: Chart, summary: Summary, part: Part, line: Int) -> Summariz
     return Summarized { formula: number(F64(size)), fixed: Fixed.of(size) }
   }
 
-  if size == 0 {
-    return Summarized { formula: missing_value().term.formula, fixed: none }
-  }
+  if size == 0 { return Summarized { formula: not_available(), fixed: none } }
 
   // In a range, a spreadsheet would pass over text, TRUE and FALSE.
   members = chart.members(part, line)
@@ -117,8 +111,9 @@ fn Builder.members_of(
   for index in 0..longest {
     members = lists.map(all => if index < all.size { all[index] } else { past_the_end })
     formulas = members.map(member => member.term.formula)
-    formula = @by_chart("item {index + 1} for {name}", chart, formulas, line, edit flow)
+    formula = @from_chart("item {index + 1} for {name}", chart, formulas, line, edit flow)
     var value = shape_of(members).given_by(formula)
+    if chart.facts.may_be_missing { value.facts.may_be_missing = true }
     if known is some(all) { value.take_to_be(all[index], chart.facts.source) }
 
     var pass = Pass { value: :one(value) }

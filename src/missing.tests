@@ -1,6 +1,6 @@
 // Tries each way for an item to be missing, with each way to hand it on and each way to use it.
 import ./compare { compare }
-import ./helpers { retyped, shown, translated, verdict }
+import ./helpers { cells, retyped, shown, translated, verdict }
 
 const constants = """
   L = [1, 0, 1]
@@ -119,4 +119,19 @@ test "once a misspelled key is corrected, a result is the script's or is still a
   corrected = retyped(source, "USUAL['wrong']", :text(key))
   expect compare(source.replace("Dry", key), "f", corrected, [:whole(0)]) is :agrees(_)
     or shown(corrected, "result", [:whole(0)]) == "#N/A"
+}
+
+test "a loop gets a row for its chart's error only if that could miss a result" {
+  body = each(
+    "for x in ROWS[a]: total += x",
+    "for x in RAGGED[a]: total += 1",
+    "for x in ROWS[a]:\n  if x > a: return 1",
+    "for x in ROWS[0]: total += 1",
+    "for x in PLANS.get(a, ONE[0]): total += 1",
+    "for week in range(D[USUAL['right']]): total += 1",
+  )
+  expect not cells(script([body])).contains("stopped")
+
+  expect cells("C = [[], []]\ndef f(a):\n  for x in C[a]: pass\n  return a").lines()[2..]
+    == ["B5 stopped at chart for x =IF(B4>=0,FALSE,NA())", "B6 result =IF(B5,NA(),B2)"]
 }

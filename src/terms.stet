@@ -59,6 +59,7 @@ pub fn Assigned.take_to_be(edit self, item: Assigned, source: Source) {
     ..item.facts,
     source: item.facts.source.with_also(source),
     charts: @facts.charts,
+    may_be_missing: @facts.may_be_missing,
   }
 }
 
@@ -215,7 +216,7 @@ fn call(name: Str, arguments: [Expression], line: Int, scope: Scope) -> Formula 
     ("round", [x]) => calls.round_half_even(numeric(x, scope), 0)
     ("round", [x, places]) => {
       (operand, fixed) = (numeric(x, scope), fixed_places(places, scope))
-      if facts_of(places, scope).source == :lookup {
+      if facts_of(places, scope).source is :lookup | :pond {
         calls.round_half_even_following(operand, numeric(places, scope))
       } else {
         calls.round_half_even(operand, fixed)

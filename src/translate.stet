@@ -1,12 +1,12 @@
 // Turns a function into a sheet, with a cell for each assignment and each test.
-part steps, helper_calls, defaults, unpacking, lookups, choosing, members, loops
+part steps, helper_calls, defaults, unpacking, lookups, choosing, members, loops, missing
 
 import ./charts { Chart, chart_value, missing_value, shape_of }
-import ./facts { Facts, facts_of }
+import ./facts { Facts, Source, facts_of }
 import ./fixed { Fixed, fixed_value }
 import ./floats { Floatness }
 import ./flow { Flow, Guard, InnerTest, common_scope, passing }
-import ./formula { Formula, Function, branch, number, truth }
+import ./formula { Formula, Function, branch, not_available, number, truth }
 import ./places { Case, equals, int_test, place_in_list, places_among }
 import ./ponds { Pond, input_kinds }
 import ./python {
@@ -66,6 +66,7 @@ type Builder {
   passes: List<Text> = [],           // where each enclosing loop has got to, as in "week 3"
   depth: Int = 0,                    // how many blocks and expressions are under way
   charts: List<Frozen<Chart>> = [],  // by their numbers
+  stopped: Size? = none,             // the latest row from `stop_unless`
   named_charts: Map<Text, Size> = Map(),
   defaults: Map<(Text, Text), KeptDefault> = Map(),  // by function and parameter
 }
@@ -194,7 +195,8 @@ fn Builder.finish(edit self, results: [Binding], line: Int, flow: Flow) {
     }
 
     earlier: Variable? = copy @frame.results.get(binding.name)
-    formula = flow.guard.around(value.term.formula, unchanged(earlier?.position))
+    var formula = flow.guard.around(value.term.formula, unchanged(earlier?.position))
+    if @under_way.size == 1 { formula = @unless_stopped(formula) }
     latest = value.kept_at(@add(binding.name, formula, line))
     @frame.results[binding.name] = earlier.map(each => each.merged(latest)) else latest
   }

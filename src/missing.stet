@@ -1,0 +1,67 @@
+// Python stops at a missing item, and a formula that reads the item's cell shows its error. But a
+// loop's length, or what several charts have in common, is known without reading any cell. This
+// gets the error to the results even so.
+part of translate
+
+// Adds a row that's FALSE if the test passes or is skipped. Otherwise it shows an error, and so
+// does every result.
+fn Builder.stop_unless(edit self, name: Str, take test: Formula, line: Int, guard: Guard) {
+  var formula = guard.around(branch(test, truth(false), not_available()), truth(false))
+  if @stopped is some(earlier) { formula = :call(:any_of, [:cell(earlier), formula]) }
+  @stopped = @add("stopped at {name}", formula, line)
+}
+
+fn Builder.unless_stopped(self, take result: Formula) -> Formula {
+  if @stopped is some(row) { branch(:cell(row), not_available(), result) } else { result }
+}
+
+// This is `by_chart`, for a value that's an error wherever the chart is missing.
+fn Builder.from_chart(
+  edit self,
+  name: Str,
+  chart: Assigned,
+  values: [Formula],
+  line: Int,
+  edit flow: Flow,
+) -> Formula {
+  formula = @by_chart(name, chart, values, line, edit flow)
+  if chart.facts.may_be_missing and formula == values[0] and formula != not_available() {
+    return branch(is_there(chart), formula, not_available())
+  }
+
+  formula
+}
+
+fn is_there(chart: Assigned) -> Formula { :infix(:at_least, chart.term.formula, number(0.0)) }
+
+// A loop over the chart has been given the rows from `first` on.
+fn Builder.check_looped(
+  edit self,
+  chart: Assigned,
+  name: Str,
+  first: Size,
+  line: Int,
+  edit flow: Flow,
+) {
+  if chart.facts.source == :pond and @known_chart(chart) is some(assumed) {
+    fits = @charts_for(chart, line).map(each => truth(each.items.size == assumed.items.size))
+    @stop_unless(name, @from_chart(name, chart, fits, line, edit flow), line, flow.guard)
+  } else if chart.facts.may_be_missing and not @passes_on_error(chart, first, flow.guard) {
+    @stop_unless(name, is_there(chart), line, flow.guard)
+  }
+}
+
+// Whether an error in the value's cell is sure to reach each variable and result that has a row
+// from `first` on, given that the guard holds. It's false if there's none.
+fn Builder.passes_on_error(self, value: Assigned, first: Size, guard: Guard) -> Bool {
+  :cell(source) = value.term.formula else return false
+  var failing = Set.of([source])
+  for position in first..@sheet.size() {
+    formula = guard.inside(@sheet.cells[position - @sheet.inputs.size].formula)
+    if formula.is_sure_to_read(failing) { failing.add(position) }
+  }
+
+  latest = @frame.latest.values() + @frame.results.map((_, result) => result.position)
+  changed = latest.filter(position => position >= first)
+  not changed.is_empty() and changed.all(position => failing.has(position))
+}
