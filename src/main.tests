@@ -650,3 +650,41 @@ test "an input with a default still can't bound a loop, since it can be typed ov
     expect ran.exit_code == 2 and ran.stderr.contains("line 3: a range needs")
   })
 }
+
+test "a number can't be looked for among texts that a pond would give as numbers" with scenarios {
+  (script, protein, line) = each(
+    (
+      """
+        FCR = \{"28": 1.8, "32": 1.6}
+        def plan(kg, protein="32"):
+            return kg / FCR.get(protein, 2)
+        """,
+      "\"32\"",
+      3,
+    ),
+    (
+      """
+        GRADES = ["28", "32"]
+        def plan(kg, protein):
+            fcr = 2
+            if protein in GRADES:
+                fcr = 1.6
+            return kg / fcr
+        """,
+      "32",
+      4,
+    ),
+  )
+  expect_run(script, "pond,kg,protein\nNorth,600,{protein}\n", ran => {
+    reason = "a number can't match the chart's text \"28\", so write such texts as numbers"
+    expect ran == refusal("feed.py: line {line}: {reason}")
+  })
+}
+
+test "a default that's such a text is found, if every pond takes it" with scenarios {
+  script =
+    "FCR = \{'28': 1.8, '32': 1.6}\ndef plan(kg, protein='32'): return kg / FCR.get(protein, 2)"
+  expect_run(script, "pond,kg,protein\nNorth,600,\n", ran => {
+    expect ran.exit_code == 0 and ran.stderr == "North agrees: result = 375\n"
+  })
+}
