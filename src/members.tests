@@ -1,6 +1,8 @@
 import ./compare { compare }
 import ./helpers { cells, refusal, translated, verdict }
-import ./python { Literal }
+import ./ponds { read_ponds }
+import ./python { Literal, Python, Refusal }
+import ./translate { translate }
 
 const sample_charts = """
   L = [3, -1.5, 2]
@@ -106,4 +108,50 @@ test "`in` and `get` take a list of 366 items, and a dict of 100" {
   source =
     "L = [{items}]\nD = \{{entries}}\ndef f(a): return a in L, a in D, D.get(a, -1), sum(L), max(D)"
   expect verdict(source, [:whole(each(0, 1, 118, 120, 198, 200, 730, 732))]) is :agrees(_)
+}
+
+// Returns the result for a pond whose file spells the grade, or else the line that's refused.
+fn found_for(grade: Str, constants: Str, search: Str) -> Text {
+  source = "{constants}\ndef f(a, grade):\n  return {search} if a else 0".replace("?", "'{grade}'")
+  script = Python.read(source, "f")
+  ponds = read_ponds("a,grade\n1,\"{grade}\"", script.parameters)
+  translation = translate(script, ponds) catch Refusal(refused) { return "line {refused.line}" }
+  :agrees(results) = compare(source, "f", translation, ponds[0].inputs) else return "no agreement"
+  results
+}
+
+const searches: List<(Text, Text)> = [
+  ("C = \{'low': 0, ?: 1}", "C[grade]"),
+  ("C = \{'low': 0, ?: 1}", "C.get(grade, 0)"),
+  ("C = \{'low': 0, ?: 1}", "int(grade in C)"),
+  ("C = [\{'low': 0}, \{?: 1}]", "int(grade in C[a].keys())"),
+  ("C = \{1: ?}", "int(grade in C.values())"),
+  ("C = [28, 'low', ?]", "1 - (grade not in C)"),
+  ("G = ?; C = ['low', G]", "int(grade in C)"),
+  ("C = ['low' if 0 else ?]", "int(grade in C)"),
+  ("G = ['low', ?]; C = [G[abs(1)]]", "int(grade in C)"),
+]
+
+test "a pond that spells a chart's text finds it, or else the script is refused" {
+  (constants, search) = each(searches)
+  for grade in ["32", "-4", "+7", "007", "3.5", ".5", "1e3", " 32", "32 "] {
+    expect found_for(grade, constants, search) == "line 3"
+  }
+
+  for grade in ["high", "32%", "3 2", "1,000", "0x10", "e3", "-"] {
+    expect found_for(grade, constants, search) == "result = 1"
+  }
+
+  for grade in ["5.", "1_000", "1e999", "nan", "inf", "-Infinity", "٣٢"] {
+    expect found_for(grade, constants, search) is "line 3" | "result = 1"
+  }
+}
+
+test "any number is refused there, but not where such a text isn't searched" {
+  start = "T = \{'32': 1}\nN = \{0: '32'}\nL = ['32']\ndef f(a, season, is_cold):\n  return "
+  refused = each("T[32]", "a and T[32]", "T.get(a / 2, 0)", "32 in L", "T['32'] in N.values()")
+  expect refusal(start + refused).starts_with("5: a number can't match")
+
+  accepted = "L[a], N[a], a in N, a in T.values(), T[L[0]], season in L, is_cold in T"
+  expect verdict(start + accepted, [:whole(0), :text("32"), :truth(true)]) is :agrees(_)
 }
