@@ -1,12 +1,9 @@
 # Notes
 
 ## Open questions about the spec
-- **Should a default such as `fcr=FCR[USUAL]` follow a change to `USUAL`?** It follows the chart's
-  value, but as everywhere else, a constant that chose a chart's item can't move a reference. The same
-  goes for a helper's `kind=USUAL` that it looks up, since that works as if it had been passed.
-- **Should `fcr=FCR.get("sinking", 2)` be allowed as a default?** A constant may be that, but it was
-  refused as a call that could change a constant, and the ticket keeps all those refusals. So it's
-  still refused, as are `.keys()` and `.values()`. Naming it as a constant first works.
+- **Should TRUE be refused among a chart's texts such as "true"?** A pond's `true` is a truth, so it misses
+  that key just as 32 misses "32", and the pond still agrees. The ticket's rule is only for numbers, so
+  this isn't refused.
 
 ## Rules that must always hold
 1. No cell ever depends on itself, directly or through other cells.
@@ -107,6 +104,9 @@
   corrected in the sheet, and the loop would need another number of passes.
 - A result doesn't depend on a default that `.get` didn't need. If that's missing, only its own row shows
   an error.
+- Looking for a number among texts such as "32" is refused in every chart that the lookup may meet. A
+  text counts if a pond's field with that spelling is a number, as "1e3" and " 32" are. TRUE and FALSE
+  aren't numbers here.
 - A lookup that may give several kinds of value can be returned, but not calculated with.
 - A chart also has `in`, `not in`, `.get(key, default)` and `len`, and one of numbers has `sum`, `min`
   and `max`. TRUE and FALSE don't count as numbers there, and `.get` needs its default.

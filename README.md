@@ -133,6 +133,9 @@ every lookup follows, except where that value fixed a loop's length or an index.
 - A missing key, or an index that's out of range or has a fraction, shows #N/A. One that's the same for
   every pond is refused instead, unless a test may skip it. Every result that depends on the missing item
   shows #N/A too. A loop that might hide the error gets a "stopped at" row, which the results read.
+- A pond's `32` is a number, even in quotes, so it could never match the text `"32"`. A script is refused
+  if `[…]`, `.get`, `in` or `not in` looks for a number among keys or items that include a text which a
+  pond would give as a number, even under a test. Write those as numbers. Looking up a text still works.
 - A chart also has `in`, `not in`, `.get(key, default)`, `len`, `sum`, `min` and `max`.
 - A loop may go over a chart, its `.items()`, `.keys()` or `.values()`, or `enumerate` or `zip` of
   those, and may unpack each row.

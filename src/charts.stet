@@ -1,6 +1,6 @@
 // The script's lists, tuples and dicts. A chart has no cell of its own, so a formula that stands
 // for one gives its number.
-import ./facts { Facts }
+import ./facts { Facts, text_facts }
 import ./fixed { Fixed }
 import ./formula { Formula, not_available, number }
 import ./python { Key, Part, Refusal }
@@ -11,6 +11,7 @@ pub type Chart {
   pub readonly keys: Map<Key, Size>?,  // the position of each of a dict's keys
   pub readonly items: List<Assigned>,
   pub readonly shape: Shape,  // what any one of its items may be
+  numeral_key: Text?,
   run: Run?,
 }
   claim if @run is some(:cells(first)) { @items.size > 0 and are_in_cells_from(first, @items) }
@@ -25,7 +26,12 @@ spec fn are_in_cells_from(first: Int, items: [Assigned]) -> Bool {
 type Run = cells(first: Size) | charts(first: Size)
 
 // What a value may be, if it's any one of several. With none to choose from, it's missing.
-pub data Shape { kind: Kind = :missing, charts: Set<Size> = Set(), may_be_missing: Bool = false }
+pub data Shape {
+  kind: Kind = :missing,
+  charts: Set<Size> = Set(),
+  may_be_missing: Bool = false,
+  numeral: Text? = none,
+}
 
 pub fn shape_of(values: [Assigned]) -> Shape {
   var shape = Shape {}
@@ -35,6 +41,7 @@ pub fn shape_of(values: [Assigned]) -> Shape {
       kind: value.term.kind,
       charts: facts.charts,
       may_be_missing: facts.may_be_missing,
+      numeral: facts.numeral,
     })
   }
 
@@ -45,18 +52,20 @@ pub fn Shape.include(edit self, other: Shape) {
   @kind = @kind.merged(other.kind)
   @charts.add_all(other.charts)
   @may_be_missing = @may_be_missing or other.may_be_missing
+  @numeral = @numeral else other.numeral
 }
 
 pub fn Shape.given_by(self, formula: Formula) -> Assigned {
   Assigned {
     term: Term { formula, kind: @kind },
-    facts: Facts { charts: @charts, may_be_missing: @may_be_missing },
+    facts: Facts { charts: @charts, may_be_missing: @may_be_missing, numeral: @numeral },
   }
 }
 
 pub fn Chart.new(keys: List<Key>?, take items: List<Assigned>) -> Chart {
   (shape, run) = (shape_of(items), run_of(items))
-  Chart { keys: keys.map(all => positions_of(all)), items, shape, run }
+  numeral_key = shape_of((keys else []).map(key => key_value(key))).numeral
+  Chart { keys: keys.map(all => positions_of(all)), items, shape, numeral_key, run }
 }
 
 fn positions_of(keys: [Key]) -> Map<Key, Size> {
@@ -140,6 +149,12 @@ pub fn Chart.range(self) -> Formula? {
 // Python goes through a dict's keys, unless it's asked for the values.
 pub fn Chart.gives_keys(self, part: Part) -> Bool { @keys is not none and part != :values }
 
+// Returns one of the part's texts that a pond would give as a number, if it has any.
+pub fn Chart.numeral_in(self, part: Part) -> Text? {
+  if @keys is none and part == :keys { return none }  // An index isn't looked for among the items.
+  if @gives_keys(part) { @numeral_key } else { @shape.numeral }
+}
+
 pub fn Chart.check_has(self, part: Part, line: Int) {
   if @keys is none and part != :plain {
     fail Refusal { line, reason: "only a dict has keys and values" }
@@ -160,7 +175,7 @@ fn key_value(key: Key) -> Assigned {
     :whole(whole) => whole_value(Fixed.of(whole) else panic("a key has at most 15 digits"))
     :text(text) => Assigned {
       term: Term { formula: :constant(:text(text)), kind: :text },
-      facts: Facts { source: :script, same: :text(text) },
+      facts: text_facts(text),
     }
   }
 }

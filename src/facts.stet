@@ -1,5 +1,6 @@
 // What's known about a value before any pond is, besides its kind and any fixed whole number.
 import ./floats { Floatness }
+import ./ponds { is_numeral }
 import ./python { Expression }
 import ./terms { Scope }
 
@@ -21,6 +22,7 @@ pub data Facts {
   charts: Set<Size> = Set(),
   float: Floatness = Floatness {},
   may_be_missing: Bool = false,  // This matters only for a chart.
+  numeral: Text? = none,         // a text that it may be, which a pond would give as a number
 }
 
 pub fn Source.with_also(self, other: Source) -> Source {
@@ -35,12 +37,17 @@ pub fn Facts.merged(self, other: Facts) -> Facts {
     charts: @charts.union(other.charts),
     float: @float.merged(other.float),
     may_be_missing: @may_be_missing or other.may_be_missing,
+    numeral: @numeral else other.numeral,
   }
+}
+
+pub fn text_facts(text: Str) -> Facts {
+  Facts { source: :script, same: :text(text), numeral: if is_numeral(text) { text } else { none } }
 }
 
 pub fn facts_of(expression: Expression, scope: Scope) -> Facts {
   match expression.form {
-    :literal(:text(text)) => Facts { source: :script, same: :text(text) }
+    :literal(:text(text)) => text_facts(text)
     :literal(:real(_)) => Facts { source: :script, float: Floatness { always: true } }
     :literal(_) => Facts { source: :script }
     :variable(name) => scope.get(name)?.facts else Facts {}

@@ -68,6 +68,7 @@ fn Builder.look_up(edit self, lookup: Lookup, edit flow: Flow) -> Assigned {
     fail Refusal { line: lookup.line, reason: "only a dict has `get`" }
   }
 
+  check_can_match(lookup.key, candidates, :keys, lookup.line, flow.scope)
   (key, facts) = (known_key(lookup.key, flow.scope), facts_of(lookup.key, flow.scope))
   chart = @known_chart(lookup.chart)
   expected = if chart is some(one) { [one] } else { candidates }
@@ -199,6 +200,22 @@ fn Builder.sought(edit self, name: Str, value: Term, line: Int, edit flow: Flow)
   }
 
   Term { formula: @step_row(name, value.as_number(line), line, edit flow), kind: :number }
+}
+
+// A pond's 32 can't say whether it's a number or a text. As a number it would never find "32", in
+// the sheet or in the check, so the two would agree on the wrong figure.
+fn check_can_match(
+  sought: Expression,
+  candidates: [Frozen<Chart>],
+  part: Part,
+  line: Int,
+  scope: Scope,
+) {
+  numerals = candidates.filter_map(chart => chart.numeral_in(part))
+  if numerals.first() is some(text) and term(sought, scope).kind == :number {
+    reason = "a number can't match the chart's text \"{text}\", so write such texts as numbers"
+    fail Refusal { line, reason }
+  }
 }
 
 // Returns none unless it's the same for every pond.

@@ -154,7 +154,7 @@ test "a lookup gives the script's item or an error, and never a neighbor" {
     "[(10, 11), (20, 21), (30, 31)]",
     "\{-1: [10, 11], 2: [20], 0: [30, 31, 32]}",
     "[\{1: 10, 0: 11}, \{0: 20, 1: 21}, \{0: 30, 1: 31}, \{-1: 40}, \{}]",
-    "[ROW, \{'0': 20}, \{1: 30}, ROW, [round(50.25), 51]]",
+    "[ROW, \{'o': 20}, \{1: 30}, ROW, [round(50.25), 51]]",
   )
   lookup = each("C[a][b]", "C[a][1] + C[0][b]", "(C[0] if a else ROW)[b]", "C[ROW[b]][a]")
   source = "ROW = [1, -1]\nC = {chart}\ndef f(a, b): return {lookup}"
@@ -174,13 +174,14 @@ test "text matches exactly, in case too, with no wildcards" {
 }
 
 test "a key of another kind is missing, though True is 1" {
-  source = "L = [5, 6]\nN = \{1: 5}\nT = \{'1': 5}\ndef f(a, season, is_cold): return "
+  source =
+    "L = [5, 6]\nN = \{1: 5}\nT = \{'1': 5}; W = \{'a': 5}\ndef f(a, season, is_cold): return "
   pond: List<Literal> = [:whole(1), :text("1"), :truth(true)]
-  expect verdict(source + each("L[season]", "N[season]", "T[a]", "T[is_cold]"), pond)
+  expect verdict(source + each("L[season]", "N[season]", "W[a]", "T[is_cold]"), pond)
     is :both_fail(_)
   expect verdict(source + each("L[is_cold]", "N[is_cold]", "L[a > 1]", "N[a / 1]"), pond)
     is :agrees(_)
-  expect refusal(source + each("L[L]", "N[a if a else season]")).starts_with("4: ")
+  expect refusal(source + each("L[L]", "T[a]", "N[a if a else season]")).starts_with("4: ")
 }
 
 test "a chart's items may be of several kinds, if that can't matter" {

@@ -10,8 +10,10 @@ fn Builder.contains(
   edit flow: Flow,
 ) -> Assigned {
   line = item.line
-  if @charts_for(chart, line).is_empty() { return chart }
+  candidates = @charts_for(chart, line)
+  if candidates.is_empty() { return chart }
 
+  check_can_match(item, candidates, part, line, flow.scope)
   sought = @sought("key for {wording}", term(item, flow.scope), line, edit flow)
   place = @place_of(wording, sought, :among(part), chart, line, edit flow)
   Assigned { term: Term { formula: :infix(:greater, place, number(0.0)), kind: :truth } }

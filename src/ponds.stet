@@ -133,6 +133,9 @@ fn is_too_long(text: Str) -> Bool {
   digits.size > 15 and digits.bytes.all(byte => byte.is_digit())
 }
 
+// Whether the text would be read as a number, if a pond gave it.
+pub fn is_numeral(text: Str) -> Bool { kind_of(literal_of(text.trim())) == :number }
+
 fn literal_of(text: Str) -> Literal {
   if text.to_int() is some(whole) { return :whole(whole) }
   if text.to_float() is some(real) { return :real(real) }
