@@ -1,4 +1,4 @@
-import ./helpers { cells, refusal, verdict }
+import ./helpers { cells, refusal, retyped, shown, translated, verdict }
 import ./python { Literal }
 
 test "a loop unpacks each row of a chart" {
@@ -134,4 +134,19 @@ test "a loop's heading of any depth is translated, or refused with its line" {
     ("{before.repeat(depth)}L{after.repeat(depth)}", "{"(".repeat(depth)}x{",)".repeat(depth)}")
   outcome = refusal(looping(each("x in {over}", "{target} in L"), "1"))
   expect outcome == "accepted" or outcome.starts_with("10: ")
+}
+
+test "the weeks follow a new start" {
+  source = """
+    START = 3
+    def feed(kg, start=START):
+        total = 0
+        for week in range(start, start + 2):
+            total += kg * week
+        return total
+    def f(kg):
+        return feed(kg)
+    """
+  expect shown(translated(source), "result", [:whole(100)]) == "700"
+  expect shown(retyped(source, "START", :number(10.0)), "result", [:whole(100)]) == "2100"
 }
