@@ -1,0 +1,66 @@
+// Changes a figure in the printed sheet, and compares that with a script which has the new figure.
+import ./compare { compare }
+import ./formula { Value }
+import ./helpers { cells, retyped, translated }
+
+// The constants have a ? for the figure, whose cell has the label. The statements give it to `n`.
+data Figure { constants: Text, label: Text, statements: Text }
+
+fn in_a_list(statements: Str) -> Figure {
+  Figure { constants: "L = [?]\ndef usual(n=L[0]): return n", label: "L[0]", statements }
+}
+
+fn in_a_default(statements: Str) -> Figure {
+  constants = "K = ?\nM = K + 1\ndef usual(n=K, m=M): return n, m"
+  Figure { constants, label: "K", statements }
+}
+
+const in_charts: List<Figure> = [
+  in_a_list("n = L[0]"),
+  in_a_list("n = sum(L)"),
+  in_a_list("n = usual()"),
+  in_a_list("n, = L\nn = usual(2 * n - n)"),
+  in_a_list("for n in L: pass"),
+  in_a_list("for _, n in enumerate(L): pass"),
+  in_a_list("for x in L:\n  for n, _ in enumerate(L, x): pass"),
+  in_a_list("for x in L:\n  for n in range(x, x + 1): pass"),
+  in_a_list("for pair in zip(L, L): _, n = pair"),
+  in_a_list("if a > 0: n, = L\nelse: n = 2"),
+  Figure { constants: "D = \{'a': ?}", label: "D['a']", statements: "for _, n in D.items(): pass" },
+  Figure { constants: "R = (0, ?)\n_, N = R", label: "R[1]", statements: "n = N" },
+]
+
+const in_defaults: List<Figure> = [
+  in_a_default("n, _ = usual()"),
+  in_a_default("_, n = usual()\nn -= 1"),
+  in_a_default("n = K\nif a < 0: total, _ = usual()"),
+]
+
+fn script(figure: Figure, use: Str) -> Text {
+  body = "total = 0\n{figure.statements}\n{use}\nreturn total".replace("\n", "\n  ")
+  "{figure.constants}\ndef f(a):\n  {body}"
+}
+
+// The figure is 2 when the sheet is printed.
+fn expect_follows(figure: Figure, use: Str, changed: Int) {
+  template = script(figure, use)
+  translation = retyped(template.replace("?", "2"), figure.label, :number(F64(changed)))
+  expect compare(template.replace("?", "{changed}"), "f", translation, [:whole(617)]) is :agrees(_)
+}
+
+test "a loop's variable follows any change that leaves the number of passes alone" {
+  over = each(
+    "range(n, n + 3)",
+    "range(n + 5, n, -2)",
+    "range(1, 1 + 3 * n, n)",
+    "range(0, -2 * n, -n)",
+    "range(n * n, n * n - 3 * n, -n)",
+    "range(n % 2, 6, 2)",
+  )
+  use = each(
+    "for week in {over}: total = total * 10 + week",
+    "for _, week in enumerate({over}):\n  if week < a: total = total * 10 + week",
+    "for week in {over}:\n  for day in range(week, week + 2): total = total * 10 + day",
+  )
+  expect_follows(each(in_charts + in_defaults), use, each(2, 7, -3))
+}
