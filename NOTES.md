@@ -23,6 +23,8 @@
 11. A default that no pond or call needs changes nothing in the sheet.
 12. Where the script stops at a missing item, every result that depends on that item shows an error,
     never a figure.
+13. After any change that README.md lets the manager make, the sheet gives what the script gives with
+    that change.
 
 ## Other rules
 - Formulas use the English names and the commas that Excel, LibreOffice and Google Sheets share.
@@ -47,6 +49,8 @@
 - A column that names no input is refused, so that a misspelled one can't be ignored.
 - Text can be compared with `==`, `!=` and `in (…)`, but not ordered, joined or used as a test.
 - A range's bounds and `round`'s places have to be the same for every pond.
+- If a range's start or step comes from a chart or any named constant, its variable's rows are formulas,
+  such as `=B3+1`. Otherwise they're plain numbers.
 - A whole number in the script or the ponds has at most 15 digits.
 - A sheet is refused beyond Excel's limits: 1,048,576 rows, and in one formula 8,192 characters, 64
   nested functions, 255 arguments or a text of 255 characters. A pond's text has that limit too.

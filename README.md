@@ -46,6 +46,9 @@ blank, so the last row with a label holds that variable's final value.
 - `--tabs` prints rows to paste into a spreadsheet at A1. Change only the input cells, a chart's
   values and a constant that gives a default: a constant that counted a loop's weeks or chose a chart's
   item can't add rows or move references.
+- A loop's variable follows any change to its range's start or step that leaves the number of passes
+  alone. But labels keep the weeks that they were printed with, and a reference that the variable chose,
+  as in `RATES[week]`, doesn't move.
 - `--function NAME` chooses the function, if the script has several.
 
 | Exit code | Meaning |

@@ -1,6 +1,5 @@
 // Changes a figure in the printed sheet, and compares that with a script which has the new figure.
 import ./compare { compare }
-import ./formula { Value }
 import ./helpers { cells, retyped, translated }
 
 // The constants have a ? for the figure, whose cell has the label. The statements give it to `n`.
@@ -63,4 +62,16 @@ test "a loop's variable follows any change that leaves the number of passes alon
     "for week in {over}:\n  for day in range(week, week + 2): total = total * 10 + day",
   )
   expect_follows(each(in_charts + in_defaults), use, each(2, 7, -3))
+}
+
+test "so do the places that it gives to round" {
+  use = "for places in range(n, n + 2): total += round(a * 0.03123, places)"
+  expect_follows(each(in_charts + in_defaults), use, each(2, 0, -1))
+}
+
+test "a loop keeps its plain numbers if only its stop has a cell" {
+  source = "N = 2\nL = [2]\ndef f(a):\n  first = 1\n  for week in range(?): pass\n  return a"
+  bounds = each("1, N + 1", "first, L[0] + 1", "len(L), 3")
+  expect cells(source.replace("?", bounds)).lines()[3..5] == ["B6 week =1", "B7 week =2"]
+  expect cells(source.replace("?", "N, 4")).lines()[3..5] == ["B6 week =B3", "B7 week =B3+1"]
 }

@@ -10,7 +10,7 @@ type KeptDefault = pending(Frozen<Pending>) | translated(Assigned)
 fn Builder.keep_default(edit self, default: Default, line: Int, outside: Scope) {
   var scope = Scope {}
   for name in default.reads {
-    if outside.get(name) is some(constant) { scope.variables[name] = constant }
+    if outside.get(name) is some(constant) { scope.variables[name] = constant.as_constant() }
   }
 
   @defaults[(default.function, default.parameter)] =

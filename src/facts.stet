@@ -7,9 +7,11 @@ import ./terms { Scope }
 // What a value comes from. Each may include those before it. If one that comes from the pond has a
 // fixed number or is a known chart, that's only assumed, and its cell may show an error instead.
 pub type Source =
-  | script  // only what the script spells out
-  | item    // a chart's value, which the manager may change
-  | lookup  // a value that was looked up
+  | script    // only what the script spells out
+  | constant  // a whole number that's named outside the function
+  | count     // a range's value, whose start or step the manager may change
+  | item      // a chart's value, which the manager may change
+  | lookup    // a value that was looked up
   | pond
 
 // A value that's the same for every pond. A chart goes by its number.
@@ -26,8 +28,10 @@ pub data Facts {
 }
 
 pub fn Source.with_also(self, other: Source) -> Source {
-  if Int(self) < Int(other) { other } else { self }
+  if @includes(other) { self } else { other }
 }
+
+pub fn Source.includes(self, other: Source) -> Bool { Int(self) >= Int(other) }
 
 // The facts about a value that may come from either of two branches.
 pub fn Facts.merged(self, other: Facts) -> Facts {

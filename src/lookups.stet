@@ -81,7 +81,7 @@ fn Builder.look_up(edit self, lookup: Lookup, edit flow: Flow) -> Assigned {
   // A chart's value can fix an index. But as a dict's key, it's followed if the manager changes it.
   // So is an index that's only assumed, since it may be missing.
   is_followed = facts.source == :pond
-    or (facts.source != :script and candidates.any(each => each.keys is not none))
+    or (facts.source.includes(:item) and candidates.any(each => each.keys is not none))
   var found = if key is some(fixed) and not is_followed {
     @item_by_key(lookup, candidates, fixed, edit flow)
   } else {

@@ -164,7 +164,7 @@ fn Builder.bound(edit self, expression: Expression, edit flow: Flow) -> Bound fa
   }
 
   source = facts_of(plain, flow.scope).source
-  if source != :pond { return Bound { value, formula: number(F64(value)), source } }
+  if source == :script { return Bound { value, formula: number(F64(value)), source } }
   Bound { value, formula: term(plain, flow.scope).as_number(expression.line), source }
 }
 
@@ -183,12 +183,13 @@ fn Builder.range_passes(
     @stop_unless("range for {name}", is_as_assumed, line, flow.guard)
   }
 
+  // The manager may change the start or the step. That moves no reference, unless one is assumed.
   source = start.source.with_also(step.source)
   List.filled_by(values.size, index => {
     var value = whole_value(values[index])
-    if source == :pond {
+    if source != :script {
       value.term.formula = stepped(start.formula, step.formula, index)
-      value.facts.source = source
+      value.facts.source = if source == :pond { :pond } else { :count }
     }
 
     Pass { value: :one(value) }
@@ -196,6 +197,14 @@ fn Builder.range_passes(
 }
 
 fn stepped(start: Formula, step: Formula, count: Size) -> Formula {
+  claim every cells: List<Int> {
+    if count <= max_cells
+        and documented(start, cells) is some(first)
+        and documented(step, cells) is some(stride) {
+      documented(result, cells) == first + count * stride
+    }
+  }
+
   if count == 0 { return start }
   times = number(F64(count))
   :infix(:add, start, if step == number(1.0) { times } else { :infix(:multiply, times, step) })

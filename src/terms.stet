@@ -71,6 +71,11 @@ pub fn Variable.value(self) -> Assigned {
   Assigned { term: Term { formula: :cell(@position), kind: @kind }, fixed: @fixed, facts: @facts }
 }
 
+pub fn Variable.as_constant(self) -> Variable {
+  if @fixed is none { return self }
+  Variable { ..self, facts: Facts { ..@facts, source: @facts.source.with_also(:constant) } }
+}
+
 // A skipped assignment's cell repeats the variable's previous cell, so the later of the two is
 // right whichever side was taken.
 pub fn Variable.merged(self, other: Variable) -> Variable {
@@ -216,7 +221,7 @@ fn call(name: Str, arguments: [Expression], line: Int, scope: Scope) -> Formula 
     ("round", [x]) => calls.round_half_even(numeric(x, scope), 0)
     ("round", [x, places]) => {
       (operand, fixed) = (numeric(x, scope), fixed_places(places, scope))
-      if facts_of(places, scope).source is :lookup | :pond {
+      if facts_of(places, scope).source is :count | :lookup | :pond {
         calls.round_half_even_following(operand, numeric(places, scope))
       } else {
         calls.round_half_even(operand, fixed)

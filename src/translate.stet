@@ -1,6 +1,7 @@
 // Turns a function into a sheet, with a cell for each assignment and each test.
 part steps, helper_calls, defaults, unpacking, lookups, choosing, members, loops, missing
 
+import ./arithmetic { documented }
 import ./charts { Chart, chart_value, missing_value, shape_of }
 import ./facts { Facts, Source, facts_of }
 import ./fixed { Fixed, fixed_value }
@@ -44,7 +45,8 @@ pub fn translate(script: Script, ponds: [Pond]) -> Translation {
   locals = Frozen.of(Set.of(script.locals))
   builder.frame.latest.retain((name, _) => not locals.has(name))
 
-  scope = Scope { constants: Frozen.of(outside.scope.variables), locals }
+  constants = outside.scope.variables.map((name, variable) => (name, variable.as_constant()))
+  scope = Scope { constants: Frozen.of(Map.of_pairs(constants)), locals }
   var flow = Flow { guard: Guard {}, scope }
   for position, parameter in script.parameters {
     kind = kinds[position]
