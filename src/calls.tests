@@ -1,4 +1,4 @@
-import ./helpers { cells, refusal, verdict }
+import ./helpers { cells, refusal, retyped, shown, translated, verdict }
 
 fn returning(expression: Str) -> Text { "import math\ndef f(a):\n  return {expression}" }
 
@@ -86,4 +86,20 @@ test "places that are looked up follow the chart's cell" {
   source = "P = \{'kg': {places}}\ndef f(a): return round(a / 16, P['kg']), round(a * 5, P['kg'])"
   expect cells(source).contains("ROUND(B4,B3)")
   for a in -50..=50 { expect verdict(source, [:whole(a)]) is :agrees(_) }
+}
+
+test "so do places that are unpacked from a chart" {
+  source = """
+    FEEDS = [(0.0312, 0), (0.0234, 1)]
+    def plan(kg):
+        total = 0
+        for rate, places in FEEDS:
+            total += round(kg * rate, places)
+        return total
+    """
+  expect shown(translated(source), "result", [:whole(617)]) == "33.4"
+  expect shown(retyped(source, "FEEDS[0][1]", :number(2.0)), "result", [:whole(617)]) == "33.65"
+
+  no_loop = "ROW = (0.0312, 0)\ndef f(kg):\n  rate, places = ROW\n  return round(kg * rate, places)"
+  expect shown(retyped(no_loop, "ROW[1]", :number(2.0)), "result", [:whole(617)]) == "19.25"
 }
