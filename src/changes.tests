@@ -75,3 +75,16 @@ test "a loop keeps its plain numbers if only its stop has a cell" {
   expect cells(source.replace("?", bounds)).lines()[3..5] == ["B6 week =1", "B7 week =2"]
   expect cells(source.replace("?", "N, 4")).lines()[3..5] == ["B6 week =B3", "B7 week =B3+1"]
 }
+
+test "any other use of a chart's value follows it too, unless it's a loop's length or an index" {
+  use = each(
+    "total = round(a * 0.03123, n)",
+    "total = 1 + round(a * 0.03123, 1 - n)",
+    "for places in [n, n + 1]: total += round(a * 0.03123, places)",
+    "total = a // n + a % n + a ** n + max(n, 1)",
+    "if n > 1: total = 1",
+    "total = n in (2, 3)",
+    "for week, x in enumerate([a, a], n): total += week * x",
+  )
+  expect_follows(each(in_charts), use, each(2, 1, -1))
+}
