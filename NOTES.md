@@ -51,6 +51,7 @@
 - A range's bounds and `round`'s places have to be the same for every pond.
 - If a range's start or step comes from a chart or any named constant, its variable's rows are formulas,
   such as `=B3+1`. Otherwise they're plain numbers.
+- `round` follows places that come from a chart, or from such a variable, but not from a constant alone.
 - A whole number in the script or the ponds has at most 15 digits.
 - A sheet is refused beyond Excel's limits: 1,048,576 rows, and in one formula 8,192 characters, 64
   nested functions, 255 arguments or a text of 255 characters. A pond's text has that limit too.
