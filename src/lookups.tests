@@ -300,3 +300,14 @@ test "once a misspelled key is corrected in the sheet, the lookups that need it 
   expect shown(translated(source), "result", [:whole(1000), :truth(false)]) == "0"
   expect shown(retyped(source, "STOCK['nursery']", :text("fry")), "result", pond) == "50"
 }
+
+test "a number that a changed key finds isn't counted as 1" {
+  (chart, lookup) = each(
+    ("\{'sinking': 40}", "EXTRA.get(USUAL['fry'], False)"),
+    ("\{'crumble': False, 'sinking': 40}", "EXTRA[USUAL['fry']]"),
+  )
+  source = "USUAL = \{'fry': 'crumble'}\nEXTRA = {chart}\ndef f(kg): return kg + {lookup}"
+  expect shown(translated(source), "result", [:whole(1000)]) == "1000"
+  expect shown(retyped(source, "USUAL['fry']", :text("sinking")), "result", [:whole(1000)])
+    == "1040"
+}
