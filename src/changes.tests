@@ -1,6 +1,6 @@
 // Changes a figure in the printed sheet, and compares that with a script which has the new figure.
 import ./compare { compare }
-import ./helpers { cells, retyped, translated }
+import ./helpers { cells, retyped, shown, verdict }
 
 // The constants have a ? for the figure, whose cell has the label. The statements give it to `n`.
 data Figure { constants: Text, label: Text, statements: Text }
@@ -87,4 +87,86 @@ test "any other use of a chart's value follows it too, unless it's a loop's leng
     "for week, x in enumerate([a, a], n): total += week * x",
   )
   expect_follows(each(in_charts), use, each(2, 1, -1))
+}
+
+// Each gives `x` the value OLD, or NEW once KEY[0] has been changed.
+const keyed: List<(Text, Text)> = [
+  ("V = \{'old': OLD, 'new': NEW}", "x = V[KEY[0]]"),
+  ("V = \{'new': NEW}", "x = V.get(KEY[0], OLD)"),
+  ("V = \{'old': OLD}", "x = V.get(KEY[0], NEW)"),
+  ("V = \{'old': [OLD], 'new': [NEW]}", "x = V[KEY[0]][0]"),
+  (
+    "V = \{'old': \{'new': OLD, 'old': OLD}, 'new': \{'old': NEW, 'new': NEW}}",
+    "x = V[KEY[0]][KEY[0]]",
+  ),
+  ("V = \{'old': [OLD], 'new': [NEW]}", "x, = V[KEY[0]]"),
+  ("V = \{'old': [OLD], 'new': [NEW]}", "for x in V[KEY[0]]: pass"),
+  ("V = \{'old': OLD, 'new': NEW}\ndef usual(x=V[KEY[0]]): return x", "x = usual()"),
+  ("V = \{'old': OLD, 'new': NEW}", "x = V[KEY[0]] if a else OLD"),
+]
+
+fn keyed_script(way: (Text, Text), before: Str, after: Str, result: Str) -> Text {
+  source = "KEY = ['?']\nN = \{0: 5, 1: 6, 40: 7}\n{way.0}\ndef f(a):\n  {way.1}\n  {result}"
+  source.replace("OLD", before).replace("NEW", after)
+}
+
+// Returns "agrees", or else what the result shows.
+fn with_new_key(template: Str) -> Text {
+  expect verdict(template.replace("?", "old"), [:whole(0)]) is :agrees(_)
+
+  translation = retyped(template.replace("?", "old"), "KEY[0]", :text("new"))
+  if compare(template.replace("?", "new"), "f", translation, [:whole(1000)]) is :agrees(_) {
+    return "agrees"
+  }
+
+  shown(translation, "result", [:whole(1000)])
+}
+
+const number_uses: List<Text> = [
+  "return a + x",
+  "return x > 2",
+  "return x == 1",
+  "return max(x, 2)",
+  "return x or False",
+  "return x and a > 0",
+  "return 3 if x else 4",
+  "return N.get(x, 9)",
+]
+
+test "a changed key may find a number in place of true or false, or the reverse" {
+  (before, after) = each(("False", "40"), ("True", "0"), ("40", "True"), ("40", "False"))
+  use = each(number_uses + ["return x"])
+  expect with_new_key(keyed_script(each(keyed), before, after, use)) == "agrees"
+}
+
+test "if it finds anything else, it gives the script's result or an error" {
+  (before, after) = each(("40", "'lots'"), ("False", "'lots'"), ("40", "[1]"), ("False", "[1]"))
+  outcome = with_new_key(keyed_script(each(keyed), before, after, each(number_uses)))
+  expect outcome == "agrees" or outcome.starts_with("#")
+}
+
+test "a value that's only returned may be a text too" {
+  (before, after) = each(("40", "'lots'"), ("'lots'", "False"))
+  expect with_new_key(keyed_script(each(keyed), before, after, "return x")) == "agrees"
+}
+
+test "a value that it finds in place of a chart gives an error" {
+  use = each("return x[0]", "return len(x)", "for y in x: a += 1\n  return a")
+  expect with_new_key(keyed_script(each(keyed), "[7]", each("2", "3", "'lots'"), use)) == "#N/A"
+}
+
+test "so does a row that's too long to unpack" {
+  template = keyed_script(keyed[0], "(1, 2)", "(3, 4, 5)", "y, z = x\n  return y + z")
+  expect with_new_key(template) == "#N/A"
+}
+
+test "a corrected key's value is used as the kind that it is" {
+  way: (Text, Text) = ("V = \{'new': NEW, 'other': OLD}", "if not a: return 0\n  x = V[KEY[0]]")
+  template = keyed_script(way, each("40", "True"), each("40", "True"), each(number_uses))
+  expect with_new_key(template) == "agrees"
+}
+
+test "a chart that holds such a value can still be added up" {
+  template = keyed_script(keyed[0], "40", "True", "for pair in zip([x], [2]): return sum(pair)")
+  expect with_new_key(template) == "agrees"
 }
