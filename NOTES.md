@@ -4,6 +4,10 @@
 - **Should TRUE be refused among a chart's texts such as "true"?** A pond's `true` is a truth, so it misses
   that key just as 32 misses "32", and the pond still agrees. The ticket's rule is only for numbers, so
   this isn't refused.
+- **May the manager type a value of another kind, such as 40 over FALSE?** It would count as 1. To follow
+  that, every sheet that adds up a chart's TRUE or FALSE would have to change, and the ticket keeps those
+  as they are. So README.md says to keep each value's kind, and that a key which found a text has to still
+  find one.
 
 ## Rules that must always hold
 1. No cell ever depends on itself, directly or through other cells.
@@ -112,7 +116,9 @@
 - Looking for a number among texts such as "32" is refused in every chart that the lookup may meet. A
   text counts if a pond's field with that spelling is a number, as "1e3" and " 32" are. TRUE and FALSE
   aren't numbers here.
-- A lookup that may give several kinds of value can be returned, but not calculated with.
+- A lookup that may give several kinds of value can be returned, but not calculated with. If it gives
+  another kind only once a key is changed in the sheet, it can be used as the kind that it's printed with.
+- If a changed key finds a row of the wrong length to unpack, every result shows #N/A.
 - A chart also has `in`, `not in`, `.get(key, default)` and `len`, and one of numbers has `sum`, `min`
   and `max`. TRUE and FALSE don't count as numbers there, and `.get` needs its default.
 - A loop may go over a chart, its `.items()`, `.keys()` or `.values()`, or `enumerate` or `zip` of

@@ -45,7 +45,8 @@ blank, so the last row with a label holds that variable's final value.
   number, TRUE, FALSE or text. A blank or a missing column gets the input's default.
 - `--tabs` prints rows to paste into a spreadsheet at A1. Change only the input cells, a chart's
   values and a constant that gives a default: a constant that counted a loop's weeks or chose a chart's
-  item can't add rows or move references.
+  item can't add rows or move references. Type a number over a number, a text over a text, and TRUE or
+  FALSE over one of those. Where the script needs a whole number, keep it whole.
 - A loop's variable follows any change to its range's start or step that leaves the number of passes
   alone. But labels keep the weeks that they were printed with, and a reference that the variable chose,
   as in `RATES[week]`, doesn't move.
@@ -130,7 +131,11 @@ function that's already under way. A call that the script would skip shows no er
 
 **A chart** is a constant list, tuple or dict, and may have charts as its items. A dict's keys are all
 texts or all whole numbers. The script can't change a chart, but you can change a value's cell, and
-every lookup follows, except where that value fixed a loop's length or an index.
+every lookup follows, except where that value fixed a loop's length or an index. So does `round`, if the
+value gives its places.
+- If a changed key finds a number in place of TRUE or FALSE, or the reverse, the sheet follows. If it
+  finds a text or a chart in place of those, or a value in place of a chart, what uses that shows an error.
+  A key that found a text has to still find one, unless that's only returned.
 - `CHART[size][band]` may differ from pond to pond, at any level. A negative index counts from the end,
   and text matches exactly. A "place of" row counts from 1, and is 0 for what isn't there.
 - A missing key, or an index that's out of range or has a fraction, shows #N/A. One that's the same for

@@ -69,6 +69,10 @@ fn evaluate(formula: Formula, above: [Outcome], working: Working) -> Value fails
       }
     }
     :call(:not_available, []) => fail CellError.not_available
+    :call(:is_number, [operand]) => {
+      value = evaluate(operand, above, working) catch _ { return :truth(false) }
+      :truth(value is :number(_))
+    }
 
     // INDEX reads only the cell that it picks, and drops any fraction from the place.
     :call(:index, [:range(first, last), place]) => {

@@ -32,6 +32,12 @@ test "IF skips the other branch, but AND and OR don't stop early" {
   expect outcome_of(:call(:any_of, [truth(true), broken]), [], :first) == :error(:division_by_zero)
 }
 
+test "ISNUMBER is FALSE for anything but a number, even an error" {
+  other: Formula = each(truth(true), :constant(:text("1")), :call(:not_available, []))
+  expect outcome_of(:call(:is_number, [other]), [], :first) == :value(:truth(false))
+  expect call(:is_number, [0.0]) == :value(:truth(true))
+}
+
 // These are the examples in Excel's own help.
 test "functions give their documented answers" {
   expect call(:int, [8.9]) == gives(8.0) and call(:int, [-8.9]) == gives(-9.0)

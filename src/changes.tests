@@ -106,7 +106,8 @@ const keyed: List<(Text, Text)> = [
 ]
 
 fn keyed_script(way: (Text, Text), before: Str, after: Str, result: Str) -> Text {
-  source = "KEY = ['?']\nN = \{0: 5, 1: 6, 40: 7}\n{way.0}\ndef f(a):\n  {way.1}\n  {result}"
+  source =
+    "KEY = ['?']\nROW = [7]\nN = \{0: 5, 1: 6, 40: 7}\n{way.0}\ndef f(a):\n  {way.1}\n  {result}"
   source.replace("OLD", before).replace("NEW", after)
 }
 
@@ -140,8 +141,13 @@ test "a changed key may find a number in place of true or false, or the reverse"
 }
 
 test "if it finds anything else, it gives the script's result or an error" {
-  (before, after) = each(("40", "'lots'"), ("False", "'lots'"), ("40", "[1]"), ("False", "[1]"))
-  outcome = with_new_key(keyed_script(each(keyed), before, after, each(number_uses)))
+  (before, after) = each(("40", "'lots'"), ("False", "'lots'"), ("40", "ROW"), ("False", "ROW"))
+  use = each(number_uses)
+
+  // A result that may be a whole chart is refused.
+  if after == "ROW" and use is "return x or False" | "return x and a > 0" { return }
+
+  outcome = with_new_key(keyed_script(each(keyed), before, after, use))
   expect outcome == "agrees" or outcome.starts_with("#")
 }
 
@@ -152,7 +158,7 @@ test "a value that's only returned may be a text too" {
 
 test "a value that it finds in place of a chart gives an error" {
   use = each("return x[0]", "return len(x)", "for y in x: a += 1\n  return a")
-  expect with_new_key(keyed_script(each(keyed), "[7]", each("2", "3", "'lots'"), use)) == "#N/A"
+  expect with_new_key(keyed_script(each(keyed), "ROW", each("2", "3", "'lots'"), use)) == "#N/A"
 }
 
 test "so does a row that's too long to unpack" {
@@ -169,4 +175,15 @@ test "a corrected key's value is used as the kind that it is" {
 test "a chart that holds such a value can still be added up" {
   template = keyed_script(keyed[0], "40", "True", "for pair in zip([x], [2]): return sum(pair)")
   expect with_new_key(template) == "agrees"
+}
+
+test "a formula allows for another kind only where that could give a wrong figure" {
+  (after, use, formula) = each(
+    ("41", "x > a", "=B12>B2"),
+    ("'lots'", "a + x", "=B2+B12"),
+    ("False", "x", "=B12"),
+    ("False", "a + x", "=B2+IF(ISNUMBER(B12),B12,IF(B12,1,0))"),
+  )
+  expect cells(keyed_script(keyed[0], "40", after, "return {use}").replace("?", "old"))
+    .ends_with("result {formula}")
 }

@@ -27,7 +27,7 @@ type Run = cells(first: Size) | charts(first: Size)
 
 // What a value may be, if it's any one of several. With none to choose from, it's missing.
 pub data Shape {
-  kind: Kind = :missing,
+  kinds: Set<Kind> = Set(),
   charts: Set<Size> = Set(),
   may_be_missing: Bool = false,
   numeral: Text? = none,
@@ -38,7 +38,7 @@ pub fn shape_of(values: [Assigned]) -> Shape {
   for value in values {
     facts = value.facts
     shape.include(Shape {
-      kind: value.term.kind,
+      kinds: Set.of([value.term.kind]),
       charts: facts.charts,
       may_be_missing: facts.may_be_missing,
       numeral: facts.numeral,
@@ -49,17 +49,39 @@ pub fn shape_of(values: [Assigned]) -> Shape {
 }
 
 pub fn Shape.include(edit self, other: Shape) {
-  @kind = @kind.merged(other.kind)
+  @kinds.add_all(other.kinds)
   @charts.add_all(other.charts)
   @may_be_missing = @may_be_missing or other.may_be_missing
   @numeral = @numeral else other.numeral
 }
 
-pub fn Shape.given_by(self, formula: Formula) -> Assigned {
+// `expected` is the kind that it has for every pond, unless the manager changes a key.
+pub fn Shape.given_by(self, formula: Formula, expected: Kind?) -> Assigned {
+  may_be_missing = @may_be_missing or @has_misfit(expected)
   Assigned {
-    term: Term { formula, kind: @kind },
-    facts: Facts { charts: @charts, may_be_missing: @may_be_missing, numeral: @numeral },
+    term: Term { formula, kind: @kind(expected) },
+    facts: Facts { charts: @charts, may_be_missing, numeral: @numeral },
   }
+}
+
+// Of several kinds, the one that's expected says how the value may be used.
+fn Shape.kind(self, expected: Kind?) -> Kind {
+  var merged = Kind.missing
+  for kind in @kinds { merged = merged.merged(kind) }
+  if merged != :mixed { return merged }
+
+  printed = expected else return :mixed
+  is_used_as_number =
+    printed.may_be_number() or printed == :truth or (printed == :missing and not @kinds.has(:chart))
+  if not is_used_as_number or not @kinds.any(kind => kind.may_be_number()) { return printed }
+  if @kinds.any(kind => kind is :truth | :number_or_truth | :mixed) { return :number_or_truth }
+
+  // Otherwise it's a number, unless it's a text. A chart in its place gives an error.
+  if @kinds.any(kind => kind is :text | :number_or_text) { :number_or_text } else { :number }
+}
+
+fn Shape.has_misfit(self, expected: Kind?) -> Bool {
+  @kinds.any(kind => not kind.can_stand_for(expected))
 }
 
 pub fn Chart.new(keys: List<Key>?, take items: List<Assigned>) -> Chart {
@@ -113,6 +135,17 @@ pub fn Chart.find(self, key: Key) -> Assigned? {
 
   :whole(index) = key else return none
   @items[try position_in_list(index, @items.size)]
+}
+
+// Returns the position of each item that can't stand for one of the kind.
+pub fn Chart.misfits(self, expected: Kind?) -> List<Size> {
+  var positions = List<Size>()
+  if not @shape.has_misfit(expected) { return positions }
+  for position, item in @items {
+    if not item.term.kind.can_stand_for(expected) { positions.push(position) }
+  }
+
+  positions
 }
 
 // Whether any key or index has the same place in both.

@@ -22,6 +22,7 @@ pub table Function | spelling: Str {
   any_of           | "OR"
   opposite         | "NOT"
   exact            | "EXACT"
+  is_number        | "ISNUMBER"
   int              | "INT"
   trunc            | "TRUNC"
   mod              | "MOD"
@@ -145,6 +146,7 @@ pub fn Formula.is_sure_to_read(self, cells: Set<Size>) -> Bool {
     :call(:branch, [test, a, b]) => {
       test.is_sure_to_read(cells) or (a.is_sure_to_read(cells) and b.is_sure_to_read(cells))
     }
+    :call(:is_number, _) => false  // It's FALSE for an error, and doesn't pass that on.
     :call(_, arguments) => arguments.any(argument => argument.is_sure_to_read(cells))
   }
 }

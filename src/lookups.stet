@@ -78,16 +78,6 @@ fn Builder.look_up(edit self, lookup: Lookup, edit flow: Flow) -> Assigned {
     fail Refusal { line: lookup.line, reason: "`{lookup.wording}` isn't in the chart" }
   }
 
-  // A chart's value can fix an index. But as a dict's key, it's followed if the manager changes it.
-  // So is an index that's only assumed, since it may be missing.
-  is_followed = facts.source == :pond
-    or (facts.source.includes(:item) and candidates.any(each => each.keys is not none))
-  var found = if key is some(fixed) and not is_followed {
-    @item_by_key(lookup, candidates, fixed, edit flow)
-  } else {
-    @item_by_place(lookup, candidates, edit flow)
-  }
-
   known: Assigned? = if is_missing {
     missing_value()
   } else if key is some(fixed) and chart is some(one) {
@@ -96,8 +86,20 @@ fn Builder.look_up(edit self, lookup: Lookup, edit flow: Flow) -> Assigned {
     none
   }
 
+  // A chart's value can fix an index. But as a dict's key, it's followed if the manager changes it.
+  // So is an index that's only assumed, since it may be missing.
+  is_followed = facts.source == :pond
+    or (facts.source.includes(:item) and candidates.any(each => each.keys is not none))
+  kind = known?.term.kind
+  var found = if key is some(fixed) and not is_followed {
+    @item_by_key(lookup, candidates, fixed, kind, edit flow)
+  } else {
+    @item_by_place(lookup, candidates, kind, edit flow)
+  }
+
   if lookup.chart.facts.may_be_missing or facts.may_be_missing { found.facts.may_be_missing = true }
   if known is some(item) {
+    if key is none { found.term.kind = :missing }  // A float is no index, whatever is changed.
     found.take_to_be(item, facts.source.with_also(lookup.chart.facts.source).with_also(:lookup))
   }
 
@@ -109,18 +111,21 @@ fn Builder.item_by_key(
   lookup: Lookup,
   candidates: [Frozen<Chart>],
   key: Key,
+  expected: Kind?,
   edit flow: Flow,
 ) -> Assigned {
   items = candidates.map(chart => chart.find(key) else lookup.absent())
-  values = items.map(item => item.term.formula)
+  values = items.map(item => item.term.standing_for(expected))
   name = "value of {lookup.wording}"
-  shape_of(items).given_by(@from_chart(name, lookup.chart, values, lookup.line, edit flow))
+  formula = @from_chart(name, lookup.chart, values, lookup.line, edit flow)
+  shape_of(items).given_by(formula, expected)
 }
 
 fn Builder.item_by_place(
   edit self,
   lookup: Lookup,
   candidates: [Frozen<Chart>],
+  expected: Kind?,
   edit flow: Flow,
 ) -> Assigned {
   (name, line) = ("value of {lookup.wording}", lookup.line)
@@ -141,10 +146,27 @@ fn Builder.item_by_place(
       @step_row("item for {lookup.wording}", any_item, line, edit flow)
     }
 
-    values.push(branch(equals(place, 0), absent.term.formula, item))
+    checked = @unless_misfit(name, chart.misfits(expected), place, item, line, edit flow)
+    values.push(branch(equals(place, 0), absent.term.standing_for(expected), checked))
   }
 
-  shape.given_by(@from_chart(name, lookup.chart, values, line, edit flow))
+  shape.given_by(@from_chart(name, lookup.chart, values, line, edit flow), expected)
+}
+
+// Returns a formula that gives the item, or an error if the place is one of the misfits'.
+fn Builder.unless_misfit(
+  edit self,
+  name: Str,
+  misfits: [Size],
+  place: Formula,
+  item: Formula,
+  line: Int,
+  edit flow: Flow,
+) -> Formula {
+  if misfits.is_empty() { return item }
+
+  cases = misfits.map(index => Case { test: equals(place, index + 1), value: truth(true) })
+  branch(@first_match(name, cases, truth(false), line, edit flow), not_available(), item)
 }
 
 // A subscript goes by a list's indexes, and `in` by its items.
@@ -212,7 +234,7 @@ fn check_can_match(
   scope: Scope,
 ) {
   numerals = candidates.filter_map(chart => chart.numeral_in(part))
-  if numerals.first() is some(text) and term(sought, scope).kind == :number {
+  if numerals.first() is some(text) and term(sought, scope).kind.may_be_number() {
     reason = "a number can't match the chart's text \"{text}\", so write such texts as numbers"
     fail Refusal { line, reason }
   }

@@ -58,14 +58,16 @@ fn summary_of(chart: Chart, summary: Summary, part: Part, line: Int) -> Summariz
 
   // In a range, a spreadsheet would pass over text, TRUE and FALSE.
   members = chart.members(part, line)
-  if members.first_where(member => member.term.kind is not :number | :missing) is some(other) {
+  uncertain = members.filter(member => member.term.kind is not :number | :missing)
+  if uncertain.first_where(member => not member.term.kind.may_be_number()) is some(other) {
     fail wrong_kind(:number, other.term.kind, line)
   }
 
-  arguments: List<Formula> = if not chart.gives_keys(part) and chart.range() is some(range) {
+  can_use_range = uncertain.is_empty() and not chart.gives_keys(part)
+  arguments: List<Formula> = if can_use_range and chart.range() is some(range) {
     [range]
   } else {
-    members.map(member => member.term.formula)
+    members.map(member => member.term.as_number(line))
   }
 
   function: Function = match summary {
@@ -112,9 +114,10 @@ fn Builder.members_of(
   var passes = List<Pass>()
   for index in 0..longest {
     members = lists.map(all => if index < all.size { all[index] } else { past_the_end })
-    formulas = members.map(member => member.term.formula)
+    expected = known.map(all => all[index].term.kind)
+    formulas = members.map(member => member.term.standing_for(expected))
     formula = @from_chart("item {index + 1} for {name}", chart, formulas, line, edit flow)
-    var value = shape_of(members).given_by(formula)
+    var value = shape_of(members).given_by(formula, expected)
     if chart.facts.may_be_missing { value.facts.may_be_missing = true }
     if known is some(all) { value.take_to_be(all[index], chart.facts.source) }
 

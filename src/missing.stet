@@ -34,6 +34,18 @@ fn Builder.from_chart(
 
 fn is_there(chart: Assigned) -> Formula { :infix(:at_least, chart.term.formula, number(0.0)) }
 
+fn Builder.stop_unless_sized(
+  edit self,
+  name: Str,
+  chart: Assigned,
+  size: Size,
+  line: Int,
+  edit flow: Flow,
+) {
+  fits = @charts_for(chart, line).map(each => truth(each.items.size == size))
+  @stop_unless(name, @from_chart(name, chart, fits, line, edit flow), line, flow.guard)
+}
+
 // A loop over the chart has been given the rows from `first` on.
 fn Builder.check_looped(
   edit self,
@@ -44,8 +56,7 @@ fn Builder.check_looped(
   edit flow: Flow,
 ) {
   if chart.facts.source == :pond and @known_chart(chart) is some(assumed) {
-    fits = @charts_for(chart, line).map(each => truth(each.items.size == assumed.items.size))
-    @stop_unless(name, @from_chart(name, chart, fits, line, edit flow), line, flow.guard)
+    @stop_unless_sized(name, chart, assumed.items.size, line, edit flow)
   } else if chart.facts.may_be_missing and not @passes_on_error(chart, first, flow.guard) {
     @stop_unless(name, is_there(chart), line, flow.guard)
   }

@@ -4,27 +4,28 @@ import scan { Scanner }
 import ./formula { Formula, Function, Operator, number, truth }
 
 table documented_function(name: Str) -> Function? {
-  "ABS"   => :abs
-  "AND"   => :all_of
-  "EXACT" => :exact
-  "EXP"   => :exp
-  "IF"    => :branch
-  "INDEX" => :index
-  "INT"   => :int
-  "LN"    => :ln
-  "LOG10" => :log10
-  "MAX"   => :max
-  "MIN"   => :min
-  "MOD"   => :mod
-  "NA"    => :not_available
-  "NOT"   => :opposite
-  "OR"    => :any_of
-  "POWER" => :power
-  "ROUND" => :round
-  "SQRT"  => :sqrt
-  "SUM"   => :sum
-  "TRUNC" => :trunc
-  else    => none
+  "ABS"      => :abs
+  "AND"      => :all_of
+  "EXACT"    => :exact
+  "EXP"      => :exp
+  "IF"       => :branch
+  "INDEX"    => :index
+  "INT"      => :int
+  "ISNUMBER" => :is_number
+  "LN"       => :ln
+  "LOG10"    => :log10
+  "MAX"      => :max
+  "MIN"      => :min
+  "MOD"      => :mod
+  "NA"       => :not_available
+  "NOT"      => :opposite
+  "OR"       => :any_of
+  "POWER"    => :power
+  "ROUND"    => :round
+  "SQRT"     => :sqrt
+  "SUM"      => :sum
+  "TRUNC"    => :trunc
+  else       => none
 }
 
 // From the loosest to the tightest. Those on one level group from the left.

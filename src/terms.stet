@@ -3,29 +3,50 @@ import ./arithmetic { combine }
 import ./calls
 import ./facts { Facts, Source, facts_of }
 import ./fixed { Fixed, fixed_value }
-import ./formula { Formula, Function, Operator, Value, branch, number, truth }
+import ./formula { Formula, Function, Operator, Value, branch, not_available, number, truth }
 import ./python { Comparison, Expression, Literal, Logic, Refusal }
 import ./whole_numbers { keeps_meaning }
 
 // Python converts between these in ways that a spreadsheet doesn't, so each formula's kind is
-// tracked, and every conversion is written out.
-pub table Kind | noun: Str {
-  number       | "a number"
-  truth        | "true or false"
-  text         | "text"
-  chart        | "a chart"
-  missing      | "missing"
-  mixed        | "a different kind of value in each branch"
+// tracked, and every conversion is written out. The last two are for a lookup that finds another
+// kind if the manager changes a key. Either may be a text then, which has to give an error.
+pub table Kind    | noun: Str {
+  number          | "a number"
+  truth           | "true or false"
+  text            | "text"
+  chart           | "a chart"
+  missing         | "missing"
+  mixed           | "a different kind of value in each branch"
+  number_or_text  | "a number"
+  number_or_truth | "a number, or true or false"
 }
 
 // The kind of a value that may come from either of two branches. Python stops at a missing
 // item, so that goes with any kind.
 pub fn Kind.merged(self, other: Kind) -> Kind {
   if self == :missing { return other }
-  if self == other or other == :missing { self } else { :mixed }
+  if self == other or other == :missing { return self }
+  match (self, other) {
+    (:number, :number_or_text) | (:number_or_text, :number) => :number_or_text
+    (:number_or_truth, :number | :truth | :number_or_text) => :number_or_truth
+    (:number | :truth | :number_or_text, :number_or_truth) => :number_or_truth
+    else => :mixed
+  }
+}
+
+pub fn Kind.may_be_number(self) -> Bool { self is :number | :number_or_text | :number_or_truth }
+
+// A chart's number mustn't pass for a value, or a value for a chart's number.
+pub fn Kind.can_stand_for(self, expected: Kind?) -> Bool {
+  kind = expected else return true
+  self == :missing or kind is :missing | :mixed or (self == :chart) == (kind == :chart)
 }
 
 pub data Term { formula: Formula, kind: Kind }
+
+pub fn Term.standing_for(self, expected: Kind?) -> Formula {
+  if @kind.can_stand_for(expected) { @formula } else { not_available() }
+}
 
 // `fixed` is the variable's value, if that's the same whole number for every pond.
 pub data Variable { position: Size, kind: Kind, fixed: Fixed? = none, facts: Facts = Facts {} }
@@ -51,9 +72,8 @@ pub fn whole_value(value: Fixed) -> Assigned {
 }
 
 // The formula may give any of several items, but for every pond it gives this one, unless the
-// manager changes a chart.
+// manager changes a chart. So its kind and its charts still allow for the others.
 pub fn Assigned.take_to_be(edit self, item: Assigned, source: Source) {
-  @term.kind = item.term.kind
   @fixed = item.fixed
   @facts = Facts {
     ..item.facts,
@@ -192,21 +212,29 @@ fn numeric(expression: Expression, scope: Scope) -> Formula fails Refusal {
     keeps_meaning(Term { formula: result, kind: :number }, expression, scope)
   }
 
-  term(expression, scope).as_number(expression.line)
+  // Arithmetic on a text is an error as it is.
+  operand = term(expression, scope)
+  if operand.kind == :number_or_text { operand.formula } else { operand.as_number(expression.line) }
 }
 
 pub fn Term.as_number(self, line: Int) -> Formula {
   match @kind {
     :number | :missing => @formula
-    :truth => branch(@formula, number(1.0), number(0.0))
+    :truth => one_if(@formula)
+    :number_or_text | :number_or_truth =>
+      branch(:call(:is_number, [@formula]), @formula, one_if(@formula))
     :text | :chart | :mixed => fail wrong_kind(:number, @kind, line)
   }
 }
 
+// A text gives an error.
+fn one_if(test: Formula) -> Formula { branch(test, number(1.0), number(0.0)) }
+
 // Python counts even the text "no" as true, which is never what a pond's file means.
 fn Term.as_truth(self, line: Int) -> Formula {
   match @kind {
-    :number => :infix(:not_equal, @formula, number(0.0))
+    :number | :number_or_text | :number_or_truth =>
+      :infix(:not_equal, @as_number(line), number(0.0))
     :truth | :missing => @formula
     :text | :chart | :mixed => fail wrong_kind(:truth, @kind, line)
   }
@@ -227,10 +255,19 @@ fn call(name: Str, arguments: [Expression], line: Int, scope: Scope) -> Formula 
         calls.round_half_even(operand, fixed)
       }
     }
-    else => calls.call(name, arguments.map(argument => numeric(argument, scope))) else {
+    else => calls.call(name, arguments.map(argument => argument_for(name, argument, scope))) else {
       given = arguments.size.with_noun("argument", "arguments")
       fail Refusal { line, reason: "`{name}` with {given} has no spreadsheet form" }
     }
+  }
+}
+
+// MIN and MAX would pass over a text.
+fn argument_for(name: Str, argument: Expression, scope: Scope) -> Formula fails Refusal {
+  if name is "min" | "max" {
+    term(argument, scope).as_number(argument.line)
+  } else {
+    numeric(argument, scope)
   }
 }
 

@@ -86,6 +86,12 @@ fn Builder.parts_of(
 
       members = @members_of(chart, :plain, name, line, edit flow)
       if members.any(member => not member.tests.is_empty()) { fail misfit }
+
+      // The manager may change a key, so that it finds a row of another length.
+      if @charts_for(chart, line).any(each => each.items.size != count) {
+        @stop_unless_sized("chart for {name}", chart, count, line, edit flow)
+      }
+
       members.map(member => member.value)
     }
   }

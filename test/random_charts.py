@@ -37,7 +37,8 @@ FORMS = {
         "L[<i>]", "L[-2]", "D[3]", "R[<i>][-1]", "R[<i>][<i> % 2]", "T[<w>][<i> % 2]", "T['wet'][0]", "<c>[<i> % 2]",
         "G[<i> % 2].get(<w>, <n>)", "G[1][<w>]", "D.get(<n>, <n>)", "D.get(<n> / 2, 0)", "D[<i> % 2]", "len(<c>)",
         "sum(<c>)", "min(<c>)", "max(<c>)", "sum(D)", "max(D.values())", "(L[int(a)] if -5 <= a < 5 else 0)",
-        "(D[a] if a in D else 1)", "(T[season][0] if season in T else 2)", "<h>", "<h>", "<h>", "<h>",
+        "(D[a] if a in D else 1)", "(T[season][0] if season in T else 2)", "(1 + G[0].get(W[0], False))",
+        "<h>", "<h>", "<h>", "<h>",
     ],
     "t": [
         "(<n> < <n>)", "(<n> <= <n> < <n>)", "(<t> and <t>)", "(<t> or <t>)", "(not <n>)", "(<n> in <c>)",

@@ -31,7 +31,7 @@ FUNCTIONS = {
 LOGIC = {"AND": all, "OR": any, "NOT": lambda values: not values[0]}
 NAMES = {"IF", "EXACT", *LOGIC, *FUNCTIONS}
 OF_RANGES = {"SUM": sum, "MIN": min, "MAX": max}
-LOOKUP_NAMES = {"INDEX", "NA", *OF_RANGES}
+LOOKUP_NAMES = {"INDEX", "ISNUMBER", "NA", *OF_RANGES}
 
 
 def checked(kind, value):
@@ -81,6 +81,8 @@ def parse_operand(tokens):
         return lambda cells: sum(checked(Fraction, part(cells)) for part in parts)
     if token == "IF":
         return lambda cells: parts[1 if checked(bool, parts[0](cells)) else 2](cells)
+    if token == "ISNUMBER":
+        return lambda cells: type(parts[0](cells)) is Fraction
     if token == "EXACT":
         return lambda cells: operator.eq(*(checked(str, part(cells)) for part in parts))
     if token in LOGIC:
