@@ -15,6 +15,22 @@ fn Builder.unless_stopped(self, take result: Formula) -> Formula {
   if @stopped is some(row) { branch(:cell(row), not_available(), result) } else { result }
 }
 
+// Returns the position of each result. A loop that always returns is checked below its results, so
+// those get another row.
+fn Builder.final_results(edit self) -> List<Size> {
+  var positions = List<Size>()
+  for name, result in copy @frame.results {
+    if @stopped is some(row) and row > result.position {
+      line = @sheet.cells[result.position - @sheet.inputs.size].line
+      positions.push(@add(name, @unless_stopped(:cell(result.position)), line))
+    } else {
+      positions.push(result.position)
+    }
+  }
+
+  positions
+}
+
 // This is `by_chart`, for a value that's an error wherever the chart is missing.
 fn Builder.from_chart(
   edit self,

@@ -135,3 +135,9 @@ test "a loop gets a row for its chart's error only if that could miss a result" 
   expect cells("C = [[], []]\ndef f(a):\n  for x in C[a]: pass\n  return a").lines()[2..]
     == ["B5 stopped at chart for x =IF(B4>=0,FALSE,NA())", "B6 result =IF(B5,NA(),B2)"]
 }
+
+test "a result shows the error even if it's returned from inside the function's last loop" {
+  source = "{constants}def f(a):\n  for x in ROWS[a]: return 1, x"
+  expect verdict(source, [:whole(0)]) == :agrees("result 1 = 1, result 2 = 1")
+  expect shown(translated(source), each("result 1", "result 2"), [:whole(5)]) == "#N/A"
+}

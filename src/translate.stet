@@ -56,7 +56,7 @@ pub fn translate(script: Script, ponds: [Pond]) -> Translation {
   }
 
   builder.body(script.body, script.last_line, flow)
-  results = builder.frame.results.map((_, variable) => variable.position)
+  results = builder.final_results()
   Translation { sheet: builder.sheet, results }
 }
 
