@@ -109,8 +109,9 @@
 - A missing key, or an index that's out of range or has a fraction, shows an error. A fixed one that's
   missing is refused, unless a test may skip it. A key of the wrong kind counts as missing.
 - A loop's rows may not read the chart or the bound that's missing. Then it gets a row such as "stopped at
-  range for week", and if that shows #N/A, so does every result. It also does if a misspelled key is
-  corrected in the sheet, and the loop would need another number of passes.
+  range for week", and if that shows #N/A, so does every result.
+- Correcting a misspelled key in the sheet gives the script's result, or leaves #N/A if the item that it
+  finds is a loop's length or a list's index. The script then has to be corrected and translated again.
 - A result doesn't depend on a default that `.get` didn't need. If that's missing, only its own row shows
   an error.
 - Looking for a number among texts such as "32" is refused in every chart that the lookup may meet. A

@@ -87,14 +87,19 @@ fn Builder.look_up(edit self, lookup: Lookup, edit flow: Flow) -> Assigned {
   }
 
   // A chart's value can fix an index. But as a dict's key, it's followed if the manager changes it.
-  // So is an index that's only assumed, since it may be missing.
-  is_followed = facts.source == :pond
-    or (facts.source.includes(:item) and candidates.any(each => each.keys is not none))
+  is_followed = facts.source.includes(:item) and candidates.any(each => each.keys is not none)
   kind = known?.term.kind
   var found = if key is some(fixed) and not is_followed {
     @item_by_key(lookup, candidates, fixed, kind, edit flow)
   } else {
     @item_by_place(lookup, candidates, kind, edit flow)
+  }
+
+  // An index that's only assumed gives its item only if that's what its cell has.
+  if facts.source == :pond and not is_followed and key is some(:whole(index)) {
+    is_as_assumed = equals(term(lookup.key, flow.scope).as_number(lookup.line), index)
+    found.term.formula = branch(is_as_assumed, found.term.formula, not_available())
+    found.facts.may_be_missing = true
   }
 
   if lookup.chart.facts.may_be_missing or facts.may_be_missing { found.facts.may_be_missing = true }

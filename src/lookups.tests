@@ -287,7 +287,7 @@ test "a misspelled key gives a loop no length, and round no places" {
   expect shown(translated(source), name, [:whole(100), :truth(false)]) == "0"
 }
 
-test "once a misspelled key is corrected in the sheet, the lookups that need it follow" {
+test "once a misspelled key is corrected in the sheet, it doesn't pick another stage's rate" {
   source = """
     STOCK = \{"nursery": "Fry"}
     STAGE = \{"fry": 0, "grower": 2}
@@ -298,7 +298,7 @@ test "once a misspelled key is corrected in the sheet, the lookups that need it 
   pond: List<Literal> = [:whole(1000), :truth(true)]
   expect shown(translated(source), "result", pond) == "#N/A"
   expect shown(translated(source), "result", [:whole(1000), :truth(false)]) == "0"
-  expect shown(retyped(source, "STOCK['nursery']", :text("fry")), "result", pond) == "50"
+  expect shown(retyped(source, "STOCK['nursery']", :text("fry")), "result", pond) == "#N/A"
 }
 
 test "a number that a changed key finds isn't counted as 1" {

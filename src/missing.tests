@@ -141,3 +141,12 @@ test "a result shows the error even if it's returned from inside the function's 
   expect verdict(source, [:whole(0)]) == :agrees("result 1 = 1, result 2 = 1")
   expect shown(translated(source), each("result 1", "result 2"), [:whole(5)]) == "#N/A"
 }
+
+test "an index that may be missing still picks just one item, whatever the others are" {
+  statement = each(
+    "total += MIXED[a][len(MIXED[a]) - 1]",
+    "total += MIXED[a][L[9]]",
+    "for week in range(ONE[L[9]][0]): total += 1",
+  )
+  expect_no_figure_where_it_stops("MIXED = [('dry', 1), ('wet', 2)]\n{script([statement])}")
+}
