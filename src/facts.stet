@@ -23,7 +23,7 @@ pub data Facts {
   same: Same? = none,
   charts: Set<Size> = Set(),
   float: Floatness = Floatness {},
-  may_be_missing: Bool = false,  // This matters only for a chart.
+  may_be_missing: Bool = false,  // It may come from a lookup that finds nothing.
   numeral: Text? = none,         // a text that it may be, which a pond would give as a number
 }
 
@@ -62,10 +62,15 @@ pub fn facts_of(expression: Expression, scope: Scope) -> Facts {
       Facts {
         source: a.source.with_also(b.source),
         float: floats.of_arithmetic(operator, a.float, b.float),
+        may_be_missing: a.may_be_missing or b.may_be_missing,
       }
     }
     :call(name, arguments) => {
-      Facts { float: floats.of_call(name, arguments.map(each => facts_of(each, scope).float)) }
+      all = arguments.map(each => facts_of(each, scope))
+      Facts {
+        float: floats.of_call(name, all.map(each => each.float)),
+        may_be_missing: all.any(each => each.may_be_missing),
+      }
     }
     :logic(_, a, b) | :choice(_, a, b) => {
       Facts { ..facts_of(a, scope).merged(facts_of(b, scope)), source: :pond, same: none }

@@ -136,7 +136,8 @@ fn Builder.item_by_place(
   (name, line) = ("value of {lookup.wording}", lookup.line)
   key = @sought("key for {lookup.wording}", term(lookup.key, flow.scope), line, edit flow)
   search = Search.subscript(int_test(key, lookup.key, flow.scope))
-  place = @place_of(lookup.wording, key, search, lookup.chart, line, edit flow)
+  sought = Assigned { term: key, facts: facts_of(lookup.key, flow.scope) }
+  place = @place_of(lookup.wording, sought, search, lookup.chart, line, edit flow)
   absent = lookup.absent()
 
   var shape = shape_of([absent]), values = List<Formula>()
@@ -181,7 +182,7 @@ type Search = subscript(is_int: Formula) | among(Part)
 fn Builder.place_of(
   edit self,
   wording: Str,
-  sought: Term,
+  sought: Assigned,
   search: Search,
   outer: Assigned,
   line: Int,
@@ -196,17 +197,18 @@ fn Builder.place_of(
     if ignores_items and index > 0 and chart.has_same_keys(candidates[index - 1].value) {
       places.push(places[index - 1])
     } else if search is :subscript(is_int) and chart.keys is none {
-      places.push(place_in_list(sought.formula, is_int, chart.items.size))
+      places.push(place_in_list(sought.term.formula, is_int, chart.items.size))
     } else {
-      var cases = places_among(sought, chart.members(part, line), line)
+      var cases = places_among(sought.term, chart.members(part, line), line)
       if not ignores_items and candidates.size > 1 {
         // Another chart's items may be blank, if it's a tuple from a pass that was skipped.
         is_this = equals(outer.term.formula, ids[index])
         for edit case in cases { case.test = branch(is_this, case.test, truth(false)) }
       }
 
+      nowhere = if cases.is_empty() { zero_unless_missing(sought) } else { number(0.0) }
       places.push(
-        @step_row(name, @first_match(name, cases, number(0.0), line, edit flow), line, edit flow)
+        @step_row(name, @first_match(name, cases, nowhere, line, edit flow), line, edit flow)
       )
     }
   }

@@ -50,6 +50,14 @@ fn Builder.from_chart(
 
 fn is_there(chart: Assigned) -> Formula { :infix(:at_least, chart.term.formula, number(0.0)) }
 
+// This is the place of a key in a chart that has nothing to compare it with.
+fn zero_unless_missing(key: Assigned) -> Formula {
+  (formula, zero) = (key.term.formula, number(0.0))
+  if not key.facts.may_be_missing { return zero }
+  if key.term.kind != :text { return :infix(:multiply, zero, formula) }
+  branch(:call(:exact, [formula, blank()]), zero, zero)
+}
+
 fn Builder.stop_unless_sized(
   edit self,
   name: Str,

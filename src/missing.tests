@@ -150,3 +150,10 @@ test "an index that may be missing still picks just one item, whatever the other
   )
   expect_no_figure_where_it_stops("MIXED = [('dry', 1), ('wet', 2)]\n{script([statement])}")
 }
+
+test "a key that's missing gives an error, even in a chart that has nothing to match it" {
+  key = each("L[9]", "abs(-L[a] + 1)", "WORDS[a]", "D[USUAL['wrong']]")
+  search = each("? in EMPTY", "EMPTY.get(?, 1)", "N.get(?, 1)", "? not in D")
+  source = script(["total += {search.replace("?", key)}"])
+  expect_no_figure_where_it_stops("EMPTY = \{}\nWORDS = ['dry']\n{source}")
+}
