@@ -49,7 +49,7 @@ blank, so the last row with a label holds that variable's final value.
   FALSE over one of those. Where the script needs a whole number, keep it whole.
 - A loop's variable follows any change to its range's start or step that leaves the number of passes
   alone. But labels keep the weeks that they were printed with, and a reference that the variable chose,
-  as in `RATES[week]`, doesn't move.
+  as in `RATES[week]`, needn't move.
 - `--function NAME` chooses the function, if the script has several.
 
 | Exit code | Meaning |
@@ -140,7 +140,8 @@ value gives its places.
   and text matches exactly. A "place of" row counts from 1, and is 0 for what isn't there.
 - A missing key, or an index that's out of range or has a fraction, shows #N/A. One that's the same for
   every pond is refused instead, unless a test may skip it. Every result that depends on the missing item
-  shows #N/A too. A loop that might hide the error gets a "stopped at" row, which the results read.
+  shows #N/A too. A loop that might hide the error gets a "stopped at" row, which the results read. If a
+  corrected key leaves #N/A in the sheet, correct it in the script.
 - A pond's `32` is a number, even in quotes, so it could never match the text `"32"`. A script is refused
   if `[…]`, `.get`, `in` or `not in` looks for a number among keys or items that include a text which a
   pond would give as a number, even under a test. Write those as numbers. Looking up a text still works.
@@ -242,7 +243,8 @@ fixed value, and making the rows. So are dividing by zero, and a spreadsheet's o
 of up to 15 digits.
 - The formula for `+ - * // %` on whole numbers gives Python's answer, for either sign.
 - Such arithmetic also gives Python's answer where it fixes a range's bound, an index or `round`'s
-  places. A range has just the values that it has in Python.
+  places. A range has just the values that it has in Python. Where those follow a cell, each pass's
+  formula gives the start plus that many steps.
 - A whole-number index picks the list's item that Python does, or none where Python has none. The cells
   that INDEX chooses from are just that list's, in order. Only tested are telling a whole number from a
   float, an index that chooses between values, such as `min(month, 11)`, a dict's keys, and choosing
@@ -275,6 +277,8 @@ made on the formulas before they're written as text.
 - Charts and helpers, in the same way. Each of those sheets is also worked out with every chart's values
   typed over, and compared with a script that has the new values.
 - Defaults, in the same way, with some inputs typed over and with every constant changed.
+- That a missing item shows in the results, and that a sheet follows a changed start, step, places or key.
+  Many ways to get such a figure are each tried with many ways to use it, and compared with Python.
 - That a fraction's quotient and remainder add back to the dividend, in both workings.
 - The refusals and their lines, and that a script which can be translated is accepted.
 - That the sheet has the constants that the function sees, and an error wherever Python stops.
