@@ -1,34 +1,23 @@
 # Notes
 
-## Open questions about the spec
-- **Should TRUE be refused among a chart's texts such as "true"?** A pond's `true` is a truth, so it misses
-  that key just as 32 misses "32", and the pond still agrees. The ticket's rule is only for numbers, so
-  this isn't refused.
-- **May the manager type a value of another kind, such as 40 over FALSE?** It would count as 1. To follow
-  that, every sheet that adds up a chart's TRUE or FALSE would have to change, and the ticket keeps those
-  as they are. So README.md says to keep each value's kind, and that a key which found a text has to still
-  find one.
-
 ## Rules that must always hold
 1. No cell ever depends on itself, directly or through other cells.
 2. Every input has exactly one cell.
-3. Whole-number division and remainders give the script's answers, for either sign, for all whole
-   numbers of up to 15 digits.
+3. `//` and `%` give the script's answers, for either sign, for all whole numbers of up to 15 digits.
+   For fractions too, whole bags and what's left over add back to the stock, in both workings, apart
+   from rounding in the last digits.
 4. Anything that can't be translated is refused with its line number, and never left out.
-5. The sheet gives the function's answers, and I'm told of every sample pond for which it doesn't.
-6. A pond is said to agree only if it agrees in both workings.
-7. Whole bags and what's left over add back to the stock, in both workings, apart from rounding in the
-   last digits.
-8. A lookup gives the script's item, or an error where the script stops, and never a neighboring item.
-   The one exception is an index that's a whole float, such as 2.0, which a cell can't tell from 2. It
-   may give item 2 where the script stops, and then a sample pond is reported as differing.
-9. A call never disturbs its caller's values or another call's, and one that's skipped shows no error.
-10. A default gives the figure that the script uses, and a pond's own value always wins.
-11. A default that no pond or call needs changes nothing in the sheet.
-12. Where the script stops at a missing item, every result that depends on that item shows an error,
-    never a figure.
-13. After any change that README.md lets the manager make, the sheet gives what the script gives with
-    that change.
+5. The sheet gives the function's answers. A sample pond is said to agree only if it does so in both
+   workings, and every other one is reported.
+6. A lookup gives the script's item, and never a neighboring one. Where the script stops, the lookup and
+   every result that depends on it show an error, never a figure. The one exception is an index that's
+   a whole float, such as 2.0, which a cell can't tell from 2. It may give item 2 where the script
+   stops, and then a sample pond is reported as differing.
+7. A call never disturbs its caller's values or another call's, and one that's skipped shows no error.
+8. A default gives the figure that the script uses, and only where it's needed. A pond's own value
+   always wins, and a default that no pond or call needs has no effect on the sheet.
+9. After any change that README.md lets the manager make, the sheet gives what the script gives with
+   that change.
 
 ## Other rules
 - Formulas use the English names and the commas that Excel, LibreOffice and Google Sheets share.

@@ -46,7 +46,8 @@ blank, so the last row with a label holds that variable's final value.
 - `--tabs` prints rows to paste into a spreadsheet at A1. Change only the input cells, a chart's
   values and a constant that gives a default: a constant that counted a loop's weeks or chose a chart's
   item can't add rows or move references. Type a number over a number, a text over a text, and TRUE or
-  FALSE over one of those. Where the script needs a whole number, keep it whole.
+  FALSE over one of those, since 40 typed over FALSE would count as 1. Where the script needs a whole
+  number, keep it whole.
 - A loop's variable follows any change to its range's start or step that leaves the number of passes
   alone. But labels keep the weeks that they were printed with, and a reference that the variable chose,
   as in `RATES[week]`, needn't move.
@@ -145,6 +146,7 @@ value gives its places.
 - A pond's `32` is a number, even in quotes, so it could never match the text `"32"`. A script is refused
   if `[…]`, `.get`, `in` or `not in` looks for a number among keys or items that include a text which a
   pond would give as a number, even under a test. Write those as numbers. Looking up a text still works.
+- A pond's `true` is a truth, so it misses the key `"true"`. That isn't refused.
 - A chart also has `in`, `not in`, `.get(key, default)`, `len`, `sum`, `min` and `max`.
 - A loop may go over a chart, its `.items()`, `.keys()` or `.values()`, or `enumerate` or `zip` of
   those, and may unpack each row.
