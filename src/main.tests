@@ -97,12 +97,45 @@ test "ponds that only fail confirm nothing" with scenarios {
   })
 }
 
+test "--tabs still prints the sheet if every pond fails" with scenarios {
+  script = """
+    def plan(kg, pens):
+        return kg / pens
+    """
+  ponds = "pond,kg,pens\nNorth,600,0\n"
+  expect_run(script, ponds, options: "--tabs", check: ran => {
+    expect ran.exit_code == 1
+    expect ran.stderr.ends_with("no pond gave a result to compare\n")
+    expect ran.stdout.lines()
+      == ["Label\tValue\tSource", "kg\t600\tinput", "pens\t0\tinput", "result\t=B2/B3\tline 2"]
+  })
+}
+
 test "the table shows the error that each cell has" with scenarios {
   expect_run("def f(a): return a ** 0.5, a / 0", "a\n-1\n", ran => {
     expect ran.stdout.lines()[2..] == [
       "B3       1  result 1           #NUM!  =POWER(B2,0.5)",
       "B4       1  result 2         #DIV/0!  =B2/0",
     ]
+  })
+}
+
+test "the table shows a fraction to ten digits, even before the point" with scenarios {
+  script = """
+    def plan(kg, price):
+        return kg * price
+    """
+  ponds = "pond,kg,price\nNorth,1234652.5,14501\n"
+  expect_run(script, ponds, ran => {
+    expect ran.exit_code == 0
+    expect ran.stderr.ends_with("North agrees: result = 17903695902.5\n")
+    expect ran.stdout == """
+      Cell  Line  Label       Input        Value  Formula
+      B2          kg      1234652.5
+      B3          price       14501
+      B4       2  result             17903695900  =B2*B3
+
+      """
   })
 }
 
@@ -117,6 +150,17 @@ table Mistake | script: Str                    | ponds: Str | message: Str {
 test "a refusal names the file and the line, and prints no sheet" with scenarios {
   mistake = each(Mistake.all)
   expect_run(mistake.script, mistake.ponds, ran => { expect ran == refusal(mistake.message) })
+}
+
+test "a misspelled column is refused, though its input has a default" with scenarios {
+  script = """
+    def plan(kg, rate=0.03):
+        return kg * rate
+    """
+  ponds = "pond,kg,rtae\nNorth,600,0.02\n"
+  expect_run(script, ponds, options: "--tabs", check: ran => {
+    expect ran == refusal("ponds.csv: line 1: the function has no input named `rtae`")
+  })
 }
 
 test "--function chooses among several" with scenarios {
@@ -213,6 +257,24 @@ test "the table shows the script's count of bags" with scenarios {
   })
 }
 
+test "a constant that's set again in the main block keeps its first value" with scenarios {
+  script = """
+    RATE = 0.03
+    def plan(kg):
+        return kg * RATE
+    if __name__ == "__main__":
+        RATE = 0.02
+        print(plan(100))
+    """
+  ponds = "pond,kg\nNorth,100\n"
+  expect_run(script, ponds, options: "--tabs", check: ran => {
+    expect ran.exit_code == 0
+    expect ran.stderr.ends_with("North agrees: result = 3\n")
+    expect ran.stdout.lines()
+      == ["Label\tValue\tSource", "kg\t100\tinput", "RATE\t=0.03\tline 1", "result\t=B2*B3\tline 3"]
+  })
+}
+
 test "an import that can't be loaded is refused" with scenarios {
   unloadable = each("import tkinter", "import winreg", "from math import nosuch")
   script = """
@@ -240,6 +302,69 @@ test "it's ignored in the main block" with scenarios {
     """
   expect_run(script, "kg\n5\n", ran => {
     expect ran.exit_code == 0 and ran.stderr == "pond 1 agrees: result = 10\n"
+  })
+}
+
+test "a range's rows read the constants that start and step it" with scenarios {
+  script = """
+    FIRST = 3
+    GAP = 7
+    def plan(kg):
+        total = 0
+        for day in range(FIRST, FIRST + 2 * GAP, GAP):
+            total += kg * day
+        return total
+    """
+  ponds = "pond,kg\nNorth,100\n"
+  expect_run(script, ponds, options: "--tabs", check: ran => {
+    expect ran.exit_code == 0
+    expect ran.stderr.ends_with("North agrees: result = 1300\n")
+    expect ran.stdout.lines() == [
+      "Label\tValue\tSource",
+      "kg\t100\tinput",
+      "FIRST\t=3\tline 1",
+      "GAP\t=7\tline 2",
+      "total\t=0\tline 4",
+      "day\t=B3\tline 5",
+      "total (day 3)\t=B5+B2*B6\tline 6",
+      "day\t=B3+1*B4\tline 5",
+      "total (day 10)\t=B7+B2*B8\tline 6",
+      "result\t=B9\tline 7",
+    ]
+  })
+}
+
+test "a break skips the later passes, and a dict's keys label the results" with scenarios {
+  script = """
+    def plan(stock, daily):
+        fed = 0
+        for day in range(2):
+            if stock < daily:
+                break
+            stock -= daily
+            fed += 1
+        return \{"days fed": fed, "kg left": stock}
+    """
+  ponds = "pond,stock,daily\nNorth,30,20\nSouth,50,20\n"
+  expect_run(script, ponds, options: "--tabs", check: ran => {
+    expect ran.exit_code == 0
+    expect ran.stderr.ends_with("South agrees: result: days fed = 2, result: kg left = 10\n")
+    expect ran.stdout.lines() == [
+      "Label\tValue\tSource",
+      "stock\t30\tinput",
+      "daily\t20\tinput",
+      "fed\t=0\tline 2",
+      "day\t=0\tline 3",
+      "if stock < daily (day 0)\t=B2<B3\tline 4",
+      "stock (day 0)\t=IF(B6,B2,B2-B3)\tline 6",
+      "fed (day 0)\t=IF(B6,B4,B4+1)\tline 7",
+      "day\t=IF(B6,B5,1)\tline 3",
+      "if stock < daily (day 1)\t=IF(B6,FALSE,B7<B3)\tline 4",
+      "stock (day 1)\t=IF(OR(B6,B10),B7,B7-B3)\tline 6",
+      "fed (day 1)\t=IF(OR(B6,B10),B8,B8+1)\tline 7",
+      "result: days fed\t=B12\tline 8",
+      "result: kg left\t=B11\tline 8",
+    ]
   })
 }
 
@@ -429,6 +554,51 @@ test "loops, sums and `in` go through charts" with scenarios {
   expect_run(script, ponds, options: "--tabs", check: ran => {
     expect ran.exit_code == 0
     expect ran.stderr.contains("Short agrees: result 1 = 369, result 2 = FALSE")
+  })
+}
+
+test "a loop's missing chart shows in the result, though a later loop finds its own"
+    with scenarios {
+  script = """
+    WEEKS = \{"fry": [7, 7], "grower": [7, 3]}
+    def plan(first, then):
+        visits = 0
+        for days in WEEKS[first]:
+            visits += 1
+        for days in WEEKS[then]:
+            visits += 1
+        return visits
+    """
+  ponds = "pond,first,then\nNorth,Fry,grower\nSouth,fry,grower\n"
+  expect_run(script, ponds, ran => {
+    expect ran.exit_code == 0
+    expect ran.stderr.ends_with("South agrees: result = 4\n")
+    expect ran.stdout == """
+      Cell  Line  Label                         Input  Value  Formula
+      B2          first                         "Fry"
+      B3          then                       "grower"
+      B4       1  WEEKS['fry'][0]                          7  =7
+      B5       1  WEEKS['fry'][1]                          7  =7
+      B6       1  WEEKS['grower'][0]                       7  =7
+      B7       1  WEEKS['grower'][1]                       3  =3
+      B8       3  visits                                   0  =0
+      B9       4  place of WEEKS[first]                    0  =IF(EXACT(B2,"fry"),1,IF(EXACT(B2,"grower"),2,0))
+      B10      4  value of WEEKS[first]                 #N/A  =IF(B9=0,NA(),B9+(-1))
+      B11      4  days                                  #N/A  =IF(B10=0,B4,IF(B10=1,B6,""))
+      B12      5  visits (pass 1)                          1  =B8+1
+      B13      4  days                                  #N/A  =IF(B10=0,B5,IF(B10=1,B7,""))
+      B14      5  visits (pass 2)                          2  =B12+1
+      B15      4  stopped at chart for days             #N/A  =IF(B10>=0,FALSE,NA())
+      B16      6  place of WEEKS[then]                     2  =IF(EXACT(B3,"fry"),1,IF(EXACT(B3,"grower"),2,0))
+      B17      6  value of WEEKS[then]                     1  =IF(B16=0,NA(),B16+(-1))
+      B18      6  days                                     7  =IF(B17=0,B4,IF(B17=1,B6,""))
+      B19      7  visits (pass 1)                          3  =B14+1
+      B20      6  days                                     3  =IF(B17=0,B5,IF(B17=1,B7,""))
+      B21      7  visits (pass 2)                          4  =B19+1
+      B22      6  stopped at chart for days             #N/A  =OR(B15,IF(B17>=0,FALSE,NA()))
+      B23      8  result                                #N/A  =IF(B22,NA(),B21)
+
+      """
   })
 }
 
@@ -686,5 +856,27 @@ test "a default that's such a text is found, if every pond takes it" with scenar
     "FCR = \{'28': 1.8, '32': 1.6}\ndef plan(kg, protein='32'): return kg / FCR.get(protein, 2)"
   expect_run(script, "pond,kg,protein\nNorth,600,\n", ran => {
     expect ran.exit_code == 0 and ran.stderr == "North agrees: result = 375\n"
+  })
+}
+
+test "a pond's true is a truth, which misses a key that's the text true" with scenarios {
+  script = """
+    EXTRA = \{"true": 40}
+    def plan(kg, aerated):
+        return kg + EXTRA.get(aerated, 0)
+    """
+  ponds = "pond,kg,aerated\nNorth,1000,true\n"
+  expect_run(script, ponds, options: "--tabs", check: ran => {
+    expect ran.exit_code == 0
+    expect ran.stderr.ends_with("North agrees: result = 1000\n")
+    expect ran.stdout.lines() == [
+      "Label\tValue\tSource",
+      "kg\t1000\tinput",
+      "aerated\tTRUE\tinput",
+      "EXTRA['true']\t=40\tline 1",
+      "key for EXTRA.get(aerated, 0)\t=IF(B3,1,0)\tline 3",
+      "value of EXTRA.get(aerated, 0)\t=IF(0=0,0,INDEX(B4:B4,0))\tline 3",
+      "result\t=B2+B6\tline 3",
+    ]
   })
 }

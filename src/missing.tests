@@ -142,6 +142,18 @@ test "a result shows the error even if it's returned from inside the function's 
   expect shown(translated(source), each("result 1", "result 2"), [:whole(5)]) == "#N/A"
 }
 
+test "an error that stops one statement reaches the result, whatever is checked after it" {
+  stopping = each("for x in ONE[a]: total += 1", "for week in range(len(ONE[a])): total += 1")
+  passing = each(
+    "for x in ROWS[a % 2]: total += 1",
+    "for week in range(len(ROWS[a % 2])): total += 1",
+    "x, y = UNEVEN[USUAL['right']]",
+  )
+  source = "UNEVEN = \{'dry': (1, 2), 'wet': (3,)}\n{script([stopping, passing, passing])}"
+  expect cells(source).count("stopped at") == 3
+  expect_no_figure_where_it_stops(source)
+}
+
 test "an index that may be missing still picks just one item, whatever the others are" {
   statement = each(
     "total += MIXED[a][len(MIXED[a]) - 1]",
