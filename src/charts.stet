@@ -126,7 +126,7 @@ pub fn chart_value(id: Size) -> Assigned {
 // What a lookup gives where Python stops. A pond that skips it still needs a sheet, so it's assumed
 // to be a fixed number that any bound, step or divisor can be.
 pub fn missing_value() -> Assigned {
-  facts = Facts { source: :pond, may_be_missing: true }
+  facts = Facts { source: :assumed, may_be_missing: true }
   Assigned { term: Term { formula: not_available(), kind: :missing }, fixed: 1, facts }
 }
 

@@ -4,15 +4,37 @@ import ./ponds { is_numeral }
 import ./python { Expression }
 import ./terms { Scope }
 
-// What a value comes from. Each may include those before it. If one that comes from the pond has a
-// fixed number or is a known chart, that's only assumed, and its cell may show an error instead.
-pub type Source =
-  | script    // only what the script spells out
-  | constant  // a whole number that's named outside the function
-  | count     // a range's value, whose start or step the manager may change
-  | item      // a chart's value, which the manager may change
-  | lookup    // a value that was looked up
-  | pond
+// What a value comes from. If that's several things, the one with the highest rank counts.
+// - script: only what the script spells out
+// - constant: a whole number that's named outside the function
+// - count: a range's value, whose start or step the manager may change
+// - item: a chart's value, which the manager may change
+// - lookup: a value that was looked up
+// - pond: an input, or anything else that's left for the sheet to work out
+// - assumed: an item that may be missing. The rows are made as if any number, text or chart that's
+//   known for it were right, so whatever relies on that has to check its cell (see missing.stet).
+//
+// A known value could be written into a formula. The last three columns say where its cell is read
+// instead: for a range's bound, for round's places, and for a dict's key.
+pub table Source | rank: Int | range_follows: Bool | round_follows: Bool | dict_follows: Bool {
+  script         | 0         | false               | false               | false
+  constant       | 1         | true                | false               | false
+  count          | 2         | true                | true                | false
+  item           | 3         | true                | true                | true
+  lookup         | 4         | true                | true                | true
+  pond           | 5         | true                | true                | true
+  assumed        | 6         | true                | true                | true
+}
+
+pub fn Source.with_also(self, other: Source) -> Source {
+  // Whatever follows a part of a value follows the whole, and an assumption is never forgotten.
+  claim result.range_follows == (@range_follows or other.range_follows)
+    and result.round_follows == (@round_follows or other.round_follows)
+    and result.dict_follows == (@dict_follows or other.dict_follows)
+    and (result == :assumed) == (self == :assumed or other == :assumed)
+
+  if @rank >= other.rank { self } else { other }
+}
 
 // A value that's the same for every pond. A chart goes by its number.
 pub type Same = text(Text) | chart(Size)
@@ -27,11 +49,9 @@ pub data Facts {
   numeral: Text? = none,         // a text that it may be, which a pond would give as a number
 }
 
-pub fn Source.with_also(self, other: Source) -> Source {
-  if @includes(other) { self } else { other }
-}
+pub fn Facts.is_assumed(self) -> Bool { @source == :assumed }
 
-pub fn Source.includes(self, other: Source) -> Bool { Int(self) >= Int(other) }
+pub fn Facts.depends_on_pond(self) -> Bool { @source is :pond | :assumed }
 
 // The facts about a value that may come from either of two branches.
 pub fn Facts.merged(self, other: Facts) -> Facts {

@@ -87,7 +87,7 @@ fn Builder.look_up(edit self, lookup: Lookup, edit flow: Flow) -> Assigned {
   }
 
   // A chart's value can fix an index. But as a dict's key, it's followed if the manager changes it.
-  is_followed = facts.source.includes(:item) and candidates.any(each => each.keys is not none)
+  is_followed = facts.source.dict_follows and candidates.any(each => each.keys is not none)
   kind = known?.term.kind
   var found = if key is some(fixed) and not is_followed {
     @item_by_key(lookup, candidates, fixed, kind, edit flow)
@@ -95,10 +95,9 @@ fn Builder.look_up(edit self, lookup: Lookup, edit flow: Flow) -> Assigned {
     @item_by_place(lookup, candidates, kind, edit flow)
   }
 
-  // An index that's only assumed gives its item only if that's what its cell has.
-  if facts.source == :pond and not is_followed and key is some(:whole(index)) {
-    is_as_assumed = equals(term(lookup.key, flow.scope).as_number(lookup.line), index)
-    found.term.formula = branch(is_as_assumed, found.term.formula, not_available())
+  if facts.is_assumed() and not is_followed and key is some(:whole(index)) {
+    actual = term(lookup.key, flow.scope).as_number(lookup.line)
+    found.term.formula = if_as_assumed(actual, index, found.term.formula)
     found.facts.may_be_missing = true
   }
 
@@ -255,5 +254,5 @@ fn known_key(key: Expression, scope: Scope) -> Key? {
 
 fn is_fixed_and_missing(key: Key?, facts: Facts, chart: Chart) -> Bool {
   if key is some(fixed) { return chart.find(fixed) is none }
-  chart.keys is none and facts.float.always and facts.source != :pond
+  chart.keys is none and facts.float.always and not facts.depends_on_pond()
 }

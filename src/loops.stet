@@ -164,7 +164,7 @@ fn Builder.bound(edit self, expression: Expression, edit flow: Flow) -> Bound fa
   }
 
   source = facts_of(plain, flow.scope).source
-  if source == :script { return Bound { value, formula: number(F64(value)), source } }
+  if not source.range_follows { return Bound { value, formula: number(F64(value)), source } }
   Bound { value, formula: term(plain, flow.scope).as_number(expression.line), source }
 }
 
@@ -178,18 +178,15 @@ fn Builder.range_passes(
   edit flow: Flow,
 ) -> List<Pass> {
   values = range_values(start.value, stop.value, step.value, line)
-  if start.source.with_also(stop.source).with_also(step.source) == :pond {
-    is_as_assumed = equals(pass_count(start, stop, step), values.size)
-    @stop_unless("range for {name}", is_as_assumed, line, flow.guard)
-  }
+  @check_range(start, stop, step, values.size, name, line, flow.guard)
 
   // The manager may change the start or the step. That moves no reference, unless one is assumed.
   source = start.source.with_also(step.source)
   List.filled_by(values.size, index => {
     var value = whole_value(values[index])
-    if source != :script {
+    if source.range_follows {
       value.term.formula = stepped(start.formula, step.formula, index)
-      value.facts.source = if source == :pond { :pond } else { :count }
+      value.facts.source = if source == :assumed { :assumed } else { :count }
     }
 
     Pass { value: :one(value) }
@@ -208,11 +205,6 @@ fn stepped(start: Formula, step: Formula, count: Size) -> Formula {
   if count == 0 { return start }
   times = number(F64(count))
   :infix(:add, start, if step == number(1.0) { times } else { :infix(:multiply, times, step) })
-}
-
-fn pass_count(start: Bound, stop: Bound, step: Bound) -> Formula {
-  backward = Formula.infix(:divide, :infix(:subtract, start.formula, stop.formula), step.formula)
-  :call(:max, [number(0.0), :negate(:call(:int, [backward]))])
 }
 
 fn range_values(start: Fixed, stop: Fixed, step: Fixed, line: Int) -> List<Fixed> {

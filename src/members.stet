@@ -35,7 +35,7 @@ fn Builder.summarize(
   var fixed: Fixed? = none, source = Source.lookup
   if summary == :length and values.all(value => value.fixed == first.fixed) {
     fixed = first.fixed
-    if chart.facts.may_be_missing { source = :pond }
+    if chart.facts.may_be_missing { source = :assumed }
   } else if @known_chart(chart) is some(one) {
     fixed = summary_of(one.value, summary, part, line).fixed
     source = source.with_also(chart.facts.source)

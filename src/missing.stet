@@ -1,6 +1,6 @@
 // Python stops at a missing item, and a formula that reads the item's cell shows its error. But a
 // loop's length, or what several charts have in common, is known without reading any cell. This
-// gets the error to the results even so.
+// gets the error to the results even so, and checks each assumed value that the rows rely on.
 part of translate
 
 // Adds a row that's FALSE if the test passes or is skipped. Otherwise it shows an error, and so
@@ -70,6 +70,32 @@ fn Builder.stop_unless_sized(
   @stop_unless(name, @from_chart(name, chart, fits, line, edit flow), line, flow.guard)
 }
 
+// An assumed index gives its item only if that's what the sheet has for the index.
+fn if_as_assumed(index: Formula, assumed: Int, take item: Formula) -> Formula {
+  branch(equals(index, assumed), item, not_available())
+}
+
+// A loop over the range gets `count` passes. If a bound is assumed, the sheet may have another.
+fn Builder.check_range(
+  edit self,
+  start: Bound,
+  stop: Bound,
+  step: Bound,
+  count: Size,
+  name: Str,
+  line: Int,
+  guard: Guard,
+) {
+  if [start.source, stop.source, step.source].has(:assumed) {
+    @stop_unless("range for {name}", equals(pass_count(start, stop, step), count), line, guard)
+  }
+}
+
+fn pass_count(start: Bound, stop: Bound, step: Bound) -> Formula {
+  backward = Formula.infix(:divide, :infix(:subtract, start.formula, stop.formula), step.formula)
+  :call(:max, [number(0.0), :negate(:call(:int, [backward]))])
+}
+
 // A loop over the chart has been given the rows from `first` on.
 fn Builder.check_looped(
   edit self,
@@ -79,7 +105,7 @@ fn Builder.check_looped(
   line: Int,
   edit flow: Flow,
 ) {
-  if chart.facts.source == :pond and @known_chart(chart) is some(assumed) {
+  if chart.facts.is_assumed() and @known_chart(chart) is some(assumed) {
     @stop_unless_sized(name, chart, assumed.items.size, line, edit flow)
   } else if chart.facts.may_be_missing and not @passes_on_error(chart, first, flow.guard) {
     @stop_unless(name, is_there(chart), line, flow.guard)

@@ -249,7 +249,7 @@ fn call(name: Str, arguments: [Expression], line: Int, scope: Scope) -> Formula 
     ("round", [x]) => calls.round_half_even(numeric(x, scope), 0)
     ("round", [x, places]) => {
       (operand, fixed) = (numeric(x, scope), fixed_places(places, scope))
-      if facts_of(places, scope).source.includes(:count) {
+      if facts_of(places, scope).source.round_follows {
         calls.round_half_even_following(operand, numeric(places, scope))
       } else {
         calls.round_half_even(operand, fixed)
