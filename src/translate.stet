@@ -1,5 +1,6 @@
 // Turns a function into a sheet, with a cell for each assignment and each test.
-part steps, helper_calls, defaults, unpacking, lookups, choosing, members, loops, missing
+part steps, helper_calls, defaults, unpacking, loops
+part definitions, lookups, searches, choosing, members, missing
 
 import ./arithmetic { documented }
 import ./charts { Chart, chart_value, missing_value, shape_of }
