@@ -84,10 +84,7 @@ fn Builder.item_by_place(
   edit flow: Flow,
 ) -> Assigned {
   (name, line) = ("value of {lookup.wording}", lookup.line)
-  key = @sought("key for {lookup.wording}", term(lookup.key, flow.scope), line, edit flow)
-  search = Search.subscript(int_test(key, lookup.key, flow.scope))
-  sought = Assigned { term: key, facts: facts_of(lookup.key, flow.scope) }
-  place = @place_of(lookup.wording, sought, search, lookup.chart, line, edit flow)
+  place = @place_of_key(lookup.wording, lookup.key, lookup.chart, line, edit flow)
   absent = lookup.absent()
 
   var shape = shape_of([absent]), values = List<Formula>()

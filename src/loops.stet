@@ -123,7 +123,7 @@ fn zipped(columns: [List<Pass>]) -> List<Pass> {
 fn Builder.count_start(edit self, start: Expression, name: Str, edit flow: Flow) -> Assigned {
   (label, line) = ("start for {name}", start.line)
   value = assigned(start, flow.scope)
-  first = @sought(label, value.term, line, edit flow)
+  first = @settled_text_or_number(label, value.term, line, edit flow)
   if value.fixed is not none { return Assigned { ..value, term: first } }
 
   is_int = int_test(first, start, flow.scope)

@@ -14,9 +14,7 @@ fn Builder.contains(
   if candidates.is_empty() { return chart }
 
   check_can_match(item, candidates, part, line, flow.scope)
-  key = @sought("key for {wording}", term(item, flow.scope), line, edit flow)
-  sought = Assigned { term: key, facts: facts_of(item, flow.scope) }
-  place = @place_of(wording, sought, :among(part), chart, line, edit flow)
+  place = @place_of_member(wording, item, chart, part, edit flow)
   Assigned { term: Term { formula: :infix(:greater, place, number(0.0)), kind: :truth } }
 }
 

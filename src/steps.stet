@@ -203,6 +203,21 @@ fn Builder.settled(
   value
 }
 
+// Returns a cell or a constant for the value. TRUE and FALSE become 1 and 0.
+fn Builder.settled_text_or_number(
+  edit self,
+  name: Str,
+  value: Term,
+  line: Int,
+  edit flow: Flow,
+) -> Term {
+  if value.kind is :text | :missing {
+    return Term { formula: @step_row(name, value.formula, line, edit flow), kind: value.kind }
+  }
+
+  Term { formula: @step_row(name, value.as_number(line), line, edit flow), kind: :number }
+}
+
 fn step(take value: Assigned, edit flow: Flow) -> Form {
   index = flow.scope.steps.size
   flow.scope.steps.push(value)
