@@ -55,12 +55,17 @@ pub fn Shape.include(edit self, other: Shape) {
   @numeral = @numeral else other.numeral
 }
 
-// `expected` is the kind that it has for every pond, unless the manager changes a key.
-pub fn Shape.given_by(self, formula: Formula, expected: Kind?) -> Assigned {
-  may_be_missing = @may_be_missing or @has_misfit(expected)
+// The formula may give any value of this shape. If one is `predicted`, it gives that for every
+// pond, but only until the manager changes a key. So its kind and its charts still allow for the
+// others.
+pub fn Shape.given_by(take self, take formula: Formula, take predicted: Assigned?) -> Assigned {
+  (expected_kind, fixed) = (predicted?.term.kind, predicted?.fixed)
+  may_be_missing = @may_be_missing or @has_misfit(expected_kind)
+  known = predicted?.facts else Facts { numeral: @numeral }
   Assigned {
-    term: Term { formula, kind: @kind(expected) },
-    facts: Facts { charts: @charts, may_be_missing, numeral: @numeral },
+    term: Term { formula, kind: @kind(expected_kind) },
+    fixed,
+    facts: Facts { ..known, charts: @charts, may_be_missing },
   }
 }
 

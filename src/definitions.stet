@@ -28,8 +28,8 @@ fn Builder.define(edit self, contents: Contents, line: Int, edit flow: Flow) -> 
 fn Builder.leaf(edit self, name: Str, take value: Assigned, line: Int) -> Assigned {
   if value.term.kind == :chart and value.term.formula is :constant(_) { return value }
 
-  value.facts.source = value.facts.source.with_also(:item)
-  value.kept_at(@add(name, value.term.formula, line)).value()
+  position = @add(name, value.term.formula, line)
+  value.also_from(:item).kept_at(position).value()
 }
 
 // Returns the chart's number.

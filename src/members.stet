@@ -113,14 +113,13 @@ fn Builder.members_of(
   var passes = List<Pass>()
   for index in 0..longest {
     members = lists.map(all => if index < all.size { all[index] } else { past_the_end })
-    expected = known.map(all => all[index].term.kind)
-    formulas = members.map(member => member.term.standing_for(expected))
+    predicted = known.map(all => all[index].also_from(chart.facts.source))
+    formulas = members.map(member => member.term.standing_for(predicted?.term.kind))
     formula = @from_chart("item {index + 1} for {name}", chart, formulas, line, edit flow)
-    var value = shape_of(members).given_by(formula, expected)
-    if chart.facts.may_be_missing { value.facts.may_be_missing = true }
-    if known is some(all) { value.take_to_be(all[index], chart.facts.source) }
+    var shape = shape_of(members)
+    if chart.facts.may_be_missing { shape.may_be_missing = true }
 
-    var pass = Pass { value: :one(value) }
+    var pass = Pass { value: :one(shape.given_by(formula, predicted)) }
     if index >= shortest {
       pass.tests.push(:infix(:greater, length, number(F64(index))))
     }

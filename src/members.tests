@@ -155,3 +155,9 @@ test "any number is refused there, but not where such a text isn't searched" {
   accepted = "L[a], N[a], a in N, a in T.values(), T[L[0]], season in L, is_cold in T"
   expect verdict(start + accepted, [:whole(0), :text("32"), :truth(true)]) is :agrees(_)
 }
+
+test "a looked-up text refuses a number only if it's the numeral that the key finds" {
+  source = "KEY = ['?']\nD = \{'a': 'low', 'b': '32'}\nL = [D[KEY[0]]]\ndef f(a): return a in L"
+  expect refusal(source.replace("?", "a")) == "accepted"
+  expect refusal(source.replace("?", "b")).starts_with("4: a number can't match")
+}

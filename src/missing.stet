@@ -71,8 +71,11 @@ fn Builder.stop_unless_sized(
 }
 
 // An assumed index gives its item only if that's what the sheet has for the index.
-fn if_as_assumed(index: Formula, assumed: Int, take item: Formula) -> Formula {
-  branch(equals(index, assumed), item, not_available())
+fn Found.if_as_assumed(take self, index: Formula, assumed: Int) -> Found {
+  Found {
+    formula: branch(equals(index, assumed), @formula, not_available()),
+    shape: Shape { ..@shape, may_be_missing: true },
+  }
 }
 
 // A loop over the range gets `count` passes. If a bound is assumed, the sheet may have another.

@@ -37,7 +37,8 @@ fn Builder.in_steps(edit self, expression: Expression, edit flow: Flow) -> Expre
     }
     :lookup(wording, chart, key, default) => {
       outer = @settled_in_steps("chart for {wording}", chart, edit flow)
-      var lookup = Lookup { wording, line, chart: outer, key: @in_steps(key, edit flow) }
+      plain = @in_steps(key, edit flow)
+      var lookup = Lookup { wording, line, chart: outer, key: LookupKey(plain, flow.scope) }
 
       // Python works out a default even if it isn't needed.
       if default is some(given) {

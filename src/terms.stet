@@ -71,16 +71,9 @@ pub fn whole_value(value: Fixed) -> Assigned {
   }
 }
 
-// The formula may give any of several items, but for every pond it gives this one, unless the
-// manager changes a chart. So its kind and its charts still allow for the others.
-pub fn Assigned.take_to_be(edit self, item: Assigned, source: Source) {
-  @fixed = item.fixed
-  @facts = Facts {
-    ..item.facts,
-    source: item.facts.source.with_also(source),
-    charts: @facts.charts,
-    may_be_missing: @facts.may_be_missing,
-  }
+pub fn Assigned.also_from(take self, source: Source) -> Assigned {
+  @facts.source = @facts.source.with_also(source)
+  self
 }
 
 pub fn Assigned.kept_at(self, position: Size) -> Variable {

@@ -3,7 +3,7 @@ part steps, helper_calls, defaults, unpacking, loops
 part definitions, lookups, searches, choosing, members, missing
 
 import ./arithmetic { documented }
-import ./charts { Chart, chart_value, missing_value, shape_of }
+import ./charts { Chart, Shape, chart_value, missing_value, shape_of }
 import ./facts { Facts, Source, facts_of }
 import ./fixed { Fixed, fixed_value }
 import ./floats { Floatness }
