@@ -3,8 +3,10 @@
 import ./facts { Facts, text_facts }
 import ./fixed { Fixed }
 import ./formula { Formula, not_available, number }
+import ./kinds { Kind }
 import ./python { Key, Part, Refusal }
-import ./terms { Assigned, Kind, Term, whole_value }
+import ./terms { Term }
+import ./tracked { Assigned, whole_value }
 import ./whole_numbers { python_position }
 
 pub type Chart {

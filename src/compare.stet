@@ -1,9 +1,9 @@
 // Compares a sheet with the function that it came from, for one set of inputs.
 import ./calculate { Outcome, Working, calculate }
 import ./formula { Value, address }
+import ./literals { value_of, values_of }
 import ./python { Answer, Literal, Python }
 import ./sheet { Sheet }
-import ./terms { value_of, values_of }
 import ./translate { Translation }
 
 // Each case holds what the two gave, in words.

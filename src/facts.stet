@@ -2,7 +2,7 @@
 import ./floats { Floatness }
 import ./ponds { is_numeral }
 import ./python { Expression }
-import ./terms { Scope }
+import ./scopes { Scope }
 
 // What a value comes from. If that's several things, the one with the highest rank counts.
 // - script: only what the script spells out

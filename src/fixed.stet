@@ -1,6 +1,6 @@
 // Works out whole numbers that are the same for every pond, such as how often a loop runs.
 import ./python { Arithmetic, Expression }
-import ./terms { Scope }
+import ./scopes { Scope }
 import ./whole_numbers { python_value }
 
 // A cell holds 15 digits exactly.

@@ -1,7 +1,7 @@
 // What's known at one point of the function, and how that's combined where branches meet.
 import ./formula { Formula, branch, truth }
 import ./python { Expression }
-import ./terms { Scope }
+import ./scopes { Scope }
 
 // A spreadsheet works out every cell, whichever branch it's in. So each formula is guarded by the
 // tests that lead to it: the cell `passed` has to be TRUE, and those in `failed` FALSE.
@@ -50,14 +50,4 @@ fn Guard.any_holds(self) -> Formula {
   } else {
     :call(:any_of, @failed.map(test => Formula.cell(test)))
   }
-}
-
-// Keeps the variables that have a value on both sides.
-pub fn common_scope(a: Scope, b: Scope) -> Scope {
-  var common = Scope { constants: a.constants, locals: a.locals }
-  for name, in_a in a.variables {
-    if b.variables.get(name) is some(in_b) { common.variables[name] = in_a.merged(in_b) }
-  }
-
-  common
 }

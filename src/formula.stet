@@ -187,3 +187,25 @@ pub fn Formula.reads_only(self, start: Int, limit: Int) -> Bool {
     :call(_, arguments) => arguments.all(argument => argument.reads_only(start, limit))
   }
 }
+
+// This makes AND(a,b,c) and not AND(a,AND(b,c)).
+pub fn arguments_for(function: Function, take formula: Formula) -> List<Formula> {
+  match take formula {
+    :call(called, arguments) if called == function => arguments
+    other => [other]
+  }
+}
+
+// Any arithmetic can fail, if only by overflowing.
+pub fn can_fail(formula: Formula) -> Bool {
+  match formula {
+    :constant(_) | :cell(_) | :range(_, _) => false
+    :negate(operand) => can_fail(operand)
+    :infix(:add | :subtract | :multiply | :divide, _, _) => true
+    :infix(_, left, right) => can_fail(left) or can_fail(right)
+    :call(:branch | :all_of | :any_of | :opposite | :exact, arguments) => {
+      arguments.any(argument => can_fail(argument))
+    }
+    :call(_, _) => true
+  }
+}

@@ -1,10 +1,10 @@
 import ./calculate { calculate }
 import ./compare { Verdict, compare }
 import ./formula { Value, address }
+import ./literals { value_of }
 import ./ponds { Pond }
 import ./python { Literal, Python, Refusal, WhichFunction }
 import ./sheet { Cell, Sheet }
-import ./terms { value_of }
 import ./translate { Translation, translate }
 
 // Of several functions, `f` is chosen. A parameter is a number, unless it's named `season` or

@@ -6,10 +6,10 @@ import io
 import system
 import ./compare { Verdict, compare }
 import ./layout
+import ./literals { values_of }
 import ./ponds { BadPonds, Pond, read_ponds }
 import ./python { Python, Refusal, Script, WhichFunction }
 import ./sheet { Sheet }
-import ./terms { values_of }
 import ./translate { Translation, translate }
 
 // Turns a Python function into spreadsheet formulas, and checks them on sample ponds.

@@ -2,10 +2,12 @@
 // for what isn't there. None of them uses MATCH or VLOOKUP, which ignore case and have wildcards.
 import ./arithmetic { documented }
 import ./facts { facts_of }
-import ./formula { Formula, branch, number, truth }
+import ./formula { Formula, arguments_for, branch, number, truth }
 import ./python { Comparison, Expression, Refusal }
+import ./scopes { Scope }
 import ./sheet { max_cells }
-import ./terms { Assigned, Scope, Term, arguments_for, condition }
+import ./terms { Term, condition }
+import ./tracked { Assigned }
 import ./whole_numbers { python_position }
 
 // One way for a choice to go.

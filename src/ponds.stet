@@ -2,8 +2,9 @@
 import csv
 import unicode
 import ./formula { Formula }
+import ./kinds { Kind, kind_of }
+import ./literals { value_of }
 import ./python { Literal, Parameter }
-import ./terms { Kind, kind_of, value_of }
 
 // `inputs` has a value for each parameter, in their order, or none for a default's formula.
 pub data Pond { name: Text, line: Int, inputs: List<Literal?> }

@@ -1,139 +1,21 @@
 // Turns one Python expression into one formula.
 import ./arithmetic { combine }
 import ./calls
-import ./facts { Facts, Source, facts_of }
-import ./fixed { Fixed, fixed_value }
-import ./formula { Formula, Function, Operator, Value, branch, not_available, number, truth }
-import ./python { Comparison, Expression, Literal, Logic, Refusal }
+import ./facts { facts_of }
+import ./fixed { fixed_value }
+import ./formula {
+  Formula, Operator, arguments_for, branch, can_fail, not_available, number, truth,
+}
+import ./kinds { Kind, kind_of, wrong_kind }
+import ./literals { value_of }
+import ./python { Comparison, Expression, Logic, Refusal }
+import ./scopes { Scope }
 import ./whole_numbers { keeps_meaning }
-
-// Python converts between these in ways that a spreadsheet doesn't, so each formula's kind is
-// tracked, and every conversion is written out. The last two are for a lookup that finds another
-// kind if the manager changes a key. Either may be a text then, which has to give an error.
-pub table Kind    | noun: Str {
-  number          | "a number"
-  truth           | "true or false"
-  text            | "text"
-  chart           | "a chart"
-  missing         | "missing"
-  mixed           | "a different kind of value in each branch"
-  number_or_text  | "a number"
-  number_or_truth | "a number, or true or false"
-}
-
-// The kind of a value that may come from either of two branches. Python stops at a missing
-// item, so that goes with any kind.
-pub fn Kind.merged(self, other: Kind) -> Kind {
-  if self == :missing { return other }
-  if self == other or other == :missing { return self }
-  match (self, other) {
-    (:number, :number_or_text) | (:number_or_text, :number) => :number_or_text
-    (:number_or_truth, :number | :truth | :number_or_text) => :number_or_truth
-    (:number | :truth | :number_or_text, :number_or_truth) => :number_or_truth
-    else => :mixed
-  }
-}
-
-pub fn Kind.may_be_number(self) -> Bool { self is :number | :number_or_text | :number_or_truth }
-
-// A chart's number mustn't pass for a value, or a value for a chart's number.
-pub fn Kind.can_stand_for(self, expected: Kind?) -> Bool {
-  kind = expected else return true
-  self == :missing or kind is :missing | :mixed or (self == :chart) == (kind == :chart)
-}
 
 pub data Term { formula: Formula, kind: Kind }
 
 pub fn Term.standing_for(self, expected: Kind?) -> Formula {
   if @kind.can_stand_for(expected) { @formula } else { not_available() }
-}
-
-// `fixed` is the variable's value, if that's the same whole number for every pond.
-pub data Variable { position: Size, kind: Kind, fixed: Fixed? = none, facts: Facts = Facts {} }
-
-// A value that's about to be assigned or used.
-pub data Assigned { term: Term, fixed: Fixed? = none, facts: Facts = Facts {} }
-
-pub fn assigned(expression: Expression, scope: Scope) -> Assigned {
-  Assigned {
-    term: term(expression, scope),
-    fixed: fixed_value(expression, scope),
-    facts: facts_of(expression, scope),
-  }
-}
-
-// A whole number that the script gives.
-pub fn whole_value(value: Fixed) -> Assigned {
-  Assigned {
-    term: Term { formula: number(F64(value)), kind: :number },
-    fixed: value,
-    facts: Facts { source: :script },
-  }
-}
-
-pub fn Assigned.also_from(take self, source: Source) -> Assigned {
-  @facts.source = @facts.source.with_also(source)
-  self
-}
-
-pub fn Assigned.kept_at(self, position: Size) -> Variable {
-  Variable { position, kind: @term.kind, fixed: @fixed, facts: @facts }
-}
-
-pub fn Variable.value(self) -> Assigned {
-  Assigned { term: Term { formula: :cell(@position), kind: @kind }, fixed: @fixed, facts: @facts }
-}
-
-pub fn Variable.as_constant(self) -> Variable {
-  if @fixed is none { return self }
-  Variable { ..self, facts: Facts { ..@facts, source: @facts.source.with_also(:constant) } }
-}
-
-// A skipped assignment's cell repeats the variable's previous cell, so the later of the two is
-// right whichever side was taken.
-pub fn Variable.merged(self, other: Variable) -> Variable {
-  Variable {
-    position: max(@position, other.position),
-    kind: @kind.merged(other.kind),
-    fixed: if @fixed == other.fixed { @fixed } else { none },
-    facts: @facts.merged(other.facts),
-  }
-}
-
-// The names that are sure to have a value. Every branch and every pass of a loop copies its scope,
-// so the constants, which the function can't change, are shared.
-pub data Scope {
-  variables: Map<Text, Variable> = Map(),
-  constants: Frozen<Map<Text, Variable>> = Frozen.of(Map()),
-  locals: Frozen<Set<Text>> = Frozen.of(Set()),  // These hide the constants.
-  steps: List<Assigned> = [],                    // the steps of the statement that's under way
-  skippable_from: Size? = none,                  // the first of its cells that may be skipped
-}
-
-pub fn Scope.get(self, name: Str) -> Variable? {
-  @variables.get(name) else if @locals.has(name) { none } else { @constants.get(name) }
-}
-
-pub fn value_of(literal: Literal) -> Value {
-  match literal {
-    :whole(value) => :number(F64(value))
-    :real(value) => :number(value)
-    :truth(value) => :truth(value)
-    :text(value) => :text(value)
-  }
-}
-
-// An input that's left to its default has no value.
-pub fn values_of(inputs: [Literal?]) -> List<Value?> {
-  inputs.map(input => input.map(literal => value_of(literal)))
-}
-
-pub fn kind_of(literal: Literal) -> Kind {
-  match literal {
-    :whole(_) | :real(_) => :number
-    :truth(_) => :truth
-    :text(_) => :text
-  }
 }
 
 pub fn check_fits(formula: Formula, line: Int) {
@@ -233,10 +115,6 @@ fn Term.as_truth(self, line: Int) -> Formula {
   }
 }
 
-pub fn wrong_kind(needed: Kind, found: Kind, line: Int) -> Refusal {
-  Refusal { line, reason: "{needed.noun} is needed here, but this is {found.noun}" }
-}
-
 fn call(name: Str, arguments: [Expression], line: Int, scope: Scope) -> Formula fails Refusal {
   match (name, arguments) {
     ("round", [x]) => calls.round_half_even(numeric(x, scope), 0)
@@ -299,28 +177,6 @@ fn connect(logic: Logic, take left: Formula, take right: Formula, scope: Scope) 
     :either if needs_if => branch(left, truth(true), right)
     :both => :call(:all_of, arguments_for(:all_of, left) + arguments_for(:all_of, right))
     :either => :call(:any_of, arguments_for(:any_of, left) + arguments_for(:any_of, right))
-  }
-}
-
-// This makes AND(a,b,c) and not AND(a,AND(b,c)).
-pub fn arguments_for(function: Function, take formula: Formula) -> List<Formula> {
-  match take formula {
-    :call(called, arguments) if called == function => arguments
-    other => [other]
-  }
-}
-
-// Any arithmetic can fail, if only by overflowing.
-pub fn can_fail(formula: Formula) -> Bool {
-  match formula {
-    :constant(_) | :cell(_) | :range(_, _) => false
-    :negate(operand) => can_fail(operand)
-    :infix(:add | :subtract | :multiply | :divide, _, _) => true
-    :infix(_, left, right) => can_fail(left) or can_fail(right)
-    :call(:branch | :all_of | :any_of | :opposite | :exact, arguments) => {
-      arguments.any(argument => can_fail(argument))
-    }
-    :call(_, _) => true
   }
 }
 

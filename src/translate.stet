@@ -7,19 +7,19 @@ import ./charts { Chart, Shape, chart_value, missing_value, shape_of }
 import ./facts { Facts, Source, facts_of }
 import ./fixed { Fixed, fixed_value }
 import ./floats { Floatness }
-import ./flow { Flow, Guard, InnerTest, common_scope, passing }
-import ./formula { Formula, Function, branch, not_available, number, truth }
+import ./flow { Flow, Guard, InnerTest, passing }
+import ./formula { Formula, Function, branch, can_fail, not_available, number, truth }
+import ./kinds { Kind, wrong_kind }
 import ./places { Case, equals, int_test, place_in_list, places_among }
 import ./ponds { Pond, input_kinds }
 import ./python {
   Binding, Branch, Comparison, Contents, Default, Expression, Form, Helper, Key, Loop, Part,
   Refusal, Script, Sequence, Statement, Summary, Target,
 }
+import ./scopes { Scope, Variable, common_scope }
 import ./sheet { Cell, Sheet, max_cells }
-import ./terms {
-  Assigned, Kind, Scope, Term, Variable, assigned, can_fail, check_fits, condition, term,
-  whole_value, wrong_kind,
-}
+import ./terms { Term, check_fits, condition, term }
+import ./tracked { Assigned, assigned, whole_value }
 
 // `results` has the positions of the cells that hold what the function returns.
 pub data Translation { sheet: Sheet, results: List<Size> }

@@ -1,7 +1,8 @@
 // What whole-number arithmetic means in Python. Only claims use this.
 import ./arithmetic { documented, is_python_division }
 import ./python { Arithmetic, Expression }
-import ./terms { Scope, Term }
+import ./scopes { Scope }
+import ./terms { Term }
 
 // Returns none for an error, and for an operator that isn't covered here.
 pub spec fn python_result(operator: Arithmetic, a: Int, b: Int) -> Int? {
