@@ -6,19 +6,19 @@ import ./formula { Formula, not_available, number }
 import ./kinds { Kind }
 import ./python { Key, Part, Refusal }
 import ./terms { Term }
-import ./tracked { Assigned, whole_value }
+import ./tracked { Tracked, whole_value }
 import ./whole_numbers { python_position }
 
 pub type Chart {
   pub readonly keys: Map<Key, Size>?,  // the position of each of a dict's keys
-  pub readonly items: List<Assigned>,
+  pub readonly items: List<Tracked>,
   pub readonly shape: Shape,  // what any one of its items may be
   numeral_key: Text?,
   run: Run?,
 }
   claim if @run is some(:cells(first)) { @items.size > 0 and are_in_cells_from(first, @items) }
 
-spec fn are_in_cells_from(first: Int, items: [Assigned]) -> Bool {
+spec fn are_in_cells_from(first: Int, items: [Tracked]) -> Bool {
   every index, item in items {
     item.term.formula is :cell(position) and position == first + index
   }
@@ -35,7 +35,7 @@ pub data Shape {
   numeral: Text? = none,
 }
 
-pub fn shape_of(values: [Assigned]) -> Shape {
+pub fn shape_of(values: [Tracked]) -> Shape {
   var shape = Shape {}
   for value in values {
     facts = value.facts
@@ -60,11 +60,11 @@ pub fn Shape.include(edit self, other: Shape) {
 // The formula may give any value of this shape. If one is `predicted`, it gives that for every
 // pond, but only until the manager changes a key. So its kind and its charts still allow for the
 // others.
-pub fn Shape.given_by(take self, take formula: Formula, take predicted: Assigned?) -> Assigned {
+pub fn Shape.given_by(take self, take formula: Formula, take predicted: Tracked?) -> Tracked {
   (expected_kind, fixed) = (predicted?.term.kind, predicted?.fixed)
   may_be_missing = @may_be_missing or @has_misfit(expected_kind)
   known = predicted?.facts else Facts { numeral: @numeral }
-  Assigned {
+  Tracked {
     term: Term { formula, kind: @kind(expected_kind) },
     fixed,
     facts: Facts { ..known, charts: @charts, may_be_missing },
@@ -91,7 +91,7 @@ fn Shape.has_misfit(self, expected: Kind?) -> Bool {
   @kinds.any(kind => not kind.can_stand_for(expected))
 }
 
-pub fn Chart.new(keys: List<Key>?, take items: List<Assigned>) -> Chart {
+pub fn Chart.new(keys: List<Key>?, take items: List<Tracked>) -> Chart {
   (shape, run) = (shape_of(items), run_of(items))
   numeral_key = shape_of((keys else []).map(key => key_value(key))).numeral
   Chart { keys: keys.map(all => positions_of(all)), items, shape, numeral_key, run }
@@ -103,7 +103,7 @@ fn positions_of(keys: [Key]) -> Map<Key, Size> {
   positions
 }
 
-fn run_of(items: [Assigned]) -> Run? {
+fn run_of(items: [Tracked]) -> Run? {
   claim if result is some(:cells(first)) { items.size > 0 and are_in_cells_from(first, items) }
 
   head = try items.first()
@@ -125,19 +125,19 @@ fn run_of(items: [Assigned]) -> Run? {
   run
 }
 
-pub fn chart_value(id: Size) -> Assigned {
+pub fn chart_value(id: Size) -> Tracked {
   facts = Facts { source: :script, same: :chart(id), charts: Set.of([id]) }
-  Assigned { term: Term { formula: number(F64(id)), kind: :chart }, facts }
+  Tracked { term: Term { formula: number(F64(id)), kind: :chart }, facts }
 }
 
 // What a lookup gives where Python stops. A pond that skips it still needs a sheet, so it's assumed
 // to be a fixed number that any bound, step or divisor can be.
-pub fn missing_value() -> Assigned {
+pub fn missing_value() -> Tracked {
   facts = Facts { source: :assumed, may_be_missing: true }
-  Assigned { term: Term { formula: not_available(), kind: :missing }, fixed: 1, facts }
+  Tracked { term: Term { formula: not_available(), kind: :missing }, fixed: 1, facts }
 }
 
-pub fn Chart.find(self, key: Key) -> Assigned? {
+pub fn Chart.find(self, key: Key) -> Tracked? {
   if @keys is some(keys) { return @items[try keys.get(key)] }
 
   :whole(index) = key else return none
@@ -201,7 +201,7 @@ pub fn Chart.check_has(self, part: Part, line: Int) {
   }
 }
 
-pub fn Chart.members(self, part: Part, line: Int) -> List<Assigned> {
+pub fn Chart.members(self, part: Part, line: Int) -> List<Tracked> {
   @check_has(part, line)
   if @keys is some(keys) and @gives_keys(part) {
     keys.map((key, _) => key_value(key))
@@ -210,10 +210,10 @@ pub fn Chart.members(self, part: Part, line: Int) -> List<Assigned> {
   }
 }
 
-fn key_value(key: Key) -> Assigned {
+fn key_value(key: Key) -> Tracked {
   match key {
     :whole(whole) => whole_value(Fixed.of(whole) else panic("a key has at most 15 digits"))
-    :text(text) => Assigned {
+    :text(text) => Tracked {
       term: Term { formula: :constant(:text(text)), kind: :text },
       facts: text_facts(text),
     }

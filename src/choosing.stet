@@ -35,7 +35,7 @@ fn Builder.first_match(
 fn Builder.by_chart(
   edit self,
   name: Str,
-  chart: Assigned,
+  chart: Tracked,
   values: [Formula],
   line: Int,
   edit flow: Flow,

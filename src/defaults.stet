@@ -5,7 +5,7 @@ part of translate
 // `scope` has the constants that the default reads, as they were at its `def`.
 type Pending { default: Default, line: Int, scope: Scope }
 
-type KeptDefault = pending(Frozen<Pending>) | translated(Assigned)
+type KeptDefault = pending(Frozen<Pending>) | translated(Tracked)
 
 fn Builder.keep_default(edit self, default: Default, line: Int, outside: Scope) {
   var scope = Scope {}
@@ -36,7 +36,7 @@ fn Builder.input_defaults(edit self, script: Script, ponds: [Pond]) -> List<Kind
 }
 
 // The formula reads only the constants, and rows that are never skipped.
-fn Builder.default_for(edit self, function: Str, parameter: Str) -> Assigned fails Refusal {
+fn Builder.default_for(edit self, function: Str, parameter: Str) -> Tracked fails Refusal {
   claim @sheet.inputs == old @sheet.inputs
   claim if succeeds { identical(@frame, old @frame) }
 
@@ -60,8 +60,7 @@ fn Builder.default_for(edit self, function: Str, parameter: Str) -> Assigned fai
   value
 }
 
-fn Builder.translate_default(edit self, pending: Pending, is_input: Bool) -> Assigned
-    fails Refusal {
+fn Builder.translate_default(edit self, pending: Pending, is_input: Bool) -> Tracked fails Refusal {
   claim @sheet.inputs == old @sheet.inputs
 
   line = pending.line
@@ -73,7 +72,7 @@ fn Builder.translate_default(edit self, pending: Pending, is_input: Bool) -> Ass
       plain = @in_steps(expression, edit flow)
 
       // As in an argument, round's operand stays in the formula, unless it's too long for that.
-      assigned(plain, flow.scope) catch _ {
+      track(plain, flow.scope) catch _ {
         @prepare(Binding { name: pending.default.parameter, value: plain }, line, flow)
       }
     }

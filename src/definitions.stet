@@ -11,7 +11,7 @@ fn Builder.define(edit self, contents: Contents, line: Int, edit flow: Flow) -> 
   var values = @bindings_in_steps(leaves, edit flow).map(leaf => @prepare(leaf, line, flow))
   values.reverse()
 
-  var items = List<Assigned>(), inner_charts = List<(Size, Chart)>()
+  var items = List<Tracked>(), inner_charts = List<(Size, Chart)>()
   for index, item in contents.items {
     match item {
       :leaf(leaf) =>
@@ -25,7 +25,7 @@ fn Builder.define(edit self, contents: Contents, line: Int, edit flow: Flow) -> 
   Chart(contents.keys, items)
 }
 
-fn Builder.leaf(edit self, name: Str, take value: Assigned, line: Int) -> Assigned {
+fn Builder.leaf(edit self, name: Str, take value: Tracked, line: Int) -> Tracked {
   if value.term.kind == :chart and value.term.formula is :constant(_) { return value }
 
   position = @add(name, value.term.formula, line)
@@ -40,12 +40,12 @@ fn Builder.register(edit self, take chart: Chart) -> Size {
 }
 
 // Returns each chart that the value may be. If it's missing, there may be none.
-fn Builder.charts_for(self, value: Assigned, line: Int) -> List<Frozen<Chart>> {
+fn Builder.charts_for(self, value: Tracked, line: Int) -> List<Frozen<Chart>> {
   if value.term.kind is not :chart | :missing { fail wrong_kind(:chart, value.term.kind, line) }
   value.facts.charts.map(id => @charts[id])
 }
 
 // Returns none unless it's the same chart for every pond.
-fn Builder.known_chart(self, value: Assigned) -> Frozen<Chart>? {
+fn Builder.known_chart(self, value: Tracked) -> Frozen<Chart>? {
   if value.facts.same is some(:chart(id)) { @charts[id] } else { none }
 }

@@ -36,7 +36,7 @@ fn Builder.call_helper(
 
   helper = copy (@helpers.get(name) else panic("every function that's called was read"))
   given = @bindings_in_steps(arguments, edit flow)
-  var values = Map.of(given, argument => (argument.name, assigned(argument.value, flow.scope)))
+  var values = Map.of(given, argument => (argument.name, track(argument.value, flow.scope)))
   for parameter in helper.parameters {
     if not values.has(parameter) { values[parameter] = @default_for(name, parameter) }
   }

@@ -1,7 +1,7 @@
 // Looks up one of a chart's items, for `CHART[key]` or `CHART.get(key, default)`.
 part of translate
 
-data Lookup { wording: Text, line: Int, chart: Assigned, key: LookupKey, default: Assigned? = none }
+data Lookup { wording: Text, line: Int, chart: Tracked, key: LookupKey, default: Tracked? = none }
 
 // A dict's key or a list's index. `known` is none unless it's the same for every pond.
 data LookupKey { expression: Expression, known: Key?, facts: Facts }
@@ -18,14 +18,14 @@ fn LookupKey.new(take expression: Expression, scope: Scope) -> LookupKey {
 }
 
 // What it gives for a key that isn't there.
-fn Lookup.absent(self) -> Assigned { @default else missing_value() }
+fn Lookup.absent(self) -> Tracked { @default else missing_value() }
 
 fn Lookup.label(self) -> Text { "value of {@wording}" }
 
 // What a lookup gives for every pond, unless the manager changes the sheet.
 type Prediction =
   | unknown
-  | item(Assigned)  // It may be the lookup's default.
+  | item(Tracked)  // It may be the lookup's default.
   | missing_key
   | float_index  // Python stops at this, even if it's 2.0.
 
@@ -38,7 +38,7 @@ type Method =
 // A lookup's formula, and all that it may give.
 data Found { formula: Formula, shape: Shape }
 
-fn Builder.look_up(edit self, lookup: Lookup, edit flow: Flow) -> Assigned {
+fn Builder.look_up(edit self, lookup: Lookup, edit flow: Flow) -> Tracked {
   candidates = @charts_for(lookup.chart, lookup.line)
   if candidates.is_empty() { return lookup.chart }
 
@@ -111,7 +111,7 @@ fn LookupKey.method(self, candidates: [Frozen<Chart>]) -> Method {
   if @facts.is_assumed() and key is :whole(index) { :by_assumed_index(index) } else { :by_key(key) }
 }
 
-fn Lookup.value(self, take found: Found, take prediction: Prediction) -> Assigned {
+fn Lookup.value(self, take found: Found, take prediction: Prediction) -> Tracked {
   var shape = take found.shape
   if @chart.facts.may_be_missing or @key.facts.may_be_missing { shape.may_be_missing = true }
 

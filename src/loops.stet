@@ -10,7 +10,7 @@ fn Builder.unroll(edit self, repeat: Loop, line: Int, take start: Flow) -> Exits
   claim @sheet.inputs == old @sheet.inputs
 
   (name, first, stopped) = (written(repeat.target), @sheet.size(), @stopped)
-  var charts = List<Assigned>()
+  var charts = List<Tracked>()
   passes = @passes_over(repeat.over, name, line, edit charts, edit start)
 
   // Under a test, a bound may be missing for every pond, so the passes are made up. They mustn't
@@ -60,7 +60,7 @@ fn Builder.passes_over(
   sequence: Sequence,
   name: Str,
   line: Int,
-  edit charts: List<Assigned>,
+  edit charts: List<Tracked>,
   edit flow: Flow,
 ) -> List<Pass> fails Refusal {
   claim @sheet.inputs == old @sheet.inputs
@@ -120,29 +120,29 @@ fn zipped(columns: [List<Pass>]) -> List<Pass> {
 }
 
 // Python stops unless `enumerate` starts from an int.
-fn Builder.count_start(edit self, start: Expression, name: Str, edit flow: Flow) -> Assigned {
+fn Builder.count_start(edit self, start: Expression, name: Str, edit flow: Flow) -> Tracked {
   (label, line) = ("start for {name}", start.line)
-  value = assigned(start, flow.scope)
+  value = track(start, flow.scope)
   first = @settled_text_or_number(label, value.term, line, edit flow)
-  if value.fixed is not none { return Assigned { ..value, term: first } }
+  if value.fixed is not none { return Tracked { ..value, term: first } }
 
   is_int = int_test(first, start, flow.scope)
   formula = branch(is_int, first.formula, not_available())
-  Assigned { term: Term { formula: @step_row(label, formula, line, edit flow), kind: :number } }
+  Tracked { term: Term { formula: @step_row(label, formula, line, edit flow), kind: :number } }
 }
 
-fn counted(first: Assigned, index: Size) -> Assigned {
+fn counted(first: Tracked, index: Size) -> Tracked {
   fixed = if first.fixed is some(start) { Fixed.of(start + index) } else { none }
   if first.term.formula is :constant(_) and fixed is some(whole) { return whole_value(whole) }
 
   formula = Formula.infix(:add, first.term.formula, number(F64(index)))
-  Assigned { term: Term { formula, kind: :number }, fixed, facts: first.facts }
+  Tracked { term: Term { formula, kind: :number }, fixed, facts: first.facts }
 }
 
 // Python works out a whole list before its loop starts. So an item that could fail gets a cell
 // above the loop, where its error shows even if the loop ends early.
-fn Builder.list_item(edit self, name: Str, item: Expression, line: Int, flow: Flow) -> Assigned {
-  var value = assigned(item, flow.scope)
+fn Builder.list_item(edit self, name: Str, item: Expression, line: Int, flow: Flow) -> Tracked {
+  var value = track(item, flow.scope)
   may_change = value.fixed is none or value.facts.source == :lookup
   if may_change and can_fail(value.term.formula) {
     value.term.formula = :cell(@add(name, flow.guard.around(value.term.formula, blank()), line))

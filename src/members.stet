@@ -5,28 +5,28 @@ fn Builder.contains(
   edit self,
   wording: Str,
   item: Expression,
-  chart: Assigned,
+  chart: Tracked,
   part: Part,
   edit flow: Flow,
-) -> Assigned {
+) -> Tracked {
   line = item.line
   candidates = @charts_for(chart, line)
   if candidates.is_empty() { return chart }
 
   check_can_match(item, candidates, part, line, flow.scope)
   place = @place_of_member(wording, item, chart, part, edit flow)
-  Assigned { term: Term { formula: :infix(:greater, place, number(0.0)), kind: :truth } }
+  Tracked { term: Term { formula: :infix(:greater, place, number(0.0)), kind: :truth } }
 }
 
 fn Builder.summarize(
   edit self,
   wording: Str,
   summary: Summary,
-  chart: Assigned,
+  chart: Tracked,
   part: Part,
   line: Int,
   edit flow: Flow,
-) -> Assigned {
+) -> Tracked {
   values = @charts_for(chart, line).map(each => summary_of(each.value, summary, part, line))
   first = values.first() else return chart
 
@@ -40,7 +40,7 @@ fn Builder.summarize(
   }
 
   formula = @from_chart(wording, chart, values.map(value => value.formula), line, edit flow)
-  value = Assigned { term: Term { formula, kind: :number }, fixed, facts: Facts { source } }
+  value = Tracked { term: Term { formula, kind: :number }, fixed, facts: Facts { source } }
   @settled(wording, value, line, edit flow)
 }
 
@@ -78,7 +78,7 @@ fn summary_of(chart: Chart, summary: Summary, part: Part, line: Int) -> Summariz
   Summarized { formula: :call(function, arguments), fixed: fixed_summary(members, summary) }
 }
 
-fn fixed_summary(members: [Assigned], summary: Summary) -> Fixed? {
+fn fixed_summary(members: [Tracked], summary: Summary) -> Fixed? {
   var so_far = try (try members.first()).fixed
   for member in members[1..] {
     next = try member.fixed
@@ -95,7 +95,7 @@ fn fixed_summary(members: [Assigned], summary: Summary) -> Fixed? {
 // Returns the chart's members in order, each as a pass of a loop over them.
 fn Builder.members_of(
   edit self,
-  chart: Assigned,
+  chart: Tracked,
   part: Part,
   name: Str,
   line: Int,
@@ -109,7 +109,7 @@ fn Builder.members_of(
   length = @step_row(label, @by_chart(label, chart, lengths, line, edit flow), line, edit flow)
 
   (shortest, longest) = (sizes.min() else 0, sizes.max() else 0)
-  past_the_end = Assigned { term: Term { formula: blank(), kind: :missing } }
+  past_the_end = Tracked { term: Term { formula: blank(), kind: :missing } }
   var passes = List<Pass>()
   for index in 0..longest {
     members = lists.map(all => if index < all.size { all[index] } else { past_the_end })

@@ -35,7 +35,7 @@ fn Builder.final_results(edit self) -> List<Size> {
 fn Builder.from_chart(
   edit self,
   name: Str,
-  chart: Assigned,
+  chart: Tracked,
   values: [Formula],
   line: Int,
   edit flow: Flow,
@@ -48,10 +48,10 @@ fn Builder.from_chart(
   formula
 }
 
-fn is_there(chart: Assigned) -> Formula { :infix(:at_least, chart.term.formula, number(0.0)) }
+fn is_there(chart: Tracked) -> Formula { :infix(:at_least, chart.term.formula, number(0.0)) }
 
 // This is the place of a key in a chart that has nothing to compare it with.
-fn zero_unless_missing(key: Assigned) -> Formula {
+fn zero_unless_missing(key: Tracked) -> Formula {
   (formula, zero) = (key.term.formula, number(0.0))
   if not key.facts.may_be_missing { return zero }
   if key.term.kind != :text { return :infix(:multiply, zero, formula) }
@@ -61,7 +61,7 @@ fn zero_unless_missing(key: Assigned) -> Formula {
 fn Builder.stop_unless_sized(
   edit self,
   name: Str,
-  chart: Assigned,
+  chart: Tracked,
   size: Size,
   line: Int,
   edit flow: Flow,
@@ -102,7 +102,7 @@ fn pass_count(start: Bound, stop: Bound, step: Bound) -> Formula {
 // A loop over the chart has been given the rows from `first` on.
 fn Builder.check_looped(
   edit self,
-  chart: Assigned,
+  chart: Tracked,
   name: Str,
   first: Size,
   line: Int,
@@ -117,7 +117,7 @@ fn Builder.check_looped(
 
 // Whether an error in the value's cell is sure to reach each variable and result that has a row
 // from `first` on, given that the guard holds. It's false if there's none.
-fn Builder.passes_on_error(self, value: Assigned, first: Size, guard: Guard) -> Bool {
+fn Builder.passes_on_error(self, value: Tracked, first: Size, guard: Guard) -> Bool {
   :cell(source) = value.term.formula else return false
   var failing = Set.of([source])
   for position in first..@sheet.size() {

@@ -7,7 +7,7 @@ import ./python { Comparison, Expression, Refusal }
 import ./scopes { Scope }
 import ./sheet { max_cells }
 import ./terms { Term, condition }
-import ./tracked { Assigned }
+import ./tracked { Tracked }
 import ./whole_numbers { python_position }
 
 // One way for a choice to go.
@@ -98,7 +98,7 @@ fn has_no_fraction(value: Formula) -> Formula { equals(:call(:mod, [value, numbe
 pub fn equals(value: Formula, whole: Int) -> Formula { :infix(:equal, value, number(F64(whole))) }
 
 // Returns a case for each member that could equal what's sought, with that member's place.
-pub fn places_among(sought: Term, members: [Assigned], line: Int) -> List<Case> {
+pub fn places_among(sought: Term, members: [Tracked], line: Int) -> List<Case> {
   var cases = List<Case>()
   for index, member in members {
     if is_same(sought, member.term, line) is some(test) {

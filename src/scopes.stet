@@ -3,13 +3,13 @@ import ./facts { Facts }
 import ./fixed { Fixed }
 import ./kinds { Kind }
 import ./terms { Term }
-import ./tracked { Assigned }
+import ./tracked { Tracked }
 
 // `fixed` is the variable's value, if that's the same whole number for every pond.
 pub data Variable { position: Size, kind: Kind, fixed: Fixed? = none, facts: Facts = Facts {} }
 
-pub fn Variable.value(self) -> Assigned {
-  Assigned { term: Term { formula: :cell(@position), kind: @kind }, fixed: @fixed, facts: @facts }
+pub fn Variable.value(self) -> Tracked {
+  Tracked { term: Term { formula: :cell(@position), kind: @kind }, fixed: @fixed, facts: @facts }
 }
 
 pub fn Variable.as_constant(self) -> Variable {
@@ -34,7 +34,7 @@ pub data Scope {
   variables: Map<Text, Variable> = Map(),
   constants: Frozen<Map<Text, Variable>> = Frozen.of(Map()),
   locals: Frozen<Set<Text>> = Frozen.of(Set()),  // These hide the constants.
-  steps: List<Assigned> = [],                    // the steps of the statement that's under way
+  steps: List<Tracked> = [],                     // the steps of the statement that's under way
   skippable_from: Size? = none,                  // the first of its cells that may be skipped
 }
 

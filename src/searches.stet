@@ -7,7 +7,7 @@ fn Builder.place_of_key(
   edit self,
   wording: Str,
   key: Expression,
-  outer: Assigned,
+  outer: Tracked,
   line: Int,
   edit flow: Flow,
 ) -> Formula {
@@ -36,7 +36,7 @@ fn Builder.place_of_member(
   edit self,
   wording: Str,
   item: Expression,
-  outer: Assigned,
+  outer: Tracked,
   part: Part,
   edit flow: Flow,
 ) -> Formula {
@@ -67,7 +67,7 @@ fn Builder.place_of_member(
 fn Builder.first_place(
   edit self,
   name: Str,
-  sought: Assigned,
+  sought: Tracked,
   cases: [Case],
   line: Int,
   edit flow: Flow,
@@ -77,15 +77,9 @@ fn Builder.first_place(
 }
 
 // Returns what's looked for, in a cell or as a constant, since a search repeats it.
-fn Builder.sought(
-  edit self,
-  wording: Str,
-  key: Expression,
-  line: Int,
-  edit flow: Flow,
-) -> Assigned {
+fn Builder.sought(edit self, wording: Str, key: Expression, line: Int, edit flow: Flow) -> Tracked {
   settled = @settled_text_or_number("key for {wording}", term(key, flow.scope), line, edit flow)
-  Assigned { term: settled, facts: facts_of(key, flow.scope) }
+  Tracked { term: settled, facts: facts_of(key, flow.scope) }
 }
 
 // A pond's 32 can't say whether it's a number or a text. As a number it would never find "32", in

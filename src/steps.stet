@@ -73,14 +73,14 @@ fn Builder.settled_in_steps(
   name: Str,
   expression: Expression,
   edit flow: Flow,
-) -> Assigned fails Refusal {
+) -> Tracked fails Refusal {
   claim @sheet.inputs == old @sheet.inputs
   claim if succeeds {
     identical(@frame, old @frame) and identical(flow.scope.variables, old flow.scope.variables)
   }
 
   plain = @in_steps(expression, edit flow)
-  @settled(name, assigned(plain, flow.scope), expression.line, edit flow)
+  @settled(name, track(plain, flow.scope), expression.line, edit flow)
 }
 
 fn Builder.all_in_steps(edit self, expressions: [Expression], edit flow: Flow) -> List<Expression>
@@ -196,10 +196,10 @@ fn Builder.step_row(
 fn Builder.settled(
   edit self,
   name: Str,
-  take value: Assigned,
+  take value: Tracked,
   line: Int,
   edit flow: Flow,
-) -> Assigned {
+) -> Tracked {
   value.term.formula = @step_row(name, value.term.formula, line, edit flow)
   value
 }
@@ -219,7 +219,7 @@ fn Builder.settled_text_or_number(
   Term { formula: @step_row(name, value.as_number(line), line, edit flow), kind: :number }
 }
 
-fn step(take value: Assigned, edit flow: Flow) -> Form {
+fn step(take value: Tracked, edit flow: Flow) -> Form {
   index = flow.scope.steps.size
   flow.scope.steps.push(value)
   :step(index)

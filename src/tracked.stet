@@ -6,11 +6,11 @@ import ./python { Expression }
 import ./scopes { Scope, Variable }
 import ./terms { Term, term }
 
-// A value that's about to be assigned or used.
-pub data Assigned { term: Term, fixed: Fixed? = none, facts: Facts = Facts {} }
+// `fixed` is the value itself, if that's the same whole number for every pond.
+pub data Tracked { term: Term, fixed: Fixed? = none, facts: Facts = Facts {} }
 
-pub fn assigned(expression: Expression, scope: Scope) -> Assigned {
-  Assigned {
+pub fn track(expression: Expression, scope: Scope) -> Tracked {
+  Tracked {
     term: term(expression, scope),
     fixed: fixed_value(expression, scope),
     facts: facts_of(expression, scope),
@@ -18,19 +18,19 @@ pub fn assigned(expression: Expression, scope: Scope) -> Assigned {
 }
 
 // A whole number that the script gives.
-pub fn whole_value(value: Fixed) -> Assigned {
-  Assigned {
+pub fn whole_value(value: Fixed) -> Tracked {
+  Tracked {
     term: Term { formula: number(F64(value)), kind: :number },
     fixed: value,
     facts: Facts { source: :script },
   }
 }
 
-pub fn Assigned.also_from(take self, source: Source) -> Assigned {
+pub fn Tracked.also_from(take self, source: Source) -> Tracked {
   @facts.source = @facts.source.with_also(source)
   self
 }
 
-pub fn Assigned.kept_at(self, position: Size) -> Variable {
+pub fn Tracked.kept_at(self, position: Size) -> Variable {
   Variable { position, kind: @term.kind, fixed: @fixed, facts: @facts }
 }

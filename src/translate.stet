@@ -19,7 +19,7 @@ import ./python {
 import ./scopes { Scope, Variable, common_scope }
 import ./sheet { Cell, Sheet, max_cells }
 import ./terms { Term, check_fits, condition, term }
-import ./tracked { Assigned, assigned, whole_value }
+import ./tracked { Tracked, track, whole_value }
 
 // `results` has the positions of the cells that hold what the function returns.
 pub data Translation { sheet: Sheet, results: List<Size> }
@@ -165,20 +165,20 @@ fn Builder.statement(edit self, statement: Statement, take flow: Flow) -> Exits 
 }
 
 // The formula for round has its operand three times, so a long operand gets a cell of its own.
-fn Builder.prepare(edit self, binding: Binding, line: Int, flow: Flow) -> Assigned {
-  :call("round", [operand, ..]) = binding.value.form else return assigned(binding.value, flow.scope)
-  if operand.form is :variable(_) | :literal(_) { return assigned(binding.value, flow.scope) }
+fn Builder.prepare(edit self, binding: Binding, line: Int, flow: Flow) -> Tracked {
+  :call("round", [operand, ..]) = binding.value.form else return track(binding.value, flow.scope)
+  if operand.form is :variable(_) | :literal(_) { return track(binding.value, flow.scope) }
 
   name = "{binding.name} before rounding"
   var inner = copy flow
-  @assign(name, assigned(operand, flow.scope), line, edit inner)
+  @assign(name, track(operand, flow.scope), line, edit inner)
 
   var rounded = copy binding.value
   if edit rounded.form is :call(_, arguments) { arguments[0].form = :variable(name) }
-  assigned(rounded, inner.scope)
+  track(rounded, inner.scope)
 }
 
-fn Builder.assign(edit self, name: Str, value: Assigned, line: Int, edit flow: Flow) {
+fn Builder.assign(edit self, name: Str, value: Tracked, line: Int, edit flow: Flow) {
   skipped = unchanged(@frame.latest.get(name))
   position = @add(name, flow.guard.around(value.term.formula, skipped), line)
   @frame.latest[name] = position

@@ -2,10 +2,10 @@
 part of translate
 
 // A value or a tuple, that's about to be assigned.
-type Bundle = one(Assigned) | several(List<Bundle>)
+type Bundle = one(Tracked) | several(List<Bundle>)
 
 fn bundle(expression: Expression, scope: Scope) -> Bundle fails Refusal {
-  parts = tuple_parts(expression) else return :one(assigned(expression, scope))
+  parts = tuple_parts(expression) else return :one(track(expression, scope))
   :several(parts.map(part => bundle(part, scope)))
 }
 
@@ -51,14 +51,14 @@ fn Builder.unpack(edit self, target: Target, packed: Bundle, line: Int, edit flo
 }
 
 // A tuple that gets one name, as in `for pair in zip(A, B)`, becomes a chart.
-fn Builder.as_one(edit self, name: Str, packed: Bundle, line: Int, edit flow: Flow) -> Assigned
+fn Builder.as_one(edit self, name: Str, packed: Bundle, line: Int, edit flow: Flow) -> Tracked
     fails Refusal {
   claim @sheet.inputs == old @sheet.inputs
 
   match packed {
     :one(value) => value
     :several(parts) => {
-      var items = List<Assigned>()
+      var items = List<Tracked>()
       for index, part in parts {
         label = "item {index + 1} for {name}"
         items.push(@settled(label, @as_one(label, part, line, edit flow), line, edit flow))
