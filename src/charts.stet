@@ -1,9 +1,9 @@
 // The script's lists, tuples and dicts. A chart has no cell of its own, so a formula that stands
 // for one gives its number.
-import ./facts { Facts, text_facts }
+import ./facts { Facts, Possibilities, text_facts }
 import ./fixed { Fixed }
 import ./formula { Formula, not_available, number }
-import ./kinds { Kind }
+import ./kinds { Kind, kind_among }
 import ./python { Key, Part, Refusal }
 import ./terms { Term }
 import ./tracked { Tracked, whole_value }
@@ -27,24 +27,14 @@ spec fn are_in_cells_from(first: Int, items: [Tracked]) -> Bool {
 // Items that are in one cell after another, or are charts with one number after another.
 type Run = cells(first: Size) | charts(first: Size)
 
-// What a value may be, if it's any one of several. With none to choose from, it's missing.
-pub data Shape {
-  kinds: Set<Kind> = Set(),
-  charts: Set<Size> = Set(),
-  may_be_missing: Bool = false,
-  numeral: Text? = none,
-}
+// What a value may be, if it's any one of several.
+pub data Shape { kinds: Set<Kind> = Set(), may_be: Possibilities = Possibilities {} }
 
 pub fn shape_of(values: [Tracked]) -> Shape {
   var shape = Shape {}
   for value in values {
-    facts = value.facts
-    shape.include(Shape {
-      kinds: Set.of([value.term.kind]),
-      charts: facts.charts,
-      may_be_missing: facts.may_be_missing,
-      numeral: facts.numeral,
-    })
+    shape.kinds.add(value.term.kind)
+    shape.may_be.include(value.facts.may_be)
   }
 
   shape
@@ -52,39 +42,20 @@ pub fn shape_of(values: [Tracked]) -> Shape {
 
 pub fn Shape.include(edit self, other: Shape) {
   @kinds.add_all(other.kinds)
-  @charts.add_all(other.charts)
-  @may_be_missing = @may_be_missing or other.may_be_missing
-  @numeral = @numeral else other.numeral
+  @may_be.include(other.may_be)
 }
 
 // The formula may give any value of this shape. If one is `predicted`, it gives that for every
-// pond, but only until the manager changes a key. So its kind and its charts still allow for the
-// others.
+// pond, until the manager changes a key. So its kind and its charts still allow for the others.
 pub fn Shape.given_by(take self, take formula: Formula, take predicted: Tracked?) -> Tracked {
-  (expected_kind, fixed) = (predicted?.term.kind, predicted?.fixed)
-  may_be_missing = @may_be_missing or @has_misfit(expected_kind)
-  known = predicted?.facts else Facts { numeral: @numeral }
-  Tracked {
-    term: Term { formula, kind: @kind(expected_kind) },
-    fixed,
-    facts: Facts { ..known, charts: @charts, may_be_missing },
-  }
-}
+  expected_kind = predicted?.term.kind
+  term = Term { formula, kind: kind_among(@kinds, expected_kind) }
+  if @has_misfit(expected_kind) { @may_be.missing = true }
+  item = predicted else return Tracked { term, facts: Facts { may_be: @may_be } }
 
-// Of several kinds, the one that's expected says how the value may be used.
-fn Shape.kind(self, expected: Kind?) -> Kind {
-  var merged = Kind.missing
-  for kind in @kinds { merged = merged.merged(kind) }
-  if merged != :mixed { return merged }
-
-  printed = expected else return :mixed
-  is_used_as_number =
-    printed.may_be_number() or printed == :truth or (printed == :missing and not @kinds.has(:chart))
-  if not is_used_as_number or not @kinds.any(kind => kind.may_be_number()) { return printed }
-  if @kinds.any(kind => kind is :truth | :number_or_truth | :mixed) { return :number_or_truth }
-
-  // Otherwise it's a number, unless it's a text. A chart in its place gives an error.
-  if @kinds.any(kind => kind is :text | :number_or_text) { :number_or_text } else { :number }
+  // A script isn't refused for a numeral that only a changed key would find.
+  may_be = Possibilities { ..@may_be, numeral: item.facts.may_be.numeral }
+  Tracked { term, fixed: item.fixed, facts: Facts { ..item.facts, may_be } }
 }
 
 fn Shape.has_misfit(self, expected: Kind?) -> Bool {
@@ -93,7 +64,7 @@ fn Shape.has_misfit(self, expected: Kind?) -> Bool {
 
 pub fn Chart.new(keys: List<Key>?, take items: List<Tracked>) -> Chart {
   (shape, run) = (shape_of(items), run_of(items))
-  numeral_key = shape_of((keys else []).map(key => key_value(key))).numeral
+  numeral_key = shape_of((keys else []).map(key => key_value(key))).may_be.numeral
   Chart { keys: keys.map(all => positions_of(all)), items, shape, numeral_key, run }
 }
 
@@ -126,14 +97,15 @@ fn run_of(items: [Tracked]) -> Run? {
 }
 
 pub fn chart_value(id: Size) -> Tracked {
-  facts = Facts { source: :script, same: :chart(id), charts: Set.of([id]) }
+  may_be = Possibilities { charts: Set.of([id]) }
+  facts = Facts { source: :script, same: :chart(id), may_be }
   Tracked { term: Term { formula: number(F64(id)), kind: :chart }, facts }
 }
 
 // What a lookup gives where Python stops. A pond that skips it still needs a sheet, so it's assumed
 // to be a fixed number that any bound, step or divisor can be.
 pub fn missing_value() -> Tracked {
-  facts = Facts { source: :assumed, may_be_missing: true }
+  facts = Facts { source: :assumed, may_be: Possibilities { missing: true } }
   Tracked { term: Term { formula: not_available(), kind: :missing }, fixed: 1, facts }
 }
 
@@ -192,7 +164,7 @@ pub fn Chart.gives_keys(self, part: Part) -> Bool { @keys is not none and part !
 // Returns one of the part's texts that a pond would give as a number, if it has any.
 pub fn Chart.numeral_in(self, part: Part) -> Text? {
   if @keys is none and part == :keys { return none }  // An index isn't looked for among the items.
-  if @gives_keys(part) { @numeral_key } else { @shape.numeral }
+  if @gives_keys(part) { @numeral_key } else { @shape.may_be.numeral }
 }
 
 pub fn Chart.check_has(self, part: Part, line: Int) {

@@ -43,7 +43,7 @@ fn Builder.by_chart(
   if values.first() is some(first) and values.all(value => value == first) { return first }
 
   var cases = List<Case>()
-  for index, id in chart.facts.charts.keys() {
+  for index, id in chart.facts.may_be.charts.keys() {
     cases.push(Case { test: equals(chart.term.formula, id), value: values[index] })
   }
 

@@ -78,7 +78,7 @@ fn Builder.translate_default(edit self, pending: Pending, is_input: Bool) -> Tra
     }
   }
 
-  if is_input and value.term.kind is :chart | :mixed and not value.facts.charts.is_empty() {
+  if is_input and value.term.kind is :chart | :mixed and not value.facts.may_be.charts.is_empty() {
     fail Refusal { line, reason: "a whole chart doesn't fit in one cell" }
   }
 

@@ -42,7 +42,7 @@ fn Builder.register(edit self, take chart: Chart) -> Size {
 // Returns each chart that the value may be. If it's missing, there may be none.
 fn Builder.charts_for(self, value: Tracked, line: Int) -> List<Frozen<Chart>> {
   if value.term.kind is not :chart | :missing { fail wrong_kind(:chart, value.term.kind, line) }
-  value.facts.charts.map(id => @charts[id])
+  value.facts.may_be.charts.map(id => @charts[id])
 }
 
 // Returns none unless it's the same chart for every pond.

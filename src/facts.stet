@@ -39,14 +39,24 @@ pub fn Source.with_also(self, other: Source) -> Source {
 // A value that's the same for every pond. A chart goes by its number.
 pub type Same = text(Text) | chart(Size)
 
-// `charts` has every chart that the value may be, even after the manager's changes.
+// What a value may turn out to be, for some pond or after the manager's changes.
+pub data Possibilities {
+  charts: Set<Size> = Set(),  // any of these charts
+  missing: Bool = false,      // an error, from a lookup that finds nothing
+  numeral: Text? = none,      // a text such as this one, which a pond would give as a number
+}
+
+pub fn Possibilities.include(edit self, other: Possibilities) {
+  @charts.add_all(other.charts)
+  @missing = @missing or other.missing
+  @numeral = @numeral else other.numeral
+}
+
 pub data Facts {
   source: Source = :pond,
   same: Same? = none,
-  charts: Set<Size> = Set(),
   float: Floatness = Floatness {},
-  may_be_missing: Bool = false,  // It may come from a lookup that finds nothing.
-  numeral: Text? = none,         // a text that it may be, which a pond would give as a number
+  may_be: Possibilities = Possibilities {},
 }
 
 pub fn Facts.is_assumed(self) -> Bool { @source == :assumed }
@@ -55,18 +65,19 @@ pub fn Facts.depends_on_pond(self) -> Bool { @source is :pond | :assumed }
 
 // The facts about a value that may come from either of two branches.
 pub fn Facts.merged(self, other: Facts) -> Facts {
+  var may_be = @may_be
+  may_be.include(other.may_be)
   Facts {
     source: @source.with_also(other.source),
     same: if @same == other.same { @same } else { none },
-    charts: @charts.union(other.charts),
     float: @float.merged(other.float),
-    may_be_missing: @may_be_missing or other.may_be_missing,
-    numeral: @numeral else other.numeral,
+    may_be,
   }
 }
 
 pub fn text_facts(text: Str) -> Facts {
-  Facts { source: :script, same: :text(text), numeral: if is_numeral(text) { text } else { none } }
+  may_be = Possibilities { numeral: if is_numeral(text) { text } else { none } }
+  Facts { source: :script, same: :text(text), may_be }
 }
 
 pub fn facts_of(expression: Expression, scope: Scope) -> Facts {
@@ -82,14 +93,14 @@ pub fn facts_of(expression: Expression, scope: Scope) -> Facts {
       Facts {
         source: a.source.with_also(b.source),
         float: floats.of_arithmetic(operator, a.float, b.float),
-        may_be_missing: a.may_be_missing or b.may_be_missing,
+        may_be: Possibilities { missing: a.may_be.missing or b.may_be.missing },
       }
     }
     :call(name, arguments) => {
       all = arguments.map(each => facts_of(each, scope))
       Facts {
         float: floats.of_call(name, all.map(each => each.float)),
-        may_be_missing: all.any(each => each.may_be_missing),
+        may_be: Possibilities { missing: all.any(each => each.may_be.missing) },
       }
     }
     :logic(_, a, b) | :choice(_, a, b) => {

@@ -28,6 +28,24 @@ pub fn Kind.merged(self, other: Kind) -> Kind {
   }
 }
 
+// The kind of a value that may have any of these. With none to choose from, it's missing.
+// `expected` is the kind that it has for every pond, unless the manager changes a key. Of several
+// kinds, that one says how the value may be used.
+pub fn kind_among(kinds: Set<Kind>, expected: Kind?) -> Kind {
+  var merged = Kind.missing
+  for kind in kinds { merged = merged.merged(kind) }
+  if merged != :mixed { return merged }
+
+  printed = expected else return :mixed
+  is_used_as_number =
+    printed.may_be_number() or printed == :truth or (printed == :missing and not kinds.has(:chart))
+  if not is_used_as_number or not kinds.any(kind => kind.may_be_number()) { return printed }
+  if kinds.any(kind => kind is :truth | :number_or_truth | :mixed) { return :number_or_truth }
+
+  // Otherwise it's a number, unless it's a text. A chart gives an error.
+  if kinds.any(kind => kind is :text | :number_or_text) { :number_or_text } else { :number }
+}
+
 pub fn Kind.may_be_number(self) -> Bool { self is :number | :number_or_text | :number_or_truth }
 
 // A chart's number mustn't pass for a value, or a value for a chart's number.

@@ -113,7 +113,7 @@ fn LookupKey.method(self, candidates: [Frozen<Chart>]) -> Method {
 
 fn Lookup.value(self, take found: Found, take prediction: Prediction) -> Tracked {
   var shape = take found.shape
-  if @chart.facts.may_be_missing or @key.facts.may_be_missing { shape.may_be_missing = true }
+  if @chart.facts.may_be.missing or @key.facts.may_be.missing { shape.may_be.missing = true }
 
   source = @key.facts.source.with_also(@chart.facts.source).with_also(:lookup)
   match take prediction {

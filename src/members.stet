@@ -33,7 +33,7 @@ fn Builder.summarize(
   var fixed: Fixed? = none, source = Source.lookup
   if summary == :length and values.all(value => value.fixed == first.fixed) {
     fixed = first.fixed
-    if chart.facts.may_be_missing { source = :assumed }
+    if chart.facts.may_be.missing { source = :assumed }
   } else if @known_chart(chart) is some(one) {
     fixed = summary_of(one.value, summary, part, line).fixed
     source = source.with_also(chart.facts.source)
@@ -117,7 +117,7 @@ fn Builder.members_of(
     formulas = members.map(member => member.term.standing_for(predicted?.term.kind))
     formula = @from_chart("item {index + 1} for {name}", chart, formulas, line, edit flow)
     var shape = shape_of(members)
-    if chart.facts.may_be_missing { shape.may_be_missing = true }
+    if chart.facts.may_be.missing { shape.may_be.missing = true }
 
     var pass = Pass { value: :one(shape.given_by(formula, predicted)) }
     if index >= shortest {

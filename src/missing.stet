@@ -41,7 +41,7 @@ fn Builder.from_chart(
   edit flow: Flow,
 ) -> Formula {
   formula = @by_chart(name, chart, values, line, edit flow)
-  if chart.facts.may_be_missing and formula == values[0] and formula != not_available() {
+  if chart.facts.may_be.missing and formula == values[0] and formula != not_available() {
     return branch(is_there(chart), formula, not_available())
   }
 
@@ -53,7 +53,7 @@ fn is_there(chart: Tracked) -> Formula { :infix(:at_least, chart.term.formula, n
 // This is the place of a key in a chart that has nothing to compare it with.
 fn zero_unless_missing(key: Tracked) -> Formula {
   (formula, zero) = (key.term.formula, number(0.0))
-  if not key.facts.may_be_missing { return zero }
+  if not key.facts.may_be.missing { return zero }
   if key.term.kind != :text { return :infix(:multiply, zero, formula) }
   branch(:call(:exact, [formula, blank()]), zero, zero)
 }
@@ -72,10 +72,8 @@ fn Builder.stop_unless_sized(
 
 // An assumed index gives its item only if that's what the sheet has for the index.
 fn Found.if_as_assumed(take self, index: Formula, assumed: Int) -> Found {
-  Found {
-    formula: branch(equals(index, assumed), @formula, not_available()),
-    shape: Shape { ..@shape, may_be_missing: true },
-  }
+  @shape.may_be.missing = true
+  Found { formula: branch(equals(index, assumed), @formula, not_available()), shape: @shape }
 }
 
 // A loop over the range gets `count` passes. If a bound is assumed, the sheet may have another.
@@ -110,7 +108,7 @@ fn Builder.check_looped(
 ) {
   if chart.facts.is_assumed() and @known_chart(chart) is some(assumed) {
     @stop_unless_sized(name, chart, assumed.items.size, line, edit flow)
-  } else if chart.facts.may_be_missing and not @passes_on_error(chart, first, flow.guard) {
+  } else if chart.facts.may_be.missing and not @passes_on_error(chart, first, flow.guard) {
     @stop_unless(name, is_there(chart), line, flow.guard)
   }
 }

@@ -42,7 +42,7 @@ fn Builder.place_of_member(
 ) -> Formula {
   (name, line) = ("place of {wording}", item.line)
   sought = @sought(wording, item, line, edit flow)
-  (ids, candidates) = (outer.facts.charts.keys(), @charts_for(outer, line))
+  (ids, candidates) = (outer.facts.may_be.charts.keys(), @charts_for(outer, line))
   var places = List<Formula>()
   for index, chart in candidates {
     if chart.gives_keys(part) and index > 0 and chart.has_same_keys(candidates[index - 1].value) {

@@ -193,7 +193,7 @@ fn Builder.finish(edit self, results: [Binding], line: Int, flow: Flow) {
 
   for binding in results {
     value = @prepare(binding, line, flow)
-    if @under_way.size == 1 and not value.facts.charts.is_empty() {
+    if @under_way.size == 1 and not value.facts.may_be.charts.is_empty() {
       fail Refusal { line, reason: "a whole chart doesn't fit in one cell" }
     }
 
