@@ -17,12 +17,13 @@ fn Builder.keep_default(edit self, default: Default, line: Int, outside: Scope) 
     :pending(Frozen.of(Pending { default, line, scope }))
 }
 
-// Gives the sheet a formula for each default that some pond takes. Returns the kind of each input's
-// default, which is :missing if none takes it.
-fn Builder.input_defaults(edit self, script: Script, ponds: [Pond]) -> List<Kind> fails Refusal {
+// Gives the sheet a formula for each default that some pond takes. Returns the kind of each of
+// those, by its input's position.
+fn Builder.input_defaults(edit self, script: Script, ponds: [Pond]) -> Map<Size, Kind>
+    fails Refusal {
   claim @sheet.inputs == old @sheet.inputs
 
-  var formulas = Map<Size, Formula>(), kinds = List.filled(script.parameters.size, Kind.missing)
+  var formulas = Map<Size, Formula>(), kinds = Map<Size, Kind>()
   for position, parameter in script.parameters {
     if ponds.any(pond => pond.inputs[position] is none) {
       value = @default_for(script.function, parameter.name)

@@ -4,6 +4,7 @@ import ./python { Literal, Refusal }
 // Python converts between these in ways that a spreadsheet doesn't, so each formula's kind is
 // tracked, and every conversion is written out. The last two are for a lookup that finds another
 // kind if the manager changes a key. Either may be a text then, which has to give an error.
+// `missing` is for an item that its chart doesn't have.
 pub table Kind    | noun: Str {
   number          | "a number"
   truth           | "true or false"

@@ -43,7 +43,7 @@ fn read_rows(text: Str, parameters: [Parameter]) -> List<Pond> {
   reader.rename_columns(name => unicode.nfkc(name.trim()))  // Python does this to its names.
   check_headings(reader.names, parameters, reader.line)
 
-  not_yet_known = List.filled(parameters.size, Kind.missing)
+  default_kinds = Map<Size, Kind>()  // No default has been translated yet.
   var ponds = List<Pond>()
   while reader.next() {
     invariant ponds.size + csv.table_of(reader.remaining(), ',').size == rows_under_headings(text)
@@ -52,7 +52,7 @@ fn read_rows(text: Str, parameters: [Parameter]) -> List<Pond> {
     inputs = parameters.map(parameter => input(parameter, field(reader, parameter.name), line))
     check_limits(inputs, parameters, line)
     pond = Pond { name: field(reader, name_column) else "pond {ponds.size + 1}", line, inputs }
-    if ponds.first() is some(first) { check_kinds(pond, first, parameters, not_yet_known) }
+    if ponds.first() is some(first) { check_kinds(pond, first, parameters, default_kinds) }
     ponds.push(pond)
   }
 
@@ -85,25 +85,31 @@ fn check_limits(inputs: [Literal?], parameters: [Parameter], line: Int) {
   }
 }
 
-// Returns each input's kind. `defaults` has the kind of each default's formula, which isn't known
-// as the ponds are read, and is :missing if no pond takes one.
-pub fn input_kinds(ponds: [Pond], parameters: [Parameter], defaults: [Kind]) -> List<Kind> {
-  for pond in ponds { check_kinds(pond, ponds[0], parameters, defaults) }
-  List.filled_by(
-    parameters.size,
-    index => ponds[0].kind_at(index, defaults).merged(defaults[index]),
-  )
+// Returns each input's kind. `default_kinds` has the kind of each default's formula that some pond
+// takes, by the input's position.
+pub fn input_kinds(
+  ponds: [Pond],
+  parameters: [Parameter],
+  default_kinds: Map<Size, Kind>,
+) -> List<Kind> {
+  for pond in ponds { check_kinds(pond, ponds[0], parameters, default_kinds) }
+  List.filled_by(parameters.size, index => {
+    kind = ponds[0].kind_at(index, default_kinds) else panic("a default that's taken has a kind")
+    if default_kinds.get(index) is some(default) { kind.merged(default) } else { kind }
+  })
 }
 
-fn Pond.kind_at(self, index: Size, defaults: [Kind]) -> Kind {
-  if @inputs[index] is some(input) { kind_of(input) } else { defaults[index] }
+// Returns none if the pond takes a default that hasn't been translated.
+fn Pond.kind_at(self, index: Size, default_kinds: Map<Size, Kind>) -> Kind? {
+  if @inputs[index] is some(input) { kind_of(input) } else { default_kinds.get(index) }
 }
 
 // A default that may be of several kinds goes with any.
-fn check_kinds(pond: Pond, first: Pond, parameters: [Parameter], defaults: [Kind]) {
+fn check_kinds(pond: Pond, first: Pond, parameters: [Parameter], default_kinds: Map<Size, Kind>) {
   for index, parameter in parameters {
-    (here, there) = (pond.kind_at(index, defaults), first.kind_at(index, defaults))
-    if here.merged(there) == :mixed and defaults[index] != :mixed {
+    here = pond.kind_at(index, default_kinds) else continue
+    there = first.kind_at(index, default_kinds) else continue
+    if here.merged(there) == :mixed and default_kinds.get(index) != :mixed {
       reason = "`{parameter.name}` is {here.noun} here, but {there.noun} in {first.name}"
       fail BadPonds { line: pond.line, reason }
     }
