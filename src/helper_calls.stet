@@ -53,15 +53,15 @@ fn Builder.call_helper(
 
   @body(helper.body, helper.last_line, inner)
   _ = @under_way.swap_remove(name)
-  results = replace(edit @frame, caller).results
+  finished = replace(edit @frame, caller)
 
-  if results.get("result") is some(single) { return step(single.value(), edit flow) }
-  if not results.has("result 1") {
-    fail Refusal {
-      line,
-      reason: "`{name}` returns a dict, and a helper can only return a value or a tuple",
+  results = finished.results
+  match finished.packing {
+    :single => step(results[0].value(), edit flow)
+    :tuple => :tuple(results.map(part => Expression { line, form: step(part.value(), edit flow) }))
+    :dict(_) => {
+      reason = "`{name}` returns a dict, and a helper can only return a value or a tuple"
+      fail Refusal { line, reason }
     }
   }
-
-  :tuple(results.map((_, part) => Expression { line, form: step(part.value(), edit flow) }))
 }

@@ -19,9 +19,10 @@ fn Builder.unless_stopped(self, take result: Formula) -> Formula {
 // those get another row.
 fn Builder.final_results(edit self) -> List<Size> {
   var positions = List<Size>()
-  for name, result in copy @frame.results {
+  for index, result in copy @frame.results {
     if @stopped is some(row) and row > result.position {
       line = @sheet.cells[result.position - @sheet.inputs.size].line
+      name = result_label(@frame.packing, index)
       positions.push(@add(name, @unless_stopped(:cell(result.position)), line))
     } else {
       positions.push(result.position)
@@ -123,7 +124,7 @@ fn Builder.passes_on_error(self, value: Tracked, first: Size, guard: Guard) -> B
     if formula.is_sure_to_read(failing) { failing.add(position) }
   }
 
-  latest = @frame.latest.values() + @frame.results.map((_, result) => result.position)
+  latest = @frame.latest.values() + @frame.results.map(result => result.position)
   changed = latest.filter(position => position >= first)
   not changed.is_empty() and changed.all(position => failing.has(position))
 }

@@ -11,8 +11,8 @@ import warnings
 
 from stet import (
     Action, Answer, Arithmetic, Arm, Binding, Branch, Comparison, Contents, Default, DefaultValue, Expression, Form,
-    Helper, IfBlank, Item, Key, Literal, Logic, Loop, Parameter, Part, Refusal, Script, Sequence, Statement, Summary,
-    Target, WhichFunction,
+    Helper, IfBlank, Item, Key, Literal, Logic, Loop, Packing, Parameter, Part, Refusal, Script, Sequence, Statement,
+    Summary, Target, WhichFunction,
 )
 
 # A warning about the script's style would be mixed into the report on standard error.
@@ -518,7 +518,7 @@ class Reader:
             case ast.Continue():
                 return [Action.next_pass]
             case ast.Return(value) if value is not None:
-                return [Action.finish(self.results(value))]
+                return [Action.finish(*self.results(value))]
         raise untranslatable(node)
 
     def branch(self, node):
@@ -593,17 +593,18 @@ class Reader:
         return self.expression(node)
 
     def results(self, node):
+        """Returns how the results are packed, and their values."""
         match node:
             case ast.Tuple([_, *_] as values):
-                return [Binding(f"result {n}", self.expression(value)) for n, value in enumerate(values, 1)]
+                return Packing.tuple, self.expressions(values)
             case ast.Dict([_, *_] as keys, values):
                 if not all(isinstance(key, ast.Constant) and isinstance(key.value, str) for key in keys):
                     raise Refusal(node.lineno, "each key of the result has to be plain text")
-                names = [f"result: {printable(key.value, key)}" for key in keys]
+                names = [printable(key.value, key) for key in keys]
                 if len(set(names)) < len(names):
                     raise Refusal(node.lineno, "the result has the same key twice")
-                return [Binding(name, self.expression(value)) for name, value in zip(names, values)]
-        return [Binding("result", self.packed(node))]
+                return Packing.dict(names), self.expressions(values)
+        return Packing.single, [self.packed(node)]
 
     def expression(self, node):
         with self.nested(node, 2 if isinstance(node, ast.Compare) else 1):

@@ -30,7 +30,7 @@ pub type Form =
   | tuple(List<Expression>)           // It's only unpacked or returned.
   | step(Size)                        // Python never gives this. See steps.stet.
 
-// A value, and the variable, the parameter or the result that it's for.
+// A value, and the variable, the parameter or the row that it's for.
 pub data Binding { name: Text, value: Expression }
 
 // What Python goes through, for `CHART`, `CHART.keys()` or `CHART.values()`.
@@ -58,9 +58,12 @@ pub type Action =
   | default(Default)  // Each of a `def`'s defaults is a statement among the constants.
   | branch(Branch)
   | repeat(Loop)
-  | leave_loop             // break
-  | next_pass              // continue
-  | finish(List<Binding>)  // A return. Several results come from a tuple or a dict.
+  | leave_loop                         // break
+  | next_pass                          // continue
+  | finish(Packing, List<Expression>)  // return
+
+// How a return holds its results. A `single` expression may still give a helper's tuple.
+pub type Packing = single | tuple | dict(keys: List<Text>)
 
 // `reads` has every name that's in the value.
 pub data Default { function: Text, parameter: Text, reads: List<Text>, value: DefaultValue }

@@ -1,5 +1,5 @@
 // Turns a function into a sheet, with a cell for each assignment and each test.
-part steps, helper_calls, defaults, unpacking, loops
+part steps, helper_calls, results, defaults, unpacking, loops
 part definitions, lookups, searches, choosing, members, missing
 
 import ./arithmetic { documented }
@@ -13,8 +13,8 @@ import ./kinds { Kind, wrong_kind }
 import ./places { Case, equals, int_test, place_in_list, places_among }
 import ./ponds { Pond, input_kinds }
 import ./python {
-  Binding, Branch, Comparison, Contents, Default, Expression, Form, Helper, Key, Loop, Part,
-  Refusal, Script, Sequence, Statement, Summary, Target,
+  Binding, Branch, Comparison, Contents, Default, Expression, Form, Helper, Key, Loop, Packing,
+  Part, Refusal, Script, Sequence, Statement, Summary, Target,
 }
 import ./scopes { Scope, Variable, common_scope }
 import ./sheet { Cell, Sheet, max_cells }
@@ -76,9 +76,10 @@ type Builder {
 
 // What belongs to one call of a function.
 type Frame {
-  prefix: Text = "",                     // what its labels begin with
-  latest: Map<Text, Size> = Map(),       // each variable's last cell, in whichever branch
-  results: Map<Text, Variable> = Map(),  // the same for each result
+  prefix: Text = "",                // what its labels begin with
+  latest: Map<Text, Size> = Map(),  // each variable's last cell, in whichever branch
+  results: List<Variable> = [],     // the same for each result, once there has been a return
+  packing: Packing = :single,       // how every return holds those
 }
 
 // The ways out of some statements. `onward` is none if nothing gets to their end.
@@ -157,8 +158,8 @@ fn Builder.statement(edit self, statement: Statement, take flow: Flow) -> Exits 
     :repeat(repeat) => @unroll(repeat, line, flow)
     :leave_loop => Exits { breaks: [flow] }
     :next_pass => Exits { continues: [flow] }
-    :finish(results) => {
-      @finish(spread(@bindings_in_steps(results, edit flow)), line, flow)
+    :finish(packing, values) => {
+      @finish(spread(packing, @all_in_steps(values, edit flow)), line, flow)
       Exits { returns: true }
     }
   }
@@ -183,26 +184,6 @@ fn Builder.assign(edit self, name: Str, value: Tracked, line: Int, edit flow: Fl
   position = @add(name, flow.guard.around(value.term.formula, skipped), line)
   @frame.latest[name] = position
   flow.scope.variables[name] = value.kept_at(position)
-}
-
-fn Builder.finish(edit self, results: [Binding], line: Int, flow: Flow) {
-  names = results.map(binding => binding.name)
-  if not @frame.results.is_empty() and @frame.results.keys() != names {
-    fail Refusal { line, reason: "every return has to give the same results, in the same order" }
-  }
-
-  for binding in results {
-    value = @prepare(binding, line, flow)
-    if @under_way.size == 1 and not value.facts.may_be.charts.is_empty() {
-      fail Refusal { line, reason: "a whole chart doesn't fit in one cell" }
-    }
-
-    earlier: Variable? = copy @frame.results.get(binding.name)
-    var formula = flow.guard.around(value.term.formula, unchanged(earlier?.position))
-    if @under_way.size == 1 { formula = @unless_stopped(formula) }
-    latest = value.kept_at(@add(binding.name, formula, line))
-    @frame.results[binding.name] = earlier.map(each => each.merged(latest)) else latest
-  }
 }
 
 // What a skipped assignment's cell shows: the previous value, or else a blank.

@@ -117,6 +117,13 @@ test "what holds in only one branch is refused" {
   expect refusal("def f(a):\n  if a: return 1\n  return 1, 2").starts_with("3: every return")
 }
 
+test "two returns go together only if they pack the same results in the same way" {
+  returned = ["a", "a,", "a, a", "\{'x': a}", "\{'x': a, 'y': a}", "\{'y': a, 'x': a}"]
+  (first, second) = (each(returned), each(returned))
+  expect refusal("def f(a):\n  if a: return {first}\n  return {second}")
+    .starts_with(if first == second { "accepted" } else { "3: every return" })
+}
+
 test "a loop becomes rows for each week" {
   source = """
     WEEKS = 2

@@ -24,18 +24,6 @@ fn tuple_parts(expression: Expression) -> List<Expression>? {
   }
 }
 
-// Returning a helper's tuple gives the same results as writing that tuple out.
-fn spread(take results: List<Binding>) -> List<Binding> {
-  if results is [single] and single.name == "result" and tuple_parts(single.value) is some(parts) {
-    return List.filled_by(parts.size, index => Binding {
-      name: "result {index + 1}",
-      value: parts[index],
-    })
-  }
-
-  results
-}
-
 fn Builder.unpack(edit self, target: Target, packed: Bundle, line: Int, edit flow: Flow)
     fails Refusal {
   claim @sheet.inputs == old @sheet.inputs
