@@ -26,7 +26,7 @@ fn Builder.input_defaults(edit self, script: Script, ponds: [Pond]) -> Map<Size,
   var formulas = Map<Size, Formula>(), kinds = Map<Size, Kind>()
   for position, parameter in script.parameters {
     if ponds.any(pond => pond.inputs[position] is none) {
-      value = @default_for(script.function, parameter.name)
+      value = @default_for(script.function, parameter.name, :chosen)
       formulas[position] = value.term.formula
       kinds[position] = value.term.kind
     }
@@ -37,7 +37,8 @@ fn Builder.input_defaults(edit self, script: Script, ponds: [Pond]) -> Map<Size,
 }
 
 // The formula reads only the constants, and rows that are never skipped.
-fn Builder.default_for(edit self, function: Str, parameter: Str) -> Tracked fails Refusal {
+fn Builder.default_for(edit self, function: Str, parameter: Str, role: Role) -> Tracked
+    fails Refusal {
   claim @sheet.inputs == old @sheet.inputs
   claim if succeeds { identical(@frame, old @frame) }
 
@@ -47,10 +48,9 @@ fn Builder.default_for(edit self, function: Str, parameter: Str) -> Tracked fail
     :pending(kept) => copy kept
   }
 
-  is_input = @under_way.has(function)  // A call's arguments are ready before it's under way.
-  caller = replace(edit @frame, Frame { prefix: if is_input { "" } else { "{function}: " } })
+  caller = replace(edit @frame, Frame { role })
   passes = replace(edit @passes, [])
-  value = @translate_default(pending.value, is_input) catch refusal {
+  value = @translate_default(pending.value, role) catch refusal {
     reason = "the default for `{parameter}` can't be used: {refusal.reason}"
     fail Refusal { line: pending.line, reason }
   }
@@ -61,7 +61,7 @@ fn Builder.default_for(edit self, function: Str, parameter: Str) -> Tracked fail
   value
 }
 
-fn Builder.translate_default(edit self, pending: Pending, is_input: Bool) -> Tracked fails Refusal {
+fn Builder.translate_default(edit self, pending: Pending, role: Role) -> Tracked fails Refusal {
   claim @sheet.inputs == old @sheet.inputs
 
   line = pending.line
@@ -79,7 +79,8 @@ fn Builder.translate_default(edit self, pending: Pending, is_input: Bool) -> Tra
     }
   }
 
-  if is_input and value.term.kind is :chart | :mixed and not value.facts.may_be.charts.is_empty() {
+  may_be_chart = value.term.kind is :chart | :mixed and not value.facts.may_be.charts.is_empty()
+  if role is :chosen and may_be_chart {
     fail Refusal { line, reason: "a whole chart doesn't fit in one cell" }
   }
 

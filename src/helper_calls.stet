@@ -35,16 +35,17 @@ fn Builder.call_helper(
   }
 
   helper = copy (@helpers.get(name) else panic("every function that's called was read"))
+  role = Role.helper(name)
   given = @bindings_in_steps(arguments, edit flow)
   var values = Map.of(given, argument => (argument.name, track(argument.value, flow.scope)))
   for parameter in helper.parameters {
-    if not values.has(parameter) { values[parameter] = @default_for(name, parameter) }
+    if not values.has(parameter) { values[parameter] = @default_for(name, parameter, role) }
   }
 
   // The helper sees none of its caller's variables, and can't change them.
   scope = Scope { constants: flow.scope.constants, locals: Frozen.of(Set.of(helper.locals)) }
   var inner = Flow { guard: @step_guard(edit flow), scope }
-  caller = replace(edit @frame, Frame { prefix: "{name}: " })
+  caller = replace(edit @frame, Frame { role })
   @under_way.add(name)
   for parameter in helper.parameters {
     value = values.get(parameter) else panic("every parameter has an argument")

@@ -32,13 +32,13 @@ fn Builder.finish(edit self, take returned: Returned, line: Int, flow: Flow) {
   for index, expression in take values {
     row = Binding { name: result_label(@frame.packing, index), value: expression }
     value = @prepare(row, line, flow)
-    if @under_way.size == 1 and not value.facts.may_be.charts.is_empty() {
+    if @frame.role is :chosen and not value.facts.may_be.charts.is_empty() {
       fail Refusal { line, reason: "a whole chart doesn't fit in one cell" }
     }
 
     earlier: Variable? = copy @frame.results.get(index)
     var formula = flow.guard.around(value.term.formula, unchanged(earlier?.position))
-    if @under_way.size == 1 { formula = @unless_stopped(formula) }
+    if @frame.role is :chosen { formula = @unless_stopped(formula) }
     latest = value.kept_at(@add(row.name, formula, line))
     if earlier is some(other) {
       @frame.results[index] = other.merged(latest)

@@ -37,6 +37,7 @@ pub fn translate(script: Script, ponds: [Pond]) -> Translation {
     sheet: Sheet(script.parameters.map(parameter => parameter.name)),
     helpers: Map.of(script.helpers, helper => (helper.name, Frozen.of(helper))),
     under_way: Set.of([script.function]),
+    frame: Frame { role: :chosen },
   }
 
   outside = builder.block(script.constants, Flow { guard: Guard {}, scope: Scope {} }).onward
@@ -65,7 +66,7 @@ type Builder {
   sheet: Sheet,
   helpers: Map<Text, Frozen<Helper>>,
   under_way: Set<Text>,              // the functions that have been called, and haven't returned
-  frame: Frame = Frame {},           // for the innermost of those
+  frame: Frame,                      // for the innermost of those
   passes: List<Text> = [],           // where each enclosing loop has got to, as in "week 3"
   depth: Int = 0,                    // how many blocks and expressions are under way
   charts: List<Frozen<Chart>> = [],  // by their numbers
@@ -74,9 +75,12 @@ type Builder {
   defaults: Map<(Text, Text), KeptDefault> = Map(),  // by function and parameter
 }
 
+// The chosen function's parameters and results are the sheet's own. A helper's rows have its name.
+type Role = chosen | helper(name: Text)
+
 // What belongs to one call of a function.
 type Frame {
-  prefix: Text = "",                // what its labels begin with
+  role: Role,
   latest: Map<Text, Size> = Map(),  // each variable's last cell, in whichever branch
   results: List<Variable> = [],     // the same for each result, once there has been a return
   packing: Packing = :single,       // how every return holds those
@@ -241,7 +245,7 @@ fn Builder.add(edit self, name: Str, take formula: Formula, line: Int) -> Size {
   if @sheet.size() >= max_cells { fail too_many_rows(line) }
   check_fits(formula, line)
 
-  var label = "{@frame.prefix}{name}"
+  var label: Text = if @frame.role is :helper(helper) { "{helper}: {name}" } else { name }
   if not @passes.is_empty() { label.add(" ({@passes.join(", ")})") }
 
   // allow(slow-guard): it reads the formula once, and is what rules out a cycle.
