@@ -38,7 +38,7 @@ pub spec fn documented(formula: Formula, cells: [Int]) -> Int? {
       (n, d) = (try documented(a, cells), try documented(b, cells))
       if d != 0 and n % d == 0 { n / d } else { none }
     }
-    :call(:round, [a, :constant(:number(places))]) if places == 0.0 => documented(a, cells)
+    :call(:round, [a, :constant(:number(decimals))]) if decimals == 0.0 => documented(a, cells)
     :call(:mod, [a, b]) => {
       (n, d) = (try documented(a, cells), try documented(b, cells))
       n - d * (try rounded_down(n, d))

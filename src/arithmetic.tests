@@ -96,12 +96,12 @@ test "any number of full bags adds back to the stock" (drawn: Hundredths) {
 }
 
 type Digits = Int where 1 <= it <= largest
-type Places = Int where 0 <= it <= 20
+type Decimals = Int where 0 <= it <= 20
 
-test "so do fractions of any size" (a: Digits, b: Digits, places: Places) {
+test "so do fractions of any size" (a: Digits, b: Digits, decimals: Decimals) {
   sheet = translated(division).sheet
-  for divisor_places in 0..=20 {
-    expect_adds_back(sheet, F64.from_decimal(a, -places), F64.from_decimal(b, -divisor_places))
+  for divisor_decimals in 0..=20 {
+    expect_adds_back(sheet, F64.from_decimal(a, -decimals), F64.from_decimal(b, -divisor_decimals))
   }
 }
 

@@ -188,8 +188,8 @@ fn apply_to_numbers(function: Function, numbers: [F64], working: Working) -> F64
     (:trunc, [x]) => visible(x).trunc()
     (:mod, [x, divisor]) => remainder(x, nonzero(divisor), working)
 
-    // No number has digits beyond 400 places, on either side of the point.
-    (:round, [x, places]) => round_half_away(visible(x), places.to_int_clamped(-400, 400))
+    // No number has digits beyond 400 decimals, on either side of the point.
+    (:round, [x, decimals]) => round_half_away(visible(x), decimals.to_int_clamped(-400, 400))
     (:abs, [x]) => x.abs()
     (:min, [first, ..]) => numbers.min_by(x => x) else first
     (:max, [first, ..]) => numbers.max_by(x => x) else first
@@ -225,12 +225,12 @@ fn to_digits(number: F64, significant_digits: Int) -> F64 {
 }
 
 // This rounds the decimal digits, so 2.675 becomes 2.68 although its binary value is a little less.
-fn round_half_away(number: F64, places: Int) -> F64 {
+fn round_half_away(number: F64, decimals: Int) -> F64 {
   (digits, exponent) = number.decimal_digits() else panic("a cell's number is finite")
-  dropped = -places - exponent
+  dropped = -decimals - exponent
   if dropped <= 0 { return number }
   if dropped > "{digits.abs()}".size { return 0.0 }
 
   unit = 10.pow(dropped)
-  F64.from_decimal(digits.sign() * ((digits.abs() + unit / 2) / unit), -places)
+  F64.from_decimal(digits.sign() * ((digits.abs() + unit / 2) / unit), -decimals)
 }

@@ -69,8 +69,8 @@ test "only 15 digits count in comparing and rounding" {
   expect call(:int, [0.29 * 100.0]) == gives(29.0)
 }
 
-test "no number makes rounding panic" (x: F64, places: i16) {
-  if x.is_finite() { _ = call(:round, [x, F64(places)]) }
+test "no number makes rounding panic" (x: F64, decimals: i16) {
+  if x.is_finite() { _ = call(:round, [x, F64(decimals)]) }
 }
 
 test "nor does the largest number, which is too large once it's rounded to 15 digits" {

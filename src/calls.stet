@@ -47,25 +47,25 @@ fn is_nonzero_constant(formula: Formula) -> Bool {
   formula is :constant(:number(value)) and value != 0.0
 }
 
-// A spreadsheet keeps 15 digits.
-pub type Places = Int where -15 <= it <= 15
+// How many digits `round` keeps after the point. A spreadsheet has only 15.
+pub type Decimals = Int where -15 <= it <= 15
 
 // Python rounds an exact half to the even neighbor, and ROUND takes it away from zero. In binary,
-// the exact halves at one place are the odd multiples of 0.25, at two places of 0.125, and so on.
-pub fn round_half_even(x: Formula, places: Places) -> Formula {
-  period = if places >= 0 { 0.5.powi(places) } else { 10.0.powi(-places) }
-  rounded(x, number(F64(places)), number(period), number(period / 2.0))
+// the exact halves at one decimal are the odd multiples of 0.25, at two of 0.125, and so on.
+pub fn round_half_even(x: Formula, decimals: Decimals) -> Formula {
+  period = if decimals >= 0 { 0.5.powi(decimals) } else { 10.0.powi(-decimals) }
+  rounded(x, number(F64(decimals)), number(period), number(period / 2.0))
 }
 
-// This is the same, for places that the manager may change.
-pub fn round_half_even_following(x: Formula, places: Formula) -> Formula {
-  base = branch(:infix(:at_least, places, number(0.0)), number(2.0), number(10.0))
-  period = Formula.call(:power, [base, :negate(places)])
-  rounded(x, places, period, :infix(:divide, period, number(2.0)))
+// This is the same, for decimals that the manager may change.
+pub fn round_half_even_following(x: Formula, decimals: Formula) -> Formula {
+  base = branch(:infix(:at_least, decimals, number(0.0)), number(2.0), number(10.0))
+  period = Formula.call(:power, [base, :negate(decimals)])
+  rounded(x, decimals, period, :infix(:divide, period, number(2.0)))
 }
 
-fn rounded(x: Formula, places: Formula, period: Formula, half_period: Formula) -> Formula {
+fn rounded(x: Formula, decimals: Formula, period: Formula, half_period: Formula) -> Formula {
   is_half = Formula.infix(:equal, :call(:mod, [x, period]), half_period)
-  halved = Formula.call(:round, [:infix(:divide, x, number(2.0)), places])
-  branch(is_half, :infix(:multiply, number(2.0), halved), :call(:round, [x, places]))
+  halved = Formula.call(:round, [:infix(:divide, x, number(2.0)), decimals])
+  branch(is_half, :infix(:multiply, number(2.0), halved), :call(:round, [x, decimals]))
 }

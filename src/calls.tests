@@ -20,10 +20,10 @@ test "an exact half is rounded to the even neighbor" {
 }
 
 test "so is a half of ten, a hundred or any higher power" {
-  for places in 1..=13 {
+  for decimals in 1..=13 {
     for halves in -9..=9 {
-      a = halves * 10.pow(places) / 2
-      expect verdict(returning("round(a, -{places})"), [:whole(a)]) is :agrees(_)
+      a = halves * 10.pow(decimals) / 2
+      expect verdict(returning("round(a, -{decimals})"), [:whole(a)]) is :agrees(_)
     }
   }
 }
@@ -81,25 +81,26 @@ test "any other call is refused" {
   expect refusal(returning(call)).starts_with("3: ")
 }
 
-test "places that are looked up follow the chart's cell" {
-  places = each(-2..=3)
-  source = "P = \{'kg': {places}}\ndef f(a): return round(a / 16, P['kg']), round(a * 5, P['kg'])"
+test "decimals that are looked up follow the chart's cell" {
+  decimals = each(-2..=3)
+  source = "P = \{'kg': {decimals}}\ndef f(a): return round(a / 16, P['kg']), round(a * 5, P['kg'])"
   expect cells(source).contains("ROUND(B4,B3)")
   for a in -50..=50 { expect verdict(source, [:whole(a)]) is :agrees(_) }
 }
 
-test "so do places that are unpacked from a chart" {
+test "so do decimals that are unpacked from a chart" {
   source = """
     FEEDS = [(0.0312, 0), (0.0234, 1)]
     def plan(kg):
         total = 0
-        for rate, places in FEEDS:
-            total += round(kg * rate, places)
+        for rate, decimals in FEEDS:
+            total += round(kg * rate, decimals)
         return total
     """
   expect shown(translated(source), "result", [:whole(617)]) == "33.4"
   expect shown(retyped(source, "FEEDS[0][1]", :number(2.0)), "result", [:whole(617)]) == "33.65"
 
-  no_loop = "ROW = (0.0312, 0)\ndef f(kg):\n  rate, places = ROW\n  return round(kg * rate, places)"
+  no_loop =
+    "ROW = (0.0312, 0)\ndef f(kg):\n  rate, decimals = ROW\n  return round(kg * rate, decimals)"
   expect shown(retyped(no_loop, "ROW[1]", :number(2.0)), "result", [:whole(617)]) == "19.25"
 }

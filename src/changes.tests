@@ -64,8 +64,8 @@ test "a loop's variable follows any change that leaves the number of passes alon
   expect_follows(each(in_charts + in_defaults), use, each(2, 7, -3))
 }
 
-test "so do the places that it gives to round" {
-  use = "for places in range(n, n + 2): total += round(a * 0.03123, places)"
+test "so do the decimals that it gives to round" {
+  use = "for decimals in range(n, n + 2): total += round(a * 0.03123, decimals)"
   expect_follows(each(in_charts + in_defaults), use, each(2, 0, -1))
 }
 
@@ -80,7 +80,7 @@ test "any other use of a chart's value follows it too, unless it's a loop's leng
   use = each(
     "total = round(a * 0.03123, n)",
     "total = 1 + round(a * 0.03123, 1 - n)",
-    "for places in [n, n + 1]: total += round(a * 0.03123, places)",
+    "for decimals in [n, n + 1]: total += round(a * 0.03123, decimals)",
     "total = a // n + a % n + a ** n + max(n, 1)",
     "if n > 1: total = 1",
     "total = n in (2, 3)",

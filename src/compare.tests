@@ -90,7 +90,7 @@ test "a float gets its nine digits even if it has no fraction" {
 }
 
 // Code that Python runs as it loads a script, with a ? for an expression.
-const places_that_run: List<Text> = [
+const contexts_that_run: List<Text> = [
   "def g(b=?): pass",
   "def g(*, b=[1, ?]): pass",
   "def g(b: ?): pass",
@@ -141,8 +141,9 @@ test "whatever a script does as it loads, it's refused or the sheet has its cons
     def load(*_): global RATE; RATE = 5; return 1
     def f(): return RATE, TEMPS[0], TEMPS[-1], len(TEMPS)
     """
-  changes =
-    places_that_run.flat_map(place => changing_expressions.map(each => place.replace("?", each)))
+  changes = contexts_that_run.flat_map(
+    context => changing_expressions.map(each => context.replace("?", each))
+  )
   source = "{start}\n{each(changes + changing_statements)}"
   translation = translated(source) catch Refusal(_) { return }
   expect compare(source, "f", translation, []) is :agrees(_)

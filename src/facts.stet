@@ -15,7 +15,7 @@ import ./scopes { Scope }
 //   known for it were right, so whatever relies on that has to check its cell (see missing.stet).
 //
 // A known value could be written into a formula. The last three columns say where its cell is read
-// instead: for a range's bound, for round's places, and for a dict's key.
+// instead: for a range's bound, for round's decimals, and for a dict's key.
 pub table Source | rank: Int | range_follows: Bool | round_follows: Bool | dict_follows: Bool {
   script         | 0         | false               | false               | false
   constant       | 1         | true                | false               | false

@@ -271,7 +271,7 @@ test "a stage that's missing picks no rate" {
   expect shown(translated(source), name, [:whole(1000), :whole(3)]) == "110"
 }
 
-test "a misspelled key gives a loop no length, and round no places" {
+test "a misspelled key gives a loop no length, and round no decimals" {
   statement =
     each("for week in range(WEEKS['Winter']): total += kg", "total = round(kg, WEEKS['Winter'])")
   source = """

@@ -118,10 +118,10 @@ fn Term.as_truth(self, line: Int) -> Formula {
 fn call(name: Str, arguments: [Expression], line: Int, scope: Scope) -> Formula fails Refusal {
   match (name, arguments) {
     ("round", [x]) => calls.round_half_even(numeric(x, scope), 0)
-    ("round", [x, places]) => {
-      (operand, fixed) = (numeric(x, scope), fixed_places(places, scope))
-      if facts_of(places, scope).source.round_follows {
-        calls.round_half_even_following(operand, numeric(places, scope))
+    ("round", [x, decimals]) => {
+      (operand, fixed) = (numeric(x, scope), fixed_decimals(decimals, scope))
+      if facts_of(decimals, scope).source.round_follows {
+        calls.round_half_even_following(operand, numeric(decimals, scope))
       } else {
         calls.round_half_even(operand, fixed)
       }
@@ -142,12 +142,15 @@ fn argument_for(name: Str, argument: Expression, scope: Scope) -> Formula fails 
   }
 }
 
-fn fixed_places(places: Expression, scope: Scope) -> calls.Places {
-  if fixed_value(places, scope) is some(whole) and calls.Places.of(whole) is some(fixed) {
+fn fixed_decimals(decimals: Expression, scope: Scope) -> calls.Decimals {
+  if fixed_value(decimals, scope) is some(whole) and calls.Decimals.of(whole) is some(fixed) {
     return fixed
   }
 
-  fail Refusal { line: places.line, reason: "round needs a fixed number of places, from -15 to 15" }
+  fail Refusal {
+    line: decimals.line,
+    reason: "round needs a fixed number of places, from -15 to 15",
+  }
 }
 
 fn select(test: Formula, if_true: Term, if_false: Term) -> Term {

@@ -291,7 +291,7 @@ const untranslatable_expressions: List<Text> = [
 ]
 
 // Each is the third line of a script, with a ? for an expression.
-const places_for_expressions: List<Text> = [
+const contexts_for_expressions: List<Text> = [
   "unused = ?",
   "a += ?",
   "a: int = ?",
@@ -315,8 +315,8 @@ const places_for_expressions: List<Text> = [
 ]
 
 test "an expression with no formula is refused on its own line, wherever it is" {
-  for place in places_for_expressions {
-    source = "L = [1, 2]\ndef f(a):\n  {place}\n  return a"
+  for context in contexts_for_expressions {
+    source = "L = [1, 2]\ndef f(a):\n  {context}\n  return a"
     expect refusal(source.replace("?", "(\n1)")) == "accepted"
     for expression in untranslatable_expressions {
       expect refusal(source.replace("?", "(\n{expression})")).starts_with("4: ")
@@ -343,7 +343,7 @@ const untranslatable_statements: List<Text> = [
 ]
 
 // Each ends where a statement can go.
-const places_for_statements: List<Text> = [
+const contexts_for_statements: List<Text> = [
   "if a:\n    ",
   "if a: pass\n  elif a < 0:\n    ",
   "if a: pass\n  else:\n    ",
@@ -353,8 +353,8 @@ const places_for_statements: List<Text> = [
 ]
 
 test "a statement with no cells is refused on its own line, even if it could never run" {
-  for place in places_for_statements {
-    before = "L = [1, 2]\ndef f(a):\n  {place}"
+  for context in contexts_for_statements {
+    before = "L = [1, 2]\ndef f(a):\n  {context}"
     expect refusal("{before}a = 1\n  return a") == "accepted"
     for statement in untranslatable_statements {
       expect refusal("{before}{statement}\n  return a").starts_with("{before.lines().size}: ")
@@ -367,8 +367,8 @@ test "a result's name can't break its row, and so move the cells below it" {
 }
 
 test "the sheet shows an error exactly when Python stops, wherever the error is" {
-  place = each(
-    places_for_expressions + [
+  context = each(
+    contexts_for_expressions + [
       "for n in [1, ?]: return n",
       "for n in [?, 1]: pass",
       "for n in [1, 2, ?]:\n    if n: break",
@@ -377,11 +377,11 @@ test "the sheet shows an error exactly when Python stops, wherever the error is"
     ]
   )
   failing = each("1 / a", "1 % a", "round(1 / a)", "1 / a > 0", "(a or 1 / a)", "(a and 1 / a)")
-  source = "L = [1, 2]\ndef f(a):\n  {place.replace("?", failing)}\n  return a"
+  source = "L = [1, 2]\ndef f(a):\n  {context.replace("?", failing)}\n  return a"
   if refusal(source) == "accepted" {
     expect verdict(source, [:whole(each(0, 1))]) is not :differs(_)
   } else {
-    expect ["round(a, ?)", "range("].any(fixed => place.contains(fixed))
+    expect ["round(a, ?)", "range("].any(fixed => context.contains(fixed))
   }
 }
 

@@ -12,8 +12,8 @@ LEVELS = [
 ]
 
 
-def round_half_away(x, places):
-    scale = Fraction(10) ** places
+def round_half_away(x, decimals):
+    scale = Fraction(10) ** decimals
     return math.floor(abs(x) * scale + Fraction(1, 2)) / scale * (1 if x > 0 else -1)
 
 
