@@ -189,7 +189,7 @@ pub fn Formula.reads_only(self, start: Int, limit: Int) -> Bool {
 }
 
 // This makes AND(a,b,c) and not AND(a,AND(b,c)).
-pub fn arguments_for(function: Function, take formula: Formula) -> List<Formula> {
+pub fn flattened_arguments(function: Function, take formula: Formula) -> List<Formula> {
   match take formula {
     :call(called, arguments) if called == function => arguments
     other => [other]

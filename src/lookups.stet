@@ -50,7 +50,10 @@ fn Builder.look_up(edit self, lookup: Lookup, edit flow: Flow) -> Tracked {
     :by_key(key) => @item_by_key(lookup, candidates, key, expected_kind, edit flow)
     :by_assumed_index(index) => {
       item = @item_by_key(lookup, candidates, :whole(index), expected_kind, edit flow)
-      item.if_as_assumed(term(lookup.key.expression, flow.scope).as_number(lookup.line), index)
+      item.if_as_assumed(
+        term(lookup.key.expression, flow.scope).number_or_error(lookup.line),
+        index,
+      )
     }
     :by_place => @item_by_place(lookup, candidates, expected_kind, edit flow)
   }

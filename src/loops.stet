@@ -165,7 +165,7 @@ fn Builder.bound(edit self, expression: Expression, edit flow: Flow) -> Bound fa
 
   source = facts_of(plain, flow.scope).source
   if not source.range_follows { return Bound { value, formula: number(F64(value)), source } }
-  Bound { value, formula: term(plain, flow.scope).as_number(expression.line), source }
+  Bound { value, formula: term(plain, flow.scope).number_or_error(expression.line), source }
 }
 
 fn Builder.range_passes(

@@ -66,7 +66,7 @@ fn summary_of(chart: Chart, summary: Summary, part: Part, line: Int) -> Summariz
   arguments: List<Formula> = if can_use_range and chart.range() is some(range) {
     [range]
   } else {
-    members.map(member => member.term.as_number(line))
+    members.map(member => member.term.number_or_error(line))
   }
 
   function: Function = match summary {

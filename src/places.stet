@@ -2,7 +2,7 @@
 // for what isn't there. None of them uses MATCH or VLOOKUP, which ignore case and have wildcards.
 import ./arithmetic { documented }
 import ./facts { facts_of }
-import ./formula { Formula, arguments_for, branch, number, truth }
+import ./formula { Formula, flattened_arguments, branch, number, truth }
 import ./python { Comparison, Expression, Refusal }
 import ./scopes { Scope }
 import ./sheet { max_cells }
@@ -30,7 +30,7 @@ pub fn place_in_list(index: Formula, is_int: Formula, size: Size) -> Formula {
     :infix(:less, index, number(F64(size))),
   ]
   place = Formula.infix(:add, :call(:mod, [index, number(F64(size))]), number(1.0))
-  branch(:call(:all_of, arguments_for(:all_of, is_int) + is_inside), place, number(0.0))
+  branch(:call(:all_of, flattened_arguments(:all_of, is_int) + is_inside), place, number(0.0))
 }
 
 // What spreadsheets document IF to give, for the tests that `holds` covers.
@@ -66,7 +66,7 @@ pub fn int_test(value: Term, expression: Expression, scope: Scope) -> Formula {
 
   is_whole = has_no_fraction(value.formula)
   if is_no_float == truth(true) or is_no_float == is_whole { return is_whole }
-  :call(:all_of, [is_whole] + arguments_for(:all_of, is_no_float))
+  :call(:all_of, [is_whole] + flattened_arguments(:all_of, is_no_float))
 }
 
 // Where the expression picks one of two operands, that one decides.
@@ -120,5 +120,5 @@ fn is_same(sought: Term, member: Term, line: Int) -> Formula? {
   }
 
   // A spreadsheet's = would take 6.000000000000001 for 6.
-  equals(:infix(:subtract, sought.as_number(line), member.as_number(line)), 0)
+  equals(:infix(:subtract, sought.number_or_error(line), member.number_or_error(line)), 0)
 }

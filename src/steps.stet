@@ -216,7 +216,7 @@ fn Builder.settled_text_or_number(
     return Term { formula: @step_row(name, value.formula, line, edit flow), kind: value.kind }
   }
 
-  Term { formula: @step_row(name, value.as_number(line), line, edit flow), kind: :number }
+  Term { formula: @step_row(name, value.number_or_error(line), line, edit flow), kind: :number }
 }
 
 fn step(take value: Tracked, edit flow: Flow) -> Form {

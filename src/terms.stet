@@ -4,7 +4,7 @@ import ./calls
 import ./facts { facts_of }
 import ./fixed { fixed_value }
 import ./formula {
-  Formula, Operator, arguments_for, branch, can_fail, not_available, number, truth,
+  Formula, Operator, flattened_arguments, branch, can_fail, not_available, number, truth,
 }
 import ./kinds { Kind, kind_of, wrong_kind }
 import ./literals { value_of }
@@ -41,9 +41,12 @@ fn unchecked_term(expression: Expression, scope: Scope) -> Term fails Refusal {
   match expression.form {
     :literal(literal) => Term { formula: :constant(value_of(literal)), kind: kind_of(literal) }
     :variable(name) => reference(name, line, scope)
-    :negative(operand) => Term { formula: :negate(numeric(operand, scope)), kind: :number }
+    :negative(operand) => Term {
+      formula: :negate(arithmetic_operand(operand, scope)),
+      kind: :number,
+    }
     :arithmetic(operator, left, right) => {
-      formula = combine(operator, numeric(left, scope), numeric(right, scope))
+      formula = combine(operator, arithmetic_operand(left, scope), arithmetic_operand(right, scope))
       Term { formula, kind: :number }
     }
     :call(name, arguments) => Term { formula: call(name, arguments, line, scope), kind: :number }
@@ -82,17 +85,23 @@ pub fn condition(expression: Expression, scope: Scope) -> Formula fails Refusal 
   term(expression, scope).as_truth(expression.line)
 }
 
-fn numeric(expression: Expression, scope: Scope) -> Formula fails Refusal {
+// This may let a text through, so it's only for a formula that then gives an error, as arithmetic
+// does. Anywhere else, use `number_or_error`.
+fn arithmetic_operand(expression: Expression, scope: Scope) -> Formula fails Refusal {
   claim if succeeds {
     keeps_meaning(Term { formula: result, kind: :number }, expression, scope)
   }
 
-  // Arithmetic on a text is an error as it is.
   operand = term(expression, scope)
-  if operand.kind == :number_or_text { operand.formula } else { operand.as_number(expression.line) }
+  if operand.kind == :number_or_text {
+    operand.formula
+  } else {
+    operand.number_or_error(expression.line)
+  }
 }
 
-pub fn Term.as_number(self, line: Int) -> Formula {
+// TRUE and FALSE become 1 and 0, and a text that a changed key finds gives an error.
+pub fn Term.number_or_error(self, line: Int) -> Formula {
   match @kind {
     :number | :missing => @formula
     :truth => one_if(@formula)
@@ -109,7 +118,7 @@ fn one_if(test: Formula) -> Formula { branch(test, number(1.0), number(0.0)) }
 fn Term.as_truth(self, line: Int) -> Formula {
   match @kind {
     :number | :number_or_text | :number_or_truth =>
-      :infix(:not_equal, @as_number(line), number(0.0))
+      :infix(:not_equal, @number_or_error(line), number(0.0))
     :truth | :missing => @formula
     :text | :chart | :mixed => fail wrong_kind(:truth, @kind, line)
   }
@@ -117,28 +126,28 @@ fn Term.as_truth(self, line: Int) -> Formula {
 
 fn call(name: Str, arguments: [Expression], line: Int, scope: Scope) -> Formula fails Refusal {
   match (name, arguments) {
-    ("round", [x]) => calls.round_half_even(numeric(x, scope), 0)
+    ("round", [x]) => calls.round_half_even(arithmetic_operand(x, scope), 0)
     ("round", [x, decimals]) => {
-      (operand, fixed) = (numeric(x, scope), fixed_decimals(decimals, scope))
+      (operand, fixed) = (arithmetic_operand(x, scope), fixed_decimals(decimals, scope))
       if facts_of(decimals, scope).source.round_follows {
-        calls.round_half_even_following(operand, numeric(decimals, scope))
+        calls.round_half_even_following(operand, arithmetic_operand(decimals, scope))
       } else {
         calls.round_half_even(operand, fixed)
       }
     }
-    else => calls.call(name, arguments.map(argument => argument_for(name, argument, scope))) else {
-      given = arguments.size.with_noun("argument", "arguments")
-      fail Refusal { line, reason: "`{name}` with {given} has no spreadsheet form" }
-    }
-  }
-}
+    else => {
+      numbers = if name is "min" | "max" {
+        // MIN and MAX would pass over a text.
+        arguments.map(argument => term(argument, scope).number_or_error(argument.line))
+      } else {
+        arguments.map(argument => arithmetic_operand(argument, scope))
+      }
 
-// MIN and MAX would pass over a text.
-fn argument_for(name: Str, argument: Expression, scope: Scope) -> Formula fails Refusal {
-  if name is "min" | "max" {
-    term(argument, scope).as_number(argument.line)
-  } else {
-    numeric(argument, scope)
+      calls.call(name, numbers) else {
+        given = arguments.size.with_noun("argument", "arguments")
+        fail Refusal { line, reason: "`{name}` with {given} has no spreadsheet form" }
+      }
+    }
   }
 }
 
@@ -178,8 +187,10 @@ fn connect(logic: Logic, take left: Formula, take right: Formula, scope: Scope) 
   match logic {
     :both if needs_if => branch(left, right, truth(false))
     :either if needs_if => branch(left, truth(true), right)
-    :both => :call(:all_of, arguments_for(:all_of, left) + arguments_for(:all_of, right))
-    :either => :call(:any_of, arguments_for(:any_of, left) + arguments_for(:any_of, right))
+    :both =>
+      :call(:all_of, flattened_arguments(:all_of, left) + flattened_arguments(:all_of, right))
+    :either =>
+      :call(:any_of, flattened_arguments(:any_of, left) + flattened_arguments(:any_of, right))
   }
 }
 
@@ -214,7 +225,7 @@ fn among(item: Expression, group: [Expression], scope: Scope) -> Formula fails R
 
 fn compare(comparison: Comparison, left: Term, right: Term, line: Int) -> Formula {
   if left.kind.merged(right.kind) != :text {
-    return :infix(operator_for(comparison), left.as_number(line), right.as_number(line))
+    return :infix(operator_for(comparison), left.number_or_error(line), right.number_or_error(line))
   }
 
   // A spreadsheet's = ignores case, and its < goes by the user's language.
