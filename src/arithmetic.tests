@@ -1,6 +1,6 @@
 import ./calculate { Working, calculate }
-import ./helpers { translated, verdict }
 import ./sheet { Sheet }
+import ./support { translated, verdict }
 
 const division = "def f(a, b): return a // b, a % b"
 

@@ -1,4 +1,4 @@
-import ./helpers { cells, refusal, retyped, shown, translated, verdict }
+import ./support { cells, refusal, retyped, shown, translated, verdict }
 
 fn returning(expression: Str) -> Text { "import math\ndef f(a):\n  return {expression}" }
 

@@ -1,6 +1,6 @@
 // Changes a figure in the printed sheet, and compares that with a script which has the new figure.
 import ./compare { compare }
-import ./helpers { cells, retyped, shown, verdict }
+import ./support { cells, retyped, shown, verdict }
 
 // The constants have a ? for the figure, whose cell has the label. The statements give it to `n`.
 data Figure { constants: Text, label: Text, statements: Text }

@@ -1,5 +1,5 @@
-import ./helpers { refusal, translated, verdict }
 import ./python { Refusal }
+import ./support { refusal, translated, verdict }
 
 test "a sheet agrees with its function" {
   source = "def f(a, *, b, season):\n  return a / b, season"

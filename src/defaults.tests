@@ -1,4 +1,4 @@
-import ./helpers { cells, refusal, translated, verdict }
+import ./support { cells, refusal, translated, verdict }
 
 test "a parameter's row holds its default's formula, as if that had been passed" {
   source = """

@@ -1,4 +1,4 @@
-import ./helpers { refusal, verdict }
+import ./support { refusal, verdict }
 
 // The result is the last value of the range, so it shows what the bound was taken to be.
 fn counting_to(bound: Str) -> Text {

@@ -1,4 +1,4 @@
-import ./helpers { cells, refusal, translated, verdict }
+import ./support { cells, refusal, translated, verdict }
 
 test "a call has a row for each parameter, in order, and then the body's" {
   source = """

@@ -1,6 +1,6 @@
 import ./compare { compare }
 import ./python { Literal }
-import ./helpers { cells, refusal, retyped, shown, translated, verdict }
+import ./support { cells, refusal, retyped, shown, translated, verdict }
 
 test "each of a chart's values has one cell, which a fixed lookup reads" {
   source = """

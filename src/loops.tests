@@ -1,5 +1,5 @@
-import ./helpers { cells, refusal, retyped, shown, translated, verdict }
 import ./python { Literal }
+import ./support { cells, refusal, retyped, shown, translated, verdict }
 
 test "a loop unpacks each row of a chart" {
   source = """

@@ -8,7 +8,7 @@ fn expect_run(script: Str, ponds: Str, check: fn(CommandResult), options: Str = 
   })
 }
 
-fn refusal(message: Str) -> CommandResult {
+fn refused_run(message: Str) -> CommandResult {
   CommandResult { exit_code: 2, stderr: "feedsheet: {message}\n" }
 }
 
@@ -86,7 +86,7 @@ test "one pond among hundreds decides the exit code, wherever it is" with scenar
 test "if Python gives no answer for a pond, no sheet is printed" with scenarios {
   Python.run.answer_next(each(:timed_out, :malformed))
   expect_run(daily, "pond,kg\nNorth,10\nSouth,14\n", ran => {
-    expect ran == refusal("North: Python crashed, or took over a minute to run the script")
+    expect ran == refused_run("North: Python crashed, or took over a minute to run the script")
   })
 }
 
@@ -149,7 +149,7 @@ table Mistake | script: Str                    | ponds: Str | message: Str {
 
 test "a refusal names the file and the line, and prints no sheet" with scenarios {
   mistake = each(Mistake.all)
-  expect_run(mistake.script, mistake.ponds, ran => { expect ran == refusal(mistake.message) })
+  expect_run(mistake.script, mistake.ponds, ran => { expect ran == refused_run(mistake.message) })
 }
 
 test "a misspelled column is refused, though its input has a default" with scenarios {
@@ -159,7 +159,7 @@ test "a misspelled column is refused, though its input has a default" with scena
     """
   ponds = "pond,kg,rtae\nNorth,600,0.02\n"
   expect_run(script, ponds, options: "--tabs", check: ran => {
-    expect ran == refusal("ponds.csv: line 1: the function has no input named `rtae`")
+    expect ran == refused_run("ponds.csv: line 1: the function has no input named `rtae`")
   })
 }
 
@@ -176,7 +176,7 @@ test "--function chooses among several" with scenarios {
 
 test "a missing file is reported" with scenarios {
   scenarios.run(main, autostart: false, () => {
-    expect run_command("feed.py ponds.csv") == refusal("feed.py: no such file or folder")
+    expect run_command("feed.py ponds.csv") == refused_run("feed.py: no such file or folder")
   })
 }
 
@@ -726,7 +726,7 @@ test "an input's default is refused with its line if it's a whole chart" with sc
     """
   reason = "the default for `rates` can't be used: a whole chart doesn't fit in one cell"
   expect_run(script, "kg,month\n600,2\n", ran => {
-    expect ran == refusal("feed.py: line 4: {reason}")
+    expect ran == refused_run("feed.py: line 4: {reason}")
   })
 }
 
@@ -789,7 +789,7 @@ test "a default's kind has to match the other ponds'" with scenarios {
     ("1,\n1,2\n1,TRUE", "4: `rate` is true or false here, but a number in pond 1"),
   )
   expect_run(by_rate, "kg,rate\n{rows}", ran => {
-    expect ran == refusal("ponds.csv: line {message}")
+    expect ran == refused_run("ponds.csv: line {message}")
   })
 }
 
@@ -847,7 +847,7 @@ test "a number can't be looked for among texts that a pond would give as numbers
   )
   expect_run(script, "pond,kg,protein\nNorth,600,{protein}\n", ran => {
     reason = "a number can't match the chart's text \"28\", so write such texts as numbers"
-    expect ran == refusal("feed.py: line {line}: {reason}")
+    expect ran == refused_run("feed.py: line {line}: {reason}")
   })
 }
 

@@ -1,7 +1,7 @@
 import ./compare { compare }
-import ./helpers { cells, refusal, translated, verdict }
 import ./ponds { read_ponds }
 import ./python { Literal, Python, Refusal }
+import ./support { cells, refusal, translated, verdict }
 import ./translate { translate }
 
 const sample_charts = """

@@ -1,6 +1,6 @@
 // Tries each way for an item to be missing, with each way to hand it on and each way to use it.
 import ./compare { compare }
-import ./helpers { cells, retyped, shown, translated, verdict }
+import ./support { cells, retyped, shown, translated, verdict }
 
 const constants = """
   L = [1, 0, 1]

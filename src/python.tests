@@ -1,4 +1,5 @@
-fn refusal(source: Str) -> Text {
+// This only reads the script, and doesn't translate it.
+fn reading_refusal(source: Str) -> Text {
   _ = Python.read(source, none) catch Refusal(refused) { return "{refused.line}: {refused.reason}" }
   "accepted"
 }
@@ -63,21 +64,25 @@ test "a statement with no spreadsheet form is refused with its line" {
     "break",
     "x = 1\0",
   )
-  expect refusal("def f(x):\n  x = 1\n  {statement}\n  return x\n").starts_with("3: ")
+  expect reading_refusal("def f(x):\n  x = 1\n  {statement}\n  return x\n").starts_with("3: ")
 }
 
 test "a refusal says what's wrong, on the line where it is" {
-  expect refusal("def f(x):\n  return (1 +\n    x.y)") == "3: `x.y` has no spreadsheet form"
-  expect refusal("def f(x,\n  *more): return x").starts_with("2: `more` stands for any number")
-  expect refusal("def f(x, x): return x").starts_with("1: this isn't valid Python: duplicate")
-  expect refusal("\n@cache\ndef f(x): return x") == "2: a decorator has no spreadsheet form"
-  expect refusal("def f(x): return x\nprint(f(1))").starts_with("2: `print(f(1))` is outside")
-  expect refusal("import numpy\ndef f(x): return x").starts_with("1: `numpy` isn't part of Python")
+  expect reading_refusal("def f(x):\n  return (1 +\n    x.y)") == "3: `x.y` has no spreadsheet form"
+  expect reading_refusal("def f(x,\n  *more): return x")
+    .starts_with("2: `more` stands for any number")
+  expect reading_refusal("def f(x, x): return x")
+    .starts_with("1: this isn't valid Python: duplicate")
+  expect reading_refusal("\n@cache\ndef f(x): return x") == "2: a decorator has no spreadsheet form"
+  expect reading_refusal("def f(x): return x\nprint(f(1))")
+    .starts_with("2: `print(f(1))` is outside")
+  expect reading_refusal("import numpy\ndef f(x): return x")
+    .starts_with("1: `numpy` isn't part of Python")
 }
 
 test "a statement that can't even be quoted is refused with its line" {
   statement = each("print(0x{"f".repeat(5000)})", "print(f'\\ud800\{x}')", "x = '\\ud800'")
-  expect refusal("def f(x):\n  {statement}").starts_with("2: ")
+  expect reading_refusal("def f(x):\n  {statement}").starts_with("2: ")
 }
 
 test "a damaged script is read or refused" (position: u16, byte: u8) {
@@ -107,7 +112,7 @@ test "a constant can't be changed from a default or an annotation" {
     "def f(a) -> (RATE := 5): return RATE",
     "N: (RATE := 5) = 1\ndef f(a): return RATE",
   )
-  expect refusal("RATE = 1\n{rest}") == "2: `(RATE := 5)` has no spreadsheet form"
+  expect reading_refusal("RATE = 1\n{rest}") == "2: `(RATE := 5)` has no spreadsheet form"
 }
 
 test "a constant can't be changed from another function's heading" {
@@ -118,7 +123,7 @@ test "a constant can't be changed from another function's heading" {
 
 test "lines are counted as Python counts them, whatever ends them" {
   lines = ["def f(x):", "  x = 1", each("\0", "  x = \0", "  del x"), "  return x"]
-  expect refusal(lines.join(each("\n", "\r\n", "\r"))).starts_with("3: ")
+  expect reading_refusal(lines.join(each("\n", "\r\n", "\r"))).starts_with("3: ")
 }
 
 test "only the real test for the main program is passed over" {
@@ -128,7 +133,7 @@ test "only the real test for the main program is passed over" {
     "if __name__ == 'script': N = 2",
     "if N == '__main__': N = 2",
   )
-  expect refusal("N = 1\n{guard}\ndef f(a): return N").starts_with("2: ")
+  expect reading_refusal("N = 1\n{guard}\ndef f(a): return N").starts_with("2: ")
 }
 
 test "only constants, functions and Python's own imports may be outside the function" {
@@ -140,7 +145,7 @@ test "only constants, functions and Python's own imports may be outside the func
     "for N in [2]: pass",
     "del N",
   )
-  expect refusal("N = 1\n{outside}\ndef f(a): return N").starts_with("2: ")
+  expect reading_refusal("N = 1\n{outside}\ndef f(a): return N").starts_with("2: ")
 }
 
 test "a script is refused if it changes a constant where the sheet can't see" {

@@ -1,4 +1,4 @@
-import ./helpers { refusal, translated, verdict }
+import ./support { refusal, translated, verdict }
 
 // a is B2, b is B3, season is B4 and is_cold is B5.
 fn returning(expression: Str) -> Text { "def f(a, b, season, is_cold):\n  return {expression}" }

@@ -1,4 +1,4 @@
-import ./helpers { cells, refusal, translated, verdict }
+import ./support { cells, refusal, translated, verdict }
 
 test "each assignment gets a cell, and a changed input keeps its own" {
   source = """

@@ -1,3 +1,4 @@
+// What the tests share: ways to translate a script, change its sheet and see what that gives.
 import ./calculate { calculate }
 import ./compare { Verdict, compare }
 import ./formula { Value, address }
