@@ -21,7 +21,7 @@ const largest = 999_999_999_999_999
 
 type Large = Int where -largest <= it <= largest
 
-test "they agree for large numbers too" (a: Large, b: Large) {
+test "division and remainders agree with Python for large numbers" (a: Large, b: Large) {
   if b != 0 {
     expect verdict(division, [:whole(a), :whole(b)]) is :agrees(_)
   }
@@ -33,7 +33,7 @@ test "a quotient that's barely short of a whole number isn't rounded up" {
   expect verdict(division, [:whole(a), :whole(b)]) is :agrees(_)
 }
 
-test "nor is one that has 15 digits before the point" {
+test "a quotient that has 15 digits before the point isn't rounded up" {
   expect verdict("def f(a): return a // 3", [:whole(999_999_999_999_998)])
     == :agrees("result = 333333333333332")
 }
@@ -65,7 +65,7 @@ test "whole numbers of every length divide exactly" (a: Large, b: Large) {
 }
 
 // Here the quotient times the divisor can have a 16th digit, which a cell loses.
-test "so do the very largest" {
+test "the largest whole numbers divide exactly" {
   sheet = translated(division).sheet
   for divisor in 1..=100 {
     for below in 0..=divisor { expect_exact(sheet, largest - below, divisor) }
@@ -98,7 +98,7 @@ test "any number of full bags adds back to the stock" (drawn: Hundredths) {
 type Digits = Int where 1 <= it <= largest
 type Decimals = Int where 0 <= it <= 20
 
-test "so do fractions of any size" (a: Digits, b: Digits, decimals: Decimals) {
+test "fractions of any size divide and add back" (a: Digits, b: Digits, decimals: Decimals) {
   sheet = translated(division).sheet
   for divisor_decimals in 0..=20 {
     expect_adds_back(sheet, F64.from_decimal(a, -decimals), F64.from_decimal(b, -divisor_decimals))

@@ -73,12 +73,12 @@ test "no number makes rounding panic" (x: F64, decimals: i16) {
   if x.is_finite() { _ = call(:round, [x, F64(decimals)]) }
 }
 
-test "nor does the largest number, which is too large once it's rounded to 15 digits" {
+test "the largest number is too large once it's rounded to 15 digits, and causes no panic" {
   expect call(:round, [F64.max_value(), 0.0]) == :error(:bad_number)
 }
 
 // If one of these went by Python's digits, a pond would agree that a real sheet gets wrong.
-test "every comparison and every way of rounding goes by those 15 digits" {
+test "every comparison and every way of rounding goes by 15 digits" {
   (a, b) = each((0.1 + 0.2, 0.3), (0.3, 0.1 + 0.2))
   for operator in [Operator.equal, :not_equal, :less, :at_most, :greater, :at_least] {
     expect outcome_of(:infix(operator, number(a), number(b)), [], :first)
@@ -124,7 +124,7 @@ test "the second working takes a sum as 0 if its sides cancel at 15 digits" {
   expect in_both(:infix(:add, number(-b), number(a))) == expected
 }
 
-test "and a remainder if its quotient is whole at 15 digits" {
+test "the second working takes a remainder as 0 if its quotient is whole at 15 digits" {
   (x, divisor, first, second) = each(
     (1.0, 0.1, 0.099_999_999_999_999_95, 0.0),
     (-1.0, -0.1, -0.099_999_999_999_999_95, 0.0),

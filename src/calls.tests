@@ -19,7 +19,7 @@ test "an exact half is rounded to the even neighbor" {
   for a in -200..=200 { expect verdict(source, [:whole(a)]) is :agrees(_) }
 }
 
-test "so is a half of ten, a hundred or any higher power" {
+test "a half of ten, a hundred or any higher power is rounded to the even neighbor" {
   for decimals in 1..=13 {
     for halves in -9..=9 {
       a = halves * 10.pow(decimals) / 2
@@ -65,7 +65,7 @@ test "a function is known by what it is, and not by its name" {
   expect refusal(source).starts_with("2: ")
 }
 
-test "any other call is refused" {
+test "a call with no spreadsheet form is refused" {
   expect refusal(returning("math.sin(a)"))
     == "3: `math.sin` with 1 argument has no spreadsheet form"
   call = each(
@@ -81,14 +81,14 @@ test "any other call is refused" {
   expect refusal(returning(call)).starts_with("3: ")
 }
 
-test "decimals that are looked up follow the chart's cell" {
+test "round follows decimals that are looked up in a chart" {
   decimals = each(-2..=3)
   source = "P = \{'kg': {decimals}}\ndef f(a): return round(a / 16, P['kg']), round(a * 5, P['kg'])"
   expect cells(source).contains("ROUND(B4,B3)")
   for a in -50..=50 { expect verdict(source, [:whole(a)]) is :agrees(_) }
 }
 
-test "so do decimals that are unpacked from a chart" {
+test "round follows decimals that are unpacked from a chart" {
   source = """
     FEEDS = [(0.0312, 0), (0.0234, 1)]
     def plan(kg):

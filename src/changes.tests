@@ -64,7 +64,7 @@ test "a loop's variable follows any change that leaves the number of passes alon
   expect_follows(each(in_charts + in_defaults), use, each(2, 7, -3))
 }
 
-test "so do the decimals that it gives to round" {
+test "round follows decimals that come from a range whose start is changed" {
   use = "for decimals in range(n, n + 2): total += round(a * 0.03123, decimals)"
   expect_follows(each(in_charts + in_defaults), use, each(2, 0, -1))
 }
@@ -76,7 +76,7 @@ test "a loop keeps its plain numbers if only its stop has a cell" {
   expect cells(source.replace("?", "N, 4")).lines()[3..5] == ["B6 week =B3", "B7 week =B3+1"]
 }
 
-test "any other use of a chart's value follows it too, unless it's a loop's length or an index" {
+test "a changed chart's value is followed wherever it isn't a loop's length or an index" {
   use = each(
     "total = round(a * 0.03123, n)",
     "total = 1 + round(a * 0.03123, 1 - n)",
@@ -140,7 +140,7 @@ test "a changed key may find a number in place of true or false, or the reverse"
   expect with_new_key(keyed_script(each(keyed), before, after, use)) == "agrees"
 }
 
-test "if it finds anything else, it gives the script's result or an error" {
+test "a changed key that finds a text or a chart gives the script's result or an error" {
   (before, after) = each(("40", "'lots'"), ("False", "'lots'"), ("40", "ROW"), ("False", "ROW"))
   use = each(number_uses)
 
@@ -151,17 +151,17 @@ test "if it finds anything else, it gives the script's result or an error" {
   expect outcome == "agrees" or outcome.starts_with("#")
 }
 
-test "a value that's only returned may be a text too" {
+test "a changed key may find a text or stop finding one, if its value is only returned" {
   (before, after) = each(("40", "'lots'"), ("'lots'", "False"))
   expect with_new_key(keyed_script(each(keyed), before, after, "return x")) == "agrees"
 }
 
-test "a value that it finds in place of a chart gives an error" {
+test "a changed key that finds a value in place of a chart gives an error" {
   use = each("return x[0]", "return len(x)", "for y in x: a += 1\n  return a")
   expect with_new_key(keyed_script(each(keyed), "ROW", each("2", "3", "'lots'"), use)) == "#N/A"
 }
 
-test "so does a row that's too long to unpack" {
+test "a changed key that finds a row that's too long to unpack gives an error" {
   template = keyed_script(keyed[0], "(1, 2)", "(3, 4, 5)", "y, z = x\n  return y + z")
   expect with_new_key(template) == "#N/A"
 }
@@ -172,7 +172,7 @@ test "a corrected key's value is used as the kind that it is" {
   expect with_new_key(template) == "agrees"
 }
 
-test "a chart that holds such a value can still be added up" {
+test "a tuple can still be added up if a changed key puts true in it" {
   template = keyed_script(keyed[0], "40", "True", "for pair in zip([x], [2]): return sum(pair)")
   expect with_new_key(template) == "agrees"
 }

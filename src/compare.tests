@@ -149,7 +149,7 @@ test "whatever a script does as it loads, it's refused or the sheet has its cons
   expect compare(source, "f", translation, []) is :agrees(_)
 }
 
-test "a default can still be worked out by arithmetic" {
+test "a default with only arithmetic or harmless calls isn't refused" {
   default = each("RATE", "RATE * 2", "float('inf')", "round(RATE, 1)", "max(T)", "math.sqrt(2)")
   source = "import math\nRATE = 1\nT = [1, 2]\ndef f(a={default}): return a + RATE"
   expect verdict(source, [:whole(1)]) is :agrees(_)
@@ -217,7 +217,7 @@ test "a pond that varies is reported at the first cell where the workings part" 
     == :differs("spreadsheets vary here: B4, left, may be 5.551115123125783E-17 or 0")
 }
 
-test "that cell may have an error in the second working" {
+test "the cell where the workings part may have an error in the second" {
   expect verdict("def f(a): return 1 / (a + 0.2 - 0.3) > 0", [:real(0.1)])
     == :differs("spreadsheets vary here: B3, result, may be TRUE or #DIV/0!")
 }

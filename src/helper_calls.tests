@@ -155,7 +155,7 @@ test "arguments that don't fit are refused at the call's line" {
   expect refusal(source.replace("?", misfit)).starts_with("5: `g` ")
 }
 
-test "so is a call outside any function, or to one that's under way" {
+test "a call outside any function, or to one that's under way, is refused at its line" {
   expect refusal("def g(): return 1\nN = g()\ndef f(a): return a")
     == "2: `g` can be called only from a function"
   again = each("g(a)", "h(a)", "f(a)")
@@ -240,7 +240,7 @@ test "a call that's assigned to several names is made once" {
     == "B2 g: result =1\nB3 x =B2\nB4 y =B2\nB5 result =B3"
 }
 
-test "any other use of a tuple is refused, and so is a helper's dict" {
+test "a helper's tuple is refused unless it's unpacked or returned, and its dict always is" {
   statement = each(
     "a, b = a",
     "a, b, c = split(a, b)",
@@ -261,7 +261,7 @@ test "any other use of a tuple is refused, and so is a helper's dict" {
   expect refusal(source).starts_with("6: ")
 }
 
-test "so is one that nests too deeply in all" {
+test "a chain of helpers is refused if its expressions nest too deeply in all" {
   var source = "def f(a): return g1(a)\ndef g200(a): return a\n"
   for n in 1..200 {
     source.add("def g{n}(a): return {"-".repeat(100)}g{n + 1}(a)\n")

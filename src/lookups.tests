@@ -130,7 +130,7 @@ test "an index may differ from pond to pond" {
   ]
 }
 
-test "so may a key" {
+test "a dict's key may differ from pond to pond" {
   expect cells("D = \{'a': 1, 'b': 2}\ndef f(season): return D[season]").lines()[2..] == [
     "B5 place of D[season] =IF(EXACT(B2,\"a\"),1,IF(EXACT(B2,\"b\"),2,0))",
     "B6 value of D[season] =IF(B5=0,NA(),INDEX(B3:B4,B5))",
@@ -219,7 +219,7 @@ test "a pond can look up a list of 366 items, at any level" {
   expect compare(source, "f", translation, [:whole(366), :whole(1)]) is :both_fail(_)
 }
 
-test "or a dict of 100, however long its keys" {
+test "a pond can look up a dict of 100 items, however long its keys" {
   stem = each("k", "\"".repeat(253))
   source = "D = \{{listed(100, n => "'{stem}{n}': {n}")}}\ndef f(season): return season != '' and D[season]"
   translation = translated(source)

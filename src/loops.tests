@@ -105,7 +105,7 @@ test "a looked-up row can be unpacked" {
   expect verdict(source, [:whole(each(-2..=2))]) is :agrees(_)
 }
 
-test "any other loop is refused" {
+test "a loop is refused if its heading has no spreadsheet form, or its rows don't unpack" {
   heading = each(
     "x, y in L",
     "x, y in R",
@@ -136,7 +136,7 @@ test "a loop's heading of any depth is translated, or refused with its line" {
   expect outcome == "accepted" or outcome.starts_with("10: ")
 }
 
-test "the weeks follow a new start" {
+test "a loop's weeks follow a change to the default that starts its range" {
   source = """
     START = 3
     def feed(kg, start=START):

@@ -199,7 +199,7 @@ test "a remainder that a spreadsheet may take as 0 differs" with scenarios {
   })
 }
 
-test "it agrees if it's nearly 0 anyway, or comes from whole numbers" with scenarios {
+test "a remainder agrees if it's nearly 0 anyway, or comes from whole numbers" with scenarios {
   ponds = "stock,bag\n113.5,22.7\n70,22.7\n999999999999998,3\n"
   expect_run(loose, ponds, ran => { expect ran.exit_code == 0 })
 }
@@ -215,7 +215,7 @@ test "a difference that a spreadsheet may take as 0 differs if it matters" with 
   })
 }
 
-test "and agrees if it doesn't" with scenarios {
+test "a difference that a spreadsheet may take as 0 agrees if that doesn't matter" with scenarios {
   expect_run("{feeding}  return left", all_fed, ran => {
     expect ran.exit_code == 0 and ran.stderr == "pond 1 agrees: result = -2.7755575615628914E-17\n"
   })
@@ -292,7 +292,7 @@ test "an import that can't be loaded is refused" with scenarios {
   })
 }
 
-test "it's ignored in the main block" with scenarios {
+test "an import that can't be loaded is ignored in the main block" with scenarios {
   script = """
     def feed(kg):
         return kg * 2
@@ -738,7 +738,7 @@ const untranslatable: List<Text> = [
   "'{"x".repeat(256)}'",
 ]
 
-test "so is one that can't be translated, if any pond needs it" with scenarios {
+test "an input's default that can't be translated is refused, if any pond needs it" with scenarios {
   script = "'A day.'\nRATE = 0.03\ndef feed(kg, rate={each(untranslatable)}):\n  return kg * rate"
   expect_run(script, each("kg\n600\n", "kg,rate\n600,0.02\n400,\n"), ran => {
     expect ran.exit_code == 2 and ran.stdout == ""
@@ -793,7 +793,7 @@ test "a default's kind has to match the other ponds'" with scenarios {
   })
 }
 
-test "one of several kinds goes with any, and like such a constant can only be returned"
+test "a default of several kinds goes with any pond's kind, and can only be returned"
     with scenarios {
   start = "N = 0\ndef f(a, b=N or 'none'):\n"
   ponds = each("a,b\n1,\n1,2\n", "a,b\n1,2\n1,\n")
@@ -851,7 +851,7 @@ test "a number can't be looked for among texts that a pond would give as numbers
   })
 }
 
-test "a default that's such a text is found, if every pond takes it" with scenarios {
+test "a default that's a numeral finds its text key, if every pond takes it" with scenarios {
   script =
     "FCR = \{'28': 1.8, '32': 1.6}\ndef plan(kg, protein='32'): return kg / FCR.get(protein, 2)"
   expect_run(script, "pond,kg,protein\nNorth,600,\n", ran => {

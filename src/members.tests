@@ -67,19 +67,19 @@ test "len, sum, min and max are Python's" {
   expect_same_as_python("b > 0 and {function}({chart})")
 }
 
-test "they follow the chart's cells" {
+test "sum reads a chart's cells, and len is a plain number" {
   expect cells("L = [1, 2]\ndef f(): return sum(L) / len(L) + round(len(L))").lines()[2..]
     == ["B4 sum(L) =SUM(B2:B3)", "B5 result =B4/2+IF(MOD(2,1)=0.5,2*ROUND(2/2,0),ROUND(2,0))"]
 }
 
-test "they can bound a loop, if they're the same for every pond" {
+test "len, sum, min and max can bound a loop, if they're the same for every pond" {
   source = "L = [1, 3]\nC = [(1, 2), (3, 4)]\nR = [L, [1]]\ndef f(a):\n  for n in range(?): a += n\n  return a"
   bound = each("sum(L)", "min(L)", "max(L)", "len(C[a])", "len(R[1])")
   expect verdict(source.replace("?", bound), [:whole(1)]) is :agrees(_)
   expect refusal(source.replace("?", each("len(R[a])", "sum(C[a])"))).starts_with("5: a range")
 }
 
-test "anything else about a chart is refused" {
+test "a search, a summary or a method of a chart is refused if it has no spreadsheet form" {
   expression = each(
     "sum(W)",
     "max(T)",
@@ -147,7 +147,7 @@ test "a pond that spells a chart's text finds it, or else the script is refused"
   }
 }
 
-test "any number is refused there, but not where such a text isn't searched" {
+test "a number is refused among a chart's numerals, but only where those are searched" {
   start = "T = \{'32': 1}\nN = \{0: '32'}\nL = ['32']\ndef f(a, season, is_cold):\n  return "
   refused = each("T[32]", "a and T[32]", "T.get(a / 2, 0)", "32 in L", "T['32'] in N.values()")
   expect refusal(start + refused).starts_with("5: a number can't match")

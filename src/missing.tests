@@ -78,7 +78,7 @@ const chart_uses: List<Text> = [
   "n = 0\nfor x in row: n += 1\ntotal += same(n)",
 ]
 
-test "or a chart that's missing" {
+test "a result shows an error if it needs a chart that's missing" {
   chart = each("ROWS[a]", "ONE[a]", "TABLES[a]", "ROWS[9]", "ROWS[L[9]]", "PLANS[USUAL['wrong']]")
   handing_on = each(
     "row = ?",
@@ -91,12 +91,12 @@ test "or a chart that's missing" {
   expect_no_figure_where_it_stops(script([handing_on.replace("?", chart), each(chart_uses)]))
 }
 
-test "or one whose length differs from pond to pond" {
+test "a result shows an error if it loops over a missing chart whose length differs by pond" {
   use = each(chart_uses.filter(each => each.contains("for x") or each.contains("for n")))
   expect_no_figure_where_it_stops(script(["row = RAGGED[a]", use]))
 }
 
-test "or one that goes missing when the manager changes its key" {
+test "a result shows an error if its chart goes missing when the manager changes a key" {
   source = script(["row = PLANS[USUAL['right']]", each(chart_uses)])
   expect verdict(source, [:whole(0)]) is :agrees(_)
   expect shown(retyped(source, "USUAL['right']", :text("Dry")), "result", [:whole(0)]) == "#N/A"

@@ -8,7 +8,7 @@ fn written(expression: Str) -> Text {
   sheet.cells[sheet.cells.size - 1].formula.written()
 }
 
-test "arithmetic" {
+test "each arithmetic operator has its formula" {
   expect written("(a + b) * 2.5 - a / -4") == "=(B2+B3)*2.5-B2/-4"
   expect written("a // b") == "=ROUND((B2-MOD(B2,B3))/B3,0)"
   expect written("a // (b * 2)") == "=ROUND((B2-MOD(B2,B3*2))/(B3*2),0)"
@@ -22,7 +22,7 @@ test "true and false count as 1 and 0, but text isn't a number" {
   expect refusal(returning("season * 2")) == "2: a number is needed here, but this is text"
 }
 
-test "comparisons" {
+test "a comparison, a chain of them and `in` each have their formula" {
   expect written("a <= b + 1") == "=B2<=B3+1"
   expect written("0 < a <= b != 9") == "=AND(0<B2,B2<=B3,B3<>9)"
   expect written("(a > b) == is_cold") == "=IF(B2>B3,1,0)=IF(B5,1,0)"

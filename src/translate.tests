@@ -238,7 +238,7 @@ test "a list of constants has a cell for each item" {
   expect verdict(source, [:whole(1)]) is :agrees(_)
 }
 
-test "any other use of a list is refused" {
+test "a list is refused if it's sliced, changed, returned, hidden or indexed past its end" {
   rest = each(
     "def f(a): return L[2]",
     "def f(a): return L[-3]",
@@ -405,7 +405,7 @@ test "an annotation changes nothing in the sheet, wherever it is" {
   expect cells(parts[..at].join("") + annotation + parts[at..].join("")) == cells(parts.join(""))
 }
 
-test "nor does one that has no value" {
+test "an annotation that has no value changes nothing in the sheet" {
   (list, function) = ("L = [1, 2]\n", "def f(a): return L[0]")
   source = each("L: list\n{list}{function}", "{list}L: list\n{function}")
   expect cells(source) == cells(list + function)
