@@ -1,4 +1,4 @@
-import ./support { cells, refusal, retyped, shown, translated, verdict }
+import ./support { cells, refusal, verdict }
 
 fn returning(expression: Str) -> Text { "import math\ndef f(a):\n  return {expression}" }
 
@@ -79,28 +79,4 @@ test "a call with no spreadsheet form is refused" {
     "int('1')",
   )
   expect refusal(returning(call)).starts_with("3: ")
-}
-
-test "round follows decimals that are looked up in a chart" {
-  decimals = each(-2..=3)
-  source = "P = \{'kg': {decimals}}\ndef f(a): return round(a / 16, P['kg']), round(a * 5, P['kg'])"
-  expect cells(source).contains("ROUND(B4,B3)")
-  for a in -50..=50 { expect verdict(source, [:whole(a)]) is :agrees(_) }
-}
-
-test "round follows decimals that are unpacked from a chart" {
-  source = """
-    FEEDS = [(0.0312, 0), (0.0234, 1)]
-    def plan(kg):
-        total = 0
-        for rate, decimals in FEEDS:
-            total += round(kg * rate, decimals)
-        return total
-    """
-  expect shown(translated(source), "result", [:whole(617)]) == "33.4"
-  expect shown(retyped(source, "FEEDS[0][1]", :number(2.0)), "result", [:whole(617)]) == "33.65"
-
-  no_loop =
-    "ROW = (0.0312, 0)\ndef f(kg):\n  rate, decimals = ROW\n  return round(kg * rate, decimals)"
-  expect shown(retyped(no_loop, "ROW[1]", :number(2.0)), "result", [:whole(617)]) == "19.25"
 }

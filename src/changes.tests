@@ -1,6 +1,6 @@
 // Changes a figure in the printed sheet, and compares that with a script which has the new figure.
 import ./compare { compare }
-import ./support { cells, retyped, shown, verdict }
+import ./support { cells, retyped, shown, translated, verdict }
 
 // The constants have a ? for the figure, whose cell has the label. The statements give it to `n`.
 data Figure { constants: Text, label: Text, statements: Text }
@@ -47,6 +47,21 @@ fn expect_follows(figure: Figure, use: Str, changed: Int) {
   expect compare(template.replace("?", "{changed}"), "f", translation, [:whole(617)]) is :agrees(_)
 }
 
+test "a loop's weeks follow a change to the default that starts its range" {
+  source = """
+    START = 3
+    def feed(kg, start=START):
+        total = 0
+        for week in range(start, start + 2):
+            total += kg * week
+        return total
+    def f(kg):
+        return feed(kg)
+    """
+  expect shown(translated(source), "result", [:whole(100)]) == "700"
+  expect shown(retyped(source, "START", :number(10.0)), "result", [:whole(100)]) == "2100"
+}
+
 test "a loop's variable follows any change that leaves the number of passes alone" {
   over = each(
     "range(n, n + 3)",
@@ -62,6 +77,30 @@ test "a loop's variable follows any change that leaves the number of passes alon
     "for week in {over}:\n  for day in range(week, week + 2): total = total * 10 + day",
   )
   expect_follows(each(in_charts + in_defaults), use, each(2, 7, -3))
+}
+
+test "round follows decimals that are looked up in a chart" {
+  decimals = each(-2..=3)
+  source = "P = \{'kg': {decimals}}\ndef f(a): return round(a / 16, P['kg']), round(a * 5, P['kg'])"
+  expect cells(source).contains("ROUND(B4,B3)")
+  for a in -50..=50 { expect verdict(source, [:whole(a)]) is :agrees(_) }
+}
+
+test "round follows decimals that are unpacked from a chart" {
+  source = """
+    FEEDS = [(0.0312, 0), (0.0234, 1)]
+    def plan(kg):
+        total = 0
+        for rate, decimals in FEEDS:
+            total += round(kg * rate, decimals)
+        return total
+    """
+  expect shown(translated(source), "result", [:whole(617)]) == "33.4"
+  expect shown(retyped(source, "FEEDS[0][1]", :number(2.0)), "result", [:whole(617)]) == "33.65"
+
+  no_loop =
+    "ROW = (0.0312, 0)\ndef f(kg):\n  rate, decimals = ROW\n  return round(kg * rate, decimals)"
+  expect shown(retyped(no_loop, "ROW[1]", :number(2.0)), "result", [:whole(617)]) == "19.25"
 }
 
 test "round follows decimals that come from a range whose start is changed" {
@@ -87,6 +126,17 @@ test "a changed chart's value is followed wherever it isn't a loop's length or a
     "for week, x in enumerate([a, a], n): total += week * x",
   )
   expect_follows(each(in_charts), use, each(2, 1, -1))
+}
+
+test "a number that a changed key finds isn't counted as 1" {
+  (chart, lookup) = each(
+    ("\{'sinking': 40}", "EXTRA.get(USUAL['fry'], False)"),
+    ("\{'crumble': False, 'sinking': 40}", "EXTRA[USUAL['fry']]"),
+  )
+  source = "USUAL = \{'fry': 'crumble'}\nEXTRA = {chart}\ndef f(kg): return kg + {lookup}"
+  expect shown(translated(source), "result", [:whole(1000)]) == "1000"
+  expect shown(retyped(source, "USUAL['fry']", :text("sinking")), "result", [:whole(1000)])
+    == "1040"
 }
 
 // Each gives `x` the value OLD, or NEW once KEY[0] has been changed.

@@ -193,6 +193,15 @@ test "a chain of helpers is refused where it's longer than Python allows" {
   expect refusal(source).starts_with(if length == 900 { "accepted" } else { "1000: " })
 }
 
+test "a chain of helpers is refused if its expressions nest too deeply in all" {
+  var source = "def f(a): return g1(a)\ndef g200(a): return a\n"
+  for n in 1..200 {
+    source.add("def g{n}(a): return {"-".repeat(100)}g{n + 1}(a)\n")
+  }
+
+  expect refusal(source).ends_with("nested too deeply, so split it into steps")
+}
+
 test "a helper's tuple is unpacked, or returned" {
   source = """
     def grow(kg): return kg * 2, kg + 1
@@ -259,13 +268,4 @@ test "a helper's tuple is refused unless it's unpacked or returned, and its dict
   )
   source = "{split}def named(a): return \{'a': a}\ndef f(a, b):\n  {statement}\n  return a"
   expect refusal(source).starts_with("6: ")
-}
-
-test "a chain of helpers is refused if its expressions nest too deeply in all" {
-  var source = "def f(a): return g1(a)\ndef g200(a): return a\n"
-  for n in 1..200 {
-    source.add("def g{n}(a): return {"-".repeat(100)}g{n + 1}(a)\n")
-  }
-
-  expect refusal(source).ends_with("nested too deeply, so split it into steps")
 }

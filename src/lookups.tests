@@ -1,6 +1,6 @@
 import ./compare { compare }
 import ./python { Literal }
-import ./support { cells, refusal, retyped, shown, translated, verdict }
+import ./support { cells, refusal, translated, verdict }
 
 test "each of a chart's values has one cell, which a fixed lookup reads" {
   source = """
@@ -253,61 +253,4 @@ test "a float is no index, even where it comes out whole" {
   source = "L = [5, 6, 7]\ndef g(a): return a // 5\ndef f(a):\n  n = -a // 5\n  return L[{index}]"
   a: Literal = each(:whole(0), :whole(2), :whole(7), :real(1.5), :real(7.5))
   expect verdict(source, [a]) is not :differs(_)
-}
-
-test "a stage that's missing picks no rate" {
-  source = """
-    STAGE = [0, 0, 2]
-    RATES = [0.05, 0.03, 0.01]
-    def plan(kg, weeks):
-        total = 0
-        for week in range(4):
-            if week < weeks:
-                total += kg * RATES[STAGE[week]]
-        return total
-    """
-  name = each("total", "result")
-  expect shown(translated(source), name, [:whole(1000), :whole(4)]) == "#N/A"
-  expect shown(translated(source), name, [:whole(1000), :whole(3)]) == "110"
-}
-
-test "a misspelled key gives a loop no length, and round no decimals" {
-  statement =
-    each("for week in range(WEEKS['Winter']): total += kg", "total = round(kg, WEEKS['Winter'])")
-  source = """
-    WEEKS = \{"winter": 3}
-    def plan(kg, is_cold):
-        total = 0
-        if is_cold:
-            {statement}
-        return total
-    """
-  name = each("total", "result")
-  expect shown(translated(source), name, [:whole(100), :truth(true)]) == "#N/A"
-  expect shown(translated(source), name, [:whole(100), :truth(false)]) == "0"
-}
-
-test "once a misspelled key is corrected in the sheet, it doesn't pick another stage's rate" {
-  source = """
-    STOCK = \{"nursery": "Fry"}
-    STAGE = \{"fry": 0, "grower": 2}
-    RATES = [0.05, 0.03, 0.01]
-    def plan(kg, is_cold):
-        return kg * RATES[STAGE[STOCK["nursery"]]] if is_cold else 0
-    """
-  pond: List<Literal> = [:whole(1000), :truth(true)]
-  expect shown(translated(source), "result", pond) == "#N/A"
-  expect shown(translated(source), "result", [:whole(1000), :truth(false)]) == "0"
-  expect shown(retyped(source, "STOCK['nursery']", :text("fry")), "result", pond) == "#N/A"
-}
-
-test "a number that a changed key finds isn't counted as 1" {
-  (chart, lookup) = each(
-    ("\{'sinking': 40}", "EXTRA.get(USUAL['fry'], False)"),
-    ("\{'crumble': False, 'sinking': 40}", "EXTRA[USUAL['fry']]"),
-  )
-  source = "USUAL = \{'fry': 'crumble'}\nEXTRA = {chart}\ndef f(kg): return kg + {lookup}"
-  expect shown(translated(source), "result", [:whole(1000)]) == "1000"
-  expect shown(retyped(source, "USUAL['fry']", :text("sinking")), "result", [:whole(1000)])
-    == "1040"
 }

@@ -1,5 +1,5 @@
 import ./python { Literal }
-import ./support { cells, refusal, retyped, shown, translated, verdict }
+import ./support { cells, refusal, verdict }
 
 test "a loop unpacks each row of a chart" {
   source = """
@@ -134,19 +134,4 @@ test "a loop's heading of any depth is translated, or refused with its line" {
     ("{before.repeat(depth)}L{after.repeat(depth)}", "{"(".repeat(depth)}x{",)".repeat(depth)}")
   outcome = refusal(looping(each("x in {over}", "{target} in L"), "1"))
   expect outcome == "accepted" or outcome.starts_with("10: ")
-}
-
-test "a loop's weeks follow a change to the default that starts its range" {
-  source = """
-    START = 3
-    def feed(kg, start=START):
-        total = 0
-        for week in range(start, start + 2):
-            total += kg * week
-        return total
-    def f(kg):
-        return feed(kg)
-    """
-  expect shown(translated(source), "result", [:whole(100)]) == "700"
-  expect shown(retyped(source, "START", :number(10.0)), "result", [:whole(100)]) == "2100"
 }

@@ -1,5 +1,6 @@
 // Tries each way for an item to be missing, with each way to hand it on and each way to use it.
 import ./compare { compare }
+import ./python { Literal }
 import ./support { cells, retyped, shown, translated, verdict }
 
 const constants = """
@@ -30,6 +31,38 @@ fn expect_no_figure_where_it_stops(source: Str) {
     expect compare(source, "f", translation, [:whole(a)]) is :agrees(_)
       or shown(translation, "result", [:whole(a)]) == "#N/A"
   }
+}
+
+test "a stage that's missing picks no rate" {
+  source = """
+    STAGE = [0, 0, 2]
+    RATES = [0.05, 0.03, 0.01]
+    def plan(kg, weeks):
+        total = 0
+        for week in range(4):
+            if week < weeks:
+                total += kg * RATES[STAGE[week]]
+        return total
+    """
+  name = each("total", "result")
+  expect shown(translated(source), name, [:whole(1000), :whole(4)]) == "#N/A"
+  expect shown(translated(source), name, [:whole(1000), :whole(3)]) == "110"
+}
+
+test "a misspelled key gives a loop no length, and round no decimals" {
+  statement =
+    each("for week in range(WEEKS['Winter']): total += kg", "total = round(kg, WEEKS['Winter'])")
+  source = """
+    WEEKS = \{"winter": 3}
+    def plan(kg, is_cold):
+        total = 0
+        if is_cold:
+            {statement}
+        return total
+    """
+  name = each("total", "result")
+  expect shown(translated(source), name, [:whole(100), :truth(true)]) == "#N/A"
+  expect shown(translated(source), name, [:whole(100), :truth(false)]) == "0"
 }
 
 test "a result shows an error if it needs a number that's missing" {
@@ -100,6 +133,20 @@ test "a result shows an error if its chart goes missing when the manager changes
   source = script(["row = PLANS[USUAL['right']]", each(chart_uses)])
   expect verdict(source, [:whole(0)]) is :agrees(_)
   expect shown(retyped(source, "USUAL['right']", :text("Dry")), "result", [:whole(0)]) == "#N/A"
+}
+
+test "once a misspelled key is corrected in the sheet, it doesn't pick another stage's rate" {
+  source = """
+    STOCK = \{"nursery": "Fry"}
+    STAGE = \{"fry": 0, "grower": 2}
+    RATES = [0.05, 0.03, 0.01]
+    def plan(kg, is_cold):
+        return kg * RATES[STAGE[STOCK["nursery"]]] if is_cold else 0
+    """
+  pond: List<Literal> = [:whole(1000), :truth(true)]
+  expect shown(translated(source), "result", pond) == "#N/A"
+  expect shown(translated(source), "result", [:whole(1000), :truth(false)]) == "0"
+  expect shown(retyped(source, "STOCK['nursery']", :text("fry")), "result", pond) == "#N/A"
 }
 
 test "once a misspelled key is corrected, a result is the script's or is still an error" {
