@@ -7,15 +7,10 @@ value in the charts.
 Usage: random_charts.py [COUNT]
 """
 import ast
-import csv
-import os
-import random
 import re
-import subprocess
-import sys
-from pathlib import Path
 
 from spreadsheet import LOOKUP_NAMES, Sheet, parse_cell
+from trials import expand, findings_in, indented, original_function, run, spreadsheet_functions, try_seeds
 
 INPUTS = ["a", "b", "season"]
 WORDS = ["dry", "Dry", "wet", "d*", "hot"]
@@ -56,9 +51,8 @@ LOOPS = [
 ]
 
 
-def expanded(rng, form, helpers, depth=2):
-    def inner(match):
-        kind = match[1]
+def expanded(rng, form, helpers):
+    def choose(kind, depth):
         if kind != "h":
             choices = SIMPLEST.get(kind, FORMS[kind]) if depth <= 0 else FORMS[kind]
         elif helpers:
@@ -66,14 +60,14 @@ def expanded(rng, form, helpers, depth=2):
             choices = [f"{rng.choice(helpers)}({each})" for each in arguments]
         else:
             choices = SIMPLEST["n"]
-        return expanded(rng, rng.choice(choices), helpers, depth - (kind != "h"))
-    return re.sub(r"<(\w)>", inner, form)
+        return rng.choice(choices), depth - (kind != "h")
+    return expand(form, choose)
 
 
 def block(rng, depth, in_loop, returning):
     lines = []
     for _ in range(rng.randint(1, 2)):
-        kind, body = rng.random(), lambda in_loop: ["    " + line for line in block(rng, depth - 1, in_loop, returning)]
+        kind, body = rng.random(), lambda in_loop: indented(block(rng, depth - 1, in_loop, returning))
         if depth > 0 and kind < 0.3:
             lines += ["if <t>:", *body(in_loop)]
             lines += rng.choice([[], ["elif <t>:", *body(in_loop)], ["else:", *body(in_loop)]])
@@ -93,7 +87,7 @@ def random_functions(rng):
         heading = "f(a, b, season)" if name == "f" else f"{name}(a, b=3, season='dry', times=2)"
         returning = "return a, b, season" if name == "f" else "return <n> % 19 - 9"
         body = ["times = 2"] * (name == "f") + block(rng, 1 + (name == "f"), False, returning) + [returning]
-        lines += [f"def {heading}:", *("    " + expanded(rng, line, helpers) for line in body)]
+        lines += [f"def {heading}:", *indented(expanded(rng, line, helpers) for line in body)]
         helpers.append(name)
     return "\n".join(lines)
 
@@ -135,9 +129,8 @@ def compare(sheet, script, ponds):
         values = sheet.final_values(pond)
         return tuple(values[f"result {n}"] for n in (1, 2, 3))
 
-    namespace = {}
-    exec(script, namespace)
-    expected = [outcome(namespace["f"], pond) for pond in ponds]
+    original = original_function(script)
+    expected = [outcome(original, pond) for pond in ponds]
     for pond, wanted in zip(ponds, expected):
         assert outcome(results, pond) == wanted, f"{pond} should give {wanted}, for\n{script}"
     return expected
@@ -147,42 +140,32 @@ def check(rng):
     """Returns every outcome that was compared, and the functions that the sheet has."""
     charts, functions = random_charts(rng, WORDS[:3]), random_functions(rng)
     ponds = [[rng.randint(-9, 9), rng.randint(-9, 9), rng.choice(WORDS)] for _ in range(20)]
-    Path("feed.py").write_text(charts + functions)
-    with open("ponds.csv", "w", newline="") as file:
-        csv.writer(file).writerows([INPUTS, *ponds[:8]])
-    command = [os.environ["PROGRAM"], "feed.py", "ponds.csv", "--tabs", "--function", "f"]
-    ran = subprocess.run(command, capture_output=True, text=True)
+    ran = run(charts + functions, INPUTS, ponds[:8], "--tabs", "--function", "f")
     assert ran.stdout, ran.stderr
 
     sheet = Sheet(ran.stdout)
     assert list(sheet.inputs.values()) == INPUTS
     before = compare(sheet, charts + functions, ponds)
     findings = ["agrees" if each else "fails in both" for each in before[:8]]
-    assert re.findall(r"(?m)^pond \d+ (.*?):", ran.stderr) == findings, ran.stderr
+    assert findings_in(ran.stderr) == findings, ran.stderr
 
     cells = {address: row[:2] for address, row in sheet.rows.items() if re.fullmatch(r"\w(\[[^]]*\])+", row[0])}
     assert [tuple(row) for row in cells.values()] == chart_cells(charts), "each value should have one cell"
     changed = random_charts(rng, WORDS)
     for address, (_, formula) in zip(cells, chart_cells(changed)):
         sheet.formulas[address] = parse_cell(formula)
-    return before + compare(sheet, changed + functions, ponds), set(re.findall(r"([A-Z]+)\(", ran.stdout))
+    return before + compare(sheet, changed + functions, ponds), spreadsheet_functions(ran.stdout)
 
 
-def main(count):
-    outcomes, printed = [], set()
-    for seed in range(count):
-        try:
-            compared, functions = check(random.Random(seed))
-        except Exception as error:
-            error.add_note(f"seed {seed}\n{Path('feed.py').read_text()}")
-            raise
-        outcomes += compared
-        printed |= functions
+def main():
+    trials = try_seeds(check, 100)
+    outcomes = [each for compared, _ in trials for each in compared]
+    printed = {name for _, functions in trials for name in functions}
 
     errors = outcomes.count(None)
     assert len(outcomes) / 20 < errors < len(outcomes) / 2, f"{errors} errors is too few or too many"
     assert printed >= LOOKUP_NAMES, f"no script needed {LOOKUP_NAMES - printed}"
-    print(f"{count} scripts agreed on {len(outcomes) - errors} results and {errors} errors")
+    print(f"{len(trials)} scripts agreed on {len(outcomes) - errors} results and {errors} errors")
 
 
-main(int(sys.argv[1]) if len(sys.argv) > 1 else 100)
+main()

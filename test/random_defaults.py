@@ -6,15 +6,10 @@ and every chart's values.
 
 Usage: random_defaults.py [COUNT]
 """
-import csv
-import os
-import random
 import re
-import subprocess
-import sys
-from pathlib import Path
 
 from spreadsheet import Sheet, parse_cell
+from trials import expand, findings_in, original_function, run, try_seeds
 
 INPUTS = ["N", "b", "season", "is_cold"]  # The first has a constant's name.
 WORDS = ["dry", "Dry", "wet"]
@@ -38,11 +33,11 @@ FORMS = {
 SIMPLEST = {"n": ["N", "M", "2"], "t": ["(N < M)", "True"], "w": ["USUAL", "'wet'"], "c": ["L"]}
 
 
-def expanded(rng, form, depth=2):
-    def inner(match):
+def expanded(rng, form):
+    def choose(kind, depth):
         is_simple = depth <= 0 or rng.random() < 0.3
-        return expanded(rng, rng.choice((SIMPLEST if is_simple else FORMS)[match[1]]), depth - 1)
-    return re.sub(r"<(\w)>", inner, form)
+        return rng.choice((SIMPLEST if is_simple else FORMS)[kind]), depth - 1
+    return expand(form, choose)
 
 
 def random_template(rng):
@@ -82,22 +77,17 @@ def random_pond(rng):
     return [rng.choice([value, None]) for value in own]
 
 
-def run(script, ponds):
-    Path("feed.py").write_text(script)
-    with open("ponds.csv", "w", newline="") as file:
-        csv.writer(file).writerows([INPUTS, *ponds])
-    command = [os.environ["PROGRAM"], "feed.py", "ponds.csv", "--tabs", "--function", "f"]
-    ran = subprocess.run(command, capture_output=True, text=True)
-    assert ran.returncode == 0 and ran.stderr.count(" agrees: ") == len(ponds), ran.stderr
+def agreeing_sheet(script, ponds):
+    ran = run(script, INPUTS, ponds, "--tabs", "--function", "f")
+    assert ran.returncode == 0 and findings_in(ran.stderr) == ["agrees"] * len(ponds), ran.stderr
     return Sheet(ran.stdout)
 
 
 def compare(sheet, script, first, ponds):
-    namespace = {}
-    exec(script, namespace)
+    original = original_function(script)
     for typed in ponds:
         pond = [printed if value is None else value for printed, value in zip(first, typed)]
-        wanted = namespace["f"](**{name: value for name, value in zip(INPUTS, pond) if value is not None})
+        wanted = original(**{name: value for name, value in zip(INPUTS, pond) if value is not None})
         values = sheet.final_values(typed)
         found = tuple(values[f"result {n}"] for n in range(1, 8))
         assert found == wanted, f"{pond} should give {wanted}, for\n{script}"
@@ -107,7 +97,7 @@ def check(rng):
     template = random_template(rng)
     (script, cells), (changed, new_cells) = filled(rng, template), filled(rng, template)
     ponds = [random_pond(rng) for _ in range(12)]
-    sheet = run(script, ponds[:4])
+    sheet = agreeing_sheet(script, ponds[:4])
     assert list(sheet.inputs.values()) == INPUTS
     compare(sheet, script, ponds[0], ponds)
 
@@ -120,17 +110,13 @@ def check(rng):
 
     # Defaults that no pond needs change nothing.
     own = [[1, 2, "dry", True]]
-    assert run(script, own).rows == run(re.sub(r"def f\(.*", f"def f({', '.join(INPUTS)}):", script), own).rows
+    without_defaults = re.sub(r"def f\(.*", f"def f({', '.join(INPUTS)}):", script)
+    assert agreeing_sheet(script, own).rows == agreeing_sheet(without_defaults, own).rows
 
 
-def main(count):
-    for seed in range(count):
-        try:
-            check(random.Random(seed))
-        except Exception as error:
-            error.add_note(f"seed {seed}\n{Path('feed.py').read_text()}")
-            raise
-    print(f"{count} scripts agreed")
+def main():
+    trials = try_seeds(check, 50)
+    print(f"{len(trials)} scripts agreed")
 
 
-main(int(sys.argv[1]) if len(sys.argv) > 1 else 50)
+main()

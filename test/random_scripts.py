@@ -6,57 +6,58 @@ parser of its own and exact fractions, and tries ponds that the program wasn't s
 
 Usage: random_scripts.py [COUNT]
 """
-import csv
 import math
-import os
-import random
 import re
-import subprocess
-import sys
 from fractions import Fraction
-from pathlib import Path
 
 from spreadsheet import NAMES, Sheet
+from trials import expand, findings_in, indented, original_function, run, spreadsheet_functions, try_seeds
 
 NUMBER_INPUTS = ["a", "b", "c"]
 INPUTS = [*NUMBER_INPUTS, "season", "is_cold"]
 RESULTS = [*INPUTS, "growth"]
 WORDS = ["dry", "Dry", "wet", '6" fish', "=B2, then"]
 
-# Each {letter} stands for another form. Every number stays a small multiple of a quarter, so that
+# Each <letter> stands for another form. Every number stays a small multiple of a quarter, so that
 # Python's own answer is exact.
 FORMS = {
     "n": [
-        "({n} + {n})", "({n} - {n})", "(-{n})", "(int({n}) * {n} % 23)", "({n} // {n})", "({n} % {n})", "({n} // -3)",
-        "({n} % -4)", "(int({n}) / 4)", "(-int({n}) ** 2 % 11)", "round({n})", "math.ceil({n})", "math.floor({n})",
-        "abs({n})", "min({n}, {n})", "max({n}, {n}, 1)", "({n} if {t} else {n})", "({n} or {n})", "({n} and {n})",
-        "({n} + {t})", "math.trunc({n})", "math.fabs({n})", "float({n})", "round({n} * 5, -1)",
-        "pow(int({n}) % 3, int({n}) % 3)", "math.pow(2, int({n}) % 4 - 2)", "({n} if {n} else {n})",
+        "(<n> + <n>)", "(<n> - <n>)", "(-<n>)", "(int(<n>) * <n> % 23)", "(<n> // <n>)", "(<n> % <n>)", "(<n> // -3)",
+        "(<n> % -4)", "(int(<n>) / 4)", "(-int(<n>) ** 2 % 11)", "round(<n>)", "math.ceil(<n>)", "math.floor(<n>)",
+        "abs(<n>)", "min(<n>, <n>)", "max(<n>, <n>, 1)", "(<n> if <t> else <n>)", "(<n> or <n>)", "(<n> and <n>)",
+        "(<n> + <t>)", "math.trunc(<n>)", "math.fabs(<n>)", "float(<n>)", "round(<n> * 5, -1)",
+        "pow(int(<n>) % 3, int(<n>) % 3)", "math.pow(2, int(<n>) % 4 - 2)", "(<n> if <n> else <n>)",
     ],
     "t": [
-        "({n} < {n})", "({n} >= {n})", "({n} == {n})", "({n} != {n})", "({n} <= {n} < {n})", "(not {n})", "(not {t})",
-        "({t} and {t})", "({t} or {t})", "({n} in (1, {n}))", "({n} > {n})", "({t} or {t} or {t})", "({t} == {t})",
-        "({t} if {t} else {t})", "({w} == {w})", "({w} != {w})", "({w} not in [{w}, {w}])", "is_cold",
+        "(<n> < <n>)", "(<n> >= <n>)", "(<n> == <n>)", "(<n> != <n>)", "(<n> <= <n> < <n>)", "(not <n>)", "(not <t>)",
+        "(<t> and <t>)", "(<t> or <t>)", "(<n> in (1, <n>))", "(<n> > <n>)", "(<t> or <t> or <t>)", "(<t> == <t>)",
+        "(<t> if <t> else <t>)", "(<w> == <w>)", "(<w> != <w>)", "(<w> not in [<w>, <w>])", "is_cold",
         "(is_cold and AERATED)", "(is_cold != True)",
     ],
-    "w": ["season", "season", "season", "USUAL", "({w} if {t} else {w})", *map(repr, WORDS)],
+    "w": ["season", "season", "season", "USUAL", "(<w> if <t> else <w>)", *map(repr, WORDS)],
 
     # These aren't exact, so they're only added to `growth`, which no test reads. None is negative,
     # so no digits cancel.
     "g": [
-        "math.sqrt(abs({n}))", "math.sqrt({n} + 8)", "math.exp({n} % 5 - 2)", "math.log(abs({n}) + 1)",
-        "abs(math.log10({n} + 9))", "math.log(abs({n}) + 1, 3)", "abs({n}) ** 0.8", "math.pi", "math.e", "math.tau",
-        "abs({n}) * 1.5e-30 * 1e30", "round(abs({n}), 1)",
+        "math.sqrt(abs(<n>))", "math.sqrt(<n> + 8)", "math.exp(<n> % 5 - 2)", "math.log(abs(<n>) + 1)",
+        "abs(math.log10(<n> + 9))", "math.log(abs(<n>) + 1, 3)", "abs(<n>) ** 0.8", "math.pi", "math.e", "math.tau",
+        "abs(<n>) * 1.5e-30 * 1e30", "round(abs(<n>), 1)",
     ],
 }
 CONSTANT_NUMBERS = ["RATE", "WEEKS", "TEMPS[0]", "TEMPS[-1]", "TEMPS[WEEKS - 2]", "len(TEMPS)"]
 
 
-def expression(rng, kind, depth=2):
+def form_for(rng, kind, depth):
     if depth <= 0 and kind == "n":
         return rng.choice(NUMBER_INPUTS * 2 + [f"({rng.randint(-5, 5)})", rng.choice(CONSTANT_NUMBERS)])
-    inner = lambda match: expression(rng, match[1], depth - rng.randint(1, 2))
-    return re.sub(r"\{(.)\}", inner, rng.choice(FORMS[kind]))
+    return rng.choice(FORMS[kind])
+
+
+def expression(rng, kind):
+    def choose(inner_kind, depth):
+        left = depth - rng.randint(1, 2)
+        return form_for(rng, inner_kind, left), left
+    return expand(rng.choice(FORMS[kind]), choose)
 
 
 def block(rng, depth, in_loop, returning):
@@ -84,10 +85,6 @@ def block(rng, depth, in_loop, returning):
     if depth < 3 and rng.random() < 0.35:
         lines.append(rng.choice([returning(c=rng.randint(100, 999))] + ["break", "continue"] * in_loop))
     return lines
-
-
-def indented(lines):
-    return ["    " + line for line in lines]
 
 
 def random_script(rng):
@@ -133,10 +130,6 @@ def is_same(found, wanted):
     return is_truth and found[:-1] == wanted[:-1] and math.isclose(found[-1], wanted[-1], rel_tol=1e-12)
 
 
-def run(*options):
-    return subprocess.run([os.environ["PROGRAM"], "feed.py", "ponds.csv", *options], capture_output=True, text=True)
-
-
 def is_shown(value, text):
     if isinstance(value, Fraction):
         return math.isclose(value, float(text), rel_tol=1e-9)
@@ -167,18 +160,16 @@ def check_lines(script, sheet):
             assert re.search(rf"{spelled}\b", line), f"{label} isn't on {source}"
 
 
-def check(script, labels, ponds):
+def check(rng):
     """Returns how many ponds gave a result, and the functions that the sheet has."""
-    namespace = {}
-    exec(script, namespace)
-    expected = [outcome(namespace["f"], pond) for pond in ponds]
+    script, labels = random_script(rng)
+    ponds = [random_pond(rng) for _ in range(30)]
+    ran = run(script, INPUTS, ponds[:10], "--tabs")
 
-    Path("feed.py").write_text(script)
-    with open("ponds.csv", "w", newline="") as file:
-        csv.writer(file).writerows([INPUTS, *ponds[:10]])
-    ran = run("--tabs")
+    original = original_function(script)
+    expected = [outcome(original, pond) for pond in ponds]
     findings = ["agrees" if isinstance(each, tuple) else "fails in both" for each in expected[:10]]
-    assert re.findall(r"(?m)^pond \d+ (.*?):", ran.stderr) == findings, ran.stderr
+    assert findings_in(ran.stderr) == findings, ran.stderr
     assert ran.returncode == (0 if "agrees" in findings else 1), ran.stderr
 
     sheet = Sheet(ran.stdout)
@@ -193,26 +184,18 @@ def check(script, labels, ponds):
         assert is_same(outcome(results, pond), wanted), f"{pond} should give {wanted}, in\n{ran.stdout}"
     if isinstance(expected[0], tuple):
         assert sheet.calculate() == sheet.calculate(ponds[0]), f"the inputs aren't the first pond's, in\n{ran.stdout}"
-        check_table(run().stdout, sheet)
-    return sum(isinstance(each, tuple) for each in expected), set(re.findall(r"([A-Z]+\d*)\(", ran.stdout))
+        check_table(run(script, INPUTS, ponds[:10]).stdout, sheet)
+    return sum(isinstance(each, tuple) for each in expected), spreadsheet_functions(ran.stdout)
 
 
-def main(count):
-    total, printed = 0, set()
-    for seed in range(count):
-        rng = random.Random(seed)
-        script, labels = random_script(rng)
-        try:
-            results, functions = check(script, labels, [random_pond(rng) for _ in range(30)])
-        except Exception as error:
-            error.add_note(f"seed {seed}\n{script}")
-            raise
-        total += results
-        printed |= functions
+def main():
+    trials = try_seeds(check, 150)
+    total = sum(results for results, _ in trials)
+    printed = {name for _, functions in trials for name in functions}
 
-    assert total > count * 20, "most ponds should give a result, or little was compared"
+    assert total > len(trials) * 20, "most ponds should give a result, or little was compared"
     assert printed == NAMES, f"no script needed {NAMES - printed}"
-    print(f"{count} scripts agreed on {total} results")
+    print(f"{len(trials)} scripts agreed on {total} results")
 
 
-main(int(sys.argv[1]) if len(sys.argv) > 1 else 150)
+main()
