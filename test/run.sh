@@ -3,14 +3,31 @@
 set -eu
 project=$(dirname "$0")/..
 
-# README shows what the examples print, on both streams, and the last two scripts.
-"$PROGRAM" "$project/examples/catfish.py" "$project/examples/ponds.csv" > sheet 2> report
-"$PROGRAM" "$project/examples/charts.py" "$project/examples/charts.csv" --function plan > sheet2 2> report2
-"$PROGRAM" "$project/examples/defaults.py" "$project/examples/defaults.csv" > sheet3 2> report3
-sed -n '/^```text$/,/^```$/p' "$project/README.md" | grep -v '^```' > expected
+# Prints what's in README's code blocks of one language.
+blocks() {
+  sed -n '/^```'"$1"'$/,/^```$/p' "$project/README.md" | grep -v '^```'
+}
+
+# README shows each example's script and ponds, and what it prints on both streams.
+examples=$project/examples
+"$PROGRAM" "$examples/catfish.py" "$examples/ponds.csv" > sheet 2> report
+"$PROGRAM" "$examples/charts.py" "$examples/charts.csv" --function plan > sheet2 2> report2
+"$PROGRAM" "$examples/defaults.py" "$examples/defaults.csv" > sheet3 2> report3
+blocks text > expected
 cat sheet report sheet2 report2 sheet3 report3 | diff expected -
-sed -n '/^```python$/,/^```$/p' "$project/README.md" | grep -v '^```' > expected
-cat "$project/examples/charts.py" "$project/examples/defaults.py" | diff expected -
+blocks python > expected
+cat "$examples/catfish.py" "$examples/charts.py" "$examples/defaults.py" | diff expected -
+blocks csv > expected
+cat "$examples/ponds.csv" "$examples/charts.csv" "$examples/defaults.csv" | diff expected -
+
+# The first example is pasted, and README's other pond is typed in.
+"$PROGRAM" "$examples/catfish.py" "$examples/ponds.csv" --tabs > sheet 2> report
+PYTHONPATH=$project/test python3 -B - > expected <<END
+from spreadsheet import Sheet
+cells = Sheet(open("sheet").read()).calculate([3000, 200, 22, 60])
+print(f"B24 then shows {cells['B24']} bags to order, and B25 shows {cells['B25']} kg")
+END
+grep -qFf expected "$project/README.md"
 
 # Prints a script whose sheet fills every row of a spreadsheet, with the given extra line.
 full_script() {
