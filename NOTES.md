@@ -20,38 +20,29 @@
    that change.
 
 ## Other rules
+These are the ones that neither SPEC.md nor README.md gives.
 - Formulas use the English names and the commas that Excel, LibreOffice and Google Sheets share.
-- The CSV file of ponds is required, so that no sheet is printed unchecked.
-- A sheet that differs is still printed, since it helps to find the cause. The ponds that differ are
-  named, and the exit code is 1.
-- A float has to match to nine digits. So `1000000000 // 0.1` agrees at 9999999999, though the second
-  working has one more.
-- `+x` is refused, though it could have a formula.
+- `+x` is refused.
 - Outside the function, a script may have only constants, other functions, imports of Python's own
-  modules that the check can load, and an `if __name__ == "__main__":` block. That block isn't run.
-- `print` is refused.
+  modules, and the main block.
 - Calls and variables aren't checked in code that can never run, such as the body of a loop over
   `range(0)`. It gets no cells.
 - A variable can be read only where every branch has given it a value, whatever the tests are.
 - Every path has to return, and every return has to give the same results in the same order.
 - An input's kind comes from the ponds, not from its annotation, and is the same in every pond.
-- A default or an annotation that could change a constant is refused, needed or not, in any of the
-  script's functions. That's a `:=`, a comprehension, or any call but a plain one of math's
-  functions, `abs`, `float`, `int`, `len`, `max`, `min`, `pow`, `round` or `sum`.
+- An annotation that could change a constant is refused, as such a default is. That holds in every
+  function's heading, even if the function is never called.
 - A constant can't have the name of a function or an import, or be `__name__`.
 - A column that names no input is refused, so that a misspelled one can't be ignored.
 - Text can be compared with `==`, `!=` and `in (…)`, but not ordered, joined or used as a test.
-- A range's bounds and `round`'s places have to be the same for every pond.
+- `round`'s decimals have to be the same for every pond, as a range's bounds do.
 - If a range's start or step comes from a chart or any named constant, its variable's rows are formulas,
-  such as `=B3+1`. Otherwise they're plain numbers.
-- `round` follows places that come from a chart, or from such a variable, but not from a constant alone.
+  such as `=B3+1`, and `round` follows decimals that come from them. Otherwise they're plain numbers.
 - A whole number in the script or the ponds has at most 15 digits.
 - A sheet is refused beyond Excel's limits: 1,048,576 rows, and in one formula 8,192 characters, 64
   nested functions, 255 arguments or a text of 255 characters. A pond's text has that limit too.
 - A statement can nest about 120 operators deep, or about 60 blocks. The formula for `//` has each
   operand twice, so it reaches Excel's length if more than about eight are nested in one statement.
-- A pond "fails in both" if the function raises an error and some cell shows one. That isn't a
-  difference, but it doesn't count as agreement either.
 - To the second working, a whole number is any with no fraction, such as 25.0. Its rule covers every
   sum and MOD in a formula, including those that stand for something else, such as `round`.
 - In `for x in [1, 1 / a]`, an item that could fail gets a row above the loop, such as "item 2 for x".
@@ -59,28 +50,18 @@
 - The function gets a minute for each pond. After that the run ends with exit code 2.
 
 ### Defaults
-- A default may be anything that a constant may be. It has the constants as they are at its `def`, and
-  no parameter or variable hides them.
-- A pond with a blank, or with no column, takes the default. Its kind has to match the other ponds'.
-  One that may be of several kinds goes with any, and the input can then only be returned.
-- If the first pond takes a default that isn't a plain value, the input's cell holds its formula, in
-  its usual place. The text table shows it under Value and Formula.
-- When a call leaves out an argument, the parameter's row holds the default's formula, as if it had
-  been passed.
-- Any other rows that a default needs are made once, and are never skipped. An input's go below the
+- The kind of a default that a pond takes has to match the other ponds'. One that may be of several
+  kinds goes with any, and the input can then only be returned.
+- Any rows that a default's formula needs are made once, and are never skipped. An input's go below the
   constants, and a helper's go above the first call that needs them.
-- A default that can't be translated, or an input's that's a whole chart, is refused with the line on
-  which it starts, but only if a pond or a call needs it.
 - A default such as `1 / 0` stops the script for every pond. One whose sheet doesn't use it is reported
   as differing.
 
 ### Helpers
-- A function may call the script's others in any expression, with arguments by position, by name or
-  from a default. A helper may do all that the chosen function may, and has its own variables.
-- A helper returns a value, or a tuple that its caller unpacks or returns. So `t = grow(kg)` is refused
-  for a tuple, and so is a call to a helper that returns a dict. A call can't be a statement by itself.
-- Each call has its own rows, above the row that uses it: one for each parameter, in order, with the
-  call's line, and then the body's. Their labels begin with the innermost helper's name.
+- A call may be in any expression, but can't be a statement by itself. A helper may do all that the
+  chosen function may, except return a dict.
+- A call's rows go above the row that uses it: one for each parameter, in order, with the call's line,
+  and then the body's. A label has only the innermost helper's name.
 - A whole number that's the same for every pond stays so as an argument.
 - These are refused at the call's line: arguments that don't fit, a call outside any function, and a
   call to a function that's already under way. A function that's never called isn't translated.
@@ -88,30 +69,18 @@
   inside more than 10,000 blocks and operators, counting its callers'.
 
 ### Charts
-- A chart is a constant list, tuple or dict, whose items may be charts. A dict's keys are all texts or
-  all whole numbers, and a repeated key is refused. So is changing a chart.
-- A key is spelled out, and isn't a name. A chart can't be written inside a function, or be a result.
-- Each value has one cell, such as `FCR['sinking']` or `CHART[1][0]`. If it's changed, every lookup
-  follows, except where it fixed a loop's length or an index.
-- An index or a key may differ from pond to pond, at any level. A negative index counts from the end.
-  Text matches exactly, in case too, with no wildcards.
-- A missing key, or an index that's out of range or has a fraction, shows an error. A fixed one that's
-  missing is refused, unless a test may skip it. A key of the wrong kind counts as missing.
-- A loop's rows may not read the chart or the bound that's missing. Then it gets a row such as "stopped at
-  range for week", and if that shows #N/A, so does every result.
-- Correcting a misspelled key in the sheet gives the script's result, or leaves #N/A if the item that it
-  finds is a loop's length or a list's index. The script then has to be corrected and translated again.
+- A dict's key is spelled out, and isn't a name. A repeated key is refused.
+- A chart can't be written inside a function, or be one of the chosen function's results.
+- A key of the wrong kind counts as missing.
+- If a "stopped at" row shows #N/A, so does every result.
 - A result doesn't depend on a default that `.get` didn't need. If that's missing, only its own row shows
   an error.
-- Looking for a number among texts such as "32" is refused in every chart that the lookup may meet. A
-  text counts if a pond's field with that spelling is a number, as "1e3" and " 32" are. TRUE and FALSE
-  aren't numbers here.
+- Looking for a number among texts such as "32" is refused in every chart that the lookup may meet.
+  "1e3" and " 32" count as such texts, and TRUE and FALSE aren't numbers here.
 - A lookup that may give several kinds of value can be returned, but not calculated with. If it gives
   another kind only once a key is changed in the sheet, it can be used as the kind that it's printed with.
 - If a changed key finds a row of the wrong length to unpack, every result shows #N/A.
-- A chart also has `in`, `not in`, `.get(key, default)` and `len`, and one of numbers has `sum`, `min`
-  and `max`. TRUE and FALSE don't count as numbers there, and `.get` needs its default.
-- A loop may go over a chart, its `.items()`, `.keys()` or `.values()`, or `enumerate` or `zip` of
-  charts, and may unpack each row. The chart may differ from pond to pond, in length too. Unpacking is
-  refused if any row that it may meet has the wrong length.
+- `sum`, `min` and `max` need a chart of numbers, which TRUE and FALSE aren't. `.get` needs its default.
+- A loop's chart may differ from pond to pond, in length too. Unpacking is refused if any row that it
+  may meet has the wrong length.
 - A pond can look up a list of 366 items, or a dict of 100, within the limits on a formula.
