@@ -122,7 +122,7 @@ differs, or "fails in both" if the script stops and the sheet shows an error too
 
 ## What the manager may change
 The manager may type over three sorts of cell, and the sheet then gives what the script would give with
-that change.
+that change, apart from what's under "Limits".
 - **An input** may be changed, even if its cell holds a formula for its default.
 - **A chart's value** may be changed. A chart is a list, a tuple or a dict outside the function, and its
   values have labels such as `FCR['sinking']`. Every lookup follows, and so does `round` if the value
@@ -137,7 +137,8 @@ For any other change, edit the script and translate it again. The same goes for 
   variable does follow any change to its range's start or step that leaves the number of passes alone.
   But labels keep the weeks that they were printed with, and a reference that the variable chose, as in
   `RATES[week]`, may not move.
-- **A chart's value isn't followed where it fixed a list's index.** It is followed as a dict's key.
+- **A chart's value isn't followed where it fixed a list's index,** even indirectly, as when it chose
+  `rates` for `rates[len(rates) - 1]`. As a dict's key, it's otherwise followed.
 - **A constant isn't followed where it chose a chart's item, or fixed `round`'s decimals.** So
   `fcr=FCR[USUAL]` follows the chart but not `USUAL`, and nor does `PRICE[kind]` in a helper that's left
   with `kind=USUAL`. If `kind` is an input, every lookup does follow.
